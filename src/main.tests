@@ -1,0 +1,81 @@
+// These tests run the real main on a simulated network, disk and clock.
+import tasks
+import server/scenarios { checkpoint, power_loss, send_sigterm, start, write_bytes }
+
+with scenarios
+
+fn with_server(scenario: fn()) {
+  scenarios.run(
+    main,
+    settings: [
+      "--listen",
+      "127.0.0.1:8090",
+      "RESEARCHER_TOKENS=ann:ann-0123456789abcdef,bo:bo-0123456789abcdef",
+    ],
+    scenario,
+  )
+}
+
+fn restart() { start(["--listen", "127.0.0.1:8090"]) }
+
+// Sends a line on the named connection, which stays open, and returns the lines that arrive.
+fn send(connection: Str, line: Str) -> Text {
+  write_bytes(connection, "{line}\n", 1s).bytes().utf8_lossy().trim_end()
+}
+
+fn sign_in(connection: Str, researcher: Str = "ann") {
+  expect send(connection, "RESEARCHER {researcher}-0123456789abcdef") == "OK"
+}
+
+// ## Researchers
+
+test "a wrong token, or a line that isn't a command, closes the connection" {
+  with_server(() => {
+    for (lines, expected) in [
+      ("RESEARCHER guess\n", "ERR denied\n"),
+      ("", "ERR unknown\n"),
+      ("RESEARCHER ann-0123456789abcdef\nHELLO\n", "OK\nERR unknown\n"),
+    ] {
+      reply = write_bytes("stranger-{lines.size}", "{lines}SUBMIT a 1 1 1 x\n", 1s)
+      expect reply.bytes().utf8_lossy() == expected and reply.is_closed()
+    }
+
+    sign_in("ann")
+    expect send("ann", "SUBMIT b 1 1 1 x") == "OK 1"
+  })
+}
+
+test "a job survives a power failure, and sending it again doesn't queue it twice" {
+  with_server(() => {
+    sign_in("before")
+    expect send("before", "SUBMIT north 4 1024 60 migrate north") == "OK 1"
+
+    power_loss()
+    restart()
+    sign_in("ann")
+    expect send("ann", "SUBMIT north 5 1024 60 migrate north") == "ERR name_taken"
+    expect send("ann", "SUBMIT south 4 1024 60 migrate south") == "OK 2"
+    expect send("ann", "SUBMIT north 4 1024 60 migrate north") == "OK 1"
+
+    sign_in("bo", "bo")
+    expect send("bo", "SUBMIT north 4 1024 60 migrate north") == "OK 3"
+  })
+}
+
+test "the same job sent on several connections at once is queued once" {
+  with_server(() => {
+    for i in 0..3 { sign_in("ann-{i}") }
+    replies = simulate(only: [], () => tasks.map_index(3, i => send("ann-{i}", "SUBMIT a 1 1 1 x")))
+    expect replies == ["OK 1", "OK 1", "OK 1"]
+  })
+}
+
+test "a shutdown doesn't wait for an idle client" {
+  with_server(() => {
+    sign_in("ann")
+    since = checkpoint()
+    send_sigterm()
+    expect since.exit_codes() == [0]
+    expect checkpoint().at - since.at < 1000
+  })
+}

@@ -1,0 +1,45 @@
+// Parses the lines that clients send. README.md lists them.
+import ./order { MachineCount, Mebibytes, Name, Need, Order, Seconds, Task }
+import ./refusal { Refusal }
+
+pub const max_line_size = 2_048
+
+// A connection's first line.
+pub type Greeting = researcher(token: Text)
+
+pub type ResearcherRequest = submit(Order)
+
+pub fn parse_greeting(line: [u8]) -> Greeting {
+  match words_of(line)[..] {
+    ["RESEARCHER", token] => :researcher(token)
+    ["RESEARCHER", ..] => fail Refusal.bad
+    else => fail Refusal.unknown
+  }
+}
+
+pub fn parse_researcher_request(line: [u8]) -> ResearcherRequest {
+  words = words_of(line)
+  match words[..] {
+    ["SUBMIT", name, machines, memory, seconds, _, ..] => :submit(Order {
+      name: parse_name(name),
+      need: Need {
+        machines: MachineCount.of(parse_number(machines)) else fail Refusal.bad,
+        memory: parse_memory(memory),
+        time_limit: Seconds.of(parse_number(seconds)) else fail Refusal.bad,
+      },
+      task: Task.of(words[5..].join(" ")) else fail Refusal.bad,
+    })
+    ["SUBMIT", ..] => fail Refusal.bad
+    else => fail Refusal.unknown
+  }
+}
+
+// Splits at each single space, so that a task keeps its own spacing.
+fn words_of(line: [u8]) -> List<Str> {
+  text = line.utf8() else fail Refusal.unknown
+  text.split(' ').list()
+}
+
+fn parse_number(word: Str) -> Int { word.parse_digits(10) else fail Refusal.bad }
+fn parse_name(word: Str) -> Name { Name.of(word) else fail Refusal.bad }
+fn parse_memory(word: Str) -> Mebibytes { Mebibytes.of(parse_number(word)) else fail Refusal.bad }

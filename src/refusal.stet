@@ -1,0 +1,8 @@
+// Why a request was refused. The client gets "ERR" and the case's name.
+pub type Refusal =
+  | unknown     // There's no such command for this kind of client.
+  | bad         // An argument is missing, extra, malformed or out of range.
+  | denied      // The token is wrong.
+  | name_taken  // A different job of this researcher's has that name.
+  | full        // A quota is used up.
+  | down        // The change couldn't be saved for sure, so it may or may not have been made.

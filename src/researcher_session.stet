@@ -1,0 +1,27 @@
+// Serves a researcher who has signed in. A write gets its reply only once it's on disk.
+import server/listener
+import ./protocol { ResearcherRequest }
+import ./state { save }
+
+const idle_timeout = 10m
+
+pub fn serve(edit connection: listener.Connection, researcher: Str) {
+  connection.idle_timeout = idle_timeout
+  connection.send("OK\n")
+  loop {
+    connection.mark_idle()
+    line = connection.read_line(protocol.max_line_size)
+    reply = respond(researcher, protocol.parse_researcher_request(line)) catch refusal {
+      if refusal is :unknown { fail refusal }
+      "ERR {refusal.name}"
+    }
+
+    connection.send("{reply}\n")
+  }
+}
+
+fn respond(researcher: Str, request: ResearcherRequest) -> Text {
+  match request {
+    :submit(order) => "OK {save((state, _) => state.submit(researcher, order))}"
+  }
+}
