@@ -1,11 +1,173 @@
 // One job, and the rules for changing it. Other modules can't write its fields.
+//
+//     waiting -> offered -> running -> ended
+//
+// A recall takes it back to waiting, or ends it.
 must only panic explicitly
 
 import server/store
-import ./order { Order }
+import ./order { Name, Order }
+import ./refusal { Refusal }
+import ./timing { accept_timeout, held_until, stop_timeout }
 
-pub type Job { pub readonly owner: Text, pub readonly order: Order }
+// The workers of one attempt, in order of rank. `awaited` has those that have yet to accept it or,
+// once it's running, to confirm it. They have until `deadline`.
+pub data Gang { members: List<Name>, awaited: List<Name>, deadline: Moment }
+
+pub type Outcome = completed | failed | timed_out | canceled
+pub type Phase = waiting | offered(Gang) | running(Gang) | ended(outcome: Outcome, at: Moment)
+
+// Why an attempt was given up, and what becomes of its job. With no outcome, it's queued again.
+pub table Cause | outcome: Outcome? {
+  declined      | none
+  unanswered    | none
+  disappeared   | none
+  failed        | :failed
+  timed_out     | :timed_out
+  canceled      | :canceled
+}
+
+// `member` is a worker that caused it.
+pub data Recall { cause: Cause, member: Name? = none }
+
+pub type Job {
+  pub readonly owner: Text,
+  pub readonly order: Order,
+  pub readonly phase: Phase = :waiting,
+  pub readonly attempt: Int = 0,  // The number of the latest offer, counting from 1.
+  pub readonly last_recall: Recall? = none,
+}
+  claim every method { @owner == old @owner and @order == old @order }
+  claim every method {
+    if old @phase is :ended(_, _) { @phase == old @phase }
+  }
+
+  // Only an acceptance starts a job, and only a confirmation completes it.
+  claim every method except [accept] {
+    if @phase is :running(_) { old @phase is :running(_) }
+  }
+  claim every method except [confirm] {
+    if @phase is :ended(:completed, _) { old @phase is :ended(:completed, _) }
+  }
+
+  // Each offer has a number of its own, so an answer to one never counts for another.
+  claim every method except [offer] { @attempt == old @attempt }
 
 pub Job is store.Row
 
 pub fn Job.new(owner: Str, order: Order) -> Job { Job { owner, order } }
+
+pub fn Job.gang(self) -> read Gang? {
+  match @phase {
+    :offered(gang) | :running(gang) => gang
+    :waiting | :ended(_, _) => none
+  }
+}
+
+// The latest that this attempt can keep its machines.
+pub fn Job.held_until(self) -> Moment? {
+  match @phase {
+    :offered(gang) => gang.deadline + @order.need.duration() + stop_timeout
+    :running(gang) => gang.deadline + stop_timeout
+    :waiting | :ended(_, _) => none
+  }
+}
+
+pub fn Job.offer(edit self, members: List<Name>, now: Moment) {
+  require @phase is :waiting, members.size == @order.need.machines
+  claim @attempt == old @attempt + 1
+  claim @phase is :offered(gang) and gang.members == members and gang.awaited == members
+  claim @held_until() == held_until(@order.need, now)
+
+  @attempt += 1
+  @phase = :offered(Gang { members, awaited: members, deadline: now + accept_timeout })
+}
+
+pub fn Job.accept(edit self, worker: Name, attempt: Int, now: Moment) {
+  claim succeeds
+    == (old @phase is :offered(gang)
+      and attempt == @attempt
+      and now < gang.deadline
+      and gang.awaited.has(worker))
+  claim if fails { self == old self }
+
+  // **Starting.** The job starts exactly when its last member accepts. Then all of them have to
+  // confirm it, and they get the whole of its time limit.
+  claim if succeeds and old @phase is :offered(before) {
+    if every name in before.awaited { name == worker } {
+      @phase is :running(after)
+        and after.members == before.members
+        and after.awaited == before.members
+        and after.deadline == now + @order.need.duration()
+    } else {
+      @phase is :offered(after) and counts_only(worker, before, after)
+    }
+  }
+
+  // No answer makes the job keep its machines for longer than the schedule allowed for.
+  claim if old @held_until() is some(before) { @held_until() is some(after) and after <= before }
+
+  :offered(gang) = @phase else fail Refusal.stale
+  @check_awaits(gang, worker, attempt, now)
+  rest = gang.without(worker)
+  @phase = if rest.awaited.is_empty() {
+    :running(Gang { ..rest, awaited: rest.members, deadline: now + @order.need.duration() })
+  } else {
+    :offered(rest)
+  }
+}
+
+pub fn Job.confirm(edit self, worker: Name, attempt: Int, now: Moment) {
+  claim succeeds
+    == (old @phase is :running(gang)
+      and attempt == @attempt
+      and now < gang.deadline
+      and gang.awaited.has(worker))
+  claim if fails { self == old self }
+
+  // **Completing.** The job is complete exactly when its last member confirms.
+  claim if succeeds and old @phase is :running(before) {
+    if every name in before.awaited { name == worker } {
+      @phase is :ended(:completed, _)
+    } else {
+      @phase is :running(after) and counts_only(worker, before, after)
+    }
+  }
+
+  :running(gang) = @phase else fail Refusal.stale
+  @check_awaits(gang, worker, attempt, now)
+  rest = gang.without(worker)
+  @phase = if rest.awaited.is_empty() { :ended(:completed, now) } else { :running(rest) }
+}
+
+// Gives up the current attempt, if there is one, along with all the answers to it.
+pub fn Job.recall(edit self, recall: Recall, now: Moment) {
+  claim fails == (old @phase is :ended(_, _))
+  claim @phase is :waiting | :ended(_, _)
+
+  // A job is never lost because a worker failed to accept it or disappeared.
+  claim if succeeds and recall.cause is :declined | :unanswered | :disappeared {
+    @phase is :waiting
+  }
+
+  if @phase is :ended(_, _) { fail Refusal.ended }
+  if @phase is not :waiting { @last_recall = recall }
+  @phase = if recall.cause.outcome is some(outcome) { :ended(outcome, now) } else { :waiting }
+}
+
+fn Job.check_awaits(self, gang: Gang, worker: Name, attempt: Int, now: Moment) {
+  if attempt != @attempt or now >= gang.deadline or not gang.awaited.has(worker) {
+    fail Refusal.stale
+  }
+}
+
+fn Gang.without(self, worker: Name) -> Gang {
+  Gang { ..self, awaited: @awaited.filter(name => name != worker) }
+}
+
+// This worker's answer has been counted, and nobody else's.
+spec fn counts_only(worker: Name, before: Gang, after: Gang) -> Bool {
+  after.members == before.members
+    and after.deadline == before.deadline
+    and after.awaited == before.awaited.filter(name => name != worker)
+}

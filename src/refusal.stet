@@ -4,5 +4,7 @@ pub type Refusal =
   | bad         // An argument is missing, extra, malformed or out of range.
   | denied      // The token is wrong.
   | name_taken  // A different job of this researcher's has that name.
+  | stale       // The server isn't waiting for that answer from this worker.
+  | ended       // The job has already ended.
   | full        // A quota is used up.
   | down        // The change couldn't be saved for sure, so it may or may not have been made.
