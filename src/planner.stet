@@ -1,0 +1,261 @@
+// Decides which waiting jobs to offer now, and to which machines. Jobs are taken oldest first. The
+// first that can't start gets a reservation, and younger ones may then only fill the gap before it,
+// or use machines that it can spare. This is known as EASY backfilling.
+must only panic explicitly
+
+import ./order { Mebibytes, Need }
+import ./timing { held_until }
+
+pub data Machine {
+  memory: Mebibytes,
+  is_idle: Bool,         // It can be offered a job now.
+  free_at: Moment,       // When it's expected to be idle, leaving out its grant.
+  is_doubtful: Bool,     // It may let a reservation down, so it can't stand in for another machine.
+  grant: Grant? = none,  // What this plan gives it.
+}
+
+// `position` is a job's place in the queue.
+pub data Grant { position: Int, until: Moment }
+pub data Reservation { position: Int, need: Need, start: Moment }
+
+// A job that can't start yet may still have the reservation.
+pub data Request { need: Need, can_start: Bool }
+
+// Gives grants to `machines`, preferring those that come first. `queue` has the oldest job first.
+pub fn plan(edit machines: List<Machine>, queue: [Request], now: Moment) -> Reservation? {
+  require every machine in machines { machine.grant is none }
+
+  // **All or none.** A job gets exactly as many machines as it asked for, or none of them.
+  claim every position, request in queue {
+    granted(machines, position) == 0 or granted(machines, position) == request.need.machines
+  }
+
+  // Each of them was idle and has enough memory, and is booked for all the time that the job may
+  // take. Nothing else about a machine changes.
+  claim machines.size == (old machines).size
+  claim every i, machine in machines { Machine { ..machine, grant: none } == (old machines)[i] }
+  claim every machine in machines { has_sound_grant(machine, queue, now) }
+
+  // **Oldest first.** The reservation goes to the oldest job that's left waiting, apart from those
+  // that these machines could never run.
+  claim every position, request in queue {
+    if result is none or (result is some(reserved) and position < reserved.position) {
+      is_settled(machines, position, request)
+    }
+  }
+
+  claim if result is some(reserved) {
+    0 <= reserved.position < queue.size
+      and reserved.need == queue[reserved.position].need
+      and granted(machines, reserved.position) == 0
+  }
+
+  // **No delay.** With every gap filled, enough machines are still free at the reserved start. And
+  // it couldn't have been any earlier, even if no gap had been filled.
+  claim if result is some(reserved) {
+    is_kept(machines, reserved) and is_earliest(machines, reserved)
+  }
+
+  var reservation: Reservation? = none
+  for position, request in queue {
+    invariant machines.size == (old machines).size
+    invariant every i, machine in machines {
+      Machine { ..machine, grant: none } == (old machines)[i]
+    }
+
+    invariant every machine in machines { has_sound_grant(machine, queue[..position], now) }
+    invariant every earlier in 0..position {
+      granted(machines, earlier) == 0 or granted(machines, earlier) == queue[earlier].need.machines
+    }
+
+    invariant every earlier in 0..position {
+      if reservation is none or (reservation is some(reserved) and earlier < reserved.position) {
+        is_settled(machines, earlier, queue[earlier])
+      }
+    }
+
+    invariant if reservation is some(reserved) {
+      0 <= reserved.position < position
+        and reserved.need == queue[reserved.position].need
+        and granted(machines, reserved.position) == 0
+        and is_kept(machines, reserved)
+        and is_earliest(machines, reserved)
+    }
+
+    need = request.need
+    grant = Grant { position, until: held_until(need, now) }
+    if request.can_start and place(edit machines, need, grant, reservation) { continue }
+    if reservation is none and earliest_start(machines, need) is some(start) {
+      reservation = Reservation { position, need, start }
+    }
+  }
+
+  reservation
+}
+
+// Gives a job all of its machines, unless there are too few that the reservation can do without.
+fn place(
+  edit machines: List<Machine>,
+  need: Need,
+  grant: Grant,
+  reservation: Reservation?,
+) -> Bool {
+  claim machines.size == (old machines).size
+  claim every i, machine in machines {
+    spec before = (old machines)[i]
+    machine == before
+      or (result and before.can_take(need) and machine == Machine { ..before, grant })
+  }
+
+  claim if result {
+    granted(machines, grant.position) == granted(old machines, grant.position) + need.machines
+  }
+
+  claim if reservation is some(reserved) and is_kept(old machines, reserved) {
+    is_kept(machines, reserved)
+  }
+
+  available = machines.count(machine => machine.can_take(need))
+  if available < need.machines { return false }
+
+  harmless =
+    machines.count(machine => machine.can_take(need) and not machine.is_lost(grant, reservation))
+  var harmless_left = min(harmless, need.machines), spare_left = need.machines - harmless_left
+  if reservation is some(reserved) and spare_left > spare(machines, reserved) { return false }
+
+  spec before = machines
+  spec spare_wanted = spare_left
+  for i in 0..machines.size {
+    invariant machines.size == before.size and machines[i..] == before[i..]
+    invariant every j in 0..i {
+      machines[j] == before[j]
+        or (before[j].can_take(need) and machines[j] == Machine { ..before[j], grant })
+    }
+
+    invariant 0
+      <= harmless_left
+      <= before[i..].count(
+        machine => machine.can_take(need) and not machine.is_lost(grant, reservation)
+      )
+    invariant 0
+      <= spare_left
+      <= before[i..].count(
+        machine => machine.can_take(need) and machine.is_lost(grant, reservation)
+      )
+    invariant granted(machines, grant.position) + harmless_left + spare_left
+      == granted(before, grant.position) + need.machines
+    invariant if reservation is some(reserved) {
+      machines.count(machine => machine.serves(reserved)) - spare_left
+        >= before.count(machine => machine.serves(reserved)) - spare_wanted
+    }
+
+    if not machines[i].can_take(need) { continue }
+    edit left = if machines[i].is_lost(grant, reservation) { spare_left } else { harmless_left }
+    if left > 0 {
+      machines[i].grant = grant
+      left -= 1
+    }
+  }
+
+  true
+}
+
+// How many machines a reservation can lose.
+fn spare(machines: [Machine], reserved: Reservation) -> Int {
+  reliable = machines.count(machine => machine.serves(reserved) and not machine.is_doubtful)
+  max(reliable - reserved.need.machines, 0)
+}
+
+// Returns none if too few machines have enough memory.
+fn earliest_start(machines: [Machine], need: Need) -> Moment? {
+  claim (result is none)
+    == (machines.count(machine => machine.memory >= need.memory) < need.machines)
+  claim if result is some(start) {
+    machines.count(machine => machine.memory >= need.memory and machine.booked_until() <= start)
+      >= need.machines
+  }
+
+  claim if result is some(start) {
+    machines.count(machine => machine.memory >= need.memory and machine.booked_until() < start)
+      < need.machines
+  }
+
+  if machines.count(machine => machine.memory >= need.memory) < need.machines { return none }
+  suitable = machines.filter(machine => machine.memory >= need.memory)
+  nth_earliest(suitable.map(machine => machine.booked_until()), need.machines)
+}
+
+// `n` counts from 1.
+fn nth_earliest(times: [Moment], n: Int) -> Moment {
+  require 1 <= n <= times.size
+  claim times.count(time => time <= result) >= n and times.count(time => time < result) < n
+
+  sorted = times.sorted()
+  nth = sorted[n - 1]
+
+  // The times up to this one are no later than it, and the rest are no earlier.
+  proof count_join(sorted[..n], sorted[n..], time => time <= nth)
+  prove sorted[..n].count(time => time <= nth) == n
+  proof count_join(sorted[..n - 1], sorted[n - 1..], time => time < nth)
+  prove sorted[n - 1..].count(time => time < nth) == 0
+  nth
+}
+
+fn Machine.can_take(self, need: Need) -> Bool {
+  @is_idle and @grant is none and @memory >= need.memory
+}
+
+fn Machine.booked_until(self) -> Moment { @grant?.until else @free_at }
+
+fn Machine.serves(self, reserved: Reservation) -> Bool {
+  @memory >= reserved.need.memory and @booked_until() <= reserved.start
+}
+
+// Whether the reservation would lose this machine to the grant.
+fn Machine.is_lost(self, grant: Grant, reservation: Reservation?) -> Bool {
+  reservation is some(reserved) and @serves(reserved) and grant.until > reserved.start
+}
+
+// ## The terms of the claims
+
+spec fn granted(machines: [Machine], position: Int) -> Int {
+  machines.count(machine => machine.grant is some(grant) and grant.position == position)
+}
+
+spec fn has_sound_grant(machine: Machine, queue: [Request], now: Moment) -> Bool {
+  grant = machine.grant else return true
+  request = queue.get(grant.position) else return false
+  machine.is_idle
+    and request.can_start
+    and machine.memory >= request.need.memory
+    and grant.until == held_until(request.need, now)
+}
+
+// The job has its machines, or could never have them.
+spec fn is_settled(machines: [Machine], position: Int, request: Request) -> Bool {
+  granted(machines, position) == request.need.machines
+    or machines.count(machine => machine.memory >= request.need.memory) < request.need.machines
+}
+
+spec fn is_kept(machines: [Machine], reserved: Reservation) -> Bool {
+  ready = machines.count(machine => {
+    free_at = if machine.grant is some(grant) { grant.until } else { machine.free_at }
+    machine.memory >= reserved.need.memory and free_at <= reserved.start
+  })
+
+  ready >= reserved.need.machines
+}
+
+spec fn is_earliest(machines: [Machine], reserved: Reservation) -> Bool {
+  ready_sooner = machines.count(machine => {
+    free_at = if machine.grant is some(grant) and grant.position < reserved.position {
+      grant.until
+    } else {
+      machine.free_at
+    }
+
+    machine.memory >= reserved.need.memory and free_at < reserved.start
+  })
+
+  ready_sooner < reserved.need.machines
+}
