@@ -70,6 +70,26 @@ test "the same job sent on several connections at once is queued once" {
   })
 }
 
+test "only its owner can cancel a job, which then leaves the queue" {
+  with_server(() => {
+    sign_in("ann")
+    sign_in("bo", "bo")
+    expect send("ann", "SUBMIT north 4 1024 60 x") == "OK 1"
+    expect send("bo", "SUBMIT south 1 512 5 x") == "OK 2"
+    north = "job=1 name=north owner=ann machines=4 memory=1024 seconds=60 attempt=0"
+    south = "job=2 name=south owner=bo machines=1 memory=512 seconds=5 attempt=0"
+    expect send("bo", "QUEUE") == "OK 2\n{north} state=waiting\n{south} state=waiting"
+
+    expect send("bo", "CANCEL 1") == "ERR not_yours"
+    expect send("ann", "CANCEL 3") == "ERR missing"
+    expect send("ann", "CANCEL 1") == "OK"
+    expect send("ann", "CANCEL 1") == "ERR ended"
+    expect send("ann", "STATUS 1").starts_with("OK {north} state=canceled ended=")
+    expect send("ann", "QUEUE") == "OK 1\n{south} state=waiting"
+    expect send("ann", "QUEUE 2") == "OK 0"
+  })
+}
+
 test "a shutdown doesn't wait for an idle client" {
   with_server(() => {
     sign_in("ann")

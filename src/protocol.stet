@@ -1,5 +1,5 @@
 // Parses the lines that clients send. README.md lists them.
-import ./order { MachineCount, Mebibytes, Name, Need, Order, Seconds, Task }
+import ./order { JobId, MachineCount, Mebibytes, Name, Need, Order, Seconds, Task }
 import ./refusal { Refusal }
 
 pub const max_line_size = 2_048
@@ -7,7 +7,7 @@ pub const max_line_size = 2_048
 // A connection's first line.
 pub type Greeting = researcher(token: Text)
 
-pub type ResearcherRequest = submit(Order)
+pub type ResearcherRequest = submit(Order) | cancel(JobId) | status(JobId) | queue(after: JobId?)
 
 pub fn parse_greeting(line: [u8]) -> Greeting {
   match words_of(line)[..] {
@@ -29,7 +29,11 @@ pub fn parse_researcher_request(line: [u8]) -> ResearcherRequest {
       },
       task: Task.of(words[5..].join(" ")) else fail Refusal.bad,
     })
-    ["SUBMIT", ..] => fail Refusal.bad
+    ["CANCEL", id] => :cancel(parse_job_id(id))
+    ["STATUS", id] => :status(parse_job_id(id))
+    ["QUEUE"] => :queue(none)
+    ["QUEUE", after] => :queue(parse_job_id(after))
+    ["SUBMIT" | "CANCEL" | "STATUS" | "QUEUE", ..] => fail Refusal.bad
     else => fail Refusal.unknown
   }
 }
@@ -41,5 +45,6 @@ fn words_of(line: [u8]) -> List<Str> {
 }
 
 fn parse_number(word: Str) -> Int { word.parse_digits(10) else fail Refusal.bad }
+fn parse_job_id(word: Str) -> JobId { JobId.of(parse_number(word)) else fail Refusal.bad }
 fn parse_name(word: Str) -> Name { Name.of(word) else fail Refusal.bad }
 fn parse_memory(word: Str) -> Mebibytes { Mebibytes.of(parse_number(word)) else fail Refusal.bad }

@@ -4,6 +4,8 @@ pub type Refusal =
   | bad         // An argument is missing, extra, malformed or out of range.
   | denied      // The token is wrong.
   | name_taken  // A different job of this researcher's has that name.
+  | missing     // There's no such job.
+  | not_yours   // The job is another researcher's.
   | stale       // The server isn't waiting for that answer from this worker.
   | ended       // The job has already ended.
   | full        // A quota is used up.

@@ -1,7 +1,9 @@
 // Serves a researcher who has signed in. A write gets its reply only once it's on disk.
 import server/listener
+import ./gangs
 import ./protocol { ResearcherRequest }
-import ./state { save }
+import ./reports
+import ./state { database, save }
 
 const idle_timeout = 10m
 
@@ -23,5 +25,15 @@ pub fn serve(edit connection: listener.Connection, researcher: Str) {
 fn respond(researcher: Str, request: ResearcherRequest) -> Text {
   match request {
     :submit(order) => "OK {save((state, _) => state.submit(researcher, order))}"
+    :cancel(id) => {
+      save((state, tx) => {
+        tx.allow_when_full()
+        gangs.cancel(edit state, researcher, id, tx.now)
+      })
+
+      "OK"
+    }
+    :status(id) => reports.status(database.state(), id)
+    :queue(after) => reports.queue(database.state(), after)
   }
 }

@@ -9,22 +9,44 @@ import ./refusal { Refusal }
 
 const max_open_jobs = 10_000
 const max_open_jobs_per_owner = 1_000
+const max_jobs_kept = 100_000
 
-data JobIndexes { name: store.Index<(Text, Text)>, open_by_owner: store.Index<Text> }
+pub data JobIndexes {
+  name: store.Index<(Text, Text)>,
+  open: store.Index<JobId>,  // The jobs that haven't ended, oldest first.
+  open_by_owner: store.Index<Text>,
+  ended: store.Index<Moment>,
+}
 
-JobIndexes is store.Indexes<JobId, Job> {
-  fn add_keys(edit self, _id: JobId, job: Job) {
+pub JobIndexes is store.Indexes<JobId, Job> {
+  fn add_keys(edit self, id: JobId, job: Job) {
     @name.add_unique((job.owner, job.order.name))
-    @open_by_owner.add(job.owner)
+    if job.phase is :ended(_, at) {
+      @ended.add(at)
+    } else {
+      @open.add(id)
+      @open_by_owner.add(job.owner)
+    }
   }
 }
 
-pub type State { jobs: store.Table<JobId, Job, store.InMemory, JobIndexes> = store.Table() }
+pub type State {
+  pub readonly jobs: store.Table<JobId, Job, store.InMemory, JobIndexes> = store.Table(),
+}
 
 pub State is store.Tables
 
 pub State is saved_state.Stored {
-  fn rules(_before: State, _after: State, edit _tx: saved_state.Tx) {}
+  // This runs after every change, and nothing is saved if a rule is broken.
+  fn rules(before: State, after: State, edit tx: saved_state.Tx) {
+    jobs_are_kept = after.jobs.all_changes(before.jobs, (_, old_job, new_job) => {
+      earlier = old_job else return true
+      later = new_job else return earlier.phase is :ended(_, _)
+      later.owner == earlier.owner and later.order == earlier.order
+    })
+
+    tx.guard_rule("a job is never replaced, or removed before it ends", jobs_are_kept)
+  }
 }
 
 pub const database = saved_state.Database<State>.new()
@@ -38,19 +60,36 @@ pub fn save<T: Copy + Owned>(apply: saved_state.Edit<State, T, Refusal>) -> T {
   }
 }
 
+// ## Jobs
+
+pub fn State.job(self, id: JobId) -> Job { @jobs.get(id) else fail Refusal.missing }
+
+// Returns the job as it is after the edit.
+pub fn State.edit_job(edit self, id: JobId, make_edit: fn(edit Job) fails Refusal) -> Job {
+  var job = @job(id)
+  make_edit(edit job)
+  @jobs.put(id, job)
+  job
+}
+
 // Sending the same order again returns the same id, so it's safe to retry after a lost reply.
-pub fn State.submit(edit self, owner: Str, order: Order) -> JobId {
+pub fn State.submit(edit self, owner: Str, order: Order, max_kept: Int = max_jobs_kept) -> JobId {
   if @jobs.find(it => it.name, (owner, order.name)) is some((id, earlier)) {
     if earlier.order != order { fail Refusal.name_taken }
     return id
   }
 
-  if @jobs.all_by(it => it.open_by_owner).count() >= max_open_jobs
+  if @jobs.all_by(it => it.open).count() >= max_open_jobs
       or @jobs.count_by(it => it.open_by_owner, owner) >= max_open_jobs_per_owner {
     fail Refusal.full
   }
 
   id: JobId = (@jobs.all().reversed().limit(1).keys().first() else 0) + 1
   @jobs.insert(id, Job(owner, order))
+
+  // This comes after the insert, so the highest id is always in the table and none is used twice.
+  excess = max(@jobs.size() - max_kept, 0)
+  for ended in @jobs.all_by(it => it.ended).limit(excess).keys() { @jobs.remove(ended) }
+
   id
 }

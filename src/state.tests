@@ -1,0 +1,47 @@
+import ./job { Recall }
+import ./order { Name, Need }
+
+fn order_named(name: Name) -> Order {
+  Order { name, need: Need { machines: 1, memory: 1, time_limit: 1 }, task: "x" }
+}
+
+fn State.cancel_at(edit self, id: JobId, second: Int) {
+  _ = @edit_job(id, job => job.recall(Recall { cause: :canceled }, Moment.from_seconds(second)))
+}
+
+fn is_allowed(before: State, make_edit: fn(edit State) fails Refusal) -> Bool {
+  var after = copy before, tx = saved_state.fake_tx("", Moment.epoch())
+  make_edit(edit after)
+  saved_state.run_rules(before, after, edit tx)
+  tx.broken_rule is none
+}
+
+test "a researcher who has used up their quota doesn't shut out the others" {
+  var state = State {}
+  for i in 0..1_000 { _ = state.submit("ann", order_named("{i}")) }
+  expect state.submit("ann", order_named("more")) fails :full
+  expect state.submit("ann", order_named("0")) == 1
+  expect state.submit("bo", order_named("more")) == 1_001
+
+  state.cancel_at(1, 0)
+  expect state.submit("ann", order_named("more")) == 1_002
+}
+
+test "the job that ended first is forgotten first, and its id isn't used again" {
+  var state = State {}
+  for name in ["a", "b", "c"] { _ = state.submit("ann", order_named(name), max_kept: 3) }
+  state.cancel_at(3, 10)
+  state.cancel_at(2, 20)
+  expect state.submit("ann", order_named("d"), max_kept: 3) == 4
+  expect state.jobs.all().keys() == [1, 2, 4]
+}
+
+test "a change that loses an open job is refused" {
+  var state = State {}
+  _ = state.submit("ann", order_named("a"))
+  expect not is_allowed(state, draft => draft.jobs.remove(1))
+  expect not is_allowed(state, draft => draft.jobs.put(1, Job("bo", order_named("a"))))
+
+  state.cancel_at(1, 0)
+  expect is_allowed(state, draft => draft.jobs.remove(1))
+}
