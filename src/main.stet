@@ -1,7 +1,7 @@
 // gangq --listen HOST:PORT [--data DIR]
 //
 // A queue that starts a job on many workers at once, or on none. README.md has the protocol.
-// RESEARCHER_TOKENS holds comma-separated name:token pairs.
+// RESEARCHER_TOKENS and WORKER_TOKENS hold comma-separated name:token pairs.
 import cli
 import net
 import system
@@ -9,6 +9,8 @@ import tasks
 import server/config
 import server/listener
 import server/saved_state
+import ./presence { Presence, Sessions }
+import ./scheduler { Alarm, Bell }
 import ./state { database }
 import ./talk
 
@@ -25,6 +27,7 @@ fn run_listener(address: net.Address, tokens: talk.Tokens) {
     port => Console.line("listening on {address.line_with_port(port)}"),
     connection => talk.handle_connection(edit connection, tokens),
     talk.send_goodbye,
+    background: scheduler.run,
   )
   if not has_listened { tasks.quit(1) }
 }
@@ -32,9 +35,15 @@ fn run_listener(address: net.Address, tokens: talk.Tokens) {
 fn main() {
   system.private_file_modes()  // so that this machine's other users can't read what it saves
   options = cli.read<Options>("gangq")
-  tokens = talk.Tokens { researchers: config.tokens_from_env("RESEARCHER_TOKENS") }
+  tokens = talk.Tokens {
+    researchers: config.tokens_from_env("RESEARCHER_TOKENS"),
+    workers: config.tokens_from_env("WORKER_TOKENS"),
+  }
+
   data: Path = options.data?.path() else "data"
-  with saved_state.Store = database.open_in(data, saved_state.Options {}) {
+  with saved_state.Store = database.open_in(data, saved_state.Options {}),
+      Presence = Sessions(),
+      Alarm = Bell() {
     database.upkeep().run(() => run_listener(options.listen, tokens))
   }
 }

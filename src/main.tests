@@ -1,6 +1,6 @@
 // These tests run the real main on a simulated network, disk and clock.
 import tasks
-import server/scenarios { checkpoint, power_loss, send_sigterm, start, write_bytes }
+import server/scenarios { checkpoint, close, power_loss, send_sigterm, start, wait, write_bytes }
 
 with scenarios
 
@@ -11,6 +11,7 @@ fn with_server(scenario: fn()) {
       "--listen",
       "127.0.0.1:8090",
       "RESEARCHER_TOKENS=ann:ann-0123456789abcdef,bo:bo-0123456789abcdef",
+      "WORKER_TOKENS=cluster:cluster-0123456789abcdef",
     ],
     scenario,
   )
@@ -27,16 +28,36 @@ fn sign_in(connection: Str, researcher: Str = "ann") {
   expect send(connection, "RESEARCHER {researcher}-0123456789abcdef") == "OK"
 }
 
+fn greet_as(worker: Str, memory: Int = 1024) -> Text {
+  "WORKER cluster-0123456789abcdef {worker} {memory}"
+}
+
+// Each worker's connection has the worker's name.
+fn join(workers: [Str]) {
+  for worker in workers { expect send(worker, greet_as(worker)) == "OK" }
+}
+
+// Lets time pass, during which these workers stay in touch and are told nothing.
+fn keep_alive(workers: [Str], seconds: Int) {
+  for _ in 0..seconds by 10 {
+    wait(10s)
+    for worker in workers { expect send(worker, "PING") == "OK" }
+  }
+}
+
 // ## Researchers
 
 test "a wrong token, or a line that isn't a command, closes the connection" {
   with_server(() => {
     for (lines, expected) in [
       ("RESEARCHER guess\n", "ERR denied\n"),
+      ("RESEARCHER cluster-0123456789abcdef\n", "ERR denied\n"),
+      ("WORKER ann-0123456789abcdef a 1\n", "ERR denied\n"),
+      ("{greet_as("a")}\n", "OK\nERR unknown\n"),
       ("", "ERR unknown\n"),
       ("RESEARCHER ann-0123456789abcdef\nHELLO\n", "OK\nERR unknown\n"),
     ] {
-      reply = write_bytes("stranger-{lines.size}", "{lines}SUBMIT a 1 1 1 x\n", 1s)
+      reply = write_bytes("stranger {lines.trim()}", "{lines}SUBMIT a 1 1 1 x\n", 1s)
       expect reply.bytes().utf8_lossy() == expected and reply.is_closed()
     }
 
@@ -97,5 +118,35 @@ test "a shutdown doesn't wait for an idle client" {
     send_sigterm()
     expect since.exit_codes() == [0]
     expect checkpoint().at - since.at < 1000
+  })
+}
+
+// ## Workers
+
+test "a worker that hangs up or falls silent is away, and is later forgotten" {
+  with_server(() => {
+    sign_in("ann")
+    join(["a", "b", "c"])
+    close("b")
+    keep_alive(["a"], 40)
+    expect send("ann", "WORKERS").lines() == [
+      "OK 3",
+      "worker=a memory=1024 link=connected",
+      "worker=b memory=1024 link=away",
+      "worker=c memory=1024 link=away",
+    ]
+
+    expect send("b", greet_as("b", 64)) == "OK"
+    keep_alive(["a", "b"], 300)
+    expect send("ann", "WORKERS").lines()
+      == ["OK 2", "worker=a memory=1024 link=connected", "worker=b memory=64 link=connected"]
+  })
+}
+
+test "of several agents that call in at once with one name, just one gets it" {
+  with_server(() => {
+    replies = simulate(only: [], () => tasks.map_index(3, i => send("agent-{i}", greet_as("a"))))
+    expect replies.sorted() == ["ERR name_taken", "ERR name_taken", "OK"]
+    expect send("latecomer", greet_as("a")) == "ERR name_taken"
   })
 }

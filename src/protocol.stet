@@ -5,14 +5,22 @@ import ./refusal { Refusal }
 pub const max_line_size = 2_048
 
 // A connection's first line.
-pub type Greeting = researcher(token: Text)
+pub type Greeting = researcher(token: Text) | worker(token: Text, name: Name, memory: Mebibytes)
 
-pub type ResearcherRequest = submit(Order) | cancel(JobId) | status(JobId) | queue(after: JobId?)
+pub type ResearcherRequest =
+  | submit(Order)
+  | cancel(JobId)
+  | status(JobId)
+  | queue(after: JobId?)
+  | workers
+
+pub type WorkerRequest = ping
 
 pub fn parse_greeting(line: [u8]) -> Greeting {
   match words_of(line)[..] {
     ["RESEARCHER", token] => :researcher(token)
-    ["RESEARCHER", ..] => fail Refusal.bad
+    ["WORKER", token, name, memory] => :worker(token, parse_name(name), parse_memory(memory))
+    ["RESEARCHER" | "WORKER", ..] => fail Refusal.bad
     else => fail Refusal.unknown
   }
 }
@@ -33,7 +41,16 @@ pub fn parse_researcher_request(line: [u8]) -> ResearcherRequest {
     ["STATUS", id] => :status(parse_job_id(id))
     ["QUEUE"] => :queue(none)
     ["QUEUE", after] => :queue(parse_job_id(after))
-    ["SUBMIT" | "CANCEL" | "STATUS" | "QUEUE", ..] => fail Refusal.bad
+    ["WORKERS"] => :workers
+    ["SUBMIT" | "CANCEL" | "STATUS" | "QUEUE" | "WORKERS", ..] => fail Refusal.bad
+    else => fail Refusal.unknown
+  }
+}
+
+pub fn parse_worker_request(line: [u8]) -> WorkerRequest {
+  match words_of(line)[..] {
+    ["PING"] => :ping
+    ["PING", ..] => fail Refusal.bad
     else => fail Refusal.unknown
   }
 }

@@ -3,7 +3,7 @@ pub type Refusal =
   | unknown     // There's no such command for this kind of client.
   | bad         // An argument is missing, extra, malformed or out of range.
   | denied      // The token is wrong.
-  | name_taken  // A different job of this researcher's has that name.
+  | name_taken  // A connected worker has that name, or a different job of this researcher's does.
   | missing     // There's no such job.
   | not_yours   // The job is another researcher's.
   | stale       // The server isn't waiting for that answer from this worker.

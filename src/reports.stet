@@ -1,7 +1,8 @@
 // The replies to the requests that only read.
 import ./job { Job }
-import ./order { JobId }
+import ./order { JobId, Name }
 import ./state { State }
+import ./worker { Worker }
 
 const jobs_per_page = 1_000
 
@@ -18,6 +19,10 @@ pub fn status(state: State, id: JobId) -> Text {
 pub fn queue(state: State, after: JobId?) -> Text {
   page = state.jobs.all_by(it => it.open).after(after).limit(jobs_per_page)
   listing(page.map(row => describe_job(row.key(), row.value())))
+}
+
+pub fn workers(state: State) -> Text {
+  listing(state.workers.all().map(row => describe_worker(row.key(), row.value())))
 }
 
 fn listing(lines: [Text]) -> Text {
@@ -44,4 +49,9 @@ fn describe_job(id: JobId, job: Job) -> Text {
   }
 
   line
+}
+
+fn describe_worker(name: Name, worker: Worker) -> Text {
+  link = if worker.link is :connected(_) { "connected" } else { "away" }
+  "worker={name} memory={worker.memory} link={link}"
 }

@@ -35,5 +35,6 @@ fn respond(researcher: Str, request: ResearcherRequest) -> Text {
     }
     :status(id) => reports.status(database.state(), id)
     :queue(after) => reports.queue(database.state(), after)
+    :workers => reports.workers(database.state())
   }
 }

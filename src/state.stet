@@ -4,12 +4,14 @@ import server/rules
 import server/saved_state
 import server/store
 import ./job { Job }
-import ./order { JobId, Order }
+import ./order { JobId, Name, Order }
 import ./refusal { Refusal }
+import ./worker { Worker }
 
 const max_open_jobs = 10_000
 const max_open_jobs_per_owner = 1_000
 const max_jobs_kept = 100_000
+const max_workers = 2_048
 
 pub data JobIndexes {
   name: store.Index<(Text, Text)>,
@@ -32,6 +34,7 @@ pub JobIndexes is store.Indexes<JobId, Job> {
 
 pub type State {
   pub readonly jobs: store.Table<JobId, Job, store.InMemory, JobIndexes> = store.Table(),
+  pub readonly workers: store.Table<Name, Worker> = store.Table(),
 }
 
 pub State is store.Tables
@@ -93,3 +96,16 @@ pub fn State.submit(edit self, owner: Str, order: Order, max_kept: Int = max_job
 
   id
 }
+
+// ## Workers
+
+pub fn State.add_worker(edit self, name: Name, take worker: Worker) {
+  if @workers.size() >= max_workers { fail Refusal.full }
+  @workers.insert(name, worker)
+}
+
+pub fn State.edit_worker(edit self, name: Name, make_edit: fn(edit Worker)) {
+  if not @workers.update(name, make_edit) { panic("a worker is only edited while it's known") }
+}
+
+pub fn State.forget_worker(edit self, name: Name) { @workers.remove(name) }

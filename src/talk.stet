@@ -6,6 +6,7 @@ import server/listener
 import ./protocol
 import ./refusal { Refusal }
 import ./researcher_session
+import ./worker_session
 
 pub const options: listener.Options = listener.Options {
   idle_timeout: 30s,
@@ -13,7 +14,7 @@ pub const options: listener.Options = listener.Options {
   shutdown_timeout: 4s,
 }
 
-pub data Tokens { researchers: config.Tokens }
+pub data Tokens { researchers: config.Tokens, workers: config.Tokens }
 
 // A refusal that gets this far closes the connection. The client either hasn't signed in or may be
 // speaking another protocol, so its later lines mustn't run as commands.
@@ -29,6 +30,10 @@ fn sign_in_and_serve(edit connection: listener.Connection, tokens: Tokens) {
     :researcher(token) => {
       researcher = owner_of(connection.socket, token, tokens.researchers)
       researcher_session.serve(edit connection, researcher)
+    }
+    :worker(token, name, memory) => {
+      _ = owner_of(connection.socket, token, tokens.workers)
+      worker_session.serve(edit connection, name, memory)
     }
   }
 }

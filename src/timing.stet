@@ -1,8 +1,14 @@
 // How long the server waits for a worker.
 import ./order { Need }
 
-pub const accept_timeout = 10s  // for every member to accept an offer
-pub const stop_timeout = 30s    // for a member to stop after a recall
+pub const accept_timeout = 10s   // for every member to accept an offer
+pub const stop_timeout = 30s     // for a member to stop after a recall
+pub const silence_timeout = 30s  // for any line, before the worker counts as having disappeared
+
+// How long the schedule still counts on a worker that has disappeared. Without this, a restart of
+// the server or of one agent would let younger jobs take the machines that a big job is waiting
+// for.
+pub const away_timeout = 5m
 
 // The latest that a job which is offered now can keep its machines. Its members may take until the
 // last moment to accept, run to the time limit, and then take until the last moment to stop.

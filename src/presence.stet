@@ -1,0 +1,24 @@
+// Which workers have a connection open. This is kept in memory, so it's right even when the disk
+// fails, and it's empty after a restart. The scheduler brings the stored workers into line with it.
+import ./order { Name }
+
+pub shared port Presence = Sessions { enter, leave, is_open }
+
+pub type Sessions { by_name: Map<Text, Text> = Map() }
+
+pub fn Sessions.new() -> Sessions { Sessions {} }
+
+// Returns false if another connection has that name.
+pub fn Sessions.enter(edit self, name: Name, session: Str) -> Bool {
+  if @by_name.has(name) { return false }
+  @by_name[name] = session
+  true
+}
+
+pub fn Sessions.leave(edit self, name: Name, session: Str) {
+  if @is_open(name, session) { @by_name.swap_remove(name) }
+}
+
+pub fn Sessions.is_open(self, name: Name, session: Str) -> Bool {
+  @by_name.get(name) is some(current) and current == session
+}

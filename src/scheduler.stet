@@ -1,0 +1,53 @@
+// The background task that does whatever no client is waiting for. It makes a pass every second,
+// and after each request that changes something. One pass serves all the requests before it.
+import tasks
+import server/listener
+import ./gangs { Departure }
+import ./presence { Presence }
+import ./state { database, save }
+
+const pass_interval = 1s
+const alarm_rang = tasks.Notify.new()
+
+pub shared port Alarm = Bell { ring, reset, has_rung }
+
+pub type Bell { is_ringing: Bool = false }
+
+pub fn Bell.new() -> Bell { Bell {} }
+
+pub fn Bell.ring(edit self) {
+  @is_ringing = true
+  alarm_rang.wake_all()
+}
+
+pub fn Bell.reset(edit self) { @is_ringing = false }
+pub fn Bell.has_rung(self) -> Bool { @is_ringing }
+
+// Workers that are cut off by a shutdown are left for the next run to find, so that their time to
+// come back counts from when they can.
+pub fn run() {
+  while not tasks.is_canceled() and not listener.is_stopping() {
+    Alarm.reset()
+    tasks.isolated(make_pass) catch e { Log.line("a scheduling pass failed: {e}") }
+    _ = alarm_rang.wait_until(pass_interval, () => Alarm.has_rung())
+  }
+}
+
+fn make_pass() {
+  departures = find_departures()
+  save((state, tx) => {
+    tx.allow_when_full()
+    gangs.advance(edit state, departures, tx.now)
+  }) catch _ {}  // `save` has logged why, and the next pass will try again.
+}
+
+fn find_departures() -> List<Departure> {
+  var departures = List<Departure>()
+  for (name, worker) in database.state().workers.all().to_list() {
+    if worker.link is :connected(session) and not Presence.is_open(name, session) {
+      departures.push(Departure { name, session })
+    }
+  }
+
+  departures
+}
