@@ -1,5 +1,6 @@
 // These tests run the real main on a simulated network, disk and clock.
 import tasks
+import time
 import server/scenarios { checkpoint, close, power_loss, send_sigterm, start, wait, write_bytes }
 
 with scenarios
@@ -24,6 +25,20 @@ fn send(connection: Str, line: Str) -> Text {
   write_bytes(connection, "{line}\n", 1s).bytes().utf8_lossy().trim_end()
 }
 
+// Returns the lines that the connection has been sent since it was last read.
+fn receive(connection: Str) -> Text {
+  write_bytes(connection, "", 100ms).bytes().utf8_lossy().trim_end()
+}
+
+// Returns one field of a job's status, as seen on the connection "ann", or "" if it's left out.
+fn field(id: Int, key: Str) -> Text {
+  for word in send("ann", "STATUS {id}").words() {
+    if word.strip_prefix("{key}=") is some(value) { return value }
+  }
+
+  ""
+}
+
 fn sign_in(connection: Str, researcher: Str = "ann") {
   expect send(connection, "RESEARCHER {researcher}-0123456789abcdef") == "OK"
 }
@@ -42,6 +57,16 @@ fn keep_alive(workers: [Str], seconds: Int) {
   for _ in 0..seconds by 10 {
     wait(10s)
     for worker in workers { expect send(worker, "PING") == "OK" }
+  }
+}
+
+// Has these workers accept the offer that each is holding. `attempt` is a job's id and its number.
+fn accept_all(workers: [Str], attempt: Str) {
+  for worker in workers { expect receive(worker).starts_with("OFFER {attempt} ") }
+  replies = workers.map(worker => send(worker, "ACCEPT {attempt}"))
+  for rank, worker in workers {
+    lines = "{replies[rank]}\n{receive(worker)}".words().list().join(" ")
+    expect lines == "OK START {attempt} {rank} {workers[0]}"
   }
 }
 
@@ -131,15 +156,18 @@ test "a worker that hangs up or falls silent is away, and is later forgotten" {
     keep_alive(["a"], 40)
     expect send("ann", "WORKERS").lines() == [
       "OK 3",
-      "worker=a memory=1024 link=connected",
-      "worker=b memory=1024 link=away",
-      "worker=c memory=1024 link=away",
+      "worker=a memory=1024 link=connected state=idle",
+      "worker=b memory=1024 link=away state=idle",
+      "worker=c memory=1024 link=away state=idle",
     ]
 
     expect send("b", greet_as("b", 64)) == "OK"
     keep_alive(["a", "b"], 300)
-    expect send("ann", "WORKERS").lines()
-      == ["OK 2", "worker=a memory=1024 link=connected", "worker=b memory=64 link=connected"]
+    expect send("ann", "WORKERS").lines() == [
+      "OK 2",
+      "worker=a memory=1024 link=connected state=idle",
+      "worker=b memory=64 link=connected state=idle",
+    ]
   })
 }
 
@@ -148,5 +176,81 @@ test "of several agents that call in at once with one name, just one gets it" {
     replies = simulate(only: [], () => tasks.map_index(3, i => send("agent-{i}", greet_as("a"))))
     expect replies.sorted() == ["ERR name_taken", "ERR name_taken", "OK"]
     expect send("latecomer", greet_as("a")) == "ERR name_taken"
+  })
+}
+
+// ## Gangs
+
+test "a job starts once all have accepted, and completes once all have confirmed" {
+  with_server(() => {
+    sign_in("ann")
+    join(["a"])
+    expect send("ann", "SUBMIT north 2 512 60 rtm  --line 7") == "OK 1"
+    expect receive("a") == ""
+    expect send("small", greet_as("small", 511)) == "OK"
+    expect send("b", greet_as("b")) == "OK\nOFFER 1 1 2 512 60 rtm  --line 7"
+    expect receive("a") == "OFFER 1 1 2 512 60 rtm  --line 7"
+
+    expect send("a", "ACCEPT 1 1") == "OK"
+    for (worker, line) in [
+      ("a", "ACCEPT 1 1"),
+      ("small", "ACCEPT 1 1"),
+      ("b", "ACCEPT 1 2"),
+      ("b", "DONE 1 1"),
+    ] {
+      expect send(worker, line) == "ERR stale"
+    }
+
+    expect send("b", "ACCEPT 1") == "ERR bad"
+    expect field(1, "state") == "offered"
+      and field(1, "members") == "a,b"
+      and field(1, "awaited") == "b"
+    expect send("b", "ACCEPT 1 1") == "OK\nSTART 1 1 1 a"
+    expect receive("a") == "START 1 1 0 a"
+
+    expect send("a", "DONE 1 1") == "OK"
+    expect send("a", "DONE 1 1") == "ERR stale"
+    expect field(1, "state") == "running"
+    expect send("b", "DONE 1 1") == "OK"
+    expect field(1, "state") == "completed"
+  })
+}
+
+test "a short job fills the gap, and a long one waits for the big job" {
+  with_server(() => {
+    sign_in("ann")
+    join(["a", "b"])
+    expect send("ann", "SUBMIT first 1 1 600 x") == "OK 1"
+    accept_all(["a"], "1 1")
+    expect send("ann", "SUBMIT big 2 1 600 x") == "OK 2"
+    reserved = field(2, "reserved")
+    expect time.parse(reserved) == time.parse(field(1, "deadline")).map(deadline => deadline + 30s)
+
+    expect send("ann", "SUBMIT long 1 1 600 x") == "OK 3"
+    expect send("ann", "SUBMIT short 1 1 500 x") == "OK 4"
+    accept_all(["b"], "4 1")
+    expect field(2, "reserved") == reserved and field(3, "reserved") == ""
+
+    expect send("b", "DONE 4 1") == "OK"
+    expect send("a", "DONE 1 1") == "OK\nOFFER 2 1 2 1 600 x"
+    expect receive("b") == "OFFER 2 1 2 1 600 x"
+  })
+}
+
+test "members that answer at the same time start once and complete once" {
+  with_server(() => {
+    workers: List<Str> = ["a", "b", "c"]
+    sign_in("ann")
+    join(workers)
+    expect send("ann", "SUBMIT north 3 1 60 x") == "OK 1"
+    for worker in workers { expect receive(worker) == "OFFER 1 1 3 1 60 x" }
+
+    simulate(only: [], () => {
+      replies = tasks.map(workers, worker => "{send(worker, "ACCEPT 1 1")}\n{receive(worker)}")
+      for rank, reply in replies { expect reply.trim_end() == "OK\nSTART 1 1 {rank} a" }
+      expect tasks.map(workers, worker => send(worker, "DONE 1 1")) == ["OK", "OK", "OK"]
+    })
+
+    expect field(1, "state") == "completed"
   })
 }

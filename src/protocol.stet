@@ -1,6 +1,7 @@
 // Parses the lines that clients send. README.md lists them.
 import ./order { JobId, MachineCount, Mebibytes, Name, Need, Order, Seconds, Task }
 import ./refusal { Refusal }
+import ./worker { Assignment }
 
 pub const max_line_size = 2_048
 
@@ -14,7 +15,8 @@ pub type ResearcherRequest =
   | queue(after: JobId?)
   | workers
 
-pub type WorkerRequest = ping
+pub type WorkerRequest = ping | answer(Answer, Assignment)
+pub type Answer = accept | done
 
 pub fn parse_greeting(line: [u8]) -> Greeting {
   match words_of(line)[..] {
@@ -48,11 +50,19 @@ pub fn parse_researcher_request(line: [u8]) -> ResearcherRequest {
 }
 
 pub fn parse_worker_request(line: [u8]) -> WorkerRequest {
-  match words_of(line)[..] {
+  words = words_of(line)
+  match words[..] {
     ["PING"] => :ping
     ["PING", ..] => fail Refusal.bad
+    ["ACCEPT", ..] => :answer(:accept, parse_assignment(words))
+    ["DONE", ..] => :answer(:done, parse_assignment(words))
     else => fail Refusal.unknown
   }
+}
+
+fn parse_assignment(words: [Str]) -> Assignment {
+  [_, id, attempt] = words else fail Refusal.bad
+  Assignment { job: parse_job_id(id), attempt: parse_number(attempt) }
 }
 
 // Splits at each single space, so that a task keeps its own spacing.

@@ -1,14 +1,14 @@
-// The replies to the requests that only read.
+// The lines that describe the State to clients.
 import ./job { Job }
 import ./order { JobId, Name }
 import ./state { State }
-import ./worker { Worker }
+import ./worker { Duty, Worker }
 
 const jobs_per_page = 1_000
 
 pub fn status(state: State, id: JobId) -> Text {
   job = state.job(id)
-  var reply = "OK {describe_job(id, job)}"
+  var reply = "OK {describe_job(state, id, job)}"
   if job.gang() is some(gang) {
     reply.add(" members={gang.members.join(",")} awaited={gang.awaited.join(",")}")
   }
@@ -18,11 +18,25 @@ pub fn status(state: State, id: JobId) -> Text {
 
 pub fn queue(state: State, after: JobId?) -> Text {
   page = state.jobs.all_by(it => it.open).after(after).limit(jobs_per_page)
-  listing(page.map(row => describe_job(row.key(), row.value())))
+  listing(page.map(row => describe_job(state, row.key(), row.value())))
 }
 
 pub fn workers(state: State) -> Text {
   listing(state.workers.all().map(row => describe_worker(row.key(), row.value())))
+}
+
+// What a worker is told when it's given this duty.
+pub fn notice(state: State, duty: Duty) -> Text? {
+  match duty {
+    :idle => none
+    :offered(assignment) => {
+      order = state.jobs.read(assignment.job, job => job.order) else panic("an open job is kept")
+      need = order.need
+      "OFFER {assignment.job} {assignment.attempt} {need.machines} {need.memory} {need.time_limit} {order.task}"
+    }
+    :running(assignment, rank, leader) =>
+      "START {assignment.job} {assignment.attempt} {rank} {leader}"
+  }
 }
 
 fn listing(lines: [Text]) -> Text {
@@ -31,7 +45,7 @@ fn listing(lines: [Text]) -> Text {
   reply
 }
 
-fn describe_job(id: JobId, job: Job) -> Text {
+fn describe_job(state: State, id: JobId, job: Job) -> Text {
   need = job.order.need
   var line = "job={id} name={job.order.name} owner={job.owner}"
   line.add(" machines={need.machines} memory={need.memory} seconds={need.time_limit}")
@@ -43,6 +57,10 @@ fn describe_job(id: JobId, job: Job) -> Text {
     :ended(outcome, at) => " state={outcome.name} ended={at}"
   })
 
+  if job.phase is :waiting and state.reservations.get(id) is some(reservation) {
+    line.add(" reserved={reservation.start}")
+  }
+
   if job.last_recall is some(recall) {
     line.add(" recalled={recall.cause.name}")
     if recall.member is some(member) { line.add(" by={member}") }
@@ -53,5 +71,11 @@ fn describe_job(id: JobId, job: Job) -> Text {
 
 fn describe_worker(name: Name, worker: Worker) -> Text {
   link = if worker.link is :connected(_) { "connected" } else { "away" }
-  "worker={name} memory={worker.memory} link={link}"
+  duty: Text = match worker.duty {
+    :idle => "idle"
+    :offered(assignment) => "offered job={assignment.job}"
+    :running(assignment, _, _) => "running job={assignment.job}"
+  }
+
+  "worker={name} memory={worker.memory} link={link} state={duty}"
 }

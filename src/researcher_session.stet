@@ -3,6 +3,7 @@ import server/listener
 import ./gangs
 import ./protocol { ResearcherRequest }
 import ./reports
+import ./scheduler { Alarm }
 import ./state { database, save }
 
 const idle_timeout = 10m
@@ -24,13 +25,13 @@ pub fn serve(edit connection: listener.Connection, researcher: Str) {
 
 fn respond(researcher: Str, request: ResearcherRequest) -> Text {
   match request {
-    :submit(order) => "OK {save((state, _) => state.submit(researcher, order))}"
+    :submit(order) => {
+      id = save((state, _) => state.submit(researcher, order))
+      Alarm.ring()
+      "OK {id}"
+    }
     :cancel(id) => {
-      save((state, tx) => {
-        tx.allow_when_full()
-        gangs.cancel(edit state, researcher, id, tx.now)
-      })
-
+      scheduler.save_and_schedule((state, now) => gangs.cancel(edit state, researcher, id, now))
       "OK"
     }
     :status(id) => reports.status(database.state(), id)

@@ -4,7 +4,8 @@ import tasks
 import server/listener
 import ./gangs { Departure }
 import ./presence { Presence }
-import ./state { database, save }
+import ./refusal { Refusal }
+import ./state { database, save, State }
 
 const pass_interval = 1s
 const alarm_rang = tasks.Notify.new()
@@ -22,6 +23,16 @@ pub fn Bell.ring(edit self) {
 
 pub fn Bell.reset(edit self) { @is_ringing = false }
 pub fn Bell.has_rung(self) -> Bool { @is_ringing }
+
+// Saves a change that has to work even when there's no room for new jobs, and asks for a pass.
+pub fn save_and_schedule(apply: pure fn(edit State, Moment) fails Refusal uses nothing) {
+  save((state, tx) => {
+    tx.allow_when_full()
+    apply(edit state, tx.now)
+  })
+
+  Alarm.ring()
+}
 
 // Workers that are cut off by a shutdown are left for the next run to find, so that their time to
 // come back counts from when they can.

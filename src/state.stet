@@ -32,9 +32,14 @@ pub JobIndexes is store.Indexes<JobId, Job> {
   }
 }
 
+pub data Reservation { start: Moment }
+
 pub type State {
   pub readonly jobs: store.Table<JobId, Job, store.InMemory, JobIndexes> = store.Table(),
   pub readonly workers: store.Table<Name, Worker> = store.Table(),
+
+  // This has one row at most. A change to a plain field would wake every worker's connection.
+  pub readonly reservations: store.Table<JobId, Reservation> = store.Table(),
 }
 
 pub State is store.Tables
@@ -95,6 +100,17 @@ pub fn State.submit(edit self, owner: Str, order: Order, max_kept: Int = max_job
   for ended in @jobs.all_by(it => it.ended).limit(excess).keys() { @jobs.remove(ended) }
 
   id
+}
+
+pub fn State.set_reservation(edit self, reservation: (JobId, Moment)?) {
+  for id in @reservations.all().keys() {
+    if reservation?.0 != id { @reservations.remove(id) }
+  }
+
+  // Most passes change nothing, and then nothing should be written.
+  if reservation is some((id, start)) and @reservations.get(id)?.start != start {
+    @reservations.put(id, Reservation { start })
+  }
 }
 
 // ## Workers

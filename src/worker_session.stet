@@ -6,9 +6,11 @@ import ./order { Mebibytes, Name }
 import ./presence { Presence }
 import ./protocol { WorkerRequest }
 import ./refusal { Refusal }
+import ./reports
 import ./scheduler { Alarm }
-import ./state { save }
+import ./state { database, State }
 import ./timing { silence_timeout }
+import ./worker { Duty }
 
 // However the connection ends, even in a panic, its Session is dropped, and that runs the cleanup.
 unique type Session { name: Name, id: Text } cleanup end_session(name, id)
@@ -18,22 +20,30 @@ fn end_session(name: Name, id: Str) {
   Alarm.ring()
 }
 
+// There's no outbox. The worker is told its stored duty whenever that changes, so it only hears of
+// what's on disk, and one that falls behind skips to the latest.
 pub fn serve(edit connection: listener.Connection, name: Name, memory: Mebibytes) {
   session = Session { name, id: "{uuid.v4(Random.bytes(16))}" }
   if not Presence.enter(name, session.id) { fail Refusal.name_taken }
-  save((state, tx) => {
-    tx.allow_when_full()
-    gangs.join(edit state, name, memory, session.id)
-  })
-
-  Alarm.ring()
+  scheduler.save_and_schedule((state, _) => gangs.join(edit state, name, memory, session.id))
 
   connection.idle_timeout = silence_timeout
   connection.send("OK\n")
+  var told: Duty = :idle
   loop {
+    (duty, notice) =
+      news_for(database.state(), session, told) else return connection.send("DROPPED\n")
+    if notice is some(text) { connection.send("{text}\n") }
+    told = duty
+
+    change = database.watch(state => duty_of(state, session) != told) catch _ {
+      fail listener.EndReason.aborted
+    }
+
     connection.mark_idle()
-    line = connection.read_line(protocol.max_line_size)
-    reply = respond(protocol.parse_worker_request(line)) catch refusal {
+    line = connection.read_line_or(protocol.max_line_size, change.key, () => change.is_due())
+      else continue
+    reply = respond(name, protocol.parse_worker_request(line)) catch refusal {
       if refusal is :unknown { fail refusal }
       "ERR {refusal.name}"
     }
@@ -42,8 +52,23 @@ pub fn serve(edit connection: listener.Connection, name: Name, memory: Mebibytes
   }
 }
 
-fn respond(request: WorkerRequest) -> Text {
-  match request {
-    :ping => "OK"
-  }
+// Returns none if the server has given up on this connection.
+fn duty_of(state: State, session: Session) -> Duty? {
+  worker = try state.workers.get(session.name)
+  if worker.has_session(session.id) { worker.duty } else { none }
+}
+
+fn news_for(state: State, session: Session, told: Duty) -> (Duty, Text?)? {
+  duty = try duty_of(state, session)
+  (duty, if duty == told { none } else { reports.notice(state, duty) })
+}
+
+fn respond(name: Name, request: WorkerRequest) -> Text {
+  :answer(answer, assignment) = request else return "OK"
+  scheduler.save_and_schedule((state, now) => match answer {
+    :accept => gangs.accept(edit state, name, assignment, now)
+    :done => gangs.confirm(edit state, name, assignment, now)
+  })
+
+  "OK"
 }
