@@ -12,9 +12,11 @@ type Backlog {
 }
 
 pub fn make_offers(edit state: State, now: Moment) {
-  // Small machines are used first, to leave the large ones for the jobs that need them.
-  workers = state.workers.all().to_list().sorted_by(((_, worker)) => worker.memory)
-  backlog = read_backlog(state)
+  // Doubtful machines are used last. Small ones go first, to leave the large for jobs that need
+  // them.
+  workers =
+    state.workers.all().to_list().sorted_by(((_, worker)) => (worker.is_doubtful(), worker.memory))
+  backlog = read_backlog(state, jobs_being_stopped(workers))
   var machines = workers.map(((_, worker)) => as_machine(worker, backlog, now))
   reservation = planner.plan(edit machines, backlog.requests, now)
 
@@ -30,7 +32,19 @@ pub fn make_offers(edit state: State, now: Moment) {
   )
 }
 
-fn read_backlog(state: State) -> Backlog {
+// These mustn't start again yet, or two attempts could write the same output at once.
+fn jobs_being_stopped(workers: [(Name, Worker)]) -> Set<JobId> {
+  var ids = Set<JobId>()
+  for (_, worker) in workers {
+    if worker.duty is :stopping(stopping) and stopping.had_started {
+      ids.add(stopping.assignment.job)
+    }
+  }
+
+  ids
+}
+
+fn read_backlog(state: State, being_stopped: Set<JobId>) -> Backlog {
   var backlog = Backlog {}
   for row in state.jobs.all_by(it => it.open) {
     (id, job) = (row.key(), row.value())
@@ -38,7 +52,7 @@ fn read_backlog(state: State) -> Backlog {
       backlog.held_until[id] = until
     } else {
       backlog.waiting.push(id)
-      backlog.requests.push(Request { need: job.order.need, can_start: true })
+      backlog.requests.push(Request { need: job.order.need, can_start: not being_stopped.has(id) })
     }
   }
 
@@ -51,18 +65,21 @@ fn as_machine(worker: Worker, backlog: Backlog, now: Moment) -> Machine {
     :idle => now
     :offered(assignment) | :running(assignment, _, _) =>
       backlog.held_until.get(assignment.job) else panic("a worker's job has machines")
+    :stopping(stopping) => stopping.stop_by
   }
 
   Machine {
     memory: worker.memory,
-    is_idle: worker.can_be_offered(),
-    free_at: max(busy_until, now),
-    is_doubtful: worker.link is :away(_),
+    is_idle: worker.can_be_offered(now),
+    free_at: max(max(busy_until, worker.rests_until), now),
+    is_doubtful: worker.is_doubtful(),
   }
 }
 
 fn offer(edit state: State, id: JobId, members: List<Name>, now: Moment) {
   job = state.edit_job(id, job => job.offer(members, now))
   assignment = Assignment { job: id, attempt: job.attempt }
-  for name in members { state.edit_worker(name, worker => worker.offer(assignment)) }
+  for name in members {
+    state.edit_worker(name, worker => worker.offer(assignment, now))
+  }
 }

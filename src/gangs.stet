@@ -1,10 +1,11 @@
-// What each request does to a job and its workers. Each function edits a draft of the State, which
-// is discarded if the request is refused. Nothing here waits.
+// What each request, and the passing of time, does to a job and its workers. Each function edits a
+// draft of the State, which is discarded if the request is refused. Nothing here waits.
 import ./dispatch
 import ./job { Recall }
 import ./order { JobId, Mebibytes, Name }
 import ./refusal { Refusal }
 import ./state { State }
+import ./timing { stop_timeout }
 import ./worker { Assignment, Worker }
 
 // A worker's connection that has ended.
@@ -12,21 +13,38 @@ pub data Departure { name: Name, session: Text }
 
 pub fn cancel(edit state: State, researcher: Str, id: JobId, now: Moment) {
   if state.job(id).owner != researcher { fail Refusal.not_yours }
-  _ = state.edit_job(id, job => job.recall(Recall { cause: :canceled }, now))
+  recall_gang(edit state, id, Recall { cause: :canceled }, now)
 }
 
+// ## What workers say
+
 // The caller has made sure that no other connection has this name.
-pub fn join(edit state: State, name: Name, memory: Mebibytes, session: Str) {
+pub fn join(edit state: State, name: Name, memory: Mebibytes, session: Str, now: Moment) {
   if not state.workers.has(name) { return state.add_worker(name, Worker(memory, session)) }
+
+  // No pass may have noticed yet that its last connection ended.
+  disappear(edit state, name, now)
   state.edit_worker(name, worker => worker.reconnect(memory, session))
 }
 
 pub fn accept(edit state: State, name: Name, assignment: Assignment, now: Moment) {
   job = state.edit_job(assignment.job, job => job.accept(name, assignment.attempt, now))
+  state.edit_worker(name, worker => worker.note_acceptance())
   :running(gang) = job.phase else return
   for rank, member in gang.members {
     state.edit_worker(member, worker => worker.start(assignment, rank, gang.members[0]))
   }
+}
+
+// A member that has accepted may still withdraw, until the job starts.
+pub fn decline(edit state: State, name: Name, assignment: Assignment, now: Moment) {
+  if state.workers.get(name)?.duty != :offered(assignment) { fail Refusal.stale }
+  state.edit_worker(name, worker => {
+    worker.release()
+    worker.note_miss(now)
+  })
+
+  recall_gang(edit state, assignment.job, Recall { cause: :declined, member: name }, now)
 }
 
 // A member that has confirmed is free for other work, and the job no longer depends on it.
@@ -35,7 +53,23 @@ pub fn confirm(edit state: State, name: Name, assignment: Assignment, now: Momen
   state.edit_worker(name, worker => worker.release())
 }
 
-// Makes one scheduling pass.
+pub fn report_failure(edit state: State, name: Name, assignment: Assignment, now: Moment) {
+  some(:running(current, _, _)) = state.workers.get(name)?.duty else fail Refusal.stale
+  if current != assignment { fail Refusal.stale }
+  state.edit_worker(name, worker => worker.release())
+  recall_gang(edit state, assignment.job, Recall { cause: :failed, member: name }, now)
+}
+
+pub fn report_stopped(edit state: State, name: Name, assignment: Assignment) {
+  some(:stopping(stopping)) = state.workers.get(name)?.duty else fail Refusal.stale
+  if stopping.assignment != assignment { fail Refusal.stale }
+  state.edit_worker(name, worker => worker.release())
+}
+
+// ## What time does
+
+// Makes one scheduling pass. Departures come before deadlines, so a job whose time limit passed
+// while the server was down is queued again, and isn't timed out.
 pub fn advance(edit state: State, departures: [Departure], now: Moment) {
   for departure in departures {
     // The worker may have come back on a new connection since.
@@ -44,13 +78,61 @@ pub fn advance(edit state: State, departures: [Departure], now: Moment) {
     }
   }
 
+  for id in state.jobs.all_by(it => it.deadline).through(now).keys() { expire(edit state, id, now) }
+
   for (name, worker) in state.workers.all().to_list() {
-    if worker.is_forgotten(now) { state.forget_worker(name) }
+    if worker.is_forgotten(now) {
+      state.forget_worker(name)
+    } else if worker.duty is :stopping(stopping) and now >= stopping.stop_by {
+      state.edit_worker(name, overdue => {
+        overdue.release()
+        overdue.disconnect(now)
+      })
+    }
   }
 
   dispatch.make_offers(edit state, now)
 }
 
+// A member that had started is recalled with the rest, since it may still be running.
 fn disappear(edit state: State, name: Name, now: Moment) {
   state.edit_worker(name, worker => worker.disconnect(now))
+  assignment = state.worker(name).assignment() else return
+
+  // An agent that crashes at each offer and comes straight back mustn't get the next one at once.
+  if state.job(assignment.job).phase is :offered(gang) and gang.awaited.has(name) {
+    state.edit_worker(name, worker => worker.note_miss(now))
+  }
+
+  recall_gang(edit state, assignment.job, Recall { cause: :disappeared, member: name }, now)
+}
+
+fn expire(edit state: State, id: JobId, now: Moment) {
+  recall = match state.job(id).phase {
+    :offered(gang) => {
+      for name in gang.awaited { state.edit_worker(name, worker => worker.note_miss(now)) }
+      Recall { cause: :unanswered, member: gang.awaited[0] }
+    }
+    :running(gang) => Recall { cause: :timed_out, member: gang.awaited[0] }
+    :waiting | :ended(_, _) => panic("only a job with a gang has a deadline")
+  }
+
+  recall_gang(edit state, id, recall, now)
+}
+
+// Every attempt that doesn't complete ends here.
+fn recall_gang(edit state: State, id: JobId, recall: Recall, now: Moment) {
+  before = state.job(id)
+  _ = state.edit_job(id, job => job.recall(recall, now))
+  gang = before.gang() else return
+  held_until = before.held_until() else panic("a job with a gang holds its machines")
+
+  // A pass may notice a deadline late, and that mustn't push back anyone's reservation.
+  stop_by = min(now + stop_timeout, held_until)
+  assignment = Assignment { job: id, attempt: before.attempt }
+  for name in gang.members {
+    // A member that confirmed long ago may have been forgotten since.
+    if not state.workers.has(name) { continue }
+    state.edit_worker(name, worker => worker.recall(assignment, recall.cause, stop_by))
+  }
 }

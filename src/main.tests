@@ -254,3 +254,107 @@ test "members that answer at the same time start once and complete once" {
     expect field(1, "state") == "completed"
   })
 }
+
+// ## Recalls
+
+// Job 1 has just been offered to a and b.
+fn with_offer(scenario: fn()) {
+  with_server(() => {
+    sign_in("ann")
+    join(["a", "b"])
+    expect send("ann", "SUBMIT north 2 1 60 x") == "OK 1"
+    scenario()
+  })
+}
+
+test "when a member declines, the job goes to another gang, which has to accept it afresh" {
+  with_offer(() => {
+    join(["c"])
+    expect send("a", "ACCEPT 1 1") == "OFFER 1 1 2 1 60 x\nOK"
+    expect send("b", "DECLINE 1 1") == "OFFER 1 1 2 1 60 x\nOK"
+    expect receive("a") == "RECALL 1 1 declined"
+    expect field(1, "state") == "waiting" and field(1, "by") == "b"
+
+    expect send("a", "STOPPED 1 2") == "ERR stale"
+    expect send("a", "STOPPED 1 1") == "OK\nOFFER 1 2 2 1 60 x"
+    expect send("c", "ACCEPT 1 2") == "OFFER 1 2 2 1 60 x\nOK"
+    expect send("a", "ACCEPT 1 1") == "ERR stale"
+    expect send("a", "ACCEPT 1 2") == "OK\nSTART 1 2 0 a"
+  })
+}
+
+test "a member that doesn't answer has the gang recalled, and rests before its next offer" {
+  with_offer(() => {
+    expect send("a", "ACCEPT 1 1") == "OFFER 1 1 2 1 60 x\nOK"
+    expect receive("b") == "OFFER 1 1 2 1 60 x"
+    wait(11s)
+    expect send("b", "ACCEPT 1 1") == "RECALL 1 1 unanswered\nERR stale"
+    expect send("b", "STOPPED 1 1") == "OK"
+    expect send("a", "STOPPED 1 1") == "RECALL 1 1 unanswered\nOK"
+
+    // The job keeps its machines meanwhile.
+    expect send("ann", "SUBMIT long 1 1 600 x") == "OK 2"
+    wait(11s)
+    accept_all(["a", "b"], "1 2")
+  })
+}
+
+test "a job whose member disappears isn't started again until that member must have stopped" {
+  with_offer(() => {
+    accept_all(["a", "b"], "1 1")
+    join(["c"])
+    close("b")
+    expect receive("a") == "RECALL 1 1 disappeared"
+    expect send("a", "DONE 1 1") == "ERR stale"
+    expect send("a", "STOPPED 1 1") == "OK"
+
+    // The machine that's gone can't stand in for c, so this job doesn't get c.
+    expect send("ann", "SUBMIT long 1 1 600 x") == "OK 2"
+    keep_alive(["a", "c"], 20)
+    wait(11s)
+    accept_all(["a", "c"], "1 2")
+  })
+}
+
+test "a confirmation of an attempt that's recalled doesn't count for the next" {
+  with_offer(() => {
+    accept_all(["a", "b"], "1 1")
+    expect send("a", "DONE 1 1") == "OK"
+    close("b")
+    wait(1s)
+    expect send("b", greet_as("b")) == "OK\nRECALL 1 1 disappeared"
+    expect send("b", "STOPPED 1 1") == "OK\nOFFER 1 2 2 1 60 x"
+    expect send("a", "ACCEPT 1 2") == "OFFER 1 2 2 1 60 x\nOK"
+    expect send("b", "ACCEPT 1 2") == "OK\nSTART 1 2 1 a"
+    expect send("b", "DONE 1 2") == "OK"
+    expect field(1, "state") == "running" and field(1, "awaited") == "a"
+  })
+}
+
+test "a job ends at its time limit, and a member that won't stop is dropped" {
+  with_offer(() => {
+    accept_all(["a", "b"], "1 1")
+    keep_alive(["a", "b"], 50)
+    wait(11s)
+    for worker in ["a", "b"] { expect receive(worker) == "RECALL 1 1 timed_out" }
+    expect field(1, "state") == "timed_out"
+
+    expect send("a", "STOPPED 1 1") == "OK"
+    keep_alive(["a", "b"], 20)
+    wait(10s)
+    reply = write_bytes("b", "", 1s)
+    expect reply.bytes() == "DROPPED\n" and reply.is_closed()
+    expect send("a", "PING") == "OK"
+  })
+}
+
+test "a failure or a cancellation recalls the gang and ends the job" {
+  with_offer(() => {
+    accept_all(["a", "b"], "1 1")
+    (connection, line, outcome) =
+      each(("b", "FAILED 1 1", "failed"), ("ann", "CANCEL 1", "canceled"))
+    expect send(connection, line) == "OK"
+    expect send("a", "STOPPED 1 1") == "RECALL 1 1 {outcome}\nOK"
+    expect field(1, "state") == outcome
+  })
+}

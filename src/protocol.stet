@@ -16,7 +16,7 @@ pub type ResearcherRequest =
   | workers
 
 pub type WorkerRequest = ping | answer(Answer, Assignment)
-pub type Answer = accept | done
+pub type Answer = accept | decline | done | failed | stopped
 
 pub fn parse_greeting(line: [u8]) -> Greeting {
   match words_of(line)[..] {
@@ -55,7 +55,10 @@ pub fn parse_worker_request(line: [u8]) -> WorkerRequest {
     ["PING"] => :ping
     ["PING", ..] => fail Refusal.bad
     ["ACCEPT", ..] => :answer(:accept, parse_assignment(words))
+    ["DECLINE", ..] => :answer(:decline, parse_assignment(words))
     ["DONE", ..] => :answer(:done, parse_assignment(words))
+    ["FAILED", ..] => :answer(:failed, parse_assignment(words))
+    ["STOPPED", ..] => :answer(:stopped, parse_assignment(words))
     else => fail Refusal.unknown
   }
 }

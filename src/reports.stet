@@ -36,6 +36,8 @@ pub fn notice(state: State, duty: Duty) -> Text? {
     }
     :running(assignment, rank, leader) =>
       "START {assignment.job} {assignment.attempt} {rank} {leader}"
+    :stopping(stopping) =>
+      "RECALL {stopping.assignment.job} {stopping.assignment.attempt} {stopping.cause.name}"
   }
 }
 
@@ -75,7 +77,10 @@ fn describe_worker(name: Name, worker: Worker) -> Text {
     :idle => "idle"
     :offered(assignment) => "offered job={assignment.job}"
     :running(assignment, _, _) => "running job={assignment.job}"
+    :stopping(stopping) => "stopping job={stopping.assignment.job}"
   }
 
-  "worker={name} memory={worker.memory} link={link} state={duty}"
+  var line = "worker={name} memory={worker.memory} link={link} state={duty}"
+  if worker.last_rest > 0s { line.add(" rests_until={worker.rests_until}") }
+  line
 }

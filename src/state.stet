@@ -17,12 +17,14 @@ pub data JobIndexes {
   name: store.Index<(Text, Text)>,
   open: store.Index<JobId>,  // The jobs that haven't ended, oldest first.
   open_by_owner: store.Index<Text>,
+  deadline: store.Index<Moment>,
   ended: store.Index<Moment>,
 }
 
 pub JobIndexes is store.Indexes<JobId, Job> {
   fn add_keys(edit self, id: JobId, job: Job) {
     @name.add_unique((job.owner, job.order.name))
+    if job.gang() is some(gang) { @deadline.add(gang.deadline) }
     if job.phase is :ended(_, at) {
       @ended.add(at)
     } else {
@@ -114,6 +116,10 @@ pub fn State.set_reservation(edit self, reservation: (JobId, Moment)?) {
 }
 
 // ## Workers
+
+pub fn State.worker(self, name: Name) -> Worker {
+  @workers.get(name) else panic("a worker is known while it has a duty")
+}
 
 pub fn State.add_worker(edit self, name: Name, take worker: Worker) {
   if @workers.size() >= max_workers { fail Refusal.full }

@@ -10,6 +10,11 @@ pub const silence_timeout = 30s  // for any line, before the worker counts as ha
 // for.
 pub const away_timeout = 5m
 
+// A worker that fails to accept an offer gets no other for a while. That doubles each time in a
+// row.
+pub const first_rest = 10s
+pub const longest_rest = 1h
+
 // The latest that a job which is offered now can keep its machines. Its members may take until the
 // last moment to accept, run to the time limit, and then take until the last moment to stop.
 pub fn held_until(need: Need, now: Moment) -> Moment {

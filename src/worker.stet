@@ -2,8 +2,9 @@
 must only panic explicitly
 
 import server/store
+import ./job { Cause }
 import ./order { JobId, Mebibytes, Name }
-import ./timing { away_timeout }
+import ./timing { away_timeout, first_rest, longest_rest }
 
 // Each connection has a session id of its own.
 pub type Link = connected(session: Text) | away(until: Moment)
@@ -11,16 +12,22 @@ pub type Link = connected(session: Text) | away(until: Moment)
 // One attempt at one job.
 pub data Assignment { job: JobId, attempt: Int }
 
+// A recall that the worker has yet to confirm. It's dropped if it hasn't by `stop_by`.
+pub data Stopping { assignment: Assignment, cause: Cause, had_started: Bool, stop_by: Moment }
+
 // What the worker has been told to do. `leader` is the member whose rank is 0.
 pub type Duty =
   | idle
   | offered(Assignment)
   | running(assignment: Assignment, rank: Int, leader: Name)
+  | stopping(Stopping)
 
 pub type Worker {
   pub readonly memory: Mebibytes,
   pub readonly link: Link,
   pub readonly duty: Duty = :idle,
+  pub readonly last_rest: Duration = 0s,  // This is zero unless it missed the last offer it had.
+  pub readonly rests_until: Moment = Moment.epoch(),
 }
 
 pub Worker is store.Row
@@ -33,7 +40,20 @@ pub fn Worker.has_session(self, session: Str) -> Bool {
   @link is :connected(current) and current == session
 }
 
-pub fn Worker.can_be_offered(self) -> Bool { @duty is :idle and @link is :connected(_) }
+pub fn Worker.can_be_offered(self, now: Moment) -> Bool {
+  @duty is :idle and @link is :connected(_) and now >= @rests_until
+}
+
+// Whether there's reason to think that it won't accept its next offer.
+pub fn Worker.is_doubtful(self) -> Bool { @link is :away(_) or @last_rest > 0s }
+
+// The attempt that it has been offered or is running.
+pub fn Worker.assignment(self) -> Assignment? {
+  match @duty {
+    :offered(assignment) | :running(assignment, _, _) => assignment
+    :idle | :stopping(_) => none
+  }
+}
 
 pub fn Worker.is_forgotten(self, now: Moment) -> Bool { @link is :away(until) and now >= until }
 
@@ -44,16 +64,30 @@ pub fn Worker.reconnect(edit self, memory: Mebibytes, session: Str) {
 
 pub fn Worker.disconnect(edit self, now: Moment) { @link = :away(now + away_timeout) }
 
-pub fn Worker.offer(edit self, assignment: Assignment) {
-  require @can_be_offered()
+pub fn Worker.offer(edit self, assignment: Assignment, now: Moment) {
+  require @can_be_offered(now)
 
   @duty = :offered(assignment)
+}
+
+pub fn Worker.note_acceptance(edit self) { @last_rest = 0s }
+
+pub fn Worker.note_miss(edit self, now: Moment) {
+  @last_rest = min(max(@last_rest * 2, first_rest), longest_rest)
+  @rests_until = now + @last_rest
 }
 
 pub fn Worker.start(edit self, assignment: Assignment, rank: Int, leader: Name) {
   require @duty == :offered(assignment)
 
   @duty = :running(assignment, rank, leader)
+}
+
+// Does nothing if the worker has already left that attempt.
+pub fn Worker.recall(edit self, assignment: Assignment, cause: Cause, stop_by: Moment) {
+  if @assignment() != assignment { return }
+  had_started = @duty is :running(_, _, _)
+  @duty = :stopping(Stopping { assignment, cause, had_started, stop_by })
 }
 
 // The worker is running nothing.

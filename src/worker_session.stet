@@ -25,7 +25,7 @@ fn end_session(name: Name, id: Str) {
 pub fn serve(edit connection: listener.Connection, name: Name, memory: Mebibytes) {
   session = Session { name, id: "{uuid.v4(Random.bytes(16))}" }
   if not Presence.enter(name, session.id) { fail Refusal.name_taken }
-  scheduler.save_and_schedule((state, _) => gangs.join(edit state, name, memory, session.id))
+  scheduler.save_and_schedule((state, now) => gangs.join(edit state, name, memory, session.id, now))
 
   connection.idle_timeout = silence_timeout
   connection.send("OK\n")
@@ -67,7 +67,10 @@ fn respond(name: Name, request: WorkerRequest) -> Text {
   :answer(answer, assignment) = request else return "OK"
   scheduler.save_and_schedule((state, now) => match answer {
     :accept => gangs.accept(edit state, name, assignment, now)
+    :decline => gangs.decline(edit state, name, assignment, now)
     :done => gangs.confirm(edit state, name, assignment, now)
+    :failed => gangs.report_failure(edit state, name, assignment, now)
+    :stopped => gangs.report_stopped(edit state, name, assignment)
   })
 
   "OK"
