@@ -1,7 +1,7 @@
 // What each request, and the passing of time, does to a job and its workers. Each function edits a
 // draft of the State, which is discarded if the request is refused. Nothing here waits.
 import ./dispatch
-import ./job { Recall }
+import ./job { Job, Recall }
 import ./order { JobId, Mebibytes, Name }
 import ./refusal { Refusal }
 import ./state { State }
@@ -39,10 +39,8 @@ pub fn accept(edit state: State, name: Name, assignment: Assignment, now: Moment
 // A member that has accepted may still withdraw, until the job starts.
 pub fn decline(edit state: State, name: Name, assignment: Assignment, now: Moment) {
   if state.workers.get(name)?.duty != :offered(assignment) { fail Refusal.stale }
-  state.edit_worker(name, worker => {
-    worker.release()
-    worker.note_miss(now)
-  })
+  state.edit_worker(name, worker => worker.release())
+  note_misses(edit state, state.job(assignment.job), [name], now)
 
   recall_gang(edit state, assignment.job, Recall { cause: :declined, member: name }, now)
 }
@@ -100,17 +98,19 @@ fn disappear(edit state: State, name: Name, now: Moment) {
   assignment = state.worker(name).assignment() else return
 
   // An agent that crashes at each offer and comes straight back mustn't get the next one at once.
-  if state.job(assignment.job).phase is :offered(gang) and gang.awaited.has(name) {
-    state.edit_worker(name, worker => worker.note_miss(now))
+  job = state.job(assignment.job)
+  if job.phase is :offered(gang) and gang.awaited.has(name) {
+    note_misses(edit state, job, [name], now)
   }
 
   recall_gang(edit state, assignment.job, Recall { cause: :disappeared, member: name }, now)
 }
 
 fn expire(edit state: State, id: JobId, now: Moment) {
-  recall = match state.job(id).phase {
+  job = state.job(id)
+  recall = match job.phase {
     :offered(gang) => {
-      for name in gang.awaited { state.edit_worker(name, worker => worker.note_miss(now)) }
+      note_misses(edit state, job, gang.awaited, now)
       Recall { cause: :unanswered, member: gang.awaited[0] }
     }
     :running(gang) => Recall { cause: :timed_out, member: gang.awaited[0] }
@@ -118,6 +118,13 @@ fn expire(edit state: State, id: JobId, now: Moment) {
   }
 
   recall_gang(edit state, id, recall, now)
+}
+
+fn note_misses(edit state: State, job: Job, names: [Name], now: Moment) {
+  held_until = job.held_until() else panic("a job that's on offer holds its machines")
+  for name in names {
+    state.edit_worker(name, worker => worker.note_miss(now, held_until))
+  }
 }
 
 // Every attempt that doesn't complete ends here.

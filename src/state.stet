@@ -44,6 +44,8 @@ pub type State {
   pub readonly reservations: store.Table<JobId, Reservation> = store.Table(),
 }
 
+pub fn State.new() -> State { State {} }
+
 pub State is store.Tables
 
 pub State is saved_state.Stored {

@@ -17,7 +17,7 @@ fn is_allowed(before: State, make_edit: fn(edit State) fails Refusal) -> Bool {
 }
 
 test "a researcher who has used up their quota doesn't shut out the others" {
-  var state = State {}
+  var state = State.new()
   for i in 0..1_000 { _ = state.submit("ann", order_named("{i}")) }
   expect state.submit("ann", order_named("more")) fails :full
   expect state.submit("ann", order_named("0")) == 1
@@ -28,7 +28,7 @@ test "a researcher who has used up their quota doesn't shut out the others" {
 }
 
 test "the job that ended first is forgotten first, and its id isn't used again" {
-  var state = State {}
+  var state = State.new()
   for name in ["a", "b", "c"] { _ = state.submit("ann", order_named(name), max_kept: 3) }
   state.cancel_at(3, 10)
   state.cancel_at(2, 20)
@@ -37,7 +37,7 @@ test "the job that ended first is forgotten first, and its id isn't used again" 
 }
 
 test "a change that loses an open job is refused" {
-  var state = State {}
+  var state = State.new()
   _ = state.submit("ann", order_named("a"))
   expect not is_allowed(state, draft => draft.jobs.remove(1))
   expect not is_allowed(state, draft => draft.jobs.put(1, Job("bo", order_named("a"))))

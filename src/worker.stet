@@ -72,9 +72,13 @@ pub fn Worker.offer(edit self, assignment: Assignment, now: Moment) {
 
 pub fn Worker.note_acceptance(edit self) { @last_rest = 0s }
 
-pub fn Worker.note_miss(edit self, now: Moment) {
+// `held_until` is how long the missed job had booked it for. A longer rest could let a job that was
+// only filling a gap push back the reservation.
+pub fn Worker.note_miss(edit self, now: Moment, held_until: Moment) {
+  claim @rests_until <= held_until
+
   @last_rest = min(max(@last_rest * 2, first_rest), longest_rest)
-  @rests_until = now + @last_rest
+  @rests_until = min(now + @last_rest, held_until)
 }
 
 pub fn Worker.start(edit self, assignment: Assignment, rank: Int, leader: Name) {
