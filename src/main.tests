@@ -1,7 +1,9 @@
 // These tests run the real main on a simulated network, disk and clock.
 import tasks
 import time
-import server/scenarios { checkpoint, close, power_loss, send_sigterm, start, wait, write_bytes }
+import server/scenarios {
+  checkpoint, close, move_clock, power_loss, send_sigterm, set_disk_fault, start, wait, write_bytes,
+}
 
 with scenarios
 
@@ -356,5 +358,67 @@ test "a failure or a cancellation recalls the gang and ends the job" {
     expect send(connection, line) == "OK"
     expect send("a", "STOPPED 1 1") == "RECALL 1 1 {outcome}\nOK"
     expect field(1, "state") == outcome
+  })
+}
+
+// ## Failures of the server
+
+test "after a restart, a running job is queued again and keeps its machines from younger jobs" {
+  with_offer(() => {
+    accept_all(["a", "b"], "1 1")
+    expect send("ann", "SUBMIT long 1 1 600 x") == "OK 2"
+    if each(true, false) { power_loss() } else { send_sigterm() }
+    for connection in ["ann", "a", "b"] { close(connection) }
+    move_clock(1h)  // This is past the job's time limit.
+    restart()
+
+    sign_in("ann")
+    expect field(1, "state") == "waiting" and field(1, "recalled") == "disappeared"
+    expect send("a", greet_as("a")) == "OK"
+    keep_alive(["a"], 60)
+    expect send("b", greet_as("b")) == "OK\nOFFER 1 2 2 1 60 x"
+    expect receive("a") == "OFFER 1 2 2 1 60 x"
+  })
+}
+
+test "nobody is told to start while the last acceptance can't be saved" {
+  with_offer(() => {
+    expect send("a", "ACCEPT 1 1") == "OFFER 1 1 2 1 60 x\nOK"
+    set_disk_fault(:full)
+    expect send("b", "ACCEPT 1 1") == "OFFER 1 1 2 1 60 x\nERR down"
+    expect receive("a") == ""
+
+    // A departure is made good once the disk works again.
+    close("b")
+    wait(2s)
+    set_disk_fault(:ok)
+    wait(2s)
+    expect receive("a") == "RECALL 1 1 disappeared"
+  })
+}
+
+// These run many times, each with a different fault inside `simulate`: a crash, a power loss, a
+// full disk or a failed sync, at each write and sync in turn.
+test "whatever fails, an acknowledged job is kept, and a retry doesn't queue it twice" {
+  with_server(() => {
+    sign_in("before")
+    reply = simulate(() => send("before", "SUBMIT north 2 1 60 x"))
+
+    sign_in("ann")
+    if reply == "OK 1" { expect field(1, "state") == "waiting" }
+    expect send("ann", "SUBMIT north 2 1 60 x") == "OK 1"
+  })
+}
+
+test "whatever fails, a job is complete if its last confirmation was acknowledged, or else queued" {
+  with_offer(() => {
+    accept_all(["a", "b"], "1 1")
+    replies = simulate(() => tasks.map(["a", "b"], worker => send(worker, "DONE 1 1")))
+
+    for connection in ["ann", "a", "b"] { close(connection) }
+    wait(5s)
+    sign_in("ann")
+    outcome = field(1, "state")
+    expect outcome == "completed" or (outcome == "waiting" and replies != ["OK", "OK"])
   })
 }

@@ -6,7 +6,7 @@ import server/store
 import ./job { Job }
 import ./order { JobId, Name, Order }
 import ./refusal { Refusal }
-import ./worker { Worker }
+import ./worker { Assignment, Duty, Worker }
 
 const max_open_jobs = 10_000
 const max_open_jobs_per_owner = 1_000
@@ -58,6 +58,43 @@ pub State is saved_state.Stored {
     })
 
     tx.guard_rule("a job is never replaced, or removed before it ends", jobs_are_kept)
+
+    duties_match = after.workers.all_changes(before.workers, (_, _, worker) => {
+      changed = worker else return true
+      after.agrees_with(changed.duty)
+    })
+
+    tx.guard_rule("a worker only starts the attempt that its whole gang accepted", duties_match)
+
+    gangs_are_recalled = after.jobs.all_changes(before.jobs, (id, old_job, new_job) => {
+      earlier = old_job else return true
+      gang = earlier.gang() else return true
+      if new_job is some(later) and later.gang() is not none and later.attempt == earlier.attempt {
+        return true
+      }
+
+      ended = Assignment { job: id, attempt: earlier.attempt }
+      not gang.members.any(
+        name => after.workers.get(name) is some(worker) and worker.assignment() == ended
+      )
+    })
+
+    tx.guard_rule("no member is left on an attempt that's over", gangs_are_recalled)
+  }
+}
+
+// Whether the job is on the same attempt as a worker with this duty, and at the same stage.
+fn State.agrees_with(self, duty: Duty) -> Bool {
+  match duty {
+    :offered(assignment) => @jobs.read(
+      assignment.job,
+      job => job.attempt == assignment.attempt and job.phase is :offered(_),
+    ) == true
+    :running(assignment, _, _) => @jobs.read(
+      assignment.job,
+      job => job.attempt == assignment.attempt and job.phase is :running(_),
+    ) == true
+    :idle | :stopping(_) => true
   }
 }
 

@@ -45,3 +45,40 @@ test "a change that loses an open job is refused" {
   state.cancel_at(1, 0)
   expect is_allowed(state, draft => draft.jobs.remove(1))
 }
+
+const first_attempt = Assignment { job: 1, attempt: 1 }
+
+// Job 1 has been offered to a.
+fn state_with_offer() -> State {
+  var state = State.new()
+  _ = state.submit("ann", order_named("north"))
+  state.add_worker("a", Worker(1, "session"))
+  _ = state.edit_job(1, job => job.offer(["a"], Moment.epoch()))
+  state.edit_worker("a", worker => worker.offer(first_attempt, Moment.epoch()))
+  state
+}
+
+test "a change that starts a worker before its job is refused" {
+  has_accepted = each(false, true)
+  is_saved = is_allowed(state_with_offer(), draft => {
+    if has_accepted {
+      _ = draft.edit_job(1, job => job.accept("a", 1, Moment.epoch()))
+    }
+
+    draft.edit_worker("a", worker => worker.start(first_attempt, 0, "a"))
+  })
+
+  expect is_saved == has_accepted
+}
+
+test "a change that gives up an attempt without recalling its gang is refused" {
+  is_recalled = each(false, true)
+  is_saved = is_allowed(state_with_offer(), draft => {
+    draft.cancel_at(1, 0)
+    if is_recalled {
+      draft.edit_worker("a", worker => worker.recall(first_attempt, :canceled, Moment.epoch()))
+    }
+  })
+
+  expect is_saved == is_recalled
+}
