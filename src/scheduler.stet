@@ -39,8 +39,14 @@ pub fn save_and_schedule(apply: pure fn(edit State, Moment) fails Refusal uses n
 pub fn run() {
   while not tasks.is_canceled() and not listener.is_stopping() {
     Alarm.reset()
+    began = Clock.monotonic()
     tasks.isolated(make_pass) catch e { Log.line("a scheduling pass failed: {e}") }
-    _ = alarm_rang.wait_until(pass_interval, () => Alarm.has_rung())
+
+    // A pass reads every open job. With a long queue, passes with no pause would crowd out
+    // requests.
+    pause = min(Clock.monotonic() - began, pass_interval)
+    _ = tasks.sleep(pause)
+    _ = alarm_rang.wait_until(pass_interval - pause, () => Alarm.has_rung())
   }
 }
 

@@ -1,0 +1,164 @@
+#!/usr/bin/env python3
+"""Runs the built server at its limits: 2,048 workers, gangs of 1,024, and 10,000 open jobs with the
+longest names and tasks. The backlog is the planner's worst case, since each job in it has machines
+enough, and has to be turned down for delaying the reservation."""
+import asyncio
+import collections
+import os
+import resource
+import subprocess
+import time
+
+PORT = int(os.environ["PORT"])
+GANG = 1024
+SMALL, LARGE = 1024, 2048
+OWNERS = [f"researcher{i}" for i in range(11)]
+BLOCKER, BIG, SIDE = 1, 2, 10_000
+
+blocker_may_end = asyncio.Event()
+starts = collections.defaultdict(list)  # The ranks that each job was started with, oldest job first.
+
+
+def token(name):
+    return f"{name}-0123456789abcdef"
+
+
+class Client:
+    async def connect(self, greeting):
+        self.reader, self.writer = await asyncio.open_connection("127.0.0.1", PORT, limit=1 << 20)
+        return await self.ask(greeting)
+
+    def send(self, line):
+        self.writer.write(f"{line}\n".encode())
+
+    async def receive(self):
+        return (await self.reader.readline()).decode().rstrip("\n")
+
+    async def ask(self, line):
+        self.send(line)
+        return await self.receive()
+
+    async def listing(self, line):
+        count = int((await self.ask(line)).removeprefix("OK "))
+        return [await self.receive() for _ in range(count)]
+
+
+async def sign_in(greeting):
+    client = Client()
+    assert await client.connect(greeting) == "OK"
+    return client
+
+
+async def work(agent):
+    while True:
+        match (await agent.receive()).split(" "):
+            case ["OK"]:
+                pass
+            case ["OFFER", job, attempt, *_]:
+                agent.send(f"ACCEPT {job} {attempt}")
+            case ["START", job, attempt, rank, _]:
+                starts[int(job)].append(int(rank))
+                if int(job) == BLOCKER:
+                    await blocker_may_end.wait()
+                agent.send(f"DONE {job} {attempt}")
+            case words:
+                raise AssertionError(f"a worker was sent {words}")
+
+
+async def keep_alive(agents):
+    while True:
+        await asyncio.sleep(10)
+        for agent in agents:
+            agent.send("PING")
+
+
+def order(name, machines, memory):
+    return f"SUBMIT {name:x>64} {machines} {memory} 3600 {'t' * 1024}"
+
+
+async def submit_backlog(researcher, count):
+    for i in range(count):
+        assert (await researcher.ask(order(i, 1, LARGE))).startswith("OK ")
+
+
+async def wait_for_completion(researcher, job):
+    while "state=completed" not in await researcher.ask(f"STATUS {job}"):
+        await asyncio.sleep(0.1)
+
+
+def report(stage, since):
+    print(f"{stage}: {time.monotonic() - since:.1f} s", flush=True)
+    return time.monotonic()
+
+
+async def run_jobs():
+    since = time.monotonic()
+    researchers = [await sign_in(f"RESEARCHER {token(owner)}") for owner in OWNERS]
+    first, last = researchers[0], researchers[-1]
+    assert len(await first.listing("WORKERS")) == 2 * GANG
+    assert await Client().connect(f"WORKER {token('cluster')} extra 1") == "ERR full"
+    assert await first.ask(order("blocker", 1, LARGE)) == f"OK {BLOCKER}"
+    assert await first.ask(order("big", GANG, LARGE)) == f"OK {BIG}"
+    await asyncio.gather(
+        submit_backlog(first, 997), *(submit_backlog(other, 1000) for other in researchers[1:10])
+    )
+    since = report("submitting 9,999 jobs", since)
+
+    assert len(await first.listing("QUEUE")) == 1000
+    assert await last.ask(order("side", GANG, SMALL)) == f"OK {SIDE}"
+    assert await last.ask(order("extra", 1, SMALL)) == "ERR full"
+    await wait_for_completion(first, SIDE)
+    since = report("a gang of 1,024 beside that backlog", since)
+
+    assert list(starts) == [BLOCKER, SIDE]
+    blocker_may_end.set()
+    await wait_for_completion(first, BIG)
+    since = report("the reserved gang of 1,024", since)
+
+    while await first.listing("QUEUE"):
+        await asyncio.sleep(0.5)
+    report("running the backlog", since)
+
+    assert list(starts)[2] == BIG and len(starts) == 10_000
+    for job, ranks in starts.items():
+        assert sorted(ranks) == list(range(GANG if job in (BIG, SIDE) else 1))
+
+
+async def run_cluster():
+    agents, helpers = [], []
+    helpers.append(asyncio.create_task(keep_alive(agents)))
+    since = time.monotonic()
+    for batch in range(0, 2 * GANG, 128):
+        memory = SMALL if batch < GANG else LARGE
+        greetings = [f"WORKER {token('cluster')} {batch + i:w>64} {memory}" for i in range(128)]
+        agents += await asyncio.gather(*map(sign_in, greetings))
+    report("2,048 workers calling in", since)
+
+    # The helpers only end by failing.
+    helpers += [asyncio.create_task(work(agent)) for agent in agents]
+    jobs = asyncio.create_task(run_jobs())
+    done, _ = await asyncio.wait([jobs, *helpers], timeout=400, return_when=asyncio.FIRST_COMPLETED)
+    for task in done:
+        task.result()
+    assert jobs in done, "it took too long"
+
+
+def main():
+    _, most_files = resource.getrlimit(resource.RLIMIT_NOFILE)
+    resource.setrlimit(resource.RLIMIT_NOFILE, (min(most_files, 16384), most_files))
+    settings = {
+        "RESEARCHER_TOKENS": ",".join(f"{owner}:{token(owner)}" for owner in OWNERS),
+        "WORKER_TOKENS": f"cluster:{token('cluster')}",
+    }
+    command = [os.environ["PROGRAM"], "--listen", f"127.0.0.1:{PORT}"]
+    server = subprocess.Popen(command, env=os.environ | settings, stdout=subprocess.PIPE)
+    try:
+        assert server.stdout.readline().startswith(b"listening on ")
+        asyncio.run(run_cluster())
+        server.terminate()
+        assert server.wait(30) == 0
+    finally:
+        server.kill()
+
+
+main()
