@@ -22,3 +22,30 @@
 5. If a member fails to accept or disappears, the whole group is recalled, and my job is queued
    again in its old place.
 6. A job that the server has acknowledged is never lost, and nobody but me can cancel it.
+
+## Other rules
+- Jobs are served in the order they were submitted. Any job can hold the reservation, whatever its
+  size, and only one does at a time.
+- A job's time limit counts from its start. The schedule books its machines for 40 seconds more,
+  which is the time to accept and to stop.
+- A reservation moves back only if a machine is lost or comes back with less memory, or an older job
+  takes its turn. It moves forward when jobs end early.
+- A member that has confirmed is free for other work at once, and may disappear without a recall. If
+  the job is recalled later, its confirmation is void.
+- A member that has accepted may still decline, until the job starts.
+- A job that had started isn't offered again until each recalled member has stopped or been given up
+  on. It keeps its reservation meanwhile.
+- A worker that declines an offer, ignores it or disappears before answering gets no offer for 10
+  seconds. That doubles each time in a row, up to an hour, but never outlasts the time that the
+  missed job had booked it for.
+- A worker that disappears still counts toward a reservation for 5 minutes, so younger jobs can't
+  take the cluster during a restart. Then it's forgotten.
+- A worker that's away, or that missed its last offer, never makes another machine count as spare.
+- Among the idle machines that fit, those that missed their last offer are used last, and otherwise
+  the smallest are used first.
+- While a worker is connected, no other connection can take its name. Any worker token can sign in
+  under any name.
+- A job's name belongs to it until the job is forgotten, so running it again takes a new name.
+- Every researcher can see every job, apart from its task.
+- A researcher's connection is closed after 10 minutes of silence.
+- Deadlines go by the server's clock, so setting it forward can time jobs out.

@@ -1,3 +1,129 @@
 # Seismic gang job queue
 
-A TCP queue that starts a job on many workers at once, or on none.
+A TCP queue that starts a job on many workers at once, or on none. It reserves a start for the
+oldest job that has to wait, and fills the gap with jobs that won't delay it. If a member fails to
+accept or disappears, the whole gang is recalled and the job is queued again. Jobs are kept on disk.
+
+## Running it
+
+    stet build
+    export RESEARCHER_TOKENS=ann:ann-0123456789abcdef WORKER_TOKENS=cluster:cluster-0123456789abcdef
+    tmp/main --listen 127.0.0.1:7000 --data data
+
+Each setting is a list of `name:token` pairs, separated by commas. Make real tokens from 16 random
+bytes. Connections aren't encrypted, so keep the server on a private network.
+
+To try it, open three connections, as with `nc 127.0.0.1 7000`, and send the lines marked `>`. Paste
+them, since a worker has 10 seconds to accept and mustn't be silent for 30.
+
+    ann > RESEARCHER ann-0123456789abcdef
+    ann < OK
+    a   > WORKER cluster-0123456789abcdef a 65536
+    a   < OK
+    b   > WORKER cluster-0123456789abcdef b 65536
+    b   < OK
+    ann > SUBMIT north-sea 2 32768 3600 migrate --survey 7
+    ann < OK 1
+    a   < OFFER 1 1 2 32768 3600 migrate --survey 7
+    b   < OFFER 1 1 2 32768 3600 migrate --survey 7
+    a   > ACCEPT 1 1
+    a   < OK
+    b   > ACCEPT 1 1
+    b   < OK
+    a   < START 1 1 0 a
+    b   < START 1 1 1 a
+    a   > DONE 1 1
+    a   < OK
+    b   > DONE 1 1
+    b   < OK
+    ann > QUEUE
+    ann < OK 0
+
+## The protocol
+
+A request is one line of words with single spaces between them. Its reply is `OK …` or `ERR word`,
+and src/refusal.stet explains each word. After `ERR down`, the request may or may not have been
+saved, and it's safe to send again. The connection is closed after a failed sign-in, an unknown
+command or a line of over 2,048 bytes.
+
+A name is 1 to 64 letters, digits, `-`, `_` or `.`. Memory is in MiB for each machine.
+
+### Researchers
+
+| Request | Reply |
+|-|-|
+| `RESEARCHER token` | `OK`. This comes first. |
+| `SUBMIT name machines memory seconds task…` | `OK job`. The task is the rest of the line, which workers get as it is. Sending the same line again returns the same job. |
+| `STATUS job` | `OK` and the job's fields, as `key=value` |
+| `CANCEL job` | `OK`, if it's yours and hasn't ended |
+| `QUEUE [after-job]` | `OK n`, and a line for each of the next 1,000 open jobs, oldest first |
+| `WORKERS` | `OK n`, and a line for each worker |
+
+A job's `state` is `waiting`, `offered`, `running`, `completed`, `failed`, `timed_out` or
+`canceled`. `reserved` is when the job with the reservation is due to be offered, at the latest.
+`awaited` lists the members that have yet to accept or confirm. `recalled` and `by` say why the last
+attempt was given up, and which member caused that.
+
+### Workers
+
+An agent signs in with `WORKER token name memory`, and stays connected. Between replies, the server
+sends it these lines:
+
+| The server sends | The agent |
+|-|-|
+| `OFFER job attempt machines memory seconds task…` | Answers `ACCEPT job attempt` or `DECLINE job attempt` within 10 seconds, and doesn't start yet. |
+| `START job attempt rank leader` | Runs the task, and then says `DONE job attempt` or `FAILED job attempt`. Ranks count from 0, and `leader` names the worker with rank 0. |
+| `RECALL job attempt cause` | Stops that attempt, and then says `STOPPED job attempt` within 30 seconds, even if it never heard of it. |
+| `DROPPED` | Took too long to stop. The connection is closed. |
+
+An answer that crosses with a recall gets `ERR stale`. The agent should send `PING` every 10
+seconds. If it loses its connection, or gets no reply for 20 seconds, **it has to stop its task**
+before it signs in again. The server can't stop a machine that it can't reach, so it waits 30
+seconds after a disappearance before it offers a job that had started to anyone else.
+
+### Limits
+
+There can be 2,048 workers and 10,000 open jobs, or 1,000 for one researcher. A job can ask for
+1,024 machines and 366 days, and its task can have 1,024 bytes. Once there are 100,000 jobs in all,
+those that ended first are forgotten.
+
+## What's proved
+
+About one job (src/job.stet):
+- It starts exactly when the last member of its current attempt accepts, and it's complete exactly
+  when the last one confirms. An answer that's late, repeated, from a stranger or for another
+  attempt changes nothing.
+- When it's recalled because a member declined, didn't answer or disappeared, it's waiting again. A
+  job that has ended stays as it ended.
+
+About one run of the planner (src/planner.stet), for the machines and the queue that it's given:
+- A job gets exactly as many machines as it asked for, or none. Each was idle and has enough memory.
+- The reservation goes to the oldest job that's left waiting, among those that the machines could
+  ever run.
+- With the gaps filled, enough machines are still free at the reserved start, by the declared time
+  limits. That start couldn't have been earlier if no gap had been filled.
+
+## What's checked before every save
+
+- A job is never replaced, or removed before it ends.
+- A worker is only told to start when its job has started, on that same attempt.
+- When an attempt is over, none of its members is left on it.
+
+## What's only tested
+
+- That a job which fits is really placed. The planner is compared with a model that tries every
+  choice of machines.
+- Everything that joins those parts: describing the workers to the planner, noticing deadlines and
+  disappearances, and sending recalls. Random histories check that a reservation doesn't move back
+  from one pass to the next, and that every job that fits ends once the workers behave.
+- Sign-in, who may cancel, the protocol, and that acknowledged requests survive crashes, power
+  failures and disk faults.
+- The limits on workers and open jobs, which test/full_cluster.py reaches over real sockets.
+
+## How it's built
+
+- **talk**, **researcher_session** and **worker_session** handle connections. **protocol** parses
+  lines, and **reports** writes them.
+- **scheduler** is the background task, and **presence** tells it which workers are connected.
+- **gangs** carries out each request and each pass, and **dispatch** runs the planner. They never wait.
+- **job**, **worker** and **planner** have the rules, and **state** has the stored tables.

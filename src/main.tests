@@ -74,13 +74,14 @@ fn accept_all(workers: [Str], attempt: Str) {
 
 // ## Researchers
 
-test "a wrong token, or a line that isn't a command, closes the connection" {
+test "a wrong token, or a line that's too long or isn't a command, closes the connection" {
   with_server(() => {
     for (lines, expected) in [
       ("RESEARCHER guess\n", "ERR denied\n"),
       ("RESEARCHER cluster-0123456789abcdef\n", "ERR denied\n"),
       ("WORKER ann-0123456789abcdef a 1\n", "ERR denied\n"),
       ("{greet_as("a")}\n", "OK\nERR unknown\n"),
+      ("RESEARCHER {"x".repeat(2_048)}\n", "ERR bad\n"),
       ("", "ERR unknown\n"),
       ("RESEARCHER ann-0123456789abcdef\nHELLO\n", "OK\nERR unknown\n"),
     ] {
