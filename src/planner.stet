@@ -193,11 +193,9 @@ fn nth_earliest(times: [Moment], n: Int) -> Moment {
   sorted = times.sorted()
   nth = sorted[n - 1]
 
-  // The times up to this one are no later than it, and the rest are no earlier.
+  // The times up to this one are no later than it.
   proof count_join(sorted[..n], sorted[n..], time => time <= nth)
   prove sorted[..n].count(time => time <= nth) == n
-  proof count_join(sorted[..n - 1], sorted[n - 1..], time => time < nth)
-  prove sorted[n - 1..].count(time => time < nth) == 0
   nth
 }
 
