@@ -60,7 +60,7 @@ A name is 1 to 64 letters, digits, `-`, `_` or `.`. Memory is in MiB for each ma
 | `WORKERS` | `OK n`, and a line for each worker |
 
 A job's `state` is `waiting`, `offered`, `running`, `completed`, `failed`, `timed_out` or
-`canceled`. `reserved` is when the job with the reservation is due to be offered, at the latest.
+`canceled`. `reserved` is when the job with the reservation is due to be offered.
 `awaited` lists the members that have yet to accept or confirm. `recalled` and `by` say why the last
 attempt was given up, and which member caused that.
 

@@ -15,7 +15,11 @@ pub type Task = Text where is_task(it)
 // `memory` is for each machine, and `time_limit` counts from the job's start.
 pub data Need { machines: MachineCount, memory: Mebibytes, time_limit: Seconds }
 
-pub fn Need.duration(self) -> Duration { Duration.from_seconds(@time_limit) }
+pub fn Need.duration(self) -> Duration {
+  claim result.ms() == 1_000 * @time_limit
+
+  Duration.from_seconds(@time_limit)
+}
 
 pub data Order { name: Name, need: Need, task: Task }
 
