@@ -2,7 +2,8 @@
 import tasks
 import time
 import server/scenarios {
-  checkpoint, close, move_clock, power_loss, send_sigterm, set_disk_fault, start, wait, write_bytes,
+  checkpoint, close, kill, move_clock, power_loss, send_sigterm, set_disk_fault, start, wait,
+  write_bytes,
 }
 
 with scenarios
@@ -359,6 +360,72 @@ test "a failure or a cancellation recalls the gang and ends the job" {
     expect send(connection, line) == "OK"
     expect send("a", "STOPPED 1 1") == "RECALL 1 1 {outcome}\nOK"
     expect field(1, "state") == outcome
+  })
+}
+
+// ## Failures that a member reports
+
+// Attempt 1 of job 1 is running on a and b, and c is idle.
+fn with_north_sea(scenario: fn()) {
+  with_server(() => {
+    sign_in("ann")
+    for worker in ["a", "b", "c"] { expect send(worker, greet_as(worker, 65_536)) == "OK" }
+    expect send("ann", "SUBMIT north-sea 2 32768 86400 migrate") == "OK 1"
+    accept_all(["a", "b"], "1 1")
+    scenario()
+  })
+}
+
+// The job's state, why it was last recalled, and by whom.
+fn standing(id: Int) -> Text {
+  "{field(id, "state")} {field(id, "recalled")} {field(id, "by")}"
+}
+
+// Like keep_alive, but it lasts until that many seconds after `since`.
+fn keep_alive_until(workers: [Str], since: scenarios.Checkpoint, seconds: Int) {
+  loop {
+    left = Duration.from_ms(since.at + 1_000 * seconds - checkpoint().at)
+    if left <= 5s { return wait(max(left, 0s)) }
+    wait(4s)
+    for worker in workers { expect send(worker, "PING") == "OK" }
+  }
+}
+
+test "a job is queued again if a member was already silent when another reported failure" {
+  with_north_sea(() => {
+    silence = checkpoint()
+    expect send("b", "PING") == "OK"
+    wait(5s)
+    expect send("a", "FAILED 1 1") == "OK"
+    keep_alive_until(["a", "c"], silence, 32)
+    expect standing(1) == "waiting disappeared b"
+  })
+}
+
+test "a job is queued again if a member's connection closes just after another reported failure" {
+  with_north_sea(() => {
+    expect send("a", "FAILED 1 1") == "OK"
+    close("b")
+    expect receive("a") == ""
+    expect standing(1) == "waiting disappeared b"
+
+    expect send("b", greet_as("b", 65_536)).starts_with("OK\nRECALL 1 1 ")
+    expect send("b", "STOPPED 1 1") == "OK\nOFFER 1 2 2 32768 86400 migrate"
+  })
+}
+
+test "a job is queued again if the server restarts just after a member reported failure" {
+  with_north_sea(() => {
+    expect send("a", "FAILED 1 1") == "OK"
+    kill()
+    for connection in ["ann", "a", "b", "c"] { close(connection) }
+    restart()
+
+    sign_in("ann")
+    for worker in ["a", "c"] { expect send(worker, greet_as(worker, 65_536)) == "OK" }
+    expect send("b", greet_as("b", 65_536)).starts_with("OK\nRECALL 1 1 ")
+    expect send("b", "STOPPED 1 1") == "OK\nOFFER 1 2 2 32768 86400 migrate"
+    expect standing(1) == "offered disappeared b"
   })
 }
 
