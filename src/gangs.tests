@@ -16,7 +16,10 @@ type World {
   departures: List<Departure> = [],
   accepted: Set<Said> = Set(),
   confirmed: Set<Said> = Set(),
+  left: Set<Said> = Set(),  // It confirmed, reported failure, stopped or was dropped.
   gangs: Map<(JobId, Int), List<Name>> = Map(),  // Who was offered each attempt.
+  failures: Set<(JobId, Int)> = Set(),  // The attempts that a member said had failed.
+  losses: Set<(JobId, Int)> = Set(),  // Those with a member that disappeared before it had left.
   step_count: Int = 0,
 }
 
@@ -37,6 +40,7 @@ fn World.submit(edit self, need: Need) {
 
 fn World.join(edit self, name: Name, memory: Mebibytes) {
   session = "{@step_count}"
+  @note_disappearance(name)
   expect @change((state, now) => join(edit state, name, memory, session, now))
 }
 
@@ -49,6 +53,26 @@ fn World.accept(edit self, name: Name, assignment: Assignment) {
 fn World.confirm(edit self, name: Name, assignment: Assignment) {
   if @change((state, now) => confirm(edit state, name, assignment, now)) {
     @confirmed.add((name, assignment.job, assignment.attempt))
+    @left.add((name, assignment.job, assignment.attempt))
+  }
+}
+
+fn World.report_failure(edit self, name: Name, assignment: Assignment) {
+  if @change((state, now) => report_failure(edit state, name, assignment, now)) {
+    @failures.add((assignment.job, assignment.attempt))
+    @left.add((name, assignment.job, assignment.attempt))
+  }
+}
+
+fn World.report_stopped(edit self, name: Name, assignment: Assignment) -> Bool {
+  is_taken = @change((state, _) => report_stopped(edit state, name, assignment))
+  if is_taken { @left.add((name, assignment.job, assignment.attempt)) }
+  is_taken
+}
+
+fn World.note_disappearance(edit self, name: Name) {
+  for (id, attempt), gang in @gangs {
+    if gang.has(name) and not @left.has((name, id, attempt)) { @losses.add((id, attempt)) }
   }
 }
 
@@ -59,8 +83,7 @@ fn World.obey(edit self, name: Name) {
     :idle => {}
     :offered(assignment) => @accept(name, assignment)
     :running(assignment, _, _) => @confirm(name, assignment)
-    :stopping(stopping) =>
-      expect @change((state, _) => report_stopped(edit state, name, stopping.assignment))
+    :stopping(stopping) => expect @report_stopped(name, stopping.assignment)
   }
 }
 
@@ -85,8 +108,8 @@ fn World.take_random_step(edit self, edit rng: random.Rng) {
     5 => @join(name, memory)
     6 => @accept(name, guess)
     7 => @confirm(name, guess)
-    8 => _ = @change((state, _) => report_stopped(edit state, name, guess))
-    9 => _ = @change((state, now) => report_failure(edit state, name, own, now))
+    8 => _ = @report_stopped(name, guess)
+    9 => @report_failure(name, own)
     10..=13 => _ = @change((state, now) => decline(edit state, name, own, now))
     14..=16 => @now = @now + 1s * rng.below(12)
     17 => @now = @now + 1s * rng.below(100)
@@ -95,9 +118,40 @@ fn World.take_random_step(edit self, edit rng: random.Rng) {
   }
 }
 
+// The steps that decide how a running gang's attempt ends. `take_random_step` seldom has several of
+// them meet.
+fn World.take_closing_step(edit self, assignment: Assignment, edit rng: random.Rng) {
+  @step_count += 1
+  (name, memory) = machines[rng.below(machines.size)]
+  some(:connected(session)) = @state.workers.get(name)?.link else return @join(name, memory)
+  match rng.below(40) {
+    0 => _ = @change((state, now) => cancel(edit state, "ann", assignment.job, now))
+    1..=3 => @departures.push(Departure { name, session })
+    4..=5 => @join(name, memory)
+    6..=8 => @confirm(name, assignment)
+    9..=14 => _ = @report_stopped(name, assignment)
+    15..=26 => @report_failure(name, assignment)
+    else => @now = @now + 1s * rng.below(15)
+  }
+}
+
 fn World.make_pass(edit self) {
   departures = replace(edit @departures, [])
+  for departure in departures {
+    if @state.workers.get(departure.name)?.link == :connected(departure.session) {
+      @note_disappearance(departure.name)
+    }
+  }
+
+  before = @state.workers.all().to_list()
   expect @change((state, now) => advance(edit state, departures, now))
+  for (name, worker) in before {
+    :stopping(stopping) = worker.duty else continue
+    if worker.link is :connected(_) and @state.worker(name).link is :away(_) {
+      @left.add((name, stopping.assignment.job, stopping.assignment.attempt))
+    }
+  }
+
   for (name, worker) in @state.workers.all().to_list() {
     :offered(assignment) = worker.duty else continue
     @gangs.get_or_insert((assignment.job, assignment.attempt), []).push_unique(name)
@@ -116,6 +170,27 @@ fn World.check_job(self, id: JobId, job: Job) {
     is_on_it = @state.workers.get(name) is some(worker)
       and worker.assignment() == Assignment { job: id, attempt: job.attempt }
     expect is_on_it == (job.gang() is not none and not @confirmed.has((name, id, job.attempt)))
+  }
+}
+
+// A job ends as failed just when its calculation failed and none of its machines was lost.
+fn World.check_failures(self) {
+  for (id, job) in @state.jobs.all().to_list() {
+    if job.phase is :ended(:failed, _) {
+      expect @failures.has((id, job.attempt)) and not @losses.has((id, job.attempt))
+    }
+  }
+
+  for (id, attempt) in @failures {
+    job = @state.job(id)
+    if job.phase is :ended(:canceled, _) and job.attempt == attempt { continue }
+    is_queued_again = job.phase is :waiting or job.attempt > attempt
+    expect is_queued_again == @losses.has((id, attempt))
+
+    gang = @gangs.get((id, attempt)) else panic("it was never offered")
+    if not is_queued_again and gang.all(name => @left.has((name, id, attempt))) {
+      expect job.phase is :ended(:failed, _)
+    }
   }
 }
 
@@ -150,34 +225,76 @@ fn World.check_reservation(self, earlier: State) {
   expect holder < id or (holder == id and current.start <= max(promised.start, @now))
 }
 
-test "whatever workers do, the rules hold, and once they behave every job that fits ends" (
-  seed: u64,
+// Takes that many steps, with a pass after most, and checks the rules after each.
+fn World.run(
+  edit self,
+  steps: Int,
+  edit rng: random.Rng,
+  take_step: fn(edit World, edit random.Rng),
 ) {
-  var world = World {}, rng = random.new(seed), after_last_pass = State.new()
-  for _ in 0..300 {
-    world.take_random_step(edit rng)
+  var after_last_pass = copy @state
+  for _ in 0..steps {
+    take_step(edit self, edit rng)
     if rng.below(3) > 0 {
-      world.make_pass()
-      world.check_reservation(after_last_pass)
-      after_last_pass = copy world.state
+      @make_pass()
+      @check_reservation(after_last_pass)
+      after_last_pass = copy @state
     }
 
-    for (id, job) in world.state.jobs.all().to_list() { world.check_job(id, job) }
-    for worker in world.state.workers.all().values() { world.check_worker(worker) }
+    for (id, job) in @state.jobs.all().to_list() { @check_job(id, job) }
+    for worker in @state.workers.all().values() { @check_worker(worker) }
+    @check_failures()
+  }
+}
+
+// Has every worker behave from now on, and checks that each job that fits ends.
+fn World.finish(edit self) {
+  @step_count += 1
+  for (name, memory) in machines { @join(name, memory) }
+  @now = @now + 1h
+  for _ in 0..3 * @state.jobs.size() + 3 {
+    for (name, _) in machines { @obey(name) }
+    @make_pass()
   }
 
-  world.step_count += 1
-  for (name, memory) in machines { world.join(name, memory) }
-  world.now = world.now + 1h
-  for _ in 0..3 * world.state.jobs.size() + 3 {
-    for (name, _) in machines { world.obey(name) }
-    world.make_pass()
-  }
-
-  for job in world.state.jobs.all().values() {
+  @check_failures()
+  for job in @state.jobs.all().values() {
     need = job.order.need
     fits = machines.count(((_, memory)) => memory >= need.memory) >= need.machines
     expect job.phase is :ended(_, _) or not fits
+  }
+}
+
+test "whatever workers do, the rules hold, and once they behave every job that fits ends" (
+  seed: u64,
+) {
+  var world = World {}, rng = random.new(seed)
+  world.run(300, edit rng, (current, draws) => current.take_random_step(edit draws))
+  world.finish()
+}
+
+test "in whatever order members fail, stop and disappear, a job gets the outcome it's due" (
+  seed: u64,
+) {
+  var rng = random.new(seed)
+  for _ in 0..5 {
+    // Job 3 fills the gap before job 2, which waits for job 1's machine.
+    var world = World {}
+    for (name, memory) in machines { world.join(name, memory) }
+    filler = Need { machines: 1 + rng.below(4), memory: 1, time_limit: 1 + rng.below(100) }
+    for need in [Need { ..filler, machines: 1 }, Need { ..filler, machines: 5 }, filler] {
+      world.step_count += 1
+      world.submit(need)
+    }
+
+    world.make_pass()
+    for (name, _) in machines { world.obey(name) }
+    expect world.state.job(3).phase is :running(_)
+    if rng.below(2) == 0 { world.obey("a") }
+
+    attempt = Assignment { job: 3, attempt: 1 }
+    world.run(40, edit rng, (current, draws) => current.take_closing_step(attempt, edit draws))
+    world.finish()
   }
 }
 
