@@ -1,12 +1,14 @@
 # Notes
 
 ## Open questions about the spec
+None. The owner has settled these:
 - **What if the oldest job needs more machines than the server knows of?** No start can be worked
   out for it, so it waits without a reservation, and the next oldest job gets one. The other choice
   would let one mistyped job stop the whole queue. Once enough machines have called in, it has first
   claim again, but it waits for the jobs that began meanwhile.
 - **What if a job runs past its time limit, or a member says that the calculation failed?** The
   group is recalled and the job ends. It isn't queued again, since it would most likely do the same.
+  But a failure waits for the recalled members, in case one of them has died (rules 7 and 8).
 - **How often is a job queued again?** Without limit. A job that crashes its machines keeps coming
   back until its owner cancels it.
 - **Is a lost connection a disappearance?** Yes, at once. So restarting the server recalls every
@@ -22,6 +24,10 @@
 5. If a member fails to accept or disappears, the whole group is recalled, and my job is queued
    again in its old place.
 6. A job that the server has acknowledged is never lost, and nobody but me can cancel it.
+7. If a member disappears before it has confirmed, reported failure or stopped, another member's
+   `FAILED` never costs me my job or its place.
+8. A calculation that fails while all its machines stay in contact ends as `failed`, and never runs
+   again.
 
 ## Other rules
 - Jobs are served in the order they were submitted. Any job can hold the reservation, whatever its
@@ -35,6 +41,7 @@
 - A member that has accepted may still decline, until the job starts.
 - A job that had started isn't offered again until each recalled member has stopped or been given up
   on. It keeps its reservation meanwhile.
+- A failing job's time limit no longer applies. If it's canceled, it still shows `recalled=failed`.
 - A worker that declines an offer, ignores it or disappears before answering gets no offer for 10
   seconds. That doubles each time in a row, up to an hour, but never outlasts the time that the
   missed job had booked it for.

@@ -59,10 +59,15 @@ A name is 1 to 64 letters, digits, `-`, `_` or `.`. Memory is in MiB for each ma
 | `QUEUE [after-job]` | `OK n`, and a line for each of the next 1,000 open jobs, oldest first |
 | `WORKERS` | `OK n`, and a line for each worker |
 
-A job's `state` is `waiting`, `offered`, `running`, `completed`, `failed`, `timed_out` or
+A job's `state` is `waiting`, `offered`, `running`, `failing`, `completed`, `failed`, `timed_out` or
 `canceled`. `reserved` is when the job with the reservation is due to be offered.
 `awaited` lists the members that have yet to accept or confirm. `recalled` and `by` say why the last
 attempt was given up, and which member caused that.
+
+When a member says `FAILED`, the others that haven't confirmed are recalled, and the job is
+`failing`. It's still open, and keeps its place. It ends as `failed` once each of them has stopped,
+or has kept sending lines and been dropped, and at once if there are none. If one of them disappears
+first, the job is queued again.
 
 ### Workers
 

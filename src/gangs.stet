@@ -58,10 +58,10 @@ pub fn report_failure(edit state: State, name: Name, assignment: Assignment, now
   recall_gang(edit state, assignment.job, Recall { cause: :failed, member: name }, now)
 }
 
-pub fn report_stopped(edit state: State, name: Name, assignment: Assignment) {
+pub fn report_stopped(edit state: State, name: Name, assignment: Assignment, now: Moment) {
   some(:stopping(stopping)) = state.workers.get(name)?.duty else fail Refusal.stale
   if stopping.assignment != assignment { fail Refusal.stale }
-  state.edit_worker(name, worker => worker.release())
+  finish_stopping(edit state, name, assignment, now)
 }
 
 // ## What time does
@@ -82,10 +82,8 @@ pub fn advance(edit state: State, departures: [Departure], now: Moment) {
     if worker.is_forgotten(now) {
       state.forget_worker(name)
     } else if worker.duty is :stopping(stopping) and now >= stopping.stop_by {
-      state.edit_worker(name, overdue => {
-        overdue.release()
-        overdue.disconnect(now)
-      })
+      finish_stopping(edit state, name, stopping.assignment, now)
+      state.edit_worker(name, overdue => overdue.disconnect(now))
     }
   }
 
@@ -95,6 +93,11 @@ pub fn advance(edit state: State, departures: [Departure], now: Moment) {
 // A member that had started is recalled with the rest, since it may still be running.
 fn disappear(edit state: State, name: Name, now: Moment) {
   state.edit_worker(name, worker => worker.disconnect(now))
+  if state.worker(name).duty is :stopping(stopping) and state.is_failing(stopping.assignment) {
+    recall = Recall { cause: :disappeared, member: name }
+    return recall_gang(edit state, stopping.assignment.job, recall, now)
+  }
+
   assignment = state.worker(name).assignment() else return
 
   // An agent that crashes at each offer and comes straight back mustn't get the next one at once.
@@ -106,6 +109,14 @@ fn disappear(edit state: State, name: Name, now: Moment) {
   recall_gang(edit state, assignment.job, Recall { cause: :disappeared, member: name }, now)
 }
 
+// The member has stopped, or has been given up on.
+fn finish_stopping(edit state: State, name: Name, assignment: Assignment, now: Moment) {
+  state.edit_worker(name, worker => worker.release())
+  if state.is_failing(assignment) {
+    _ = state.edit_job(assignment.job, job => job.note_stopped(name, now))
+  }
+}
+
 fn expire(edit state: State, id: JobId, now: Moment) {
   job = state.job(id)
   recall = match job.phase {
@@ -114,7 +125,7 @@ fn expire(edit state: State, id: JobId, now: Moment) {
       Recall { cause: :unanswered, member: gang.awaited[0] }
     }
     :running(gang) => Recall { cause: :timed_out, member: gang.awaited[0] }
-    :waiting | :ended(_, _) => panic("only a job with a gang has a deadline")
+    :waiting | :failing(_) | :ended(_, _) => panic("only a job with a gang has a deadline")
   }
 
   recall_gang(edit state, id, recall, now)

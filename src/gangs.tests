@@ -65,7 +65,7 @@ fn World.report_failure(edit self, name: Name, assignment: Assignment) {
 }
 
 fn World.report_stopped(edit self, name: Name, assignment: Assignment) -> Bool {
-  is_taken = @change((state, _) => report_stopped(edit state, name, assignment))
+  is_taken = @change((state, now) => report_stopped(edit state, name, assignment, now))
   if is_taken { @left.add((name, assignment.job, assignment.attempt)) }
   is_taken
 }
@@ -215,7 +215,7 @@ fn World.check_worker(self, worker: Worker) {
 // A reservation may only move back if a machine has gone for good, or an older job has a new offer.
 fn World.check_reservation(self, earlier: State) {
   (id, promised) = earlier.reservations.all().to_list().first() else return
-  if @state.job(id).phase is not :waiting { return }
+  if @state.job(id).phase is not :waiting | :failing(_) { return }
   if earlier.workers.all().keys().any(name => not @state.workers.has(name)) { return }
   for older in 1..id {
     if @state.job(older).attempt != earlier.job(older).attempt { return }

@@ -2,7 +2,8 @@
 //
 //     waiting -> offered -> running -> ended
 //
-// A recall takes it back to waiting, or ends it.
+// A recall takes it back to waiting, or ends it. If a member reports failure, the job is failing
+// until the others have stopped, since the cause may be that one of them has died.
 must only panic explicitly
 
 import server/store
@@ -15,7 +16,13 @@ import ./timing { accept_timeout, held_until, stop_timeout }
 pub data Gang { members: List<Name>, awaited: List<Name>, deadline: Moment }
 
 pub type Outcome = completed | failed | timed_out | canceled
-pub type Phase = waiting | offered(Gang) | running(Gang) | ended(outcome: Outcome, at: Moment)
+
+pub type Phase =
+  | waiting
+  | offered(Gang)
+  | running(Gang)
+  | ended(outcome: Outcome, at: Moment)
+  | failing(stopping: List<Name>)  // These members were recalled, and have yet to stop.
 
 // Why an attempt was given up, and what becomes of its job. With no outcome, it's queued again.
 pub table Cause | outcome: Outcome? {
@@ -50,6 +57,12 @@ pub type Job {
     if @phase is :ended(:completed, _) { old @phase is :ended(:completed, _) }
   }
 
+  // A job only fails when a failure is reported or a member stops, and a failing job is only queued
+  // again by a recall.
+  claim every method except [recall, note_stopped] {
+    if @phase is :ended(:failed, _) or old @phase is :failing(_) { @phase == old @phase }
+  }
+
   // Each offer has a number of its own, so an answer to one never counts for another.
   claim every method except [offer] { @attempt == old @attempt }
 
@@ -60,7 +73,7 @@ pub fn Job.new(owner: Str, order: Order) -> Job { Job { owner, order } }
 pub fn Job.gang(self) -> read Gang? {
   match @phase {
     :offered(gang) | :running(gang) => gang
-    :waiting | :ended(_, _) => none
+    :waiting | :failing(_) | :ended(_, _) => none
   }
 }
 
@@ -69,7 +82,7 @@ pub fn Job.held_until(self) -> Moment? {
   match @phase {
     :offered(gang) => gang.deadline + @order.need.duration() + stop_timeout
     :running(gang) => gang.deadline + stop_timeout
-    :waiting | :ended(_, _) => none
+    :waiting | :failing(_) | :ended(_, _) => none
   }
 }
 
@@ -142,17 +155,59 @@ pub fn Job.confirm(edit self, worker: Name, attempt: Int, now: Moment) {
 
 // Gives up the current attempt, if there is one, along with all the answers to it.
 pub fn Job.recall(edit self, recall: Recall, now: Moment) {
+  require recall.cause is not :failed or @phase is :running(_)
   claim fails == (old @phase is :ended(_, _))
-  claim @phase is :waiting | :ended(_, _)
+  claim @phase is :waiting | :ended(_, _) or (recall.cause is :failed and @phase is :failing(_))
 
   // A job is never lost because a worker failed to accept it or disappeared.
   claim if succeeds and recall.cause is :declined | :unanswered | :disappeared {
     @phase is :waiting
   }
 
+  // **Failing.** One member's word doesn't end a job while another has yet to confirm it.
+  claim if succeeds and recall.cause is :failed and old @phase is :running(gang) {
+    if every name in gang.awaited { recall.member == name } {
+      @phase is :ended(:failed, _)
+    } else {
+      @phase == :failing(gang.awaited.filter(name => recall.member != name))
+    }
+  }
+
+  claim if succeeds and recall.cause is not :failed { @phase is not :ended(:failed, _) }
+
   if @phase is :ended(_, _) { fail Refusal.ended }
-  if @phase is not :waiting { @last_recall = recall }
-  @phase = if recall.cause.outcome is some(outcome) { :ended(outcome, now) } else { :waiting }
+  if @gang() is not none or (@phase is :failing(_) and recall.cause is :disappeared) {
+    @last_recall = recall
+  }
+
+  @phase = if recall.cause is :failed and @phase is :running(gang) {
+    failing_until_stopped(gang.awaited.filter(name => recall.member != name), now)
+  } else if recall.cause.outcome is some(outcome) {
+    :ended(outcome, now)
+  } else {
+    :waiting
+  }
+}
+
+// A recalled member of a failing job has stopped, or was dropped while it was still in contact.
+pub fn Job.note_stopped(edit self, worker: Name, now: Moment) {
+  require @phase is :failing(_)
+
+  // The job ends as failed exactly when the last of them is accounted for.
+  claim if old @phase is :failing(before) {
+    if every name in before { name == worker } {
+      @phase is :ended(:failed, _)
+    } else {
+      @phase == :failing(before.filter(name => name != worker))
+    }
+  }
+
+  :failing(stopping) = @phase else panic("it's required to be failing")
+  @phase = failing_until_stopped(stopping.filter(name => name != worker), now)
+}
+
+fn failing_until_stopped(stopping: List<Name>, now: Moment) -> Phase {
+  if stopping.is_empty() { :ended(:failed, now) } else { :failing(stopping) }
 }
 
 fn Job.check_awaits(self, gang: Gang, worker: Name, attempt: Int, now: Moment) {

@@ -397,6 +397,8 @@ test "a job is queued again if a member was already silent when another reported
     expect send("b", "PING") == "OK"
     wait(5s)
     expect send("a", "FAILED 1 1") == "OK"
+    expect standing(1) == "failing failed a"
+    expect send("ann", "QUEUE").starts_with("OK 1\njob=1 ")
     keep_alive_until(["a", "c"], silence, 32)
     expect standing(1) == "waiting disappeared b"
   })
@@ -426,6 +428,91 @@ test "a job is queued again if the server restarts just after a member reported 
     expect send("b", greet_as("b", 65_536)).starts_with("OK\nRECALL 1 1 ")
     expect send("b", "STOPPED 1 1") == "OK\nOFFER 1 2 2 32768 86400 migrate"
     expect standing(1) == "offered disappeared b"
+  })
+}
+
+test "a failing job ends once its recalled member has stopped, whoever hangs up after their part" {
+  with_north_sea(() => {
+    expect send("a", "FAILED 1 1") == "OK"
+    close("a")
+    expect receive("b") == "RECALL 1 1 failed"
+    for line in ["FAILED 1 1", "DONE 1 1"] { expect send("b", line) == "ERR stale" }
+    expect standing(1) == "failing failed a"
+
+    expect send("b", "STOPPED 1 1") == "OK"
+    expect standing(1) == "failed failed a"
+    close("b")
+    wait(2s)
+    expect standing(1) == "failed failed a"
+  })
+}
+
+test "a job fails at once if its other members have all confirmed" {
+  with_north_sea(() => {
+    expect send("b", "DONE 1 1") == "OK"
+    close("b")
+    expect send("a", "FAILED 1 1") == "OK"
+    expect standing(1) == "failed failed a"
+  })
+}
+
+test "a failing job ends when a member that stays in contact is dropped" {
+  with_north_sea(() => {
+    report = checkpoint()
+    expect send("a", "FAILED 1 1") == "OK"
+    expect receive("b") == "RECALL 1 1 failed"
+    keep_alive(["a", "b", "c"], 20)
+    wait(8s)
+    expect standing(1) == "failing failed a"
+    keep_alive_until([], report, 32)
+    expect receive("b") == "DROPPED"
+    expect standing(1) == "failed failed a"
+  })
+}
+
+test "a failing job that's canceled isn't brought back by a disappearance" {
+  with_north_sea(() => {
+    expect send("a", "FAILED 1 1") == "OK"
+    expect send("ann", "CANCEL 1") == "OK"
+    close("b")
+    keep_alive(["a", "c"], 70)
+    expect standing(1) == "canceled failed a" and field(1, "attempt") == "1"
+  })
+}
+
+test "a failing job keeps its place and its reservation until it ends" {
+  with_north_sea(() => {
+    expect send("a", "FAILED 1 1") == "OK"
+    expect send("ann", "SUBMIT week 2 32768 604800 stack") == "OK 2"
+    expect receive("a") == "" and receive("c") == ""
+    expect field(1, "reserved") != ""
+
+    expect send("b", "STOPPED 1 1") == "RECALL 1 1 failed\nOK\nOFFER 2 1 2 32768 604800 stack"
+    expect receive("a") == "OFFER 2 1 2 32768 604800 stack"
+    expect standing(1) == "failed failed a"
+  })
+}
+
+test "a failing job doesn't time out" {
+  with_offer(() => {
+    accept_all(["a", "b"], "1 1")
+    keep_alive(["a", "b"], 50)
+    expect send("a", "FAILED 1 1") == "OK"
+    expect receive("b") == "RECALL 1 1 failed"
+    keep_alive(["a", "b"], 20)
+    expect send("b", "STOPPED 1 1") == "OK"
+    expect standing(1) == "failed failed a"
+  })
+}
+
+test "of members that report failure at the same time, one is heard and the other is recalled" {
+  with_north_sea(() => {
+    replies = simulate(only: [], () => tasks.map(["a", "b"], worker => send(worker, "FAILED 1 1")))
+    (first, second) = if replies[0] == "OK" { ("a", "b") } else { ("b", "a") }
+    expect replies.count(reply => reply.contains("ERR stale")) == 1
+    expect standing(1) == "failing failed {first}"
+    expect send(second, "STOPPED 1 1").ends_with("OK")
+    expect standing(1) == "failed failed {first}"
   })
 }
 

@@ -56,10 +56,11 @@ fn describe_job(state: State, id: JobId, job: Job) -> Text {
     :waiting => " state=waiting"
     :offered(gang) => " state=offered deadline={gang.deadline}"
     :running(gang) => " state=running deadline={gang.deadline}"
+    :failing(_) => " state=failing"
     :ended(outcome, at) => " state={outcome.name} ended={at}"
   })
 
-  if job.phase is :waiting and state.reservations.get(id) is some(reservation) {
+  if job.phase is :waiting | :failing(_) and state.reservations.get(id) is some(reservation) {
     line.add(" reserved={reservation.start}")
   }
 

@@ -113,6 +113,11 @@ pub fn save<T: Copy + Owned>(apply: saved_state.Edit<State, T, Refusal>) -> T {
 
 pub fn State.job(self, id: JobId) -> Job { @jobs.get(id) else fail Refusal.missing }
 
+pub fn State.is_failing(self, assignment: Assignment) -> Bool {
+  @jobs.read(assignment.job, job => job.attempt == assignment.attempt and job.phase is :failing(_))
+    == true
+}
+
 // Returns the job as it is after the edit.
 pub fn State.edit_job(edit self, id: JobId, make_edit: fn(edit Job) fails Refusal) -> Job {
   var job = @job(id)

@@ -70,7 +70,7 @@ fn respond(name: Name, request: WorkerRequest) -> Text {
     :decline => gangs.decline(edit state, name, assignment, now)
     :done => gangs.confirm(edit state, name, assignment, now)
     :failed => gangs.report_failure(edit state, name, assignment, now)
-    :stopped => gangs.report_stopped(edit state, name, assignment)
+    :stopped => gangs.report_stopped(edit state, name, assignment, now)
   })
 
   "OK"
