@@ -25,6 +25,9 @@ pub fn join(edit state: State, name: Name, memory: Mebibytes, session: Str, now:
   // No pass may have noticed yet that its last connection ended.
   disappear(edit state, name, now)
   state.edit_worker(name, worker => worker.reconnect(memory, session))
+  if delays_older_job(state, state.worker(name), now) {
+    state.edit_worker(name, worker => worker.release())
+  }
 }
 
 pub fn accept(edit state: State, name: Name, assignment: Assignment, now: Moment) {
@@ -81,7 +84,8 @@ pub fn advance(edit state: State, departures: [Departure], now: Moment) {
   for (name, worker) in state.workers.all().to_list() {
     if worker.is_forgotten(now) {
       state.forget_worker(name)
-    } else if worker.duty is :stopping(stopping) and now >= stopping.stop_by {
+    } else if worker.duty is :stopping(stopping)
+        and (now >= stopping.stop_by or delays_older_job(state, worker, now)) {
       finish_stopping(edit state, name, stopping.assignment, now)
       state.edit_worker(name, overdue => overdue.disconnect(now))
     }
@@ -93,7 +97,13 @@ pub fn advance(edit state: State, departures: [Departure], now: Moment) {
 // A member that had started is recalled with the rest, since it may still be running.
 fn disappear(edit state: State, name: Name, now: Moment) {
   state.edit_worker(name, worker => worker.disconnect(now))
-  if state.worker(name).duty is :stopping(stopping) and state.is_failing(stopping.assignment) {
+
+  // Its death may be what another member reported as a failure. If several died together, the job
+  // is already waiting when the second is noticed, and has to wait for that one too.
+  if state.worker(name).duty is :stopping(stopping)
+      and stopping.cause is :failed
+      and state.jobs.get(stopping.assignment.job)?.phase is some(:failing(_) | :waiting) {
+    state.edit_worker(name, worker => worker.recall_again(now))
     recall = Recall { cause: :disappeared, member: name }
     return recall_gang(edit state, stopping.assignment.job, recall, now)
   }
@@ -107,6 +117,18 @@ fn disappear(edit state: State, name: Name, now: Moment) {
   }
 
   recall_gang(edit state, assignment.job, Recall { cause: :disappeared, member: name }, now)
+}
+
+// Whether the extra time that a worker has to stop is keeping an older job from its reserved start.
+// A worker that has come back can do without it, since an agent stops its task before it signs in.
+fn delays_older_job(state: State, worker: Worker, now: Moment) -> Bool {
+  :stopping(stopping) = worker.duty else return false
+  booked_until = stopping.booked_until else return false
+  (id, reservation) = state.reservations.all().to_list().first() else return false
+  worker.link is :connected(_)
+    and now >= max(booked_until, reservation.start)
+    and id < stopping.assignment.job
+    and state.jobs.read(id, job => worker.memory >= job.order.need.memory) == true
 }
 
 // The member has stopped, or has been given up on.

@@ -16,10 +16,11 @@ type World {
   departures: List<Departure> = [],
   accepted: Set<Said> = Set(),
   confirmed: Set<Said> = Set(),
-  left: Set<Said> = Set(),  // It confirmed, reported failure, stopped or was dropped.
+  left: Set<Said> = Set(),  // It confirmed, reported failure, stopped, was dropped or disappeared.
   gangs: Map<(JobId, Int), List<Name>> = Map(),  // Who was offered each attempt.
   failures: Set<(JobId, Int)> = Set(),  // The attempts that a member said had failed.
   losses: Set<(JobId, Int)> = Set(),  // Those with a member that disappeared before it had left.
+  missing_since: Map<Said, Moment> = Map(),  // It disappeared after a failure, and isn't back.
   step_count: Int = 0,
 }
 
@@ -41,6 +42,7 @@ fn World.submit(edit self, need: Need) {
 fn World.join(edit self, name: Name, memory: Mebibytes) {
   session = "{@step_count}"
   @note_disappearance(name)
+  @missing_since.retain((said, _) => said.0 != name)
   expect @change((state, now) => join(edit state, name, memory, session, now))
 }
 
@@ -72,7 +74,9 @@ fn World.report_stopped(edit self, name: Name, assignment: Assignment) -> Bool {
 
 fn World.note_disappearance(edit self, name: Name) {
   for (id, attempt), gang in @gangs {
-    if gang.has(name) and not @left.has((name, id, attempt)) { @losses.add((id, attempt)) }
+    if not gang.has(name) or not @left.add((name, id, attempt)) { continue }
+    @losses.add((id, attempt))
+    if @failures.has((id, attempt)) { @missing_since[(name, id, attempt)] = @now }
   }
 }
 
@@ -191,6 +195,11 @@ fn World.check_failures(self) {
     if not is_queued_again and gang.all(name => @left.has((name, id, attempt))) {
       expect job.phase is :ended(:failed, _)
     }
+  }
+
+  // A machine that can't be reached may still be running, for 30 seconds.
+  for (_, id, attempt), since in @missing_since {
+    expect @state.job(id).attempt == attempt or @now >= since + 30s
   }
 }
 

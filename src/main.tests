@@ -401,6 +401,11 @@ test "a job is queued again if a member was already silent when another reported
     expect send("ann", "QUEUE").starts_with("OK 1\njob=1 ")
     keep_alive_until(["a", "c"], silence, 32)
     expect standing(1) == "waiting disappeared b"
+
+    keep_alive_until(["a", "c"], silence, 57)
+    expect receive("a") == "" and receive("c") == ""
+    keep_alive_until([], silence, 62)
+    for worker in ["a", "c"] { expect receive(worker) == "OFFER 1 2 2 32768 86400 migrate" }
   })
 }
 
@@ -490,6 +495,57 @@ test "a failing job keeps its place and its reservation until it ends" {
     expect send("b", "STOPPED 1 1") == "RECALL 1 1 failed\nOK\nOFFER 2 1 2 32768 604800 stack"
     expect receive("a") == "OFFER 2 1 2 32768 604800 stack"
     expect standing(1) == "failed failed a"
+  })
+}
+
+test "a member that's lost after its job's time limit still has 30 seconds to stop" {
+  with_offer(() => {
+    accept_all(["a", "b"], "1 1")
+    join(["c"])
+    keep_alive(["a", "b", "c"], 50)
+    expect send("a", "FAILED 1 1") == "OK"
+    expect receive("b") == "RECALL 1 1 failed"
+    keep_alive(["a", "b", "c"], 20)
+    close("b")
+    keep_alive_until(["a", "c"], checkpoint(), 28)
+    expect standing(1) == "waiting disappeared b"
+    expect send("b", greet_as("b")) == "OK\nRECALL 1 1 disappeared"
+    expect send("b", "STOPPED 1 1") == "OK\nOFFER 1 2 2 1 60 x"
+  })
+}
+
+test "a filler's member that disappears while it's failing doesn't push back the reservation" {
+  with_server(() => {
+    sign_in("ann")
+    join(["a", "b", "c"])
+    expect send("ann", "SUBMIT first 1 1 600 x") == "OK 1"
+    accept_all(["a"], "1 1")
+    expect send("ann", "SUBMIT big 3 1 600 x") == "OK 2"
+    expect send("ann", "SUBMIT filler 2 1 60 x") == "OK 3"
+    accept_all(["b", "c"], "3 1")
+    expect send("a", "DONE 1 1") == "OK"
+
+    report = checkpoint()
+    expect send("b", "FAILED 3 1") == "OK"
+    reserved = field(2, "reserved")
+    keep_alive_until(["a", "b"], report, 20)
+    close("c")
+    wait(2s)
+    expect standing(3) == "waiting disappeared c" and field(2, "reserved") == reserved
+
+    // Whether c is back before or after the reserved start, job 2 doesn't wait for its STOPPED.
+    is_back_early = each(true, false)
+    if is_back_early {
+      expect send("c", greet_as("c")) == "OK\nRECALL 3 1 disappeared"
+    }
+
+    keep_alive_until(["a", "b"], report, 32)
+    if is_back_early {
+      expect receive("c") == "DROPPED"
+      close("c")
+    }
+
+    expect send("c", greet_as("c")) == "OK\nOFFER 2 1 3 1 600 x"
   })
 }
 

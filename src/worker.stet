@@ -4,7 +4,7 @@ must only panic explicitly
 import server/store
 import ./job { Cause }
 import ./order { JobId, Mebibytes, Name }
-import ./timing { away_timeout, first_rest, longest_rest }
+import ./timing { away_timeout, first_rest, longest_rest, stop_timeout }
 
 // Each connection has a session id of its own.
 pub type Link = connected(session: Text) | away(until: Moment)
@@ -13,7 +13,13 @@ pub type Link = connected(session: Text) | away(until: Moment)
 pub data Assignment { job: JobId, attempt: Int }
 
 // A recall that the worker has yet to confirm. It's dropped if it hasn't by `stop_by`.
-pub data Stopping { assignment: Assignment, cause: Cause, had_started: Bool, stop_by: Moment }
+pub data Stopping {
+  assignment: Assignment,
+  cause: Cause,
+  had_started: Bool,
+  stop_by: Moment,
+  booked_until: Moment? = none,  // If `stop_by` was put off, the time that the schedule still uses.
+}
 
 // What the worker has been told to do. `leader` is the member whose rank is 0.
 pub type Duty =
@@ -92,6 +98,17 @@ pub fn Worker.recall(edit self, assignment: Assignment, cause: Cause, stop_by: M
   if @assignment() != assignment { return }
   had_started = @duty is :running(_, _, _)
   @duty = :stopping(Stopping { assignment, cause, had_started, stop_by })
+}
+
+// The worker disappeared while it was stopping, so its time to stop begins again.
+pub fn Worker.recall_again(edit self, now: Moment) {
+  :stopping(stopping) = @duty else panic("only a worker that's stopping is recalled again")
+  @duty = :stopping(Stopping {
+    ..stopping,
+    cause: :disappeared,
+    stop_by: now + stop_timeout,
+    booked_until: stopping.stop_by,
+  })
 }
 
 // The worker is running nothing.
