@@ -475,6 +475,24 @@ test "a failing job ends when a member that stays in contact is dropped" {
   })
 }
 
+test "a member that goes quiet after a failure is only dropped if it's heard from again" {
+  with_north_sea(() => {
+    report = checkpoint()
+    expect send("a", "FAILED 1 1") == "OK"
+    expect receive("b") == "RECALL 1 1 failed"
+    last_line = each(4, 15)
+    keep_alive_until(["a", "c"], report, last_line)
+    expect send("b", "PING") == "OK"
+    keep_alive_until(["a", "c"], report, 32)
+    expect standing(1) == "failing failed a"
+
+    is_alive = each(true, false)
+    if is_alive { expect send("b", "PING").starts_with("OK") }
+    keep_alive_until(["a", "c"], report, last_line + 32)
+    expect standing(1) == if is_alive { "failed failed a" } else { "waiting disappeared b" }
+  })
+}
+
 test "a failing job that's canceled isn't brought back by a disappearance" {
   with_north_sea(() => {
     expect send("a", "FAILED 1 1") == "OK"
