@@ -71,7 +71,7 @@ pub fn report_stopped(edit state: State, name: Name, assignment: Assignment, now
 
 // Makes one scheduling pass. Departures come before deadlines, so a job whose time limit passed
 // while the server was down is queued again, and isn't timed out.
-pub fn advance(edit state: State, departures: [Departure], now: Moment) {
+pub fn advance(edit state: State, departures: [Departure], in_contact: Set<Name>, now: Moment) {
   for departure in departures {
     // The worker may have come back on a new connection since.
     if state.workers.get(departure.name) is some(worker) and worker.has_session(departure.session) {
@@ -86,6 +86,8 @@ pub fn advance(edit state: State, departures: [Departure], now: Moment) {
       state.forget_worker(name)
     } else if worker.duty is :stopping(stopping)
         and (now >= stopping.stop_by or delays_older_job(state, worker, now)) {
+      // To drop a member that has died would fail its job. Its next line or its silence will tell.
+      if state.is_failing(stopping.assignment) and not in_contact.has(name) { continue }
       finish_stopping(edit state, name, stopping.assignment, now)
       state.edit_worker(name, overdue => overdue.disconnect(now))
     }

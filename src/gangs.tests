@@ -14,6 +14,7 @@ type World {
   state: State = State.new(),
   now: Moment = Moment.from_seconds(1_800_000_000),
   departures: List<Departure> = [],
+  quiet: Set<Name> = Set(),  // These have stopped sending lines, and may or may not have died.
   accepted: Set<Said> = Set(),
   confirmed: Set<Said> = Set(),
   left: Set<Said> = Set(),  // It confirmed, reported failure, stopped, was dropped or disappeared.
@@ -41,6 +42,7 @@ fn World.submit(edit self, need: Need) {
 
 fn World.join(edit self, name: Name, memory: Mebibytes) {
   session = "{@step_count}"
+  @quiet.swap_remove(name)
   @note_disappearance(name)
   @missing_since.retain((said, _) => said.0 != name)
   expect @change((state, now) => join(edit state, name, memory, session, now))
@@ -134,7 +136,8 @@ fn World.take_closing_step(edit self, assignment: Assignment, edit rng: random.R
     4..=5 => @join(name, memory)
     6..=8 => @confirm(name, assignment)
     9..=14 => _ = @report_stopped(name, assignment)
-    15..=26 => @report_failure(name, assignment)
+    15..=24 => @report_failure(name, assignment)
+    25..=28 => if not @quiet.add(name) { @quiet.swap_remove(name) }
     else => @now = @now + 1s * rng.below(15)
   }
 }
@@ -148,11 +151,14 @@ fn World.make_pass(edit self) {
   }
 
   before = @state.workers.all().to_list()
-  expect @change((state, now) => advance(edit state, departures, now))
+  in_contact = Set.of(before.map(((name, _)) => name)).difference(@quiet)
+  expect @change((state, now) => advance(edit state, departures, in_contact, now))
   for (name, worker) in before {
     :stopping(stopping) = worker.duty else continue
     if worker.link is :connected(_) and @state.worker(name).link is :away(_) {
-      @left.add((name, stopping.assignment.job, stopping.assignment.attempt))
+      // Being dropped only accounts for a member that kept sending lines.
+      attempt = (stopping.assignment.job, stopping.assignment.attempt)
+      if @left.add((name, attempt.0, attempt.1)) and @quiet.has(name) { @losses.add(attempt) }
     }
   }
 

@@ -43,6 +43,7 @@ pub fn serve(edit connection: listener.Connection, name: Name, memory: Mebibytes
     connection.mark_idle()
     line = connection.read_line_or(protocol.max_line_size, change.key, () => change.is_due())
       else continue
+    Presence.note_line(name, Clock.monotonic())
     reply = respond(name, protocol.parse_worker_request(line)) catch refusal {
       if refusal is :unknown { fail refusal }
       "ERR {refusal.name}"
