@@ -1,7 +1,7 @@
 #!/usr/bin/env python3
 """Runs the built server at its limits: 2,048 workers, gangs of 1,024, and 10,000 open jobs with the
 longest names and tasks. The backlog is the planner's worst case, since each job in it has machines
-enough, and has to be turned down for delaying the reservation."""
+enough, and has to be turned down for delaying the reservation. Last, two whole gangs fail."""
 import asyncio
 import collections
 import os
@@ -13,7 +13,7 @@ PORT = int(os.environ["PORT"])
 GANG = 1024
 SMALL, LARGE = 1024, 2048
 OWNERS = [f"researcher{i}" for i in range(11)]
-BLOCKER, BIG, SIDE = 1, 2, 10_000
+BLOCKER, BIG, SIDE, BROKEN, CUT_OFF = 1, 2, 10_000, 10_001, 10_002
 
 blocker_may_end = asyncio.Event()
 starts = collections.defaultdict(list)  # The ranks that each job was started with, oldest job first.
@@ -60,7 +60,15 @@ async def work(agent):
                 starts[int(job)].append(int(rank))
                 if int(job) == BLOCKER:
                     await blocker_may_end.wait()
-                agent.send(f"DONE {job} {attempt}")
+                if int(job) not in (BROKEN, CUT_OFF):
+                    agent.send(f"DONE {job} {attempt}")
+                elif rank == "0":
+                    agent.send(f"FAILED {job} {attempt}")
+            case ["RECALL", job, attempt, "failed"] if int(job) == BROKEN:
+                agent.send(f"STOPPED {job} {attempt}")
+            case ["RECALL", job, _, "failed"] if int(job) == CUT_OFF:
+                agent.writer.close()
+                await asyncio.Event().wait()
             case words:
                 raise AssertionError(f"a worker was sent {words}")
 
@@ -81,8 +89,8 @@ async def submit_backlog(researcher, count):
         assert (await researcher.ask(order(i, 1, LARGE))).startswith("OK ")
 
 
-async def wait_for_completion(researcher, job):
-    while "state=completed" not in await researcher.ask(f"STATUS {job}"):
+async def wait_for_state(researcher, job, state):
+    while f"state={state}" not in await researcher.ask(f"STATUS {job}"):
         await asyncio.sleep(0.1)
 
 
@@ -98,6 +106,8 @@ async def run_jobs():
     assert len(await first.listing("WORKERS")) == 2 * GANG
     assert await Client().connect(f"WORKER {token('cluster')} extra 1") == "ERR full"
     assert await first.ask(order("blocker", 1, LARGE)) == f"OK {BLOCKER}"
+    # A job that's offered in the same pass as the blocker would end in time to fill its gap.
+    await wait_for_state(first, BLOCKER, "running")
     assert await first.ask(order("big", GANG, LARGE)) == f"OK {BIG}"
     await asyncio.gather(
         submit_backlog(first, 997), *(submit_backlog(other, 1000) for other in researchers[1:10])
@@ -107,21 +117,32 @@ async def run_jobs():
     assert len(await first.listing("QUEUE")) == 1000
     assert await last.ask(order("side", GANG, SMALL)) == f"OK {SIDE}"
     assert await last.ask(order("extra", 1, SMALL)) == "ERR full"
-    await wait_for_completion(first, SIDE)
+    await wait_for_state(first, SIDE, "completed")
     since = report("a gang of 1,024 beside that backlog", since)
 
     assert list(starts) == [BLOCKER, SIDE]
     blocker_may_end.set()
-    await wait_for_completion(first, BIG)
+    await wait_for_state(first, BIG, "completed")
     since = report("the reserved gang of 1,024", since)
 
     while await first.listing("QUEUE"):
         await asyncio.sleep(0.5)
-    report("running the backlog", since)
+    since = report("running the backlog", since)
 
     assert list(starts)[2] == BIG and len(starts) == 10_000
     for job, ranks in starts.items():
         assert sorted(ranks) == list(range(GANG if job in (BIG, SIDE) else 1))
+
+    assert await first.ask(order("broken", GANG, LARGE)) == f"OK {BROKEN}"
+    await wait_for_state(first, BROKEN, "failed")
+    since = report("a gang of 1,024 that fails and stops", since)
+
+    assert await first.ask(order("cut-off", GANG, LARGE)) == f"OK {CUT_OFF}"
+    while sum("link=away" in line for line in await first.listing("WORKERS")) < GANG - 1:
+        await asyncio.sleep(0.1)
+    status = await first.ask(f"STATUS {CUT_OFF}")
+    assert "state=waiting" in status and "recalled=disappeared" in status
+    report("a gang of 1,024 that fails and hangs up", since)
 
 
 async def run_cluster():
