@@ -4,8 +4,9 @@
 - **When has a recalled member of a failing job "kept sending lines"?** Its 30 seconds to stop run
   out before its 30 seconds of silence can, if it dies after the report. So it's only dropped if it
   has sent a line in the last 12 seconds, which allows for one ping. Otherwise the job stays failing
-  until that member's next line, or until its silence makes it a disappearance. A machine that dies
-  in those last 12 seconds, with its recall unanswered, is taken for a slow one, and the job fails.
+  until that member's next line, or until its silence makes it a disappearance. Meanwhile no job can
+  have that machine, as if it were away. A machine that dies in those last 12 seconds, with its
+  recall unanswered, is taken for a slow one, and the job fails.
 
 The owner has settled these:
 - **What if the oldest job needs more machines than the server knows of?** No start can be worked

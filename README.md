@@ -100,6 +100,9 @@ About one job (src/job.stet):
   attempt changes nothing.
 - When it's recalled because a member declined, didn't answer or disappeared, it's waiting again. A
   job that has ended stays as it ended.
+- A reported failure ends it at once only if every other member has confirmed. Otherwise it's
+  failing, and it ends as failed exactly when the last of those members is counted as stopped.
+  Telling a member that has stopped from one that has disappeared is only tested.
 
 About one run of the planner (src/planner.stet), for the machines and the queue that it's given:
 - A job gets exactly as many machines as it asked for, or none. Each was idle and has enough memory.
@@ -120,7 +123,8 @@ About one run of the planner (src/planner.stet), for the machines and the queue 
   choice of machines.
 - Everything that joins those parts: describing the workers to the planner, noticing deadlines and
   disappearances, and sending recalls. Random histories check that a reservation doesn't move back
-  from one pass to the next, and that every job that fits ends once the workers behave.
+  from one pass to the next, that a job with a reported failure is queued again exactly when one of
+  its machines was lost, and that every job that fits ends once the workers behave.
 - Sign-in, who may cancel, the protocol, and that acknowledged requests survive crashes, power
   failures and disk faults.
 - The limits on workers and open jobs, which test/full_cluster.py reaches over real sockets.
@@ -129,6 +133,7 @@ About one run of the planner (src/planner.stet), for the machines and the queue 
 
 - **talk**, **researcher_session** and **worker_session** handle connections. **protocol** parses
   lines, and **reports** writes them.
-- **scheduler** is the background task, and **presence** tells it which workers are connected.
+- **scheduler** is the background task, and **presence** tells it which workers are connected, and
+  which are still sending lines.
 - **gangs** carries out each request and each pass, and **dispatch** runs the planner. They never wait.
 - **job**, **worker** and **planner** have the rules, and **state** has the stored tables.
