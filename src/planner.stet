@@ -36,6 +36,11 @@ pub fn plan(edit machines: List<Machine>, queue: [Request], now: Moment) -> Rese
   claim every i, machine in machines { Machine { ..machine, grant: none } == (old machines)[i] }
   claim every machine in machines { has_sound_grant(machine, queue, now) }
 
+  // **No needless wait.** A job is placed exactly when it fits on what the older jobs have left.
+  claim every position, request in queue {
+    (granted(machines, position) > 0) == fits_in_turn(machines, position, request, result, now)
+  }
+
   // **Oldest first.** The reservation goes to the oldest job that's left waiting, apart from those
   // that these machines could never run.
   claim every position, request in queue {
@@ -69,6 +74,11 @@ pub fn plan(edit machines: List<Machine>, queue: [Request], now: Moment) -> Rese
     }
 
     invariant every earlier in 0..position {
+      (granted(machines, earlier) > 0)
+        == fits_in_turn(machines, earlier, queue[earlier], reservation, now)
+    }
+
+    invariant every earlier in 0..position {
       if reservation is none or (reservation is some(reserved) and earlier < reserved.position) {
         is_settled(machines, earlier, queue[earlier])
       }
@@ -84,7 +94,11 @@ pub fn plan(edit machines: List<Machine>, queue: [Request], now: Moment) -> Rese
 
     need = request.need
     grant = Grant { position, until: held_until(need, now) }
-    if request.can_start and place(edit machines, need, grant, reservation) { continue }
+    spec before = machines
+    is_placed = request.can_start and place(edit machines, need, grant, reservation)
+    prove at_turn(before, position) == before
+    prove every turn in 0..=position { at_turn(machines, turn) == at_turn(before, turn) }
+    if is_placed { continue }
     if reservation is none and earliest_start(machines, need) is some(start) {
       reservation = Reservation { position, need, start }
     }
@@ -100,6 +114,7 @@ fn place(
   grant: Grant,
   reservation: Reservation?,
 ) -> Bool {
+  claim result == fits(old machines, need, grant.until, reservation)
   claim machines.size == (old machines).size
   claim every i, machine in machines {
     spec before = (old machines)[i]
@@ -229,6 +244,52 @@ spec fn has_sound_grant(machine: Machine, queue: [Request], now: Moment) -> Bool
     and grant.until == held_until(request.need, now)
 }
 
+// The machines as they were when that job's turn came.
+spec fn at_turn(machines: [Machine], position: Int) -> [Machine] {
+  machines.map(machine => {
+    is_older = machine.grant is some(grant) and grant.position < position
+    if is_older { machine } else { Machine { ..machine, grant: none } }
+  })
+}
+
+// Only an older job's reservation can stand in a job's way.
+spec fn fits_in_turn(
+  machines: [Machine],
+  position: Int,
+  request: Request,
+  reservation: Reservation?,
+  now: Moment,
+) -> Bool {
+  older = if reservation is some(reserved) and reserved.position < position {
+    reservation
+  } else {
+    none
+  }
+
+  request.can_start
+    and fits(at_turn(machines, position), request.need, held_until(request.need, now), older)
+}
+
+// Enough machines are idle. Those that the reservation counts on are given back in time, or others
+// that aren't doubtful can stand in for them.
+spec fn fits(machines: [Machine], need: Need, until: Moment, reservation: Reservation?) -> Bool {
+  if machines.count(machine => is_open_to(machine, need)) < need.machines { return false }
+  reserved = reservation else return true
+  unwanted =
+    machines.count(machine => is_open_to(machine, need) and not is_ready(machine, reserved))
+  reliable = machines.count(machine => is_ready(machine, reserved) and not machine.is_doubtful)
+  until <= reserved.start or unwanted + max(reliable - reserved.need.machines, 0) >= need.machines
+}
+
+spec fn is_open_to(machine: Machine, need: Need) -> Bool {
+  machine.is_idle and machine.grant is none and machine.memory >= need.memory
+}
+
+spec fn is_ready(machine: Machine, reserved: Reservation) -> Bool {
+  free_at = if machine.grant is some(grant) { grant.until } else { machine.free_at }
+  machine.memory >= reserved.need.memory and free_at <= reserved.start
+}
+
 // The job has its machines, or could never have them.
 spec fn is_settled(machines: [Machine], position: Int, request: Request) -> Bool {
   granted(machines, position) == request.need.machines
@@ -236,12 +297,7 @@ spec fn is_settled(machines: [Machine], position: Int, request: Request) -> Bool
 }
 
 spec fn is_kept(machines: [Machine], reserved: Reservation) -> Bool {
-  ready = machines.count(machine => {
-    free_at = if machine.grant is some(grant) { grant.until } else { machine.free_at }
-    machine.memory >= reserved.need.memory and free_at <= reserved.start
-  })
-
-  ready >= reserved.need.machines
+  machines.count(machine => is_ready(machine, reserved)) >= reserved.need.machines
 }
 
 spec fn is_earliest(machines: [Machine], reserved: Reservation) -> Bool {
