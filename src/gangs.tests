@@ -15,6 +15,7 @@ type World {
   now: Moment = Moment.from_seconds(1_800_000_000),
   departures: List<Departure> = [],
   quiet: Set<Name> = Set(),  // These have stopped sending lines, and may or may not have died.
+  memory: Map<Name, Mebibytes> = Map(),  // What each worker last signed in with.
   accepted: Set<Said> = Set(),
   confirmed: Set<Said> = Set(),
   left: Set<Said> = Set(),  // It confirmed, reported failure, stopped, was dropped or disappeared.
@@ -42,6 +43,7 @@ fn World.submit(edit self, need: Need) {
 
 fn World.join(edit self, name: Name, memory: Mebibytes) {
   session = "{@step_count}"
+  @memory[name] = memory
   @quiet.swap_remove(name)
   @note_disappearance(name)
   @missing_since.retain((said, _) => said.0 != name)
@@ -93,9 +95,15 @@ fn World.obey(edit self, name: Name) {
   }
 }
 
+// A worker, and the memory that it would sign in with, which isn't always what it had before.
+fn draw_machine(edit rng: random.Rng) -> (Name, Mebibytes) {
+  (name, usual) = machines[rng.below(machines.size)]
+  (name, if rng.below(3) == 0 { 1 + rng.below(3) } else { usual })
+}
+
 fn World.take_random_step(edit self, edit rng: random.Rng) {
   @step_count += 1
-  (name, memory) = machines[rng.below(machines.size)]
+  (name, memory) = draw_machine(edit rng)
   worker = @state.workers.get(name)
   some(:connected(session)) = worker?.link else return @join(name, memory)
 
@@ -106,7 +114,7 @@ fn World.take_random_step(edit self, edit rng: random.Rng) {
   match rng.below(40) {
     0..=2 => @submit(Need {
       machines: 1 + rng.below(1 + rng.below(6)),
-      memory: 1 + rng.below(2),
+      memory: 1 + rng.below(2 + rng.below(2)),
       time_limit: time_limits[rng.below(time_limits.size)],
     })
     3 => _ = @change((state, now) => cancel(edit state, "ann", any_job, now))
@@ -128,7 +136,7 @@ fn World.take_random_step(edit self, edit rng: random.Rng) {
 // them meet.
 fn World.take_closing_step(edit self, assignment: Assignment, edit rng: random.Rng) {
   @step_count += 1
-  (name, memory) = machines[rng.below(machines.size)]
+  (name, memory) = draw_machine(edit rng)
   some(:connected(session)) = @state.workers.get(name)?.link else return @join(name, memory)
   match rng.below(40) {
     0 => _ = @change((state, now) => cancel(edit state, "ann", assignment.job, now))
@@ -209,7 +217,8 @@ fn World.check_failures(self) {
   }
 }
 
-fn World.check_worker(self, worker: Worker) {
+fn World.check_worker(self, name: Name, worker: Worker) {
+  expect worker.memory == @memory[name]
   assignment = worker.assignment() else return
   job = @state.job(assignment.job)
   expect assignment.attempt == job.attempt
@@ -227,11 +236,16 @@ fn World.check_worker(self, worker: Worker) {
   })
 }
 
-// A reservation may only move back if a machine has gone for good, or an older job has a new offer.
+// A reservation may only move back if a machine that was large enough has gone for good or become
+// too small, or an older job has a new offer.
 fn World.check_reservation(self, earlier: State) {
   (id, promised) = earlier.reservations.all().to_list().first() else return
   if @state.job(id).phase is not :waiting | :failing(_) { return }
-  if earlier.workers.all().keys().any(name => not @state.workers.has(name)) { return }
+  needed = @state.job(id).order.need.memory
+  for (name, worker) in earlier.workers.all().to_list() {
+    if worker.memory >= needed and (@state.workers.get(name)?.memory else 0) < needed { return }
+  }
+
   for older in 1..id {
     if @state.job(older).attempt != earlier.job(older).attempt { return }
   }
@@ -257,7 +271,7 @@ fn World.run(
     }
 
     for (id, job) in @state.jobs.all().to_list() { @check_job(id, job) }
-    for worker in @state.workers.all().values() { @check_worker(worker) }
+    for (name, worker) in @state.workers.all().to_list() { @check_worker(name, worker) }
     @check_failures()
   }
 }
@@ -277,6 +291,44 @@ fn World.finish(edit self) {
     need = job.order.need
     fits = machines.count(((_, memory)) => memory >= need.memory) >= need.machines
     expect job.phase is :ended(_, _) or not fits
+  }
+}
+
+// Has a worker put off each answer until the last second, and never finish before it's recalled.
+fn World.drag_out(edit self, name: Name) {
+  match @state.worker(name).duty {
+    :idle | :running(_, _, _) => {}
+    :offered(assignment) => {
+      if @state.job(assignment.job).gang()?.deadline == @now + 1s { @accept(name, assignment) }
+    }
+    :stopping(stopping) => if stopping.stop_by <= @now + 1s { @obey(name) }
+  }
+}
+
+test "the oldest job is offered by its reserved start, however long the fillers take" (seed: u64) {
+  var world = World {}, rng = random.new(seed)
+  world.step_count += 1
+  for (name, _) in machines { world.join(name, 1 + rng.below(3)) }
+  var promise: (JobId, Moment)? = none
+  for _ in 0..200 {
+    if rng.below(5) == 0 {
+      world.step_count += 1
+      world.submit(Need {
+        machines: 1 + rng.below(1 + rng.below(5)),
+        memory: 1 + rng.below(1 + rng.below(3)),
+        time_limit: 1 + rng.below(40),
+      })
+    }
+
+    for (name, _) in machines { world.drag_out(name) }
+    world.make_pass()
+    if promise is some((id, start)) and world.state.job(id).attempt == 0 {
+      expect world.now < start
+    } else {
+      promise = world.state.reservations.all().to_list().first().map(((id, it)) => (id, it.start))
+    }
+
+    world.now = world.now + 1s
   }
 }
 
