@@ -1,6 +1,8 @@
 // Describes the State to the planner, and makes the offers that it decides on.
+part proofs/dispatch
+
 import ./order { JobId, Name }
-import ./planner { Machine, Request }
+import ./planner { granted, Machine, Request }
 import ./state { State }
 import ./worker { Assignment, Worker }
 
@@ -12,28 +14,47 @@ type Backlog {
 }
 
 pub fn make_offers(edit state: State, now: Moment) {
-  // Doubtful machines are used last. Small ones go first, to leave the large for jobs that need
-  // them.
-  workers =
-    state.workers.all().to_list().sorted_by(((_, worker)) => (worker.is_doubtful(), worker.memory))
+  claim if succeeds and (old state).is_consistent() { state.is_consistent() }
+
+  workers = in_order_of_use(state)
   backlog = read_backlog(state, jobs_being_stopped(workers))
   var machines = workers.map(((_, worker)) => as_machine(worker, backlog, now))
   reservation = planner.plan(edit machines, backlog.requests, now)
-
-  var gangs = Map<JobId, List<Name>>()
-  for i, machine in machines {
-    grant = machine.grant else continue
-    gangs.get_or_insert(backlog.waiting[grant.position], []).push(workers[i].0)
+  prove every id: JobId {
+    if state.is_consistent() and state.jobs.row(id)?.phase is some(:failing(names)) {
+      state.workers.row(names[0]) is some(worker) and may_be_running(worker, id)
+    }
   }
 
-  for id, members in gangs { offer(edit state, id, members, now) }
+  prove every position, id in backlog.waiting {
+    if state.is_consistent() and backlog.requests[position].can_start {
+      not is_being_stopped(state, id) and state.jobs.row(id)?.phase == :waiting
+    }
+  }
+
+  prove if state.is_consistent() {
+    is_sound_plan(state, workers, machines, backlog.waiting, now)
+  }
+
+  offer_all(edit state, workers, machines, backlog.waiting, now)
   state.set_reservation(
     reservation.map(reserved => (backlog.waiting[reserved.position], reserved.start))
   )
 }
 
+// Doubtful machines are used last. Small ones go first, to leave the large for jobs that need them.
+fn in_order_of_use(state: State) -> List<(Name, Worker)> {
+  claim lists_workers(state, result)
+
+  state.workers.all().to_list().sorted_by(((_, worker)) => (worker.is_doubtful(), worker.memory))
+}
+
 // These mustn't start again yet, or two attempts could write the same output at once.
 fn jobs_being_stopped(workers: [(Name, Worker)]) -> Set<JobId> {
+  claim every id: JobId {
+    result.has(id) == any (_, worker) in workers { may_be_running(worker, id) }
+  }
+
   var ids = Set<JobId>()
   for (_, worker) in workers {
     if worker.duty is :stopping(stopping) and stopping.had_started {
@@ -45,9 +66,43 @@ fn jobs_being_stopped(workers: [(Name, Worker)]) -> Set<JobId> {
 }
 
 fn read_backlog(state: State, being_stopped: Set<JobId>) -> Backlog {
+  claim every id: JobId {
+    result.held_until.get(id) == state.jobs.row(id)?.held_until()
+  }
+
+  claim every id: JobId { result.waiting.has(id) == is_queued(state, id) }
+  claim is_oldest_first(result.waiting)
+  claim result.asks_for(state, being_stopped)
+
   var backlog = Backlog {}
-  for row in state.jobs.all_by(it => it.open) {
-    (id, job) = (row.key(), row.value())
+  var open = state.jobs.all_by(it => it.open).keys()
+  prove every i in 1..open.size { open[i - 1] <= open[i] }
+  prove every j in 0..open.size {
+    every i in 0..j { open[i] <= open[j] }
+  }
+
+  open.dedup()  // No job comes twice, but the store only tells a proof their order.
+  prove every i in 1..open.size { open[i - 1] <= open[i] }
+  prove every i in 1..open.size { open[i - 1] < open[i] }
+  prove is_oldest_first(open)
+  prove every id: JobId {
+    open.has(id) == (state.jobs.row(id) is some(job) and job.phase is not :ended(_, _))
+  }
+
+  for at, id in open {
+    invariant every other: JobId {
+      backlog.held_until.get(other)
+        == if open[..at].has(other) { state.jobs.row(other)?.held_until() } else { none }
+    }
+
+    invariant every other: JobId {
+      backlog.waiting.has(other) == (open[..at].has(other) and is_queued(state, other))
+    }
+
+    invariant is_oldest_first(backlog.waiting)
+    invariant backlog.asks_for(state, being_stopped)
+
+    job = state.jobs.get(id) else panic("an index only has stored jobs")
     if job.held_until() is some(until) {
       backlog.held_until[id] = until
     } else {
@@ -76,10 +131,70 @@ fn as_machine(worker: Worker, backlog: Backlog, now: Moment) -> Machine {
   }
 }
 
+fn offer_all(
+  edit state: State,
+  workers: [(Name, Worker)],
+  machines: [Machine],
+  waiting: [JobId],
+  now: Moment,
+) {
+  proved require lists_workers(state, workers)
+    and machines.size == workers.size
+    and is_oldest_first(waiting)
+  claim if succeeds
+      and (old state).is_consistent()
+      and is_sound_plan(old state, workers, machines, waiting, now) {
+    state.is_consistent()
+  }
+
+  spec is_sound = state.is_consistent() and is_sound_plan(state, workers, machines, waiting, now)
+  gangs = group_by_job(workers, machines)
+  for position, members in gangs {
+    invariant if is_sound { state.is_consistent() }
+    invariant if is_sound {
+      every other, names in gangs {
+        if _rest.has(other) { can_offer(state, waiting[other], names, now) }
+      }
+    }
+
+    offer(edit state, waiting[position], members, now)
+  }
+}
+
+// The members of each new gang, by its job's position in the queue.
+fn group_by_job(workers: [(Name, Worker)], machines: [Machine]) -> Map<Int, List<Name>> {
+  proved require machines.size == workers.size and workers.all_distinct(row => row.0)
+  claim are_grouped(result, workers, machines)
+
+  var gangs = Map<Int, List<Name>>()
+  for i, machine in machines {
+    invariant are_grouped(gangs, workers, machines[..i])
+
+    grant = machine.grant else continue
+    gangs.get_or_insert(grant.position, []).push(workers[i].0)
+  }
+
+  gangs
+}
+
 fn offer(edit state: State, id: JobId, members: List<Name>, now: Moment) {
+  claim if succeeds and (old state).is_consistent() and can_offer(old state, id, members, now) {
+    state.is_consistent()
+  }
+
+  claim if succeeds { state.jobs.differs_only_at(old state.jobs, id) }
+  claim if succeeds {
+    (old state).jobs.row(id) is some(earlier)
+      and state.jobs.row(id) is some(later)
+      and later.follows_offer(earlier, members, now)
+      and are_offered(old state, state, members, Assignment { job: id, attempt: later.attempt })
+  }
+
   job = state.edit_job(id, job => job.offer(members, now))
   assignment = Assignment { job: id, attempt: job.attempt }
-  for name in members {
+  for at, name in members {
+    invariant are_offered(old state, state, members[..at], assignment)
+
     state.edit_worker(name, worker => worker.offer(assignment, now))
   }
 }

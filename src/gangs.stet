@@ -1,17 +1,21 @@
 // What each request, and the passing of time, does to a job and its workers. Each function edits a
 // draft of the State, which is discarded if the request is refused. Nothing here waits.
+part proofs/gangs
+
 import ./dispatch
 import ./job { Job, Recall }
 import ./order { JobId, Mebibytes, Name }
 import ./refusal { Refusal }
 import ./state { State }
 import ./timing { stop_timeout }
-import ./worker { Assignment, Worker }
+import ./worker { Assignment, Stopping, Worker }
 
 // A worker's connection that has ended.
 pub data Departure { name: Name, session: Text }
 
 pub fn cancel(edit state: State, researcher: Str, id: JobId, now: Moment) {
+  claim if succeeds and (old state).is_consistent() { state.is_consistent() }
+
   if state.job(id).owner != researcher { fail Refusal.not_yours }
   recall_gang(edit state, id, Recall { cause: :canceled }, now)
 }
@@ -20,6 +24,8 @@ pub fn cancel(edit state: State, researcher: Str, id: JobId, now: Moment) {
 
 // The caller has made sure that no other connection has this name.
 pub fn join(edit state: State, name: Name, memory: Mebibytes, session: Str, now: Moment) {
+  claim if succeeds and (old state).is_consistent() { state.is_consistent() }
+
   if not state.workers.has(name) { return state.add_worker(name, Worker(memory, session)) }
 
   // No pass may have noticed yet that its last connection ended.
@@ -31,16 +37,35 @@ pub fn join(edit state: State, name: Name, memory: Mebibytes, session: Str, now:
 }
 
 pub fn accept(edit state: State, name: Name, assignment: Assignment, now: Moment) {
+  claim if succeeds and (old state).is_consistent() { state.is_consistent() }
+
   job = state.edit_job(assignment.job, job => job.accept(name, assignment.attempt, now))
   state.edit_worker(name, worker => worker.note_acceptance())
   :running(gang) = job.phase else return
+  spec accepted = state
   for rank, member in gang.members {
+    invariant every other: Name {
+      if accepted.workers.row(other) is some(before) {
+        state.workers.row(other) is some(after)
+          and after == before.with_duty(after.duty)
+          and if gang.members[..rank].has(other) {
+            after.duty is :running(started, _, _) and started == assignment
+          } else {
+            after == before
+          }
+      } else {
+        state.workers.row(other) is none
+      }
+    }
+
     state.edit_worker(member, worker => worker.start(assignment, rank, gang.members[0]))
   }
 }
 
 // A member that has accepted may still withdraw, until the job starts.
 pub fn decline(edit state: State, name: Name, assignment: Assignment, now: Moment) {
+  claim if succeeds and (old state).is_consistent() { state.is_consistent() }
+
   if state.workers.get(name)?.duty != :offered(assignment) { fail Refusal.stale }
   state.edit_worker(name, worker => worker.release())
   note_misses(edit state, state.job(assignment.job), [name], now)
@@ -50,11 +75,15 @@ pub fn decline(edit state: State, name: Name, assignment: Assignment, now: Momen
 
 // A member that has confirmed is free for other work, and the job no longer depends on it.
 pub fn confirm(edit state: State, name: Name, assignment: Assignment, now: Moment) {
+  claim if succeeds and (old state).is_consistent() { state.is_consistent() }
+
   _ = state.edit_job(assignment.job, job => job.confirm(name, assignment.attempt, now))
   state.edit_worker(name, worker => worker.release())
 }
 
 pub fn report_failure(edit state: State, name: Name, assignment: Assignment, now: Moment) {
+  claim if succeeds and (old state).is_consistent() { state.is_consistent() }
+
   some(:running(current, _, _)) = state.workers.get(name)?.duty else fail Refusal.stale
   if current != assignment { fail Refusal.stale }
   state.edit_worker(name, worker => worker.release())
@@ -62,6 +91,8 @@ pub fn report_failure(edit state: State, name: Name, assignment: Assignment, now
 }
 
 pub fn report_stopped(edit state: State, name: Name, assignment: Assignment, now: Moment) {
+  claim if succeeds and (old state).is_consistent() { state.is_consistent() }
+
   some(:stopping(stopping)) = state.workers.get(name)?.duty else fail Refusal.stale
   if stopping.assignment != assignment { fail Refusal.stale }
   finish_stopping(edit state, name, assignment, now)
@@ -72,16 +103,29 @@ pub fn report_stopped(edit state: State, name: Name, assignment: Assignment, now
 // Makes one scheduling pass. Departures come before deadlines, so a job whose time limit passed
 // while the server was down is queued again, and isn't timed out.
 pub fn advance(edit state: State, departures: [Departure], in_contact: Set<Name>, now: Moment) {
+  claim if succeeds and (old state).is_consistent() { state.is_consistent() }
+
+  spec was_consistent = state.is_consistent()
   for departure in departures {
+    invariant if was_consistent { state.is_consistent() }
+
     // The worker may have come back on a new connection since.
     if state.workers.get(departure.name) is some(worker) and worker.has_session(departure.session) {
       disappear(edit state, departure.name, now)
     }
   }
 
-  for id in state.jobs.all_by(it => it.deadline).through(now).keys() { expire(edit state, id, now) }
+  for id in state.jobs.all_by(it => it.deadline).through(now).keys() {
+    invariant if was_consistent { state.is_consistent() }
 
-  for (name, worker) in state.workers.all().to_list() {
+    expire(edit state, id, now)
+  }
+
+  workers = state.workers.all().to_list()
+  for at, (name, worker) in workers {
+    invariant if was_consistent { state.is_consistent() }
+    invariant every i in at..workers.size { state.workers.row(workers[i].0) == workers[i].1 }
+
     if worker.is_forgotten(now) {
       state.forget_worker(name)
     } else if worker.duty is :stopping(stopping)
@@ -98,6 +142,12 @@ pub fn advance(edit state: State, departures: [Departure], in_contact: Set<Name>
 
 // A member that had started is recalled with the rest, since it may still be running.
 fn disappear(edit state: State, name: Name, now: Moment) {
+  claim if succeeds and (old state).is_consistent() {
+    state.workers.row(name) is some(worker) and worker.link is :away(_)
+  }
+
+  claim if succeeds and (old state).is_consistent() { state.is_consistent() }
+
   state.edit_worker(name, worker => worker.disconnect(now))
 
   // Its death may be what another member reported as a failure. If several died together, the job
@@ -135,6 +185,13 @@ fn delays_older_job(state: State, worker: Worker, now: Moment) -> Bool {
 
 // The member has stopped, or has been given up on.
 fn finish_stopping(edit state: State, name: Name, assignment: Assignment, now: Moment) {
+  proved require state.workers.row(name)?.duty is some(:stopping(stopping))
+    and stopping.assignment == assignment
+  claim if succeeds and (old state).is_consistent() { state.is_consistent() }
+  claim state.workers.differs_only_at(old state.workers, name)
+  claim (old state).workers.row(name) is some(before)
+    and state.workers.row(name) == before.with_duty(:idle)
+
   state.edit_worker(name, worker => worker.release())
   if state.is_failing(assignment) {
     _ = state.edit_job(assignment.job, job => job.note_stopped(name, now))
@@ -142,6 +199,8 @@ fn finish_stopping(edit state: State, name: Name, assignment: Assignment, now: M
 }
 
 fn expire(edit state: State, id: JobId, now: Moment) {
+  claim if succeeds and (old state).is_consistent() { state.is_consistent() }
+
   job = state.job(id)
   recall = match job.phase {
     :offered(gang) => {
@@ -156,14 +215,34 @@ fn expire(edit state: State, id: JobId, now: Moment) {
 }
 
 fn note_misses(edit state: State, job: Job, names: [Name], now: Moment) {
+  claim only_rests(old state, state)
+
   held_until = job.held_until() else panic("a job that's on offer holds its machines")
   for name in names {
+    invariant only_rests(old state, state)
+
     state.edit_worker(name, worker => worker.note_miss(now, held_until))
   }
 }
 
 // Every attempt that doesn't complete ends here.
 fn recall_gang(edit state: State, id: JobId, recall: Recall, now: Moment) {
+  claim fails == ((old state).jobs.row(id)?.phase is none | some(:ended(_, _)))
+  claim if succeeds { state.jobs.differs_only_at(old state.jobs, id) }
+  claim if succeeds {
+    (old state).jobs.row(id) is some(earlier)
+      and state.jobs.row(id) is some(later)
+      and later.follows_recall(earlier, recall)
+      and every name: Name {
+        state.workers.row(name)
+          == if earlier.gang() is some(gang) and gang.members.has(name) {
+            recalled((old state).workers.row(name), id, earlier, recall, now)
+          } else {
+            (old state).workers.row(name)
+          }
+      }
+  }
+
   before = state.job(id)
   _ = state.edit_job(id, job => job.recall(recall, now))
   gang = before.gang() else return
@@ -172,7 +251,16 @@ fn recall_gang(edit state: State, id: JobId, recall: Recall, now: Moment) {
   // A pass may notice a deadline late, and that mustn't push back anyone's reservation.
   stop_by = min(now + stop_timeout, held_until)
   assignment = Assignment { job: id, attempt: before.attempt }
-  for name in gang.members {
+  for at, name in gang.members {
+    invariant every other: Name {
+      state.workers.row(other)
+        == if gang.members[..at].has(other) {
+          recalled((old state).workers.row(other), id, before, recall, now)
+        } else {
+          (old state).workers.row(other)
+        }
+    }
+
     // A member that confirmed long ago may have been forgotten since.
     if not state.workers.has(name) { continue }
     state.edit_worker(name, worker => worker.recall(assignment, recall.cause, stop_by))

@@ -226,3 +226,35 @@ spec fn counts_only(worker: Name, before: Gang, after: Gang) -> Bool {
     and after.deadline == before.deadline
     and after.awaited == before.awaited.filter(name => name != worker)
 }
+
+// What a recall makes of the job `before`.
+pub spec fn Job.follows_recall(self, before: Job, recall: Recall) -> Bool {
+  if @owner != before.owner or @order != before.order or @attempt != before.attempt { return false }
+  match recall.cause {
+    :declined | :unanswered | :disappeared => @phase is :waiting
+    :timed_out => @phase is :ended(:timed_out, _)
+    :canceled => @phase is :ended(:canceled, _)
+    :failed => before.phase is :running(gang)
+      and @awaits_stop(gang.awaited.filter(name => recall.member != name))
+  }
+}
+
+// It's failing until these members have stopped, or has failed if there are none.
+pub spec fn Job.awaits_stop(self, names: [Name]) -> Bool {
+  if names.size == 0 {
+    @phase is :ended(:failed, _)
+  } else {
+    @phase is :failing(left) and left == names
+  }
+}
+
+// What an offer makes of the job `before`.
+pub spec fn Job.follows_offer(self, before: Job, members: [Name], now: Moment) -> Bool {
+  @owner == before.owner
+    and @order == before.order
+    and @attempt == before.attempt + 1
+    and @phase is :offered(gang)
+    and gang.members == members
+    and gang.awaited == members
+    and gang.deadline == now + accept_timeout
+}

@@ -231,7 +231,7 @@ fn Machine.is_lost(self, grant: Grant, reservation: Reservation?) -> Bool {
 
 // ## The terms of the claims
 
-spec fn granted(machines: [Machine], position: Int) -> Int {
+pub spec fn granted(machines: [Machine], position: Int) -> Int {
   machines.count(machine => machine.grant is some(grant) and grant.position == position)
 }
 

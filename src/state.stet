@@ -1,9 +1,11 @@
 // The stored data, and the rules that every change to it has to follow.
+part consistency
+
 import error
 import server/rules
 import server/saved_state
 import server/store
-import ./job { Job }
+import ./job { Gang, Job }
 import ./order { JobId, Name, Order }
 import ./refusal { Refusal }
 import ./worker { Assignment, Duty, Worker }
@@ -80,6 +82,12 @@ pub State is saved_state.Stored {
     })
 
     tx.guard_rule("no member is left on an attempt that's over", gangs_are_recalled)
+
+    // Only tests skip this, to break the rules above on purpose.
+    if not tx.skips_proof {
+      proved require if before.is_consistent() { after.is_consistent() }
+      proved require if before.is_consistent() { duties_match and gangs_are_recalled }
+    }
   }
 }
 
@@ -128,6 +136,8 @@ pub fn State.edit_job(edit self, id: JobId, make_edit: fn(edit Job) fails Refusa
 
 // Sending the same order again returns the same id, so it's safe to retry after a lost reply.
 pub fn State.submit(edit self, owner: Str, order: Order, max_kept: Int = max_jobs_kept) -> JobId {
+  claim if (old self).is_consistent() { @is_consistent() }
+
   if @jobs.find(it => it.name, (owner, order.name)) is some((id, earlier)) {
     if earlier.order != order { fail Refusal.name_taken }
     return id
@@ -143,7 +153,15 @@ pub fn State.submit(edit self, owner: Str, order: Order, max_kept: Int = max_job
 
   // This comes after the insert, so the highest id is always in the table and none is used twice.
   excess = max(@jobs.size() - max_kept, 0)
-  for ended in @jobs.all_by(it => it.ended).limit(excess).keys() { @jobs.remove(ended) }
+  spec inserted = self
+  for ended in @jobs.all_by(it => it.ended).limit(excess).keys() {
+    invariant every other: JobId {
+      @jobs.row(other) == inserted.jobs.row(other)
+        or (@jobs.row(other) is none and inserted.jobs.row(other)?.phase is some(:ended(_, _)))
+    }
+
+    @jobs.remove(ended)
+  }
 
   id
 }

@@ -113,3 +113,7 @@ pub fn Worker.recall_again(edit self, now: Moment) {
 
 // The worker is running nothing.
 pub fn Worker.release(edit self) { @duty = :idle }
+
+// ## The terms of other modules' claims
+
+pub spec fn Worker.with_duty(self, duty: Duty) -> Worker { Worker { ..self, duty } }

@@ -1,0 +1,73 @@
+// What it means for the jobs and the workers to agree. Nothing here runs: `State.rules` has it
+// proved that every change keeps it true.
+part of state
+
+pub spec fn State.is_consistent(self) -> Bool {
+  (every id: JobId {
+    if @jobs.row(id) is some(job) { @has_its_members(id, job) }
+  })
+    and (every name: Name {
+      if @workers.row(name) is some(worker) { @has_sound_duty(name, worker) }
+    })
+}
+
+pub proof fn new_state_is_consistent() { claim State {}.is_consistent() }
+
+// A job has all of its machines or none. A worker has just one duty, so they have no other job.
+pub spec fn State.has_its_members(self, id: JobId, job: Job) -> Bool {
+  current = Assignment { job: id, attempt: job.attempt }
+  match job.phase {
+    :offered(gang) => is_whole(gang, job)
+      and every name in gang.members { @workers.row(name)?.duty == :offered(current) }
+    :running(gang) => is_whole(gang, job) and every name in gang.awaited {
+      @workers.row(name)?.duty is some(:running(assignment, _, _)) and assignment == current
+    }
+    :failing(names) => names.size > 0 and every name in names {
+      @workers.row(name) is some(worker)
+        and worker.link is :connected(_)
+        and worker.duty is :stopping(stopping)
+        and stopping.assignment == current
+        and stopping.cause is :failed
+        and stopping.had_started
+    }
+    :waiting | :ended(_, _) => true
+  }
+}
+
+spec fn is_whole(gang: Gang, job: Job) -> Bool {
+  gang.members.size == job.order.need.machines
+    and gang.members.all_distinct(name => name)
+    and (every name in gang.awaited { gang.members.has(name) })
+}
+
+// A worker is only on an attempt while that lasts, and while it's connected.
+pub spec fn State.has_sound_duty(self, name: Name, worker: Worker) -> Bool {
+  match worker.duty {
+    :idle => true
+    :offered(assignment) => @jobs.row(assignment.job) is some(job)
+      and can_work_on(worker, job, assignment)
+      and job.phase is :offered(gang)
+      and gang.members.has(name)
+    :running(assignment, _, _) => @jobs.row(assignment.job) is some(job)
+      and can_work_on(worker, job, assignment)
+      and job.phase is :running(gang)
+      and gang.awaited.has(name)
+
+    // While it may still be running its job, that job has no other attempt.
+    :stopping(stopping) => {
+      if stopping.cause is :failed and stopping.booked_until is not none { return false }
+      if not stopping.had_started { return stopping.cause is not :failed }
+      match @jobs.row(stopping.assignment.job)?.phase {
+        some(:offered(_) | :running(_) | :ended(:failed, _)) => false
+        some(:failing(names)) => names.has(name)
+        some(:waiting | :ended(_, _)) | none => true
+      }
+    }
+  }
+}
+
+spec fn can_work_on(worker: Worker, job: Job, assignment: Assignment) -> Bool {
+  job.attempt == assignment.attempt
+    and worker.link is :connected(_)
+    and worker.memory >= job.order.need.memory
+}

@@ -1,0 +1,109 @@
+// The terms that the proofs in dispatch.stet use along the way.
+part of dispatch
+
+// The list has each worker once.
+spec fn lists_workers(state: State, workers: [(Name, Worker)]) -> Bool {
+  workers.all_distinct(row => row.0)
+    and (every (name, worker) in workers { state.workers.row(name) == worker })
+    and every name: Name {
+      state.workers.row(name) is none or any (other, _) in workers { other == name }
+    }
+}
+
+spec fn is_oldest_first(ids: [JobId]) -> Bool {
+  every j in 0..ids.size {
+    every i in 0..j { ids[i] < ids[j] }
+  }
+}
+
+spec fn is_queued(state: State, id: JobId) -> Bool {
+  state.jobs.row(id)?.phase is some(:waiting | :failing(_))
+}
+
+spec fn Backlog.asks_for(self, state: State, being_stopped: Set<JobId>) -> Bool {
+  @requests.size == @waiting.size and every position, id in @waiting {
+    state.jobs.row(id) is some(job)
+      and @requests[position].need == job.order.need
+      and @requests[position].can_start == not being_stopped.has(id)
+  }
+}
+
+// Each machine with a grant can be offered that job, which gets just as many as it asked for.
+spec fn is_sound_plan(
+  state: State,
+  workers: [(Name, Worker)],
+  machines: [Machine],
+  waiting: [JobId],
+  now: Moment,
+) -> Bool {
+  machines.size == workers.size and every i, machine in machines {
+    if machine.grant is some(grant) {
+      waiting.get(grant.position) is some(id)
+        and state.jobs.row(id) is some(job)
+        and job.phase is :waiting
+        and not is_being_stopped(state, id)
+        and granted(machines, grant.position) == job.order.need.machines
+        and workers[i].1.can_be_offered(now)
+        and workers[i].1.memory >= job.order.need.memory
+    }
+  }
+}
+
+spec fn are_grouped(
+  gangs: Map<Int, List<Name>>,
+  workers: [(Name, Worker)],
+  machines: [Machine],
+) -> Bool {
+  machines.size <= workers.size
+    and (every position: Int { gangs.has(position) or granted(machines, position) == 0 })
+    and (every position, members in gangs {
+      members.size > 0
+        and members.size == granted(machines, position)
+        and members.all_distinct(name => name)
+        and every name in members {
+          any i, machine in machines {
+            workers[i].0 == name and machine.grant?.position == position
+          }
+        }
+    })
+    and every i, machine in machines {
+      if machine.grant is some(grant) {
+        gangs.get(grant.position) is some(members) and members.has(workers[i].0)
+      }
+    }
+}
+
+spec fn can_offer(state: State, id: JobId, members: [Name], now: Moment) -> Bool {
+  job = state.jobs.row(id) else return false
+  job.phase is :waiting
+    and not is_being_stopped(state, id)
+    and members.size == job.order.need.machines
+    and members.all_distinct(name => name)
+    and every name in members {
+      state.workers.row(name) is some(worker)
+        and worker.can_be_offered(now)
+        and worker.memory >= job.order.need.memory
+    }
+}
+
+spec fn is_being_stopped(state: State, id: JobId) -> Bool {
+  any name: Name {
+    state.workers.row(name) is some(worker) and may_be_running(worker, id)
+  }
+}
+
+spec fn may_be_running(worker: Worker, id: JobId) -> Bool {
+  worker.duty is :stopping(stopping) and stopping.had_started and stopping.assignment.job == id
+}
+
+// These workers have the offer, and the rest are as they were.
+spec fn are_offered(before: State, after: State, names: [Name], assignment: Assignment) -> Bool {
+  every name: Name {
+    if names.has(name) {
+      before.workers.row(name) is some(worker)
+        and after.workers.row(name) == worker.with_duty(:offered(assignment))
+    } else {
+      after.workers.row(name) == before.workers.row(name)
+    }
+  }
+}
