@@ -102,12 +102,13 @@ fn read_backlog(state: State, being_stopped: Set<JobId>) -> Backlog {
     invariant is_oldest_first(backlog.waiting)
     invariant backlog.asks_for(state, being_stopped)
 
-    job = state.jobs.get(id) else panic("an index only has stored jobs")
-    if job.held_until() is some(until) {
+    (need, held_until) = state.jobs.read(id, job => (job.order.need, job.held_until()))
+      else panic("an index only has stored jobs")
+    if held_until is some(until) {
       backlog.held_until[id] = until
     } else {
       backlog.waiting.push(id)
-      backlog.requests.push(Request { need: job.order.need, can_start: not being_stopped.has(id) })
+      backlog.requests.push(Request { need, can_start: not being_stopped.has(id) })
     }
   }
 

@@ -15,6 +15,17 @@ pub data Departure { name: Name, session: Text }
 
 pub fn cancel(edit state: State, researcher: Str, id: JobId, now: Moment) {
   claim if succeeds and (old state).is_consistent() { state.is_consistent() }
+  claim if succeeds { state.jobs.differs_only_at(old state.jobs, id) }
+
+  // **Only mine.** An open job can be canceled by its owner, and by nobody else.
+  claim succeeds
+    == ((old state).jobs.row(id) is some(job)
+      and job.owner == researcher
+      and job.phase is not :ended(_, _))
+  claim if succeeds { state.jobs.row(id)?.phase is some(:ended(:canceled, _)) }
+  claim if succeeds and (old state).is_consistent() {
+    every name: Name { is_recalled_from(id, old state, state, name, now) }
+  }
 
   if state.job(id).owner != researcher { fail Refusal.not_yours }
   recall_gang(edit state, id, Recall { cause: :canceled }, now)
@@ -38,6 +49,23 @@ pub fn join(edit state: State, name: Name, memory: Mebibytes, session: Str, now:
 
 pub fn accept(edit state: State, name: Name, assignment: Assignment, now: Moment) {
   claim if succeeds and (old state).is_consistent() { state.is_consistent() }
+  claim if succeeds { state.jobs.differs_only_at(old state.jobs, assignment.job) }
+  claim succeeds
+    == ((old state).jobs.row(assignment.job) is some(job)
+      and job.phase is :offered(gang)
+      and job.attempt == assignment.attempt
+      and gang.awaited.has(name)
+      and now < gang.deadline)
+
+  // The acceptance is counted for this worker alone, and the last one starts the job.
+  claim if succeeds and (old state).jobs.row(assignment.job)?.phase is some(:offered(before)) {
+    spec left = before.awaited.filter(other => other != name)
+    match state.jobs.row(assignment.job)?.phase {
+      some(:offered(after)) => left.size > 0 and after.awaited == left
+      some(:running(after)) => left.size == 0 and after.awaited == before.members
+      else => false
+    }
+  }
 
   job = state.edit_job(assignment.job, job => job.accept(name, assignment.attempt, now))
   state.edit_worker(name, worker => worker.note_acceptance())
@@ -65,6 +93,18 @@ pub fn accept(edit state: State, name: Name, assignment: Assignment, now: Moment
 // A member that has accepted may still withdraw, until the job starts.
 pub fn decline(edit state: State, name: Name, assignment: Assignment, now: Moment) {
   claim if succeeds and (old state).is_consistent() { state.is_consistent() }
+  claim if succeeds { state.jobs.differs_only_at(old state.jobs, assignment.job) }
+  claim if (old state).is_consistent() {
+    succeeds == ((old state).workers.row(name)?.duty == :offered(assignment))
+  }
+
+  // The job is queued again, and the rest of its gang is recalled.
+  claim if succeeds { state.jobs.row(assignment.job)?.phase == :waiting }
+  claim if succeeds and (old state).is_consistent() {
+    every other: Name {
+      other == name or is_recalled_from(assignment.job, old state, state, other, now)
+    }
+  }
 
   if state.workers.get(name)?.duty != :offered(assignment) { fail Refusal.stale }
   state.edit_worker(name, worker => worker.release())
@@ -76,6 +116,23 @@ pub fn decline(edit state: State, name: Name, assignment: Assignment, now: Momen
 // A member that has confirmed is free for other work, and the job no longer depends on it.
 pub fn confirm(edit state: State, name: Name, assignment: Assignment, now: Moment) {
   claim if succeeds and (old state).is_consistent() { state.is_consistent() }
+  claim if succeeds { state.jobs.differs_only_at(old state.jobs, assignment.job) }
+  claim succeeds
+    == ((old state).jobs.row(assignment.job) is some(job)
+      and job.phase is :running(gang)
+      and job.attempt == assignment.attempt
+      and gang.awaited.has(name)
+      and now < gang.deadline)
+
+  // The confirmation is counted for this worker alone, and the last one completes the job.
+  claim if succeeds and (old state).jobs.row(assignment.job)?.phase is some(:running(before)) {
+    spec left = before.awaited.filter(other => other != name)
+    match state.jobs.row(assignment.job)?.phase {
+      some(:running(after)) => left.size > 0 and after.awaited == left
+      some(:ended(:completed, _)) => left.size == 0
+      else => false
+    }
+  }
 
   _ = state.edit_job(assignment.job, job => job.confirm(name, assignment.attempt, now))
   state.edit_worker(name, worker => worker.release())
@@ -83,6 +140,24 @@ pub fn confirm(edit state: State, name: Name, assignment: Assignment, now: Momen
 
 pub fn report_failure(edit state: State, name: Name, assignment: Assignment, now: Moment) {
   claim if succeeds and (old state).is_consistent() { state.is_consistent() }
+  claim if succeeds { state.jobs.differs_only_at(old state.jobs, assignment.job) }
+  claim if (old state).is_consistent() {
+    succeeds
+      == ((old state).workers.row(name)?.duty is some(:running(own, _, _)) and own == assignment)
+  }
+
+  // The other members that haven't confirmed are recalled, and the job waits for each of them.
+  claim if succeeds {
+    (old state).jobs.row(assignment.job)?.phase is some(:running(gang))
+      and state.jobs.row(assignment.job) is some(job)
+      and job.awaits_stop(gang.awaited.filter(other => other != name))
+  }
+
+  claim if succeeds and (old state).is_consistent() {
+    every other: Name {
+      other == name or is_recalled_from(assignment.job, old state, state, other, now)
+    }
+  }
 
   some(:running(current, _, _)) = state.workers.get(name)?.duty else fail Refusal.stale
   if current != assignment { fail Refusal.stale }
@@ -92,6 +167,12 @@ pub fn report_failure(edit state: State, name: Name, assignment: Assignment, now
 
 pub fn report_stopped(edit state: State, name: Name, assignment: Assignment, now: Moment) {
   claim if succeeds and (old state).is_consistent() { state.is_consistent() }
+  claim succeeds
+    == ((old state).workers.row(name)?.duty is some(:stopping(own))
+      and own.assignment == assignment)
+  claim if succeeds and (old state).is_consistent() {
+    every id: JobId { has_counted_stop(id, old state, state, name) }
+  }
 
   some(:stopping(stopping)) = state.workers.get(name)?.duty else fail Refusal.stale
   if stopping.assignment != assignment { fail Refusal.stale }
@@ -188,6 +269,11 @@ fn finish_stopping(edit state: State, name: Name, assignment: Assignment, now: M
   proved require state.workers.row(name)?.duty is some(:stopping(stopping))
     and stopping.assignment == assignment
   claim if succeeds and (old state).is_consistent() { state.is_consistent() }
+  claim succeeds
+  claim if succeeds and (old state).is_consistent() {
+    every id: JobId { has_counted_stop(id, old state, state, name) }
+  }
+
   claim state.workers.differs_only_at(old state.workers, name)
   claim (old state).workers.row(name) is some(before)
     and state.workers.row(name) == before.with_duty(:idle)
@@ -265,4 +351,27 @@ fn recall_gang(edit state: State, id: JobId, recall: Recall, now: Moment) {
     if not state.workers.has(name) { continue }
     state.edit_worker(name, worker => worker.recall(assignment, recall.cause, stop_by))
   }
+}
+
+// ## The terms of the claims
+
+// If this worker was on that job, it has been told to stop. Otherwise its duty is as it was.
+spec fn is_recalled_from(id: JobId, before: State, after: State, name: Name, now: Moment) -> Bool {
+  worker = before.workers.row(name) else return true
+  duty = after.workers.row(name)?.duty else return false
+  assignment = worker.assignment() else return duty == worker.duty
+  if assignment.job != id { return duty == worker.duty }
+  held_until = before.jobs.row(id)?.held_until() else return false
+  duty is :stopping(stopping)
+    and stopping.assignment == assignment
+    and stopping.had_started == (worker.duty is :running(_, _, _))
+    and stopping.stop_by == min(now + stop_timeout, held_until)
+}
+
+// If the job was failing, it no longer waits for this worker. Any other job is as it was.
+spec fn has_counted_stop(id: JobId, before: State, after: State, name: Name) -> Bool {
+  earlier = before.jobs.row(id) else return after.jobs.row(id) is none
+  later = after.jobs.row(id) else return false
+  :failing(names) = earlier.phase else return later == earlier
+  later.is_same_attempt(earlier) and later.awaits_stop(names.filter(other => other != name))
 }

@@ -220,6 +220,8 @@ fn Gang.without(self, worker: Name) -> Gang {
   Gang { ..self, awaited: @awaited.filter(name => name != worker) }
 }
 
+// ## The terms of the claims
+
 // This worker's answer has been counted, and nobody else's.
 spec fn counts_only(worker: Name, before: Gang, after: Gang) -> Bool {
   after.members == before.members
@@ -227,9 +229,13 @@ spec fn counts_only(worker: Name, before: Gang, after: Gang) -> Bool {
     and after.awaited == before.awaited.filter(name => name != worker)
 }
 
+pub spec fn Job.is_same_attempt(self, other: Job) -> Bool {
+  @owner == other.owner and @order == other.order and @attempt == other.attempt
+}
+
 // What a recall makes of the job `before`.
 pub spec fn Job.follows_recall(self, before: Job, recall: Recall) -> Bool {
-  if @owner != before.owner or @order != before.order or @attempt != before.attempt { return false }
+  if not @is_same_attempt(before) { return false }
   match recall.cause {
     :declined | :unanswered | :disappeared => @phase is :waiting
     :timed_out => @phase is :ended(:timed_out, _)
