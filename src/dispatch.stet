@@ -15,6 +15,7 @@ type Backlog {
 
 pub fn make_offers(edit state: State, now: Moment) {
   claim if succeeds and (old state).is_consistent() { state.is_consistent() }
+  claim if succeeds { only_offers(old state, state, now) }
 
   workers = in_order_of_use(state)
   backlog = read_backlog(state, jobs_being_stopped(workers))
@@ -148,9 +149,12 @@ fn offer_all(
     state.is_consistent()
   }
 
+  claim if succeeds { only_offers(old state, state, now) }
+
   spec is_sound = state.is_consistent() and is_sound_plan(state, workers, machines, waiting, now)
   gangs = group_by_job(workers, machines)
   for position, members in gangs {
+    invariant only_offers(old state, state, now)
     invariant if is_sound { state.is_consistent() }
     invariant if is_sound {
       every other, names in gangs {
@@ -183,7 +187,10 @@ fn offer(edit state: State, id: JobId, members: List<Name>, now: Moment) {
     state.is_consistent()
   }
 
-  claim if succeeds { state.jobs.differs_only_at(old state.jobs, id) }
+  claim if succeeds {
+    state.jobs.differs_only_at(old state.jobs, id) and only_offers(old state, state, now)
+  }
+
   claim if succeeds {
     (old state).jobs.row(id) is some(earlier)
       and state.jobs.row(id) is some(later)
@@ -195,7 +202,30 @@ fn offer(edit state: State, id: JobId, members: List<Name>, now: Moment) {
   assignment = Assignment { job: id, attempt: job.attempt }
   for at, name in members {
     invariant are_offered(old state, state, members[..at], assignment)
+    invariant every earlier in members[..at] {
+      (old state).workers.row(earlier)?.can_be_offered(now) == true
+    }
 
     state.edit_worker(name, worker => worker.offer(assignment, now))
   }
+}
+
+// Nothing has changed, except that waiting jobs have been offered to idle workers.
+pub spec fn only_offers(before: State, after: State, now: Moment) -> Bool {
+  (every id: JobId {
+    after.jobs.row(id) == before.jobs.row(id)
+      or (before.jobs.row(id) is some(earlier)
+        and earlier.phase is :waiting
+        and after.jobs.row(id) is some(later)
+        and later.phase is :offered(_)
+        and later.is_queued_again(earlier))
+  })
+    and every name: Name {
+      after.workers.row(name) == before.workers.row(name)
+        or (before.workers.row(name) is some(earlier)
+          and earlier.can_be_offered(now)
+          and after.workers.row(name) is some(later)
+          and later.duty is :offered(_)
+          and later == earlier.with_duty(later.duty))
+    }
 }

@@ -7,7 +7,7 @@ import ./job { Job, Recall }
 import ./order { JobId, Mebibytes, Name }
 import ./refusal { Refusal }
 import ./state { State }
-import ./timing { stop_timeout }
+import ./timing { away_timeout, stop_timeout }
 import ./worker { Assignment, Stopping, Worker }
 
 // A worker's connection that has ended.
@@ -36,6 +36,26 @@ pub fn cancel(edit state: State, researcher: Str, id: JobId, now: Moment) {
 // The caller has made sure that no other connection has this name.
 pub fn join(edit state: State, name: Name, memory: Mebibytes, session: Str, now: Moment) {
   claim if succeeds and (old state).is_consistent() { state.is_consistent() }
+  claim if succeeds {
+    state.workers.row(name) is some(worker)
+      and worker.memory == memory
+      and worker.has_session(session)
+  }
+
+  // Signing in again counts as a disappearance.
+  claim if succeeds
+      and (old state).is_consistent()
+      and (old state).workers.row(name)?.assignment() is some(assignment) {
+    every other: Name {
+      is_recalled_from(assignment.job, old state, state, other, now)
+    }
+  }
+
+  claim if succeeds and (old state).is_consistent() {
+    every id: JobId {
+      is_queued_if_lost(id, other => other == name, old state, state)
+    }
+  }
 
   if not state.workers.has(name) { return state.add_worker(name, Worker(memory, session)) }
 
@@ -150,7 +170,7 @@ pub fn report_failure(edit state: State, name: Name, assignment: Assignment, now
   claim if succeeds {
     (old state).jobs.row(assignment.job)?.phase is some(:running(gang))
       and state.jobs.row(assignment.job) is some(job)
-      and job.awaits_stop(gang.awaited.filter(other => other != name))
+      and job.awaits_just(gang.awaited, other => other != name)
   }
 
   claim if succeeds and (old state).is_consistent() {
@@ -171,7 +191,9 @@ pub fn report_stopped(edit state: State, name: Name, assignment: Assignment, now
     == ((old state).workers.row(name)?.duty is some(:stopping(own))
       and own.assignment == assignment)
   claim if succeeds and (old state).is_consistent() {
-    every id: JobId { has_counted_stop(id, old state, state, name) }
+    every id: JobId {
+      has_counted_stops(id, old state, state, other => other == name)
+    }
   }
 
   some(:stopping(stopping)) = state.workers.get(name)?.duty else fail Refusal.stale
@@ -186,26 +208,127 @@ pub fn report_stopped(edit state: State, name: Name, assignment: Assignment, now
 pub fn advance(edit state: State, departures: [Departure], in_contact: Set<Name>, now: Moment) {
   claim if succeeds and (old state).is_consistent() { state.is_consistent() }
 
-  spec was_consistent = state.is_consistent()
-  for departure in departures {
-    invariant if was_consistent { state.is_consistent() }
+  // **What becomes of each job.** A departure comes first, so it's never taken for a failure.
+  claim if succeeds and (old state).is_consistent() {
+    every id: JobId {
+      if (old state).jobs.row(id) is some(earlier) {
+        state.jobs.row(id) is some(later)
+          and if loses_member(old state, earlier, departures) {
+            later.is_queued_again(earlier)
+          } else {
+            match earlier.phase {
+              :waiting => later.is_queued_again(earlier)
+              :offered(gang) => if now < gang.deadline {
+                later == earlier
+              } else {
+                later.is_queued_again(earlier)
+              }
+              :running(gang) => if now < gang.deadline {
+                later == earlier
+              } else {
+                later.is_same_attempt(earlier) and later.phase is :ended(:timed_out, _)
+              }
+              :failing(names) => later.is_same_attempt(earlier)
+                and later.awaits_just(names, name => not is_slow(old state, name, in_contact, now))
+              :ended(_, _) => later == earlier
+            }
+          }
+      } else {
+        state.jobs.row(id) is none
+      }
+    }
+  }
+
+  // The whole gang of an attempt that's over is recalled, unless its time to stop is already past.
+  claim if succeeds and (old state).is_consistent() {
+    every name: Name {
+      if (old state).workers.row(name)?.assignment() is some(assignment)
+          and (old state).jobs.row(assignment.job) is some(earlier)
+          and state.jobs.row(assignment.job) != earlier
+          and earlier.held_until() is some(held_until)
+          and now < min(now + stop_timeout, held_until) {
+        is_recalled_from(assignment.job, old state, state, name, now)
+      }
+    }
+  }
+
+  note_departures(edit state, departures, now)
+  expire_all(edit state, now)
+  give_up_on_workers(edit state, in_contact, now)
+  dispatch.make_offers(edit state, now)
+}
+
+fn note_departures(edit state: State, departures: [Departure], now: Moment) {
+  claim if succeeds and (old state).is_consistent() {
+    state.is_consistent() and has_noted(departures, old state, state, now)
+  }
+
+  for at, departure in departures {
+    invariant if (old state).is_consistent() { state.is_consistent() }
+    invariant if (old state).is_consistent() { has_noted(departures[..at], old state, state, now) }
 
     // The worker may have come back on a new connection since.
     if state.workers.get(departure.name) is some(worker) and worker.has_session(departure.session) {
       disappear(edit state, departure.name, now)
     }
   }
+}
 
-  for id in state.jobs.all_by(it => it.deadline).through(now).keys() {
-    invariant if was_consistent { state.is_consistent() }
+fn expire_all(edit state: State, now: Moment) {
+  claim if succeeds and (old state).is_consistent() { state.is_consistent() }
+  claim if succeeds and (old state).is_consistent() {
+    every id: JobId {
+      has_expired(id, is_overdue(old state, id, now), old state, state)
+    }
+  }
+
+  claim if succeeds and (old state).is_consistent() { only_recalls(old state, state, now) }
+
+  overdue = state.jobs.all_by(it => it.deadline).through(now).keys()
+  prove every id: JobId { overdue.has(id) == is_overdue(state, id, now) }
+  for at, id in overdue {
+    invariant if (old state).is_consistent() { state.is_consistent() }
+    invariant if (old state).is_consistent() {
+      every other: JobId {
+        has_expired(other, overdue[..at].has(other), old state, state)
+      }
+    }
+
+    invariant if (old state).is_consistent() { only_recalls(old state, state, now) }
 
     expire(edit state, id, now)
+  }
+}
+
+// Forgets the workers that have been away for too long, and drops those that are too slow to stop.
+fn give_up_on_workers(edit state: State, in_contact: Set<Name>, now: Moment) {
+  claim if succeeds and (old state).is_consistent() { state.is_consistent() }
+  claim if succeeds and (old state).is_consistent() {
+    every id: JobId {
+      has_counted_stops(id, old state, state, name => is_slow(old state, name, in_contact, now))
+    }
+  }
+
+  claim if succeeds {
+    every name: Name { is_kept_unless_late(name, old state, state, now) }
   }
 
   workers = state.workers.all().to_list()
   for at, (name, worker) in workers {
-    invariant if was_consistent { state.is_consistent() }
+    invariant if (old state).is_consistent() { state.is_consistent() }
+    invariant every other: Name { is_kept_unless_late(other, old state, state, now) }
     invariant every i in at..workers.size { state.workers.row(workers[i].0) == workers[i].1 }
+    invariant if (old state).is_consistent() {
+      every id: JobId {
+        has_counted_stops(
+          id,
+          old state,
+          state,
+          other => is_slow(old state, other, in_contact, now)
+            and workers[..at].any(row => row.0 == other),
+        )
+      }
+    }
 
     if worker.is_forgotten(now) {
       state.forget_worker(name)
@@ -217,14 +340,12 @@ pub fn advance(edit state: State, departures: [Departure], in_contact: Set<Name>
       state.edit_worker(name, overdue => overdue.disconnect(now))
     }
   }
-
-  dispatch.make_offers(edit state, now)
 }
 
 // A member that had started is recalled with the rest, since it may still be running.
 fn disappear(edit state: State, name: Name, now: Moment) {
   claim if succeeds and (old state).is_consistent() {
-    state.workers.row(name) is some(worker) and worker.link is :away(_)
+    has_lost(other => other == name, old state, state, now)
   }
 
   claim if succeeds and (old state).is_consistent() { state.is_consistent() }
@@ -271,7 +392,9 @@ fn finish_stopping(edit state: State, name: Name, assignment: Assignment, now: M
   claim if succeeds and (old state).is_consistent() { state.is_consistent() }
   claim succeeds
   claim if succeeds and (old state).is_consistent() {
-    every id: JobId { has_counted_stop(id, old state, state, name) }
+    every id: JobId {
+      has_counted_stops(id, old state, state, other => other == name)
+    }
   }
 
   claim state.workers.differs_only_at(old state.workers, name)
@@ -285,6 +408,12 @@ fn finish_stopping(edit state: State, name: Name, assignment: Assignment, now: M
 }
 
 fn expire(edit state: State, id: JobId, now: Moment) {
+  claim if succeeds { (old state).jobs.row(id)?.gang() is not none }
+  claim if succeeds {
+    every other: JobId { has_expired(other, other == id, old state, state) }
+  }
+
+  claim if succeeds and (old state).is_consistent() { only_recalls(old state, state, now) }
   claim if succeeds and (old state).is_consistent() { state.is_consistent() }
 
   job = state.job(id)
@@ -366,12 +495,51 @@ spec fn is_recalled_from(id: JobId, before: State, after: State, name: Name, now
     and stopping.assignment == assignment
     and stopping.had_started == (worker.duty is :running(_, _, _))
     and stopping.stop_by == min(now + stop_timeout, held_until)
+    and stopping.booked_until is none
 }
 
-// If the job was failing, it no longer waits for this worker. Any other job is as it was.
-spec fn has_counted_stop(id: JobId, before: State, after: State, name: Name) -> Bool {
+// If the job was failing, it no longer waits for these workers. Any other job is as it was.
+spec fn has_counted_stops(
+  id: JobId,
+  before: State,
+  after: State,
+  has_stopped: fn(Name) -> Bool,
+) -> Bool {
   earlier = before.jobs.row(id) else return after.jobs.row(id) is none
   later = after.jobs.row(id) else return false
   :failing(names) = earlier.phase else return later == earlier
-  later.is_same_attempt(earlier) and later.awaits_stop(names.filter(other => other != name))
+  later.is_same_attempt(earlier) and later.awaits_just(names, name => not has_stopped(name))
+}
+
+// If the job depended on one of these workers, it's waiting again. Otherwise it's as it was.
+spec fn is_queued_if_lost(
+  id: JobId,
+  is_lost: fn(Name) -> Bool,
+  before: State,
+  after: State,
+) -> Bool {
+  earlier = before.jobs.row(id) else return after.jobs.row(id) is none
+  later = after.jobs.row(id) else return false
+  if any name in earlier.depends_on() { is_lost(name) } {
+    later.is_same_attempt(earlier) and later.phase is :waiting
+  } else {
+    later == earlier
+  }
+}
+
+spec fn loses_member(state: State, job: Job, departures: [Departure]) -> Bool {
+  any name in job.depends_on() { departs(state, name, departures) }
+}
+
+// The connection that it's known by has ended.
+spec fn departs(state: State, name: Name, departures: [Departure]) -> Bool {
+  some(:connected(session)) = state.workers.row(name)?.link else return false
+  any departure in departures { departure.name == name and departure.session == session }
+}
+
+// It's still sending lines, but its time to stop has run out.
+spec fn is_slow(state: State, name: Name, in_contact: Set<Name>, now: Moment) -> Bool {
+  in_contact.has(name)
+    and state.workers.row(name)?.duty is some(:stopping(stopping))
+    and now >= stopping.stop_by
 }

@@ -237,21 +237,41 @@ pub spec fn Job.is_same_attempt(self, other: Job) -> Bool {
 pub spec fn Job.follows_recall(self, before: Job, recall: Recall) -> Bool {
   if not @is_same_attempt(before) { return false }
   match recall.cause {
-    :declined | :unanswered | :disappeared => @phase is :waiting
+    :declined | :unanswered | :disappeared =>
+      @phase is :waiting and (before.phase is not :waiting or self == before)
     :timed_out => @phase is :ended(:timed_out, _)
     :canceled => @phase is :ended(:canceled, _)
-    :failed => before.phase is :running(gang)
-      and @awaits_stop(gang.awaited.filter(name => recall.member != name))
+    :failed =>
+      before.phase is :running(gang) and @awaits_just(gang.awaited, name => recall.member != name)
   }
 }
 
-// It's failing until these members have stopped, or has failed if there are none.
-pub spec fn Job.awaits_stop(self, names: [Name]) -> Bool {
-  if names.size == 0 {
-    @phase is :ended(:failed, _)
+// It's failing until those of `names` that are left have stopped, or has failed if there are none.
+pub spec fn Job.awaits_just(self, names: [Name], is_left: fn(Name) -> Bool) -> Bool {
+  if any name in names { is_left(name) } {
+    @phase is :failing(left)
+      and every name: Name { left.has(name) == (names.has(name) and is_left(name)) }
   } else {
-    @phase is :failing(left) and left == names
+    @phase is :ended(:failed, _)
   }
+}
+
+// The members that haven't confirmed this attempt, reported its failure or stopped it.
+pub spec fn Job.depends_on(self) -> [Name] {
+  match @phase {
+    :offered(gang) => gang.members
+    :running(gang) => gang.awaited
+    :failing(names) => names
+    :waiting | :ended(_, _) => []
+  }
+}
+
+// It's waiting after the attempt that `before` was on, or has already been offered again.
+pub spec fn Job.is_queued_again(self, before: Job) -> Bool {
+  @owner == before.owner
+    and @order == before.order
+    and ((@phase is :waiting and @attempt == before.attempt)
+      or (@phase is :offered(_) and @attempt == before.attempt + 1))
 }
 
 // What an offer makes of the job `before`.

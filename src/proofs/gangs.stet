@@ -28,3 +28,80 @@ spec fn only_rests(before: State, after: State) -> Bool {
     }
   }
 }
+
+spec fn has_noted(departures: [Departure], before: State, after: State, now: Moment) -> Bool {
+  has_lost(name => departs(before, name, departures), before, after, now)
+}
+
+// These workers have disappeared, and no others.
+spec fn has_lost(is_lost: fn(Name) -> Bool, before: State, after: State, now: Moment) -> Bool {
+  (every id: JobId { is_queued_if_lost(id, is_lost, before, after) }) and every name: Name {
+    if before.workers.row(name) is some(earlier) {
+      after.workers.row(name) is some(later)
+        and later.memory == earlier.memory
+        and (if is_lost(name) {
+          later.link == :away(now + away_timeout)
+        } else {
+          later.link == earlier.link
+        })
+        and ((is_lost(name) and earlier.duty is :stopping(_))
+          or follows_its_job(name, before, after, now))
+    } else {
+      after.workers.row(name) is none
+    }
+  }
+}
+
+// No worker has changed, apart from resting and being recalled from an attempt that's over.
+spec fn only_recalls(before: State, after: State, now: Moment) -> Bool {
+  every name: Name {
+    if before.workers.row(name) is some(earlier) {
+      after.workers.row(name) is some(later)
+        and later.memory == earlier.memory
+        and later.link == earlier.link
+        and follows_its_job(name, before, after, now)
+    } else {
+      after.workers.row(name) is none
+    }
+  }
+}
+
+// The worker has been recalled if its job has no gang any more. Otherwise its duty is as it was.
+spec fn follows_its_job(name: Name, before: State, after: State, now: Moment) -> Bool {
+  worker = before.workers.row(name) else return true
+  if worker.assignment() is some(assignment) and after.jobs.row(assignment.job)?.gang() is none {
+    is_recalled_from(assignment.job, before, after, name, now)
+      and after.workers.row(name)?.duty is some(:stopping(stopping))
+      and stopping.cause is not :failed
+  } else {
+    after.workers.row(name)?.duty == worker.duty
+  }
+}
+
+spec fn is_overdue(state: State, id: JobId, now: Moment) -> Bool {
+  state.jobs.row(id) is some(job) and job.gang() is some(gang) and gang.deadline <= now
+}
+
+// If the job was due, its attempt is over. Otherwise it's as it was.
+spec fn has_expired(id: JobId, is_due: Bool, before: State, after: State) -> Bool {
+  earlier = before.jobs.row(id) else return after.jobs.row(id) is none
+  later = after.jobs.row(id) else return false
+  if not is_due { return later == earlier }
+  later.is_same_attempt(earlier)
+    and if earlier.phase is :offered(_) {
+      later.phase is :waiting
+    } else {
+      later.phase is :ended(:timed_out, _)
+    }
+}
+
+// The worker is as it was, unless it had been away for too long or its time to stop had run out.
+spec fn is_kept_unless_late(name: Name, before: State, after: State, now: Moment) -> Bool {
+  earlier = before.workers.row(name) else return after.workers.row(name) is none
+  later = after.workers.row(name) else return earlier.is_forgotten(now)
+  later == earlier
+    or (earlier.duty is :stopping(stopping)
+      and (now >= stopping.stop_by or stopping.booked_until is not none)
+      and later.duty is :idle
+      and later.link is :away(_))
+}
