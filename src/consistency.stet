@@ -71,3 +71,45 @@ spec fn can_work_on(worker: Worker, job: Job, assignment: Assignment) -> Bool {
     and worker.link is :connected(_)
     and worker.memory >= job.order.need.memory
 }
+
+// ## What no change may do
+
+// Whatever the change from `before` was, it hasn't cost anyone their job or run a failed one again.
+pub spec fn State.is_fair_to_jobs(self, before: State, now: Moment) -> Bool {
+  every id: JobId {
+    if before.jobs.row(id) is some(job) { @is_fair_to(id, job, before, now) }
+  }
+}
+
+spec fn State.is_fair_to(self, id: JobId, earlier: Job, before: State, now: Moment) -> Bool {
+  later = @jobs.row(id) else return earlier.phase is :ended(_, _)
+  if later.owner != earlier.owner or later.order != earlier.order { return false }
+
+  // A member that's cut off before its time is up gets the job queued again.
+  if any name in earlier.depends_on() {
+    @cuts_off(name, before) and before.has_time_left(name, earlier, now)
+  } {
+    return later.is_queued_again(earlier)
+  }
+
+  match earlier.phase {
+    // While its members all stay connected, a failing job can only go on failing, or end.
+    :failing(names) => (any name in names { @cuts_off(name, before) })
+      or (later.attempt == earlier.attempt
+        and later.phase is :failing(_) | :ended(:failed | :canceled, _))
+    :ended(_, _) => later == earlier
+    :waiting | :offered(_) | :running(_) => true
+  }
+}
+
+// The connection that the worker had in `before` has ended, whichever side ended it.
+spec fn State.cuts_off(self, name: Name, before: State) -> Bool {
+  @workers.row(name)?.link != before.workers.row(name)?.link
+}
+
+// Once its time is up, it's the server that may end a member's connection.
+spec fn State.has_time_left(self, name: Name, job: Job, now: Moment) -> Bool {
+  if job.phase is :running(gang) { return now < gang.deadline }
+  some(:stopping(stopping)) = @workers.row(name)?.duty else return true
+  now < stopping.stop_by
+}

@@ -15,6 +15,7 @@ pub data Departure { name: Name, session: Text }
 
 pub fn cancel(edit state: State, researcher: Str, id: JobId, now: Moment) {
   claim if succeeds and (old state).is_consistent() { state.is_consistent() }
+  claim if succeeds and (old state).is_consistent() { state.is_fair_to_jobs(old state, now) }
   claim if succeeds { state.jobs.differs_only_at(old state.jobs, id) }
 
   // **Only mine.** An open job can be canceled by its owner, and by nobody else.
@@ -35,7 +36,9 @@ pub fn cancel(edit state: State, researcher: Str, id: JobId, now: Moment) {
 
 // The caller has made sure that no other connection has this name.
 pub fn join(edit state: State, name: Name, memory: Mebibytes, session: Str, now: Moment) {
+  require state.workers.get(name)?.has_session(session) != true
   claim if succeeds and (old state).is_consistent() { state.is_consistent() }
+  claim if succeeds and (old state).is_consistent() { state.is_fair_to_jobs(old state, now) }
   claim if succeeds {
     state.workers.row(name) is some(worker)
       and worker.memory == memory
@@ -69,6 +72,7 @@ pub fn join(edit state: State, name: Name, memory: Mebibytes, session: Str, now:
 
 pub fn accept(edit state: State, name: Name, assignment: Assignment, now: Moment) {
   claim if succeeds and (old state).is_consistent() { state.is_consistent() }
+  claim if succeeds and (old state).is_consistent() { state.is_fair_to_jobs(old state, now) }
   claim if succeeds { state.jobs.differs_only_at(old state.jobs, assignment.job) }
   claim succeeds
     == ((old state).jobs.row(assignment.job) is some(job)
@@ -113,6 +117,7 @@ pub fn accept(edit state: State, name: Name, assignment: Assignment, now: Moment
 // A member that has accepted may still withdraw, until the job starts.
 pub fn decline(edit state: State, name: Name, assignment: Assignment, now: Moment) {
   claim if succeeds and (old state).is_consistent() { state.is_consistent() }
+  claim if succeeds and (old state).is_consistent() { state.is_fair_to_jobs(old state, now) }
   claim if succeeds { state.jobs.differs_only_at(old state.jobs, assignment.job) }
   claim if (old state).is_consistent() {
     succeeds == ((old state).workers.row(name)?.duty == :offered(assignment))
@@ -136,6 +141,7 @@ pub fn decline(edit state: State, name: Name, assignment: Assignment, now: Momen
 // A member that has confirmed is free for other work, and the job no longer depends on it.
 pub fn confirm(edit state: State, name: Name, assignment: Assignment, now: Moment) {
   claim if succeeds and (old state).is_consistent() { state.is_consistent() }
+  claim if succeeds and (old state).is_consistent() { state.is_fair_to_jobs(old state, now) }
   claim if succeeds { state.jobs.differs_only_at(old state.jobs, assignment.job) }
   claim succeeds
     == ((old state).jobs.row(assignment.job) is some(job)
@@ -160,6 +166,7 @@ pub fn confirm(edit state: State, name: Name, assignment: Assignment, now: Momen
 
 pub fn report_failure(edit state: State, name: Name, assignment: Assignment, now: Moment) {
   claim if succeeds and (old state).is_consistent() { state.is_consistent() }
+  claim if succeeds and (old state).is_consistent() { state.is_fair_to_jobs(old state, now) }
   claim if succeeds { state.jobs.differs_only_at(old state.jobs, assignment.job) }
   claim if (old state).is_consistent() {
     succeeds
@@ -187,6 +194,7 @@ pub fn report_failure(edit state: State, name: Name, assignment: Assignment, now
 
 pub fn report_stopped(edit state: State, name: Name, assignment: Assignment, now: Moment) {
   claim if succeeds and (old state).is_consistent() { state.is_consistent() }
+  claim if succeeds and (old state).is_consistent() { state.is_fair_to_jobs(old state, now) }
   claim succeeds
     == ((old state).workers.row(name)?.duty is some(:stopping(own))
       and own.assignment == assignment)
@@ -207,6 +215,7 @@ pub fn report_stopped(edit state: State, name: Name, assignment: Assignment, now
 // while the server was down is queued again, and isn't timed out.
 pub fn advance(edit state: State, departures: [Departure], in_contact: Set<Name>, now: Moment) {
   claim if succeeds and (old state).is_consistent() { state.is_consistent() }
+  claim if succeeds and (old state).is_consistent() { state.is_fair_to_jobs(old state, now) }
 
   // **What becomes of each job.** A departure comes first, so it's never taken for a failure.
   claim if succeeds and (old state).is_consistent() {

@@ -86,7 +86,10 @@ pub State is saved_state.Stored {
     // Only tests skip this, to break the rules above on purpose.
     if not tx.skips_proof {
       proved require if before.is_consistent() { after.is_consistent() }
-      proved require if before.is_consistent() { duties_match and gangs_are_recalled }
+      proved require if before.is_consistent() { after.is_fair_to_jobs(before, tx.now) }
+      proved require if before.is_consistent() {
+        jobs_are_kept and duties_match and gangs_are_recalled
+      }
     }
   }
 }
@@ -137,6 +140,16 @@ pub fn State.edit_job(edit self, id: JobId, make_edit: fn(edit Job) fails Refusa
 // Sending the same order again returns the same id, so it's safe to retry after a lost reply.
 pub fn State.submit(edit self, owner: Str, order: Order, max_kept: Int = max_jobs_kept) -> JobId {
   claim if (old self).is_consistent() { @is_consistent() }
+  claim if succeeds {
+    @jobs.row(result) is some(job) and job.owner == owner and job.order == order
+  }
+
+  // No other job changes, except that some which have ended may be forgotten.
+  claim every id: JobId {
+    if (old self).jobs.row(id) is some(job) {
+      @jobs.row(id) == job or (@jobs.row(id) is none and job.phase is :ended(_, _))
+    }
+  }
 
   if @jobs.find(it => it.name, (owner, order.name)) is some((id, earlier)) {
     if earlier.order != order { fail Refusal.name_taken }
