@@ -16,6 +16,7 @@ pub data Departure { name: Name, session: Text }
 pub fn cancel(edit state: State, researcher: Str, id: JobId, now: Moment) {
   claim if succeeds and (old state).is_consistent() { state.is_consistent() }
   claim if succeeds and (old state).is_consistent() { state.is_fair_to_jobs(old state, now) }
+  claim if succeeds and (old state).is_consistent() { state.keeps_bookings(old state, now) }
   claim if succeeds { state.jobs.differs_only_at(old state.jobs, id) }
 
   // **Only mine.** An open job can be canceled by its owner, and by nobody else.
@@ -39,6 +40,7 @@ pub fn join(edit state: State, name: Name, memory: Mebibytes, session: Str, now:
   require state.workers.get(name)?.has_session(session) != true
   claim if succeeds and (old state).is_consistent() { state.is_consistent() }
   claim if succeeds and (old state).is_consistent() { state.is_fair_to_jobs(old state, now) }
+  claim if succeeds and (old state).is_consistent() { state.keeps_bookings(old state, now) }
   claim if succeeds {
     state.workers.row(name) is some(worker)
       and worker.memory == memory
@@ -73,6 +75,7 @@ pub fn join(edit state: State, name: Name, memory: Mebibytes, session: Str, now:
 pub fn accept(edit state: State, name: Name, assignment: Assignment, now: Moment) {
   claim if succeeds and (old state).is_consistent() { state.is_consistent() }
   claim if succeeds and (old state).is_consistent() { state.is_fair_to_jobs(old state, now) }
+  claim if succeeds and (old state).is_consistent() { state.keeps_bookings(old state, now) }
   claim if succeeds { state.jobs.differs_only_at(old state.jobs, assignment.job) }
   claim succeeds
     == ((old state).jobs.row(assignment.job) is some(job)
@@ -118,6 +121,7 @@ pub fn accept(edit state: State, name: Name, assignment: Assignment, now: Moment
 pub fn decline(edit state: State, name: Name, assignment: Assignment, now: Moment) {
   claim if succeeds and (old state).is_consistent() { state.is_consistent() }
   claim if succeeds and (old state).is_consistent() { state.is_fair_to_jobs(old state, now) }
+  claim if succeeds and (old state).is_consistent() { state.keeps_bookings(old state, now) }
   claim if succeeds { state.jobs.differs_only_at(old state.jobs, assignment.job) }
   claim if (old state).is_consistent() {
     succeeds == ((old state).workers.row(name)?.duty == :offered(assignment))
@@ -142,6 +146,7 @@ pub fn decline(edit state: State, name: Name, assignment: Assignment, now: Momen
 pub fn confirm(edit state: State, name: Name, assignment: Assignment, now: Moment) {
   claim if succeeds and (old state).is_consistent() { state.is_consistent() }
   claim if succeeds and (old state).is_consistent() { state.is_fair_to_jobs(old state, now) }
+  claim if succeeds and (old state).is_consistent() { state.keeps_bookings(old state, now) }
   claim if succeeds { state.jobs.differs_only_at(old state.jobs, assignment.job) }
   claim succeeds
     == ((old state).jobs.row(assignment.job) is some(job)
@@ -167,6 +172,7 @@ pub fn confirm(edit state: State, name: Name, assignment: Assignment, now: Momen
 pub fn report_failure(edit state: State, name: Name, assignment: Assignment, now: Moment) {
   claim if succeeds and (old state).is_consistent() { state.is_consistent() }
   claim if succeeds and (old state).is_consistent() { state.is_fair_to_jobs(old state, now) }
+  claim if succeeds and (old state).is_consistent() { state.keeps_bookings(old state, now) }
   claim if succeeds { state.jobs.differs_only_at(old state.jobs, assignment.job) }
   claim if (old state).is_consistent() {
     succeeds
@@ -195,6 +201,7 @@ pub fn report_failure(edit state: State, name: Name, assignment: Assignment, now
 pub fn report_stopped(edit state: State, name: Name, assignment: Assignment, now: Moment) {
   claim if succeeds and (old state).is_consistent() { state.is_consistent() }
   claim if succeeds and (old state).is_consistent() { state.is_fair_to_jobs(old state, now) }
+  claim if succeeds and (old state).is_consistent() { state.keeps_bookings(old state, now) }
   claim succeeds
     == ((old state).workers.row(name)?.duty is some(:stopping(own))
       and own.assignment == assignment)
@@ -268,12 +275,14 @@ pub fn advance(edit state: State, departures: [Departure], in_contact: Set<Name>
 }
 
 fn note_departures(edit state: State, departures: [Departure], now: Moment) {
+  claim if succeeds and (old state).is_consistent() { state.keeps_bookings(old state, now) }
   claim if succeeds and (old state).is_consistent() {
     state.is_consistent() and has_noted(departures, old state, state, now)
   }
 
   for at, departure in departures {
     invariant if (old state).is_consistent() { state.is_consistent() }
+    invariant if (old state).is_consistent() { state.keeps_bookings(old state, now) }
     invariant if (old state).is_consistent() { has_noted(departures[..at], old state, state, now) }
 
     // The worker may have come back on a new connection since.
@@ -284,6 +293,7 @@ fn note_departures(edit state: State, departures: [Departure], now: Moment) {
 }
 
 fn expire_all(edit state: State, now: Moment) {
+  claim if succeeds and (old state).is_consistent() { state.keeps_bookings(old state, now) }
   claim if succeeds and (old state).is_consistent() { state.is_consistent() }
   claim if succeeds and (old state).is_consistent() {
     every id: JobId {
@@ -297,6 +307,7 @@ fn expire_all(edit state: State, now: Moment) {
   prove every id: JobId { overdue.has(id) == is_overdue(state, id, now) }
   for at, id in overdue {
     invariant if (old state).is_consistent() { state.is_consistent() }
+    invariant if (old state).is_consistent() { state.keeps_bookings(old state, now) }
     invariant if (old state).is_consistent() {
       every other: JobId {
         has_expired(other, overdue[..at].has(other), old state, state)
@@ -311,6 +322,7 @@ fn expire_all(edit state: State, now: Moment) {
 
 // Forgets the workers that have been away for too long, and drops those that are too slow to stop.
 fn give_up_on_workers(edit state: State, in_contact: Set<Name>, now: Moment) {
+  claim if succeeds and (old state).is_consistent() { state.keeps_bookings(old state, now) }
   claim if succeeds and (old state).is_consistent() { state.is_consistent() }
   claim if succeeds and (old state).is_consistent() {
     every id: JobId {
@@ -323,8 +335,14 @@ fn give_up_on_workers(edit state: State, in_contact: Set<Name>, now: Moment) {
   }
 
   workers = state.workers.all().to_list()
+  spec var seen = SpecSet<Name>()
   for at, (name, worker) in workers {
+    invariant every other: Name {
+      seen.has(other) == any i in 0..at { workers[i].0 == other }
+    }
+
     invariant if (old state).is_consistent() { state.is_consistent() }
+    invariant if (old state).is_consistent() { state.keeps_bookings(old state, now) }
     invariant every other: Name { is_kept_unless_late(other, old state, state, now) }
     invariant every i in at..workers.size { state.workers.row(workers[i].0) == workers[i].1 }
     invariant if (old state).is_consistent() {
@@ -333,26 +351,52 @@ fn give_up_on_workers(edit state: State, in_contact: Set<Name>, now: Moment) {
           id,
           old state,
           state,
-          other => is_slow(old state, other, in_contact, now)
-            and workers[..at].any(row => row.0 == other),
+          other => is_slow(old state, other, in_contact, now) and seen.has(other),
         )
       }
     }
 
-    if worker.is_forgotten(now) {
-      state.forget_worker(name)
-    } else if worker.duty is :stopping(stopping)
-        and (now >= stopping.stop_by or delays_older_job(state, worker, now)) {
-      // To drop a member that has died would fail its job. Its next line or its silence will tell.
-      if state.is_failing(stopping.assignment) and not in_contact.has(name) { continue }
-      finish_stopping(edit state, name, stopping.assignment, now)
-      state.edit_worker(name, overdue => overdue.disconnect(now))
+    give_up_if_late(edit state, name, worker, in_contact, now)
+    spec seen = seen.with_key(name)
+  }
+}
+
+fn give_up_if_late(
+  edit state: State,
+  name: Name,
+  worker: Worker,
+  in_contact: Set<Name>,
+  now: Moment,
+) {
+  proved require state.workers.row(name) == worker
+  claim succeeds and is_kept_unless_late(name, old state, state, now)
+  claim every other: Name {
+    other == name or state.workers.row(other) == (old state).workers.row(other)
+  }
+
+  claim if (old state).is_consistent() { state.is_consistent() }
+  claim if (old state).is_consistent() { state.keeps_bookings(old state, now) }
+  claim if (old state).is_consistent() {
+    spec is_dropped = is_slow(old state, name, in_contact, now)
+    every id: JobId {
+      has_counted_stops(id, old state, state, other => other == name and is_dropped)
     }
+  }
+
+  if worker.is_forgotten(now) {
+    state.forget_worker(name)
+  } else if worker.duty is :stopping(stopping)
+      and (now >= stopping.stop_by or delays_older_job(state, worker, now)) {
+    // To drop a member that has died would fail its job. Its next line or its silence will tell.
+    if state.is_failing(stopping.assignment) and not in_contact.has(name) { return }
+    finish_stopping(edit state, name, stopping.assignment, now)
+    state.edit_worker(name, overdue => overdue.disconnect(now))
   }
 }
 
 // A member that had started is recalled with the rest, since it may still be running.
 fn disappear(edit state: State, name: Name, now: Moment) {
+  claim if succeeds and (old state).is_consistent() { state.keeps_bookings(old state, now) }
   claim if succeeds and (old state).is_consistent() {
     has_lost(other => other == name, old state, state, now)
   }
@@ -398,6 +442,7 @@ fn delays_older_job(state: State, worker: Worker, now: Moment) -> Bool {
 fn finish_stopping(edit state: State, name: Name, assignment: Assignment, now: Moment) {
   proved require state.workers.row(name)?.duty is some(:stopping(stopping))
     and stopping.assignment == assignment
+  claim if succeeds and (old state).is_consistent() { state.keeps_bookings(old state, now) }
   claim if succeeds and (old state).is_consistent() { state.is_consistent() }
   claim succeeds
   claim if succeeds and (old state).is_consistent() {
@@ -417,6 +462,7 @@ fn finish_stopping(edit state: State, name: Name, assignment: Assignment, now: M
 }
 
 fn expire(edit state: State, id: JobId, now: Moment) {
+  claim if succeeds and (old state).is_consistent() { state.keeps_bookings(old state, now) }
   claim if succeeds { (old state).jobs.row(id)?.gang() is not none }
   claim if succeeds {
     every other: JobId { has_expired(other, other == id, old state, state) }
@@ -439,11 +485,11 @@ fn expire(edit state: State, id: JobId, now: Moment) {
 }
 
 fn note_misses(edit state: State, job: Job, names: [Name], now: Moment) {
-  claim only_rests(old state, state)
+  claim job.held_until() is some(until) and only_rests(old state, state, until)
 
   held_until = job.held_until() else panic("a job that's on offer holds its machines")
   for name in names {
-    invariant only_rests(old state, state)
+    invariant only_rests(old state, state, held_until)
 
     state.edit_worker(name, worker => worker.note_miss(now, held_until))
   }

@@ -1,5 +1,5 @@
 // The stored data, and the rules that every change to it has to follow.
-part consistency
+part consistency, bookings
 
 import error
 import server/rules

@@ -21,5 +21,7 @@ pub const longest_rest = 1h
 // The latest that a job which is offered now can keep its machines. Its members may take until the
 // last moment to accept, run to the time limit, and then take until the last moment to stop.
 pub fn held_until(need: Need, now: Moment) -> Moment {
+  claim result == now + 10s + need.duration() + 30s
+
   now + accept_timeout + need.duration() + stop_timeout
 }

@@ -15,14 +15,15 @@ spec fn recalled(member: Worker?, id: JobId, job: Job, recall: Recall, now: Mome
   }))
 }
 
-// Nothing about the workers has changed, except that some may rest.
-spec fn only_rests(before: State, after: State) -> Bool {
+// Nothing about the workers has changed, except that some may rest, until that time at the latest.
+spec fn only_rests(before: State, after: State, until: Moment) -> Bool {
   every name: Name {
     if before.workers.row(name) is some(earlier) {
       after.workers.row(name) is some(later)
         and later.memory == earlier.memory
         and later.link == earlier.link
         and later.duty == earlier.duty
+        and later.rests_until <= max(earlier.rests_until, until)
     } else {
       after.workers.row(name) is none
     }
