@@ -21,3 +21,62 @@ pub spec fn State.keeps_bookings(self, before: State, now: Moment) -> Bool {
     }
   }
 }
+
+// Enough different machines with enough memory are due to be free by that time.
+pub spec fn State.can_start_by(self, need: Need, time: Moment, now: Moment) -> Bool {
+  any names: List<Name> { @are_free_by(names, need, time, now) }
+}
+
+pub spec fn State.are_free_by(self, names: [Name], need: Need, time: Moment, now: Moment) -> Bool {
+  names.size >= need.machines and names.all_distinct(name => name) and every name in names {
+    @workers.row(name) is some(worker)
+      and worker.memory >= need.memory
+      and @free_at(worker, now) <= time
+  }
+}
+
+pub spec fn State.is_queued(self, id: JobId) -> Bool {
+  @jobs.row(id)?.phase is some(:waiting | :failing(_))
+}
+
+// The job has a reserved start that's no later than `time`, and the machines for it. Or else an
+// older job has the reservation, or has been given an offer since `before`.
+pub spec fn State.reserves_by(self, id: JobId, time: Moment, before: State, now: Moment) -> Bool {
+  (@reservations.row(id) is some(reserved) and reserved.start <= time and @can_meet(id, now))
+    or any older: JobId {
+      older < id
+        and ((@reservations.row(older) is not none and @is_queued(older))
+          or @jobs.row(older)?.attempt != before.jobs.row(older)?.attempt)
+    }
+}
+
+// If the job has the reservation, it's queued, and its machines are due to be free in time.
+pub spec fn State.can_meet(self, id: JobId, now: Moment) -> Bool {
+  reserved = @reservations.row(id) else return true
+  @is_queued(id)
+    and @jobs.row(id) is some(job)
+    and @can_start_by(job.order.need, max(reserved.start, now), now)
+}
+
+// **No delay.** Whatever the change from `before` was, a job that had the machines for its reserved
+// start still has them, for that time or an earlier one. It may only give way to an older job.
+pub spec fn State.keeps_reservation(self, before: State, now: Moment) -> Bool {
+  every id: JobId {
+    if before.reservations.row(id) is some(promised)
+        and before.can_meet(id, now)
+        and @is_queued(id)
+        and @jobs.row(id) is some(job)
+        and @keeps_machines(before, job.order.need) {
+      @reserves_by(id, max(promised.start, now), before, now)
+    }
+  }
+}
+
+// No machine that had enough memory has been forgotten, or has come back with too little.
+pub spec fn State.keeps_machines(self, before: State, need: Need) -> Bool {
+  every name: Name {
+    if before.workers.row(name) is some(earlier) and earlier.memory >= need.memory {
+      @workers.row(name) is some(later) and later.memory >= need.memory
+    }
+  }
+}

@@ -1,9 +1,10 @@
 // Describes the State to the planner, and makes the offers that it decides on.
 part proofs/dispatch
 
-import ./order { JobId, Name }
+import ./order { JobId, Name, Need }
 import ./planner { granted, Machine, Request }
 import ./state { State }
+import ./timing
 import ./worker { Assignment, Worker }
 
 // The open jobs. `waiting` and `requests` are in the same order, which is oldest first.
@@ -17,10 +18,39 @@ pub fn make_offers(edit state: State, now: Moment) {
   claim if succeeds and (old state).is_consistent() { state.is_consistent() }
   claim if succeeds { only_offers(old state, state, now) }
 
+  // With every offer made, the machines are there for the reserved start.
+  claim if succeeds and (old state).is_consistent() {
+    every id: JobId { state.can_meet(id, now) }
+  }
+
+  // A job that's left queued is reserved the first time at which it could have had its machines.
+  claim if succeeds and (old state).is_consistent() {
+    every id: JobId {
+      every time: Moment {
+        if state.is_queued(id)
+            and state.jobs.row(id) is some(job)
+            and (old state).can_start_by(job.order.need, time, now) {
+          state.reserves_by(id, time, old state, now)
+        }
+      }
+    }
+  }
+
   workers = in_order_of_use(state)
   backlog = read_backlog(state, jobs_being_stopped(workers))
   var machines = workers.map(((_, worker)) => as_machine(worker, backlog, now))
   reservation = planner.plan(edit machines, backlog.requests, now)
+  prove describes(machines, state, workers, now)
+  prove every need: Need {
+    every time: Moment {
+      if state.can_start_by(need, time, now) {
+        planner.free_by(machines, need, time) >= need.machines
+      }
+    }
+  } by {
+    planner_counts_enough(machines, state, workers, need, time, now)
+  }
+
   prove every id: JobId {
     if state.is_consistent() and state.jobs.row(id)?.phase is some(:failing(names)) {
       state.workers.row(names[0]) is some(worker) and may_be_running(worker, id)
@@ -38,6 +68,23 @@ pub fn make_offers(edit state: State, now: Moment) {
   }
 
   offer_all(edit state, workers, machines, backlog.waiting, now)
+  prove every i, machine in machines {
+    if (old state).is_consistent() {
+      state.workers.row(workers[i].0) is some(worker)
+        and worker.memory == machine.memory
+        and state.free_at(worker, now) <= max(machine.grant?.until else machine.free_at, now)
+    }
+  }
+
+  prove if (old state).is_consistent() and reservation is some(reserved) {
+    spec names = names_where(workers, machines, machine => planner.is_ready(machine, reserved))
+    state.are_free_by(names, reserved.need, max(reserved.start, now), now)
+  }
+
+  prove if (old state).is_consistent() and reservation is some(reserved) {
+    state.can_start_by(reserved.need, max(reserved.start, now), now)
+  }
+
   state.set_reservation(
     reservation.map(reserved => (backlog.waiting[reserved.position], reserved.start))
   )
@@ -71,7 +118,7 @@ fn read_backlog(state: State, being_stopped: Set<JobId>) -> Backlog {
     result.held_until.get(id) == state.jobs.row(id)?.held_until()
   }
 
-  claim every id: JobId { result.waiting.has(id) == is_queued(state, id) }
+  claim every id: JobId { result.waiting.has(id) == state.is_queued(id) }
   claim is_oldest_first(result.waiting)
   claim result.asks_for(state, being_stopped)
 
@@ -97,7 +144,7 @@ fn read_backlog(state: State, being_stopped: Set<JobId>) -> Backlog {
     }
 
     invariant every other: JobId {
-      backlog.waiting.has(other) == (open[..at].has(other) and is_queued(state, other))
+      backlog.waiting.has(other) == (open[..at].has(other) and state.is_queued(other))
     }
 
     invariant is_oldest_first(backlog.waiting)
@@ -150,11 +197,26 @@ fn offer_all(
   }
 
   claim if succeeds { only_offers(old state, state, now) }
+  claim if succeeds and is_sound_plan(old state, workers, machines, waiting, now) {
+    follows_grants(old state, state, workers, machines, waiting, _ => true, now)
+  }
 
   spec is_sound = state.is_consistent() and is_sound_plan(state, workers, machines, waiting, now)
   gangs = group_by_job(workers, machines)
   for position, members in gangs {
     invariant only_offers(old state, state, now)
+    invariant if is_sound_plan(old state, workers, machines, waiting, now) {
+      follows_grants(
+        old state,
+        state,
+        workers,
+        machines,
+        waiting,
+        other => not _rest.has(other),
+        now,
+      )
+    }
+
     invariant if is_sound { state.is_consistent() }
     invariant if is_sound {
       every other, names in gangs {

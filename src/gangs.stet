@@ -4,7 +4,7 @@ part proofs/gangs
 
 import ./dispatch
 import ./job { Job, Recall }
-import ./order { JobId, Mebibytes, Name }
+import ./order { JobId, Mebibytes, Name, Need }
 import ./refusal { Refusal }
 import ./state { State }
 import ./timing { away_timeout, stop_timeout }
@@ -224,6 +224,8 @@ pub fn advance(edit state: State, departures: [Departure], in_contact: Set<Name>
   claim if succeeds and (old state).is_consistent() { state.is_consistent() }
   claim if succeeds and (old state).is_consistent() { state.is_fair_to_jobs(old state, now) }
 
+  claim if succeeds and (old state).is_consistent() { state.keeps_reservation(old state, now) }
+
   // **What becomes of each job.** A departure comes first, so it's never taken for a failure.
   claim if succeeds and (old state).is_consistent() {
     every id: JobId {
@@ -271,6 +273,17 @@ pub fn advance(edit state: State, departures: [Departure], in_contact: Set<Name>
   note_departures(edit state, departures, now)
   expire_all(edit state, now)
   give_up_on_workers(edit state, in_contact, now)
+  prove if (old state).is_consistent() { state.keeps_bookings(old state, now) }
+  prove every need: Need {
+    every time: Moment {
+      if (old state).is_consistent()
+          and state.keeps_machines(old state, need)
+          and (old state).can_start_by(need, time, now) {
+        state.can_start_by(need, time, now)
+      }
+    }
+  }
+
   dispatch.make_offers(edit state, now)
 }
 

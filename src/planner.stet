@@ -61,6 +61,19 @@ pub fn plan(edit machines: List<Machine>, queue: [Request], now: Moment) -> Rese
     is_kept(machines, reserved) and is_earliest(machines, reserved)
   }
 
+  // So a job that's left waiting is reserved the first time at which it has its machines, unless an
+  // older job comes first.
+  claim every position, request in queue {
+    every time: Moment {
+      if free_by(machines, request.need, time) >= request.need.machines
+          and every earlier in 0..=position { granted(machines, earlier) == 0 } {
+        result is some(reserved)
+          and (reserved.position < position
+            or (reserved.position == position and reserved.start <= time))
+      }
+    }
+  }
+
   var reservation: Reservation? = none
   for position, request in queue {
     invariant machines.size == (old machines).size
@@ -101,6 +114,19 @@ pub fn plan(edit machines: List<Machine>, queue: [Request], now: Moment) -> Rese
     if is_placed { continue }
     if reservation is none and earliest_start(machines, need) is some(start) {
       reservation = Reservation { position, need, start }
+    }
+  }
+
+  if reservation is some(reserved) {
+    spec is_first = every earlier in 0..reserved.position { granted(machines, earlier) == 0 }
+    prove every machine in machines {
+      if is_first and machine.grant is some(grant) { grant.position >= reserved.position }
+    }
+
+    prove every time: Moment {
+      if is_first and time < reserved.start {
+        free_by(machines, reserved.need, time) < reserved.need.machines
+      }
     }
   }
 
@@ -235,6 +261,11 @@ pub spec fn granted(machines: [Machine], position: Int) -> Int {
   machines.count(machine => machine.grant is some(grant) and grant.position == position)
 }
 
+// How many machines with enough memory would be free by that time, leaving out every grant.
+pub spec fn free_by(machines: [Machine], need: Need, time: Moment) -> Int {
+  machines.count(machine => machine.memory >= need.memory and machine.free_at <= time)
+}
+
 spec fn has_sound_grant(machine: Machine, queue: [Request], now: Moment) -> Bool {
   grant = machine.grant else return true
   request = queue.get(grant.position) else return false
@@ -285,7 +316,7 @@ spec fn is_open_to(machine: Machine, need: Need) -> Bool {
   machine.is_idle and machine.grant is none and machine.memory >= need.memory
 }
 
-spec fn is_ready(machine: Machine, reserved: Reservation) -> Bool {
+pub spec fn is_ready(machine: Machine, reserved: Reservation) -> Bool {
   free_at = if machine.grant is some(grant) { grant.until } else { machine.free_at }
   machine.memory >= reserved.need.memory and free_at <= reserved.start
 }

@@ -6,7 +6,7 @@ import server/rules
 import server/saved_state
 import server/store
 import ./job { Gang, Job }
-import ./order { JobId, Name, Order }
+import ./order { JobId, Name, Need, Order }
 import ./refusal { Refusal }
 import ./worker { Assignment, Duty, Worker }
 
@@ -87,6 +87,7 @@ pub State is saved_state.Stored {
     if not tx.skips_proof {
       proved require if before.is_consistent() { after.is_consistent() }
       proved require if before.is_consistent() { after.is_fair_to_jobs(before, tx.now) }
+      proved require if before.is_consistent() { after.keeps_reservation(before, tx.now) }
       proved require if before.is_consistent() {
         jobs_are_kept and duties_match and gangs_are_recalled
       }
@@ -180,7 +181,17 @@ pub fn State.submit(edit self, owner: Str, order: Order, max_kept: Int = max_job
 }
 
 pub fn State.set_reservation(edit self, reservation: (JobId, Moment)?) {
-  for id in @reservations.all().keys() {
+  claim every id: JobId {
+    @reservations.row(id)?.start
+      == if reservation is some((holder, start)) and holder == id { some(start) } else { none }
+  }
+
+  holders = @reservations.all().keys()
+  for at, id in holders {
+    invariant every other: JobId {
+      @reservations.row(other) is none or reservation?.0 == other or holders[at..].has(other)
+    }
+
     if reservation?.0 != id { @reservations.remove(id) }
   }
 

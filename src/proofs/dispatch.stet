@@ -16,10 +16,6 @@ spec fn is_oldest_first(ids: [JobId]) -> Bool {
   }
 }
 
-spec fn is_queued(state: State, id: JobId) -> Bool {
-  state.jobs.row(id)?.phase is some(:waiting | :failing(_))
-}
-
 spec fn Backlog.asks_for(self, state: State, being_stopped: Set<JobId>) -> Bool {
   @requests.size == @waiting.size and every position, id in @waiting {
     state.jobs.row(id) is some(job)
@@ -105,5 +101,97 @@ spec fn are_offered(before: State, after: State, names: [Name], assignment: Assi
     } else {
       after.workers.row(name) == before.workers.row(name)
     }
+  }
+}
+
+// The workers have the offers that these grants stand for, and the others are as they were.
+spec fn follows_grants(
+  before: State,
+  after: State,
+  workers: [(Name, Worker)],
+  machines: [Machine],
+  waiting: [JobId],
+  is_done: fn(Int) -> Bool,
+  now: Moment,
+) -> Bool {
+  machines.size == workers.size
+    and (every i, machine in machines {
+      spec (name, earlier) = workers[i]
+      if machine.grant is some(grant) and is_done(grant.position) {
+        after.workers.row(name) is some(later)
+          and later.duty is :offered(assignment)
+          and later == earlier.with_duty(later.duty)
+          and waiting.get(grant.position) == assignment.job
+      } else {
+        after.workers.row(name) == earlier
+      }
+    })
+    and every position, id in waiting {
+      if granted(machines, position) > 0 and is_done(position) {
+        before.jobs.row(id) is some(earlier)
+          and after.jobs.row(id) is some(later)
+          and later.phase is :offered(_)
+          and later.attempt == earlier.attempt + 1
+          and later.held_until() == timing.held_until(earlier.order.need, now)
+      } else {
+        after.jobs.row(id) == before.jobs.row(id)
+      }
+    }
+}
+
+// The names of the workers whose machines pass the test.
+spec fn names_where(
+  workers: [(Name, Worker)],
+  machines: [Machine],
+  passes: fn(Machine) -> Bool,
+) -> [Name] {
+  require workers.size == machines.size, workers.all_distinct(row => row.0)
+  decreases workers.size
+  claim result.size == machines.count(passes) and result.all_distinct(name => name)
+  claim every name: Name {
+    result.has(name) == any i, machine in machines { workers[i].0 == name and passes(machine) }
+  }
+
+  if workers.size == 0 { return [] }
+  last = workers.size - 1
+  earlier = names_where(workers[..last], machines[..last], passes)
+  if passes(machines[last]) { earlier + [workers[last].0] } else { earlier }
+}
+
+// The planner has been told each worker's memory, and when it's due to be free.
+spec fn describes(
+  machines: [Machine],
+  state: State,
+  workers: [(Name, Worker)],
+  now: Moment,
+) -> Bool {
+  lists_workers(state, workers) and machines.size == workers.size and every i, machine in machines {
+    machine.memory == workers[i].1.memory and machine.free_at == state.free_at(workers[i].1, now)
+  }
+}
+
+// If a job could start by that time, the planner can count enough machines for it.
+proof fn planner_counts_enough(
+  machines: [Machine],
+  state: State,
+  workers: [(Name, Worker)],
+  need: Need,
+  time: Moment,
+  now: Moment,
+) {
+  require describes(machines, state, workers, now)
+  claim if state.can_start_by(need, time, now) {
+    planner.free_by(machines, need, time) >= need.machines
+  }
+
+  counted = names_where(
+    workers,
+    machines,
+    machine => machine.memory >= need.memory and machine.free_at <= time,
+  )
+  prove every names: List<Name> {
+    if state.are_free_by(names, need, time, now) { counted.size >= need.machines }
+  } by {
+    pigeonhole(names, name => name, counted)
   }
 }
