@@ -2,7 +2,8 @@
 // the rules in NOTES.md are checked against that record after every step.
 import random
 import server/saved_state
-import ./order { Need, Order }
+import ./order { Need, Order, Task }
+import ./reports
 
 const machines: List<(Name, Mebibytes)> = [("a", 1), ("b", 1), ("c", 2), ("d", 2), ("e", 2)]
 const time_limits: List<order.Seconds> = [1, 20, 100, 500]
@@ -12,6 +13,7 @@ type Said = (Name, JobId, Int)
 
 type World {
   state: State = State.new(),
+  after_last_pass: State = State.new(),
   now: Moment = Moment.from_seconds(1_800_000_000),
   departures: List<Departure> = [],
   quiet: Set<Name> = Set(),  // These have stopped sending lines, and may or may not have died.
@@ -24,6 +26,7 @@ type World {
   losses: Set<(JobId, Int)> = Set(),  // Those with a member that disappeared before it had left.
   missing_since: Map<Said, Moment> = Map(),  // It disappeared after a failure, and isn't back.
   step_count: Int = 0,
+  task: Task = "x",  // What each job is to run.
 }
 
 // Makes a change as the store would, and returns false if it was refused.
@@ -37,7 +40,7 @@ fn World.change(edit self, apply: fn(edit State, Moment) fails Refusal) -> Bool 
 }
 
 fn World.submit(edit self, need: Need) {
-  order = Order { name: "{@step_count}", need, task: "x" }
+  order = Order { name: "{@step_count}", need, task: @task }
   expect @change((state, _) => { _ = state.submit("ann", order) })
 }
 
@@ -174,6 +177,9 @@ fn World.make_pass(edit self) {
     :offered(assignment) = worker.duty else continue
     @gangs.get_or_insert((assignment.job, assignment.attempt), []).push_unique(name)
   }
+
+  @check_reservation(@after_last_pass)
+  @after_last_pass = copy @state
 }
 
 fn World.check_job(self, id: JobId, job: Job) {
@@ -261,15 +267,9 @@ fn World.run(
   edit rng: random.Rng,
   take_step: fn(edit World, edit random.Rng),
 ) {
-  var after_last_pass = copy @state
   for _ in 0..steps {
     take_step(edit self, edit rng)
-    if rng.below(3) > 0 {
-      @make_pass()
-      @check_reservation(after_last_pass)
-      after_last_pass = copy @state
-    }
-
+    if rng.below(3) > 0 { @make_pass() }
     for (id, job) in @state.jobs.all().to_list() { @check_job(id, job) }
     for (name, worker) in @state.workers.all().to_list() { @check_worker(name, worker) }
     @check_failures()
@@ -362,6 +362,22 @@ test "in whatever order members fail, stop and disappear, a job gets the outcome
     attempt = Assignment { job: 3, attempt: 1 }
     world.run(40, edit rng, (current, draws) => current.take_closing_step(attempt, edit draws))
     world.finish()
+  }
+}
+
+// All that a researcher can ask to see.
+fn World.visible(self) -> List<Text> {
+  statuses = @state.jobs.all().keys().map(id => reports.status(@state, id) catch _ { "" })
+  statuses + [reports.queue(@state, none), reports.workers(@state)]
+}
+
+test "nothing that a researcher can see depends on a task" (seed: u64) {
+  var one = World { task: "x" }, other = World { task: "é".repeat(512) }
+  var draws = random.new(seed), same_draws = random.new(seed)
+  for _ in 0..20 {
+    one.run(5, edit draws, (world, rng) => world.take_random_step(edit rng))
+    other.run(5, edit same_draws, (world, rng) => world.take_random_step(edit rng))
+    expect one.visible() == other.visible()
   }
 }
 

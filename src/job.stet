@@ -233,6 +233,10 @@ pub spec fn Job.is_same_attempt(self, other: Job) -> Bool {
   @owner == other.owner and @order == other.order and @attempt == other.attempt
 }
 
+pub spec fn Job.is_same_but_for_task(self, other: Job) -> Bool {
+  self == Job { ..other, order: Order { ..other.order, task: @order.task } }
+}
+
 // What a recall makes of the job `before`.
 pub spec fn Job.follows_recall(self, before: Job, recall: Recall) -> Bool {
   if not @is_same_attempt(before) { return false }

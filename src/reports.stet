@@ -85,3 +85,28 @@ fn describe_worker(name: Name, worker: Worker) -> Text {
   if worker.last_rest > 0s { line.add(" rests_until={worker.rests_until}") }
   line
 }
+
+// ## Tasks are private
+
+// The reply to STATUS, or its refusal, is the same whatever the job's task is. No other job's task
+// is read, since `a` and `b` may differ in any way in their other rows.
+pub proof fn status_hides_tasks(a: State, b: State, id: JobId) {
+  require a.reservations.row(id) == b.reservations.row(id)
+  require if a.jobs.row(id) is some(job) {
+    b.jobs.row(id) is some(other) and job.is_same_but_for_task(other)
+  } else {
+    b.jobs.row(id) is none
+  }
+
+  claim status_or_refusal(a, id) == status_or_refusal(b, id)
+}
+
+// So is each line of the reply to QUEUE.
+pub proof fn job_line_hides_task(a: State, b: State, id: JobId, job: Job, other: Job) {
+  require a.reservations.row(id) == b.reservations.row(id), job.is_same_but_for_task(other)
+  claim describe_job(a, id, job) == describe_job(b, id, other)
+}
+
+fn status_or_refusal(state: State, id: JobId) -> Text fails nothing {
+  status(state, id) catch refusal { "ERR {refusal.name}" }
+}
