@@ -11,18 +11,32 @@ pub fn Sessions.new() -> Sessions { Sessions {} }
 
 // Returns false if another connection has that name.
 pub fn Sessions.enter(edit self, name: Name, session: Str) -> Bool {
+  claim result == not (old @by_name).has(name)
+  claim every other: Text {
+    @by_name.get(other)
+      == if result and other == name { some(session) } else { (old @by_name).get(other) }
+  }
+
   if @by_name.has(name) { return false }
   @by_name[name] = session
   true
 }
 
 pub fn Sessions.leave(edit self, name: Name, session: Str) {
+  // A connection that ends is always seen to have gone, and never takes another with it.
+  claim every other: Text {
+    spec was = (old @by_name).get(other)
+    @by_name.get(other) == if other == name and was == session { none } else { was }
+  }
+
   if not @is_open(name, session) { return }
   @by_name.swap_remove(name)
   @last_line.swap_remove(name)
 }
 
 pub fn Sessions.is_open(self, name: Name, session: Str) -> Bool {
+  claim result == (@by_name.get(name) == session)
+
   @by_name.get(name) is some(current) and current == session
 }
 
@@ -30,6 +44,10 @@ pub fn Sessions.note_line(edit self, name: Name, now: MonotonicTime) { @last_lin
 
 // The workers that are still sending lines.
 pub fn Sessions.in_contact(self, now: MonotonicTime) -> Set<Name> {
+  claim every name: Name {
+    result.has(name) == (@last_line.get(name) is some(at) and now - at <= 12s)
+  }
+
   var names = Set<Name>()
   for name, at in @last_line {
     if now - at <= quiet_after { names.add(name) }
