@@ -80,3 +80,41 @@ pub spec fn State.keeps_machines(self, before: State, need: Need) -> Bool {
     }
   }
 }
+
+// **No needless wait.** No job is left waiting that could be offered to idle workers now, unless
+// it might keep them past an older job's reserved start.
+pub spec fn State.leaves_no_gap(self, now: Moment) -> Bool {
+  every id: JobId {
+    if @jobs.row(id) is some(job)
+        and job.phase is :waiting
+        and not @is_being_stopped(id)
+        and not @might_delay(id, job.order.need, now) {
+      not any names: List<Name> { @are_idle_for(names, job.order.need, now) }
+    }
+  }
+}
+
+pub spec fn State.might_delay(self, id: JobId, need: Need, now: Moment) -> Bool {
+  any older: JobId {
+    older < id
+      and @reservations.row(older) is some(reserved)
+      and reserved.start < held_until(need, now)
+  }
+}
+
+pub spec fn State.are_idle_for(self, names: [Name], need: Need, now: Moment) -> Bool {
+  names.size >= need.machines and names.all_distinct(name => name) and every name in names {
+    @workers.row(name) is some(worker)
+      and worker.memory >= need.memory
+      and worker.duty is :idle
+      and worker.link is :connected(_)
+      and worker.rests_until <= now
+  }
+}
+
+// A member of an earlier attempt may still be running the job.
+pub spec fn State.is_being_stopped(self, id: JobId) -> Bool {
+  any name: Name {
+    @workers.row(name) is some(worker) and worker.may_be_running(id)
+  }
+}

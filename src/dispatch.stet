@@ -18,6 +18,8 @@ pub fn make_offers(edit state: State, now: Moment) {
   claim if succeeds and (old state).is_consistent() { state.is_consistent() }
   claim if succeeds { only_offers(old state, state, now) }
 
+  claim if succeeds and (old state).is_consistent() { state.leaves_no_gap(now) }
+
   // With every offer made, the machines are there for the reserved start.
   claim if succeeds and (old state).is_consistent() {
     every id: JobId { state.can_meet(id, now) }
@@ -53,13 +55,13 @@ pub fn make_offers(edit state: State, now: Moment) {
 
   prove every id: JobId {
     if state.is_consistent() and state.jobs.row(id)?.phase is some(:failing(names)) {
-      state.workers.row(names[0]) is some(worker) and may_be_running(worker, id)
+      state.workers.row(names[0]) is some(worker) and worker.may_be_running(id)
     }
   }
 
   prove every position, id in backlog.waiting {
     if state.is_consistent() and backlog.requests[position].can_start {
-      not is_being_stopped(state, id) and state.jobs.row(id)?.phase == :waiting
+      not state.is_being_stopped(id) and state.jobs.row(id)?.phase == :waiting
     }
   }
 
@@ -85,9 +87,40 @@ pub fn make_offers(edit state: State, now: Moment) {
     state.can_start_by(reserved.need, max(reserved.start, now), now)
   }
 
+  prove every need: Need {
+    if (old state).is_consistent() {
+      every names: List<Name> {
+        if state.are_idle_for(names, need, now) {
+          planner.left_for(machines, need) >= need.machines
+        }
+      }
+    }
+  } by {
+    planner_counts_idle(machines, state, workers, need, now)
+  }
+
   state.set_reservation(
     reservation.map(reserved => (backlog.waiting[reserved.position], reserved.start))
   )
+  prove every position, id in backlog.waiting {
+    if (old state).is_consistent()
+        and state.jobs.row(id) is some(job)
+        and job.phase is :waiting
+        and not state.is_being_stopped(id) {
+      backlog.requests[position].can_start
+        and backlog.requests[position].need == job.order.need
+        and granted(machines, position) == 0
+    }
+  }
+
+  prove every position, id in backlog.waiting {
+    spec need = backlog.requests[position].need
+    if reservation is some(reserved)
+        and reserved.position < position
+        and reserved.start < timing.held_until(need, now) {
+      state.might_delay(id, need, now)
+    }
+  }
 }
 
 // Doubtful machines are used last. Small ones go first, to leave the large for jobs that need them.
@@ -100,7 +133,7 @@ fn in_order_of_use(state: State) -> List<(Name, Worker)> {
 // These mustn't start again yet, or two attempts could write the same output at once.
 fn jobs_being_stopped(workers: [(Name, Worker)]) -> Set<JobId> {
   claim every id: JobId {
-    result.has(id) == any (_, worker) in workers { may_be_running(worker, id) }
+    result.has(id) == any (_, worker) in workers { worker.may_be_running(id) }
   }
 
   var ids = Set<JobId>()

@@ -223,8 +223,11 @@ pub fn report_stopped(edit state: State, name: Name, assignment: Assignment, now
 pub fn advance(edit state: State, departures: [Departure], in_contact: Set<Name>, now: Moment) {
   claim if succeeds and (old state).is_consistent() { state.is_consistent() }
   claim if succeeds and (old state).is_consistent() { state.is_fair_to_jobs(old state, now) }
-
   claim if succeeds and (old state).is_consistent() { state.keeps_reservation(old state, now) }
+  claim if succeeds and (old state).is_consistent() { state.leaves_no_gap(now) }
+  claim if succeeds and (old state).is_consistent() {
+    every id: JobId { state.can_meet(id, now) }
+  }
 
   // **What becomes of each job.** A departure comes first, so it's never taken for a failure.
   claim if succeeds and (old state).is_consistent() {

@@ -41,6 +41,16 @@ pub fn plan(edit machines: List<Machine>, queue: [Request], now: Moment) -> Rese
     (granted(machines, position) > 0) == fits_in_turn(machines, position, request, result, now)
   }
 
+  // So too few machines are left for a job that waits, unless it might delay the reservation.
+  claim every position, request in queue {
+    spec might_delay = result is some(reserved)
+      and reserved.position < position
+      and reserved.start < held_until(request.need, now)
+    if request.can_start and granted(machines, position) == 0 and not might_delay {
+      left_for(machines, request.need) < request.need.machines
+    }
+  }
+
   // **Oldest first.** The reservation goes to the oldest job that's left waiting, apart from those
   // that these machines could never run.
   claim every position, request in queue {
@@ -115,6 +125,10 @@ pub fn plan(edit machines: List<Machine>, queue: [Request], now: Moment) -> Rese
     if reservation is none and earliest_start(machines, need) is some(start) {
       reservation = Reservation { position, need, start }
     }
+  }
+
+  prove every position, request in queue {
+    left_for(machines, request.need) <= left_for(at_turn(machines, position), request.need)
   }
 
   if reservation is some(reserved) {
@@ -312,7 +326,11 @@ spec fn fits(machines: [Machine], need: Need, until: Moment, reservation: Reserv
   until <= reserved.start or unwanted + max(reliable - reserved.need.machines, 0) >= need.machines
 }
 
-spec fn is_open_to(machine: Machine, need: Need) -> Bool {
+pub spec fn left_for(machines: [Machine], need: Need) -> Int {
+  machines.count(machine => is_open_to(machine, need))
+}
+
+pub spec fn is_open_to(machine: Machine, need: Need) -> Bool {
   machine.is_idle and machine.grant is none and machine.memory >= need.memory
 }
 

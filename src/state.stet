@@ -8,6 +8,7 @@ import server/store
 import ./job { Gang, Job }
 import ./order { JobId, Name, Need, Order }
 import ./refusal { Refusal }
+import ./timing { held_until }
 import ./worker { Assignment, Duty, Worker }
 
 const max_open_jobs = 10_000

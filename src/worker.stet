@@ -117,3 +117,8 @@ pub fn Worker.release(edit self) { @duty = :idle }
 // ## The terms of other modules' claims
 
 pub spec fn Worker.with_duty(self, duty: Duty) -> Worker { Worker { ..self, duty } }
+
+// It was recalled after that job had started, and hasn't stopped yet.
+pub spec fn Worker.may_be_running(self, id: JobId) -> Bool {
+  @duty is :stopping(stopping) and stopping.had_started and stopping.assignment.job == id
+}

@@ -37,7 +37,7 @@ spec fn is_sound_plan(
       waiting.get(grant.position) is some(id)
         and state.jobs.row(id) is some(job)
         and job.phase is :waiting
-        and not is_being_stopped(state, id)
+        and not state.is_being_stopped(id)
         and granted(machines, grant.position) == job.order.need.machines
         and workers[i].1.can_be_offered(now)
         and workers[i].1.memory >= job.order.need.memory
@@ -72,7 +72,7 @@ spec fn are_grouped(
 spec fn can_offer(state: State, id: JobId, members: [Name], now: Moment) -> Bool {
   job = state.jobs.row(id) else return false
   job.phase is :waiting
-    and not is_being_stopped(state, id)
+    and not state.is_being_stopped(id)
     and members.size == job.order.need.machines
     and members.all_distinct(name => name)
     and every name in members {
@@ -80,16 +80,6 @@ spec fn can_offer(state: State, id: JobId, members: [Name], now: Moment) -> Bool
         and worker.can_be_offered(now)
         and worker.memory >= job.order.need.memory
     }
-}
-
-spec fn is_being_stopped(state: State, id: JobId) -> Bool {
-  any name: Name {
-    state.workers.row(name) is some(worker) and may_be_running(worker, id)
-  }
-}
-
-spec fn may_be_running(worker: Worker, id: JobId) -> Bool {
-  worker.duty is :stopping(stopping) and stopping.had_started and stopping.assignment.job == id
 }
 
 // These workers have the offer, and the rest are as they were.
@@ -193,5 +183,36 @@ proof fn planner_counts_enough(
     if state.are_free_by(names, need, time, now) { counted.size >= need.machines }
   } by {
     pigeonhole(names, name => name, counted)
+  }
+}
+
+// If idle workers could take a job, the planner can count enough machines that have no grant.
+proof fn planner_counts_idle(
+  machines: [Machine],
+  state: State,
+  workers: [(Name, Worker)],
+  need: Need,
+  now: Moment,
+) {
+  require workers.size == machines.size, workers.all_distinct(row => row.0)
+  require every name: Name {
+    if state.workers.row(name) is some(worker) and worker.can_be_offered(now) {
+      any i, machine in machines {
+        workers[i].0 == name
+          and machine.is_idle
+          and machine.grant is none
+          and machine.memory == worker.memory
+      }
+    }
+  }
+
+  claim every names: List<Name> {
+    if state.are_idle_for(names, need, now) { planner.left_for(machines, need) >= need.machines }
+  } by {
+    pigeonhole(
+      names,
+      name => name,
+      names_where(workers, machines, machine => planner.is_open_to(machine, need)),
+    )
   }
 }
