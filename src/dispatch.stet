@@ -15,18 +15,19 @@ type Backlog {
 }
 
 pub fn make_offers(edit state: State, now: Moment) {
-  claim if succeeds and (old state).is_consistent() { state.is_consistent() }
+  claim succeeds
+  claim if (old state).is_consistent() { state.is_consistent() }
   claim if succeeds { only_offers(old state, state, now) }
 
-  claim if succeeds and (old state).is_consistent() { state.leaves_no_gap(now) }
+  claim if (old state).is_consistent() { state.leaves_no_gap(now) }
 
   // With every offer made, the machines are there for the reserved start.
-  claim if succeeds and (old state).is_consistent() {
+  claim if (old state).is_consistent() {
     every id: JobId { state.can_meet(id, now) }
   }
 
   // A job that's left queued is reserved the first time at which it could have had its machines.
-  claim if succeeds and (old state).is_consistent() {
+  claim if (old state).is_consistent() {
     every id: JobId {
       every time: Moment {
         if state.is_queued(id)
@@ -223,6 +224,7 @@ fn offer_all(
   proved require lists_workers(state, workers)
     and machines.size == workers.size
     and is_oldest_first(waiting)
+  claim if every id in waiting { (old state).jobs.has(id) } { succeeds }
   claim if succeeds
       and (old state).is_consistent()
       and is_sound_plan(old state, workers, machines, waiting, now) {
@@ -278,6 +280,7 @@ fn group_by_job(workers: [(Name, Worker)], machines: [Machine]) -> Map<Int, List
 }
 
 fn offer(edit state: State, id: JobId, members: List<Name>, now: Moment) {
+  claim succeeds == (old state).jobs.has(id)
   claim if succeeds and (old state).is_consistent() and can_offer(old state, id, members, now) {
     state.is_consistent()
   }

@@ -14,9 +14,7 @@ import ./worker { Assignment, Stopping, Worker }
 pub data Departure { name: Name, session: Text }
 
 pub fn cancel(edit state: State, researcher: Str, id: JobId, now: Moment) {
-  claim if succeeds and (old state).is_consistent() { state.is_consistent() }
-  claim if succeeds and (old state).is_consistent() { state.is_fair_to_jobs(old state, now) }
-  claim if succeeds and (old state).is_consistent() { state.keeps_bookings(old state, now) }
+  claim if succeeds { keeps_the_rules(old state, state, now) }
   claim if succeeds { state.jobs.differs_only_at(old state.jobs, id) }
 
   // **Only mine.** An open job can be canceled by its owner, and by nobody else.
@@ -38,9 +36,8 @@ pub fn cancel(edit state: State, researcher: Str, id: JobId, now: Moment) {
 // The caller has made sure that no other connection has this name.
 pub fn join(edit state: State, name: Name, memory: Mebibytes, session: Str, now: Moment) {
   require state.workers.get(name)?.has_session(session) != true
-  claim if succeeds and (old state).is_consistent() { state.is_consistent() }
-  claim if succeeds and (old state).is_consistent() { state.is_fair_to_jobs(old state, now) }
-  claim if succeeds and (old state).is_consistent() { state.keeps_bookings(old state, now) }
+  claim if succeeds { keeps_the_rules(old state, state, now) }
+  claim if (old state).is_consistent() and (old state).workers.size() < 2_048 { succeeds }
   claim if succeeds {
     state.workers.row(name) is some(worker)
       and worker.memory == memory
@@ -73,9 +70,7 @@ pub fn join(edit state: State, name: Name, memory: Mebibytes, session: Str, now:
 }
 
 pub fn accept(edit state: State, name: Name, assignment: Assignment, now: Moment) {
-  claim if succeeds and (old state).is_consistent() { state.is_consistent() }
-  claim if succeeds and (old state).is_consistent() { state.is_fair_to_jobs(old state, now) }
-  claim if succeeds and (old state).is_consistent() { state.keeps_bookings(old state, now) }
+  claim if succeeds { keeps_the_rules(old state, state, now) }
   claim if succeeds { state.jobs.differs_only_at(old state.jobs, assignment.job) }
   claim succeeds
     == ((old state).jobs.row(assignment.job) is some(job)
@@ -119,9 +114,7 @@ pub fn accept(edit state: State, name: Name, assignment: Assignment, now: Moment
 
 // A member that has accepted may still withdraw, until the job starts.
 pub fn decline(edit state: State, name: Name, assignment: Assignment, now: Moment) {
-  claim if succeeds and (old state).is_consistent() { state.is_consistent() }
-  claim if succeeds and (old state).is_consistent() { state.is_fair_to_jobs(old state, now) }
-  claim if succeeds and (old state).is_consistent() { state.keeps_bookings(old state, now) }
+  claim if succeeds { keeps_the_rules(old state, state, now) }
   claim if succeeds { state.jobs.differs_only_at(old state.jobs, assignment.job) }
   claim if (old state).is_consistent() {
     succeeds == ((old state).workers.row(name)?.duty == :offered(assignment))
@@ -140,13 +133,15 @@ pub fn decline(edit state: State, name: Name, assignment: Assignment, now: Momen
   note_misses(edit state, state.job(assignment.job), [name], now)
 
   recall_gang(edit state, assignment.job, Recall { cause: :declined, member: name }, now)
+
+  // Taking these one at a time keeps the proof quick.
+  prove if (old state).is_consistent() { state.is_consistent() }
+  prove if (old state).is_consistent() { state.is_fair_to_jobs(old state, now) }
 }
 
 // A member that has confirmed is free for other work, and the job no longer depends on it.
 pub fn confirm(edit state: State, name: Name, assignment: Assignment, now: Moment) {
-  claim if succeeds and (old state).is_consistent() { state.is_consistent() }
-  claim if succeeds and (old state).is_consistent() { state.is_fair_to_jobs(old state, now) }
-  claim if succeeds and (old state).is_consistent() { state.keeps_bookings(old state, now) }
+  claim if succeeds { keeps_the_rules(old state, state, now) }
   claim if succeeds { state.jobs.differs_only_at(old state.jobs, assignment.job) }
   claim succeeds
     == ((old state).jobs.row(assignment.job) is some(job)
@@ -170,9 +165,7 @@ pub fn confirm(edit state: State, name: Name, assignment: Assignment, now: Momen
 }
 
 pub fn report_failure(edit state: State, name: Name, assignment: Assignment, now: Moment) {
-  claim if succeeds and (old state).is_consistent() { state.is_consistent() }
-  claim if succeeds and (old state).is_consistent() { state.is_fair_to_jobs(old state, now) }
-  claim if succeeds and (old state).is_consistent() { state.keeps_bookings(old state, now) }
+  claim if succeeds { keeps_the_rules(old state, state, now) }
   claim if succeeds { state.jobs.differs_only_at(old state.jobs, assignment.job) }
   claim if (old state).is_consistent() {
     succeeds
@@ -199,9 +192,7 @@ pub fn report_failure(edit state: State, name: Name, assignment: Assignment, now
 }
 
 pub fn report_stopped(edit state: State, name: Name, assignment: Assignment, now: Moment) {
-  claim if succeeds and (old state).is_consistent() { state.is_consistent() }
-  claim if succeeds and (old state).is_consistent() { state.is_fair_to_jobs(old state, now) }
-  claim if succeeds and (old state).is_consistent() { state.keeps_bookings(old state, now) }
+  claim if succeeds { keeps_the_rules(old state, state, now) }
   claim succeeds
     == ((old state).workers.row(name)?.duty is some(:stopping(own))
       and own.assignment == assignment)
@@ -221,16 +212,17 @@ pub fn report_stopped(edit state: State, name: Name, assignment: Assignment, now
 // Makes one scheduling pass. Departures come before deadlines, so a job whose time limit passed
 // while the server was down is queued again, and isn't timed out.
 pub fn advance(edit state: State, departures: [Departure], in_contact: Set<Name>, now: Moment) {
-  claim if succeeds and (old state).is_consistent() { state.is_consistent() }
-  claim if succeeds and (old state).is_consistent() { state.is_fair_to_jobs(old state, now) }
-  claim if succeeds and (old state).is_consistent() { state.keeps_reservation(old state, now) }
-  claim if succeeds and (old state).is_consistent() { state.leaves_no_gap(now) }
-  claim if succeeds and (old state).is_consistent() {
+  claim if (old state).is_consistent() { succeeds }
+  claim if (old state).is_consistent() { state.is_consistent() }
+  claim if (old state).is_consistent() { state.is_fair_to_jobs(old state, now) }
+  claim if (old state).is_consistent() { state.keeps_reservation(old state, now) }
+  claim if (old state).is_consistent() { state.leaves_no_gap(now) }
+  claim if (old state).is_consistent() {
     every id: JobId { state.can_meet(id, now) }
   }
 
   // **What becomes of each job.** A departure comes first, so it's never taken for a failure.
-  claim if succeeds and (old state).is_consistent() {
+  claim if (old state).is_consistent() {
     every id: JobId {
       if (old state).jobs.row(id) is some(earlier) {
         state.jobs.row(id) is some(later)
@@ -261,7 +253,7 @@ pub fn advance(edit state: State, departures: [Departure], in_contact: Set<Name>
   }
 
   // The whole gang of an attempt that's over is recalled, unless its time to stop is already past.
-  claim if succeeds and (old state).is_consistent() {
+  claim if (old state).is_consistent() {
     every name: Name {
       if (old state).workers.row(name)?.assignment() is some(assignment)
           and (old state).jobs.row(assignment.job) is some(earlier)
@@ -291,8 +283,9 @@ pub fn advance(edit state: State, departures: [Departure], in_contact: Set<Name>
 }
 
 fn note_departures(edit state: State, departures: [Departure], now: Moment) {
-  claim if succeeds and (old state).is_consistent() { state.keeps_bookings(old state, now) }
-  claim if succeeds and (old state).is_consistent() {
+  claim if (old state).is_consistent() { succeeds }
+  claim if (old state).is_consistent() { state.keeps_bookings(old state, now) }
+  claim if (old state).is_consistent() {
     state.is_consistent() and has_noted(departures, old state, state, now)
   }
 
@@ -309,15 +302,16 @@ fn note_departures(edit state: State, departures: [Departure], now: Moment) {
 }
 
 fn expire_all(edit state: State, now: Moment) {
-  claim if succeeds and (old state).is_consistent() { state.keeps_bookings(old state, now) }
-  claim if succeeds and (old state).is_consistent() { state.is_consistent() }
-  claim if succeeds and (old state).is_consistent() {
+  claim if (old state).is_consistent() { succeeds }
+  claim if (old state).is_consistent() { state.keeps_bookings(old state, now) }
+  claim if (old state).is_consistent() { state.is_consistent() }
+  claim if (old state).is_consistent() {
     every id: JobId {
       has_expired(id, is_overdue(old state, id, now), old state, state)
     }
   }
 
-  claim if succeeds and (old state).is_consistent() { only_recalls(old state, state, now) }
+  claim if (old state).is_consistent() { only_recalls(old state, state, now) }
 
   overdue = state.jobs.all_by(it => it.deadline).through(now).keys()
   prove every id: JobId { overdue.has(id) == is_overdue(state, id, now) }
@@ -338,9 +332,10 @@ fn expire_all(edit state: State, now: Moment) {
 
 // Forgets the workers that have been away for too long, and drops those that are too slow to stop.
 fn give_up_on_workers(edit state: State, in_contact: Set<Name>, now: Moment) {
-  claim if succeeds and (old state).is_consistent() { state.keeps_bookings(old state, now) }
-  claim if succeeds and (old state).is_consistent() { state.is_consistent() }
-  claim if succeeds and (old state).is_consistent() {
+  claim if (old state).is_consistent() { succeeds }
+  claim if (old state).is_consistent() { state.keeps_bookings(old state, now) }
+  claim if (old state).is_consistent() { state.is_consistent() }
+  claim if (old state).is_consistent() {
     every id: JobId {
       has_counted_stops(id, old state, state, name => is_slow(old state, name, in_contact, now))
     }
@@ -412,12 +407,11 @@ fn give_up_if_late(
 
 // A member that had started is recalled with the rest, since it may still be running.
 fn disappear(edit state: State, name: Name, now: Moment) {
-  claim if succeeds and (old state).is_consistent() { state.keeps_bookings(old state, now) }
-  claim if succeeds and (old state).is_consistent() {
-    has_lost(other => other == name, old state, state, now)
-  }
+  claim if (old state).is_consistent() { succeeds }
+  claim if (old state).is_consistent() { state.keeps_bookings(old state, now) }
+  claim if (old state).is_consistent() { has_lost(other => other == name, old state, state, now) }
 
-  claim if succeeds and (old state).is_consistent() { state.is_consistent() }
+  claim if (old state).is_consistent() { state.is_consistent() }
 
   state.edit_worker(name, worker => worker.disconnect(now))
 
@@ -458,10 +452,10 @@ fn delays_older_job(state: State, worker: Worker, now: Moment) -> Bool {
 fn finish_stopping(edit state: State, name: Name, assignment: Assignment, now: Moment) {
   proved require state.workers.row(name)?.duty is some(:stopping(stopping))
     and stopping.assignment == assignment
-  claim if succeeds and (old state).is_consistent() { state.keeps_bookings(old state, now) }
-  claim if succeeds and (old state).is_consistent() { state.is_consistent() }
+  claim if (old state).is_consistent() { state.keeps_bookings(old state, now) }
+  claim if (old state).is_consistent() { state.is_consistent() }
   claim succeeds
-  claim if succeeds and (old state).is_consistent() {
+  claim if (old state).is_consistent() {
     every id: JobId {
       has_counted_stops(id, old state, state, other => other == name)
     }
@@ -478,6 +472,7 @@ fn finish_stopping(edit state: State, name: Name, assignment: Assignment, now: M
 }
 
 fn expire(edit state: State, id: JobId, now: Moment) {
+  claim if (old state).jobs.has(id) { succeeds }
   claim if succeeds and (old state).is_consistent() { state.keeps_bookings(old state, now) }
   claim if succeeds { (old state).jobs.row(id)?.gang() is not none }
   claim if succeeds {
@@ -554,6 +549,14 @@ fn recall_gang(edit state: State, id: JobId, recall: Recall, now: Moment) {
 }
 
 // ## The terms of the claims
+
+// What `State.rules` needs to know about a request.
+spec fn keeps_the_rules(before: State, after: State, now: Moment) -> Bool {
+  not before.is_consistent()
+    or (after.is_consistent()
+      and after.is_fair_to_jobs(before, now)
+      and after.keeps_bookings(before, now))
+}
 
 // If this worker was on that job, it has been told to stop. Otherwise its duty is as it was.
 spec fn is_recalled_from(id: JobId, before: State, after: State, name: Name, now: Moment) -> Bool {
