@@ -17,8 +17,7 @@ type Backlog {
 pub fn make_offers(edit state: State, now: Moment) {
   claim succeeds
   claim if (old state).is_consistent() { state.is_consistent() }
-  claim if succeeds { only_offers(old state, state, now) }
-
+  claim only_offers(old state, state, now)
   claim if (old state).is_consistent() { state.leaves_no_gap(now) }
 
   // With every offer made, the machines are there for the reserved start.
@@ -43,6 +42,8 @@ pub fn make_offers(edit state: State, now: Moment) {
   backlog = read_backlog(state, jobs_being_stopped(workers))
   var machines = workers.map(((_, worker)) => as_machine(worker, backlog, now))
   reservation = planner.plan(edit machines, backlog.requests, now)
+
+  // The planner saw the workers as they are, so it missed no earlier start.
   prove describes(machines, state, workers, now)
   prove every need: Need {
     every time: Moment {
@@ -54,6 +55,7 @@ pub fn make_offers(edit state: State, now: Moment) {
     planner_counts_enough(machines, state, workers, need, time, now)
   }
 
+  // A failing job always has a member that's stopping, so only waiting jobs can have grants.
   prove every id: JobId {
     if state.is_consistent() and state.jobs.row(id)?.phase is some(:failing(names)) {
       state.workers.row(names[0]) is some(worker) and worker.may_be_running(id)
@@ -71,6 +73,8 @@ pub fn make_offers(edit state: State, now: Moment) {
   }
 
   offer_all(edit state, workers, machines, backlog.waiting, now)
+
+  // The offers match the grants, so the machines that the planner counted on are really there.
   prove every i, machine in machines {
     if (old state).is_consistent() {
       state.workers.row(workers[i].0) is some(worker)
@@ -88,6 +92,7 @@ pub fn make_offers(edit state: State, now: Moment) {
     state.can_start_by(reserved.need, max(reserved.start, now), now)
   }
 
+  // A worker that's still idle is one that the planner had left over.
   prove every need: Need {
     if (old state).is_consistent() {
       every names: List<Name> {
@@ -103,17 +108,8 @@ pub fn make_offers(edit state: State, now: Moment) {
   state.set_reservation(
     reservation.map(reserved => (backlog.waiting[reserved.position], reserved.start))
   )
-  prove every position, id in backlog.waiting {
-    if (old state).is_consistent()
-        and state.jobs.row(id) is some(job)
-        and job.phase is :waiting
-        and not state.is_being_stopped(id) {
-      backlog.requests[position].can_start
-        and backlog.requests[position].need == job.order.need
-        and granted(machines, position) == 0
-    }
-  }
 
+  // An earlier position in the queue is an older job.
   prove every position, id in backlog.waiting {
     spec need = backlog.requests[position].need
     if reservation is some(reserved)

@@ -137,6 +137,7 @@ pub fn decline(edit state: State, name: Name, assignment: Assignment, now: Momen
   // Taking these one at a time keeps the proof quick.
   prove if (old state).is_consistent() { state.is_consistent() }
   prove if (old state).is_consistent() { state.is_fair_to_jobs(old state, now) }
+  prove if (old state).is_consistent() { state.keeps_bookings(old state, now) }
 }
 
 // A member that has confirmed is free for other work, and the job no longer depends on it.
@@ -268,6 +269,8 @@ pub fn advance(edit state: State, departures: [Departure], in_contact: Set<Name>
   note_departures(edit state, departures, now)
   expire_all(edit state, now)
   give_up_on_workers(edit state, in_contact, now)
+
+  // Nothing so far has made a machine free later, so whatever could start in time still can.
   prove if (old state).is_consistent() { state.keeps_bookings(old state, now) }
   prove every need: Need {
     every time: Moment {
