@@ -194,6 +194,7 @@ pub fn report_failure(edit state: State, name: Name, assignment: Assignment, now
 
 pub fn report_stopped(edit state: State, name: Name, assignment: Assignment, now: Moment) {
   claim if succeeds { keeps_the_rules(old state, state, now) }
+  claim if succeeds { state.jobs.differs_only_at(old state.jobs, assignment.job) }
   claim succeeds
     == ((old state).workers.row(name)?.duty is some(:stopping(own))
       and own.assignment == assignment)
@@ -464,6 +465,7 @@ fn finish_stopping(edit state: State, name: Name, assignment: Assignment, now: M
     }
   }
 
+  claim state.jobs.differs_only_at(old state.jobs, assignment.job)
   claim state.workers.differs_only_at(old state.workers, name)
   claim (old state).workers.row(name) is some(before)
     and state.workers.row(name) == before.with_duty(:idle)
