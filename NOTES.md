@@ -35,6 +35,7 @@ The owner has settled these:
    `FAILED` never costs me my job or its place.
 8. A calculation that fails while all its machines stay in contact ends as `failed`, and never runs
    again.
+9. Nothing that another researcher is told depends on my job's task.
 
 ## Other rules
 - Jobs are served in the order they were submitted. Any job can hold the reservation, whatever its
@@ -63,6 +64,7 @@ The owner has settled these:
 - While a worker is connected, no other connection can take its name. Any worker token can sign in
   under any name.
 - A job's name belongs to it until the job is forgotten, so running it again takes a new name.
-- Every researcher can see every job, apart from its task.
+- Every researcher can see every job, apart from its task. Anyone with a worker token can be offered
+  a job, and so see its task.
 - A researcher's connection is closed after 10 minutes of silence.
 - Deadlines go by the server's clock, so setting it forward can time jobs out.

@@ -94,39 +94,85 @@ those that ended first are forgotten.
 
 ## What's proved
 
+About every change to the saved data, including any that's added later (`State.rules` in
+src/state.stet):
+- A job is offered to exactly as many different workers as it asked for. Until it confirms or the
+  attempt ends, each of them is connected, has enough memory and has no other job.
+- A worker only runs an attempt that has started, and none is left on an attempt that's over.
+- A job that had started isn't offered again, and doesn't end as failed, until each recalled member
+  has stopped or been given up on.
+- If a member is recorded as cut off before it has confirmed, reported failure or stopped, its job
+  is queued again in its old place. That leaves out a member whose time to run or to stop is already
+  up, which the claims about a pass cover.
+- A failing job is never queued again while its recalled members all stay connected. A job that has
+  ended stays as it ended, and no job is replaced, or removed before it ends.
+- If enough machines were due to be free for a job's reserved start, they still are, and that start
+  doesn't move back except to the present. The exceptions are that an older job gets an offer or the
+  reservation, or that a large enough machine is forgotten or comes back too small.
+
+About each request (src/gangs.stet):
+- `ACCEPT`, `DECLINE`, `DONE`, `FAILED` and `STOPPED` are taken exactly when the server is waiting
+  for that answer from that worker, and change no other job. The last `ACCEPT` starts the job, the
+  last `DONE` completes it, and a failing job fails at its last `STOPPED`.
+- `CANCEL` is taken exactly when the job is open and belongs to the researcher who asks.
+- `DECLINE`, `FAILED`, `CANCEL` and signing in again recall the rest of the gang.
+
+About each scheduling pass, given which connections have ended and who is still sending lines:
+- A job is queued again if it lost a member that it was waiting for, whatever the time, or if its
+  offer ran out. Otherwise a running job times out just if its limit has passed, and a failing job
+  only stops waiting for members that are in contact and out of time.
+- When the pass ends an attempt, each member still on it is recalled, unless the time to stop is
+  already past.
+- The oldest queued job that the machines could run is reserved the first time at which enough are
+  due to be free, unless an older job was offered in that pass. With every gap filled, they still
+  are.
+- No job is left waiting that idle workers could take, unless it might keep them past an older job's
+  reserved start, or its last attempt is still stopping.
+
 About one job (src/job.stet):
 - It starts exactly when the last member of its current attempt accepts, and it's complete exactly
   when the last one confirms. An answer that's late, repeated, from a stranger or for another
   attempt changes nothing.
-- When it's recalled because a member declined, didn't answer or disappeared, it's waiting again. A
-  job that has ended stays as it ended.
-- A reported failure ends it at once only if every other member has confirmed. Otherwise it's
-  failing, and it ends as failed exactly when the last of those members is counted as stopped.
-  Telling a member that has stopped from one that has disappeared is only tested.
 
 About one run of the planner (src/planner.stet), for the machines and the queue that it's given:
-- A job gets exactly as many machines as it asked for, or none. Each was idle and has enough memory.
+- A job is placed exactly when it fits on what the older jobs have left. That includes a long job on
+  machines that the reservation can spare.
 - The reservation goes to the oldest job that's left waiting, among those that the machines could
-  ever run.
-- With the gaps filled, enough machines are still free at the reserved start, by the declared time
-  limits. That start couldn't have been earlier if no gap had been filled.
+  ever run. Its start couldn't have been earlier if no gap had been filled.
 
-## What's checked before every save
+About privacy (src/reports.stet):
+- The reply to `STATUS`, and each line of `QUEUE`, is the same whatever the stored tasks are.
 
+### Where the proofs stop
+
+- They start from an empty queue. Nothing checks that data from an earlier build meets them.
+- They're about changes that finish. One that panics saves nothing, and it's only tested that none
+  does.
+- "Due to be free" goes by the declared time limits. A worker that's away, or late in stopping,
+  still counts, so a job can start after its reserved time.
+- They take the store's word for what its tables do.
+
+## What's also checked before every save
+
+These hold even for data from an earlier build:
 - A job is never replaced, or removed before it ends.
 - A worker is only told to start when its job has started, on that same attempt.
 - When an attempt is over, none of its members is left on it.
 
 ## What's only tested
 
-- That a job which fits is really placed. The planner is compared with a model that tries every
-  choice of machines.
-- Everything that joins those parts: describing the workers to the planner, noticing deadlines and
-  disappearances, and sending recalls. Random histories check that a reservation doesn't move back
-  from one pass to the next, that a job with a reported failure is queued again exactly when one of
-  its machines was lost, and that every job that fits ends once the workers behave.
-- Sign-in, who may cancel, the protocol, and that acknowledged requests survive crashes, power
-  failures and disk faults.
+- Noticing that a connection has ended or gone quiet, running the passes, and sending each worker
+  the line for its duty. The table of open connections is proved, but not its callers.
+- Which workers are doubtful, and so can't stand in for another, and how long a worker rests.
+- That a member which disappears from a failing job gets a fresh 30 seconds to stop.
+- That the oldest job is really offered by its reserved start when the fillers take all their time,
+  and that every job that fits ends once the workers behave. Random histories check these and the
+  rules in NOTES.md, with workers that come back with other memory.
+- That nothing else a researcher is told depends on another's task, such as a refusal, a schedule or
+  which jobs are listed. How long a reply takes isn't compared, and nor is a server that's so short
+  of memory or disk that a task's size matters.
+- Sign-in, that each request is made under the name that signed in, the protocol, and that
+  acknowledged requests survive crashes, power failures and disk faults.
 - The limits on workers and open jobs, which test/full_cluster.py reaches over real sockets.
 
 ## How it's built
@@ -135,5 +181,8 @@ About one run of the planner (src/planner.stet), for the machines and the queue 
   lines, and **reports** writes them.
 - **scheduler** is the background task, and **presence** tells it which workers are connected, and
   which are still sending lines.
-- **gangs** carries out each request and each pass, and **dispatch** runs the planner. They never wait.
+- **gangs** carries out each request and each pass, and **dispatch** runs the planner. They never
+  wait.
 - **job**, **worker** and **planner** have the rules, and **state** has the stored tables.
+- **consistency** and **bookings** say what every change has to keep true, and src/proofs/ has the
+  terms that are only used along the way. None of them runs.
