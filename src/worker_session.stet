@@ -25,6 +25,8 @@ fn end_session(name: Name, id: Str) {
 pub fn serve(edit connection: listener.Connection, name: Name, memory: Mebibytes) {
   session = Session { name, id: "{uuid.v4(Random.bytes(16))}" }
   if not Presence.enter(name, session.id) { fail Refusal.name_taken }
+
+  // allow(slow-guard): it only looks up one worker, once for each connection.
   scheduler.save_and_schedule((state, now) => gangs.join(edit state, name, memory, session.id, now))
 
   connection.idle_timeout = silence_timeout
