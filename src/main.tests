@@ -320,6 +320,22 @@ test "a job whose member disappears isn't started again until that member must h
   })
 }
 
+test "a job also waits for a second member that turns out to have been cut off" {
+  with_offer(() => {
+    accept_all(["a", "b"], "1 1")
+    join(["c", "d"])
+    silence = checkpoint()
+    expect send("a", "PING") == "OK"
+    close("b")
+
+    // The recall never reaches a, which may take 30 seconds to find that it has to stop.
+    keep_alive_until(["c", "d"], silence, 57)
+    expect field(1, "state") == "waiting" and field(1, "attempt") == "1"
+    keep_alive_until([], silence, 62)
+    accept_all(["c", "d"], "1 2")
+  })
+}
+
 test "a confirmation of an attempt that's recalled doesn't count for the next" {
   with_offer(() => {
     accept_all(["a", "b"], "1 1")
@@ -683,6 +699,27 @@ test "nobody is told to start while the last acceptance can't be saved" {
     set_disk_fault(:ok)
     wait(2s)
     expect receive("a") == "RECALL 1 1 disappeared"
+  })
+}
+
+test "a gang that's recalled after a long disk outage still has 30 seconds to stop" {
+  with_offer(() => {
+    accept_all(["a", "b"], "1 1")
+    join(["c", "d"])
+    keep_alive(["a", "b", "c", "d"], 50)
+    set_disk_fault(:full)
+    keep_alive(["a", "b", "c", "d"], 40)
+    close("b")
+    wait(1s)
+    set_disk_fault(:ok)
+    repair = checkpoint()
+    wait(2s)
+    expect receive("a") == "RECALL 1 1 disappeared"
+
+    keep_alive_until(["a", "c", "d"], repair, 28)
+    expect field(1, "state") == "waiting" and field(1, "attempt") == "1"
+    keep_alive_until([], repair, 32)
+    accept_all(["c", "d"], "1 2")
   })
 }
 
