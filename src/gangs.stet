@@ -254,14 +254,12 @@ pub fn advance(edit state: State, departures: [Departure], in_contact: Set<Name>
     }
   }
 
-  // The whole gang of an attempt that's over is recalled, unless its time to stop is already past.
+  // The whole gang of an attempt that's over is recalled, however late the pass is.
   claim if (old state).is_consistent() {
     every name: Name {
       if (old state).workers.row(name)?.assignment() is some(assignment)
           and (old state).jobs.row(assignment.job) is some(earlier)
-          and state.jobs.row(assignment.job) != earlier
-          and earlier.held_until() is some(held_until)
-          and now < min(now + stop_timeout, held_until) {
+          and state.jobs.row(assignment.job) != earlier {
         is_recalled_from(assignment.job, old state, state, name, now)
       }
     }
@@ -563,18 +561,16 @@ spec fn keeps_the_rules(before: State, after: State, now: Moment) -> Bool {
       and after.keeps_bookings(before, now))
 }
 
-// If this worker was on that job, it has been told to stop. Otherwise its duty is as it was.
+// If this worker was on that job, it now has 30 seconds to stop. Otherwise its duty is as it was.
 spec fn is_recalled_from(id: JobId, before: State, after: State, name: Name, now: Moment) -> Bool {
   worker = before.workers.row(name) else return true
   duty = after.workers.row(name)?.duty else return false
   assignment = worker.assignment() else return duty == worker.duty
   if assignment.job != id { return duty == worker.duty }
-  held_until = before.jobs.row(id)?.held_until() else return false
   duty is :stopping(stopping)
     and stopping.assignment == assignment
     and stopping.had_started == (worker.duty is :running(_, _, _))
-    and stopping.stop_by == min(now + stop_timeout, held_until)
-    and stopping.booked_until is none
+    and stopping.stop_by == now + 30s
 }
 
 // If the job was failing, it no longer waits for these workers. Any other job is as it was.

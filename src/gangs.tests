@@ -24,7 +24,7 @@ type World {
   gangs: Map<(JobId, Int), List<Name>> = Map(),  // Who was offered each attempt.
   failures: Set<(JobId, Int)> = Set(),  // The attempts that a member said had failed.
   losses: Set<(JobId, Int)> = Set(),  // Those with a member that disappeared before it had left.
-  missing_since: Map<Said, Moment> = Map(),  // It disappeared after a failure, and isn't back.
+  may_run_until: Map<Said, Moment> = Map(),  // It started, and isn't known to have stopped.
   step_count: Int = 0,
   task: Task = "x",  // What each job is to run.
 }
@@ -35,6 +35,13 @@ fn World.change(edit self, apply: fn(edit State, Moment) fails Refusal) -> Bool 
   apply(edit draft, @now) catch _ { return false }
   saved_state.run_rules(@state, draft, edit tx)
   expect tx.broken_rule is none
+
+  // A member that's running now would need 30 seconds to stop.
+  for (name, worker) in @state.workers.all().to_list() {
+    :running(assignment, _, _) = worker.duty else continue
+    @may_run_until[(name, assignment.job, assignment.attempt)] = @now + 30s
+  }
+
   @state = draft
   true
 }
@@ -49,8 +56,8 @@ fn World.join(edit self, name: Name, memory: Mebibytes) {
   @memory[name] = memory
   @quiet.swap_remove(name)
   @note_disappearance(name)
-  @missing_since.retain((said, _) => said.0 != name)
   expect @change((state, now) => join(edit state, name, memory, session, now))
+  @may_run_until.retain((said, _) => said.0 != name)
 }
 
 fn World.accept(edit self, name: Name, assignment: Assignment) {
@@ -62,28 +69,35 @@ fn World.accept(edit self, name: Name, assignment: Assignment) {
 fn World.confirm(edit self, name: Name, assignment: Assignment) {
   if @change((state, now) => confirm(edit state, name, assignment, now)) {
     @confirmed.add((name, assignment.job, assignment.attempt))
-    @left.add((name, assignment.job, assignment.attempt))
+    @note_stop(name, assignment)
   }
 }
 
 fn World.report_failure(edit self, name: Name, assignment: Assignment) {
   if @change((state, now) => report_failure(edit state, name, assignment, now)) {
     @failures.add((assignment.job, assignment.attempt))
-    @left.add((name, assignment.job, assignment.attempt))
+    @note_stop(name, assignment)
   }
 }
 
 fn World.report_stopped(edit self, name: Name, assignment: Assignment) -> Bool {
   is_taken = @change((state, now) => report_stopped(edit state, name, assignment, now))
-  if is_taken { @left.add((name, assignment.job, assignment.attempt)) }
+  if is_taken { @note_stop(name, assignment) }
   is_taken
+}
+
+fn World.note_stop(edit self, name: Name, assignment: Assignment) {
+  @left.add((name, assignment.job, assignment.attempt))
+  @may_run_until.swap_remove((name, assignment.job, assignment.attempt))
 }
 
 fn World.note_disappearance(edit self, name: Name) {
   for (id, attempt), gang in @gangs {
     if not gang.has(name) or not @left.add((name, id, attempt)) { continue }
     @losses.add((id, attempt))
-    if @failures.has((id, attempt)) { @missing_since[(name, id, attempt)] = @now }
+
+    // It may never have heard a recall, so its time to stop only begins now.
+    if edit @may_run_until.get((name, id, attempt)) is some(until) { until = @now + 30s }
   }
 }
 
@@ -216,10 +230,12 @@ fn World.check_failures(self) {
       expect job.phase is :ended(:failed, _)
     }
   }
+}
 
-  // A machine that can't be reached may still be running, for 30 seconds.
-  for (_, id, attempt), since in @missing_since {
-    expect @state.job(id).attempt == attempt or @now >= since + 30s
+// No job is offered again while a member of an earlier attempt may still be running it.
+fn World.check_overlaps(self) {
+  for (_, id, attempt), until in @may_run_until {
+    expect @state.job(id).attempt == attempt or @now >= until
   }
 }
 
@@ -273,6 +289,7 @@ fn World.run(
     for (id, job) in @state.jobs.all().to_list() { @check_job(id, job) }
     for (name, worker) in @state.workers.all().to_list() { @check_worker(name, worker) }
     @check_failures()
+    @check_overlaps()
   }
 }
 
@@ -362,6 +379,34 @@ test "in whatever order members fail, stop and disappear, a job gets the outcome
     attempt = Assignment { job: 3, attempt: 1 }
     world.run(40, edit rng, (current, draws) => current.take_closing_step(attempt, edit draws))
     world.finish()
+  }
+}
+
+// A member's connection ends, and it may be a long time before a pass can save that.
+fn World.lose_member(edit self, edit rng: random.Rng) {
+  name = machines[rng.below(2)].0
+  if @state.workers.get(name)?.link is some(:connected(session)) {
+    @departures.push(Departure { name, session })
+  }
+
+  @now = @now + 1s * rng.below(if rng.below(4) == 0 { 150 } else { 10 })
+}
+
+test "however late its members are lost, a job never has two attempts running" (seed: u64) {
+  var rng = random.new(seed)
+  for _ in 0..10 {
+    // The job runs on a and b, and the others could take it over at once.
+    var world = World {}
+    for (name, memory) in machines { world.join(name, memory) }
+    world.submit(Need { machines: 2, memory: 1, time_limit: 1 + rng.below(100) })
+    world.make_pass()
+    for name in ["a", "b"] { world.obey(name) }
+
+    attempt = Assignment { job: 1, attempt: 1 }
+    world.run(20, edit rng, (current, draws) => match draws.below(3) {
+      0 => current.lose_member(edit draws)
+      else => current.take_closing_step(attempt, edit draws)
+    })
   }
 }
 
