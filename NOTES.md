@@ -49,9 +49,10 @@ The owner has settled these:
 - A member that has accepted may still decline, until the job starts.
 - A job that had started isn't offered again until each recalled member has stopped or been given up
   on. It keeps its reservation meanwhile.
-- Each member that disappears after it was recalled for a failure has 30 seconds from then to stop,
-  but the schedule goes by its earlier time. If it has signed in again and an older job's reserved
-  start is waiting for it, it's given up on at that start, because of rule 3.
+- A recalled member has 30 seconds to stop, however late the recall is. If it had started and then
+  disappears, its job waits 30 seconds from then, once for each member. The schedule still goes by
+  the earlier booking. If the member has signed in again and an older job's reserved start is
+  waiting for it, it's given up on at that start, because of rule 3.
 - A failing job's time limit no longer applies. If it's canceled, it still shows `recalled=failed`.
 - A worker that declines an offer, ignores it or disappears before answering gets no offer for 10
   seconds. That doubles each time in a row, up to an hour, but never outlasts the time that the

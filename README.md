@@ -121,8 +121,7 @@ About each scheduling pass, given which connections have ended and who is still 
 - A job is queued again if it lost a member that it was waiting for, whatever the time, or if its
   offer ran out. Otherwise a running job times out just if its limit has passed, and a failing job
   only stops waiting for members that are in contact and out of time.
-- When the pass ends an attempt, each member still on it is recalled, unless the time to stop is
-  already past.
+- When the pass ends an attempt, each member still on it is recalled with 30 seconds to stop.
 - The oldest queued job that the machines could run is reserved the first time at which enough are
   due to be free, unless an older job was offered in that pass. With every gap filled, they still
   are.
@@ -164,7 +163,8 @@ These hold even for data from an earlier build:
 - Noticing that a connection has ended or gone quiet, running the passes, and sending each worker
   the line for its duty. The table of open connections is proved, but not its callers.
 - Which workers are doubtful, and so can't stand in for another, and how long a worker rests.
-- That a member which disappears from a failing job gets a fresh 30 seconds to stop.
+- That a member which disappears after its recall gets a fresh 30 seconds to stop, and that no job
+  is offered again while a member is still within its time to stop.
 - That the oldest job is really offered by its reserved start when the fillers take all their time,
   and that every job that fits ends once the workers behave. Random histories check these and the
   rules in NOTES.md, with workers that come back with other memory.

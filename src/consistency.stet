@@ -55,7 +55,7 @@ pub spec fn State.has_sound_duty(self, name: Name, worker: Worker) -> Bool {
 
     // While it may still be running its job, that job has no other attempt.
     :stopping(stopping) => {
-      if stopping.cause is :failed and stopping.booked_until is not none { return false }
+      if stopping.cause is :failed and stopping.has_disappeared { return false }
       if not stopping.had_started { return stopping.cause is not :failed }
       match @jobs.row(stopping.assignment.job)?.phase {
         some(:offered(_) | :running(_) | :ended(:failed, _)) => false

@@ -44,12 +44,15 @@ pub fn join(edit state: State, name: Name, memory: Mebibytes, session: Str, now:
       and worker.has_session(session)
   }
 
-  // Signing in again counts as a disappearance.
+  // Signing in again counts as a disappearance. This worker has stopped by then, so it may be let
+  // off its own recall once its booking is over.
   claim if succeeds
       and (old state).is_consistent()
       and (old state).workers.row(name)?.assignment() is some(assignment) {
+    spec is_late =
+      (old state).jobs.row(assignment.job)?.held_until() is some(until) and now >= until
     every other: Name {
-      is_recalled_from(assignment.job, old state, state, other, now)
+      (other == name and is_late) or is_recalled_from(assignment.job, old state, state, other, now)
     }
   }
 
@@ -259,7 +262,8 @@ pub fn advance(edit state: State, departures: [Departure], in_contact: Set<Name>
     every name: Name {
       if (old state).workers.row(name)?.assignment() is some(assignment)
           and (old state).jobs.row(assignment.job) is some(earlier)
-          and state.jobs.row(assignment.job) != earlier {
+          and state.jobs.row(assignment.job) != earlier
+          and now < now + 30s {  // This only leaves out the last Moment that there is.
         is_recalled_from(assignment.job, old state, state, name, now)
       }
     }
@@ -417,10 +421,11 @@ fn disappear(edit state: State, name: Name, now: Moment) {
 
   state.edit_worker(name, worker => worker.disconnect(now))
 
-  // Its death may be what another member reported as a failure. If several died together, the job
-  // is already waiting when the second is noticed, and has to wait for that one too.
+  // It may never have heard its recall, so a job that will run again has to wait for it afresh. Its
+  // death may also be what another member reported as a failure.
   if state.worker(name).duty is :stopping(stopping)
-      and stopping.cause is :failed
+      and stopping.had_started
+      and not stopping.has_disappeared
       and state.jobs.get(stopping.assignment.job)?.phase is some(:failing(_) | :waiting) {
     state.edit_worker(name, worker => worker.recall_again(now))
     recall = Recall { cause: :disappeared, member: name }
@@ -444,7 +449,8 @@ fn delays_older_job(state: State, worker: Worker, now: Moment) -> Bool {
   :stopping(stopping) = worker.duty else return false
   booked_until = stopping.booked_until else return false
   (id, reservation) = state.reservations.all().to_list().first() else return false
-  worker.link is :connected(_)
+  stopping.has_disappeared
+    and worker.link is :connected(_)
     and now >= max(booked_until, reservation.start)
     and id < stopping.assignment.job
     and state.jobs.read(id, job => worker.memory >= job.order.need.memory) == true
@@ -531,9 +537,6 @@ fn recall_gang(edit state: State, id: JobId, recall: Recall, now: Moment) {
   _ = state.edit_job(id, job => job.recall(recall, now))
   gang = before.gang() else return
   held_until = before.held_until() else panic("a job with a gang holds its machines")
-
-  // A pass may notice a deadline late, and that mustn't push back anyone's reservation.
-  stop_by = min(now + stop_timeout, held_until)
   assignment = Assignment { job: id, attempt: before.attempt }
   for at, name in gang.members {
     invariant every other: Name {
@@ -547,7 +550,7 @@ fn recall_gang(edit state: State, id: JobId, recall: Recall, now: Moment) {
 
     // A member that confirmed long ago may have been forgotten since.
     if not state.workers.has(name) { continue }
-    state.edit_worker(name, worker => worker.recall(assignment, recall.cause, stop_by))
+    state.edit_worker(name, worker => worker.recall(assignment, recall.cause, now, held_until))
   }
 }
 

@@ -679,7 +679,8 @@ test "after a restart, a running job is queued again and keeps its machines from
 
     sign_in("ann")
     expect field(1, "state") == "waiting" and field(1, "recalled") == "disappeared"
-    expect send("a", greet_as("a")) == "OK"
+    expect send("a", greet_as("a")) == "OK\nRECALL 1 1 disappeared"
+    expect send("a", "STOPPED 1 1") == "OK"
     keep_alive(["a"], 60)
     expect send("b", greet_as("b")) == "OK\nOFFER 1 2 2 1 60 x"
     expect receive("a") == "OFFER 1 2 2 1 60 x"

@@ -76,7 +76,8 @@ test "a change that gives up an attempt without recalling its gang is refused" {
   is_saved = is_allowed(state_with_offer(), draft => {
     draft.cancel_at(1, 0)
     if is_recalled {
-      draft.edit_worker("a", worker => worker.recall(first_attempt, :canceled, Moment.epoch()))
+      now = Moment.epoch()
+      draft.edit_worker("a", worker => worker.recall(first_attempt, :canceled, now, now + 41s))
     }
   })
 

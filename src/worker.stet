@@ -18,7 +18,8 @@ pub data Stopping {
   cause: Cause,
   had_started: Bool,
   stop_by: Moment,
-  booked_until: Moment? = none,  // If `stop_by` was put off, the time that the schedule still uses.
+  booked_until: Moment? = none,   // The time that the schedule uses, if not `stop_by`.
+  has_disappeared: Bool = false,  // `stop_by` counts from when it did, and isn't put off again.
 }
 
 // What the worker has been told to do. `leader` is the member whose rank is 0.
@@ -93,11 +94,25 @@ pub fn Worker.start(edit self, assignment: Assignment, rank: Int, leader: Name) 
   @duty = :running(assignment, rank, leader)
 }
 
-// Does nothing if the worker has already left that attempt.
-pub fn Worker.recall(edit self, assignment: Assignment, cause: Cause, stop_by: Moment) {
+// Does nothing if the worker has already left that attempt. However late the recall is, the worker
+// gets its whole time to stop. But it isn't booked past `held_until`, as that could push back a
+// reservation.
+pub fn Worker.recall(
+  edit self,
+  assignment: Assignment,
+  cause: Cause,
+  now: Moment,
+  held_until: Moment,
+) {
   if @assignment() != assignment { return }
-  had_started = @duty is :running(_, _, _)
-  @duty = :stopping(Stopping { assignment, cause, had_started, stop_by })
+  @duty = :stopping(Stopping {
+    assignment,
+    cause,
+    had_started: @duty is :running(_, _, _),
+    stop_by: now + stop_timeout,
+    booked_until: min(now + stop_timeout, held_until),
+    has_disappeared: @link is :away(_),
+  })
 }
 
 // The worker disappeared while it was stopping, so its time to stop begins again.
@@ -107,7 +122,8 @@ pub fn Worker.recall_again(edit self, now: Moment) {
     ..stopping,
     cause: :disappeared,
     stop_by: now + stop_timeout,
-    booked_until: stopping.stop_by,
+    booked_until: stopping.booked_until else stopping.stop_by,
+    has_disappeared: true,
   })
 }
 

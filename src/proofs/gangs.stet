@@ -11,7 +11,9 @@ spec fn recalled(member: Worker?, id: JobId, job: Job, recall: Recall, now: Mome
     assignment,
     cause: recall.cause,
     had_started: worker.duty is :running(_, _, _),
-    stop_by: min(now + stop_timeout, held_until),
+    stop_by: now + stop_timeout,
+    booked_until: min(now + stop_timeout, held_until),
+    has_disappeared: worker.link is :away(_),
   }))
 }
 
@@ -72,8 +74,10 @@ spec fn follows_its_job(name: Name, before: State, after: State, now: Moment) ->
   worker = before.workers.row(name) else return true
   if worker.assignment() is some(assignment) and after.jobs.row(assignment.job)?.gang() is none {
     is_recalled_from(assignment.job, before, after, name, now)
-      and after.workers.row(name)?.duty is some(:stopping(stopping))
+      and after.workers.row(name) is some(later)
+      and later.duty is :stopping(stopping)
       and stopping.cause is not :failed
+      and (later.link is :away(_) or not stopping.has_disappeared)
   } else {
     after.workers.row(name)?.duty == worker.duty
   }
@@ -96,13 +100,14 @@ spec fn has_expired(id: JobId, is_due: Bool, before: State, after: State) -> Boo
     }
 }
 
-// The worker is as it was, unless it had been away for too long or its time to stop had run out.
+// The worker is as it was, unless it had been away for too long, its time to stop had run out, or
+// it has signed in again and so has stopped.
 spec fn is_kept_unless_late(name: Name, before: State, after: State, now: Moment) -> Bool {
   earlier = before.workers.row(name) else return after.workers.row(name) is none
   later = after.workers.row(name) else return earlier.is_forgotten(now)
   later == earlier
     or (earlier.duty is :stopping(stopping)
-      and (now >= stopping.stop_by or stopping.booked_until is not none)
+      and (now >= stopping.stop_by or (stopping.has_disappeared and earlier.link is :connected(_)))
       and later.duty is :idle
       and later.link is :away(_))
 }
