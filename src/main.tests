@@ -303,6 +303,27 @@ test "a member that doesn't answer has the gang recalled, and rests before its n
   })
 }
 
+test "a member that keeps accepting and then declining doesn't keep the other machines idle" {
+  with_offer(() => {
+    expect send("ann", "SUBMIT short 1 1 20 x") == "OK 2"
+    for attempt, rest in [10, 20, 40] {
+      assignment = "1 {attempt + 1}"
+      expect send("a", "ACCEPT {assignment}") == "OFFER {assignment} 2 1 60 x\nOK"
+      expect send("a", "DECLINE {assignment}") == "OK"
+      refusal = checkpoint()
+      expect send("b", "STOPPED {assignment}").ends_with("OK")
+      keep_alive_until(["a", "b"], refusal, rest - 1)
+      expect field(1, "state") == "waiting"
+      keep_alive_until([], refusal, rest + 2)
+    }
+
+    // The next rest is long enough to leave a gap.
+    expect send("a", "ACCEPT 1 4") == "OFFER 1 4 2 1 60 x\nOK"
+    expect send("a", "DECLINE 1 4") == "OK"
+    expect send("b", "STOPPED 1 4").ends_with("OK\nOFFER 2 1 1 1 20 x")
+  })
+}
+
 test "a job whose member disappears isn't started again until that member must have stopped" {
   with_offer(() => {
     accept_all(["a", "b"], "1 1")
