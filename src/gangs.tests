@@ -447,3 +447,39 @@ test "a worker that keeps declining a filler doesn't rest past the reserved star
     expect world.state.reservations.get(2)?.start == promised
   }
 }
+
+// What becomes of an offer to a and b. With `undermined`, a accepts it and b declines.
+type Response = declined | withdrawn | ignored | crashed | undermined | completed
+
+fn World.respond(edit self, response: Response, assignment: Assignment) {
+  if response is :withdrawn | :undermined | :completed { @accept("a", assignment) }
+  match response {
+    :declined | :withdrawn =>
+      expect @change((state, now) => decline(edit state, "a", assignment, now))
+    :ignored => @now = @now + 10s
+    :crashed => @join("a", 1)
+    :undermined => expect @change((state, now) => decline(edit state, "b", assignment, now))
+    :completed => for name in ["b", "a", "b"] { @obey(name) }
+  }
+}
+
+test "a worker's rest doubles with each offer in a row that it lets down" (
+  responses: [Response; 12],
+) {
+  var world = World {}, rest = 0s
+  for (name, memory) in machines[..2] { world.join(name, memory) }
+  for response in responses {
+    world.step_count += 1
+    world.submit(Need { machines: 2, memory: 1, time_limit: 7_200 })
+    world.make_pass()
+    :offered(assignment) = world.state.worker("a").duty else panic("there was no offer")
+    world.respond(response, assignment)
+    if response is :ignored { world.make_pass() }
+
+    rest = if response is :undermined | :completed { 0s } else { min(max(rest * 2, 10s), 1h) }
+    expect max(world.state.worker("a").rests_until, world.now) == world.now + rest
+
+    for name in ["a", "b"] { world.obey(name) }
+    world.now = world.now + 1h
+  }
+}
