@@ -46,7 +46,8 @@ The owner has settled these:
   takes its turn. It moves forward when jobs end early.
 - A member that has confirmed is free for other work at once, and may disappear without a recall. If
   the job is recalled later, its confirmation is void.
-- A member that has accepted may still decline, until the job starts.
+- A member that has accepted may still decline, until the job starts. It then rests as if it had
+  never accepted.
 - A job that had started isn't offered again until each recalled member has stopped or been given up
   on. It keeps its reservation meanwhile.
 - A recalled member has 30 seconds to stop, however late the recall is. If it had started and then

@@ -132,8 +132,14 @@ pub fn decline(edit state: State, name: Name, assignment: Assignment, now: Momen
   }
 
   if state.workers.get(name)?.duty != :offered(assignment) { fail Refusal.stale }
-  state.edit_worker(name, worker => worker.release())
-  note_misses(edit state, state.job(assignment.job), [name], now)
+  job = state.job(assignment.job)
+  has_accepted = job.gang() is some(gang) and not gang.awaited.has(name)
+  state.edit_worker(name, worker => {
+    if has_accepted { worker.withdraw_acceptance() }
+    worker.release()
+  })
+
+  note_misses(edit state, job, [name], now)
 
   recall_gang(edit state, assignment.job, Recall { cause: :declined, member: name }, now)
 

@@ -35,6 +35,7 @@ pub type Worker {
   pub readonly duty: Duty = :idle,
   pub readonly last_rest: Duration = 0s,  // This is zero unless it missed the last offer it had.
   pub readonly rests_until: Moment = Moment.epoch(),
+  pub readonly forgiven_rest: Duration = 0s,  // What `last_rest` was before its last acceptance.
 }
 
 pub Worker is store.Row
@@ -77,7 +78,10 @@ pub fn Worker.offer(edit self, assignment: Assignment, now: Moment) {
   @duty = :offered(assignment)
 }
 
-pub fn Worker.note_acceptance(edit self) { @last_rest = 0s }
+pub fn Worker.note_acceptance(edit self) { @forgiven_rest = replace(edit @last_rest, 0s) }
+
+// An acceptance that's taken back doesn't end a run of misses.
+pub fn Worker.withdraw_acceptance(edit self) { @last_rest = @forgiven_rest }
 
 // `held_until` is how long the missed job had booked it for. A longer rest could let a job that was
 // only filling a gap push back the reservation.
