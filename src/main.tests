@@ -341,6 +341,21 @@ test "a job whose member disappears isn't started again until that member must h
   })
 }
 
+test "a member that disappears keeps younger jobs waiting for no more than 5 minutes" {
+  with_offer(() => {
+    accept_all(["a", "b"], "1 1")
+    loss = checkpoint()
+    close("b")
+    expect receive("a") == "RECALL 1 1 disappeared"
+    expect send("a", "STOPPED 1 1") == "OK"
+    expect send("ann", "SUBMIT long 1 1 600 x") == "OK 2"
+    keep_alive_until(["a"], loss, 298)
+    expect receive("a") == ""
+    keep_alive_until([], loss, 302)
+    expect receive("a") == "OFFER 2 1 1 1 600 x"
+  })
+}
+
 test "a job also waits for a second member that turns out to have been cut off" {
   with_offer(() => {
     accept_all(["a", "b"], "1 1")
