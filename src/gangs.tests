@@ -25,6 +25,7 @@ type World {
   failures: Set<(JobId, Int)> = Set(),  // The attempts that a member said had failed.
   losses: Set<(JobId, Int)> = Set(),  // Those with a member that disappeared before it had left.
   may_run_until: Map<Said, Moment> = Map(),  // It started, and isn't known to have stopped.
+  away_since: Map<Name, Moment> = Map(),  // When a pass found it gone or dropped it.
   step_count: Int = 0,
   task: Task = "x",  // What each job is to run.
 }
@@ -55,6 +56,7 @@ fn World.join(edit self, name: Name, memory: Mebibytes) {
   session = "{@step_count}"
   @memory[name] = memory
   @quiet.swap_remove(name)
+  @away_since.swap_remove(name)
   @note_disappearance(name)
   expect @change((state, now) => join(edit state, name, memory, session, now))
   @may_run_until.retain((said, _) => said.0 != name)
@@ -186,6 +188,15 @@ fn World.make_pass(edit self) {
       if @left.add((name, attempt.0, attempt.1)) and @quiet.has(name) { @losses.add(attempt) }
     }
   }
+
+  // A worker that's away is known for just 5 minutes, whatever it was doing.
+  for (name, worker) in before {
+    if worker.link is :connected(_) and @state.worker(name).link is :away(_) {
+      @away_since[name] = @now
+    }
+  }
+
+  for name, since in @away_since { expect @state.workers.has(name) == (@now < since + 5m) }
 
   for (name, worker) in @state.workers.all().to_list() {
     :offered(assignment) = worker.duty else continue

@@ -109,5 +109,5 @@ spec fn is_kept_unless_late(name: Name, before: State, after: State, now: Moment
     or (earlier.duty is :stopping(stopping)
       and (now >= stopping.stop_by or (stopping.has_disappeared and earlier.link is :connected(_)))
       and later.duty is :idle
-      and later.link is :away(_))
+      and later.link == if earlier.link is :away(_) { earlier.link } else { :away(now + 5m) })
 }
