@@ -413,7 +413,7 @@ fn give_up_if_late(
     // To drop a member that has died would fail its job. Its next line or its silence will tell.
     if state.is_failing(stopping.assignment) and not in_contact.has(name) { return }
     finish_stopping(edit state, name, stopping.assignment, now)
-    state.edit_worker(name, overdue => overdue.disconnect(now))
+    if worker.link is :connected(_) { state.edit_worker(name, overdue => overdue.disconnect(now)) }
   }
 }
 
