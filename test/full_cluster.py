@@ -164,6 +164,11 @@ async def run_cluster():
     assert jobs in done, "it took too long"
 
 
+def limit_files():
+    """Many systems allow a process only this many open files."""
+    resource.setrlimit(resource.RLIMIT_NOFILE, (1024, 4096))
+
+
 def main():
     _, most_files = resource.getrlimit(resource.RLIMIT_NOFILE)
     resource.setrlimit(resource.RLIMIT_NOFILE, (min(most_files, 16384), most_files))
@@ -172,7 +177,9 @@ def main():
         "WORKER_TOKENS": f"cluster:{token('cluster')}",
     }
     command = [os.environ["PROGRAM"], "--listen", f"127.0.0.1:{PORT}"]
-    server = subprocess.Popen(command, env=os.environ | settings, stdout=subprocess.PIPE)
+    server = subprocess.Popen(
+        command, env=os.environ | settings, stdout=subprocess.PIPE, preexec_fn=limit_files
+    )
     try:
         assert server.stdout.readline().startswith(b"listening on ")
         asyncio.run(run_cluster())
