@@ -90,7 +90,7 @@ seconds after a disappearance before it offers a job that had started to anyone 
 
 There can be 2,048 workers and 10,000 open jobs, or 1,000 for one researcher. A job can ask for
 1,024 machines and 366 days, and its task can have 1,024 bytes. Once there are 100,000 jobs in all,
-those that ended first are forgotten.
+those that ended first are forgotten. To reach those limits, allow the server 4,096 open files.
 
 ## What's proved
 

@@ -12,6 +12,7 @@ pub const options: listener.Options = listener.Options {
   idle_timeout: 30s,
   request_read_timeout: 30s,
   shutdown_timeout: 4s,
+  files_per_connection: 0,
 }
 
 pub data Tokens { researchers: config.Tokens, workers: config.Tokens }
