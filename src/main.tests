@@ -95,6 +95,16 @@ test "a wrong token, or a line that's too long or isn't a command, closes the co
   })
 }
 
+test "a task that isn't UTF-8 is refused, and the connection stays open" {
+  with_server(() => {
+    sign_in("ann")
+    latin_1: [u8] = [0xe5]
+    reply = write_bytes("ann", concat(["SUBMIT a 1 1 1 migrate /data/", latin_1, "sgard\n"]), 1s)
+    expect reply.bytes().utf8_lossy() == "ERR bad\n"
+    expect send("ann", "SUBMIT a 1 1 1 migrate /data/åsgard") == "OK 1"
+  })
+}
+
 test "a job survives a power failure, and sending it again doesn't queue it twice" {
   with_server(() => {
     sign_in("before")
