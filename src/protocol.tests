@@ -21,3 +21,24 @@ test "an order that's malformed or out of range is refused" {
   )
   expect parse_researcher_request(line) fails :bad
 }
+
+// `unknown` closes the connection, which costs a worker its job.
+test "whatever bytes follow a command, it isn't refused as unknown" (arguments: List<u8>) {
+  for command in ["RESEARCHER ", "WORKER "] {
+    _ = parse_greeting(concat([command, arguments])) catch refusal { expect refusal is :bad }
+  }
+
+  for command in ["SUBMIT ", "SUBMIT a 1 1 1 ", "CANCEL ", "STATUS ", "QUEUE ", "WORKERS "] {
+    line = concat([command, arguments])
+    _ = parse_researcher_request(line) catch refusal { expect refusal is :bad }
+  }
+
+  for command in ["PING ", "ACCEPT ", "DECLINE ", "DONE ", "FAILED ", "STOPPED "] {
+    _ = parse_worker_request(concat([command, arguments])) catch refusal { expect refusal is :bad }
+  }
+}
+
+test "a task is taken byte for byte, or not at all" (task: List<u8>) {
+  request = parse_researcher_request(concat(["SUBMIT a 1 1 1 ", task])) catch _ { return }
+  expect request is :submit(submitted) and submitted.task.bytes == task
+}
