@@ -46,7 +46,8 @@ and src/refusal.stet explains each word. After `ERR down`, the request may or ma
 saved, and it's safe to send again. The connection is closed after a failed sign-in, an unknown
 command or a line of over 2,048 bytes.
 
-A name is 1 to 64 letters, digits, `-`, `_` or `.`. Memory is in MiB for each machine.
+A name is 1 to 64 letters, digits, `-`, `_` or `.`. Memory is in MiB for each machine. A task is
+UTF-8 with no tabs or other control characters.
 
 ### Researchers
 

@@ -20,8 +20,9 @@ pub type Answer = accept | decline | done | failed | stopped
 
 pub fn parse_greeting(line: [u8]) -> Greeting {
   match words_of(line)[..] {
-    ["RESEARCHER", token] => :researcher(token)
-    ["WORKER", token, name, memory] => :worker(token, parse_name(name), parse_memory(memory))
+    ["RESEARCHER", token] => :researcher(parse_text(token))
+    ["WORKER", token, name, memory] =>
+      :worker(parse_text(token), parse_name(name), parse_memory(memory))
     ["RESEARCHER" | "WORKER", ..] => fail Refusal.bad
     else => fail Refusal.unknown
   }
@@ -37,7 +38,7 @@ pub fn parse_researcher_request(line: [u8]) -> ResearcherRequest {
         memory: parse_memory(memory),
         time_limit: Seconds.of(parse_number(seconds)) else fail Refusal.bad,
       },
-      task: Task.of(words[5..].join(" ")) else fail Refusal.bad,
+      task: Task.of(words[5..].map(word => parse_text(word)).join(" ")) else fail Refusal.bad,
     })
     ["CANCEL", id] => :cancel(parse_job_id(id))
     ["STATUS", id] => :status(parse_job_id(id))
@@ -63,18 +64,16 @@ pub fn parse_worker_request(line: [u8]) -> WorkerRequest {
   }
 }
 
-fn parse_assignment(words: [Str]) -> Assignment {
+fn parse_assignment(words: [[u8]]) -> Assignment {
   [_, id, attempt] = words else fail Refusal.bad
   Assignment { job: parse_job_id(id), attempt: parse_number(attempt) }
 }
 
 // Splits at each single space, so that a task keeps its own spacing.
-fn words_of(line: [u8]) -> List<Str> {
-  text = line.utf8() else fail Refusal.unknown
-  text.split(' ').list()
-}
+fn words_of(line: [u8]) -> List<[u8]> { line.split(' ').list() }
 
-fn parse_number(word: Str) -> Int { word.parse_digits(10) else fail Refusal.bad }
-fn parse_job_id(word: Str) -> JobId { JobId.of(parse_number(word)) else fail Refusal.bad }
-fn parse_name(word: Str) -> Name { Name.of(word) else fail Refusal.bad }
-fn parse_memory(word: Str) -> Mebibytes { Mebibytes.of(parse_number(word)) else fail Refusal.bad }
+fn parse_text(word: [u8]) -> Str { word.utf8() else fail Refusal.bad }
+fn parse_number(word: [u8]) -> Int { word.parse_digits(10) else fail Refusal.bad }
+fn parse_job_id(word: [u8]) -> JobId { JobId.of(parse_number(word)) else fail Refusal.bad }
+fn parse_name(word: [u8]) -> Name { Name.of(parse_text(word)) else fail Refusal.bad }
+fn parse_memory(word: [u8]) -> Mebibytes { Mebibytes.of(parse_number(word)) else fail Refusal.bad }
