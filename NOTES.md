@@ -1,12 +1,28 @@
 # Notes
 
 ## Open questions about the spec
+- **Should a job be queued again if a member dies silently just before its time limit?** Silence
+  takes 30 seconds to notice, and a time limit ends a job at once, as the owner asked. So a power
+  cut in a job's last 30 seconds ends it as `timed_out`, despite rule 5. For a short filler, that's
+  its whole run. The other choice is to wait for the recalled members first, as a failure does.
+- **Should a machine that keeps disappearing after it accepts be used last?** Only missed offers
+  count against a worker. One that crashes at each start and comes back is picked again, so its job
+  can restart for good while sound machines are idle. The other choice is to count that as a miss,
+  which would also rest machines after a restart of the server or a job that crashes them.
+- **Should a recalled job keep its machines even if it isn't the oldest?** There's one reservation.
+  So if a restart recalls two jobs, a younger one can take the second's machines while the workers
+  are calling in, and that job waits for others to end. The other choice is to hold every recalled
+  job's machines for a few minutes, and leave them idle meanwhile.
+- **Should time limits pause while the server can't save?** They don't. If `DONE` gets `ERR down`
+  until the limit has passed, a job that finished in time ends as `timed_out`. The other choice is
+  to add the outage to each deadline, which would move reservations back.
 - **When has a recalled member of a failing job "kept sending lines"?** Its 30 seconds to stop run
   out before its 30 seconds of silence can, if it dies after the report. So it's only dropped if it
   has sent a line in the last 12 seconds, which allows for one ping. Otherwise the job stays failing
   until that member's next line, or until its silence makes it a disappearance. Meanwhile no job can
   have that machine, as if it were away. A machine that dies in those last 12 seconds, with its
-  recall unanswered, is taken for a slow one, and the job fails.
+  recall unanswered, is taken for a slow one, and the job fails, despite rule 7. The other choice is
+  to drop a member only at its first line after the 30 seconds, which can be 10 seconds later.
 
 The owner has settled these:
 - **What if the oldest job needs more machines than the server knows of?** No start can be worked
@@ -59,7 +75,7 @@ The owner has settled these:
   seconds. That doubles each time in a row, up to an hour, but never outlasts the time that the
   missed job had booked it for.
 - A worker that disappears still counts toward a reservation for 5 minutes, so younger jobs can't
-  take the cluster during a restart. Then it's forgotten.
+  take the oldest job's machines during a restart. Then it's forgotten.
 - A worker that's away, or that missed its last offer, never makes another machine count as spare.
 - Among the idle machines that fit, those that missed their last offer are used last, and otherwise
   the smallest are used first.

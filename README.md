@@ -148,6 +148,10 @@ About privacy (src/reports.stet):
 - They start from an empty queue. Nothing checks that data from an earlier build meets them.
 - They're about changes that finish. One that panics saves nothing, and it's only tested that none
   does.
+- A member is only lost once its connection ends, which takes 30 seconds if it dies silently. Its
+  job may time out or fail first, as the open questions in NOTES.md describe.
+- The times to accept and to stop begin just before the change is saved, so a disk that stalls uses
+  them up before the workers have been told.
 - "Due to be free" goes by the declared time limits. A worker that's away, or late in stopping,
   still counts, so a job can start after its reserved time.
 - They take the store's word for what its tables do.
@@ -162,7 +166,8 @@ These hold even for data from an earlier build:
 ## What's only tested
 
 - Noticing that a connection has ended or gone quiet, running the passes, and sending each worker
-  the line for its duty. The table of open connections is proved, but not its callers.
+  the line for its duty, with its rank and leader. The table of open connections is proved, but not
+  its callers.
 - Which workers are doubtful, and so can't stand in for another, and how long a worker rests.
 - That a member which disappears after its recall gets a fresh 30 seconds to stop, and that no job
   is offered again while a member is still within its time to stop.
@@ -172,6 +177,7 @@ These hold even for data from an earlier build:
 - That nothing else a researcher is told depends on another's task, such as a refusal, a schedule or
   which jobs are listed. How long a reply takes isn't compared, and nor is a server that's so short
   of memory or disk that a task's size matters.
+- That a valid job is taken while there's room, and that sending it again doesn't queue it twice.
 - Sign-in, that each request is made under the name that signed in, the protocol, and that
   acknowledged requests survive crashes, power failures and disk faults.
 - The limits on workers and open jobs, which test/full_cluster.py reaches over real sockets.
