@@ -652,6 +652,78 @@ test "of members that report failure at the same time, one is heard and the othe
   })
 }
 
+// ## Younger jobs during a recall
+
+// Like with_north_sea, but d is idle too.
+fn with_four_machines(scenario: fn()) {
+  with_north_sea(() => {
+    expect send("d", greet_as("d", 65_536)) == "OK"
+    scenario()
+  })
+}
+
+fn submit_big_and_week() {
+  expect send("ann", "SUBMIT big 4 32768 3600 invert") == "OK 2"
+  expect send("ann", "SUBMIT week 1 32768 604800 stack") == "OK 3"
+}
+
+test "a failure doesn't give away the machines that were reserved for the next job" {
+  with_four_machines(() => {
+    submit_big_and_week()
+    expect send("a", "FAILED 1 1") == "OK"
+    expect receive("b") == "RECALL 1 1 failed"
+    for worker in ["a", "c", "d"] { expect receive(worker) == "" }
+
+    offer = "OFFER 2 1 4 32768 3600 invert"
+    expect send("b", "STOPPED 1 1") == "OK\n{offer}"
+    for worker in ["a", "c", "d"] { expect receive(worker) == offer }
+    expect field(1, "state") == "failed" and field(3, "state") == "waiting"
+  })
+}
+
+test "a lost member doesn't give away the machines that were reserved for the next job" {
+  with_four_machines(() => {
+    submit_big_and_week()
+    close("b")
+    expect receive("a") == "RECALL 1 1 disappeared"
+    expect send("a", "STOPPED 1 1") == "OK"
+    for worker in ["a", "c", "d"] { expect receive(worker) == "" }
+
+    expect send("b", greet_as("b", 65_536)) == "OK\nRECALL 1 1 disappeared"
+    expect send("b", "STOPPED 1 1").starts_with("OK")
+    expect field(1, "attempt") == "2" and field(3, "attempt") == "0"
+  })
+}
+
+test "a job that could never run doesn't hold up the rest during a failure" {
+  with_four_machines(() => {
+    expect send("a", "FAILED 1 1") == "OK"
+    expect send("ann", "SUBMIT huge 9 32768 3600 invert") == "OK 2"
+    expect send("ann", "SUBMIT week 1 32768 604800 stack") == "OK 3"
+    expect receive("a") == "OFFER 3 1 1 32768 604800 stack"
+  })
+}
+
+test "after a restart, a younger job doesn't take a machine from the second recalled job" {
+  with_four_machines(() => {
+    expect send("ann", "SUBMIT gulf 2 32768 86400 migrate") == "OK 2"
+    accept_all(["c", "d"], "2 1")
+    expect send("ann", "SUBMIT week 1 32768 604800 stack") == "OK 3"
+    kill()
+    for connection in ["ann", "a", "b", "c", "d"] { close(connection) }
+    restart()
+
+    sign_in("ann")
+    members: List<(Str, Int)> = [("a", 1), ("c", 2), ("b", 1), ("d", 2)]
+    for (worker, id) in members {
+      expect send(worker, greet_as(worker, 65_536)) == "OK\nRECALL {id} 1 disappeared"
+    }
+
+    for (worker, id) in members { expect send(worker, "STOPPED {id} 1").starts_with("OK") }
+    expect field(1, "attempt") == "2" and field(2, "attempt") == "2" and field(3, "attempt") == "0"
+  })
+}
+
 // ## Privacy
 
 // Two runs of the same scene differ by a few milliseconds. gangs.tests compares the times too.
