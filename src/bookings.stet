@@ -40,12 +40,16 @@ pub spec fn State.is_queued(self, id: JobId) -> Bool {
 }
 
 // The job has a reserved start that's no later than `time`, and the machines for it. Or else an
-// older job has the reservation, or has been given an offer since `before`.
+// older job has the reservation, or has been given an offer since `before`. If that job only has
+// the reservation while its members stop, the machines for this one still have to be there.
 pub spec fn State.reserves_by(self, id: JobId, time: Moment, before: State, now: Moment) -> Bool {
+  job = @jobs.row(id) else return false
   (@reservations.row(id) is some(reserved) and reserved.start <= time and @can_meet(id, now))
     or any older: JobId {
       older < id
-        and ((@reservations.row(older) is not none and @is_queued(older))
+        and ((@reservations.row(older) is not none
+          and @is_queued(older)
+          and (not @is_being_stopped(older) or @can_start_by(job.order.need, time, now)))
           or @jobs.row(older)?.attempt != before.jobs.row(older)?.attempt)
     }
 }

@@ -232,6 +232,21 @@ pub fn advance(edit state: State, departures: [Departure], in_contact: Set<Name>
     every id: JobId { state.can_meet(id, now) }
   }
 
+  // A job keeps its start through any number of passes in which an older one's members are
+  // stopping, though it has no reservation meanwhile.
+  claim if (old state).is_consistent() {
+    every id: JobId {
+      every time: Moment {
+        if state.is_queued(id)
+            and state.jobs.row(id) is some(job)
+            and state.keeps_machines(old state, job.order.need)
+            and (old state).can_start_by(job.order.need, time, now) {
+          state.reserves_by(id, time, old state, now)
+        }
+      }
+    }
+  }
+
   // **What becomes of each job.** A departure comes first, so it's never taken for a failure.
   claim if (old state).is_consistent() {
     every id: JobId {

@@ -26,6 +26,7 @@ type World {
   losses: Set<(JobId, Int)> = Set(),  // Those with a member that disappeared before it had left.
   may_run_until: Map<Said, Moment> = Map(),  // It started, and isn't known to have stopped.
   away_since: Map<Name, Moment> = Map(),  // When a pass found it gone or dropped it.
+  promises: Map<JobId, Moment> = Map(),  // The reserved starts that jobs are still owed.
   step_count: Int = 0,
   task: Task = "x",  // What each job is to run.
 }
@@ -203,7 +204,7 @@ fn World.make_pass(edit self) {
     @gangs.get_or_insert((assignment.job, assignment.attempt), []).push_unique(name)
   }
 
-  @check_reservation(@after_last_pass)
+  @check_promises()
   @after_last_pass = copy @state
 }
 
@@ -271,20 +272,41 @@ fn World.check_worker(self, name: Name, worker: Worker) {
 
 // A reservation may only move back if a machine that was large enough has gone for good or become
 // too small, or an older job has a new offer.
-fn World.check_reservation(self, earlier: State) {
-  (id, promised) = earlier.reservations.all().to_list().first() else return
-  if @state.job(id).phase is not :waiting | :failing(_) { return }
-  needed = @state.job(id).order.need.memory
+fn is_still_owed(id: JobId, earlier: State, later: State) -> Bool {
+  job = later.jobs.get(id) else panic("it was lost")
+  if job.phase is not :waiting | :failing(_) { return false }
+  needed = job.order.need.memory
   for (name, worker) in earlier.workers.all().to_list() {
-    if worker.memory >= needed and (@state.workers.get(name)?.memory else 0) < needed { return }
+    if worker.memory >= needed and (later.workers.get(name)?.memory else 0) < needed {
+      return false
+    }
   }
 
   for older in 1..id {
-    if @state.job(older).attempt != earlier.job(older).attempt { return }
+    if later.jobs.get(older)?.attempt != earlier.jobs.get(older)?.attempt { return false }
   }
 
-  (holder, current) = @state.reservations.all().to_list().first() else panic("it was dropped")
-  expect holder < id or (holder == id and current.start <= max(promised.start, @now))
+  true
+}
+
+// A job is still owed its start while an older one has the reservation and is being stopped.
+fn World.check_promises(edit self) {
+  @promises.retain((id, _) => is_still_owed(id, @after_last_pass, @state))
+  reservation = @state.reservations.all().to_list().first()
+  for id, promised in @promises {
+    (holder, current) = reservation else panic("it was dropped")
+    expect holder < id or (holder == id and current.start <= max(promised, @now))
+  }
+
+  (holder, current) = reservation else return
+  is_being_stopped = @state.workers.all().values().any(worker => {
+    worker.duty is :stopping(stopping)
+      and stopping.had_started
+      and stopping.assignment.job == holder
+  })
+
+  if not is_being_stopped { @promises.clear() }
+  @promises[holder] = current.start
 }
 
 // Takes that many steps, with a pass after most, and checks the rules after each.
@@ -389,6 +411,28 @@ test "in whatever order members fail, stop and disappear, a job gets the outcome
 
     attempt = Assignment { job: 3, attempt: 1 }
     world.run(40, edit rng, (current, draws) => current.take_closing_step(attempt, edit draws))
+    world.finish()
+  }
+}
+
+test "however an older job's run ends, no younger job pushes back a reserved start" (seed: u64) {
+  var rng = random.new(seed)
+  for _ in 0..5 {
+    // Job 2 waits for job 1's machines, and the rest may be too long for the gap.
+    var world = World {}
+    for (name, memory) in machines { world.join(name, memory) }
+    first = Need { machines: 2 + rng.below(2), memory: 1, time_limit: 1 + rng.below(100) }
+    world.submit(first)
+    world.make_pass()
+    for (name, _) in machines { world.obey(name) }
+    for count in [4 + rng.below(2), 1 + rng.below(6), 1 + rng.below(2)] {
+      world.step_count += 1
+      world.submit(Need { machines: count, memory: 1, time_limit: 1 + rng.below(500) })
+    }
+
+    world.make_pass()
+    attempt = Assignment { job: 1, attempt: 1 }
+    world.run(20, edit rng, (current, draws) => current.take_closing_step(attempt, edit draws))
     world.finish()
   }
 }
