@@ -9,10 +9,6 @@
   count against a worker. One that crashes at each start and comes back is picked again, so its job
   can restart for good while sound machines are idle. The other choice is to count that as a miss,
   which would also rest machines after a restart of the server or a job that crashes them.
-- **Should a recalled job keep its machines even if it isn't the oldest?** There's one reservation.
-  So if a restart recalls two jobs, a younger one can take the second's machines while the workers
-  are calling in, and that job waits for others to end. The other choice is to hold every recalled
-  job's machines for a few minutes, and leave them idle meanwhile.
 - **Should time limits pause while the server can't save?** They don't. If `DONE` gets `ERR down`
   until the limit has passed, a job that finished in time ends as `timed_out`. The other choice is
   to add the outage to each deadline, which would move reservations back.
@@ -38,6 +34,8 @@ The owner has settled these:
   group, and its job starts over.
 - **Is the memory need for each machine, or for the whole job?** For each machine. A machine works
   on one job at a time.
+- **Should a recalled job keep its machines even if it isn't the oldest?** There's one reservation.
+  Only the strict order during a recall, below, protects a second recalled job.
 
 ## Rules that must always hold
 1. My job never starts until every one of its machines has accepted the same attempt.
@@ -52,10 +50,15 @@ The owner has settled these:
 8. A calculation that fails while all its machines stay in contact ends as `failed`, and never runs
    again.
 9. Nothing that another researcher is told depends on my job's task.
+10. When an older job fails or times out, no younger job pushes back the start that was reserved for
+    mine.
 
 ## Other rules
 - Jobs are served in the order they were submitted. Any job can hold the reservation, whatever its
   size, and only one does at a time.
+- While the job with the reservation is failing, or is waiting for started members to stop, younger
+  jobs are offered strictly in order. The first one that's failing or can't be offered holds up the
+  rest, unless the known machines could never run it.
 - A job's time limit counts from its start. The schedule books its machines for 40 seconds more,
   which is the time to accept and to stop.
 - A reservation moves back only if a machine is lost or comes back with less memory, or an older job

@@ -109,7 +109,8 @@ src/state.stet):
   ended stays as it ended, and no job is replaced, or removed before it ends.
 - If enough machines were due to be free for a job's reserved start, they still are, and that start
   doesn't move back except to the present. The exceptions are that an older job gets an offer or the
-  reservation, or that a large enough machine is forgotten or comes back too small.
+  reservation, or that a large enough machine is forgotten or comes back too small. If the older job
+  only has the reservation while it's failing or its members stop, the machines stay due in time.
 
 About each request (src/gangs.stet):
 - `ACCEPT`, `DECLINE`, `DONE`, `FAILED` and `STOPPED` are taken exactly when the server is waiting
@@ -126,8 +127,10 @@ About each scheduling pass, given which connections have ended and who is still 
 - The oldest queued job that the machines could run is reserved the first time at which enough are
   due to be free, unless an older job was offered in that pass. With every gap filled, they still
   are.
+- While the job with the reservation is failing or its members are stopping, a younger job that could
+  have started by some time still can, unless a job older than itself was offered in that pass.
 - No job is left waiting that idle workers could take, unless it might keep them past an older job's
-  reserved start, or its last attempt is still stopping.
+  reserved start, its last attempt is still stopping, or an older job holds it up during a recall.
 
 About one job (src/job.stet):
 - It starts exactly when the last member of its current attempt accepts, and it's complete exactly
@@ -135,8 +138,9 @@ About one job (src/job.stet):
   attempt changes nothing.
 
 About one run of the planner (src/planner.stet), for the machines and the queue that it's given:
-- A job is placed exactly when it fits on what the older jobs have left. That includes a long job on
-  machines that the reservation can spare.
+- A job is placed exactly when it fits on what the older jobs have left, and isn't held up. That
+  includes a long job on machines that the reservation can spare. It's held up if the job with the
+  reservation can't start yet, and one between the two is left waiting that the machines could run.
 - The reservation goes to the oldest job that's left waiting, among those that the machines could
   ever run. Its start couldn't have been earlier if no gap had been filled.
 

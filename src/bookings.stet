@@ -48,8 +48,8 @@ pub spec fn State.reserves_by(self, id: JobId, time: Moment, before: State, now:
     or any older: JobId {
       older < id
         and ((@reservations.row(older) is not none
-          and @is_queued(older)
-          and (not @is_being_stopped(older) or @can_start_by(job.order.need, time, now)))
+            and @is_queued(older)
+            and (not @is_being_stopped(older) or @can_start_by(job.order.need, time, now)))
           or @jobs.row(older)?.attempt != before.jobs.row(older)?.attempt)
     }
 }
@@ -86,13 +86,14 @@ pub spec fn State.keeps_machines(self, before: State, need: Need) -> Bool {
 }
 
 // **No needless wait.** No job is left waiting that could be offered to idle workers now, unless
-// it might keep them past an older job's reserved start.
+// it might keep them past an older job's reserved start, or an older job holds it up.
 pub spec fn State.leaves_no_gap(self, now: Moment) -> Bool {
   every id: JobId {
     if @jobs.row(id) is some(job)
         and job.phase is :waiting
         and not @is_being_stopped(id)
-        and not @might_delay(id, job.order.need, now) {
+        and not @might_delay(id, job.order.need, now)
+        and not @is_held_up(id) {
       not any names: List<Name> { @are_idle_for(names, job.order.need, now) }
     }
   }
@@ -103,6 +104,29 @@ pub spec fn State.might_delay(self, id: JobId, need: Need, now: Moment) -> Bool 
     older < id
       and @reservations.row(older) is some(reserved)
       and reserved.start < held_until(need, now)
+  }
+}
+
+// The job with the reservation is being stopped, and one between that and this is still queued,
+// though the machines could run it.
+pub spec fn State.is_held_up(self, id: JobId) -> Bool {
+  any holder: JobId {
+    @reservations.row(holder) is not none and @is_being_stopped(holder) and any older: JobId {
+      holder < older < id
+        and @is_queued(older)
+        and @jobs.row(older) is some(job)
+        and @could_ever_run(job.order.need)
+    }
+  }
+}
+
+pub spec fn State.could_ever_run(self, need: Need) -> Bool {
+  any names: List<Name> { @are_enough_for(names, need) }
+}
+
+pub spec fn State.are_enough_for(self, names: [Name], need: Need) -> Bool {
+  names.size >= need.machines and names.all_distinct(name => name) and every name in names {
+    @workers.row(name) is some(worker) and worker.memory >= need.memory
   }
 }
 

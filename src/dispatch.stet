@@ -105,6 +105,22 @@ pub fn make_offers(edit state: State, now: Moment) {
     planner_counts_idle(machines, state, workers, need, now)
   }
 
+  // The offers don't change which jobs are being stopped, or which the machines could run.
+  prove every id: JobId {
+    state.is_being_stopped(id) == (old state).is_being_stopped(id)
+  }
+
+  prove every need: Need {
+    if (old state).is_consistent() and planner.large_enough(machines, need) >= need.machines {
+      state.could_ever_run(need)
+    }
+  } by {
+    prove state.are_enough_for(
+      names_where(workers, machines, machine => machine.memory >= need.memory),
+      need,
+    )
+  }
+
   state.set_reservation(
     reservation.map(reserved => (backlog.waiting[reserved.position], reserved.start))
   )
@@ -116,6 +132,24 @@ pub fn make_offers(edit state: State, now: Moment) {
         and reserved.position < position
         and reserved.start < timing.held_until(need, now) {
       state.might_delay(id, need, now)
+    }
+  }
+
+  prove every position, id in backlog.waiting {
+    if (old state).is_consistent()
+        and planner.is_held_up(machines, backlog.requests, position, reservation) {
+      state.is_held_up(id)
+    }
+  }
+
+  // If no offer was made, every job that could start by some time still can.
+  prove every need: Need {
+    every time: Moment {
+      if (old state).is_consistent()
+          and (every machine in machines { machine.grant is none })
+          and (old state).can_start_by(need, time, now) {
+        state.can_start_by(need, time, now)
+      }
     }
   }
 }

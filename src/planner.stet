@@ -1,6 +1,9 @@
 // Decides which waiting jobs to offer now, and to which machines. Jobs are taken oldest first. The
 // first that can't start gets a reservation, and younger ones may then only fill the gap before it,
 // or use machines that it can spare. This is known as EASY backfilling.
+//
+// A job whose members are still stopping may only have the reservation for a moment, and the next
+// job would then want its machines back. So behind such a job, none may pass another.
 must only panic explicitly
 
 import ./order { Mebibytes, Need }
@@ -36,17 +39,24 @@ pub fn plan(edit machines: List<Machine>, queue: [Request], now: Moment) -> Rese
   claim every i, machine in machines { Machine { ..machine, grant: none } == (old machines)[i] }
   claim every machine in machines { has_sound_grant(machine, queue, now) }
 
-  // **No needless wait.** A job is placed exactly when it fits on what the older jobs have left.
+  // **No needless wait.** A job is placed exactly when it fits on what the older jobs have left,
+  // and none of them holds it up.
   claim every position, request in queue {
-    (granted(machines, position) > 0) == fits_in_turn(machines, position, request, result, now)
+    (granted(machines, position) > 0)
+      == (fits_in_turn(machines, position, request, result, now)
+        and not is_held_up(machines, queue, position, result))
   }
 
-  // So too few machines are left for a job that waits, unless it might delay the reservation.
+  // So too few machines are left for a job that waits, unless it might delay the reservation or is
+  // held up.
   claim every position, request in queue {
     spec might_delay = result is some(reserved)
       and reserved.position < position
       and reserved.start < held_until(request.need, now)
-    if request.can_start and granted(machines, position) == 0 and not might_delay {
+    if request.can_start
+        and granted(machines, position) == 0
+        and not might_delay
+        and not is_held_up(machines, queue, position, result) {
       left_for(machines, request.need) < request.need.machines
     }
   }
@@ -84,6 +94,17 @@ pub fn plan(edit machines: List<Machine>, queue: [Request], now: Moment) -> Rese
     }
   }
 
+  // If that older job can't start yet, nothing at all is placed.
+  claim every position, request in queue {
+    if result is some(reserved)
+        and reserved.position < position
+        and not queue[reserved.position].can_start
+        and large_enough(machines, request.need) >= request.need.machines
+        and every earlier in 0..=position { granted(machines, earlier) == 0 } {
+      every machine in machines { machine.grant is none }
+    }
+  }
+
   var reservation: Reservation? = none
   for position, request in queue {
     invariant machines.size == (old machines).size
@@ -107,6 +128,7 @@ pub fn plan(edit machines: List<Machine>, queue: [Request], now: Moment) -> Rese
       }
     }
 
+    invariant not is_held_up(machines, queue, position, reservation)
     invariant if reservation is some(reserved) {
       0 <= reserved.position < position
         and reserved.need == queue[reserved.position].need
@@ -122,7 +144,9 @@ pub fn plan(edit machines: List<Machine>, queue: [Request], now: Moment) -> Rese
     prove at_turn(before, position) == before
     prove every turn in 0..=position { at_turn(machines, turn) == at_turn(before, turn) }
     if is_placed { continue }
-    if reservation is none and earliest_start(machines, need) is some(start) {
+    if reservation is some(reserved) {
+      if not queue[reserved.position].can_start and could_ever_run(machines, need) { break }
+    } else if earliest_start(machines, need) is some(start) {
       reservation = Reservation { position, need, start }
     }
   }
@@ -221,6 +245,10 @@ fn spare(machines: [Machine], reserved: Reservation) -> Int {
   max(reliable - reserved.need.machines, 0)
 }
 
+fn could_ever_run(machines: [Machine], need: Need) -> Bool {
+  machines.count(machine => machine.memory >= need.memory) >= need.machines
+}
+
 // Returns none if too few machines have enough memory.
 fn earliest_start(machines: [Machine], need: Need) -> Moment? {
   claim (result is none)
@@ -235,7 +263,7 @@ fn earliest_start(machines: [Machine], need: Need) -> Moment? {
       < need.machines
   }
 
-  if machines.count(machine => machine.memory >= need.memory) < need.machines { return none }
+  if not could_ever_run(machines, need) { return none }
   suitable = machines.filter(machine => machine.memory >= need.memory)
   nth_earliest(suitable.map(machine => machine.booked_until()), need.machines)
 }
@@ -342,7 +370,24 @@ pub spec fn is_ready(machine: Machine, reserved: Reservation) -> Bool {
 // The job has its machines, or could never have them.
 spec fn is_settled(machines: [Machine], position: Int, request: Request) -> Bool {
   granted(machines, position) == request.need.machines
-    or machines.count(machine => machine.memory >= request.need.memory) < request.need.machines
+    or large_enough(machines, request.need) < request.need.machines
+}
+
+pub spec fn large_enough(machines: [Machine], need: Need) -> Int {
+  machines.count(machine => machine.memory >= need.memory)
+}
+
+// The job with the reservation can't start yet, and one between that and this is left waiting.
+pub spec fn is_held_up(
+  machines: [Machine],
+  queue: [Request],
+  position: Int,
+  reservation: Reservation?,
+) -> Bool {
+  reserved = reservation else return false
+  queue.get(reserved.position)?.can_start == false and any earlier, request in queue {
+    reserved.position < earlier < position and not is_settled(machines, earlier, request)
+  }
 }
 
 spec fn is_kept(machines: [Machine], reserved: Reservation) -> Bool {

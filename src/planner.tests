@@ -50,6 +50,15 @@ test "a job that can't start yet keeps its machines" {
   expect planned([idle(), idle(), idle()], [held, job(1, 9), job(1, 9)]) == "1--, 0 in 0"
 }
 
+test "behind a job that can't start yet, the first that's left waiting holds up the rest" {
+  machines: List<Machine> = [busy(30s), idle(), idle(), idle()]
+  held = Request { ..job(1, 9), can_start: false }
+  expect planned(machines, [held, job(1, 9), job(4, 9), job(1, 9)]) == "-1--, 0 in 0"
+  expect planned(machines, [held, held, job(1, 9)]) == "----, 0 in 0"
+  expect planned(machines, [held, job(5, 9), job(1, 9, 64), job(1, 9)]) == "-3--, 0 in 0"
+  expect planned([busy(100s), idle()], [job(2, 9), held, job(1, 9)]) == "-2, 0 in 100"
+}
+
 test "a doubtful machine can't stand in for a sound one" {
   doubtful = Machine { ..busy(20s), is_doubtful: true }
   expect planned([doubtful, busy(20s), idle()], [job(2, 9), job(1, 999)]) == "---, 0 in 20"
@@ -60,7 +69,7 @@ test "a doubtful machine can't stand in for a sound one" {
 
 type Small = Int where 1 <= it <= 3
 data SmallMachine { memory: Small, busy_for: Small? }
-data SmallJob { machines: Small, memory: Small, minutes: Small }
+data SmallJob { machines: Small, memory: Small, minutes: Small, is_stopping: Bool }
 
 // The first second at which enough machines are free, or none if that never comes.
 fn model_start(machines: [Machine], need: Need) -> Int? {
@@ -95,7 +104,7 @@ fn model_can_place(machines: [Machine], need: Need, oldest: Need?) -> Bool {
   false
 }
 
-test "a job is placed exactly when some choice of machines doesn't delay the oldest" (
+test "a job that isn't held up is placed exactly when some choice doesn't delay the oldest" (
   pool: [SmallMachine; 5],
   jobs: List<SmallJob>,
 ) {
@@ -103,10 +112,14 @@ test "a job is placed exactly when some choice of machines doesn't delay the old
     if machine.busy_for is some(n) { busy(80s * n, machine.memory) } else { idle(machine.memory) }
   })
 
-  queue = jobs.map(small => job(small.machines, 60 * small.minutes, small.memory))
+  queue = jobs.map(small => Request {
+    ..job(small.machines, 60 * small.minutes, small.memory),
+    can_start: not small.is_stopping,
+  })
+
   reservation = plan(edit machines, queue, now)
 
-  var oldest: Need? = none
+  var oldest: Need? = none, is_strict = false, is_blocked = false
   for position, request in queue {
     before = machines.map(machine => {
       is_older = machine.grant is some(grant) and grant.position < position
@@ -114,10 +127,15 @@ test "a job is placed exactly when some choice of machines doesn't delay the old
     })
 
     was_placed = machines.any(machine => machine.grant?.position == position)
-    expect was_placed == model_can_place(before, request.need, oldest)
+    is_its_turn = request.can_start and not is_blocked
+    expect was_placed == (is_its_turn and model_can_place(before, request.need, oldest))
 
-    if not was_placed and oldest is none and model_start(before, request.need) is some(second) {
+    if was_placed { continue }
+    second = model_start(before, request.need) else continue
+    if is_strict { is_blocked = true }
+    if oldest is none {
       oldest = request.need
+      is_strict = not request.can_start
       expect reservation == Reservation { position, need: request.need, start: now + 1s * second }
     }
   }
