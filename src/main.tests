@@ -42,6 +42,8 @@ fn field(id: Int, key: Str) -> Text {
   ""
 }
 
+fn moment(text: Str) -> Moment { time.parse(text) else panic("it isn't a time") }
+
 fn sign_in(connection: Str, researcher: Str = "ann") {
   expect send(connection, "RESEARCHER {researcher}-0123456789abcdef") == "OK"
 }
@@ -690,8 +692,11 @@ test "a lost member doesn't give away the machines that were reserved for the ne
     for worker in ["a", "c", "d"] { expect receive(worker) == "" }
 
     expect send("b", greet_as("b", 65_536)) == "OK\nRECALL 1 1 disappeared"
-    expect send("b", "STOPPED 1 1").starts_with("OK")
-    expect field(1, "attempt") == "2" and field(3, "attempt") == "0"
+    expect send("b", "STOPPED 1 1") == "OK"
+    accept_all(["a", "c"], "1 2")
+    expect moment(field(2, "reserved")) == moment(field(1, "deadline")) + 30s
+    keep_alive_until(["a", "b", "c", "d"], checkpoint(), 15)
+    expect field(3, "attempt") == "0"
   })
 }
 
@@ -713,14 +718,73 @@ test "after a restart, a younger job doesn't take a machine from the second reca
     for connection in ["ann", "a", "b", "c", "d"] { close(connection) }
     restart()
 
+    recall = checkpoint()
     sign_in("ann")
     members: List<(Str, Int)> = [("a", 1), ("c", 2), ("b", 1), ("d", 2)]
     for (worker, id) in members {
       expect send(worker, greet_as(worker, 65_536)) == "OK\nRECALL {id} 1 disappeared"
     }
 
-    for (worker, id) in members { expect send(worker, "STOPPED {id} 1").starts_with("OK") }
-    expect field(1, "attempt") == "2" and field(2, "attempt") == "2" and field(3, "attempt") == "0"
+    for (worker, id) in members { expect send(worker, "STOPPED {id} 1") == "OK" }
+    keep_alive_until([], recall, 8)
+    for (worker, _) in members { expect receive(worker) == "" }
+
+    keep_alive_until([], recall, 12)
+    accept_all(["a", "b"], "1 2")
+    accept_all(["c", "d"], "2 2")
+    expect field(3, "attempt") == "0"
+  })
+}
+
+// ## Machines that crash
+
+// Closes a worker's connection and signs it in again. Returns when that was, to within a second.
+fn crash(worker: Str, attempt: Str) -> scenarios.Checkpoint {
+  loss = checkpoint()
+  close(worker)
+  expect send(worker, greet_as(worker, 65_536)) == "OK\nRECALL {attempt} disappeared"
+  loss
+}
+
+// How many whole seconds after `loss` the worker's rest ends, as WORKERS shows it.
+fn rest_of(worker: Str, loss: scenarios.Checkpoint) -> Int? {
+  listing = send("ann", "WORKERS")
+  line = try listing.lines().first_where(line => line.starts_with("worker={worker} "))
+  until = try line.cut_text("rests_until=").1
+  (moment(until).ms() - loss.at) / 1_000
+}
+
+test "a member that crashes after it has started rests, and a sound machine takes its place" {
+  with_four_machines(() => {
+    loss = crash("a", "1 1")
+    expect send("a", "STOPPED 1 1") == "OK"
+    offer = "OFFER 1 2 2 32768 86400 migrate"
+    expect send("b", "STOPPED 1 1") == "RECALL 1 1 disappeared\nOK\n{offer}"
+    expect receive("c") == offer
+    expect rest_of("a", loss) == 10 and rest_of("b", loss) is none
+  })
+}
+
+test "a member's rest doubles with each crash in a row, until it finishes a job" {
+  with_server(() => {
+    sign_in("ann")
+    for worker in ["a", "b"] { expect send(worker, greet_as(worker, 65_536)) == "OK" }
+    expect send("ann", "SUBMIT north-sea 2 32768 86400 migrate") == "OK 1"
+    accept_all(["a", "b"], "1 1")
+    for (attempt, rest) in [(1, 10), (2, 20)] {
+      loss = crash("a", "1 {attempt}")
+      for worker in ["a", "b"] { expect send(worker, "STOPPED 1 {attempt}").ends_with("OK") }
+      keep_alive_until(["a", "b"], loss, rest - 1)
+      expect field(1, "state") == "waiting"
+      keep_alive_until([], loss, rest + 2)
+      accept_all(["b", "a"], "1 {attempt + 1}")
+    }
+
+    for worker in ["a", "b"] { expect send(worker, "DONE 1 3") == "OK" }
+    expect send("ann", "SUBMIT gulf 2 32768 86400 migrate") == "OK 2"
+    accept_all(["a", "b"], "2 1")
+    loss = crash("a", "2 1")
+    expect rest_of("a", loss) == 10
   })
 }
 
