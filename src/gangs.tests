@@ -503,19 +503,66 @@ test "a worker that keeps declining a filler doesn't rest past the reserved star
   }
 }
 
-// What becomes of an offer to a and b. With `undermined`, a accepts it and b declines.
-type Response = declined | withdrawn | ignored | crashed | undermined | completed
+// What an offer does to a's run of misses. After a recall, a is only booked for 30 seconds.
+type Verdict = missed | missed_after_recall | kept | never_asked
+
+// What becomes of an offer to a and b, once that many of them have accepted it, a first.
+table Response         | acceptances: Int | verdict: Verdict {
+  declined             | 0                | :missed
+  withdrawn            | 1                | :missed
+  ignored              | 0                | :missed
+  crashed              | 0                | :missed
+  crashed_ready        | 1                | :missed
+  crashed_running      | 2                | :missed
+  crashed_twice        | 2                | :missed
+  restarted            | 2                | :missed
+  crashed_undermined   | 1                | :missed_after_recall
+  crashed_failing      | 2                | :missed_after_recall
+  crashed_canceled     | 2                | :missed_after_recall
+  crashed_before_asked | 0                | :never_asked
+  undermined           | 1                | :kept
+  completed            | 2                | :kept
+  crashed_done         | 2                | :kept
+  crashed_failed       | 2                | :kept
+  crashed_stopped      | 2                | :kept
+  dropped              | 2                | :kept
+}
+
+fn World.sign_in_again(edit self, name: Name) {
+  @step_count += 1
+  @join(name, 1)
+}
 
 fn World.respond(edit self, response: Response, assignment: Assignment) {
-  if response is :withdrawn | :undermined | :completed { @accept("a", assignment) }
+  members: List<Name> = ["a", "b"]
+  for name in members[..response.acceptances] { @accept(name, assignment) }
   match response {
     :declined | :withdrawn =>
       expect @change((state, now) => decline(edit state, "a", assignment, now))
-    :ignored => @now = @now + 10s
-    :crashed => @join("a", 1)
-    :undermined => expect @change((state, now) => decline(edit state, "b", assignment, now))
-    :completed => for name in ["b", "a", "b"] { @obey(name) }
+    :undermined | :crashed_undermined | :crashed_before_asked =>
+      expect @change((state, now) => decline(edit state, "b", assignment, now))
+    :crashed_canceled | :crashed_stopped | :dropped =>
+      expect @change((state, now) => cancel(edit state, "ann", assignment.job, now))
+    :crashed_failing => @report_failure("b", assignment)
+    :crashed_failed => @report_failure("a", assignment)
+    :completed | :crashed_done => @confirm("a", assignment)
+    :crashed_twice => @sign_in_again("a")
+    :restarted => for name in reverse members {
+      :connected(session) = @state.worker(name).link else panic("it's away")
+      @departures.push(Departure { name, session })
+    }
+    :ignored | :crashed | :crashed_ready | :crashed_running => {}
   }
+
+  if response is :crashed_stopped { @obey("a") }
+  if response is :ignored { @now = @now + 10s }
+  if response is :dropped { @now = @now + 30s }
+  if response is :ignored | :dropped | :restarted { @make_pass() }
+  if response is :dropped | :restarted {
+    for name in members { @sign_in_again(name) }
+  }
+
+  if response.name.starts_with("crashed") { @sign_in_again("a") }
 }
 
 test "a worker's rest doubles with each offer in a row that it lets down" (
@@ -529,10 +576,18 @@ test "a worker's rest doubles with each offer in a row that it lets down" (
     world.make_pass()
     :offered(assignment) = world.state.worker("a").duty else panic("there was no offer")
     world.respond(response, assignment)
-    if response is :ignored { world.make_pass() }
 
-    rest = if response is :undermined | :completed { 0s } else { min(max(rest * 2, 10s), 1h) }
-    expect max(world.state.worker("a").rests_until, world.now) == world.now + rest
+    doubled = min(max(rest * 2, 10s), 1h)
+    (next_rest, wait) = match response.verdict {
+      :missed => (doubled, doubled)
+      :missed_after_recall => (doubled, min(doubled, 30s))
+      :kept => (0s, 0s)
+      :never_asked => (rest, 0s)
+    }
+
+    rest = next_rest
+    expect max(world.state.worker("a").rests_until, world.now) == world.now + wait
+    expect world.state.worker("a").is_doubtful() == (rest > 0s)
 
     for name in ["a", "b"] { world.obey(name) }
     world.now = world.now + 1h
