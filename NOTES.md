@@ -5,10 +5,6 @@
   takes 30 seconds to notice, and a time limit ends a job at once, as the owner asked. So a power
   cut in a job's last 30 seconds ends it as `timed_out`, despite rule 5. For a short filler, that's
   its whole run. The other choice is to wait for the recalled members first, as a failure does.
-- **Should a machine that keeps disappearing after it accepts be used last?** Only missed offers
-  count against a worker. One that crashes at each start and comes back is picked again, so its job
-  can restart for good while sound machines are idle. The other choice is to count that as a miss,
-  which would also rest machines after a restart of the server or a job that crashes them.
 - **Should time limits pause while the server can't save?** They don't. If `DONE` gets `ERR down`
   until the limit has passed, a job that finished in time ends as `timed_out`. The other choice is
   to add the outage to each deadline, which would move reservations back.
@@ -77,6 +73,10 @@ The owner has settled these:
 - A worker that declines an offer, ignores it or disappears before answering gets no offer for 10
   seconds. That doubles each time in a row, up to an hour, but never outlasts the time that the
   missed job had booked it for.
+- A member that disappears after accepting, and before its `DONE`, `FAILED` or `STOPPED`, has missed
+  that offer too, once for each attempt, as if it had never accepted. That holds after a recall, and
+  for a restart of the server, but not for being dropped. Its rest never outlasts the time that it
+  was booked for when it disappeared.
 - A worker that disappears still counts toward a reservation for 5 minutes, so younger jobs can't
   take the oldest job's machines during a restart. Then it's forgotten.
 - A worker that's away, or that missed its last offer, never makes another machine count as spare.

@@ -65,6 +65,7 @@ pub fn join(edit state: State, name: Name, memory: Mebibytes, session: Str, now:
   if not state.workers.has(name) { return state.add_worker(name, Worker(memory, session)) }
 
   // No pass may have noticed yet that its last connection ended.
+  void_acceptance(edit state, name, now)
   disappear(edit state, name, now)
   state.edit_worker(name, worker => worker.reconnect(memory, session))
   if delays_older_job(state, state.worker(name), now) {
@@ -133,9 +134,8 @@ pub fn decline(edit state: State, name: Name, assignment: Assignment, now: Momen
 
   if state.workers.get(name)?.duty != :offered(assignment) { fail Refusal.stale }
   job = state.job(assignment.job)
-  has_accepted = job.gang() is some(gang) and not gang.awaited.has(name)
   state.edit_worker(name, worker => {
-    if has_accepted { worker.withdraw_acceptance() }
+    if job.is_ready(name) { worker.withdraw_acceptance() }
     worker.release()
   })
 
@@ -316,16 +316,27 @@ fn note_departures(edit state: State, departures: [Departure], now: Moment) {
     state.is_consistent() and has_noted(departures, old state, state, now)
   }
 
+  // This comes first, since one member's recall would shorten the booking, and so the rest, of
+  // another that was lost with it.
+  for departure in departures {
+    invariant if (old state).is_consistent() { state.keeps_bookings(old state, now) }
+    invariant only_rests_change(old state, state)
+
+    if is_current(state, departure) { void_acceptance(edit state, departure.name, now) }
+  }
+
   for at, departure in departures {
     invariant if (old state).is_consistent() { state.is_consistent() }
     invariant if (old state).is_consistent() { state.keeps_bookings(old state, now) }
     invariant if (old state).is_consistent() { has_noted(departures[..at], old state, state, now) }
 
-    // The worker may have come back on a new connection since.
-    if state.workers.get(departure.name) is some(worker) and worker.has_session(departure.session) {
-      disappear(edit state, departure.name, now)
-    }
+    if is_current(state, departure) { disappear(edit state, departure.name, now) }
   }
+}
+
+// The worker may have come back on a new connection since.
+fn is_current(state: State, departure: Departure) -> Bool {
+  state.workers.get(departure.name) is some(worker) and worker.has_session(departure.session)
 }
 
 fn expire_all(edit state: State, now: Moment) {
@@ -430,6 +441,32 @@ fn give_up_if_late(
     finish_stopping(edit state, name, stopping.assignment, now)
     if worker.link is :connected(_) { state.edit_worker(name, overdue => overdue.disconnect(now)) }
   }
+}
+
+// A member that disappears between its acceptance and its last word has missed the offer after all.
+fn void_acceptance(edit state: State, name: Name, now: Moment) {
+  claim if (old state).is_consistent() { succeeds and state.keeps_bookings(old state, now) }
+  claim only_rests_change(old state, state)
+
+  worker = state.worker(name)
+  if worker.last_rest > 0s { return }  // It hasn't accepted since its last miss.
+  booked_until = match worker.duty {
+    :idle => return
+    :offered(assignment) | :running(assignment, _, _) => {
+      job = state.job(assignment.job)
+      if job.phase is :offered(_) and not job.is_ready(name) { return }
+      job.held_until() else panic("a worker's job has machines")
+    }
+    :stopping(stopping) => {
+      if not stopping.had_started and not stopping.was_ready { return }
+      stopping.booked_until else stopping.stop_by
+    }
+  }
+
+  state.edit_worker(name, member => {
+    member.withdraw_acceptance()
+    member.note_miss(now, booked_until)
+  })
 }
 
 // A member that had started is recalled with the rest, since it may still be running.
@@ -547,7 +584,7 @@ fn recall_gang(edit state: State, id: JobId, recall: Recall, now: Moment) {
       and every name: Name {
         state.workers.row(name)
           == if earlier.gang() is some(gang) and gang.members.has(name) {
-            recalled((old state).workers.row(name), id, earlier, recall, now)
+            recalled(old state, name, id, earlier, recall, now)
           } else {
             (old state).workers.row(name)
           }
@@ -563,7 +600,7 @@ fn recall_gang(edit state: State, id: JobId, recall: Recall, now: Moment) {
     invariant every other: Name {
       state.workers.row(other)
         == if gang.members[..at].has(other) {
-          recalled((old state).workers.row(other), id, before, recall, now)
+          recalled(old state, other, id, before, recall, now)
         } else {
           (old state).workers.row(other)
         }
@@ -571,7 +608,11 @@ fn recall_gang(edit state: State, id: JobId, recall: Recall, now: Moment) {
 
     // A member that confirmed long ago may have been forgotten since.
     if not state.workers.has(name) { continue }
-    state.edit_worker(name, worker => worker.recall(assignment, recall.cause, now, held_until))
+    is_ready = before.is_ready(name)
+    state.edit_worker(
+      name,
+      worker => worker.recall(assignment, recall.cause, is_ready, now, held_until),
+    )
   }
 }
 

@@ -77,6 +77,11 @@ pub fn Job.gang(self) -> read Gang? {
   }
 }
 
+// Whether this member has accepted, and is waiting for the start.
+pub fn Job.is_ready(self, member: Name) -> Bool {
+  @phase is :offered(gang) and not gang.awaited.has(member)
+}
+
 // The latest that this attempt can keep its machines.
 pub fn Job.held_until(self) -> Moment? {
   match @phase {

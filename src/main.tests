@@ -391,9 +391,9 @@ test "a confirmation of an attempt that's recalled doesn't count for the next" {
     close("b")
     wait(1s)
     expect send("b", greet_as("b")) == "OK\nRECALL 1 1 disappeared"
-    expect send("b", "STOPPED 1 1") == "OK\nOFFER 1 2 2 1 60 x"
-    expect send("a", "ACCEPT 1 2") == "OFFER 1 2 2 1 60 x\nOK"
-    expect send("b", "ACCEPT 1 2") == "OK\nSTART 1 2 1 a"
+    expect send("b", "STOPPED 1 1") == "OK"
+    wait(10s)
+    accept_all(["a", "b"], "1 2")
     expect send("b", "DONE 1 2") == "OK"
     expect field(1, "state") == "running" and field(1, "awaited") == "a"
   })
@@ -481,7 +481,8 @@ test "a job is queued again if a member's connection closes just after another r
     expect standing(1) == "waiting disappeared b"
 
     expect send("b", greet_as("b", 65_536)).starts_with("OK\nRECALL 1 1 ")
-    expect send("b", "STOPPED 1 1") == "OK\nOFFER 1 2 2 32768 86400 migrate"
+    expect send("b", "STOPPED 1 1") == "OK"
+    for worker in ["a", "c"] { expect receive(worker) == "OFFER 1 2 2 32768 86400 migrate" }
   })
 }
 
@@ -495,7 +496,8 @@ test "a job is queued again if the server restarts just after a member reported 
     sign_in("ann")
     for worker in ["a", "c"] { expect send(worker, greet_as(worker, 65_536)) == "OK" }
     expect send("b", greet_as("b", 65_536)).starts_with("OK\nRECALL 1 1 ")
-    expect send("b", "STOPPED 1 1") == "OK\nOFFER 1 2 2 32768 86400 migrate"
+    expect send("b", "STOPPED 1 1") == "OK"
+    for worker in ["a", "c"] { expect receive(worker) == "OFFER 1 2 2 32768 86400 migrate" }
     expect standing(1) == "offered disappeared b"
   })
 }
@@ -592,7 +594,8 @@ test "a member that's lost after its job's time limit still has 30 seconds to st
     keep_alive_until(["a", "c"], checkpoint(), 28)
     expect standing(1) == "waiting disappeared b"
     expect send("b", greet_as("b")) == "OK\nRECALL 1 1 disappeared"
-    expect send("b", "STOPPED 1 1") == "OK\nOFFER 1 2 2 1 60 x"
+    expect send("b", "STOPPED 1 1") == "OK"
+    for worker in ["a", "c"] { expect receive(worker) == "OFFER 1 2 2 1 60 x" }
   })
 }
 

@@ -77,7 +77,10 @@ test "a change that gives up an attempt without recalling its gang is refused" {
     draft.cancel_at(1, 0)
     if is_recalled {
       now = Moment.epoch()
-      draft.edit_worker("a", worker => worker.recall(first_attempt, :canceled, now, now + 41s))
+      draft.edit_worker(
+        "a",
+        worker => worker.recall(first_attempt, :canceled, false, now, now + 41s),
+      )
     }
   })
 

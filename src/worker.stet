@@ -20,6 +20,7 @@ pub data Stopping {
   stop_by: Moment,
   booked_until: Moment? = none,   // The time that the schedule uses, if not `stop_by`.
   has_disappeared: Bool = false,  // `stop_by` counts from when it did, and isn't put off again.
+  was_ready: Bool = false,        // It had accepted, but the attempt never started.
 }
 
 // What the worker has been told to do. `leader` is the member whose rank is 0.
@@ -80,7 +81,7 @@ pub fn Worker.offer(edit self, assignment: Assignment, now: Moment) {
 
 pub fn Worker.note_acceptance(edit self) { @forgiven_rest = replace(edit @last_rest, 0s) }
 
-// An acceptance that's taken back doesn't end a run of misses.
+// An acceptance that's taken back or broken doesn't end a run of misses.
 pub fn Worker.withdraw_acceptance(edit self) { @last_rest = @forgiven_rest }
 
 // `held_until` is how long the missed job had booked it for. A longer rest could let a job that was
@@ -105,6 +106,7 @@ pub fn Worker.recall(
   edit self,
   assignment: Assignment,
   cause: Cause,
+  is_ready: Bool,
   now: Moment,
   held_until: Moment,
 ) {
@@ -116,6 +118,7 @@ pub fn Worker.recall(
     stop_by: now + stop_timeout,
     booked_until: min(now + stop_timeout, held_until),
     has_disappeared: @link is :away(_),
+    was_ready: is_ready,
   })
 }
 

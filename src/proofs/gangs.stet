@@ -2,8 +2,15 @@
 part of gangs
 
 // A member that's on the job's current attempt is told to stop it.
-spec fn recalled(member: Worker?, id: JobId, job: Job, recall: Recall, now: Moment) -> Worker? {
-  worker = try member
+spec fn recalled(
+  before: State,
+  name: Name,
+  id: JobId,
+  job: Job,
+  recall: Recall,
+  now: Moment,
+) -> Worker? {
+  worker = try before.workers.row(name)
   assignment = Assignment { job: id, attempt: job.attempt }
   held_until = job.held_until() else return worker
   if worker.assignment() != assignment { return worker }
@@ -14,6 +21,7 @@ spec fn recalled(member: Worker?, id: JobId, job: Job, recall: Recall, now: Mome
     stop_by: now + stop_timeout,
     booked_until: min(now + stop_timeout, held_until),
     has_disappeared: worker.link is :away(_),
+    was_ready: job.is_ready(name),
   }))
 }
 
@@ -26,6 +34,20 @@ spec fn only_rests(before: State, after: State, until: Moment) -> Bool {
         and later.link == earlier.link
         and later.duty == earlier.duty
         and later.rests_until <= max(earlier.rests_until, until)
+    } else {
+      after.workers.row(name) is none
+    }
+  }
+}
+
+// The jobs are as they were, and so is each worker, apart from its rest.
+spec fn only_rests_change(before: State, after: State) -> Bool {
+  (every id: JobId { after.jobs.row(id) == before.jobs.row(id) }) and every name: Name {
+    if before.workers.row(name) is some(earlier) {
+      after.workers.row(name) is some(later)
+        and later.memory == earlier.memory
+        and later.link == earlier.link
+        and later.duty == earlier.duty
     } else {
       after.workers.row(name) is none
     }
