@@ -527,35 +527,43 @@ test "a job fails at once if its other members have all confirmed" {
   })
 }
 
-test "a failing job ends when a member that stays in contact is dropped" {
-  with_north_sea(() => {
+test "a job is queued again if a member dies late in its recall" {
+  with_four_machines(() => {
     report = checkpoint()
     expect send("a", "FAILED 1 1") == "OK"
     expect receive("b") == "RECALL 1 1 failed"
-    keep_alive(["a", "b", "c"], 20)
-    wait(8s)
+    last_line = each(4, 15, 25, 29)
+    keep_alive_until(["a", "c", "d"], report, last_line)
+    expect send("b", "PING") == "OK"
+    keep_alive_until(["a", "c", "d"], report, last_line + 28)
     expect standing(1) == "failing failed a"
-    keep_alive_until([], report, 32)
-    expect receive("b") == "DROPPED"
-    expect standing(1) == "failed failed a"
+    keep_alive_until([], report, last_line + 32)
+    expect standing(1) == "waiting disappeared b"
   })
 }
 
-test "a member that goes quiet after a failure is only dropped if it's heard from again" {
-  with_north_sea(() => {
+test "a member of a failing job is dropped at its first late line, unless that's its STOPPED" {
+  with_four_machines(() => {
     report = checkpoint()
     expect send("a", "FAILED 1 1") == "OK"
     expect receive("b") == "RECALL 1 1 failed"
-    last_line = each(4, 15)
-    keep_alive_until(["a", "c"], report, last_line)
+    keep_alive_until(["a", "c", "d"], report, each(15, 25))
     expect send("b", "PING") == "OK"
-    keep_alive_until(["a", "c"], report, 32)
-    expect standing(1) == "failing failed a"
+    keep_alive_until(["a", "c", "d"], report, 35)
+    expect receive("b") == "" and standing(1) == "failing failed a"
 
-    is_alive = each(true, false)
-    if is_alive { expect send("b", "PING").starts_with("OK") }
-    keep_alive_until(["a", "c"], report, last_line + 32)
-    expect standing(1) == if is_alive { "failed failed a" } else { "waiting disappeared b" }
+    (line, expected) = each(
+      ("PING", "OK\nDROPPED"),
+      ("DONE 1 1", "ERR stale\nDROPPED"),
+      ("STOPPED 1 2", "ERR stale\nDROPPED"),
+      ("STOPPED 1", "ERR bad\nDROPPED"),
+      ("HELLO", "ERR unknown"),
+      ("STOPPED 1 1", "OK"),
+    )
+    expect send("b", line) == expected
+    close("b")
+    wait(2s)
+    expect standing(1) == "failed failed a" and rest_of("b", report) is none
   })
 }
 
