@@ -267,9 +267,8 @@ pub fn advance(edit state: State, departures: [Departure], in_contact: Set<Name>
               } else {
                 later.is_same_attempt(earlier) and later.phase is :ended(:timed_out, _)
               }
-              :failing(names) => later.is_same_attempt(earlier)
-                and later.awaits_just(names, name => not is_slow(old state, name, in_contact, now))
-              :ended(_, _) => later == earlier
+              // Time alone can't tell a slow member from one that has died.
+              :failing(_) | :ended(_, _) => later == earlier
             }
           }
       } else {

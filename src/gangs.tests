@@ -184,9 +184,9 @@ fn World.make_pass(edit self) {
   for (name, worker) in before {
     :stopping(stopping) = worker.duty else continue
     if worker.link is :connected(_) and @state.worker(name).link is :away(_) {
-      // Being dropped only accounts for a member that kept sending lines.
+      // For all that a pass knows, a member that it drops has just died.
       attempt = (stopping.assignment.job, stopping.assignment.attempt)
-      if @left.add((name, attempt.0, attempt.1)) and @quiet.has(name) { @losses.add(attempt) }
+      if @left.add((name, attempt.0, attempt.1)) { @losses.add(attempt) }
     }
   }
 
