@@ -8,13 +8,6 @@
 - **Should time limits pause while the server can't save?** They don't. If `DONE` gets `ERR down`
   until the limit has passed, a job that finished in time ends as `timed_out`. The other choice is
   to add the outage to each deadline, which would move reservations back.
-- **When has a recalled member of a failing job "kept sending lines"?** Its 30 seconds to stop run
-  out before its 30 seconds of silence can, if it dies after the report. So it's only dropped if it
-  has sent a line in the last 12 seconds, which allows for one ping. Otherwise the job stays failing
-  until that member's next line, or until its silence makes it a disappearance. Meanwhile no job can
-  have that machine, as if it were away. A machine that dies in those last 12 seconds, with its
-  recall unanswered, is taken for a slow one, and the job fails, despite rule 7. The other choice is
-  to drop a member only at its first line after the 30 seconds, which can be 10 seconds later.
 
 The owner has settled these:
 - **What if the oldest job needs more machines than the server knows of?** No start can be worked
@@ -69,6 +62,9 @@ The owner has settled these:
   disappears, its job waits 30 seconds from then, once for each member. The schedule still goes by
   the earlier booking. If the member has signed in again and an older job's reserved start is
   waiting for it, it's given up on at that start, because of rule 3.
+- A member of a failing job is only dropped when it sends a line after its 30 seconds to stop. If
+  that line is its `STOPPED`, it has stopped. Any other line gets its reply first. Until then the
+  job stays failing, and no job can have that machine.
 - A failing job's time limit no longer applies. If it's canceled, it still shows `recalled=failed`.
 - A worker that declines an offer, ignores it or disappears before answering gets no offer for 10
   seconds. That doubles each time in a row, up to an hour, but never outlasts the time that the

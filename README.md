@@ -66,9 +66,10 @@ A job's `state` is `waiting`, `offered`, `running`, `failing`, `completed`, `fai
 attempt was given up, and which member caused that.
 
 When a member says `FAILED`, the others that haven't confirmed are recalled, and the job is
-`failing`. It's still open, and keeps its place. It ends as `failed` once each of them has stopped,
-or has kept sending lines and been dropped, and at once if there are none. If one of them disappears
-first, the job is queued again.
+`failing`. It's still open, and keeps its place. It ends as `failed` once each of them has stopped
+or been dropped, and at once if there are none. A member is only dropped when it sends some other
+line than its `STOPPED` after its 30 seconds to stop. If one of them disappears first, the job is
+queued again.
 
 ### Workers
 
@@ -116,13 +117,15 @@ About each request (src/gangs.stet):
 - `ACCEPT`, `DECLINE`, `DONE`, `FAILED` and `STOPPED` are taken exactly when the server is waiting
   for that answer from that worker, and change no other job. The last `ACCEPT` starts the job, the
   last `DONE` completes it, and a failing job fails at its last `STOPPED`.
+- A late line drops its sender exactly when it's stopping an attempt that's failing, and its time to
+  stop is up. That counts as its stop, and changes no other job.
 - `CANCEL` is taken exactly when the job is open and belongs to the researcher who asks.
 - `DECLINE`, `FAILED`, `CANCEL` and signing in again recall the rest of the gang.
 
-About each scheduling pass, given which connections have ended and who is still sending lines:
+About each scheduling pass, given which connections have ended:
 - A job is queued again if it lost a member that it was waiting for, whatever the time, or if its
   offer ran out. Otherwise a running job times out just if its limit has passed, and a failing job
-  only stops waiting for members that are in contact and out of time.
+  is left as it is.
 - When the pass ends an attempt, each member still on it is recalled with 30 seconds to stop.
 - The oldest queued job that the machines could run is reserved the first time at which enough are
   due to be free, unless an older job was offered in that pass. With every gap filled, they still
@@ -190,8 +193,7 @@ These hold even for data from an earlier build:
 
 - **talk**, **researcher_session** and **worker_session** handle connections. **protocol** parses
   lines, and **reports** writes them.
-- **scheduler** is the background task, and **presence** tells it which workers are connected, and
-  which are still sending lines.
+- **scheduler** is the background task, and **presence** tells it which workers are connected.
 - **gangs** carries out each request and each pass, and **dispatch** runs the planner. They never
   wait.
 - **job**, **worker** and **planner** have the rules, and **state** has the stored tables.

@@ -208,9 +208,7 @@ pub fn report_stopped(edit state: State, name: Name, assignment: Assignment, now
     == ((old state).workers.row(name)?.duty is some(:stopping(own))
       and own.assignment == assignment)
   claim if succeeds and (old state).is_consistent() {
-    every id: JobId {
-      has_counted_stops(id, old state, state, other => other == name)
-    }
+    every id: JobId { has_counted_stop(id, old state, state, name) }
   }
 
   some(:stopping(stopping)) = state.workers.get(name)?.duty else fail Refusal.stale
@@ -218,11 +216,38 @@ pub fn report_stopped(edit state: State, name: Name, assignment: Assignment, now
   finish_stopping(edit state, name, assignment, now)
 }
 
+// The attempt that this member of a failing job should have stopped by now, if there is one.
+pub fn overdue_stop(state: State, name: Name, now: Moment) -> Assignment? {
+  some(:stopping(stopping)) = state.workers.get(name)?.duty else return none
+  if now < stopping.stop_by or not state.is_failing(stopping.assignment) { return none }
+  stopping.assignment
+}
+
+// The member has sent a line too late, which shows that it's slow and hasn't died.
+pub fn drop_member(edit state: State, name: Name, now: Moment) {
+  claim if succeeds { keeps_the_rules(old state, state, now) }
+  claim succeeds
+    == ((old state).workers.row(name)?.duty is some(:stopping(own))
+      and now >= own.stop_by
+      and (old state).jobs.row(own.assignment.job) is some(job)
+      and job.phase is :failing(_)
+      and job.attempt == own.assignment.attempt)
+  claim if succeeds and (old state).is_consistent() {
+    every id: JobId { has_counted_stop(id, old state, state, name) }
+  }
+
+  claim if succeeds { state.workers.row(name)?.link == :away(now + 5m) }
+
+  assignment = overdue_stop(state, name, now) else fail Refusal.stale
+  finish_stopping(edit state, name, assignment, now)
+  state.edit_worker(name, worker => worker.disconnect(now))
+}
+
 // ## What time does
 
 // Makes one scheduling pass. Departures come before deadlines, so a job whose time limit passed
 // while the server was down is queued again, and isn't timed out.
-pub fn advance(edit state: State, departures: [Departure], in_contact: Set<Name>, now: Moment) {
+pub fn advance(edit state: State, departures: [Departure], now: Moment) {
   claim if (old state).is_consistent() { succeeds }
   claim if (old state).is_consistent() { state.is_consistent() }
   claim if (old state).is_consistent() { state.is_fair_to_jobs(old state, now) }
@@ -291,7 +316,7 @@ pub fn advance(edit state: State, departures: [Departure], in_contact: Set<Name>
 
   note_departures(edit state, departures, now)
   expire_all(edit state, now)
-  give_up_on_workers(edit state, in_contact, now)
+  give_up_on_workers(edit state, now)
 
   // Nothing so far has made a machine free later, so whatever could start in time still can.
   prove if (old state).is_consistent() { state.keeps_bookings(old state, now) }
@@ -368,76 +393,39 @@ fn expire_all(edit state: State, now: Moment) {
 }
 
 // Forgets the workers that have been away for too long, and drops those that are too slow to stop.
-fn give_up_on_workers(edit state: State, in_contact: Set<Name>, now: Moment) {
-  claim if (old state).is_consistent() { succeeds }
+fn give_up_on_workers(edit state: State, now: Moment) {
   claim if (old state).is_consistent() { state.keeps_bookings(old state, now) }
   claim if (old state).is_consistent() { state.is_consistent() }
-  claim if (old state).is_consistent() {
-    every id: JobId {
-      has_counted_stops(id, old state, state, name => is_slow(old state, name, in_contact, now))
-    }
-  }
-
-  claim if succeeds {
-    every name: Name { is_kept_unless_late(name, old state, state, now) }
-  }
+  claim every name: Name { is_kept_unless_late(name, old state, state, now) }
 
   workers = state.workers.all().to_list()
-  spec var seen = SpecSet<Name>()
   for at, (name, worker) in workers {
-    invariant every other: Name {
-      seen.has(other) == any i in 0..at { workers[i].0 == other }
-    }
-
     invariant if (old state).is_consistent() { state.is_consistent() }
     invariant if (old state).is_consistent() { state.keeps_bookings(old state, now) }
     invariant every other: Name { is_kept_unless_late(other, old state, state, now) }
     invariant every i in at..workers.size { state.workers.row(workers[i].0) == workers[i].1 }
-    invariant if (old state).is_consistent() {
-      every id: JobId {
-        has_counted_stops(
-          id,
-          old state,
-          state,
-          other => is_slow(old state, other, in_contact, now) and seen.has(other),
-        )
-      }
-    }
 
-    give_up_if_late(edit state, name, worker, in_contact, now)
-    spec seen = seen.with_key(name)
+    give_up_if_late(edit state, name, worker, now)
   }
 }
 
-fn give_up_if_late(
-  edit state: State,
-  name: Name,
-  worker: Worker,
-  in_contact: Set<Name>,
-  now: Moment,
-) {
+fn give_up_if_late(edit state: State, name: Name, worker: Worker, now: Moment) {
   proved require state.workers.row(name) == worker
-  claim succeeds and is_kept_unless_late(name, old state, state, now)
+  claim is_kept_unless_late(name, old state, state, now)
   claim every other: Name {
     other == name or state.workers.row(other) == (old state).workers.row(other)
   }
 
   claim if (old state).is_consistent() { state.is_consistent() }
   claim if (old state).is_consistent() { state.keeps_bookings(old state, now) }
-  claim if (old state).is_consistent() {
-    spec is_dropped = is_slow(old state, name, in_contact, now)
-    every id: JobId {
-      has_counted_stops(id, old state, state, other => other == name and is_dropped)
-    }
-  }
 
   if worker.is_forgotten(now) {
     state.forget_worker(name)
   } else if worker.duty is :stopping(stopping)
       and (now >= stopping.stop_by or delays_older_job(state, worker, now)) {
     // To drop a member that has died would fail its job. Its next line or its silence will tell.
-    if state.is_failing(stopping.assignment) and not in_contact.has(name) { return }
-    finish_stopping(edit state, name, stopping.assignment, now)
+    if state.is_failing(stopping.assignment) { return }
+    state.edit_worker(name, overdue => overdue.release())
     if worker.link is :connected(_) { state.edit_worker(name, overdue => overdue.disconnect(now)) }
   }
 }
@@ -513,7 +501,7 @@ fn delays_older_job(state: State, worker: Worker, now: Moment) -> Bool {
     and state.jobs.read(id, job => worker.memory >= job.order.need.memory) == true
 }
 
-// The member has stopped, or has been given up on.
+// The member has stopped, or is being dropped for a late line.
 fn finish_stopping(edit state: State, name: Name, assignment: Assignment, now: Moment) {
   proved require state.workers.row(name)?.duty is some(:stopping(stopping))
     and stopping.assignment == assignment
@@ -521,9 +509,7 @@ fn finish_stopping(edit state: State, name: Name, assignment: Assignment, now: M
   claim if (old state).is_consistent() { state.is_consistent() }
   claim succeeds
   claim if (old state).is_consistent() {
-    every id: JobId {
-      has_counted_stops(id, old state, state, other => other == name)
-    }
+    every id: JobId { has_counted_stop(id, old state, state, name) }
   }
 
   claim state.jobs.differs_only_at(old state.jobs, assignment.job)
@@ -637,17 +623,12 @@ spec fn is_recalled_from(id: JobId, before: State, after: State, name: Name, now
     and stopping.stop_by == now + 30s
 }
 
-// If the job was failing, it no longer waits for these workers. Any other job is as it was.
-spec fn has_counted_stops(
-  id: JobId,
-  before: State,
-  after: State,
-  has_stopped: fn(Name) -> Bool,
-) -> Bool {
+// If the job was failing, it no longer waits for this worker. Any other job is as it was.
+spec fn has_counted_stop(id: JobId, before: State, after: State, name: Name) -> Bool {
   earlier = before.jobs.row(id) else return after.jobs.row(id) is none
   later = after.jobs.row(id) else return false
   :failing(names) = earlier.phase else return later == earlier
-  later.is_same_attempt(earlier) and later.awaits_just(names, name => not has_stopped(name))
+  later.is_same_attempt(earlier) and later.awaits_just(names, other => other != name)
 }
 
 // If the job depended on one of these workers, it's waiting again. Otherwise it's as it was.
@@ -674,11 +655,4 @@ spec fn loses_member(state: State, job: Job, departures: [Departure]) -> Bool {
 spec fn departs(state: State, name: Name, departures: [Departure]) -> Bool {
   some(:connected(session)) = state.workers.row(name)?.link else return false
   any departure in departures { departure.name == name and departure.session == session }
-}
-
-// It's still sending lines, but its time to stop has run out.
-spec fn is_slow(state: State, name: Name, in_contact: Set<Name>, now: Moment) -> Bool {
-  in_contact.has(name)
-    and state.workers.row(name)?.duty is some(:stopping(stopping))
-    and now >= stopping.stop_by
 }

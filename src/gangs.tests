@@ -16,13 +16,12 @@ type World {
   after_last_pass: State = State.new(),
   now: Moment = Moment.from_seconds(1_800_000_000),
   departures: List<Departure> = [],
-  quiet: Set<Name> = Set(),  // These have stopped sending lines, and may or may not have died.
   memory: Map<Name, Mebibytes> = Map(),  // What each worker last signed in with.
   accepted: Set<Said> = Set(),
   confirmed: Set<Said> = Set(),
   left: Set<Said> = Set(),  // It confirmed, reported failure, stopped, was dropped or disappeared.
   gangs: Map<(JobId, Int), List<Name>> = Map(),  // Who was offered each attempt.
-  failures: Set<(JobId, Int)> = Set(),  // The attempts that a member said had failed.
+  failures: Map<(JobId, Int), Moment> = Map(),  // When a member said that each attempt had failed.
   losses: Set<(JobId, Int)> = Set(),  // Those with a member that disappeared before it had left.
   may_run_until: Map<Said, Moment> = Map(),  // It started, and isn't known to have stopped.
   away_since: Map<Name, Moment> = Map(),  // When a pass found it gone or dropped it.
@@ -56,7 +55,6 @@ fn World.submit(edit self, need: Need) {
 fn World.join(edit self, name: Name, memory: Mebibytes) {
   session = "{@step_count}"
   @memory[name] = memory
-  @quiet.swap_remove(name)
   @away_since.swap_remove(name)
   @note_disappearance(name)
   expect @change((state, now) => join(edit state, name, memory, session, now))
@@ -78,7 +76,7 @@ fn World.confirm(edit self, name: Name, assignment: Assignment) {
 
 fn World.report_failure(edit self, name: Name, assignment: Assignment) {
   if @change((state, now) => report_failure(edit state, name, assignment, now)) {
-    @failures.add((assignment.job, assignment.attempt))
+    @failures[(assignment.job, assignment.attempt)] = @now
     @note_stop(name, assignment)
   }
 }
@@ -87,6 +85,21 @@ fn World.report_stopped(edit self, name: Name, assignment: Assignment) -> Bool {
   is_taken = @change((state, now) => report_stopped(edit state, name, assignment, now))
   if is_taken { @note_stop(name, assignment) }
   is_taken
+}
+
+// A line gets a worker dropped just if a failing job has been waiting 30 seconds for it to stop.
+fn World.ping(edit self, name: Name) {
+  var overdue: Said? = none
+  for (id, attempt), since in @failures {
+    is_awaited = @gangs[(id, attempt)].has(name) and not @left.has((name, id, attempt))
+    is_failing = not @losses.has((id, attempt)) and @state.job(id).phase is not :ended(_, _)
+    if is_awaited and is_failing and @now >= since + 30s { overdue = (name, id, attempt) }
+  }
+
+  expect @change((state, now) => drop_member(edit state, name, now)) == (overdue is not none)
+  dropped = overdue else return
+  @left.add(dropped)
+  @away_since[name] = @now
 }
 
 fn World.note_stop(edit self, name: Name, assignment: Assignment) {
@@ -148,6 +161,7 @@ fn World.take_random_step(edit self, edit rng: random.Rng) {
     14..=16 => @now = @now + 1s * rng.below(12)
     17 => @now = @now + 1s * rng.below(100)
     18..=20 => @obey(name)
+    21 => @ping(name)
     else => if not is_running { @obey(name) }
   }
 }
@@ -165,7 +179,7 @@ fn World.take_closing_step(edit self, assignment: Assignment, edit rng: random.R
     6..=8 => @confirm(name, assignment)
     9..=14 => _ = @report_stopped(name, assignment)
     15..=24 => @report_failure(name, assignment)
-    25..=28 => if not @quiet.add(name) { @quiet.swap_remove(name) }
+    25..=28 => @ping(name)
     else => @now = @now + 1s * rng.below(15)
   }
 }
@@ -179,8 +193,7 @@ fn World.make_pass(edit self) {
   }
 
   before = @state.workers.all().to_list()
-  in_contact = Set.of(before.map(((name, _)) => name)).difference(@quiet)
-  expect @change((state, now) => advance(edit state, departures, in_contact, now))
+  expect @change((state, now) => advance(edit state, departures, now))
   for (name, worker) in before {
     :stopping(stopping) = worker.duty else continue
     if worker.link is :connected(_) and @state.worker(name).link is :away(_) {
@@ -231,7 +244,7 @@ fn World.check_failures(self) {
     }
   }
 
-  for (id, attempt) in @failures {
+  for (id, attempt), _ in @failures {
     job = @state.job(id)
     if job.phase is :ended(:canceled, _) and job.attempt == attempt { continue }
     is_queued_again = job.phase is :waiting or job.attempt > attempt

@@ -1,11 +1,10 @@
 // Which workers have a connection open. This is kept in memory, so it's right even when the disk
 // fails, and it's empty after a restart. The scheduler brings the stored workers into line with it.
 import ./order { Name }
-import ./timing { quiet_after }
 
-pub shared port Presence = Sessions { enter, leave, is_open, note_line, in_contact }
+pub shared port Presence = Sessions { enter, leave, is_open }
 
-pub type Sessions { by_name: Map<Text, Text> = Map(), last_line: Map<Name, MonotonicTime> = Map() }
+pub type Sessions { by_name: Map<Text, Text> = Map() }
 
 pub fn Sessions.new() -> Sessions { Sessions {} }
 
@@ -29,29 +28,11 @@ pub fn Sessions.leave(edit self, name: Name, session: Str) {
     @by_name.get(other) == if other == name and was == session { none } else { was }
   }
 
-  if not @is_open(name, session) { return }
-  @by_name.swap_remove(name)
-  @last_line.swap_remove(name)
+  if @is_open(name, session) { @by_name.swap_remove(name) }
 }
 
 pub fn Sessions.is_open(self, name: Name, session: Str) -> Bool {
   claim result == (@by_name.get(name) == session)
 
   @by_name.get(name) is some(current) and current == session
-}
-
-pub fn Sessions.note_line(edit self, name: Name, now: MonotonicTime) { @last_line[name] = now }
-
-// The workers that are still sending lines.
-pub fn Sessions.in_contact(self, now: MonotonicTime) -> Set<Name> {
-  claim every name: Name {
-    result.has(name) == (@last_line.get(name) is some(at) and now - at <= 12s)
-  }
-
-  var names = Set<Name>()
-  for name, at in @last_line {
-    if now - at <= quiet_after { names.add(name) }
-  }
-
-  names
 }

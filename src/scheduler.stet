@@ -52,10 +52,9 @@ pub fn run() {
 
 fn make_pass() {
   departures = find_departures()
-  in_contact = Presence.in_contact(Clock.monotonic())
   save((state, tx) => {
     tx.allow_when_full()
-    gangs.advance(edit state, departures, in_contact, tx.now)
+    gangs.advance(edit state, departures, tx.now)
   }) catch _ {}  // `save` has logged why, and the next pass will try again.
 }
 

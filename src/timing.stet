@@ -5,9 +5,6 @@ pub const accept_timeout = 10s   // for every member to accept an offer
 pub const stop_timeout = 30s     // for a member to stop after a recall
 pub const silence_timeout = 30s  // for any line, before the worker counts as having disappeared
 
-// An agent pings every 10 seconds, so one that's silent for longer than this may have died.
-pub const quiet_after = 12s
-
 // How long the schedule still counts on a worker that has disappeared. Without this, a restart of
 // the server or of one agent would let younger jobs take the machines that a big job is waiting
 // for.

@@ -45,7 +45,7 @@ pub fn serve(edit connection: listener.Connection, name: Name, memory: Mebibytes
     connection.mark_idle()
     line = connection.read_line_or(protocol.max_line_size, change.key, () => change.is_due())
       else continue
-    Presence.note_line(name, Clock.monotonic())
+    drop_if_late(name, line)
     reply = respond(name, protocol.parse_worker_request(line)) catch refusal {
       if refusal is :unknown { fail refusal }
       "ERR {refusal.name}"
@@ -64,6 +64,18 @@ fn duty_of(state: State, session: Session) -> Duty? {
 fn news_for(state: State, session: Session, told: Duty) -> (Duty, Text?)? {
   duty = try duty_of(state, session)
   (duty, if duty == told { none } else { reports.notice(state, duty) })
+}
+
+// A member of a failing job is dropped at its first line after its time to stop, unless that's its
+// STOPPED. The line still gets its reply. If the drop can't be saved, the next line tries again.
+fn drop_if_late(name: Name, line: [u8]) {
+  assignment = gangs.overdue_stop(database.state(), name, Clock.now()) else return
+  has_stopped = (protocol.parse_worker_request(line) == :answer(:stopped, assignment)) catch _ {
+    false
+  }
+
+  if has_stopped { return }
+  scheduler.save_and_schedule((state, now) => gangs.drop_member(edit state, name, now)) catch _ {}
 }
 
 fn respond(name: Name, request: WorkerRequest) -> Text {
