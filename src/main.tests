@@ -399,20 +399,21 @@ test "a confirmation of an attempt that's recalled doesn't count for the next" {
   })
 }
 
-test "a job ends at its time limit, and a member that won't stop is dropped" {
+test "a job is recalled at its time limit, and ends when a member that won't stop is dropped" {
   with_offer(() => {
     accept_all(["a", "b"], "1 1")
     keep_alive(["a", "b"], 50)
     wait(11s)
     for worker in ["a", "b"] { expect receive(worker) == "RECALL 1 1 timed_out" }
-    expect field(1, "state") == "timed_out"
+    expect field(1, "state") == "failing"
 
     expect send("a", "STOPPED 1 1") == "OK"
     keep_alive(["a", "b"], 20)
     wait(10s)
-    reply = write_bytes("b", "", 1s)
-    expect reply.bytes() == "DROPPED\n" and reply.is_closed()
+    reply = write_bytes("b", "PING\n", 1s)
+    expect reply.bytes() == "OK\nDROPPED\n" and reply.is_closed()
     expect send("a", "PING") == "OK"
+    expect standing(1) == "timed_out timed_out a"
   })
 }
 
@@ -796,6 +797,63 @@ test "a member's rest doubles with each crash in a row, until it finishes a job"
     accept_all(["a", "b"], "2 1")
     loss = crash("a", "2 1")
     expect rest_of("a", loss) == 10
+  })
+}
+
+// ## Time limits
+
+// Job 1 has 20 seconds, and has just started on a and b. a has confirmed, and c and d are idle.
+fn with_quick_job(scenario: fn(scenarios.Checkpoint)) {
+  with_server(() => {
+    sign_in("ann")
+    for worker in ["a", "b", "c", "d"] { expect send(worker, greet_as(worker, 65_536)) == "OK" }
+    expect send("ann", "SUBMIT quick 2 32768 20 stack") == "OK 1"
+    accept_all(["a", "b"], "1 1")
+    began = checkpoint()
+    expect send("a", "DONE 1 1") == "OK"
+    scenario(began)
+  })
+}
+
+test "a job is queued again if a member died just before its time limit" {
+  with_quick_job(began => {
+    keep_alive_until(["a", "c", "d"], began, 22)
+    expect standing(1) == "failing timed_out b"
+    keep_alive_until(["a", "c", "d"], began, 32)
+    expect standing(1) == "waiting disappeared b"
+
+    keep_alive_until(["a", "c", "d"], began, 57)
+    expect receive("a") == "" and receive("c") == ""
+    keep_alive_until([], began, 63)
+    for worker in ["a", "c"] { expect receive(worker) == "OFFER 1 2 2 32768 20 stack" }
+  })
+}
+
+test "a job that overruns ends once its members have stopped, or at once if it's canceled" {
+  with_quick_job(began => {
+    keep_alive_until(["a", "b", "c", "d"], began, 19)
+    keep_alive_until([], began, 22)
+    expect receive("b") == "RECALL 1 1 timed_out"
+    expect send("b", "DONE 1 1") == "ERR stale"
+    (connection, line, outcome) =
+      each(("b", "STOPPED 1 1", "timed_out"), ("ann", "CANCEL 1", "canceled"))
+    expect send(connection, line) == "OK"
+    expect standing(1) == "{outcome} timed_out b"
+
+    close("b")
+    keep_alive(["a", "c", "d"], 70)
+    expect standing(1) == "{outcome} timed_out b" and field(1, "attempt") == "1"
+  })
+}
+
+test "a time limit doesn't give away the machines that were reserved for the next job" {
+  with_quick_job(began => {
+    submit_big_and_week()
+    keep_alive_until(["a", "b", "c", "d"], began, 19)
+    keep_alive_until([], began, 22)
+    expect standing(1) == "failing timed_out b" and field(1, "reserved") != ""
+    for worker in ["a", "c", "d"] { expect receive(worker) == "" }
+    expect send("b", "STOPPED 1 1") == "RECALL 1 1 timed_out\nOK\nOFFER 2 1 4 32768 3600 invert"
   })
 }
 
