@@ -53,12 +53,13 @@ pub spec fn State.has_sound_duty(self, name: Name, worker: Worker) -> Bool {
       and job.phase is :running(gang)
       and gang.awaited.has(name)
 
-    // While it may still be running its job, that job has no other attempt.
+    // While it may still be running its job, or may have died, that job has no other attempt, and
+    // only its owner can end it.
     :stopping(stopping) => {
       if stopping.cause is :failed and stopping.has_disappeared { return false }
       if not stopping.had_started { return stopping.cause is not :failed }
       match @jobs.row(stopping.assignment.job)?.phase {
-        some(:offered(_) | :running(_) | :ended(:failed, _)) => false
+        some(:offered(_) | :running(_) | :ended(:failed | :timed_out, _)) => false
         some(:failing(names)) => names.has(name)
         some(:waiting | :ended(_, _)) | none => true
       }
@@ -85,9 +86,9 @@ spec fn State.is_fair_to(self, id: JobId, earlier: Job, before: State, now: Mome
   later = @jobs.row(id) else return earlier.phase is :ended(_, _)
   if later.owner != earlier.owner or later.order != earlier.order { return false }
 
-  // A member that's cut off before its time is up gets the job queued again.
+  // A member that's cut off before its time to stop is up gets the job queued again.
   if any name in earlier.depends_on() {
-    @cuts_off(name, before) and before.has_time_left(name, earlier, now)
+    @cuts_off(name, before) and before.has_time_left(name, now)
   } {
     return later.is_queued_again(earlier)
   }
@@ -107,9 +108,8 @@ spec fn State.cuts_off(self, name: Name, before: State) -> Bool {
   @workers.row(name)?.link != before.workers.row(name)?.link
 }
 
-// Once its time is up, it's the server that may end a member's connection.
-spec fn State.has_time_left(self, name: Name, job: Job, now: Moment) -> Bool {
-  if job.phase is :running(gang) { return now < gang.deadline }
+// Once its time to stop is up, it's the server that may end a member's connection.
+spec fn State.has_time_left(self, name: Name, now: Moment) -> Bool {
   some(:stopping(stopping)) = @workers.row(name)?.duty else return true
   now < stopping.stop_by
 }

@@ -2,6 +2,7 @@
 // the rules in NOTES.md are checked against that record after every step.
 import random
 import server/saved_state
+import ./job { Outcome }
 import ./order { Need, Order, Task }
 import ./reports
 
@@ -10,6 +11,9 @@ const time_limits: List<order.Seconds> = [1, 20, 100, 500]
 
 // A worker's name, a job and an attempt.
 type Said = (Name, JobId, Int)
+
+// A member said that an attempt had failed, or a pass found it past its time limit.
+type Failure { outcome: Outcome, at: Moment }
 
 type World {
   state: State = State.new(),
@@ -21,7 +25,7 @@ type World {
   confirmed: Set<Said> = Set(),
   left: Set<Said> = Set(),  // It confirmed, reported failure, stopped, was dropped or disappeared.
   gangs: Map<(JobId, Int), List<Name>> = Map(),  // Who was offered each attempt.
-  failures: Map<(JobId, Int), Moment> = Map(),  // When a member said that each attempt had failed.
+  failures: Map<(JobId, Int), Failure> = Map(),
   losses: Set<(JobId, Int)> = Set(),  // Those with a member that disappeared before it had left.
   may_run_until: Map<Said, Moment> = Map(),  // It started, and isn't known to have stopped.
   away_since: Map<Name, Moment> = Map(),  // When a pass found it gone or dropped it.
@@ -76,7 +80,7 @@ fn World.confirm(edit self, name: Name, assignment: Assignment) {
 
 fn World.report_failure(edit self, name: Name, assignment: Assignment) {
   if @change((state, now) => report_failure(edit state, name, assignment, now)) {
-    @failures[(assignment.job, assignment.attempt)] = @now
+    @failures[(assignment.job, assignment.attempt)] = Failure { outcome: :failed, at: @now }
     @note_stop(name, assignment)
   }
 }
@@ -90,10 +94,10 @@ fn World.report_stopped(edit self, name: Name, assignment: Assignment) -> Bool {
 // A line gets a worker dropped just if a failing job has been waiting 30 seconds for it to stop.
 fn World.ping(edit self, name: Name) {
   var overdue: Said? = none
-  for (id, attempt), since in @failures {
+  for (id, attempt), failure in @failures {
     is_awaited = @gangs[(id, attempt)].has(name) and not @left.has((name, id, attempt))
     is_failing = not @losses.has((id, attempt)) and @state.job(id).phase is not :ended(_, _)
-    if is_awaited and is_failing and @now >= since + 30s { overdue = (name, id, attempt) }
+    if is_awaited and is_failing and @now >= failure.at + 30s { overdue = (name, id, attempt) }
   }
 
   expect @change((state, now) => drop_member(edit state, name, now)) == (overdue is not none)
@@ -192,6 +196,12 @@ fn World.make_pass(edit self) {
     }
   }
 
+  for (id, job) in @state.jobs.all().to_list() {
+    if job.phase is :running(gang) and @now >= gang.deadline {
+      @failures[(id, job.attempt)] = Failure { outcome: :timed_out, at: @now }
+    }
+  }
+
   before = @state.workers.all().to_list()
   expect @change((state, now) => advance(edit state, departures, now))
   for (name, worker) in before {
@@ -236,15 +246,17 @@ fn World.check_job(self, id: JobId, job: Job) {
   }
 }
 
-// A job ends as failed just when its calculation failed and none of its machines was lost.
+// A job ends as failed or timed out just when that's what its calculation did, and none of its
+// machines was lost.
 fn World.check_failures(self) {
   for (id, job) in @state.jobs.all().to_list() {
-    if job.phase is :ended(:failed, _) {
-      expect @failures.has((id, job.attempt)) and not @losses.has((id, job.attempt))
+    if job.phase is :ended(outcome, _) and outcome is :failed | :timed_out {
+      expect @failures.get((id, job.attempt))?.outcome == outcome
+      expect not @losses.has((id, job.attempt))
     }
   }
 
-  for (id, attempt), _ in @failures {
+  for (id, attempt), failure in @failures {
     job = @state.job(id)
     if job.phase is :ended(:canceled, _) and job.attempt == attempt { continue }
     is_queued_again = job.phase is :waiting or job.attempt > attempt
@@ -252,7 +264,7 @@ fn World.check_failures(self) {
 
     gang = @gangs.get((id, attempt)) else panic("it was never offered")
     if not is_queued_again and gang.all(name => @left.has((name, id, attempt))) {
-      expect job.phase is :ended(:failed, _)
+      expect job.phase is :ended(outcome, _) and outcome == failure.outcome
     }
   }
 }
