@@ -1,10 +1,6 @@
 # Notes
 
 ## Open questions about the spec
-- **Should a job be queued again if a member dies silently just before its time limit?** Silence
-  takes 30 seconds to notice, and a time limit ends a job at once, as the owner asked. So a power
-  cut in a job's last 30 seconds ends it as `timed_out`, despite rule 5. For a short filler, that's
-  its whole run. The other choice is to wait for the recalled members first, as a failure does.
 - **Should time limits pause while the server can't save?** They don't. If `DONE` gets `ERR down`
   until the limit has passed, a job that finished in time ends as `timed_out`. The other choice is
   to add the outage to each deadline, which would move reservations back.
@@ -16,7 +12,7 @@ The owner has settled these:
   claim again, but it waits for the jobs that began meanwhile.
 - **What if a job runs past its time limit, or a member says that the calculation failed?** The
   group is recalled and the job ends. It isn't queued again, since it would most likely do the same.
-  But a failure waits for the recalled members, in case one of them has died (rules 7 and 8).
+  But it first waits for the recalled members, in case one of them has died (rules 7, 8, 11 and 12).
 - **How often is a job queued again?** Without limit. A job that crashes its machines keeps coming
   back until its owner cancels it.
 - **Is a lost connection a disappearance?** Yes, at once. So restarting the server recalls every
@@ -41,6 +37,10 @@ The owner has settled these:
 9. Nothing that another researcher is told depends on my job's task.
 10. When an older job fails or times out, no younger job pushes back the start that was reserved for
     mine.
+11. If a member disappears before it has confirmed, reported failure, stopped or been dropped, my job
+    is queued again in its old place, unless I've canceled it.
+12. A job that overruns while all its machines stay in contact ends as `timed_out`, and never runs
+    again.
 
 ## Other rules
 - Jobs are served in the order they were submitted. Any job can hold the reservation, whatever its
@@ -65,7 +65,8 @@ The owner has settled these:
 - A member of a failing job is only dropped when it sends a line after its 30 seconds to stop. If
   that line is its `STOPPED`, it has stopped. Any other line gets its reply first. Until then the
   job stays failing, and no job can have that machine.
-- A failing job's time limit no longer applies. If it's canceled, it still shows `recalled=failed`.
+- A failing job's time limit no longer applies. If it's canceled, it ends at once, and still shows
+  `recalled=failed` or `recalled=timed_out`.
 - A worker that declines an offer, ignores it or disappears before answering gets no offer for 10
   seconds. That doubles each time in a row, up to an hour, but never outlasts the time that the
   missed job had booked it for.

@@ -71,6 +71,9 @@ or been dropped, and at once if there are none. A member is only dropped when it
 line than its `STOPPED` after its 30 seconds to stop. If one of them disappears first, the job is
 queued again.
 
+At its time limit, the members that haven't confirmed are recalled, and the job is `failing` in the
+same way, except that it ends as `timed_out`.
+
 ### Workers
 
 An agent signs in with `WORKER token name memory`, and stays connected. Between replies, the server
@@ -101,13 +104,14 @@ src/state.stet):
 - A job is offered to exactly as many different workers as it asked for. Until it confirms or the
   attempt ends, each of them is connected, has enough memory and has no other job.
 - A worker only runs an attempt that has started, and none is left on an attempt that's over.
-- A job that had started isn't offered again, and doesn't end as failed, until each recalled member
-  has stopped or been given up on.
+- A job that had started isn't offered again, and doesn't end as failed or timed out, until each
+  recalled member has stopped or been given up on.
 - If a member is recorded as cut off before it has confirmed, reported failure or stopped, its job
-  is queued again in its old place. That leaves out a member whose time to run or to stop is already
-  up, which the claims about a pass cover.
-- A failing job is never queued again while its recalled members all stay connected. A job that has
-  ended stays as it ended, and no job is replaced, or removed before it ends.
+  is queued again in its old place. That leaves out a member whose time to stop is already up,
+  which the claims about a pass, a sign-in and a late line cover.
+- A failing job is never queued again while its recalled members all stay connected. Unless it's
+  canceled, it ends as failed or timed out, whichever it was recalled for. A job that has ended
+  stays as it ended, and no job is replaced, or removed before it ends.
 - If enough machines were due to be free for a job's reserved start, they still are, and that start
   doesn't move back except to the present. The exceptions are that an older job gets an offer or the
   reservation, or that a large enough machine is forgotten or comes back too small. If the older job
@@ -116,7 +120,7 @@ src/state.stet):
 About each request (src/gangs.stet):
 - `ACCEPT`, `DECLINE`, `DONE`, `FAILED` and `STOPPED` are taken exactly when the server is waiting
   for that answer from that worker, and change no other job. The last `ACCEPT` starts the job, the
-  last `DONE` completes it, and a failing job fails at its last `STOPPED`.
+  last `DONE` completes it, and a failing job ends at its last `STOPPED`.
 - A late line drops its sender exactly when it's stopping an attempt that's failing, and its time to
   stop is up. That counts as its stop, and changes no other job.
 - `CANCEL` is taken exactly when the job is open and belongs to the researcher who asks.
@@ -124,8 +128,8 @@ About each request (src/gangs.stet):
 
 About each scheduling pass, given which connections have ended:
 - A job is queued again if it lost a member that it was waiting for, whatever the time, or if its
-  offer ran out. Otherwise a running job times out just if its limit has passed, and a failing job
-  is left as it is.
+  offer ran out. Otherwise a running job is recalled for `timed_out` just if its limit has passed,
+  and is then failing. A job that was already failing is left as it is.
 - When the pass ends an attempt, each member still on it is recalled with 30 seconds to stop.
 - The oldest queued job that the machines could run is reserved the first time at which enough are
   due to be free, unless an older job was offered in that pass. With every gap filled, they still
@@ -155,8 +159,7 @@ About privacy (src/reports.stet):
 - They start from an empty queue. Nothing checks that data from an earlier build meets them.
 - They're about changes that finish. One that panics saves nothing, and it's only tested that none
   does.
-- A member is only lost once its connection ends, which takes 30 seconds if it dies silently. Its
-  job may time out or fail first, as the open questions in NOTES.md describe.
+- A member is only lost once its connection ends, which takes 30 seconds if it dies silently.
 - The times to accept and to stop begin just before the change is saved, so a disk that stalls uses
   them up before the workers have been told.
 - "Due to be free" goes by the declared time limits. A worker that's away, or late in stopping,

@@ -27,7 +27,8 @@ pub spec fn State.has_its_members(self, id: JobId, job: Job) -> Bool {
         and worker.link is :connected(_)
         and worker.duty is :stopping(stopping)
         and stopping.assignment == current
-        and stopping.cause is :failed
+        and stopping.cause is :failed | :timed_out
+        and job.last_recall?.cause == stopping.cause
         and stopping.had_started
     }
     :waiting | :ended(_, _) => true
@@ -56,8 +57,8 @@ pub spec fn State.has_sound_duty(self, name: Name, worker: Worker) -> Bool {
     // While it may still be running its job, or may have died, that job has no other attempt, and
     // only its owner can end it.
     :stopping(stopping) => {
-      if stopping.cause is :failed and stopping.has_disappeared { return false }
-      if not stopping.had_started { return stopping.cause is not :failed }
+      if stopping.cause is :failed | :timed_out and stopping.has_disappeared { return false }
+      if not stopping.had_started { return stopping.cause is not :failed | :timed_out }
       match @jobs.row(stopping.assignment.job)?.phase {
         some(:offered(_) | :running(_) | :ended(:failed | :timed_out, _)) => false
         some(:failing(names)) => names.has(name)
@@ -94,10 +95,12 @@ spec fn State.is_fair_to(self, id: JobId, earlier: Job, before: State, now: Mome
   }
 
   match earlier.phase {
-    // While its members all stay connected, a failing job can only go on failing, or end.
+    // While its members all stay connected, a failing job can only go on failing, or end. Unless
+    // it's canceled, that's in the way that it was recalled for.
     :failing(names) => (any name in names { @cuts_off(name, before) })
       or (later.attempt == earlier.attempt
-        and later.phase is :failing(_) | :ended(:failed | :canceled, _))
+        and later.last_recall == earlier.last_recall
+        and (later.phase is :failing(_) | :ended(:canceled, _) or later.has_ended_as_recalled()))
     :ended(_, _) => later == earlier
     :waiting | :offered(_) | :running(_) => true
   }

@@ -186,6 +186,7 @@ pub fn report_failure(edit state: State, name: Name, assignment: Assignment, now
   claim if succeeds {
     (old state).jobs.row(assignment.job)?.phase is some(:running(gang))
       and state.jobs.row(assignment.job) is some(job)
+      and job.last_recall?.cause == :failed
       and job.awaits_just(gang.awaited, other => other != name)
   }
 
@@ -290,7 +291,7 @@ pub fn advance(edit state: State, departures: [Departure], now: Moment) {
               :running(gang) => if now < gang.deadline {
                 later == earlier
               } else {
-                later.is_same_attempt(earlier) and later.phase is :ended(:timed_out, _)
+                later.is_same_attempt(earlier) and later.is_timing_out(earlier)
               }
               // Time alone can't tell a slow member from one that has died.
               :failing(_) | :ended(_, _) => later == earlier
@@ -423,7 +424,7 @@ fn give_up_if_late(edit state: State, name: Name, worker: Worker, now: Moment) {
     state.forget_worker(name)
   } else if worker.duty is :stopping(stopping)
       and (now >= stopping.stop_by or delays_older_job(state, worker, now)) {
-    // To drop a member that has died would fail its job. Its next line or its silence will tell.
+    // To drop a member that has died would end its job. Its next line or its silence will tell.
     if state.is_failing(stopping.assignment) { return }
     state.edit_worker(name, overdue => overdue.release())
     if worker.link is :connected(_) { state.edit_worker(name, overdue => overdue.disconnect(now)) }
@@ -467,7 +468,7 @@ fn disappear(edit state: State, name: Name, now: Moment) {
   state.edit_worker(name, worker => worker.disconnect(now))
 
   // It may never have heard its recall, so a job that will run again has to wait for it afresh. Its
-  // death may also be what another member reported as a failure.
+  // death may also be why the job failed or ran out of time.
   if state.worker(name).duty is :stopping(stopping)
       and stopping.had_started
       and not stopping.has_disappeared
@@ -628,7 +629,9 @@ spec fn has_counted_stop(id: JobId, before: State, after: State, name: Name) -> 
   earlier = before.jobs.row(id) else return after.jobs.row(id) is none
   later = after.jobs.row(id) else return false
   :failing(names) = earlier.phase else return later == earlier
-  later.is_same_attempt(earlier) and later.awaits_just(names, other => other != name)
+  later.is_same_attempt(earlier)
+    and later.last_recall == earlier.last_recall
+    and later.awaits_just(names, other => other != name)
 }
 
 // If the job depended on one of these workers, it's waiting again. Otherwise it's as it was.

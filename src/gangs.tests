@@ -398,7 +398,12 @@ test "the oldest job is offered by its reserved start, however long the fillers 
     for (name, _) in machines { world.drag_out(name) }
     world.make_pass()
     if promise is some((id, start)) and world.state.job(id).attempt == 0 {
-      expect world.now < start
+      // An older job that has overrun comes first, until its members have stopped.
+      is_behind = world.state.reservations.all().keys().any(holder => {
+        holder < id and world.state.jobs.get(holder)?.phase is some(:failing(_))
+      })
+
+      expect world.now < start or is_behind
     } else {
       promise = world.state.reservations.all().to_list().first().map(((id, it)) => (id, it.start))
     }

@@ -2,8 +2,8 @@
 //
 //     waiting -> offered -> running -> ended
 //
-// A recall takes it back to waiting, or ends it. If a member reports failure, the job is failing
-// until the others have stopped, since the cause may be that one of them has died.
+// A recall takes it back to waiting, or ends it. If a member reports failure or time runs out, the
+// job is failing until its members have stopped, since the cause may be that one of them has died.
 must only panic explicitly
 
 import server/store
@@ -41,8 +41,8 @@ pub type Job {
   pub readonly owner: Text,
   pub readonly order: Order,
   pub readonly phase: Phase = :waiting,
-  pub readonly attempt: Int = 0,  // The number of the latest offer, counting from 1.
-  pub readonly last_recall: Recall? = none,
+  pub readonly attempt: Int = 0,             // The number of the latest offer, counting from 1.
+  pub readonly last_recall: Recall? = none,  // While it's failing, this says how it will end.
 }
   claim every method { @owner == old @owner and @order == old @order }
   claim every method {
@@ -57,10 +57,12 @@ pub type Job {
     if @phase is :ended(:completed, _) { old @phase is :ended(:completed, _) }
   }
 
-  // A job only fails when a failure is reported or a member stops, and a failing job is only queued
-  // again by a recall.
+  // A job only fails or times out when it's recalled or a member stops, and a failing job is only
+  // queued again by a recall.
   claim every method except [recall, note_stopped] {
-    if @phase is :ended(:failed, _) or old @phase is :failing(_) { @phase == old @phase }
+    if @phase is :ended(:failed | :timed_out, _) or old @phase is :failing(_) {
+      @phase == old @phase
+    }
   }
 
   // Each offer has a number of its own, so an answer to one never counts for another.
@@ -160,9 +162,10 @@ pub fn Job.confirm(edit self, worker: Name, attempt: Int, now: Moment) {
 
 // Gives up the current attempt, if there is one, along with all the answers to it.
 pub fn Job.recall(edit self, recall: Recall, now: Moment) {
-  require recall.cause is not :failed or @phase is :running(_)
+  require recall.cause is not :failed | :timed_out or @phase is :running(_)
   claim fails == (old @phase is :ended(_, _))
-  claim @phase is :waiting | :ended(_, _) or (recall.cause is :failed and @phase is :failing(_))
+  claim @phase is :waiting | :ended(_, _)
+    or (recall.cause is :failed | :timed_out and @phase is :failing(_))
 
   // A job is never lost because a worker failed to accept it or disappeared.
   claim if succeeds and recall.cause is :declined | :unanswered | :disappeared {
@@ -180,13 +183,20 @@ pub fn Job.recall(edit self, recall: Recall, now: Moment) {
 
   claim if succeeds and recall.cause is not :failed { @phase is not :ended(:failed, _) }
 
+  // A time limit waits for every member that hasn't confirmed.
+  claim if succeeds and recall.cause is :timed_out and old @phase is :running(gang) {
+    @phase == :failing(gang.awaited)
+  }
+
   if @phase is :ended(_, _) { fail Refusal.ended }
   if @gang() is not none or (@phase is :failing(_) and recall.cause is :disappeared) {
     @last_recall = recall
   }
 
   @phase = if recall.cause is :failed and @phase is :running(gang) {
-    failing_until_stopped(gang.awaited.filter(name => recall.member != name), now)
+    @failing_until_stopped(gang.awaited.filter(name => recall.member != name), now)
+  } else if recall.cause is :timed_out and @phase is :running(gang) {
+    :failing(gang.awaited)
   } else if recall.cause.outcome is some(outcome) {
     :ended(outcome, now)
   } else {
@@ -198,21 +208,22 @@ pub fn Job.recall(edit self, recall: Recall, now: Moment) {
 pub fn Job.note_stopped(edit self, worker: Name, now: Moment) {
   require @phase is :failing(_)
 
-  // The job ends as failed exactly when the last of them is accounted for.
+  // The job ends exactly when the last of them is accounted for.
   claim if old @phase is :failing(before) {
     if every name in before { name == worker } {
-      @phase is :ended(:failed, _)
+      @has_ended_as_recalled()
     } else {
       @phase == :failing(before.filter(name => name != worker))
     }
   }
 
   :failing(stopping) = @phase else panic("it's required to be failing")
-  @phase = failing_until_stopped(stopping.filter(name => name != worker), now)
+  @phase = @failing_until_stopped(stopping.filter(name => name != worker), now)
 }
 
-fn failing_until_stopped(stopping: List<Name>, now: Moment) -> Phase {
-  if stopping.is_empty() { :ended(:failed, now) } else { :failing(stopping) }
+fn Job.failing_until_stopped(self, stopping: List<Name>, now: Moment) -> Phase {
+  if not stopping.is_empty() { return :failing(stopping) }
+  :ended(@last_recall?.cause.outcome else panic("a job is failing because of its last recall"), now)
 }
 
 fn Job.check_awaits(self, gang: Gang, worker: Name, attempt: Int, now: Moment) {
@@ -248,20 +259,33 @@ pub spec fn Job.follows_recall(self, before: Job, recall: Recall) -> Bool {
   match recall.cause {
     :declined | :unanswered | :disappeared =>
       @phase is :waiting and (before.phase is not :waiting or self == before)
-    :timed_out => @phase is :ended(:timed_out, _)
+    :timed_out => @is_timing_out(before)
     :canceled => @phase is :ended(:canceled, _)
-    :failed =>
-      before.phase is :running(gang) and @awaits_just(gang.awaited, name => recall.member != name)
+      and (before.gang() is not none or @last_recall == before.last_recall)
+    :failed => before.phase is :running(gang)
+      and @last_recall == recall
+      and @awaits_just(gang.awaited, name => recall.member != name)
   }
 }
 
-// It's failing until those of `names` that are left have stopped, or has failed if there are none.
+// It's failing because of its time limit, until each member that hadn't confirmed has stopped.
+pub spec fn Job.is_timing_out(self, before: Job) -> Bool {
+  before.phase is :running(gang)
+    and @phase == :failing(gang.awaited)
+    and @last_recall?.cause == :timed_out
+}
+
+pub spec fn Job.has_ended_as_recalled(self) -> Bool {
+  @phase is :ended(outcome, _) and @last_recall?.cause.outcome == outcome
+}
+
+// It's failing until those of `names` that are left have stopped, or has ended if there are none.
 pub spec fn Job.awaits_just(self, names: [Name], is_left: fn(Name) -> Bool) -> Bool {
   if any name in names { is_left(name) } {
     @phase is :failing(left)
       and every name: Name { left.has(name) == (names.has(name) and is_left(name)) }
   } else {
-    @phase is :ended(:failed, _)
+    @has_ended_as_recalled()
   }
 }
 

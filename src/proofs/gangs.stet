@@ -118,7 +118,7 @@ spec fn has_expired(id: JobId, is_due: Bool, before: State, after: State) -> Boo
     and if earlier.phase is :offered(_) {
       later.phase is :waiting
     } else {
-      later.phase is :ended(:timed_out, _)
+      later.is_timing_out(earlier)
     }
 }
 
