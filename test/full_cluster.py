@@ -1,7 +1,8 @@
 #!/usr/bin/env python3
 """Runs the built server at its limits: 2,048 workers, gangs of 1,024, and 10,000 open jobs with the
 longest names and tasks. The backlog is the planner's worst case, since each job in it has machines
-enough, and has to be turned down for delaying the reservation. Last, two whole gangs fail."""
+enough, and has to be turned down for delaying the reservation. Last, a whole gang overruns, and two
+fail."""
 import asyncio
 import collections
 import os
@@ -13,7 +14,7 @@ PORT = int(os.environ["PORT"])
 GANG = 1024
 SMALL, LARGE = 1024, 2048
 OWNERS = [f"researcher{i}" for i in range(11)]
-BLOCKER, BIG, SIDE, BROKEN, CUT_OFF = 1, 2, 10_000, 10_001, 10_002
+BLOCKER, BIG, SIDE, OVERRUN, BROKEN, CUT_OFF = 1, 2, 10_000, 10_001, 10_002, 10_003
 
 blocker_may_end = asyncio.Event()
 starts = collections.defaultdict(list)  # The ranks that each job was started with, oldest job first.
@@ -60,10 +61,12 @@ async def work(agent):
                 starts[int(job)].append(int(rank))
                 if int(job) == BLOCKER:
                     await blocker_may_end.wait()
-                if int(job) not in (BROKEN, CUT_OFF):
+                if int(job) not in (OVERRUN, BROKEN, CUT_OFF):
                     agent.send(f"DONE {job} {attempt}")
-                elif rank == "0":
+                elif rank == "0" and int(job) != OVERRUN:
                     agent.send(f"FAILED {job} {attempt}")
+            case ["RECALL", job, attempt, "timed_out"] if int(job) == OVERRUN:
+                agent.send(f"STOPPED {job} {attempt}")
             case ["RECALL", job, attempt, "failed"] if int(job) == BROKEN:
                 agent.send(f"STOPPED {job} {attempt}")
             case ["RECALL", job, _, "failed"] if int(job) == CUT_OFF:
@@ -80,8 +83,8 @@ async def keep_alive(agents):
             agent.send("PING")
 
 
-def order(name, machines, memory):
-    return f"SUBMIT {name:x>64} {machines} {memory} 3600 {'t' * 1024}"
+def order(name, machines, memory, seconds=3600):
+    return f"SUBMIT {name:x>64} {machines} {memory} {seconds} {'t' * 1024}"
 
 
 async def submit_backlog(researcher, count):
@@ -133,6 +136,10 @@ async def run_jobs():
     for job, ranks in starts.items():
         assert sorted(ranks) == list(range(GANG if job in (BIG, SIDE) else 1))
 
+    assert await first.ask(order("overrun", GANG, LARGE, seconds=2)) == f"OK {OVERRUN}"
+    await wait_for_state(first, OVERRUN, "timed_out")
+    since = report("a gang of 1,024 that overruns and stops", since)
+
     assert await first.ask(order("broken", GANG, LARGE)) == f"OK {BROKEN}"
     await wait_for_state(first, BROKEN, "failed")
     since = report("a gang of 1,024 that fails and stops", since)
@@ -142,6 +149,7 @@ async def run_jobs():
         await asyncio.sleep(0.1)
     status = await first.ask(f"STATUS {CUT_OFF}")
     assert "state=waiting" in status and "recalled=disappeared" in status
+    assert sum("rests_until=" in line for line in await first.listing("WORKERS")) == GANG - 1
     report("a gang of 1,024 that fails and hangs up", since)
 
 
