@@ -1,9 +1,12 @@
 # Notes
 
 ## Open questions about the spec
-- **Should time limits pause while the server can't save?** They don't. If `DONE` gets `ERR down`
-  until the limit has passed, a job that finished in time ends as `timed_out`. The other choice is
-  to add the outage to each deadline, which would move reservations back.
+- **Should the strict order last until a recalled job is offered again?** It ends once the members
+  have stopped, as the owner asked, but a member that disappeared may still be resting then. A
+  younger job can take any machine that's too small for the recalled job, and so push back the start
+  that the next job had been reserved, by as long as it runs. That's so even if the job was failing
+  when it lost the member, since rule 10 is taken to be about a job that isn't queued again. The
+  other choice leaves such machines idle for the rest, which can be an hour.
 
 The owner has settled these:
 - **What if the oldest job needs more machines than the server knows of?** No start can be worked
@@ -21,6 +24,10 @@ The owner has settled these:
   on one job at a time.
 - **Should a recalled job keep its machines even if it isn't the oldest?** There's one reservation.
   Only the strict order during a recall, below, protects a second recalled job.
+- **Should time limits pause while the server can't save?** No. If `DONE` gets `ERR down` until the
+  limit has passed, a job that finished in time is recalled for `timed_out`.
+- **May a member that has signed in again be given up on early?** Yes, at an older job's reserved
+  start.
 
 ## Rules that must always hold
 1. My job never starts until every one of its machines has accepted the same attempt.
@@ -51,7 +58,8 @@ The owner has settled these:
 - A job's time limit counts from its start. The schedule books its machines for 40 seconds more,
   which is the time to accept and to stop.
 - A reservation moves back only if a machine is lost or comes back with less memory, or an older job
-  takes its turn. It moves forward when jobs end early.
+  takes its turn. An older job that's failing takes its turn too, until its members have stopped. A
+  reservation moves forward when jobs end early.
 - A member that has confirmed is free for other work at once, and may disappear without a recall. If
   the job is recalled later, its confirmation is void.
 - A member that has accepted may still decline, until the job starts. It then rests as if it had
@@ -64,7 +72,8 @@ The owner has settled these:
   waiting for it, it's given up on at that start, because of rule 3.
 - A member of a failing job is only dropped when it sends a line after its 30 seconds to stop. If
   that line is its `STOPPED`, it has stopped. Any other line gets its reply first. Until then the
-  job stays failing, and no job can have that machine.
+  job stays failing, and no job can have that machine, even at a reserved start.
+- A time limit takes up to a second to notice. A `FAILED` that comes first still counts.
 - A failing job's time limit no longer applies. If it's canceled, it ends at once, and still shows
   `recalled=failed` or `recalled=timed_out`.
 - A worker that declines an offer, ignores it or disappears before answering gets no offer for 10

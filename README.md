@@ -134,8 +134,9 @@ About each scheduling pass, given which connections have ended:
 - The oldest queued job that the machines could run is reserved the first time at which enough are
   due to be free, unless an older job was offered in that pass. With every gap filled, they still
   are.
-- While the job with the reservation is failing or its members are stopping, a younger job that could
-  have started by some time still can, unless a job older than itself was offered in that pass.
+- While the job with the reservation is failing or its members are stopping, each younger job that's
+  left waiting still has its machines due to be free as early as before. The exceptions are that a
+  job older than itself was offered in that pass, or that a large enough machine was forgotten.
 - No job is left waiting that idle workers could take, unless it might keep them past an older job's
   reserved start, its last attempt is still stopping, or an older job holds it up during a recall.
 
@@ -178,7 +179,10 @@ These hold even for data from an earlier build:
 - Noticing that a connection has ended or gone quiet, running the passes, and sending each worker
   the line for its duty, with its rank and leader. The table of open connections is proved, but not
   its callers.
-- Which workers are doubtful, and so can't stand in for another, and how long a worker rests.
+- That every late line from a member of a failing job gets it dropped, apart from its `STOPPED`, and
+  that nothing else does.
+- Which disappearances count as a missed offer, which workers are doubtful, and so can't stand in
+  for another, and how long a worker rests.
 - That a member which disappears after its recall gets a fresh 30 seconds to stop, and that no job
   is offered again while a member is still within its time to stop.
 - That the oldest job is really offered by its reserved start when the fillers take all their time,
