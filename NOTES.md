@@ -44,8 +44,8 @@ The owner has settled these:
 9. Nothing that another researcher is told depends on my job's task.
 10. When an older job fails or times out, no younger job pushes back the start that was reserved for
     mine.
-11. If a member disappears before it has confirmed, reported failure, stopped or been dropped, my job
-    is queued again in its old place, unless I've canceled it.
+11. If a member disappears before it has confirmed, reported failure, stopped or been dropped, my
+    job is queued again in its old place, unless I've canceled it.
 12. A job that overruns while all its machines stay in contact ends as `timed_out`, and never runs
     again.
 

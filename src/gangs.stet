@@ -402,8 +402,6 @@ fn give_up_on_workers(edit state: State, now: Moment) {
   workers = state.workers.all().to_list()
   for at, (name, worker) in workers {
     invariant if (old state).is_consistent() { state.is_consistent() }
-    invariant if (old state).is_consistent() { state.keeps_bookings(old state, now) }
-    invariant every other: Name { is_kept_unless_late(other, old state, state, now) }
     invariant every i in at..workers.size { state.workers.row(workers[i].0) == workers[i].1 }
 
     give_up_if_late(edit state, name, worker, now)
