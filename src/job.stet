@@ -211,7 +211,8 @@ pub fn Job.note_stopped(edit self, worker: Name, now: Moment) {
   // The job ends exactly when the last of them is accounted for.
   claim if old @phase is :failing(before) {
     if every name in before { name == worker } {
-      @has_ended_as_recalled()
+      @phase is :ended(_, _)
+        and (@has_ended_as_recalled() or @last_recall?.cause is not some(:failed | :timed_out))
     } else {
       @phase == :failing(before.filter(name => name != worker))
     }
@@ -276,7 +277,11 @@ pub spec fn Job.is_timing_out(self, before: Job) -> Bool {
 }
 
 pub spec fn Job.has_ended_as_recalled(self) -> Bool {
-  @phase is :ended(outcome, _) and @last_recall?.cause.outcome == outcome
+  match @last_recall?.cause {
+    some(:failed) => @phase is :ended(:failed, _)
+    some(:timed_out) => @phase is :ended(:timed_out, _)
+    else => false
+  }
 }
 
 // It's failing until those of `names` that are left have stopped, or has ended if there are none.
