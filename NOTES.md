@@ -1,12 +1,10 @@
 # Notes
 
 ## Open questions about the spec
-- **Should the strict order last until a recalled job is offered again?** It ends once the members
-  have stopped, as the owner asked, but a member that disappeared may still be resting then. A
-  younger job can take any machine that's too small for the recalled job, and so push back the start
-  that the next job had been reserved, by as long as it runs. That's so even if the job was failing
-  when it lost the member, since rule 10 is taken to be about a job that isn't queued again. The
-  other choice leaves such machines idle for the rest, which can be an hour.
+- **Should the strict order wait for every member that disappeared?** It goes by the one worker in
+  `by`, as the owner asked. If a job lost two members, and that one is back and rested while the
+  other is still away, gaps are filled again. A younger job can then take a machine that's too small
+  for the recalled job, and push back the start that the next job had been reserved.
 
 The owner has settled these:
 - **What if the oldest job needs more machines than the server knows of?** No start can be worked
@@ -18,8 +16,8 @@ The owner has settled these:
   But it first waits for the recalled members, in case one of them has died (rules 7, 8, 11 and 12).
 - **How often is a job queued again?** Without limit. A job that crashes its machines keeps coming
   back until its owner cancels it.
-- **Is a lost connection a disappearance?** Yes, at once. So restarting the server recalls every
-  group, and its job starts over.
+- **Is a lost connection a disappearance?** Yes, at once, unless the worker is running a job and has
+  a grace. It's then absent, and may resume. A restart of the server loses every connection.
 - **Is the memory need for each machine, or for the whole job?** For each machine. A machine works
   on one job at a time.
 - **Should a recalled job keep its machines even if it isn't the oldest?** There's one reservation.
@@ -28,6 +26,8 @@ The owner has settled these:
   limit has passed, a job that finished in time is recalled for `timed_out`.
 - **May a member that has signed in again be given up on early?** Yes, at an older job's reserved
   start.
+- **Should the strict order last once a recalled job's members have stopped?** Yes, while the job
+  with the reservation shows `recalled=disappeared`, and the worker in its `by` is away or resting.
 
 ## Rules that must always hold
 1. My job never starts until every one of its machines has accepted the same attempt.
@@ -48,13 +48,20 @@ The owner has settled these:
     job is queued again in its old place, unless I've canceled it.
 12. A job that overruns while all its machines stay in contact ends as `timed_out`, and never runs
     again.
+13. A lost connection or a restart of the server costs my running job nothing, if each absent member
+    resumes within its grace, before the attempt is given up for another reason.
+14. My job is never offered again while a member that lost contact may still be running it under its
+    grace.
+15. My job never ends as `failed` or `timed_out` because a member was absent, and never completes
+    without that member's confirmation.
 
 ## Other rules
 - Jobs are served in the order they were submitted. Any job can hold the reservation, whatever its
   size, and only one does at a time.
-- While the job with the reservation is failing, or is waiting for started members to stop, younger
-  jobs are offered strictly in order. The first one that's failing or can't be offered holds up the
-  rest, unless the known machines could never run it.
+- While the job with the reservation is failing, is waiting for started members to stop, or was
+  recalled for the disappearance of a worker that's away or resting, younger jobs are offered
+  strictly in order. The first one that's failing or can't be offered holds up the rest, unless the
+  known machines could never run it.
 - A job's time limit counts from its start. The schedule books its machines for 40 seconds more,
   which is the time to accept and to stop.
 - A reservation moves back only if a machine is lost or comes back with less memory, or an older job
@@ -66,13 +73,24 @@ The owner has settled these:
   never accepted.
 - A job that had started isn't offered again until each recalled member has stopped or been given up
   on. It keeps its reservation meanwhile.
-- A recalled member has 30 seconds to stop, however late the recall is. If it had started and then
-  disappears, its job waits 30 seconds from then, once for each member. The schedule still goes by
-  the earlier booking. If the member has signed in again and an older job's reserved start is
-  waiting for it, it's given up on at that start, because of rule 3.
-- A member of a failing job is only dropped when it sends a line after its 30 seconds to stop. If
-  that line is its `STOPPED`, it has stopped. Any other line gets its reply first. Until then the
-  job stays failing, and no job can have that machine, even at a reserved start.
+- A grace counts from when the server notices the lost connection, and a later restart doesn't
+  extend it. It changes nothing for a worker that's idle or only has an offer.
+- An absent member disappears when its grace runs out, when it signs in with `WORKER`, or when its
+  attempt is given up for any reason. After a `FAILED` or the time limit, `by` names the absent
+  member with the lowest rank. Otherwise it names the member that disappeared first.
+- A `RESUME` is stale once the grace has run out or the time limit has passed, even if no pass has
+  noticed that yet. A grace doesn't pause while the server can't save.
+- A recalled member that's connected has 30 seconds to stop, however late the recall is. It can't
+  resume, so losing its connection is a disappearance at once.
+- If a started member is lost before its `STOPPED`, its job waits until 30 seconds after its grace
+  runs out, once for each member. That's the grace that it started with, which may be 0. Signing in
+  with `WORKER` leaves it at most 30 seconds. The schedule still goes by the earlier booking. If the
+  member has signed in again and an older job's reserved start is waiting for it, it's given up on
+  at that start, because of rule 3.
+- A member of a failing job, or one that started with a grace and hasn't disappeared, is only
+  dropped when it sends a line after its 30 seconds to stop. If that line is its `STOPPED`, it has
+  stopped. Any other line gets its reply first. Until then its job waits for it, and no job can have
+  that machine, even at a reserved start.
 - A time limit takes up to a second to notice. A `FAILED` that comes first still counts.
 - A failing job's time limit no longer applies. If it's canceled, it ends at once, and still shows
   `recalled=failed` or `recalled=timed_out`.
@@ -81,11 +99,13 @@ The owner has settled these:
   missed job had booked it for.
 - A member that disappears after accepting, and before its `DONE`, `FAILED` or `STOPPED`, has missed
   that offer too, once for each attempt, as if it had never accepted. That holds after a recall, and
-  for a restart of the server, but not for being dropped. Its rest never outlasts the time that it
-  was booked for when it disappeared.
+  for a restart of the server, but not for being dropped, or for an absence that it resumes from.
+  Its rest never outlasts the time that it was booked for when it disappeared.
 - A worker that disappears still counts toward a reservation for 5 minutes, so younger jobs can't
-  take the oldest job's machines during a restart. Then it's forgotten.
-- A worker that's away, or that missed its last offer, never makes another machine count as spare.
+  take the oldest job's machines during a restart. Then it's forgotten. For a started member that's
+  lost before its `STOPPED`, the 5 minutes begin when its grace runs out.
+- A worker that's away or absent, or that missed its last offer, never makes another machine count
+  as spare.
 - Among the idle machines that fit, those that missed their last offer are used last, and otherwise
   the smallest are used first.
 - While a worker is connected, no other connection can take its name. Any worker token can sign in
