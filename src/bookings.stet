@@ -41,7 +41,7 @@ pub spec fn State.is_queued(self, id: JobId) -> Bool {
 
 // The job has a reserved start that's no later than `time`, and the machines for it. Or else an
 // older job has the reservation, or has been given an offer since `before`. If that job only has
-// the reservation while its members stop, the machines for this one still have to be there.
+// the reservation while it recovers, the machines for this one still have to be there.
 pub spec fn State.reserves_by(self, id: JobId, time: Moment, before: State, now: Moment) -> Bool {
   job = @jobs.row(id) else return false
   (@reservations.row(id) is some(reserved) and reserved.start <= time and @can_meet(id, now))
@@ -49,7 +49,7 @@ pub spec fn State.reserves_by(self, id: JobId, time: Moment, before: State, now:
       older < id
         and ((@reservations.row(older) is not none
             and @is_queued(older)
-            and (not @is_being_stopped(older) or @can_start_by(job.order.need, time, now)))
+            and (not @is_recovering(older, now) or @can_start_by(job.order.need, time, now)))
           or @jobs.row(older)?.attempt != before.jobs.row(older)?.attempt)
     }
 }
@@ -93,7 +93,7 @@ pub spec fn State.leaves_no_gap(self, now: Moment) -> Bool {
         and job.phase is :waiting
         and not @is_being_stopped(id)
         and not @might_delay(id, job.order.need, now)
-        and not @is_held_up(id) {
+        and not @is_held_up(id, now) {
       not any names: List<Name> { @are_idle_for(names, job.order.need, now) }
     }
   }
@@ -107,11 +107,11 @@ pub spec fn State.might_delay(self, id: JobId, need: Need, now: Moment) -> Bool 
   }
 }
 
-// The job with the reservation is being stopped, and one between that and this is still queued,
+// The job with the reservation is recovering, and one between that and this is still queued,
 // though the machines could run it.
-pub spec fn State.is_held_up(self, id: JobId) -> Bool {
+pub spec fn State.is_held_up(self, id: JobId, now: Moment) -> Bool {
   any holder: JobId {
-    @reservations.row(holder) is not none and @is_being_stopped(holder) and any older: JobId {
+    @reservations.row(holder) is not none and @is_recovering(holder, now) and any older: JobId {
       holder < older < id
         and @is_queued(older)
         and @jobs.row(older) is some(job)
@@ -145,4 +145,17 @@ pub spec fn State.is_being_stopped(self, id: JobId) -> Bool {
   any name: Name {
     @workers.row(name) is some(worker) and worker.may_be_running(id)
   }
+}
+
+// It shows `recalled=disappeared`, and the worker in its `by` is away or resting.
+pub spec fn State.misses_member(self, id: JobId, now: Moment) -> Bool {
+  recall = @jobs.row(id)?.last_recall else return false
+  recall.cause is :disappeared
+    and recall.member is some(name)
+    and @workers.row(name) is some(worker)
+    and (worker.link is :away(_) or worker.rests_until > now)
+}
+
+pub spec fn State.is_recovering(self, id: JobId, now: Moment) -> Bool {
+  @is_being_stopped(id) or @misses_member(id, now)
 }

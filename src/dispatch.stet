@@ -1,6 +1,7 @@
 // Describes the State to the planner, and makes the offers that it decides on.
 part proofs/dispatch
 
+import ./job { Recall }
 import ./order { JobId, Name, Need }
 import ./planner { granted, Machine, Request }
 import ./state { State }
@@ -39,7 +40,7 @@ pub fn make_offers(edit state: State, now: Moment) {
   }
 
   workers = in_order_of_use(state)
-  backlog = read_backlog(state, jobs_being_stopped(workers))
+  backlog = read_backlog(state, jobs_being_stopped(workers), now)
   var machines = workers.map(((_, worker)) => as_machine(worker, backlog, now))
   reservation = planner.plan(edit machines, backlog.requests, now)
 
@@ -138,7 +139,7 @@ pub fn make_offers(edit state: State, now: Moment) {
   prove every position, id in backlog.waiting {
     if (old state).is_consistent()
         and planner.is_held_up(machines, backlog.requests, position, reservation) {
-      state.is_held_up(id)
+      state.is_held_up(id, now)
     }
   }
 
@@ -177,14 +178,20 @@ fn jobs_being_stopped(workers: [(Name, Worker)]) -> Set<JobId> {
   ids
 }
 
-fn read_backlog(state: State, being_stopped: Set<JobId>) -> Backlog {
+// Whether this recall was for the disappearance of a worker that's still away or resting.
+fn awaits_lost_member(state: State, recall: Recall?, now: Moment) -> Bool {
+  some(Recall { cause: :disappeared, member: some(name) }) = recall else return false
+  state.workers.read(name, worker => worker.link is :away(_) or now < worker.rests_until) == true
+}
+
+fn read_backlog(state: State, being_stopped: Set<JobId>, now: Moment) -> Backlog {
   claim every id: JobId {
     result.held_until.get(id) == state.jobs.row(id)?.held_until()
   }
 
   claim every id: JobId { result.waiting.has(id) == state.is_queued(id) }
   claim is_oldest_first(result.waiting)
-  claim result.asks_for(state, being_stopped)
+  claim result.asks_for(state, being_stopped, now)
 
   var backlog = Backlog {}
   var open = state.jobs.all_by(it => it.open).keys()
@@ -212,15 +219,19 @@ fn read_backlog(state: State, being_stopped: Set<JobId>) -> Backlog {
     }
 
     invariant is_oldest_first(backlog.waiting)
-    invariant backlog.asks_for(state, being_stopped)
+    invariant backlog.asks_for(state, being_stopped, now)
 
-    (need, held_until) = state.jobs.read(id, job => (job.order.need, job.held_until()))
-      else panic("an index only has stored jobs")
+    (need, held_until, recall) = state.jobs.read(
+      id,
+      job => (job.order.need, job.held_until(), job.last_recall),
+    ) else panic("an index only has stored jobs")
     if held_until is some(until) {
       backlog.held_until[id] = until
     } else {
+      can_start = not being_stopped.has(id)
+      is_strict = not can_start or awaits_lost_member(state, recall, now)
       backlog.waiting.push(id)
-      backlog.requests.push(Request { need, can_start: not being_stopped.has(id) })
+      backlog.requests.push(Request { need, can_start, is_strict })
     }
   }
 

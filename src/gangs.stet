@@ -258,8 +258,8 @@ pub fn advance(edit state: State, departures: [Departure], now: Moment) {
     every id: JobId { state.can_meet(id, now) }
   }
 
-  // A job keeps its start through any number of passes in which an older one's members are
-  // stopping, though it has no reservation meanwhile.
+  // A job keeps its start through any number of passes in which an older one is recovering from a
+  // recall, though it has no reservation meanwhile.
   claim if (old state).is_consistent() {
     every id: JobId {
       every time: Moment {

@@ -314,7 +314,8 @@ fn is_still_owed(id: JobId, earlier: State, later: State) -> Bool {
   true
 }
 
-// A job is still owed its start while an older one has the reservation and is being stopped.
+// A job is still owed its start while an older one has the reservation and is being stopped, or
+// is waiting for the member that it lost.
 fn World.check_promises(edit self) {
   @promises.retain((id, _) => is_still_owed(id, @after_last_pass, @state))
   reservation = @state.reservations.all().to_list().first()
@@ -330,7 +331,12 @@ fn World.check_promises(edit self) {
       and stopping.assignment.job == holder
   })
 
-  if not is_being_stopped { @promises.clear() }
+  misses_member = @state.job(holder).last_recall is some(recall)
+    and recall.cause is :disappeared
+    and recall.member is some(name)
+    and @state.workers.get(name) is some(lost)
+    and (lost.link is :away(_) or @now < lost.rests_until)
+  if not is_being_stopped and not misses_member { @promises.clear() }
   @promises[holder] = current.start
 }
 

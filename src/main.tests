@@ -748,6 +748,39 @@ test "after a restart, a younger job doesn't take a machine from the second reca
   })
 }
 
+test "a younger job doesn't take a small machine while a lost member is away or resting" {
+  with_server(() => {
+    sign_in("ann")
+    for worker in ["a", "b"] { expect send(worker, greet_as(worker, 65_536)) == "OK" }
+    expect send("c", greet_as("c", 16_384)) == "OK"
+    expect send("ann", "SUBMIT north-sea 2 32768 86400 migrate") == "OK 1"
+    accept_all(["a", "b"], "1 1")
+    expect send("ann", "SUBMIT big 3 8192 3600 invert") == "OK 2"
+    expect send("ann", "SUBMIT week 1 8192 604800 stack") == "OK 3"
+
+    loss = checkpoint()
+    close("b")
+    expect receive("a") == "RECALL 1 1 disappeared"
+    expect send("a", "STOPPED 1 1") == "OK"
+    offer = "OFFER 1 2 2 32768 86400 migrate"
+    is_back_at_once = each(false, true)
+    if is_back_at_once {
+      expect send("b", greet_as("b", 65_536)) == "OK\nRECALL 1 1 disappeared"
+      expect send("b", "STOPPED 1 1") == "OK"
+      keep_alive_until(["a", "b", "c"], loss, 9)
+      expect receive("a") == ""
+      keep_alive_until([], loss, 12)
+      expect receive("b") == offer
+    } else {
+      keep_alive_until(["a", "c"], loss, 40)
+      expect send("b", greet_as("b", 65_536)) == "OK\n{offer}"
+    }
+
+    expect receive("a") == offer and receive("c") == ""
+    expect moment(field(2, "reserved")) == moment(field(1, "deadline")) + 24h + 30s
+  })
+}
+
 // ## Machines that crash
 
 // Closes a worker's connection and signs it in again. Returns when that was, to within a second.

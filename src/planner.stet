@@ -2,8 +2,9 @@
 // first that can't start gets a reservation, and younger ones may then only fill the gap before it,
 // or use machines that it can spare. This is known as EASY backfilling.
 //
-// A job whose members are still stopping may only have the reservation for a moment, and the next
-// job would then want its machines back. So behind such a job, none may pass another.
+// A job whose members are still stopping, or that's waiting for one that it lost, may only have the
+// reservation for a moment, and the next job would then want its machines back. So behind such a
+// job, none may pass another.
 must only panic explicitly
 
 import ./order { Mebibytes, Need }
@@ -21,8 +22,9 @@ pub data Machine {
 pub data Grant { position: Int, until: Moment }
 pub data Reservation { position: Int, need: Need, start: Moment }
 
-// A job that can't start yet may still have the reservation.
-pub data Request { need: Need, can_start: Bool }
+// A job that can't start yet may still have the reservation. While one that `is_strict` has it, the
+// younger jobs are taken strictly in order.
+pub data Request { need: Need, can_start: Bool, is_strict: Bool }
 
 // Gives grants to `machines`, preferring those that come first. `queue` has the oldest job first.
 pub fn plan(edit machines: List<Machine>, queue: [Request], now: Moment) -> Reservation? {
@@ -94,11 +96,11 @@ pub fn plan(edit machines: List<Machine>, queue: [Request], now: Moment) -> Rese
     }
   }
 
-  // If that older job can't start yet, nothing at all is placed.
+  // If that older job is strict, nothing at all is placed.
   claim every position, request in queue {
     if result is some(reserved)
         and reserved.position < position
-        and not queue[reserved.position].can_start
+        and queue[reserved.position].is_strict
         and large_enough(machines, request.need) >= request.need.machines
         and every earlier in 0..=position { granted(machines, earlier) == 0 } {
       every machine in machines { machine.grant is none }
@@ -145,7 +147,7 @@ pub fn plan(edit machines: List<Machine>, queue: [Request], now: Moment) -> Rese
     prove every turn in 0..=position { at_turn(machines, turn) == at_turn(before, turn) }
     if is_placed { continue }
     if reservation is some(reserved) {
-      if not queue[reserved.position].can_start and could_ever_run(machines, need) { break }
+      if queue[reserved.position].is_strict and could_ever_run(machines, need) { break }
     } else if earliest_start(machines, need) is some(start) {
       reservation = Reservation { position, need, start }
     }
@@ -377,7 +379,7 @@ pub spec fn large_enough(machines: [Machine], need: Need) -> Int {
   machines.count(machine => machine.memory >= need.memory)
 }
 
-// The job with the reservation can't start yet, and one between that and this is left waiting.
+// The job with the reservation is strict, and one between that and this is left waiting.
 pub spec fn is_held_up(
   machines: [Machine],
   queue: [Request],
@@ -385,7 +387,7 @@ pub spec fn is_held_up(
   reservation: Reservation?,
 ) -> Bool {
   reserved = reservation else return false
-  queue.get(reserved.position)?.can_start == false and any earlier, request in queue {
+  queue.get(reserved.position)?.is_strict == true and any earlier, request in queue {
     reserved.position < earlier < position and not is_settled(machines, earlier, request)
   }
 }

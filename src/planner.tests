@@ -9,7 +9,7 @@ fn busy(time: Duration, memory: Mebibytes = 8) -> Machine {
 }
 
 fn job(machines: order.MachineCount, time_limit: order.Seconds, memory: Mebibytes = 8) -> Request {
-  Request { need: Need { machines, memory, time_limit }, can_start: true }
+  Request { need: Need { machines, memory, time_limit }, can_start: true, is_strict: false }
 }
 
 // Shows each machine's job, and then which job has the reservation and how far off it is.
@@ -46,17 +46,27 @@ test "a job that can never run doesn't hold up the rest" {
 }
 
 test "a job that can't start yet keeps its machines" {
-  held = Request { ..job(2, 9), can_start: false }
+  held = Request { ..job(2, 9), can_start: false, is_strict: true }
   expect planned([idle(), idle(), idle()], [held, job(1, 9), job(1, 9)]) == "1--, 0 in 0"
 }
 
 test "behind a job that can't start yet, the first that's left waiting holds up the rest" {
   machines: List<Machine> = [busy(30s), idle(), idle(), idle()]
-  held = Request { ..job(1, 9), can_start: false }
+  held = Request { ..job(1, 9), can_start: false, is_strict: true }
   expect planned(machines, [held, job(1, 9), job(4, 9), job(1, 9)]) == "-1--, 0 in 0"
   expect planned(machines, [held, held, job(1, 9)]) == "----, 0 in 0"
   expect planned(machines, [held, job(5, 9), job(1, 9, 64), job(1, 9)]) == "-3--, 0 in 0"
   expect planned([busy(100s), idle()], [job(2, 9), held, job(1, 9)]) == "-2, 0 in 100"
+}
+
+test "a job that's waiting for a lost member keeps the order strict, until it can be placed" {
+  machines: List<Machine> = [busy(10s, 64), idle(64), idle()]
+  younger: List<Request> = [job(3, 9), job(1, 999)]
+  expect planned(machines, [Request { ..job(2, 9, 64), is_strict: true }] + younger)
+    == "---, 0 in 10"
+  expect planned(machines, [job(2, 9, 64)] + younger) == "--2, 0 in 10"
+  expect planned(machines, [Request { ..job(1, 99, 64), is_strict: true }, job(3, 9), job(1, 9)])
+    == "-02, 1 in 139"
 }
 
 test "a doubtful machine can't stand in for a sound one" {
@@ -69,7 +79,14 @@ test "a doubtful machine can't stand in for a sound one" {
 
 type Small = Int where 1 <= it <= 3
 data SmallMachine { memory: Small, busy_for: Small? }
-data SmallJob { machines: Small, memory: Small, minutes: Small, is_stopping: Bool }
+
+data SmallJob {
+  machines: Small,
+  memory: Small,
+  minutes: Small,
+  is_stopping: Bool,
+  misses_member: Bool,
+}
 
 // The first second at which enough machines are free, or none if that never comes.
 fn model_start(machines: [Machine], need: Need) -> Int? {
@@ -115,6 +132,7 @@ test "a job that isn't held up is placed exactly when some choice doesn't delay 
   queue = jobs.map(small => Request {
     ..job(small.machines, 60 * small.minutes, small.memory),
     can_start: not small.is_stopping,
+    is_strict: small.is_stopping or small.misses_member,
   })
 
   reservation = plan(edit machines, queue, now)
@@ -135,7 +153,7 @@ test "a job that isn't held up is placed exactly when some choice doesn't delay 
     if is_strict { is_blocked = true }
     if oldest is none {
       oldest = request.need
-      is_strict = not request.can_start
+      is_strict = request.is_strict
       expect reservation == Reservation { position, need: request.need, start: now + 1s * second }
     }
   }

@@ -16,11 +16,12 @@ spec fn is_oldest_first(ids: [JobId]) -> Bool {
   }
 }
 
-spec fn Backlog.asks_for(self, state: State, being_stopped: Set<JobId>) -> Bool {
+spec fn Backlog.asks_for(self, state: State, being_stopped: Set<JobId>, now: Moment) -> Bool {
   @requests.size == @waiting.size and every position, id in @waiting {
     state.jobs.row(id) is some(job)
       and @requests[position].need == job.order.need
       and @requests[position].can_start == not being_stopped.has(id)
+      and @requests[position].is_strict == (being_stopped.has(id) or state.misses_member(id, now))
   }
 }
 
