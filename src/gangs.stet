@@ -7,7 +7,7 @@ import ./job { Job, Recall }
 import ./order { JobId, Mebibytes, Name, Need }
 import ./refusal { Refusal }
 import ./state { State }
-import ./timing { away_timeout, stop_timeout }
+import ./timing { away_timeout, Grace, stop_timeout }
 import ./worker { Assignment, Stopping, Worker }
 
 // A worker's connection that has ended.
@@ -34,13 +34,21 @@ pub fn cancel(edit state: State, researcher: Str, id: JobId, now: Moment) {
 // ## What workers say
 
 // The caller has made sure that no other connection has this name.
-pub fn join(edit state: State, name: Name, memory: Mebibytes, session: Str, now: Moment) {
+pub fn join(
+  edit state: State,
+  name: Name,
+  memory: Mebibytes,
+  grace: Grace,
+  session: Str,
+  now: Moment,
+) {
   require state.workers.get(name)?.has_session(session) != true
   claim if succeeds { keeps_the_rules(old state, state, now) }
   claim if (old state).is_consistent() and (old state).workers.size() < 2_048 { succeeds }
   claim if succeeds {
     state.workers.row(name) is some(worker)
       and worker.memory == memory
+      and worker.grace == grace
       and worker.has_session(session)
   }
 
@@ -62,12 +70,14 @@ pub fn join(edit state: State, name: Name, memory: Mebibytes, session: Str, now:
     }
   }
 
-  if not state.workers.has(name) { return state.add_worker(name, Worker(memory, session)) }
+  if not state.workers.has(name) {
+    return state.add_worker(name, Worker(memory, session, grace))
+  }
 
   // No pass may have noticed yet that its last connection ended.
   void_acceptance(edit state, name, now)
   disappear(edit state, name, now)
-  state.edit_worker(name, worker => worker.reconnect(memory, session))
+  state.edit_worker(name, worker => worker.reconnect(memory, grace, session))
   if delays_older_job(state, state.worker(name), now) {
     state.edit_worker(name, worker => worker.release())
   }

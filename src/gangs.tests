@@ -61,7 +61,7 @@ fn World.join(edit self, name: Name, memory: Mebibytes) {
   @memory[name] = memory
   @away_since.swap_remove(name)
   @note_disappearance(name)
-  expect @change((state, now) => join(edit state, name, memory, session, now))
+  expect @change((state, now) => join(edit state, name, memory, 0, session, now))
   @may_run_until.retain((said, _) => said.0 != name)
 }
 

@@ -793,8 +793,7 @@ fn crash(worker: Str, attempt: Str) -> scenarios.Checkpoint {
 
 // How many whole seconds after `loss` the worker's rest ends, as WORKERS shows it.
 fn rest_of(worker: Str, loss: scenarios.Checkpoint) -> Int? {
-  listing = send("ann", "WORKERS")
-  line = try listing.lines().first_where(line => line.starts_with("worker={worker} "))
+  line = listing_of(worker)
   until = try line.cut_text("rests_until=").1
   (moment(until).ms() - loss.at) / 1_000
 }
@@ -887,6 +886,29 @@ test "a time limit doesn't give away the machines that were reserved for the nex
     expect standing(1) == "failing timed_out b" and field(1, "reserved") != ""
     for worker in ["a", "c", "d"] { expect receive(worker) == "" }
     expect send("b", "STOPPED 1 1") == "RECALL 1 1 timed_out\nOK\nOFFER 2 1 4 32768 3600 invert"
+  })
+}
+
+// ## Graces
+
+fn greet_with_grace(worker: Str, grace: Int = 20) -> Text { "{greet_as(worker, 65_536)} {grace}" }
+
+// The worker's line in WORKERS, or "" if it has been forgotten.
+fn listing_of(worker: Str) -> Text {
+  listing = send("ann", "WORKERS")
+  listing.lines().first_where(line => line.starts_with("worker={worker} ")) else ""
+}
+
+test "a worker has the grace that it last signed in with" {
+  with_server(() => {
+    sign_in("ann")
+    expect send("greedy", greet_with_grace("e", 901)) == "ERR bad"
+    expect send("e", greet_with_grace("e", 900)) == "OK"
+    expect listing_of("e") == "worker=e memory=65536 link=connected state=idle grace=900"
+
+    close("e")
+    expect send("e", each(greet_as("e", 65_536), greet_with_grace("e", 0))) == "OK"
+    expect listing_of("e") == "worker=e memory=65536 link=connected state=idle"
   })
 }
 

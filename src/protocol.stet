@@ -1,12 +1,15 @@
 // Parses the lines that clients send. README.md lists them.
 import ./order { JobId, MachineCount, Mebibytes, Name, Need, Order, Seconds, Task }
 import ./refusal { Refusal }
+import ./timing { Grace }
 import ./worker { Assignment }
 
 pub const max_line_size = 2_048
 
 // A connection's first line.
-pub type Greeting = researcher(token: Text) | worker(token: Text, name: Name, memory: Mebibytes)
+pub type Greeting =
+  | researcher(token: Text)
+  | worker(token: Text, name: Name, memory: Mebibytes, grace: Grace)
 
 pub type ResearcherRequest =
   | submit(Order)
@@ -22,7 +25,9 @@ pub fn parse_greeting(line: [u8]) -> Greeting {
   match words_of(line)[..] {
     ["RESEARCHER", token] => :researcher(parse_text(token))
     ["WORKER", token, name, memory] =>
-      :worker(parse_text(token), parse_name(name), parse_memory(memory))
+      :worker(parse_text(token), parse_name(name), parse_memory(memory), 0)
+    ["WORKER", token, name, memory, grace] =>
+      :worker(parse_text(token), parse_name(name), parse_memory(memory), parse_grace(grace))
     ["RESEARCHER" | "WORKER", ..] => fail Refusal.bad
     else => fail Refusal.unknown
   }
@@ -77,3 +82,4 @@ fn parse_number(word: [u8]) -> Int { word.parse_digits(10) else fail Refusal.bad
 fn parse_job_id(word: [u8]) -> JobId { JobId.of(parse_number(word)) else fail Refusal.bad }
 fn parse_name(word: [u8]) -> Name { Name.of(parse_text(word)) else fail Refusal.bad }
 fn parse_memory(word: [u8]) -> Mebibytes { Mebibytes.of(parse_number(word)) else fail Refusal.bad }
+fn parse_grace(word: [u8]) -> Grace { Grace.of(parse_number(word)) else fail Refusal.bad }

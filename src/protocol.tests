@@ -22,6 +22,13 @@ test "an order that's malformed or out of range is refused" {
   expect parse_researcher_request(line) fails :bad
 }
 
+test "a grace is 0 to 900 seconds" {
+  expect parse_greeting("WORKER t a 1") == parse_greeting("WORKER t a 1 0")
+  for grace in ["901", "-1", "1.5", "20s", "", "20 20", "99999999999999999999"] {
+    expect parse_greeting("WORKER t a 1 {grace}") fails :bad
+  }
+}
+
 // `unknown` closes the connection, which costs a worker its job.
 test "whatever bytes follow a command, it isn't refused as unknown" (arguments: List<u8>) {
   for command in ["RESEARCHER ", "WORKER "] {

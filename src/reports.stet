@@ -82,6 +82,7 @@ fn describe_worker(name: Name, worker: Worker) -> Text {
   }
 
   var line = "worker={name} memory={worker.memory} link={link} state={duty}"
+  if worker.grace > 0 { line.add(" grace={worker.grace}") }
   if worker.last_rest > 0s { line.add(" rests_until={worker.rests_until}") }
   line
 }

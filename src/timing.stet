@@ -5,6 +5,9 @@ pub const accept_timeout = 10s   // for every member to accept an offer
 pub const stop_timeout = 30s     // for a member to stop after a recall
 pub const silence_timeout = 30s  // for any line, before the worker counts as having disappeared
 
+// How many seconds an agent may keep its task running after it has lost contact.
+pub type Grace = Int where 0 <= it <= 900
+
 // How long the schedule still counts on a worker that has disappeared. Without this, a restart of
 // the server or of one agent would let younger jobs take the machines that a big job is waiting
 // for.

@@ -4,7 +4,7 @@ must only panic explicitly
 import server/store
 import ./job { Cause }
 import ./order { JobId, Mebibytes, Name }
-import ./timing { away_timeout, first_rest, longest_rest, stop_timeout }
+import ./timing { away_timeout, first_rest, Grace, longest_rest, stop_timeout }
 
 // Each connection has a session id of its own.
 pub type Link = connected(session: Text) | away(until: Moment)
@@ -37,12 +37,13 @@ pub type Worker {
   pub readonly last_rest: Duration = 0s,  // This is zero unless it missed the last offer it had.
   pub readonly rests_until: Moment = Moment.epoch(),
   pub readonly forgiven_rest: Duration = 0s,  // What `last_rest` was before its last acceptance.
+  pub readonly grace: Grace = 0,
 }
 
 pub Worker is store.Row
 
-pub fn Worker.new(memory: Mebibytes, session: Str) -> Worker {
-  Worker { memory, link: :connected(session) }
+pub fn Worker.new(memory: Mebibytes, session: Str, grace: Grace = 0) -> Worker {
+  Worker { memory, link: :connected(session), grace }
 }
 
 pub fn Worker.has_session(self, session: Str) -> Bool {
@@ -66,8 +67,9 @@ pub fn Worker.assignment(self) -> Assignment? {
 
 pub fn Worker.is_forgotten(self, now: Moment) -> Bool { @link is :away(until) and now >= until }
 
-pub fn Worker.reconnect(edit self, memory: Mebibytes, session: Str) {
+pub fn Worker.reconnect(edit self, memory: Mebibytes, grace: Grace, session: Str) {
   @memory = memory
+  @grace = grace
   @link = :connected(session)
 }
 
