@@ -77,7 +77,7 @@ pub fn join(
   // No pass may have noticed yet that its last connection ended.
   void_acceptance(edit state, name, now)
   disappear(edit state, name, now)
-  state.edit_worker(name, worker => worker.reconnect(memory, grace, session))
+  state.edit_worker(name, worker => worker.reconnect(memory, grace, session, now))
   if delays_older_job(state, state.worker(name), now) {
     state.edit_worker(name, worker => worker.release())
   }
@@ -227,10 +227,17 @@ pub fn report_stopped(edit state: State, name: Name, assignment: Assignment, now
   finish_stopping(edit state, name, assignment, now)
 }
 
-// The attempt that this member of a failing job should have stopped by now, if there is one.
+// Time alone can't tell a slow member from one that has lost contact. Dropping that one would end a
+// failing job, or let another attempt start during its grace. Its next line or its silence will
+// tell.
+fn is_only_dropped_at_a_line(state: State, stopping: Stopping) -> Bool {
+  stopping.has_grace_left() or state.is_failing(stopping.assignment)
+}
+
+// The attempt that such a member should have stopped by now, if there is one.
 pub fn overdue_stop(state: State, name: Name, now: Moment) -> Assignment? {
   some(:stopping(stopping)) = state.workers.get(name)?.duty else return none
-  if now < stopping.stop_by or not state.is_failing(stopping.assignment) { return none }
+  if now < stopping.stop_by or not is_only_dropped_at_a_line(state, stopping) { return none }
   stopping.assignment
 }
 
@@ -240,9 +247,10 @@ pub fn drop_member(edit state: State, name: Name, now: Moment) {
   claim succeeds
     == ((old state).workers.row(name)?.duty is some(:stopping(own))
       and now >= own.stop_by
-      and (old state).jobs.row(own.assignment.job) is some(job)
-      and job.phase is :failing(_)
-      and job.attempt == own.assignment.attempt)
+      and ((own.grace > 0 and not own.has_disappeared)
+        or ((old state).jobs.row(own.assignment.job) is some(job)
+          and job.phase is :failing(_)
+          and job.attempt == own.assignment.attempt)))
   claim if succeeds and (old state).is_consistent() {
     every id: JobId { has_counted_stop(id, old state, state, name) }
   }
@@ -432,8 +440,7 @@ fn give_up_if_late(edit state: State, name: Name, worker: Worker, now: Moment) {
     state.forget_worker(name)
   } else if worker.duty is :stopping(stopping)
       and (now >= stopping.stop_by or delays_older_job(state, worker, now)) {
-    // To drop a member that has died would end its job. Its next line or its silence will tell.
-    if state.is_failing(stopping.assignment) { return }
+    if is_only_dropped_at_a_line(state, stopping) { return }
     state.edit_worker(name, overdue => overdue.release())
     if worker.link is :connected(_) { state.edit_worker(name, overdue => overdue.disconnect(now)) }
   }
@@ -479,11 +486,15 @@ fn disappear(edit state: State, name: Name, now: Moment) {
   // death may also be why the job failed or ran out of time.
   if state.worker(name).duty is :stopping(stopping)
       and stopping.had_started
-      and not stopping.has_disappeared
-      and state.jobs.get(stopping.assignment.job)?.phase is some(:failing(_) | :waiting) {
-    state.edit_worker(name, worker => worker.recall_again(now))
-    recall = Recall { cause: :disappeared, member: name }
-    return recall_gang(edit state, stopping.assignment.job, recall, now)
+      and not stopping.has_disappeared {
+    id = stopping.assignment.job
+    is_open = state.jobs.get(id)?.phase is some(:failing(_) | :waiting)
+    if is_open or stopping.grace > 0 { state.edit_worker(name, worker => worker.recall_again(now)) }
+    if is_open {
+      recall_gang(edit state, id, Recall { cause: :disappeared, member: name }, now)
+    }
+
+    return
   }
 
   assignment = state.worker(name).assignment() else return

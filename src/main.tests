@@ -912,6 +912,97 @@ test "a worker has the grace that it last signed in with" {
   })
 }
 
+// a, b, c and d have a grace of 20 seconds, except that a has `grace_of_a`. Job 1 has just started
+// on a and b.
+fn with_graces(scenario: fn(), job: Str = "north-sea 2 32768 86400 migrate", grace_of_a: Int = 20) {
+  with_server(() => {
+    sign_in("ann")
+    expect send("a", greet_with_grace("a", grace_of_a)) == "OK"
+    for worker in ["b", "c", "d"] { expect send(worker, greet_with_grace(worker)) == "OK" }
+    expect send("ann", "SUBMIT {job}") == "OK 1"
+    accept_all(["a", "b"], "1 1")
+    scenario()
+  })
+}
+
+// These idle workers are offered job 1 again at about that many seconds after `since`.
+fn expect_second_attempt(workers: [Str], idle: [Str], since: scenarios.Checkpoint, seconds: Int) {
+  keep_alive_until(idle, since, seconds - 2)
+  for worker in idle { expect receive(worker) == "" }
+  keep_alive_until([], since, seconds + 3)
+  for worker in workers { expect receive(worker) == "OFFER 1 2 2 32768 86400 migrate" }
+}
+
+test "a job waits out the grace of a member that falls silent after its recall" {
+  with_graces(grace_of_a: 0, scenario: () => {
+    loss = checkpoint()
+    close("a")
+    expect receive("b") == "RECALL 1 1 disappeared"
+    expect send("a", greet_as("a", 65_536)) == "OK\nRECALL 1 1 disappeared"
+    expect send("a", "STOPPED 1 1") == "OK"
+    keep_alive_until([], loss, 5)
+    expect send("b", "PING") == "OK"
+
+    expect_second_attempt(["c", "d"], ["a", "c", "d"], loss, 85)
+    expect receive("b") == ""
+  })
+}
+
+test "a recalled member with a grace is only dropped at a late line" {
+  with_graces(grace_of_a: 0, scenario: () => {
+    recall = checkpoint()
+    is_open = each(true, false)
+    if is_open { close("a") } else { expect send("ann", "CANCEL 1") == "OK" }
+    expect receive("b").starts_with("RECALL 1 1 ")
+    keep_alive_until(["b", "c", "d"], recall, 25)
+    keep_alive_until(["c", "d"], recall, 40)
+    expect receive("b") == "" and field(1, "attempt") == "1"
+
+    offer = "OFFER 1 2 2 32768 86400 migrate"
+    (line, expected) =
+      each(("PING", "OK\nDROPPED"), ("STOPPED 1 1", if is_open { "OK\n{offer}" } else { "OK" }))
+    expect send("b", line) == expected
+    expect (receive("c") == offer) == is_open and rest_of("b", recall) is none
+  })
+}
+
+test "a lost member has at most 30 seconds to stop once it signs in, whatever its graces" {
+  with_server(() => {
+    sign_in("ann")
+    (old_grace, new_grace) = each((900, 0), (900, 900), (0, 900))
+    expect send("a", greet_with_grace("a", old_grace)) == "OK"
+    expect send("ann", "SUBMIT north-sea 1 32768 86400 migrate") == "OK 1"
+    accept_all(["a"], "1 1")
+    expect send("ann", "CANCEL 1") == "OK"
+    loss = checkpoint()
+    close("a")
+    expect send("a", greet_with_grace("a", new_grace)) == "OK\nRECALL 1 1 canceled"
+    keep_alive_until(["a"], loss, 28)
+    expect receive("a") == ""
+    keep_alive_until([], loss, 32)
+    expect receive("a") == "DROPPED"
+  })
+}
+
+test "a member that's lost while it's stopping is known until 5 minutes after its grace" {
+  with_graces(grace_of_a: 900, scenario: () => {
+    expect send("b", "FAILED 1 1") == "OK"
+    loss = checkpoint()
+    close("a")
+    for seconds in [400, 800] {
+      keep_alive_until(["b", "c", "d"], loss, seconds)
+      expect standing(1) == "waiting disappeared a"
+    }
+
+    expect_second_attempt(["b", "c"], ["b", "c", "d"], loss, 930)
+    keep_alive_until([], loss, 935)
+    wait(260s)
+    expect listing_of("a").contains("link=away state=idle")
+    wait(7s)
+    expect listing_of("a") == ""
+  })
+}
+
 // ## Privacy
 
 // Two runs of the same scene differ by a few milliseconds. gangs.tests compares the times too.

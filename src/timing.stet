@@ -25,3 +25,6 @@ pub fn held_until(need: Need, now: Moment) -> Moment {
 
   now + accept_timeout + need.duration() + stop_timeout
 }
+
+// When the grace of a worker that's lost now runs out.
+pub fn end_of_grace(grace: Grace, now: Moment) -> Moment { now + Duration.from_seconds(grace) }

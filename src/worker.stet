@@ -4,7 +4,7 @@ must only panic explicitly
 import server/store
 import ./job { Cause }
 import ./order { JobId, Mebibytes, Name }
-import ./timing { away_timeout, first_rest, Grace, longest_rest, stop_timeout }
+import ./timing { away_timeout, end_of_grace, first_rest, Grace, longest_rest, stop_timeout }
 
 // Each connection has a session id of its own.
 pub type Link = connected(session: Text) | away(until: Moment)
@@ -21,7 +21,11 @@ pub data Stopping {
   booked_until: Moment? = none,   // The time that the schedule uses, if not `stop_by`.
   has_disappeared: Bool = false,  // `stop_by` counts from when it did, and isn't put off again.
   was_ready: Bool = false,        // It had accepted, but the attempt never started.
+  grace: Grace = 0,               // What it had when it started, if it did.
 }
+
+// If it lost contact now, it could go on running for its grace.
+pub fn Stopping.has_grace_left(self) -> Bool { @grace > 0 and not @has_disappeared }
 
 // What the worker has been told to do. `leader` is the member whose rank is 0.
 pub type Duty =
@@ -67,10 +71,14 @@ pub fn Worker.assignment(self) -> Assignment? {
 
 pub fn Worker.is_forgotten(self, now: Moment) -> Bool { @link is :away(until) and now >= until }
 
-pub fn Worker.reconnect(edit self, memory: Mebibytes, grace: Grace, session: Str) {
+// An agent stops its task before it signs in, so there's no more need to wait out its old grace.
+pub fn Worker.reconnect(edit self, memory: Mebibytes, grace: Grace, session: Str, now: Moment) {
   @memory = memory
   @grace = grace
   @link = :connected(session)
+  if @duty is :stopping(stopping) {
+    @duty = :stopping(Stopping { ..stopping, stop_by: min(stopping.stop_by, now + stop_timeout) })
+  }
 }
 
 pub fn Worker.disconnect(edit self, now: Moment) { @link = :away(now + away_timeout) }
@@ -121,16 +129,19 @@ pub fn Worker.recall(
     booked_until: min(now + stop_timeout, held_until),
     has_disappeared: @link is :away(_),
     was_ready: is_ready,
+    grace: if @duty is :running(_, _, _) { @grace } else { 0 },
   })
 }
 
-// The worker disappeared while it was stopping, so its time to stop begins again.
+// The worker disappeared while it was stopping, so its time to stop begins again, after its grace.
 pub fn Worker.recall_again(edit self, now: Moment) {
   :stopping(stopping) = @duty else panic("only a worker that's stopping is recalled again")
+  grace_end = end_of_grace(stopping.grace, now)
+  @disconnect(grace_end)
   @duty = :stopping(Stopping {
     ..stopping,
-    cause: :disappeared,
-    stop_by: now + stop_timeout,
+    cause: if stopping.cause is :canceled { :canceled } else { :disappeared },
+    stop_by: grace_end + stop_timeout,
     booked_until: stopping.booked_until else stopping.stop_by,
     has_disappeared: true,
   })

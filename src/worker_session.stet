@@ -68,8 +68,9 @@ fn news_for(state: State, session: Session, told: Duty) -> (Duty, Text?)? {
   (duty, if duty == told { none } else { reports.notice(state, duty) })
 }
 
-// A member of a failing job is dropped at its first line after its time to stop, unless that's its
-// STOPPED. The line still gets its reply. If the drop can't be saved, the next line tries again.
+// A member that a pass won't drop is dropped at its first line after its time to stop, unless
+// that's its STOPPED. The line still gets its reply. If the drop can't be saved, the next line
+// tries again.
 fn drop_if_late(name: Name, line: [u8]) {
   assignment = gangs.overdue_stop(database.state(), name, Clock.now()) else return
   has_stopped = (protocol.parse_worker_request(line) == :answer(:stopped, assignment)) catch _ {

@@ -22,6 +22,7 @@ spec fn recalled(
     booked_until: min(now + stop_timeout, held_until),
     has_disappeared: worker.link is :away(_),
     was_ready: job.is_ready(name),
+    grace: if worker.duty is :running(_, _, _) { worker.grace } else { 0 },
   }))
 }
 
