@@ -180,6 +180,7 @@ pub fn confirm(edit state: State, name: Name, assignment: Assignment, now: Momen
     }
   }
 
+  if state.is_absent(name) { fail Refusal.stale }
   _ = state.edit_job(assignment.job, job => job.confirm(name, assignment.attempt, now))
   state.edit_worker(name, worker => worker.release())
 }
@@ -207,9 +208,10 @@ pub fn report_failure(edit state: State, name: Name, assignment: Assignment, now
   }
 
   some(:running(current, _, _)) = state.workers.get(name)?.duty else fail Refusal.stale
-  if current != assignment { fail Refusal.stale }
+  if current != assignment or state.is_absent(name) { fail Refusal.stale }
+  recall = unless_absent(state, state.job(assignment.job), Recall { cause: :failed, member: name })
   state.edit_worker(name, worker => worker.release())
-  recall_gang(edit state, assignment.job, Recall { cause: :failed, member: name }, now)
+  recall_gang(edit state, assignment.job, recall, now)
 }
 
 pub fn report_stopped(edit state: State, name: Name, assignment: Assignment, now: Moment) {
@@ -333,7 +335,9 @@ pub fn advance(edit state: State, departures: [Departure], now: Moment) {
     }
   }
 
+  note_absences(edit state, departures, now)
   note_departures(edit state, departures, now)
+  end_graces(edit state, now)
   expire_all(edit state, now)
   give_up_on_workers(edit state, now)
 
@@ -350,6 +354,15 @@ pub fn advance(edit state: State, departures: [Departure], now: Moment) {
   }
 
   dispatch.make_offers(edit state, now)
+}
+
+// This leaves `note_departures` just those that have disappeared.
+fn note_absences(edit state: State, departures: [Departure], now: Moment) {
+  for departure in departures {
+    if is_current(state, departure) and state.worker(departure.name).can_be_absent() {
+      state.edit_worker(departure.name, worker => worker.note_absence(now))
+    }
+  }
 }
 
 fn note_departures(edit state: State, departures: [Departure], now: Moment) {
@@ -380,6 +393,16 @@ fn note_departures(edit state: State, departures: [Departure], now: Moment) {
 // The worker may have come back on a new connection since.
 fn is_current(state: State, departure: Departure) -> Bool {
   state.workers.get(departure.name) is some(worker) and worker.has_session(departure.session)
+}
+
+fn end_graces(edit state: State, now: Moment) {
+  for (name, worker) in state.workers.all().to_list() {
+    if not (worker.link is :absent(until) and now >= until) { continue }
+
+    // It may just have been recalled along with another member.
+    assignment = state.worker(name).assignment() else continue
+    recall_gang(edit state, assignment.job, Recall { cause: :disappeared, member: name }, now)
+  }
 }
 
 fn expire_all(edit state: State, now: Moment) {
@@ -560,11 +583,19 @@ fn expire(edit state: State, id: JobId, now: Moment) {
       note_misses(edit state, job, gang.awaited, now)
       Recall { cause: :unanswered, member: gang.awaited[0] }
     }
-    :running(gang) => Recall { cause: :timed_out, member: gang.awaited[0] }
+    :running(gang) =>
+      unless_absent(state, job, Recall { cause: :timed_out, member: gang.awaited[0] })
     :waiting | :failing(_) | :ended(_, _) => panic("only a job with a gang has a deadline")
   }
 
   recall_gang(edit state, id, recall, now)
+}
+
+// A member's absence may be why the job failed or ran out of time, so it takes the blame.
+fn unless_absent(state: State, job: Job, recall: Recall) -> Recall {
+  :running(gang) = job.phase else return recall
+  first = state.absent_members(gang).first() else return recall
+  Recall { cause: :disappeared, member: first }
 }
 
 fn note_misses(edit state: State, job: Job, names: [Name], now: Moment) {
@@ -578,7 +609,7 @@ fn note_misses(edit state: State, job: Job, names: [Name], now: Moment) {
   }
 }
 
-// Every attempt that doesn't complete ends here.
+// Every attempt that doesn't complete ends here, and its absent members disappear.
 fn recall_gang(edit state: State, id: JobId, recall: Recall, now: Moment) {
   claim fails == ((old state).jobs.row(id)?.phase is none | some(:ended(_, _)))
   claim if succeeds { state.jobs.differs_only_at(old state.jobs, id) }

@@ -1003,6 +1003,125 @@ test "a member that's lost while it's stopping is known until 5 minutes after it
   })
 }
 
+// ## Absent members
+
+test "a job goes on while a member is absent, and is queued again when its grace runs out" {
+  with_graces(() => {
+    loss = checkpoint()
+    close("b")
+    keep_alive_until(["a", "c", "d"], loss, 18)
+    expect field(1, "state") == "running" and field(1, "absent") == "b" and receive("a") == ""
+    expect listing_of("b") == "worker=b memory=65536 link=absent state=running job=1 grace=20"
+
+    keep_alive_until([], loss, 22)
+    expect send("a", "STOPPED 1 1") == "RECALL 1 1 disappeared\nOK"
+    expect standing(1) == "waiting disappeared b" and field(1, "absent") == ""
+    expect listing_of("b").contains("link=away") and rest_of("b", loss) == 30
+    expect_second_attempt(["a", "c"], ["a", "c", "d"], loss, 50)
+  })
+}
+
+test "a failure while a member is absent gets the job queued again, once that member has stopped" {
+  with_graces(() => {
+    loss = checkpoint()
+    close("b")
+    keep_alive_until([], loss, 3)
+    expect send("a", "FAILED 1 1") == "OK"
+    expect standing(1) == "waiting disappeared b"
+    expect rest_of("b", loss) == 13 and rest_of("a", loss) is none
+    if each(true, false) {
+      return expect_second_attempt(["a", "c"], ["a", "c", "d"], loss, 50)
+    }
+
+    keep_alive_until([], loss, 5)
+    expect send("b", greet_with_grace("b")) == "OK\nRECALL 1 1 disappeared"
+    expect receive("a") == "" and rest_of("b", loss) == 13
+    expect send("b", "STOPPED 1 1") == "OK"
+    for worker in ["a", "c"] { expect receive(worker) == "OFFER 1 2 2 32768 86400 migrate" }
+  })
+}
+
+test "the time limit while a member is absent gets the job queued again" {
+  with_graces(job: "quick 2 32768 5 stack", scenario: () => {
+    close("b")
+    wait(7s)
+    expect receive("a") == "RECALL 1 1 disappeared"
+    expect standing(1) == "waiting disappeared b"
+  })
+}
+
+test "a cancellation while a member is absent ends the job at once" {
+  with_graces(job: "quick 2 32768 5 stack", scenario: () => {
+    close("b")
+    wait(2s)
+    expect send("ann", "CANCEL 1") == "OK"
+    expect field(1, "state") == "canceled" and receive("a") == "RECALL 1 1 canceled"
+    expect listing_of("b").contains("link=away")
+  })
+}
+
+test "an absent member that signs in afresh has disappeared, and so have the others" {
+  with_graces(() => {
+    loss = checkpoint()
+    for worker in ["a", "b"] { close(worker) }
+    keep_alive_until([], loss, 5)
+    expect send("b", greet_with_grace("b")) == "OK\nRECALL 1 1 disappeared"
+    expect send("b", "STOPPED 1 1") == "OK"
+    expect standing(1) == "waiting disappeared b"
+    expect rest_of("a", loss) == 15 and rest_of("b", loss) == 15
+    expect_second_attempt(["c", "d"], ["b", "c", "d"], loss, 50)
+  })
+}
+
+test "absent members go by rank, and the one whose grace runs out first takes the blame" {
+  with_server(() => {
+    sign_in("ann")
+    for rank, worker in ["c", "b", "a"] {
+      expect send(worker, "{greet_as(worker, 1 + rank)} 20") == "OK"
+    }
+
+    expect send("ann", "SUBMIT north 3 1 600 x") == "OK 1"
+    accept_all(["c", "b", "a"], "1 1")
+    loss = checkpoint()
+    close("a")
+    wait(5s)
+    close("b")
+    wait(1s)
+    expect field(1, "absent") == "b,a"
+
+    has_failed = each(true, false)
+    if has_failed { expect send("c", "FAILED 1 1") == "OK" }
+    keep_alive_until([], loss, 22)
+    expect field(1, "by") == if has_failed { "b" } else { "a" }
+  })
+}
+
+test "a grace changes nothing for a worker that's idle or only has an offer" {
+  with_graces(() => {
+    expect send("ann", "SUBMIT gulf 2 32768 86400 migrate") == "OK 2"
+    if each(true, false) { expect send("c", "ACCEPT 2 1").ends_with("OK") }
+    close("c")
+    expect receive("d").ends_with("RECALL 2 1 disappeared")
+    expect send("a", "DONE 1 1") == "OK"
+    close("a")
+    wait(1s)
+    for worker in ["a", "c"] { expect listing_of(worker).contains("link=away") }
+    expect field(1, "state") == "running" and field(1, "absent") == ""
+    wait(301s)
+    for worker in ["a", "c"] { expect listing_of(worker) == "" }
+  })
+}
+
+test "an absent worker makes no other machine count as spare" {
+  with_graces(() => {
+    is_absent = each(true, false)
+    if is_absent { close("b") }
+    expect send("ann", "SUBMIT big 3 32768 3600 invert") == "OK 2"
+    expect send("ann", "SUBMIT week 1 32768 604800 stack") == "OK 3"
+    expect field(3, "state") == if is_absent { "waiting" } else { "offered" }
+  })
+}
+
 // ## Privacy
 
 // Two runs of the same scene differ by a few milliseconds. gangs.tests compares the times too.

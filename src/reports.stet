@@ -11,6 +11,8 @@ pub fn status(state: State, id: JobId) -> Text {
   var reply = "OK {describe_job(state, id, job)}"
   if job.gang() is some(gang) {
     reply.add(" members={gang.members.join(",")} awaited={gang.awaited.join(",")}")
+    absent = state.absent_members(gang)
+    if not absent.is_empty() { reply.add(" absent={absent.join(",")}") }
   }
 
   reply
@@ -73,7 +75,12 @@ fn describe_job(state: State, id: JobId, job: Job) -> Text {
 }
 
 fn describe_worker(name: Name, worker: Worker) -> Text {
-  link = if worker.link is :connected(_) { "connected" } else { "away" }
+  link = match worker.link {
+    :connected(_) => "connected"
+    :away(_) => "away"
+    :absent(_) => "absent"
+  }
+
   duty: Text = match worker.duty {
     :idle => "idle"
     :offered(assignment) => "offered job={assignment.job}"

@@ -131,6 +131,11 @@ pub fn State.is_failing(self, assignment: Assignment) -> Bool {
     == true
 }
 
+// The members that haven't confirmed and are absent, in order of rank.
+pub fn State.absent_members(self, gang: Gang) -> List<Name> {
+  gang.awaited.filter(name => @is_absent(name))
+}
+
 // Returns the job as it is after the edit.
 pub fn State.edit_job(edit self, id: JobId, make_edit: fn(edit Job) fails Refusal) -> Job {
   var job = @job(id)
@@ -206,6 +211,10 @@ pub fn State.set_reservation(edit self, reservation: (JobId, Moment)?) {
 
 pub fn State.worker(self, name: Name) -> Worker {
   @workers.get(name) else panic("a worker is known while it has a duty")
+}
+
+pub fn State.is_absent(self, name: Name) -> Bool {
+  @workers.read(name, worker => worker.link is :absent(_)) == true
 }
 
 pub fn State.add_worker(edit self, name: Name, take worker: Worker) {

@@ -6,8 +6,10 @@ import ./job { Cause }
 import ./order { JobId, Mebibytes, Name }
 import ./timing { away_timeout, end_of_grace, first_rest, Grace, longest_rest, stop_timeout }
 
-// Each connection has a session id of its own.
-pub type Link = connected(session: Text) | away(until: Moment)
+pub type Link =
+  | connected(session: Text)  // Each connection has a session id of its own.
+  | away(until: Moment)       // It has disappeared, and is then forgotten.
+  | absent(until: Moment)     // It's still on its running job, and its grace then runs out.
 
 // One attempt at one job.
 pub data Assignment { job: JobId, attempt: Int }
@@ -59,7 +61,7 @@ pub fn Worker.can_be_offered(self, now: Moment) -> Bool {
 }
 
 // Whether there's reason to think that it won't accept its next offer.
-pub fn Worker.is_doubtful(self) -> Bool { @link is :away(_) or @last_rest > 0s }
+pub fn Worker.is_doubtful(self) -> Bool { @link is not :connected(_) or @last_rest > 0s }
 
 // The attempt that it has been offered or is running.
 pub fn Worker.assignment(self) -> Assignment? {
@@ -68,6 +70,9 @@ pub fn Worker.assignment(self) -> Assignment? {
     :idle | :stopping(_) => none
   }
 }
+
+// Whether losing its connection would only make it absent.
+pub fn Worker.can_be_absent(self) -> Bool { @grace > 0 and @duty is :running(_, _, _) }
 
 pub fn Worker.is_forgotten(self, now: Moment) -> Bool { @link is :away(until) and now >= until }
 
@@ -82,6 +87,12 @@ pub fn Worker.reconnect(edit self, memory: Mebibytes, grace: Grace, session: Str
 }
 
 pub fn Worker.disconnect(edit self, now: Moment) { @link = :away(now + away_timeout) }
+
+pub fn Worker.note_absence(edit self, now: Moment) {
+  require @link is :connected(_), @can_be_absent()
+
+  @link = :absent(end_of_grace(@grace, now))
+}
 
 pub fn Worker.offer(edit self, assignment: Assignment, now: Moment) {
   require @can_be_offered(now)
@@ -111,7 +122,7 @@ pub fn Worker.start(edit self, assignment: Assignment, rank: Int, leader: Name) 
 
 // Does nothing if the worker has already left that attempt. However late the recall is, the worker
 // gets its whole time to stop. But it isn't booked past `held_until`, as that could push back a
-// reservation.
+// reservation. One that's absent disappears, and its time to stop counts from the end of its grace.
 pub fn Worker.recall(
   edit self,
   assignment: Assignment,
@@ -121,11 +132,19 @@ pub fn Worker.recall(
   held_until: Moment,
 ) {
   if @assignment() != assignment { return }
+  var runs_until = now
+  if @link is :absent(grace_end) {
+    runs_until = grace_end
+    @withdraw_acceptance()
+    @note_miss(now, held_until)
+    @disconnect(runs_until)
+  }
+
   @duty = :stopping(Stopping {
     assignment,
     cause,
     had_started: @duty is :running(_, _, _),
-    stop_by: now + stop_timeout,
+    stop_by: runs_until + stop_timeout,
     booked_until: min(now + stop_timeout, held_until),
     has_disappeared: @link is :away(_),
     was_ready: is_ready,

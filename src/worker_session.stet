@@ -1,4 +1,4 @@
-// Serves a worker that has signed in. The worker has disappeared once its connection ends.
+// Serves a worker that has signed in. Once its connection ends, it has disappeared or is absent.
 import uuid
 import server/listener
 import ./gangs
