@@ -83,6 +83,19 @@ pub fn join(
   }
 }
 
+// The caller has made sure that no other connection has this name. So if the worker is still stored
+// as connected, no pass has noticed yet that it's absent.
+pub fn resume(edit state: State, name: Name, assignment: Assignment, session: Str, now: Moment) {
+  worker = state.workers.get(name) else fail Refusal.stale
+  if not worker.can_be_absent() or worker.assignment() != assignment { fail Refusal.stale }
+  if worker.link is :absent(until) and now >= until { fail Refusal.stale }
+
+  // It was absent at the time limit, so the next pass has to queue the job again, not time it out.
+  deadline = state.jobs.read(assignment.job, job => job.gang()?.deadline)
+  if not (deadline is some(some(limit)) and now < limit) { fail Refusal.stale }
+  state.edit_worker(name, absent => absent.resume(session))
+}
+
 pub fn accept(edit state: State, name: Name, assignment: Assignment, now: Moment) {
   claim if succeeds { keeps_the_rules(old state, state, now) }
   claim if succeeds { state.jobs.differs_only_at(old state.jobs, assignment.job) }

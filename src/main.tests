@@ -938,6 +938,7 @@ test "a job waits out the grace of a member that falls silent after its recall" 
     loss = checkpoint()
     close("a")
     expect receive("b") == "RECALL 1 1 disappeared"
+    expect refusal_of(resume_as("a")) == "ERR stale"
     expect send("a", greet_as("a", 65_536)) == "OK\nRECALL 1 1 disappeared"
     expect send("a", "STOPPED 1 1") == "OK"
     keep_alive_until([], loss, 5)
@@ -1017,6 +1018,7 @@ test "a job goes on while a member is absent, and is queued again when its grace
     expect send("a", "STOPPED 1 1") == "RECALL 1 1 disappeared\nOK"
     expect standing(1) == "waiting disappeared b" and field(1, "absent") == ""
     expect listing_of("b").contains("link=away") and rest_of("b", loss) == 30
+    expect refusal_of(resume_as("b")) == "ERR stale"
     expect_second_attempt(["a", "c"], ["a", "c", "d"], loss, 50)
   })
 }
@@ -1056,7 +1058,7 @@ test "a cancellation while a member is absent ends the job at once" {
     wait(2s)
     expect send("ann", "CANCEL 1") == "OK"
     expect field(1, "state") == "canceled" and receive("a") == "RECALL 1 1 canceled"
-    expect listing_of("b").contains("link=away")
+    expect listing_of("b").contains("link=away") and refusal_of(resume_as("b")) == "ERR stale"
   })
 }
 
@@ -1119,6 +1121,172 @@ test "an absent worker makes no other machine count as spare" {
     expect send("ann", "SUBMIT big 3 32768 3600 invert") == "OK 2"
     expect send("ann", "SUBMIT week 1 32768 604800 stack") == "OK 3"
     expect field(3, "state") == if is_absent { "waiting" } else { "offered" }
+  })
+}
+
+// ## Resuming
+
+fn resume_as(worker: Str, attempt: Str = "1 1") -> Text {
+  "RESUME cluster-0123456789abcdef {worker} {attempt}"
+}
+
+// The reply to a greeting on a new connection, which the server has to close.
+fn refusal_of(greeting: Str) -> Text {
+  reply = write_bytes("refused", "{greeting}\n", 1s)
+  expect reply.is_closed()
+  close("refused")
+  reply.bytes().utf8_lossy().trim_end()
+}
+
+test "a member that resumes finishes its job as if nothing had happened" {
+  with_graces(() => {
+    loss = checkpoint()
+    close("b")
+    wait(2s)
+    expect field(1, "state") == "running" and field(1, "absent") == "b"
+    expect listing_of("b") == "worker=b memory=65536 link=absent state=running job=1 grace=20"
+    expect send("a", "DONE 1 1") == "OK"
+    expect field(1, "state") == "running"
+
+    keep_alive_until([], loss, 10)
+    expect send("b", resume_as("b")) == "OK\nSTART 1 1 1 a"
+    expect not send("ann", "STATUS 1").contains("absent")
+    expect send("b", "DONE 1 1") == "OK"
+    expect field(1, "attempt") == "1" and field(1, "state") == "completed"
+    expect field(1, "recalled") == ""
+    expect listing_of("b") == "worker=b memory=65536 link=connected state=idle grace=20"
+  })
+}
+
+type Stop = kill | power_loss | sigterm
+
+fn restart_after(outage: Duration, connections: [Str], stop: Stop = :kill) {
+  match stop {
+    :kill => kill()
+    :power_loss => power_loss()
+    :sigterm => send_sigterm()
+  }
+
+  for connection in connections { close(connection) }
+  wait(outage)
+  restart()
+}
+
+test "running jobs ride out a restart of the server, however it stopped and for however long" {
+  with_graces(() => {
+    expect send("ann", "SUBMIT gulf 2 32768 86400 migrate") == "OK 2"
+    accept_all(["c", "d"], "2 1")
+    expect send("ann", "SUBMIT week 1 32768 604800 stack") == "OK 3"
+    deadlines = [field(1, "deadline"), field(2, "deadline")]
+    restart_after(each(5s, 10m), ["ann", "a", "b", "c", "d"], each(Stop.all))
+
+    listening = checkpoint()
+    members: List<(Str, Str, Str)> = [
+      ("a", "1 1", "0 a"),
+      ("b", "1 1", "1 a"),
+      ("c", "2 1", "0 c"),
+      ("d", "2 1", "1 c"),
+    ]
+    simulate(only: [], () => {
+      _ = tasks.map(members, ((worker, attempt, place)) => {
+        expect send(worker, resume_as(worker, attempt)) == "OK\nSTART {attempt} {place}"
+      })
+    })
+
+    sign_in("ann")
+    keep_alive_until(["a", "b", "c", "d"], listening, 35)
+    for (worker, _, _) in members { expect receive(worker) == "" }
+    for id in 1..=2 {
+      expect field(id, "state") == "running" and field(id, "attempt") == "1"
+    }
+
+    expect [field(1, "deadline"), field(2, "deadline")] == deadlines
+  })
+}
+
+test "a restart doesn't extend a grace that has begun" {
+  with_graces(() => {
+    loss = checkpoint()
+    expect send("a", "DONE 1 1") == "OK"
+    close("b")
+    wait(5s)
+    restart_after(each(10s, 30s), ["ann", "a", "c", "d"])
+    sign_in("ann")
+    for worker in ["c", "d"] { expect send(worker, greet_with_grace(worker)) == "OK" }
+    keep_alive_until([], loss, 22)
+    expect refusal_of(resume_as("b")) == "ERR stale" and standing(1) == "waiting disappeared b"
+    expect_second_attempt(["c", "d"], ["c", "d"], loss, 50)
+  })
+}
+
+test "a job whose time limit passes while the server is down is queued again" {
+  with_graces(job: "quick 2 32768 5 stack", scenario: () => {
+    restart_after(10s, ["ann", "a", "b", "c", "d"])
+    for worker in ["b", "a"] { expect refusal_of(resume_as(worker)) == "ERR stale" }
+    sign_in("ann")
+    expect standing(1) == "waiting disappeared a"
+  })
+}
+
+test "a member that fell silent can resume, and each absence has a full grace" {
+  with_graces(() => {
+    for _ in 0..2 {
+      silence = checkpoint()
+      expect send("b", "PING") == "OK"
+      keep_alive_until(["a", "c", "d"], silence, 28)
+      expect refusal_of(resume_as("b")) == "ERR name_taken"
+      keep_alive_until(["a", "c", "d"], silence, 48)
+      expect field(1, "absent") == "b"
+      close("b")
+      expect send("b", resume_as("b")) == "OK\nSTART 1 1 1 a"
+    }
+  })
+}
+
+test "a RESUME that's refused changes nothing" {
+  with_graces(() => {
+    for attempt in ["1 1", "1 2"] {
+      expect refusal_of(resume_as("b", attempt)) == "ERR name_taken"
+    }
+
+    for worker in ["b", "c"] { close(worker) }
+    for (greeting, expected) in [
+      (resume_as("b", "1 2"), "ERR stale"),
+      (resume_as("b", "2 1"), "ERR stale"),
+      (resume_as("c"), "ERR stale"),
+      (resume_as("nobody"), "ERR stale"),
+      ("RESUME ann-0123456789abcdef b 1 1", "ERR denied"),
+      (resume_as("b", "1"), "ERR bad"),
+      (resume_as("b", "1 1 1"), "ERR bad"),
+      (resume_as("b/"), "ERR bad"),
+    ] {
+      expect refusal_of(greeting) == expected
+    }
+
+    expect send("b", resume_as("b")) == "OK\nSTART 1 1 1 a"
+    expect receive("a") == "" and listing_of("nobody") == ""
+  })
+}
+
+test "a recalled member can't resume" {
+  with_graces(() => {
+    expect send("a", "FAILED 1 1") == "OK"
+    close("b")
+    expect refusal_of(resume_as("b")) == "ERR stale" and standing(1) == "waiting disappeared b"
+  })
+}
+
+test "of a RESUME and a FAILED at the same time, either may come first, and the job follows it" {
+  with_graces(() => {
+    close("b")
+    lines: List<(Str, Text)> = [("a", "FAILED 1 1"), ("b", resume_as("b"))]
+    replies = simulate(only: [], () => tasks.map(lines, ((worker, line)) => send(worker, line)))
+    expect replies[0] == "OK"
+    if replies[1] == "ERR stale" {
+      expect standing(1) == "waiting disappeared b"
+    } else {
+      expect replies[1].ends_with("RECALL 1 1 failed") and standing(1) == "failing failed a"
+    }
   })
 }
 
@@ -1263,5 +1431,20 @@ test "whatever fails, a job is complete if its last confirmation was acknowledge
     sign_in("ann")
     outcome = field(1, "state")
     expect outcome == "completed" or (outcome == "waiting" and replies != ["OK", "OK"])
+  })
+}
+
+test "whatever fails as a member resumes, trying again saves its job" {
+  with_graces(grace_of_a: 900, scenario: () => {
+    expect send("b", "DONE 1 1") == "OK"
+    close("a")
+    _ = simulate(() => send("a", resume_as("a")))
+
+    for connection in ["ann", "a"] { close(connection) }
+    wait(5s)
+    expect send("a", resume_as("a")) == "OK\nSTART 1 1 0 a"
+    expect send("a", "DONE 1 1") == "OK"
+    sign_in("ann")
+    expect field(1, "state") == "completed" and field(1, "attempt") == "1"
   })
 }

@@ -7,9 +7,10 @@ import ./worker { Assignment }
 pub const max_line_size = 2_048
 
 // A connection's first line.
-pub type Greeting =
-  | researcher(token: Text)
-  | worker(token: Text, name: Name, memory: Mebibytes, grace: Grace)
+pub type Greeting = researcher(token: Text) | worker(token: Text, name: Name, arrival: Arrival)
+
+// An agent has either stopped whatever it was running, or wants to carry on with it.
+pub type Arrival = fresh(memory: Mebibytes, grace: Grace) | resuming(Assignment)
 
 pub type ResearcherRequest =
   | submit(Order)
@@ -25,10 +26,12 @@ pub fn parse_greeting(line: [u8]) -> Greeting {
   match words_of(line)[..] {
     ["RESEARCHER", token] => :researcher(parse_text(token))
     ["WORKER", token, name, memory] =>
-      :worker(parse_text(token), parse_name(name), parse_memory(memory), 0)
+      :worker(parse_text(token), parse_name(name), :fresh(parse_memory(memory), 0))
     ["WORKER", token, name, memory, grace] =>
-      :worker(parse_text(token), parse_name(name), parse_memory(memory), parse_grace(grace))
-    ["RESEARCHER" | "WORKER", ..] => fail Refusal.bad
+      :worker(parse_text(token), parse_name(name), :fresh(parse_memory(memory), parse_grace(grace)))
+    ["RESUME", token, name, id, attempt] =>
+      :worker(parse_text(token), parse_name(name), :resuming(parse_attempt(id, attempt)))
+    ["RESEARCHER" | "WORKER" | "RESUME", ..] => fail Refusal.bad
     else => fail Refusal.unknown
   }
 }
@@ -71,6 +74,10 @@ pub fn parse_worker_request(line: [u8]) -> WorkerRequest {
 
 fn parse_assignment(words: [[u8]]) -> Assignment {
   [_, id, attempt] = words else fail Refusal.bad
+  parse_attempt(id, attempt)
+}
+
+fn parse_attempt(id: [u8], attempt: [u8]) -> Assignment {
   Assignment { job: parse_job_id(id), attempt: parse_number(attempt) }
 }
 

@@ -31,7 +31,7 @@ test "a grace is 0 to 900 seconds" {
 
 // `unknown` closes the connection, which costs a worker its job.
 test "whatever bytes follow a command, it isn't refused as unknown" (arguments: List<u8>) {
-  for command in ["RESEARCHER ", "WORKER "] {
+  for command in ["RESEARCHER ", "WORKER ", "RESUME "] {
     _ = parse_greeting(concat([command, arguments])) catch refusal { expect refusal is :bad }
   }
 

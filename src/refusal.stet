@@ -6,7 +6,7 @@ pub type Refusal =
   | name_taken  // A connected worker has that name, or a different job of this researcher's does.
   | missing     // There's no such job.
   | not_yours   // The job is another researcher's.
-  | stale       // The server isn't waiting for that answer from this worker.
+  | stale       // The server isn't waiting for that answer from this worker, or for it to resume.
   | ended       // The job has already ended.
   | full        // A quota is used up.
   | down        // The change couldn't be saved for sure, so it may or may not have been made.

@@ -32,9 +32,9 @@ fn sign_in_and_serve(edit connection: listener.Connection, tokens: Tokens) {
       researcher = owner_of(connection.socket, token, tokens.researchers)
       researcher_session.serve(edit connection, researcher)
     }
-    :worker(token, name, memory, grace) => {
+    :worker(token, name, arrival) => {
       _ = owner_of(connection.socket, token, tokens.workers)
-      worker_session.serve(edit connection, name, memory, grace)
+      worker_session.serve(edit connection, name, arrival)
     }
   }
 }

@@ -86,6 +86,8 @@ pub fn Worker.reconnect(edit self, memory: Mebibytes, grace: Grace, session: Str
   }
 }
 
+pub fn Worker.resume(edit self, session: Str) { @link = :connected(session) }
+
 pub fn Worker.disconnect(edit self, now: Moment) { @link = :away(now + away_timeout) }
 
 pub fn Worker.note_absence(edit self, now: Moment) {

@@ -2,14 +2,14 @@
 import uuid
 import server/listener
 import ./gangs
-import ./order { Mebibytes, Name }
+import ./order { Name }
 import ./presence { Presence }
-import ./protocol { WorkerRequest }
+import ./protocol { Arrival, WorkerRequest }
 import ./refusal { Refusal }
 import ./reports
 import ./scheduler { Alarm }
 import ./state { database, State }
-import ./timing { Grace, silence_timeout }
+import ./timing { silence_timeout }
 import ./worker { Duty }
 
 // However the connection ends, even in a panic, its Session is dropped, and that runs the cleanup.
@@ -22,14 +22,15 @@ fn end_session(name: Name, id: Str) {
 
 // There's no outbox. The worker is told its stored duty whenever that changes, so it only hears of
 // what's on disk, and one that falls behind skips to the latest.
-pub fn serve(edit connection: listener.Connection, name: Name, memory: Mebibytes, grace: Grace) {
+pub fn serve(edit connection: listener.Connection, name: Name, arrival: Arrival) {
   session = Session { name, id: "{uuid.v4(Random.bytes(16))}" }
   if not Presence.enter(name, session.id) { fail Refusal.name_taken }
 
   // allow(slow-guard): it only looks up one worker, once for each connection.
-  scheduler.save_and_schedule(
-    (state, now) => gangs.join(edit state, name, memory, grace, session.id, now)
-  )
+  scheduler.save_and_schedule((state, now) => match arrival {
+    :fresh(memory, grace) => gangs.join(edit state, name, memory, grace, session.id, now)
+    :resuming(assignment) => gangs.resume(edit state, name, assignment, session.id, now)
+  })
 
   connection.idle_timeout = silence_timeout
   connection.send("OK\n")
