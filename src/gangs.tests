@@ -9,6 +9,8 @@ import ./reports
 const machines: List<(Name, Mebibytes)> = [("a", 1), ("b", 1), ("c", 2), ("d", 2), ("e", 2)]
 const time_limits: List<order.Seconds> = [1, 20, 100, 500]
 
+const usual_graces: List<Grace> = [0, 5, 20, 20, 400]
+
 // A worker's name, a job and an attempt.
 type Said = (Name, JobId, Int)
 
@@ -28,10 +30,20 @@ type World {
   failures: Map<(JobId, Int), Failure> = Map(),
   losses: Set<(JobId, Int)> = Set(),  // Those with a member that disappeared before it had left.
   may_run_until: Map<Said, Moment> = Map(),  // It started, and isn't known to have stopped.
-  away_since: Map<Name, Moment> = Map(),  // When a pass found it gone or dropped it.
+  away_since: Map<Name, Moment> = Map(),  // When it was dropped, or found gone and out of grace.
+  grace_choices: List<Grace> = [0],  // What the agents may sign in with.
+  graces: Map<Name, Grace> = Map(),
+  started_with: Map<Said, Grace> = Map(),
+  absences: Map<Said, Moment> = Map(),  // When each absent member's grace runs out.
+  given_up_at: Map<(JobId, Int), Moment> = Map(),
   promises: Map<JobId, Moment> = Map(),  // The reserved starts that jobs are still owed.
   step_count: Int = 0,
   task: Task = "x",  // What each job is to run.
+}
+
+fn world_with_graces(has_graces: Bool, edit rng: random.Rng) -> World {
+  if not has_graces { return World {} }
+  World { grace_choices: List.filled_by(7, _ => usual_graces[rng.below(usual_graces.size)]) }
 }
 
 // Makes a change as the store would, and returns false if it was refused.
@@ -41,14 +53,34 @@ fn World.change(edit self, apply: fn(edit State, Moment) fails Refusal) -> Bool 
   saved_state.run_rules(@state, draft, edit tx)
   expect tx.broken_rule is none
 
-  // A member that's running now would need 30 seconds to stop.
+  // A member that's running now, and hasn't been lost, would need 30 seconds to stop.
   for (name, worker) in @state.workers.all().to_list() {
     :running(assignment, _, _) = worker.duty else continue
-    @may_run_until[(name, assignment.job, assignment.attempt)] = @now + 30s
+    said = (name, assignment.job, assignment.attempt)
+    if not @absences.has(said) and not @left.has(said) { @may_run_until[said] = @now + 30s }
   }
 
   @state = draft
+  @note_starts_and_ends()
   true
+}
+
+fn World.note_starts_and_ends(edit self) {
+  for (id, attempt), gang in @gangs {
+    job = @state.job(id)
+    if job.attempt == attempt and job.phase is :running(_) {
+      for name in gang {
+        _ = @started_with.get_or_insert((name, id, attempt), @graces[name])
+      }
+    } else if job.attempt != attempt or job.phase is not :offered(_) {
+      _ = @given_up_at.get_or_insert((id, attempt), @now)
+    }
+  }
+
+  // An absent member disappears when its attempt is given up.
+  for (name, id, attempt), grace_end in copy @absences {
+    if @given_up_at.has((id, attempt)) { @note_disappearance(name, grace_end) }
+  }
 }
 
 fn World.submit(edit self, need: Need) {
@@ -58,11 +90,44 @@ fn World.submit(edit self, need: Need) {
 
 fn World.join(edit self, name: Name, memory: Mebibytes) {
   session = "{@step_count}"
+  grace = @grace_choices[(@step_count + @graces.size) % @grace_choices.size]
   @memory[name] = memory
+  @graces[name] = grace
+  @note_disappearance(name, @now)
   @away_since.swap_remove(name)
-  @note_disappearance(name)
-  expect @change((state, now) => join(edit state, name, memory, 0, session, now))
+  expect @change((state, now) => join(edit state, name, memory, grace, session, now))
   @may_run_until.retain((said, _) => said.0 != name)
+}
+
+// The attempt that this worker has started, and has neither left nor been recalled from.
+fn World.running(self, name: Name) -> Said? {
+  @started_with.keys().first_where(said => {
+    said.0 == name and not @left.has(said) and not @given_up_at.has((said.1, said.2))
+  })
+}
+
+// The worker's last connection has ended, whether or not a pass has noticed.
+fn World.resume(edit self, name: Name, assignment: Assignment) {
+  session = "{@step_count}"
+  said = (name, assignment.job, assignment.attempt)
+  is_welcome = @running(name) == said
+    and @started_with[said] > 0
+    and not (@absences.get(said) is some(grace_end) and @now >= grace_end)
+    and @state.job(assignment.job).gang() is some(gang)
+    and @now < gang.deadline
+  expect @change((state, now) => resume(edit state, name, assignment, session, now)) == is_welcome
+  if is_welcome { @absences.swap_remove(said) }
+}
+
+// A worker that's away signs in at once. One that's absent may take its time.
+fn World.come_back(edit self, name: Name, memory: Mebibytes, edit rng: random.Rng) {
+  (_, job, attempt) = @running(name) else return @join(name, memory)
+  match rng.below(8) {
+    0 => @join(name, memory)
+    1..=3 => @resume(name, Assignment { job, attempt })
+    4 => @resume(name, Assignment { job: 1 + rng.below(job), attempt: rng.below(3) })
+    else => @now = @now + 1s * rng.below(12)
+  }
 }
 
 fn World.accept(edit self, name: Name, assignment: Assignment) {
@@ -91,13 +156,20 @@ fn World.report_stopped(edit self, name: Name, assignment: Assignment) -> Bool {
   is_taken
 }
 
-// A line gets a worker dropped just if a failing job has been waiting 30 seconds for it to stop.
+// A line gets a worker dropped just if it was recalled 30 seconds ago and hasn't left, and either
+// its job is failing or it started with a grace.
 fn World.ping(edit self, name: Name) {
   var overdue: Said? = none
   for (id, attempt), failure in @failures {
     is_awaited = @gangs[(id, attempt)].has(name) and not @left.has((name, id, attempt))
     is_failing = not @losses.has((id, attempt)) and @state.job(id).phase is not :ended(_, _)
     if is_awaited and is_failing and @now >= failure.at + 30s { overdue = (name, id, attempt) }
+  }
+
+  for said, grace in @started_with {
+    recalled_at = @given_up_at.get((said.1, said.2)) else continue
+    is_awaited = said.0 == name and not @left.has(said)
+    if is_awaited and grace > 0 and @now >= recalled_at + 30s { overdue = said }
   }
 
   expect @change((state, now) => drop_member(edit state, name, now)) == (overdue is not none)
@@ -111,13 +183,32 @@ fn World.note_stop(edit self, name: Name, assignment: Assignment) {
   @may_run_until.swap_remove((name, assignment.job, assignment.attempt))
 }
 
-fn World.note_disappearance(edit self, name: Name) {
+// A pass has found that the worker's connection has ended.
+fn World.note_departure(edit self, name: Name) {
+  var grace_end = @now
+  for said, grace in @started_with {
+    if said.0 == name and not @left.has(said) { grace_end = @now + 1s * grace }
+  }
+
+  if @running(name) is some(said) and grace_end > @now {
+    @absences[said] = grace_end
+    @may_run_until[said] = grace_end + 30s
+  } else {
+    @note_disappearance(name, grace_end)
+  }
+}
+
+fn World.note_disappearance(edit self, name: Name, grace_end: Moment) {
+  @absences.retain((said, _) => said.0 != name)
+  @away_since[name] = grace_end
   for (id, attempt), gang in @gangs {
     if not gang.has(name) or not @left.add((name, id, attempt)) { continue }
     @losses.add((id, attempt))
 
-    // It may never have heard a recall, so its time to stop only begins now.
-    if edit @may_run_until.get((name, id, attempt)) is some(until) { until = @now + 30s }
+    // It may never have heard a recall, so its time to stop only begins when its grace runs out.
+    if @started_with.has((name, id, attempt)) {
+      @may_run_until[(name, id, attempt)] = grace_end + 30s
+    }
   }
 }
 
@@ -142,7 +233,7 @@ fn World.take_random_step(edit self, edit rng: random.Rng) {
   @step_count += 1
   (name, memory) = draw_machine(edit rng)
   worker = @state.workers.get(name)
-  some(:connected(session)) = worker?.link else return @join(name, memory)
+  some(:connected(session)) = worker?.link else return @come_back(name, memory, edit rng)
 
   any_job: JobId = 1 + rng.below(@state.jobs.size() + 1)
   guess = Assignment { job: any_job, attempt: rng.below(3) }
@@ -166,6 +257,7 @@ fn World.take_random_step(edit self, edit rng: random.Rng) {
     17 => @now = @now + 1s * rng.below(100)
     18..=20 => @obey(name)
     21 => @ping(name)
+    22 => @resume(name, own)
     else => if not is_running { @obey(name) }
   }
 }
@@ -175,7 +267,8 @@ fn World.take_random_step(edit self, edit rng: random.Rng) {
 fn World.take_closing_step(edit self, assignment: Assignment, edit rng: random.Rng) {
   @step_count += 1
   (name, memory) = draw_machine(edit rng)
-  some(:connected(session)) = @state.workers.get(name)?.link else return @join(name, memory)
+  some(:connected(session)) =
+    @state.workers.get(name)?.link else return @come_back(name, memory, edit rng)
   match rng.below(40) {
     0 => _ = @change((state, now) => cancel(edit state, "ann", assignment.job, now))
     1..=3 => @departures.push(Departure { name, session })
@@ -184,6 +277,7 @@ fn World.take_closing_step(edit self, assignment: Assignment, edit rng: random.R
     9..=14 => _ = @report_stopped(name, assignment)
     15..=24 => @report_failure(name, assignment)
     25..=28 => @ping(name)
+    29 => @resume(name, assignment)
     else => @now = @now + 1s * rng.below(15)
   }
 }
@@ -192,18 +286,27 @@ fn World.make_pass(edit self) {
   departures = replace(edit @departures, [])
   for departure in departures {
     if @state.workers.get(departure.name)?.link == :connected(departure.session) {
-      @note_disappearance(departure.name)
+      @note_departure(departure.name)
     }
   }
 
+  for (name, _, _), grace_end in copy @absences {
+    if @now >= grace_end { @note_disappearance(name, grace_end) }
+  }
+
+  var unharmed = List<(JobId, Job)>()
   for (id, job) in @state.jobs.all().to_list() {
-    if job.phase is :running(gang) and @now >= gang.deadline {
+    :running(gang) = job.phase else continue
+    if @now >= gang.deadline {
       @failures[(id, job.attempt)] = Failure { outcome: :timed_out, at: @now }
+    } else if not @losses.has((id, job.attempt)) {
+      unharmed.push((id, job))
     }
   }
 
   before = @state.workers.all().to_list()
   expect @change((state, now) => advance(edit state, departures, now))
+  for (id, job) in unharmed { expect @state.job(id) == job }
   for (name, worker) in before {
     :stopping(stopping) = worker.duty else continue
     if worker.link is :connected(_) and @state.worker(name).link is :away(_) {
@@ -216,7 +319,7 @@ fn World.make_pass(edit self) {
   // A worker that's away is known for just 5 minutes, whatever it was doing.
   for (name, worker) in before {
     if worker.link is :connected(_) and @state.worker(name).link is :away(_) {
-      @away_since[name] = @now
+      _ = @away_since.get_or_insert(name, @now)
     }
   }
 
@@ -274,14 +377,22 @@ fn World.check_overlaps(self) {
   for (_, id, attempt), until in @may_run_until {
     expect @state.job(id).attempt == attempt or @now >= until
   }
+
+  // One with a grace may have lost contact without the server's knowing.
+  for (name, id, attempt), grace in @started_with {
+    expect @state.job(id).attempt == attempt or grace == 0 or @left.has((name, id, attempt))
+  }
 }
 
 fn World.check_worker(self, name: Name, worker: Worker) {
-  expect worker.memory == @memory[name]
+  expect worker.memory == @memory[name] and worker.grace == @graces[name]
+  grace_end = if @running(name) is some(said) { @absences.get(said) } else { none }
+  expect grace_end == if worker.link is :absent(until) { some(until) } else { none }
   assignment = worker.assignment() else return
   job = @state.job(assignment.job)
   expect assignment.attempt == job.attempt
-  expect worker.link is :connected(_) and worker.memory >= job.order.need.memory
+  expect worker.link is :connected(_) or grace_end is not none
+  expect worker.memory >= job.order.need.memory
   if worker.duty is not :running(_, _, _) { return }
 
   gang = @gangs.get((assignment.job, assignment.attempt)) else panic("it was never offered")
@@ -421,7 +532,7 @@ test "the oldest job is offered by its reserved start, however long the fillers 
 test "whatever workers do, the rules hold, and once they behave every job that fits ends" (
   seed: u64,
 ) {
-  var world = World {}, rng = random.new(seed)
+  var rng = random.new(seed), world = world_with_graces(each(false, true), edit rng)
   world.run(300, edit rng, (current, draws) => current.take_random_step(edit draws))
   world.finish()
 }
@@ -430,9 +541,10 @@ test "in whatever order members fail, stop and disappear, a job gets the outcome
   seed: u64,
 ) {
   var rng = random.new(seed)
+  has_graces = each(false, true)
   for _ in 0..5 {
     // Job 3 fills the gap before job 2, which waits for job 1's machine.
-    var world = World {}
+    var world = world_with_graces(has_graces, edit rng)
     for (name, memory) in machines { world.join(name, memory) }
     filler = Need { machines: 1 + rng.below(4), memory: 1, time_limit: 1 + rng.below(100) }
     for need in [Need { ..filler, machines: 1 }, Need { ..filler, machines: 5 }, filler] {
@@ -453,9 +565,10 @@ test "in whatever order members fail, stop and disappear, a job gets the outcome
 
 test "however an older job's run ends, no younger job pushes back a reserved start" (seed: u64) {
   var rng = random.new(seed)
+  has_graces = each(false, true)
   for _ in 0..5 {
     // Job 2 waits for job 1's machines, and the rest may be too long for the gap.
-    var world = World {}
+    var world = world_with_graces(has_graces, edit rng)
     for (name, memory) in machines { world.join(name, memory) }
     first = Need { machines: 2 + rng.below(2), memory: 1, time_limit: 1 + rng.below(100) }
     world.submit(first)
@@ -485,9 +598,10 @@ fn World.lose_member(edit self, edit rng: random.Rng) {
 
 test "however late its members are lost, a job never has two attempts running" (seed: u64) {
   var rng = random.new(seed)
+  has_graces = each(false, true)
   for _ in 0..10 {
     // The job runs on a and b, and the others could take it over at once.
-    var world = World {}
+    var world = world_with_graces(has_graces, edit rng)
     for (name, memory) in machines { world.join(name, memory) }
     world.submit(Need { machines: 2, memory: 1, time_limit: 1 + rng.below(100) })
     world.make_pass()
@@ -508,7 +622,8 @@ fn World.visible(self) -> List<Text> {
 }
 
 test "nothing that a researcher can see depends on a task" (seed: u64) {
-  var one = World { task: "x" }, other = World { task: "é".repeat(512) }
+  var one = World { task: "x", grace_choices: usual_graces }
+  var other = World { task: "é".repeat(512), grace_choices: usual_graces }
   var draws = random.new(seed), same_draws = random.new(seed)
   for _ in 0..20 {
     one.run(5, edit draws, (world, rng) => world.take_random_step(edit rng))
