@@ -41,8 +41,10 @@ spec fn is_whole(gang: Gang, job: Job) -> Bool {
     and (every name in gang.awaited { gang.members.has(name) })
 }
 
-// A worker is only on an attempt while that lasts, and while it's connected.
+// A worker is only on an attempt while that lasts, and while it's connected or absent. It's only
+// absent while it's running with a grace.
 pub spec fn State.has_sound_duty(self, name: Name, worker: Worker) -> Bool {
+  if worker.link is :absent(_) and not runs_with_grace(worker) { return false }
   match worker.duty {
     :idle => true
     :offered(assignment) => @jobs.row(assignment.job) is some(job)
@@ -70,8 +72,20 @@ pub spec fn State.has_sound_duty(self, name: Name, worker: Worker) -> Bool {
 
 spec fn can_work_on(worker: Worker, job: Job, assignment: Assignment) -> Bool {
   job.attempt == assignment.attempt
-    and worker.link is :connected(_)
+    and worker.link is not :away(_)
     and worker.memory >= job.order.need.memory
+}
+
+pub spec fn runs_with_grace(worker: Worker) -> Bool {
+  worker.duty is :running(_, _, _) and worker.grace > 0
+}
+
+pub spec fn State.shows_absent(self, name: Name) -> Bool {
+  @workers.row(name)?.link is some(:absent(_))
+}
+
+pub spec fn State.has_absent_member(self, job: Job) -> Bool {
+  any name in job.depends_on() { @shows_absent(name) }
 }
 
 // ## What no change may do
@@ -86,6 +100,17 @@ pub spec fn State.is_fair_to_jobs(self, before: State, now: Moment) -> Bool {
 spec fn State.is_fair_to(self, id: JobId, earlier: Job, before: State, now: Moment) -> Bool {
   later = @jobs.row(id) else return earlier.phase is :ended(_, _)
   if later.owner != earlier.owner or later.order != earlier.order { return false }
+
+  // While a member is absent, its job goes on waiting for it, unless it's queued again or canceled.
+  if before.has_absent_member(earlier) and later.phase is :ended(:canceled, _) { return true }
+  if not later.is_queued_again(earlier) and any name in earlier.depends_on() {
+    before.shows_absent(name)
+      and not (later.attempt == earlier.attempt
+        and later.phase is :running(gang)
+        and gang.awaited.has(name))
+  } {
+    return false
+  }
 
   // A member that's cut off before its time to stop is up gets the job queued again.
   if any name in earlier.depends_on() {
@@ -106,9 +131,13 @@ spec fn State.is_fair_to(self, id: JobId, earlier: Job, before: State, now: Mome
   }
 }
 
-// The connection that the worker had in `before` has ended, whichever side ended it.
+// The connection that the worker had in `before` has ended, whichever side ended it, or its absence
+// has. That leaves out a member which is still running, under its grace.
 spec fn State.cuts_off(self, name: Name, before: State) -> Bool {
   @workers.row(name)?.link != before.workers.row(name)?.link
+    and not (before.workers.row(name) is some(earlier)
+      and runs_with_grace(earlier)
+      and @workers.row(name)?.duty == earlier.duty)
 }
 
 // Once its time to stop is up, it's the server that may end a member's connection.

@@ -85,12 +85,9 @@ pub fn make_offers(edit state: State, now: Moment) {
   }
 
   prove if (old state).is_consistent() and reservation is some(reserved) {
-    spec names = names_where(workers, machines, machine => planner.is_ready(machine, reserved))
-    state.are_free_by(names, reserved.need, max(reserved.start, now), now)
-  }
-
-  prove if (old state).is_consistent() and reservation is some(reserved) {
     state.can_start_by(reserved.need, max(reserved.start, now), now)
+  } by {
+    if reservation is some(kept) { ready_machines_are_free(machines, state, workers, kept, now) }
   }
 
   // A worker that's still idle is one that the planner had left over.
@@ -106,9 +103,15 @@ pub fn make_offers(edit state: State, now: Moment) {
     planner_counts_idle(machines, state, workers, need, now)
   }
 
-  // The offers don't change which jobs are being stopped, or which the machines could run.
+  // The offers don't change which jobs are recovering, or which the machines could run.
   prove every id: JobId {
     state.is_being_stopped(id) == (old state).is_being_stopped(id)
+  }
+
+  prove every id: JobId {
+    if (old state).is_consistent() and state.is_queued(id) {
+      state.misses_member(id, now) == (old state).misses_member(id, now)
+    }
   }
 
   prove every need: Need {
@@ -116,17 +119,13 @@ pub fn make_offers(edit state: State, now: Moment) {
       state.could_ever_run(need)
     }
   } by {
-    prove state.are_enough_for(
-      names_where(workers, machines, machine => machine.memory >= need.memory),
-      need,
-    )
+    large_machines_are_known(machines, state, workers, need)
   }
 
   state.set_reservation(
     reservation.map(reserved => (backlog.waiting[reserved.position], reserved.start))
   )
 
-  // An earlier position in the queue is an older job.
   prove every position, id in backlog.waiting {
     spec need = backlog.requests[position].need
     if reservation is some(reserved)
@@ -134,12 +133,28 @@ pub fn make_offers(edit state: State, now: Moment) {
         and reserved.start < timing.held_until(need, now) {
       state.might_delay(id, need, now)
     }
+  } by {
+    if reservation is some(kept) { earlier_is_older(state, backlog, kept, now) }
   }
 
   prove every position, id in backlog.waiting {
     if (old state).is_consistent()
         and planner.is_held_up(machines, backlog.requests, position, reservation) {
       state.is_held_up(id, now)
+    }
+  }
+
+  // The planner's strict order is for just the jobs that are recovering.
+  prove if (old state).is_consistent() and reservation is some(reserved) {
+    spec holder = backlog.waiting[reserved.position]
+    state.is_queued(holder)
+      and state.reservations.row(holder)?.start == reserved.start
+      and state.is_recovering(holder, now) == backlog.requests[reserved.position].is_strict
+  }
+
+  prove every position, id in backlog.waiting {
+    if (old state).is_consistent() and granted(machines, position) > 0 {
+      not state.is_queued(id) and state.jobs.row(id)?.attempt != (old state).jobs.row(id)?.attempt
     }
   }
 

@@ -6,7 +6,7 @@ import ./dispatch
 import ./job { Job, Recall }
 import ./order { JobId, Mebibytes, Name, Need }
 import ./refusal { Refusal }
-import ./state { State }
+import ./state { runs_with_grace, State }
 import ./timing { away_timeout, Grace, stop_timeout }
 import ./worker { Assignment, Stopping, Worker }
 
@@ -60,7 +60,22 @@ pub fn join(
     spec is_late =
       (old state).jobs.row(assignment.job)?.held_until() is some(until) and now >= until
     every other: Name {
-      (other == name and is_late) or is_recalled_from(assignment.job, old state, state, other, now)
+      if other == name {
+        is_late or is_told_to_stop(assignment.job, old state, state, name, now + 30s)
+      } else {
+        is_recalled_from(assignment.job, old state, state, other, now)
+      }
+    }
+  }
+
+  // It has at most 30 seconds to stop, and any other member's grace is still waited out.
+  claim if succeeds and state.workers.row(name)?.duty is some(:stopping(own)) {
+    own.stop_by <= now + 30s
+  }
+
+  claim if succeeds and (old state).is_consistent() {
+    every other: Name {
+      other == name or is_still_awaited(other, old state, state, now)
     }
   }
 
@@ -77,6 +92,21 @@ pub fn join(
   // No pass may have noticed yet that its last connection ended.
   void_acceptance(edit state, name, now)
   disappear(edit state, name, now)
+  prove if (old state).is_consistent() { has_lost(other => other == name, old state, state, now) }
+  prove if (old state).is_consistent() { is_booked_to_stop(name, old state, state, now) }
+  prove if (old state).is_consistent()
+      and (old state).workers.row(name)?.assignment() is some(assignment) {
+    every other: Name {
+      other == name or is_recalled_from(assignment.job, old state, state, other, now)
+    }
+  }
+
+  prove if (old state).is_consistent() {
+    every other: Name {
+      other == name or is_still_awaited(other, old state, state, now)
+    }
+  }
+
   state.edit_worker(name, worker => worker.reconnect(memory, grace, session, now))
   if delays_older_job(state, state.worker(name), now) {
     state.edit_worker(name, worker => worker.release())
@@ -86,6 +116,29 @@ pub fn join(
 // The caller has made sure that no other connection has this name. So if the worker is still stored
 // as connected, no pass has noticed yet that it's absent.
 pub fn resume(edit state: State, name: Name, assignment: Assignment, session: Str, now: Moment) {
+  claim if succeeds { keeps_the_rules(old state, state, now) }
+  claim if (old state).is_consistent() {
+    succeeds
+      == ((old state).jobs.row(assignment.job) is some(job)
+        and job.phase is :running(gang)
+        and job.attempt == assignment.attempt
+        and gang.awaited.has(name)
+        and now < gang.deadline
+        and (old state).workers.row(name) is some(member)
+        and member.grace > 0
+        and not has_run_out_of_grace(old state, name, now))
+  }
+
+  // **Resuming costs nothing.** All that changes is the worker's connection.
+  claim every id: JobId { state.jobs.row(id) == (old state).jobs.row(id) }
+  claim state.workers.differs_only_at(old state.workers, name)
+  claim if succeeds {
+    (old state).workers.row(name) is some(before)
+      and state.workers.row(name) is some(after)
+      and after == before.with_link(after.link)
+      and after.has_session(session)
+  }
+
   worker = state.workers.get(name) else fail Refusal.stale
   if not worker.can_be_absent() or worker.assignment() != assignment { fail Refusal.stale }
   if worker.link is :absent(until) and now >= until { fail Refusal.stale }
@@ -163,7 +216,7 @@ pub fn decline(edit state: State, name: Name, assignment: Assignment, now: Momen
   })
 
   note_misses(edit state, job, [name], now)
-
+  prove if (old state).is_consistent() { state.keeps_bookings(old state, now) }
   recall_gang(edit state, assignment.job, Recall { cause: :declined, member: name }, now)
 
   // Taking these one at a time keeps the proof quick.
@@ -181,7 +234,8 @@ pub fn confirm(edit state: State, name: Name, assignment: Assignment, now: Momen
       and job.phase is :running(gang)
       and job.attempt == assignment.attempt
       and gang.awaited.has(name)
-      and now < gang.deadline)
+      and now < gang.deadline
+      and not (old state).shows_absent(name))
 
   // The confirmation is counted for this worker alone, and the last one completes the job.
   claim if succeeds and (old state).jobs.row(assignment.job)?.phase is some(:running(before)) {
@@ -203,15 +257,28 @@ pub fn report_failure(edit state: State, name: Name, assignment: Assignment, now
   claim if succeeds { state.jobs.differs_only_at(old state.jobs, assignment.job) }
   claim if (old state).is_consistent() {
     succeeds
-      == ((old state).workers.row(name)?.duty is some(:running(own, _, _)) and own == assignment)
+      == ((old state).workers.row(name)?.duty is some(:running(own, _, _))
+        and own == assignment
+        and not (old state).shows_absent(name))
   }
 
-  // The other members that haven't confirmed are recalled, and the job waits for each of them.
+  // The other members that haven't confirmed are recalled, and the job waits for each of them. If
+  // one is absent, the job is queued again.
   claim if succeeds {
-    (old state).jobs.row(assignment.job)?.phase is some(:running(gang))
+    (old state).jobs.row(assignment.job) is some(earlier)
+      and earlier.phase is :running(gang)
       and state.jobs.row(assignment.job) is some(job)
-      and job.last_recall?.cause == :failed
-      and job.awaits_just(gang.awaited, other => other != name)
+      and if (old state).has_absent_member(earlier) {
+        job.phase is :waiting and job.last_recall?.cause == :disappeared
+      } else {
+        job.last_recall?.cause == :failed and job.awaits_just(gang.awaited, other => other != name)
+      }
+  }
+
+  claim if succeeds and (old state).is_consistent() {
+    every other: Name {
+      other == name or is_still_awaited(other, old state, state, now)
+    }
   }
 
   claim if succeeds and (old state).is_consistent() {
@@ -311,7 +378,7 @@ pub fn advance(edit state: State, departures: [Departure], now: Moment) {
     every id: JobId {
       if (old state).jobs.row(id) is some(earlier) {
         state.jobs.row(id) is some(later)
-          and if loses_member(old state, earlier, departures) {
+          and if loses_member(old state, earlier, departures, now) {
             later.is_queued_again(earlier)
           } else {
             match earlier.phase {
@@ -323,6 +390,10 @@ pub fn advance(edit state: State, departures: [Departure], now: Moment) {
               }
               :running(gang) => if now < gang.deadline {
                 later == earlier
+              } else if any name in gang.awaited {
+                (old state).shows_absent(name) or departs(old state, name, departures)
+              } {
+                later.is_queued_again(earlier)
               } else {
                 later.is_same_attempt(earlier) and later.is_timing_out(earlier)
               }
@@ -336,15 +407,25 @@ pub fn advance(edit state: State, departures: [Departure], now: Moment) {
     }
   }
 
-  // The whole gang of an attempt that's over is recalled, however late the pass is.
+  // The whole gang of an attempt that's over is recalled, however late the pass is. A member that's
+  // out of contact has until 30 seconds after its grace, and is let go if that has already passed.
   claim if (old state).is_consistent() {
     every name: Name {
+      spec stop_by = may_run_until(old state, name, departs(old state, name, departures), now) + 30s
       if (old state).workers.row(name)?.assignment() is some(assignment)
           and (old state).jobs.row(assignment.job) is some(earlier)
           and state.jobs.row(assignment.job) != earlier
-          and now < now + 30s {  // This only leaves out the last Moment that there is.
-        is_recalled_from(assignment.job, old state, state, name, now)
+          and now < stop_by {
+        is_told_to_stop(assignment.job, old state, state, name, stop_by)
       }
+    }
+  }
+
+  // **No second run.** A member that started with a grace keeps its job from being offered again,
+  // for as long as it seems to be connected, and then until 30 seconds after its grace.
+  claim if (old state).is_consistent() {
+    every name: Name {
+      is_awaited_through_grace(name, departs(old state, name, departures), old state, state, now)
     }
   }
 
@@ -371,7 +452,11 @@ pub fn advance(edit state: State, departures: [Departure], now: Moment) {
 
 // This leaves `note_departures` just those that have disappeared.
 fn note_absences(edit state: State, departures: [Departure], now: Moment) {
-  for departure in departures {
+  claim only_absences(departures, old state, state, now)
+
+  for at, departure in departures {
+    invariant only_absences(departures[..at], old state, state, now)
+
     if is_current(state, departure) and state.worker(departure.name).can_be_absent() {
       state.edit_worker(departure.name, worker => worker.note_absence(now))
     }
@@ -379,6 +464,12 @@ fn note_absences(edit state: State, departures: [Departure], now: Moment) {
 }
 
 fn note_departures(edit state: State, departures: [Departure], now: Moment) {
+  proved require every name: Name {
+    if state.workers.row(name) is some(worker) and runs_with_grace(worker) {
+      not departs(state, name, departures)
+    }
+  }
+
   claim if (old state).is_consistent() { succeeds }
   claim if (old state).is_consistent() { state.keeps_bookings(old state, now) }
   claim if (old state).is_consistent() {
@@ -409,7 +500,33 @@ fn is_current(state: State, departure: Departure) -> Bool {
 }
 
 fn end_graces(edit state: State, now: Moment) {
-  for (name, worker) in state.workers.all().to_list() {
+  claim if (old state).is_consistent() { succeeds }
+  claim if (old state).is_consistent() { state.keeps_bookings(old state, now) }
+  claim if (old state).is_consistent() { state.is_consistent() }
+  claim if (old state).is_consistent() { only_recalls(old state, state, now) }
+  claim if (old state).is_consistent() {
+    every id: JobId {
+      is_queued_if_lost(id, name => has_run_out_of_grace(old state, name, now), old state, state)
+    }
+  }
+
+  workers = state.workers.all().to_list()
+  for at, (name, worker) in workers {
+    invariant if (old state).is_consistent() { state.is_consistent() }
+    invariant if (old state).is_consistent() { state.keeps_bookings(old state, now) }
+    invariant if (old state).is_consistent() { only_recalls(old state, state, now) }
+    invariant if (old state).is_consistent() {
+      every id: JobId {
+        is_queued_if_lost(
+          id,
+          other => has_run_out_of_grace(old state, other, now)
+            and any row in workers[..at] { row.0 == other },
+          old state,
+          state,
+        )
+      }
+    }
+
     if not (worker.link is :absent(until) and now >= until) { continue }
 
     // It may just have been recalled along with another member.
@@ -508,32 +625,19 @@ fn void_acceptance(edit state: State, name: Name, now: Moment) {
   })
 }
 
-// A member that had started is recalled with the rest, since it may still be running.
 fn disappear(edit state: State, name: Name, now: Moment) {
   claim if (old state).is_consistent() { succeeds }
   claim if (old state).is_consistent() { state.keeps_bookings(old state, now) }
   claim if (old state).is_consistent() { has_lost(other => other == name, old state, state, now) }
-
+  claim if (old state).is_consistent() { is_booked_to_stop(name, old state, state, now) }
   claim if (old state).is_consistent() { state.is_consistent() }
 
-  state.edit_worker(name, worker => worker.disconnect(now))
-
-  // It may never have heard its recall, so a job that will run again has to wait for it afresh. Its
-  // death may also be why the job failed or ran out of time.
-  if state.worker(name).duty is :stopping(stopping)
-      and stopping.had_started
-      and not stopping.has_disappeared {
-    id = stopping.assignment.job
-    is_open = state.jobs.get(id)?.phase is some(:failing(_) | :waiting)
-    if is_open or stopping.grace > 0 { state.edit_worker(name, worker => worker.recall_again(now)) }
-    if is_open {
-      recall_gang(edit state, id, Recall { cause: :disappeared, member: name }, now)
-    }
-
-    return
+  if state.worker(name).duty is :stopping(stopping) {
+    return disappear_while_stopping(edit state, name, stopping, now)
   }
 
-  assignment = state.worker(name).assignment() else return
+  assignment = state.worker(name).assignment()
+    else return state.edit_worker(name, worker => worker.disconnect(now))
 
   // An agent that crashes at each offer and comes straight back mustn't get the next one at once.
   job = state.job(assignment.job)
@@ -541,7 +645,41 @@ fn disappear(edit state: State, name: Name, now: Moment) {
     note_misses(edit state, job, [name], now)
   }
 
+  prove only_rests_change(old state, state)
+  prove if (old state).is_consistent() { state.keeps_bookings(old state, now) }
+  disappear_from_attempt(edit state, name, assignment, now)
+}
+
+// A member that had started is recalled with the rest, since it may still be running.
+fn disappear_from_attempt(edit state: State, name: Name, assignment: Assignment, now: Moment) {
+  proved require state.workers.row(name)?.assignment() == assignment
+  claim if (old state).is_consistent() { succeeds }
+  claim if (old state).is_consistent() { state.keeps_bookings(old state, now) }
+  claim if (old state).is_consistent() { has_lost(other => other == name, old state, state, now) }
+  claim if (old state).is_consistent() { is_booked_to_stop(name, old state, state, now) }
+  claim if (old state).is_consistent() { state.is_consistent() }
+
+  state.edit_worker(name, worker => worker.disconnect(now))
   recall_gang(edit state, assignment.job, Recall { cause: :disappeared, member: name }, now)
+}
+
+// It may never have heard its recall, so a job that will run again has to wait for it afresh. Its
+// death may also be why the job failed or ran out of time.
+fn disappear_while_stopping(edit state: State, name: Name, stopping: Stopping, now: Moment) {
+  proved require state.workers.row(name)?.duty == :stopping(stopping)
+  claim succeeds
+  claim if (old state).is_consistent() { state.keeps_bookings(old state, now) }
+  claim if (old state).is_consistent() { has_lost(other => other == name, old state, state, now) }
+  claim if (old state).is_consistent() { state.is_consistent() }
+
+  state.edit_worker(name, worker => worker.disconnect(now))
+  if not stopping.had_started or stopping.has_disappeared { return }
+  id = stopping.assignment.job
+  is_open = state.jobs.get(id)?.phase is some(:failing(_) | :waiting)
+  if is_open or stopping.grace > 0 { state.edit_worker(name, worker => worker.recall_again(now)) }
+  if is_open {
+    recall_gang(edit state, id, Recall { cause: :disappeared, member: name }, now)
+  }
 }
 
 // Whether the extra time that a worker has to stop is keeping an older job from its reserved start.
@@ -601,11 +739,18 @@ fn expire(edit state: State, id: JobId, now: Moment) {
     :waiting | :failing(_) | :ended(_, _) => panic("only a job with a gang has a deadline")
   }
 
+  prove if (old state).is_consistent() { state.keeps_bookings(old state, now) }
   recall_gang(edit state, id, recall, now)
 }
 
 // A member's absence may be why the job failed or ran out of time, so it takes the blame.
 fn unless_absent(state: State, job: Job, recall: Recall) -> Recall {
+  claim if job.phase is :running(_) and state.has_absent_member(job) {
+    result.cause is :disappeared
+  } else {
+    result == recall
+  }
+
   :running(gang) = job.phase else return recall
   first = state.absent_members(gang).first() else return recall
   Recall { cause: :disappeared, member: first }
@@ -626,6 +771,7 @@ fn note_misses(edit state: State, job: Job, names: [Name], now: Moment) {
 fn recall_gang(edit state: State, id: JobId, recall: Recall, now: Moment) {
   claim fails == ((old state).jobs.row(id)?.phase is none | some(:ended(_, _)))
   claim if succeeds { state.jobs.differs_only_at(old state.jobs, id) }
+  claim if succeeds { state.keeps_bookings(old state, now) }
   claim if succeeds {
     (old state).jobs.row(id) is some(earlier)
       and state.jobs.row(id) is some(later)
@@ -675,8 +821,19 @@ spec fn keeps_the_rules(before: State, after: State, now: Moment) -> Bool {
       and after.keeps_bookings(before, now))
 }
 
-// If this worker was on that job, it now has 30 seconds to stop. Otherwise its duty is as it was.
+// If this worker was on that job, it now has 30 seconds to stop, after its grace if it was absent.
+// Otherwise its duty is as it was.
 spec fn is_recalled_from(id: JobId, before: State, after: State, name: Name, now: Moment) -> Bool {
+  is_told_to_stop(id, before, after, name, may_run_until(before, name, false, now) + 30s)
+}
+
+spec fn is_told_to_stop(
+  id: JobId,
+  before: State,
+  after: State,
+  name: Name,
+  stop_by: Moment,
+) -> Bool {
   worker = before.workers.row(name) else return true
   duty = after.workers.row(name)?.duty else return false
   assignment = worker.assignment() else return duty == worker.duty
@@ -684,7 +841,69 @@ spec fn is_recalled_from(id: JobId, before: State, after: State, name: Name, now
   duty is :stopping(stopping)
     and stopping.assignment == assignment
     and stopping.had_started == (worker.duty is :running(_, _, _))
-    and stopping.stop_by == now + 30s
+    and stopping.stop_by == stop_by
+}
+
+// When the grace of a member that's out of contact runs out. Any other has to begin stopping now.
+spec fn may_run_until(state: State, name: Name, has_departed: Bool, now: Moment) -> Moment {
+  worker = state.workers.row(name) else return now
+  if worker.link is :absent(until) { return until }
+  if has_departed { now + Duration.from_seconds(grace_in_hand(worker)) } else { now }
+}
+
+spec fn grace_in_hand(worker: Worker) -> Grace {
+  match worker.duty {
+    :running(_, _, _) => worker.grace
+    :stopping(stopping) if stopping.had_started and not stopping.has_disappeared => stopping.grace
+    else => 0
+  }
+}
+
+spec fn has_run_out_of_grace(state: State, name: Name, now: Moment) -> Bool {
+  state.workers.row(name)?.link is some(:absent(until)) and now >= until
+}
+
+// It started this job with a grace, and for all that the server knows, it's running it at that
+// time. While that's so, `is_consistent` rules out another attempt.
+spec fn may_run_at(state: State, name: Name, id: JobId, time: Moment) -> Bool {
+  worker = state.workers.row(name) else return false
+  match worker.duty {
+    :idle | :offered(_) => false
+    :running(assignment, _, _) => assignment.job == id
+      and worker.grace > 0
+      and not (worker.link is :absent(until) and time >= until + 30s)
+    :stopping(stopping) => worker.may_be_running(id)
+      and stopping.grace > 0
+      and if worker.link is :away(forgotten_at) {
+        time < stopping.stop_by and time < forgotten_at
+      } else {
+        not stopping.has_disappeared
+      }
+  }
+}
+
+// Its job waits for it for as long as it did before.
+spec fn is_still_awaited(name: Name, before: State, after: State, now: Moment) -> Bool {
+  is_awaited_through_grace(name, false, before, after, now)
+}
+
+// The same, except that if its connection has just ended, that's until 30 seconds after its grace.
+spec fn is_awaited_through_grace(
+  name: Name,
+  has_departed: Bool,
+  before: State,
+  after: State,
+  now: Moment,
+) -> Bool {
+  every id: JobId {
+    every time: Moment {
+      if now <= time
+          and may_run_at(before, name, id, time)
+          and (not has_departed or time < may_run_until(before, name, true, now) + 30s) {
+        may_run_at(after, name, id, time)
+      }
+    }
+  }
 }
 
 // If the job was failing, it no longer waits for this worker. Any other job is as it was.
@@ -713,8 +932,13 @@ spec fn is_queued_if_lost(
   }
 }
 
-spec fn loses_member(state: State, job: Job, departures: [Departure]) -> Bool {
-  any name in job.depends_on() { departs(state, name, departures) }
+spec fn loses_member(state: State, job: Job, departures: [Departure], now: Moment) -> Bool {
+  any name in job.depends_on() {
+    has_run_out_of_grace(state, name, now)
+      or (departs(state, name, departures)
+        and state.workers.row(name) is some(worker)
+        and not runs_with_grace(worker))
+  }
 }
 
 // The connection that it's known by has ended.

@@ -258,8 +258,9 @@ pub spec fn Job.is_same_but_for_task(self, other: Job) -> Bool {
 pub spec fn Job.follows_recall(self, before: Job, recall: Recall) -> Bool {
   if not @is_same_attempt(before) { return false }
   match recall.cause {
-    :declined | :unanswered | :disappeared =>
-      @phase is :waiting and (before.phase is not :waiting or self == before)
+    :declined | :unanswered | :disappeared => @phase is :waiting
+      and (before.phase is not :waiting or self == before)
+      and (before.gang() is none or @last_recall == recall)
     :timed_out => @is_timing_out(before)
     :canceled => @phase is :ended(:canceled, _)
       and (before.gang() is not none or @last_recall == before.last_recall)

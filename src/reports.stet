@@ -97,8 +97,9 @@ fn describe_worker(name: Name, worker: Worker) -> Text {
 // ## Tasks are private
 
 // The reply to STATUS, or its refusal, is the same whatever the job's task is. No other job's task
-// is read, since `a` and `b` may differ in any way in their other rows.
+// is read, since `a` and `b` may differ in any way in their other jobs.
 pub proof fn status_hides_tasks(a: State, b: State, id: JobId) {
+  require identical(a.workers, b.workers)
   require a.reservations.row(id) == b.reservations.row(id)
   require if a.jobs.row(id) is some(job) {
     b.jobs.row(id) is some(other) and job.is_same_but_for_task(other)

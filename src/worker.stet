@@ -179,3 +179,17 @@ pub spec fn Worker.with_duty(self, duty: Duty) -> Worker { Worker { ..self, duty
 pub spec fn Worker.may_be_running(self, id: JobId) -> Bool {
   @duty is :stopping(stopping) and stopping.had_started and stopping.assignment.job == id
 }
+
+pub spec fn Worker.with_link(self, link: Link) -> Worker { Worker { ..self, link } }
+
+// If it's absent, it has now disappeared, and missed its offer.
+pub spec fn Worker.without_absence(self, now: Moment, held_until: Moment) -> Worker {
+  :absent(grace_end) = @link else return self
+  rest = min(max(@forgiven_rest * 2, first_rest), longest_rest)
+  Worker {
+    ..self,
+    link: :away(grace_end + away_timeout),
+    last_rest: rest,
+    rests_until: min(now + rest, held_until),
+  }
+}

@@ -217,3 +217,59 @@ proof fn planner_counts_idle(
     )
   }
 }
+
+// If the planner can count enough machines for the reserved start, the workers are free by then.
+proof fn ready_machines_are_free(
+  machines: [Machine],
+  state: State,
+  workers: [(Name, Worker)],
+  reserved: planner.Reservation,
+  now: Moment,
+) {
+  require workers.size == machines.size, workers.all_distinct(row => row.0)
+  require machines.count(machine => planner.is_ready(machine, reserved)) >= reserved.need.machines
+  require every i, machine in machines {
+    state.workers.row(workers[i].0) is some(worker)
+      and worker.memory == machine.memory
+      and state.free_at(worker, now) <= max(machine.grant?.until else machine.free_at, now)
+  }
+
+  claim state.can_start_by(reserved.need, max(reserved.start, now), now)
+
+  names = names_where(workers, machines, machine => planner.is_ready(machine, reserved))
+  prove state.are_free_by(names, reserved.need, max(reserved.start, now), now)
+}
+
+// If the planner can count enough machines with the memory, the workers could run the job.
+proof fn large_machines_are_known(
+  machines: [Machine],
+  state: State,
+  workers: [(Name, Worker)],
+  need: Need,
+) {
+  require workers.size == machines.size, workers.all_distinct(row => row.0)
+  require planner.large_enough(machines, need) >= need.machines
+  require every i, machine in machines { state.workers.row(workers[i].0)?.memory == machine.memory }
+  claim state.could_ever_run(need)
+
+  names = names_where(workers, machines, machine => machine.memory >= need.memory)
+  prove state.are_enough_for(names, need)
+}
+
+// An earlier position in the queue is an older job.
+proof fn earlier_is_older(
+  state: State,
+  backlog: Backlog,
+  reserved: planner.Reservation,
+  now: Moment,
+) {
+  require is_oldest_first(backlog.waiting), backlog.requests.size == backlog.waiting.size
+  require 0 <= reserved.position < backlog.waiting.size
+  require state.reservations.row(backlog.waiting[reserved.position])?.start == reserved.start
+  claim every position, id in backlog.waiting {
+    spec need = backlog.requests[position].need
+    if reserved.position < position and reserved.start < timing.held_until(need, now) {
+      state.might_delay(id, need, now)
+    }
+  }
+}

@@ -14,13 +14,13 @@ spec fn recalled(
   assignment = Assignment { job: id, attempt: job.attempt }
   held_until = job.held_until() else return worker
   if worker.assignment() != assignment { return worker }
-  worker.with_duty(:stopping(Stopping {
+  worker.without_absence(now, held_until).with_duty(:stopping(Stopping {
     assignment,
     cause: recall.cause,
     had_started: worker.duty is :running(_, _, _),
-    stop_by: now + stop_timeout,
+    stop_by: may_run_until(before, name, false, now) + stop_timeout,
     booked_until: min(now + stop_timeout, held_until),
-    has_disappeared: worker.link is :away(_),
+    has_disappeared: worker.link is not :connected(_),
     was_ready: job.is_ready(name),
     grace: if worker.duty is :running(_, _, _) { worker.grace } else { 0 },
   }))
@@ -32,6 +32,7 @@ spec fn only_rests(before: State, after: State, until: Moment) -> Bool {
     if before.workers.row(name) is some(earlier) {
       after.workers.row(name) is some(later)
         and later.memory == earlier.memory
+        and later.grace == earlier.grace
         and later.link == earlier.link
         and later.duty == earlier.duty
         and later.rests_until <= max(earlier.rests_until, until)
@@ -47,10 +48,25 @@ spec fn only_rests_change(before: State, after: State) -> Bool {
     if before.workers.row(name) is some(earlier) {
       after.workers.row(name) is some(later)
         and later.memory == earlier.memory
+        and later.grace == earlier.grace
         and later.link == earlier.link
         and later.duty == earlier.duty
     } else {
       after.workers.row(name) is none
+    }
+  }
+}
+
+// Nothing has changed, except that those which have departed while running with a grace are absent.
+spec fn only_absences(departures: [Departure], before: State, after: State, now: Moment) -> Bool {
+  (every id: JobId { after.jobs.row(id) == before.jobs.row(id) }) and every name: Name {
+    if before.workers.row(name) is some(earlier)
+        and runs_with_grace(earlier)
+        and departs(before, name, departures) {
+      after.workers.row(name)
+        == earlier.with_link(:absent(now + Duration.from_seconds(earlier.grace)))
+    } else {
+      after.workers.row(name) == before.workers.row(name)
     }
   }
 }
@@ -65,17 +81,47 @@ spec fn has_lost(is_lost: fn(Name) -> Bool, before: State, after: State, now: Mo
     if before.workers.row(name) is some(earlier) {
       after.workers.row(name) is some(later)
         and later.memory == earlier.memory
-        and (if is_lost(name) {
-          later.link == :away(now + away_timeout)
+        and later.grace == earlier.grace
+        and if is_lost(name) {
+          is_gone(earlier, later, now)
         } else {
-          later.link == earlier.link
-        })
-        and ((is_lost(name) and earlier.duty is :stopping(_))
-          or follows_its_job(name, before, after, now))
+          follows_its_job(name, before, after, now)
+        }
     } else {
       after.workers.row(name) is none
     }
   }
+}
+
+// It has just disappeared. Only one that was already stopping has its grace still to come.
+spec fn is_gone(earlier: Worker, later: Worker, now: Moment) -> Bool {
+  if earlier.duty is :stopping(was) and grace_in_hand(earlier) > 0 {
+    grace_end = now + Duration.from_seconds(was.grace)
+    return later.link == :away(grace_end + away_timeout)
+      and later.duty is :stopping(stopping)
+      and stopping.assignment == was.assignment
+      and stopping.had_started
+      and stopping.grace == was.grace
+      and stopping.stop_by == grace_end + stop_timeout
+  }
+
+  later.link == :away(now + away_timeout)
+    and if earlier.assignment() is some(assignment) {
+      later.duty is :stopping(stopping)
+        and stopping.assignment == assignment
+        and stopping.had_started == (earlier.duty is :running(_, _, _))
+        and stopping.stop_by == now + stop_timeout
+    } else {
+      later.assignment() is none
+    }
+}
+
+// If it was on an attempt, it's booked for its time to stop, but no longer than its job had it.
+spec fn is_booked_to_stop(name: Name, before: State, after: State, now: Moment) -> Bool {
+  assignment = before.workers.row(name)?.assignment() else return true
+  before.jobs.row(assignment.job)?.held_until() is some(held_until)
+    and after.workers.row(name)?.duty is some(:stopping(stopping))
+    and stopping.booked_until == min(now + stop_timeout, held_until)
 }
 
 // No worker has changed, apart from resting and being recalled from an attempt that's over.
@@ -84,7 +130,7 @@ spec fn only_recalls(before: State, after: State, now: Moment) -> Bool {
     if before.workers.row(name) is some(earlier) {
       after.workers.row(name) is some(later)
         and later.memory == earlier.memory
-        and later.link == earlier.link
+        and later.grace == earlier.grace
         and follows_its_job(name, before, after, now)
     } else {
       after.workers.row(name) is none
@@ -92,7 +138,7 @@ spec fn only_recalls(before: State, after: State, now: Moment) -> Bool {
   }
 }
 
-// The worker has been recalled if its job has no gang any more. Otherwise its duty is as it was.
+// The worker has been recalled if its job has no gang any more. Otherwise it's as it was.
 spec fn follows_its_job(name: Name, before: State, after: State, now: Moment) -> Bool {
   worker = before.workers.row(name) else return true
   if worker.assignment() is some(assignment) and after.jobs.row(assignment.job)?.gang() is none {
@@ -100,9 +146,12 @@ spec fn follows_its_job(name: Name, before: State, after: State, now: Moment) ->
       and after.workers.row(name) is some(later)
       and later.duty is :stopping(stopping)
       and stopping.cause is not :failed
-      and (later.link is :away(_) or not stopping.has_disappeared)
+      and stopping.grace == grace_in_hand(worker)
+      and stopping.has_disappeared == (worker.link is not :connected(_))
+      and later.link
+        == if worker.link is :absent(until) { :away(until + away_timeout) } else { worker.link }
   } else {
-    after.workers.row(name)?.duty == worker.duty
+    after.workers.row(name)?.duty == worker.duty and after.workers.row(name)?.link == worker.link
   }
 }
 
@@ -116,7 +165,7 @@ spec fn has_expired(id: JobId, is_due: Bool, before: State, after: State) -> Boo
   later = after.jobs.row(id) else return false
   if not is_due { return later == earlier }
   later.is_same_attempt(earlier)
-    and if earlier.phase is :offered(_) {
+    and if earlier.phase is :offered(_) or before.has_absent_member(earlier) {
       later.phase is :waiting
     } else {
       later.is_timing_out(earlier)
@@ -130,7 +179,8 @@ spec fn is_kept_unless_late(name: Name, before: State, after: State, now: Moment
   later = after.workers.row(name) else return earlier.is_forgotten(now)
   later == earlier
     or (earlier.duty is :stopping(stopping)
+      and not stopping.has_grace_left()
       and (now >= stopping.stop_by or (stopping.has_disappeared and earlier.link is :connected(_)))
       and later.duty is :idle
-      and later.link == if earlier.link is :away(_) { earlier.link } else { :away(now + 5m) })
+      and later.link == if earlier.link is :connected(_) { :away(now + 5m) } else { earlier.link })
 }
