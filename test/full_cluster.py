@@ -1,8 +1,8 @@
 #!/usr/bin/env python3
 """Runs the built server at its limits: 2,048 workers, gangs of 1,024, and 10,000 open jobs with the
 longest names and tasks. The backlog is the planner's worst case, since each job in it has machines
-enough, and has to be turned down for delaying the reservation. Last, a whole gang overruns, and two
-fail."""
+enough, and has to be turned down for delaying the reservation. Then a whole gang overruns, and two
+fail. Last, two gangs ride out a restart, and one of them is then lost."""
 import asyncio
 import collections
 import os
@@ -172,29 +172,125 @@ async def run_cluster():
     assert jobs in done, "it took too long"
 
 
+async def read_start(agent):
+    while not (line := await agent.receive()).startswith("START "):
+        if line.startswith("OFFER "):
+            agent.send(f"ACCEPT {' '.join(line.split(' ')[1:3])}")
+        else:
+            assert line == "OK", line
+    return line
+
+
+async def in_batches(items, act):
+    results = []
+    for batch in range(0, len(items), 128):
+        results += await asyncio.gather(*map(act, items[batch : batch + 128]))
+    return results
+
+
+async def count_absent(researcher, job):
+    fields = dict(word.split("=") for word in (await researcher.ask(f"STATUS {job}")).split()[1:])
+    return len(fields["absent"].split(",")) if "absent" in fields else 0
+
+
+async def resume(member):
+    name, start = member
+    _, job, attempt, *_ = start.split(" ")
+    agent = await sign_in(f"RESUME {token('cluster')} {name} {job} {attempt}")
+    assert await agent.receive() == start
+    return agent
+
+
+async def ride_out(restart):
+    names = sorted(f"{i:w>64}" for i in range(2 * GANG))  # Equal machines are used in this order.
+    greetings = [f"WORKER {token('cluster')} {name} 1 900" for name in names]
+    agents = await in_batches(greetings, sign_in)
+    researcher = await sign_in(f"RESEARCHER {token(OWNERS[0])}")
+    started = []
+    for job, gang in ((1, agents[:GANG]), (2, agents[GANG:])):
+        assert await researcher.ask(order(job, GANG, 1)) == f"OK {job}"
+        started += await asyncio.gather(*map(read_start, gang))
+
+    since = time.monotonic()
+    restart()
+    for agent in agents:
+        agent.writer.close()
+    researcher = await sign_in(f"RESEARCHER {token(OWNERS[0])}")
+    while [await count_absent(researcher, job) for job in (1, 2)] != [GANG, GANG]:
+        await asyncio.sleep(0.1)
+    since = report("a restart with two gangs of 1,024 running", since)
+
+    agents = await in_batches(list(zip(names, started)), resume)
+    assert [await count_absent(researcher, job) for job in (1, 2)] == [0, 0]
+    since = report("2,048 members resuming", since)
+
+    for agent in agents[:GANG]:
+        agent.send("DONE 1 1")
+    await wait_for_state(researcher, 1, "completed")
+    assert "recalled=" not in await researcher.ask("STATUS 1")
+    since = report("one of those gangs completing", since)
+
+    for agent in agents[GANG + 1 :]:
+        agent.writer.close()
+    while await count_absent(researcher, 2) < GANG - 1:
+        await asyncio.sleep(0.1)
+    assert await agents[GANG].ask("FAILED 2 1") == "OK"
+    status = await researcher.ask("STATUS 2")
+    assert "attempt=1 state=waiting" in status
+    assert status.endswith(f"recalled=disappeared by={names[GANG + 1]}")
+    assert sum("link=away" in line for line in await researcher.listing("WORKERS")) == GANG - 1
+    report("the other failing while 1,023 are absent", since)
+
+
 def limit_files():
     """Many systems allow a process only this many open files."""
     resource.setrlimit(resource.RLIMIT_NOFILE, (1024, 4096))
 
 
+class Server:
+    def __init__(self, data):
+        self.data = data
+
+    def __enter__(self):
+        self.start()
+        return self
+
+    def __exit__(self, *_):
+        self.kill()
+
+    def start(self):
+        settings = {
+            "RESEARCHER_TOKENS": ",".join(f"{owner}:{token(owner)}" for owner in OWNERS),
+            "WORKER_TOKENS": f"cluster:{token('cluster')}",
+        }
+        command = [os.environ["PROGRAM"], "--listen", f"127.0.0.1:{PORT}", "--data", self.data]
+        self.process = subprocess.Popen(
+            command, env=os.environ | settings, stdout=subprocess.PIPE, preexec_fn=limit_files
+        )
+        assert self.process.stdout.readline().startswith(b"listening on ")
+
+    def kill(self):
+        self.process.kill()
+        self.process.wait()
+
+    def restart(self):
+        self.kill()
+        self.start()
+
+    def stop(self):
+        self.process.terminate()
+        assert self.process.wait(30) == 0
+
+
 def main():
     _, most_files = resource.getrlimit(resource.RLIMIT_NOFILE)
     resource.setrlimit(resource.RLIMIT_NOFILE, (min(most_files, 16384), most_files))
-    settings = {
-        "RESEARCHER_TOKENS": ",".join(f"{owner}:{token(owner)}" for owner in OWNERS),
-        "WORKER_TOKENS": f"cluster:{token('cluster')}",
-    }
-    command = [os.environ["PROGRAM"], "--listen", f"127.0.0.1:{PORT}"]
-    server = subprocess.Popen(
-        command, env=os.environ | settings, stdout=subprocess.PIPE, preexec_fn=limit_files
-    )
-    try:
-        assert server.stdout.readline().startswith(b"listening on ")
+    with Server("backlog") as server:
         asyncio.run(run_cluster())
-        server.terminate()
-        assert server.wait(30) == 0
-    finally:
-        server.kill()
+        server.stop()
+    with Server("graces") as server:
+        asyncio.run(asyncio.wait_for(ride_out(server.restart), 100))
+        server.stop()
 
 
 main()
