@@ -2,7 +2,8 @@
 
 A TCP queue that starts a job on many workers at once, or on none. It reserves a start for the
 oldest job that has to wait, and fills the gap with jobs that won't delay it. If a member fails to
-accept or disappears, the whole gang is recalled and the job is queued again. Jobs are kept on disk.
+accept or disappears, the whole gang is recalled and the job is queued again. Jobs are kept on disk,
+and a running one can ride out a lost connection or a restart of the server.
 
 ## Running it
 
@@ -62,8 +63,11 @@ UTF-8 with no tabs or other control characters.
 
 A job's `state` is `waiting`, `offered`, `running`, `failing`, `completed`, `failed`, `timed_out` or
 `canceled`. `reserved` is when the job with the reservation is due to be offered.
-`awaited` lists the members that have yet to accept or confirm. `recalled` and `by` say why the last
+`awaited` lists the members that have yet to accept or confirm, and `absent` those that have lost
+their connection and may still resume, in order of rank. `recalled` and `by` say why the last
 attempt was given up, and which member caused that.
+
+A worker's `link` is `connected`, `absent` or `away`, and its `grace` is shown if it has one.
 
 When a member says `FAILED`, the others that haven't confirmed are recalled, and the job is
 `failing`. It's still open, and keeps its place. It ends as `failed` once each of them has stopped
@@ -74,22 +78,57 @@ queued again.
 At its time limit, the members that haven't confirmed are recalled, and the job is `failing` in the
 same way, except that it ends as `timed_out`.
 
+If a member is absent at a `FAILED` or at the time limit, the job is queued again at once, with
+`recalled=disappeared`, and `by` names the first absent member.
+
 ### Workers
 
-An agent signs in with `WORKER token name memory`, and stays connected. Between replies, the server
-sends it these lines:
+An agent signs in with `WORKER token name memory [grace]`, and stays connected. Between replies, the
+server sends it these lines:
 
 | The server sends | The agent |
 |-|-|
 | `OFFER job attempt machines memory seconds task…` | Answers `ACCEPT job attempt` or `DECLINE job attempt` within 10 seconds, and doesn't start yet. |
 | `START job attempt rank leader` | Runs the task, and then says `DONE job attempt` or `FAILED job attempt`. Ranks count from 0, and `leader` names the worker with rank 0. |
 | `RECALL job attempt cause` | Stops that attempt, and then says `STOPPED job attempt` within 30 seconds, even if it never heard of it. |
-| `DROPPED` | Took too long to stop. The connection is closed. |
+| `DROPPED` | Took too long to stop, and has to stop now, whatever its grace. The connection is closed. |
 
 An answer that crosses with a recall gets `ERR stale`. The agent should send `PING` every 10
-seconds. If it loses its connection, or gets no reply for 20 seconds, **it has to stop its task**
-before it signs in again. The server can't stop a machine that it can't reach, so it waits 30
-seconds after a disappearance before it offers a job that had started to anyone else.
+seconds. It has lost contact if its connection ends, or it gets no reply for 20 seconds. With no
+grace, **it then has to stop its task** before it signs in again. The server can't stop a machine
+that it can't reach, so it waits 30 seconds after a disappearance before it offers a job that had
+started to anyone else.
+
+### Riding out a lost connection
+
+The grace is 0 to 900 seconds, and is 0 if it's left out. An agent that loses contact while it's
+running a task may keep it running for that long. Meanwhile it closes its old connection, and tries
+`RESUME token name job attempt` as the first line of a new one:
+
+| The reply | The agent |
+|-|-|
+| `OK` | Carries on, with the same memory and a full grace for next time. It's sent the same `START` again, and **mustn't start a second copy**. If the task has ended, it says `DONE` or `FAILED`, even if it said so before and got no reply. |
+| `ERR name_taken` | Tries again. The server takes 30 seconds to give up on a connection that has gone silent, so a shorter grace may not be enough. |
+| `ERR down`, `ERR full` or none | Tries again. |
+| `ERR stale` | Stops its task, and signs in with `WORKER`. The attempt is over, or no longer needs it. |
+| `ERR denied` or `ERR bad` | Has the wrong token, or sent a malformed line. |
+
+A refusal closes the connection. **When its grace runs out, the agent has to stop its task**, and it
+always has to before it signs in with `WORKER`. That counts as a disappearance, and leaves it at
+most 30 seconds to answer the `RECALL`. A member that has been recalled can't resume, and one that's
+idle or only has an offer just signs in again.
+
+The server counts the grace from when it notices the loss, which after a restart is when it's back.
+A later restart doesn't extend it. Meanwhile the member is *absent*: its job keeps running, the time
+limit keeps counting, and the other members can confirm. It disappears if its grace runs out, or the
+attempt is given up for any reason. To ride out a restart, choose a grace that covers the outage and
+the time for everyone to resume, which is about 5 seconds for 2,048 members.
+
+A long grace has a price when a machine really dies. Unless it signs in with `WORKER`, its job isn't
+offered again until 30 seconds after its grace runs out, and it's counted on for 5 minutes after
+that grace. Both also apply if it's lost between its recall and its `STOPPED`. So while it's
+connected, a recalled member that started with a grace is only dropped at a late line, as in a
+failing job.
 
 ### Limits
 
@@ -102,41 +141,59 @@ those that ended first are forgotten. To reach those limits, allow the server 4,
 About every change to the saved data, including any that's added later (`State.rules` in
 src/state.stet):
 - A job is offered to exactly as many different workers as it asked for. Until it confirms or the
-  attempt ends, each of them is connected, has enough memory and has no other job.
+  attempt ends, each of them has enough memory and no other job, and is connected, or else is
+  absent while it's running with a grace.
 - A worker only runs an attempt that has started, and none is left on an attempt that's over.
 - A job that had started isn't offered again, and doesn't end as failed or timed out, until each
   recalled member has stopped or been given up on.
 - If a member is recorded as cut off before it has confirmed, reported failure or stopped, its job
-  is queued again in its old place. That leaves out a member whose time to stop is already up,
-  which the claims about a pass, a sign-in and a late line cover.
+  is queued again in its old place. That leaves out a member that's still running under its grace,
+  and one whose time to stop is already up, which the claims about a pass, a sign-in and a late line
+  cover.
+- While a member is recorded as absent, its job goes on waiting for its confirmation, or is queued
+  again or canceled. It never completes, fails or times out.
 - A failing job is never queued again while its recalled members all stay connected. Unless it's
   canceled, it ends as failed or timed out, whichever it was recalled for. A job that has ended
   stays as it ended, and no job is replaced, or removed before it ends.
 - If enough machines were due to be free for a job's reserved start, they still are, and that start
   doesn't move back except to the present. The exceptions are that an older job gets an offer or the
   reservation, or that a large enough machine is forgotten or comes back too small. If the older job
-  only has the reservation while it's failing or its members stop, the machines stay due in time.
+  only has the reservation while it's *recovering*, the machines stay due in time. That's while it's
+  failing, its members are stopping, or the worker whose disappearance recalled it is away or
+  resting.
 
 About each request (src/gangs.stet):
 - `ACCEPT`, `DECLINE`, `DONE`, `FAILED` and `STOPPED` are taken exactly when the server is waiting
   for that answer from that worker, and change no other job. The last `ACCEPT` starts the job, the
   last `DONE` completes it, and a failing job ends at its last `STOPPED`.
-- A late line drops its sender exactly when it's stopping an attempt that's failing, and its time to
-  stop is up. That counts as its stop, and changes no other job.
+- `RESUME` is taken exactly when that attempt is running and within its time limit, and is waiting
+  for that worker, which has a grace that hasn't run out. It changes nothing but the worker's
+  connection.
+- A late line drops its sender exactly when its time to stop is up, and either its attempt is
+  failing, or it started with a grace and hasn't disappeared. That counts as its stop, and changes
+  no other job.
 - `CANCEL` is taken exactly when the job is open and belongs to the researcher who asks.
-- `DECLINE`, `FAILED`, `CANCEL` and signing in again recall the rest of the gang.
+- `DECLINE`, `FAILED`, `CANCEL` and signing in again with `WORKER` recall the rest of the gang. An
+  absent member's time to stop then lasts until 30 seconds after its grace. One that signs in has at
+  most 30 seconds.
 
 About each scheduling pass, given which connections have ended:
 - A job is queued again if it lost a member that it was waiting for, whatever the time, or if its
-  offer ran out. Otherwise a running job is recalled for `timed_out` just if its limit has passed,
-  and is then failing. A job that was already failing is left as it is.
-- When the pass ends an attempt, each member still on it is recalled with 30 seconds to stop.
+  offer ran out. A running member with a grace is only lost once that has run out. Otherwise a
+  running job is left as it is until its limit has passed. It's then queued again if a member is
+  absent, and otherwise is recalled for `timed_out`, and is failing. A job that was already failing
+  is left as it is.
+- When the pass ends an attempt, each member still on it is recalled with 30 seconds to stop. For
+  one that's out of contact they follow its grace, and may already be over.
+- A member that started with a grace and hasn't disappeared isn't given up on while it's connected.
+  Once its connection ends, it isn't given up on until 30 seconds after its grace, unless it signs
+  in with `WORKER`. So its job isn't offered again meanwhile.
 - The oldest queued job that the machines could run is reserved the first time at which enough are
   due to be free, unless an older job was offered in that pass. With every gap filled, they still
   are.
-- While the job with the reservation is failing or its members are stopping, each younger job that's
-  left waiting still has its machines due to be free as early as before. The exceptions are that a
-  job older than itself was offered in that pass, or that a large enough machine was forgotten.
+- While the job with the reservation is recovering, each younger job that's left waiting still has
+  its machines due to be free as early as before. The exceptions are that a job older than itself
+  was offered in that pass, or that a large enough machine was forgotten.
 - No job is left waiting that idle workers could take, unless it might keep them past an older job's
   reserved start, its last attempt is still stopping, or an older job holds it up during a recall.
 
@@ -148,7 +205,7 @@ About one job (src/job.stet):
 About one run of the planner (src/planner.stet), for the machines and the queue that it's given:
 - A job is placed exactly when it fits on what the older jobs have left, and isn't held up. That
   includes a long job on machines that the reservation can spare. It's held up if the job with the
-  reservation can't start yet, and one between the two is left waiting that the machines could run.
+  reservation is recovering, and one between the two is left waiting that the machines could run.
 - The reservation goes to the oldest job that's left waiting, among those that the machines could
   ever run. Its start couldn't have been earlier if no gap had been filled.
 
@@ -161,6 +218,8 @@ About privacy (src/reports.stet):
 - They're about changes that finish. One that panics saves nothing, and it's only tested that none
   does.
 - A member is only lost once its connection ends, which takes 30 seconds if it dies silently.
+- They can't show that an agent stops its task when it should, or that a member which is dropped
+  hears of it.
 - The times to accept and to stop begin just before the change is saved, so a disk that stalls uses
   them up before the workers have been told.
 - "Due to be free" goes by the declared time limits. A worker that's away, or late in stopping,
@@ -179,22 +238,25 @@ These hold even for data from an earlier build:
 - Noticing that a connection has ended or gone quiet, running the passes, and sending each worker
   the line for its duty, with its rank and leader. The table of open connections is proved, but not
   its callers.
-- That every late line from a member of a failing job gets it dropped, apart from its `STOPPED`, and
-  that nothing else does.
+- That every late line from a member of a failing job, or one with a grace, gets it dropped, apart
+  from its `STOPPED`, and that nothing else does.
+- That a restart keeps each absence as it was, that a grace is no longer than it should be, when a
+  lost member is forgotten, and which member `by` names.
 - Which disappearances count as a missed offer, which workers are doubtful, and so can't stand in
   for another, and how long a worker rests.
-- That a member which disappears after its recall gets a fresh 30 seconds to stop, and that no job
-  is offered again while a member is still within its time to stop.
+- That a member with no grace which disappears after its recall gets a fresh 30 seconds to stop, and
+  that no job is offered again while such a member is still within its time to stop.
 - That the oldest job is really offered by its reserved start when the fillers take all their time,
   and that every job that fits ends once the workers behave. Random histories check these and the
-  rules in NOTES.md, with workers that come back with other memory.
+  rules in NOTES.md, with workers that resume, or come back with other memory and graces.
 - That nothing else a researcher is told depends on another's task, such as a refusal, a schedule or
   which jobs are listed. How long a reply takes isn't compared, and nor is a server that's so short
   of memory or disk that a task's size matters.
 - That a valid job is taken while there's room, and that sending it again doesn't queue it twice.
 - Sign-in, that each request is made under the name that signed in, the protocol, and that
   acknowledged requests survive crashes, power failures and disk faults.
-- The limits on workers and open jobs, which test/full_cluster.py reaches over real sockets.
+- The limits on workers and open jobs, which test/full_cluster.py reaches over real sockets. It also
+  has 2,048 members ride out a restart.
 
 ## How it's built
 
