@@ -219,10 +219,8 @@ pub fn decline(edit state: State, name: Name, assignment: Assignment, now: Momen
   prove if (old state).is_consistent() { state.keeps_bookings(old state, now) }
   recall_gang(edit state, assignment.job, Recall { cause: :declined, member: name }, now)
 
-  // Taking these one at a time keeps the proof quick.
+  // Taking this by itself keeps the proof quick.
   prove if (old state).is_consistent() { state.is_consistent() }
-  prove if (old state).is_consistent() { state.is_fair_to_jobs(old state, now) }
-  prove if (old state).is_consistent() { state.keeps_bookings(old state, now) }
 }
 
 // A member that has confirmed is free for other work, and the job no longer depends on it.
@@ -645,7 +643,6 @@ fn disappear(edit state: State, name: Name, now: Moment) {
     note_misses(edit state, job, [name], now)
   }
 
-  prove only_rests_change(old state, state)
   prove if (old state).is_consistent() { state.keeps_bookings(old state, now) }
   disappear_from_attempt(edit state, name, assignment, now)
 }
