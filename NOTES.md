@@ -77,7 +77,7 @@ The owner has settled these:
   extend it. It changes nothing for a worker that's idle or only has an offer.
 - An absent member disappears when its grace runs out, when it signs in with `WORKER`, or when its
   attempt is given up for any reason. After a `FAILED` or the time limit, `by` names the absent
-  member with the lowest rank. Otherwise it names the member that disappeared first.
+  member with the lowest rank. Otherwise it names the first member that was seen to disappear.
 - A `RESUME` is stale once the grace has run out or the time limit has passed, even if no pass has
   noticed that yet. A grace doesn't pause while the server can't save.
 - A recalled member that's connected has 30 seconds to stop, however late the recall is. It can't

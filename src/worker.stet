@@ -8,8 +8,8 @@ import ./timing { away_timeout, end_of_grace, first_rest, Grace, longest_rest, s
 
 pub type Link =
   | connected(session: Text)  // Each connection has a session id of its own.
-  | away(until: Moment)       // It has disappeared, and is then forgotten.
-  | absent(until: Moment)     // It's still on its running job, and its grace then runs out.
+  | away(until: Moment)       // It has disappeared, and is forgotten at that time.
+  | absent(until: Moment)     // It's still on its running job, and may resume until that time.
 
 // One attempt at one job.
 pub data Assignment { job: JobId, attempt: Int }
@@ -21,7 +21,7 @@ pub data Stopping {
   had_started: Bool,
   stop_by: Moment,
   booked_until: Moment? = none,   // The time that the schedule uses, if not `stop_by`.
-  has_disappeared: Bool = false,  // `stop_by` counts from when it did, and isn't put off again.
+  has_disappeared: Bool = false,  // `stop_by` counts from the end of its grace, and isn't put off.
   was_ready: Bool = false,        // It had accepted, but the attempt never started.
   grace: Grace = 0,               // What it had when it started, if it did.
 }
