@@ -1,10 +1,10 @@
 # Notes
 
 ## Open questions about the spec
-- **Should the strict order wait for every member that disappeared?** It goes by the one worker in
-  `by`, as the owner asked. If a job lost two members, and that one is back and rested while the
-  other is still away, gaps are filled again. A younger job can then take a machine that's too small
-  for the recalled job, and push back the start that the next job had been reserved.
+- **May a running job's longer limit push back a younger job's reserved start?** It may today. The
+  server grants a change whenever it can, and rules 3 and 10 only protect a job from younger ones.
+  So an owner can keep a younger job waiting until 366 days after their own job's start. The other
+  choice would refuse most longer limits whenever a job is waiting for those machines.
 
 The owner has settled these:
 - **What if the oldest job needs more machines than the server knows of?** No start can be worked
@@ -28,6 +28,8 @@ The owner has settled these:
   start.
 - **Should the strict order last once a recalled job's members have stopped?** Yes, while the job
   with the reservation shows `recalled=disappeared`, and the worker in its `by` is away or resting.
+- **Should the strict order wait for every member that disappeared?** No, it goes by the one worker
+  in `by`. README.md gives the limitation.
 
 ## Rules that must always hold
 1. My job never starts until every one of its machines has accepted the same attempt.
@@ -54,6 +56,10 @@ The owner has settled these:
     grace.
 15. My job never ends as `failed` or `timed_out` because a member was absent, and never completes
     without that member's confirmation.
+16. Nobody but me can change my job's time limit.
+17. Once a change of its time limit gets `OK`, my job is timed out by that limit and no earlier one,
+    even after a restart.
+18. A change of a time limit that's refused leaves everything as it was.
 
 ## Other rules
 - Jobs are served in the order they were submitted. Any job can hold the reservation, whatever its
@@ -65,8 +71,12 @@ The owner has settled these:
 - A job's time limit counts from its start. The schedule books its machines for 40 seconds more,
   which is the time to accept and to stop.
 - A reservation moves back only if a machine is lost or comes back with less memory, or an older job
-  takes its turn. An older job that's failing takes its turn too, until its members have stopped. A
-  reservation moves forward when jobs end early.
+  takes its turn or is given a longer limit while it's running. An older job that's failing takes
+  its turn too, until its members have stopped. A reservation moves forward when jobs end early or
+  are given shorter limits.
+- A running job is refused a longer limit that would push back an older job's reserved start,
+  because of rule 3. While the order is strict, the same goes for the earliest start of every older
+  job that's queued, because of rule 10.
 - A member that has confirmed is free for other work at once, and may disappear without a recall. If
   the job is recalled later, its confirmation is void.
 - A member that has accepted may still decline, until the job starts. It then rests as if it had

@@ -130,6 +130,14 @@ that grace. Both also apply if it's lost between its recall and its `STOPPED`. S
 connected, a recalled member that started with a grace is only dropped at a late line, as in a
 failing job.
 
+### The order during a recall
+
+While the job with the reservation is failing, or its members are stopping, or the worker whose
+disappearance recalled it is away or resting, younger jobs are offered strictly in order. That goes
+by just the one worker in `by`. If the job lost two members, and that one is back and rested while
+the other is still away, gaps are filled again. A younger job can then take a machine that's too
+small for the recalled job, and push back the start that the next job had been reserved.
+
 ### Limits
 
 There can be 2,048 workers and 10,000 open jobs, or 1,000 for one researcher. A job can ask for
