@@ -4,7 +4,7 @@ part proofs/gangs
 
 import ./dispatch
 import ./job { Job, Recall }
-import ./order { JobId, Mebibytes, Name, Need }
+import ./order { JobId, Mebibytes, Name, Need, Seconds }
 import ./refusal { Refusal }
 import ./state { runs_with_grace, State }
 import ./timing { away_timeout, Grace, stop_timeout }
@@ -29,6 +29,11 @@ pub fn cancel(edit state: State, researcher: Str, id: JobId, now: Moment) {
 
   if state.job(id).owner != researcher { fail Refusal.not_yours }
   recall_gang(edit state, id, Recall { cause: :canceled }, now)
+}
+
+pub fn change_limit(edit state: State, researcher: Str, id: JobId, time_limit: Seconds) {
+  if state.job(id).owner != researcher { fail Refusal.not_yours }
+  _ = state.edit_job(id, job => job.set_limit(time_limit))
 }
 
 // ## What workers say

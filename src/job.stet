@@ -7,7 +7,7 @@
 must only panic explicitly
 
 import server/store
-import ./order { Name, Order }
+import ./order { Name, Order, Seconds }
 import ./refusal { Refusal }
 import ./timing { accept_timeout, held_until, stop_timeout }
 
@@ -39,12 +39,16 @@ pub data Recall { cause: Cause, member: Name? = none }
 
 pub type Job {
   pub readonly owner: Text,
-  pub readonly order: Order,
+  pub readonly order: Order,  // This has the time limit that applies now.
   pub readonly phase: Phase = :waiting,
-  pub readonly attempt: Int = 0,             // The number of the latest offer, counting from 1.
-  pub readonly last_recall: Recall? = none,  // While it's failing, this says how it will end.
+  pub readonly attempt: Int = 0,              // The number of the latest offer, counting from 1.
+  pub readonly last_recall: Recall? = none,   // While it's failing, this says how it will end.
+  pub readonly first_limit: Seconds? = none,  // What it was submitted with, once that's changed.
 }
-  claim every method { @owner == old @owner and @order == old @order }
+  claim every method {
+    @owner == old @owner and @as_submitted() == (old self).as_submitted()
+  }
+  claim every method except [set_limit] { @order == old @order }
   claim every method {
     if old @phase is :ended(_, _) { @phase == old @phase }
   }
@@ -71,6 +75,10 @@ pub type Job {
 pub Job is store.Row
 
 pub fn Job.new(owner: Str, order: Order) -> Job { Job { owner, order } }
+
+pub fn Job.as_submitted(self) -> Order {
+  @order.with_limit(@first_limit else @order.need.time_limit)
+}
 
 pub fn Job.gang(self) -> read Gang? {
   match @phase {
@@ -158,6 +166,17 @@ pub fn Job.confirm(edit self, worker: Name, attempt: Int, now: Moment) {
   @check_awaits(gang, worker, attempt, now)
   rest = gang.without(worker)
   @phase = if rest.awaited.is_empty() { :ended(:completed, now) } else { :running(rest) }
+}
+
+pub fn Job.set_limit(edit self, time_limit: Seconds) {
+  match @phase {
+    :waiting => {}
+    :offered(_) | :running(_) | :failing(_) => fail Refusal.refused
+    :ended(_, _) => fail Refusal.ended
+  }
+
+  @first_limit = @first_limit else @order.need.time_limit
+  @order = @order.with_limit(time_limit)
 }
 
 // Gives up the current attempt, if there is one, along with all the answers to it.

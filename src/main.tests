@@ -1290,6 +1290,49 @@ test "of a RESUME and a FAILED at the same time, either may come first, and the 
   })
 }
 
+// ## Changing a time limit
+
+// a, b and c have a grace of 20 seconds. Job 1 has just started on a and b.
+fn with_three_machines(scenario: fn(), seconds: Int = 86_400) {
+  with_server(() => {
+    sign_in("ann")
+    for worker in ["a", "b", "c"] { expect send(worker, greet_with_grace(worker)) == "OK" }
+    expect send("ann", "SUBMIT north-sea 2 32768 {seconds} migrate") == "OK 1"
+    accept_all(["a", "b"], "1 1")
+    scenario()
+  })
+}
+
+// The request gets that error, and changes nothing that a researcher can see.
+fn expect_error(line: Str, word: Str = "refused", connection: Str = "ann") {
+  before = [send("ann", "QUEUE"), send("ann", "WORKERS")]
+  expect send(connection, line) == "ERR {word}"
+  expect [send("ann", "QUEUE"), send("ann", "WORKERS")] == before
+}
+
+test "a waiting job fills the gap once its limit is short enough, and can't change it on offer" {
+  with_three_machines(() => {
+    expect send("ann", "SUBMIT big 3 32768 3600 invert") == "OK 2"
+    expect send("ann", "SUBMIT week 1 32768 604800 stack") == "OK 3"
+    expect receive("c") == ""
+    expect send("ann", "LIMIT 3 600") == "OK"
+    expect receive("c") == "OFFER 3 1 1 32768 600 stack"
+    expect_error("LIMIT 3 300")
+  })
+}
+
+test "a job is known by the line that submitted it, however often its limit changes" {
+  with_server(() => {
+    sign_in("ann")
+    expect send("ann", "SUBMIT north 2 1 60 x") == "OK 1"
+    for seconds in [120, 30, 60, 90] {
+      expect send("ann", "LIMIT 1 {seconds}") == "OK"
+      expect send("ann", "SUBMIT north 2 1 60 x") == "OK 1" and field(1, "seconds") == "{seconds}"
+      for other in [120, 30, 90] { expect_error("SUBMIT north 2 1 {other} x", "name_taken") }
+    }
+  })
+}
+
 // ## Privacy
 
 // Two runs of the same scene differ by a few milliseconds. gangs.tests compares the times too.
@@ -1307,7 +1350,7 @@ fn without_times(reply: Str) -> Text {
 }
 
 // Everything that Bo is told while he probes Ann's job at each stage of its life. He tries to
-// cancel it, and submits guesses at its task, under its name and under others.
+// cancel it and change its limit, and submits guesses at its task, under its name and under others.
 fn told_to_bo(task: Str) -> List<Text> {
   var told = List<Text>()
   with_server(() => {
@@ -1325,6 +1368,8 @@ fn told_to_bo(task: Str) -> List<Text> {
       for probe in [
         "SUBMIT north 2 1 60 strike oil",
         "SUBMIT copy 2 1 60 strike oil",
+        "LIMIT 1 30",
+        "LIMIT 2 30",
         "CANCEL 1",
         "CANCEL 2",
         "CANCEL 3",

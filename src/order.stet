@@ -23,6 +23,10 @@ pub fn Need.duration(self) -> Duration {
 
 pub data Order { name: Name, need: Need, task: Task }
 
+pub fn Order.with_limit(self, time_limit: Seconds) -> Order {
+  Order { ..self, need: Need { ..@need, time_limit } }
+}
+
 fn is_name(text: Str) -> Bool {
   1 <= text.size <= 64
     and text.bytes.all(c => c is 'a'..='z' | 'A'..='Z' | '0'..='9' | '-' | '_' | '.')

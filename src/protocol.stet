@@ -15,6 +15,7 @@ pub type Arrival = fresh(memory: Mebibytes, grace: Grace) | resuming(Assignment)
 pub type ResearcherRequest =
   | submit(Order)
   | cancel(JobId)
+  | limit(JobId, Seconds)
   | status(JobId)
   | queue(after: JobId?)
   | workers
@@ -44,16 +45,17 @@ pub fn parse_researcher_request(line: [u8]) -> ResearcherRequest {
       need: Need {
         machines: MachineCount.of(parse_number(machines)) else fail Refusal.bad,
         memory: parse_memory(memory),
-        time_limit: Seconds.of(parse_number(seconds)) else fail Refusal.bad,
+        time_limit: parse_seconds(seconds),
       },
       task: Task.of(words[5..].map(word => parse_text(word)).join(" ")) else fail Refusal.bad,
     })
     ["CANCEL", id] => :cancel(parse_job_id(id))
+    ["LIMIT", id, seconds] => :limit(parse_job_id(id), parse_seconds(seconds))
     ["STATUS", id] => :status(parse_job_id(id))
     ["QUEUE"] => :queue(none)
     ["QUEUE", after] => :queue(parse_job_id(after))
     ["WORKERS"] => :workers
-    ["SUBMIT" | "CANCEL" | "STATUS" | "QUEUE" | "WORKERS", ..] => fail Refusal.bad
+    ["SUBMIT" | "CANCEL" | "LIMIT" | "STATUS" | "QUEUE" | "WORKERS", ..] => fail Refusal.bad
     else => fail Refusal.unknown
   }
 }
@@ -89,4 +91,5 @@ fn parse_number(word: [u8]) -> Int { word.parse_digits(10) else fail Refusal.bad
 fn parse_job_id(word: [u8]) -> JobId { JobId.of(parse_number(word)) else fail Refusal.bad }
 fn parse_name(word: [u8]) -> Name { Name.of(parse_text(word)) else fail Refusal.bad }
 fn parse_memory(word: [u8]) -> Mebibytes { Mebibytes.of(parse_number(word)) else fail Refusal.bad }
+fn parse_seconds(word: [u8]) -> Seconds { Seconds.of(parse_number(word)) else fail Refusal.bad }
 fn parse_grace(word: [u8]) -> Grace { Grace.of(parse_number(word)) else fail Refusal.bad }

@@ -22,6 +22,14 @@ test "an order that's malformed or out of range is refused" {
   expect parse_researcher_request(line) fails :bad
 }
 
+test "a new time limit has the same range as an order's" {
+  expect parse_researcher_request("LIMIT 7 1") == :limit(7, 1)
+  expect parse_researcher_request("LIMIT 7 31622400") == :limit(7, 31_622_400)
+  for arguments in ["", " 1", " 1 0", " 1 -1", " 1 +60", " 1 31622401", " 0 60", " 1 60 60"] {
+    expect parse_researcher_request("LIMIT{arguments}") fails :bad
+  }
+}
+
 test "a grace is 0 to 900 seconds" {
   expect parse_greeting("WORKER t a 1") == parse_greeting("WORKER t a 1 0")
   for grace in ["901", "-1", "1.5", "20s", "", "20 20", "99999999999999999999"] {
@@ -35,7 +43,9 @@ test "whatever bytes follow a command, it isn't refused as unknown" (arguments: 
     _ = parse_greeting(concat([command, arguments])) catch refusal { expect refusal is :bad }
   }
 
-  for command in ["SUBMIT ", "SUBMIT a 1 1 1 ", "CANCEL ", "STATUS ", "QUEUE ", "WORKERS "] {
+  for command in [
+    "SUBMIT ", "SUBMIT a 1 1 1 ", "CANCEL ", "LIMIT ", "LIMIT 1 ", "STATUS ", "QUEUE ", "WORKERS ",
+  ] {
     line = concat([command, arguments])
     _ = parse_researcher_request(line) catch refusal { expect refusal is :bad }
   }

@@ -8,5 +8,6 @@ pub type Refusal =
   | not_yours   // The job is another researcher's.
   | stale       // The server isn't waiting for that answer from this worker, or for it to resume.
   | ended       // The job has already ended.
+  | refused     // The job's time limit can't be changed to that now.
   | full        // A quota is used up.
   | down        // The change couldn't be saved for sure, so it may or may not have been made.

@@ -34,6 +34,12 @@ fn respond(researcher: Str, request: ResearcherRequest) -> Text {
       scheduler.save_and_schedule((state, now) => gangs.cancel(edit state, researcher, id, now))
       "OK"
     }
+    :limit(id, time_limit) => {
+      scheduler.save_and_schedule(
+        (state, _) => gangs.change_limit(edit state, researcher, id, time_limit)
+      )
+      "OK"
+    }
     :status(id) => reports.status(database.state(), id)
     :queue(after) => reports.queue(database.state(), after)
     :workers => reports.workers(database.state())

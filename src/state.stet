@@ -57,7 +57,7 @@ pub State is saved_state.Stored {
     jobs_are_kept = after.jobs.all_changes(before.jobs, (_, old_job, new_job) => {
       earlier = old_job else return true
       later = new_job else return earlier.phase is :ended(_, _)
-      later.owner == earlier.owner and later.order == earlier.order
+      later.owner == earlier.owner and later.as_submitted() == earlier.as_submitted()
     })
 
     tx.guard_rule("a job is never replaced, or removed before it ends", jobs_are_kept)
@@ -148,7 +148,7 @@ pub fn State.edit_job(edit self, id: JobId, make_edit: fn(edit Job) fails Refusa
 pub fn State.submit(edit self, owner: Str, order: Order, max_kept: Int = max_jobs_kept) -> JobId {
   claim if (old self).is_consistent() { @is_consistent() }
   claim if succeeds {
-    @jobs.row(result) is some(job) and job.owner == owner and job.order == order
+    @jobs.row(result) is some(job) and job.owner == owner and job.as_submitted() == order
   }
 
   // No other job changes, except that some which have ended may be forgotten.
@@ -159,7 +159,7 @@ pub fn State.submit(edit self, owner: Str, order: Order, max_kept: Int = max_job
   }
 
   if @jobs.find(it => it.name, (owner, order.name)) is some((id, earlier)) {
-    if earlier.order != order { fail Refusal.name_taken }
+    if earlier.as_submitted() != order { fail Refusal.name_taken }
     return id
   }
 
