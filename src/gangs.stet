@@ -31,9 +31,15 @@ pub fn cancel(edit state: State, researcher: Str, id: JobId, now: Moment) {
   recall_gang(edit state, id, Recall { cause: :canceled }, now)
 }
 
-pub fn change_limit(edit state: State, researcher: Str, id: JobId, time_limit: Seconds) {
+pub fn change_limit(
+  edit state: State,
+  researcher: Str,
+  id: JobId,
+  time_limit: Seconds,
+  now: Moment,
+) {
   if state.job(id).owner != researcher { fail Refusal.not_yours }
-  _ = state.edit_job(id, job => job.set_limit(time_limit))
+  _ = state.edit_job(id, job => job.set_limit(time_limit, now))
 }
 
 // ## What workers say

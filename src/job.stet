@@ -168,10 +168,16 @@ pub fn Job.confirm(edit self, worker: Name, attempt: Int, now: Moment) {
   @phase = if rest.awaited.is_empty() { :ended(:completed, now) } else { :running(rest) }
 }
 
-pub fn Job.set_limit(edit self, time_limit: Seconds) {
+// A running job's limit still counts from its start.
+pub fn Job.set_limit(edit self, time_limit: Seconds, now: Moment) {
   match @phase {
     :waiting => {}
-    :offered(_) | :running(_) | :failing(_) => fail Refusal.refused
+    :running(gang) => {
+      deadline = gang.deadline + Duration.from_seconds(time_limit - @order.need.time_limit)
+      if now >= min(gang.deadline, deadline) or deadline > gang.deadline { fail Refusal.refused }
+      @phase = :running(Gang { ..gang, deadline })
+    }
+    :offered(_) | :failing(_) => fail Refusal.refused
     :ended(_, _) => fail Refusal.ended
   }
 

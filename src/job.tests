@@ -54,6 +54,15 @@ test "a job is complete once every member has confirmed, and then can't be recal
   expect job.recall(Recall { cause: :canceled }, noon + 8s) fails :ended
 }
 
+test "a new limit is refused at the old deadline or the new one" {
+  var job = running_job()
+  expect job.set_limit(30, noon + 35s) fails :refused
+  expect job.set_limit(60, noon + 65s) fails :refused
+  expect job == running_job()
+  job.set_limit(30, noon + 35s - 1ms)
+  expect job.gang()?.deadline == noon + 35s
+}
+
 test "the schedule allows for accepting, running and stopping" {
   expect offered_job().held_until() == noon + 100s
   expect running_job().held_until() == noon + 95s

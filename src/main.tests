@@ -1333,6 +1333,34 @@ test "a job is known by the line that submitted it, however often its limit chan
   })
 }
 
+test "a running job is timed out by a shorter limit, unless that has already passed" {
+  with_three_machines(() => {
+    began = checkpoint()
+    wait(2s)
+    expect_error("LIMIT 1 1")
+    expect send("ann", "LIMIT 1 5") == "OK"
+    keep_alive_until([], began, 7)
+    for worker in ["a", "b"] { expect receive(worker) == "RECALL 1 1 timed_out" }
+    expect_error("LIMIT 1 86400")
+
+    for worker in ["a", "b"] { expect send(worker, "STOPPED 1 1") == "OK" }
+    expect field(1, "state") == "timed_out"
+    expect_error("LIMIT 1 86400", "ended")
+  })
+}
+
+test "a shorter limit has moved the reservation forward by the time that it's acknowledged" {
+  with_three_machines(() => {
+    expect send("ann", "SUBMIT big 3 32768 3600 invert") == "OK 2"
+    earlier = moment(field(2, "reserved")) - 82_800s
+    big = "job=2 name=big owner=ann machines=3 memory=32768"
+    waiting = "attempt=0 state=waiting reserved={earlier}"
+    expect send("ann", "LIMIT 1 3600\nSTATUS 2") == "OK\nOK {big} seconds=3600 {waiting}"
+    expect send("ann", "LIMIT 2 7200") == "OK"
+    expect send("ann", "QUEUE").ends_with("\n{big} seconds=7200 {waiting}")
+  })
+}
+
 // ## Privacy
 
 // Two runs of the same scene differ by a few milliseconds. gangs.tests compares the times too.

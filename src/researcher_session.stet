@@ -36,8 +36,9 @@ fn respond(researcher: Str, request: ResearcherRequest) -> Text {
     }
     :limit(id, time_limit) => {
       scheduler.save_and_schedule(
-        (state, _) => gangs.change_limit(edit state, researcher, id, time_limit)
+        (state, now) => gangs.change_limit(edit state, researcher, id, time_limit, now)
       )
+      scheduler.wait_for_pass()
       "OK"
     }
     :status(id) => reports.status(database.state(), id)

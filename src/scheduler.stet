@@ -8,11 +8,13 @@ import ./refusal { Refusal }
 import ./state { database, save, State }
 
 const pass_interval = 1s
+const longest_wait = 3s
 const alarm_rang = tasks.Notify.new()
+const pass_ended = tasks.Notify.new()
 
-pub shared port Alarm = Bell { ring, reset, has_rung }
+pub shared port Alarm = Bell { ring, has_rung, begin_pass, end_pass, next_pass, has_ended }
 
-pub type Bell { is_ringing: Bool = false }
+pub type Bell { is_ringing: Bool = false, passes_begun: Int = 0, passes_ended: Int = 0 }
 
 pub fn Bell.new() -> Bell { Bell {} }
 
@@ -21,8 +23,20 @@ pub fn Bell.ring(edit self) {
   alarm_rang.wake_all()
 }
 
-pub fn Bell.reset(edit self) { @is_ringing = false }
 pub fn Bell.has_rung(self) -> Bool { @is_ringing }
+
+pub fn Bell.begin_pass(edit self) {
+  @is_ringing = false
+  @passes_begun += 1
+}
+
+pub fn Bell.end_pass(edit self) {
+  @passes_ended += 1
+  pass_ended.wake_all()
+}
+
+pub fn Bell.next_pass(self) -> Int { @passes_begun + 1 }
+pub fn Bell.has_ended(self, pass: Int) -> Bool { @passes_ended >= pass }
 
 // Saves a change that has to work even when there's no room for new jobs, and asks for a pass.
 pub fn save_and_schedule(apply: pure fn(edit State, Moment) fails Refusal uses nothing) {
@@ -34,13 +48,21 @@ pub fn save_and_schedule(apply: pure fn(edit State, Moment) fails Refusal uses n
   Alarm.ring()
 }
 
+// Waits until the schedule goes by what has been saved so far, unless the server is too slow or is
+// shutting down.
+pub fn wait_for_pass() {
+  pass = Alarm.next_pass()
+  _ = pass_ended.wait_until(longest_wait, () => Alarm.has_ended(pass) or listener.is_stopping())
+}
+
 // Workers that are cut off by a shutdown are left for the next run to find, so that their time to
 // come back counts from when they can.
 pub fn run() {
   while not tasks.is_canceled() and not listener.is_stopping() {
-    Alarm.reset()
+    Alarm.begin_pass()
     began = Clock.monotonic()
     tasks.isolated(make_pass) catch e { Log.line("a scheduling pass failed: {e}") }
+    Alarm.end_pass()
 
     // A pass reads every open job. With a long queue, passes with no pause would crowd out
     // requests.
