@@ -170,6 +170,31 @@ pub fn make_offers(edit state: State, now: Moment) {
   }
 }
 
+// Whether the longer limit that this running job has in `after` takes a machine that an older job
+// is counting on. That's the job with the reservation, and while it's recovering, those behind it.
+pub fn sets_back_older_job(before: State, after: State, id: JobId, now: Moment) -> Bool {
+  workers = in_order_of_use(before)
+  being_stopped = jobs_being_stopped(workers)
+  backlog = read_backlog(before, being_stopped, now)
+  rebooked = read_backlog(after, being_stopped, now)
+  machines = workers.map(((_, worker)) => as_machine(worker, backlog, now))
+  held_longer = workers.map(((_, worker)) => as_machine(worker, rebooked, now))
+
+  // The stored reservation may be out of date, so the job that's first in line counts too.
+  var is_first = true, is_strict = false
+  for position, older in backlog.waiting {
+    if older > id { break }
+    request = backlog.requests[position]
+    has_claim = is_first or is_strict or before.reservations.has(older)
+    if not has_claim or not planner.could_ever_run(machines, request.need) { continue }
+    if planner.is_set_back(machines, held_longer, request.need) { return true }
+    is_first = false
+    is_strict = is_strict or request.is_strict
+  }
+
+  false
+}
+
 // Doubtful machines are used last. Small ones go first, to leave the large for jobs that need them.
 fn in_order_of_use(state: State) -> List<(Name, Worker)> {
   claim lists_workers(state, result)

@@ -38,8 +38,12 @@ pub fn change_limit(
   time_limit: Seconds,
   now: Moment,
 ) {
-  if state.job(id).owner != researcher { fail Refusal.not_yours }
+  earlier = state.job(id)
+  if earlier.owner != researcher { fail Refusal.not_yours }
+  before = copy state
   _ = state.edit_job(id, job => job.set_limit(time_limit, now))
+  holds_longer = earlier.phase is :running(_) and time_limit > earlier.order.need.time_limit
+  if holds_longer and dispatch.sets_back_older_job(before, state, id, now) { fail Refusal.refused }
 }
 
 // ## What workers say

@@ -174,7 +174,7 @@ pub fn Job.set_limit(edit self, time_limit: Seconds, now: Moment) {
     :waiting => {}
     :running(gang) => {
       deadline = gang.deadline + Duration.from_seconds(time_limit - @order.need.time_limit)
-      if now >= min(gang.deadline, deadline) or deadline > gang.deadline { fail Refusal.refused }
+      if now >= min(gang.deadline, deadline) { fail Refusal.refused }
       @phase = :running(Gang { ..gang, deadline })
     }
     :offered(_) | :failing(_) => fail Refusal.refused

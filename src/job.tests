@@ -57,7 +57,7 @@ test "a job is complete once every member has confirmed, and then can't be recal
 test "a new limit is refused at the old deadline or the new one" {
   var job = running_job()
   expect job.set_limit(30, noon + 35s) fails :refused
-  expect job.set_limit(60, noon + 65s) fails :refused
+  expect job.set_limit(each(60, 600), noon + 65s) fails :refused
   expect job == running_job()
   job.set_limit(30, noon + 35s - 1ms)
   expect job.gang()?.deadline == noon + 35s

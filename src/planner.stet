@@ -247,7 +247,16 @@ fn spare(machines: [Machine], reserved: Reservation) -> Int {
   max(reliable - reserved.need.machines, 0)
 }
 
-fn could_ever_run(machines: [Machine], need: Need) -> Bool {
+// Whether a job that's waiting for these machines loses one that it can't spare, if they're booked
+// as in `after`.
+pub fn is_set_back(before: [Machine], after: [Machine], need: Need) -> Bool {
+  start = earliest_start(before, need) else return false
+  left = after.filter(machine => machine.memory >= need.memory and machine.booked_until() <= start)
+  had = before.count(machine => machine.memory >= need.memory and machine.booked_until() <= start)
+  left.size < had and left.count(machine => not machine.is_doubtful) < need.machines
+}
+
+pub fn could_ever_run(machines: [Machine], need: Need) -> Bool {
   machines.count(machine => machine.memory >= need.memory) >= need.machines
 }
 
