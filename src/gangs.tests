@@ -284,10 +284,10 @@ fn World.take_closing_step(edit self, assignment: Assignment, edit rng: random.R
 
 fn World.make_pass(edit self) {
   departures = replace(edit @departures, [])
+  var noted = Set<Name>()  // A connection only ends once, however often it's listed.
   for departure in departures {
-    if @state.workers.get(departure.name)?.link == :connected(departure.session) {
-      @note_departure(departure.name)
-    }
+    is_current = @state.workers.get(departure.name)?.link == :connected(departure.session)
+    if is_current and noted.add(departure.name) { @note_departure(departure.name) }
   }
 
   for (name, _, _), grace_end in copy @absences {
@@ -612,6 +612,21 @@ test "however late its members are lost, a job never has two attempts running" (
       0 => current.lose_member(edit draws)
       else => current.take_closing_step(attempt, edit draws)
     })
+  }
+}
+
+test "a member that's listed twice as departed is still known until 5 minutes after its grace" {
+  var world = World { grace_choices: [20] }
+  world.join("a", 1)
+  world.submit(Need { machines: 1, memory: 1, time_limit: 100 })
+  world.make_pass()
+  world.obey("a")
+  expect world.change((state, now) => cancel(edit state, "ann", 1, now))
+  world.departures = List.filled(2, Departure { name: "a", session: "0" })
+  for (wait, is_known) in [(0s, true), (5m, true), (20s, false)] {
+    world.now = world.now + wait
+    world.make_pass()
+    expect world.state.workers.has("a") == is_known
   }
 }
 
