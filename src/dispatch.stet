@@ -170,22 +170,21 @@ pub fn make_offers(edit state: State, now: Moment) {
   }
 }
 
-// Whether the longer limit that this running job has in `after` takes a machine that an older job
-// is counting on. That's the job with the reservation, and while it's recovering, those behind it.
-pub fn sets_back_older_job(before: State, after: State, id: JobId, now: Moment) -> Bool {
-  workers = in_order_of_use(before)
-  being_stopped = jobs_being_stopped(workers)
-  backlog = read_backlog(before, being_stopped, now)
-  rebooked = read_backlog(after, being_stopped, now)
+// Whether holding this job's machines until that time would take one that an older job is counting
+// on. That's the job with the reservation, and while it's recovering, those behind it.
+pub fn sets_back_older_job(state: State, id: JobId, until: Moment, now: Moment) -> Bool {
+  workers = in_order_of_use(state)
+  var backlog = read_backlog(state, jobs_being_stopped(workers), now)
   machines = workers.map(((_, worker)) => as_machine(worker, backlog, now))
-  held_longer = workers.map(((_, worker)) => as_machine(worker, rebooked, now))
+  backlog.held_until[id] = until
+  held_longer = workers.map(((_, worker)) => as_machine(worker, backlog, now))
 
   // The stored reservation may be out of date, so the job that's first in line counts too.
   var is_first = true, is_strict = false
   for position, older in backlog.waiting {
     if older > id { break }
     request = backlog.requests[position]
-    has_claim = is_first or is_strict or before.reservations.has(older)
+    has_claim = is_first or is_strict or state.reservations.has(older)
     if not has_claim or not planner.could_ever_run(machines, request.need) { continue }
     if planner.is_set_back(machines, held_longer, request.need) { return true }
     is_first = false

@@ -38,12 +38,15 @@ pub fn change_limit(
   time_limit: Seconds,
   now: Moment,
 ) {
-  earlier = state.job(id)
-  if earlier.owner != researcher { fail Refusal.not_yours }
-  before = copy state
-  _ = state.edit_job(id, job => job.set_limit(time_limit, now))
-  holds_longer = earlier.phase is :running(_) and time_limit > earlier.order.need.time_limit
-  if holds_longer and dispatch.sets_back_older_job(before, state, id, now) { fail Refusal.refused }
+  var job = state.job(id)
+  if job.owner != researcher { fail Refusal.not_yours }
+  is_longer = time_limit > job.order.need.time_limit
+  job.set_limit(time_limit, now)
+  if is_longer and job.held_until() is some(until) {
+    if dispatch.sets_back_older_job(state, id, until, now) { fail Refusal.refused }
+  }
+
+  _ = state.edit_job(id, stored => { stored = copy job })
 }
 
 // ## What workers say
