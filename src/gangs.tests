@@ -37,6 +37,8 @@ type World {
   absences: Map<Said, Moment> = Map(),  // When each absent member's grace runs out.
   given_up_at: Map<(JobId, Int), Moment> = Map(),
   promises: Map<JobId, Moment> = Map(),  // The reserved starts that jobs are still owed.
+  limits: Map<JobId, Seconds> = Map(),   // The last that each job's owner was granted.
+  started_at: Map<(JobId, Int), Moment> = Map(),
   step_count: Int = 0,
   task: Task = "x",  // What each job is to run.
 }
@@ -69,6 +71,7 @@ fn World.note_starts_and_ends(edit self) {
   for (id, attempt), gang in @gangs {
     job = @state.job(id)
     if job.attempt == attempt and job.phase is :running(_) {
+      _ = @started_at.get_or_insert((id, attempt), @now)
       for name in gang {
         _ = @started_with.get_or_insert((name, id, attempt), @graces[name])
       }
@@ -85,7 +88,33 @@ fn World.note_starts_and_ends(edit self) {
 
 fn World.submit(edit self, need: Need) {
   order = Order { name: "{@step_count}", need, task: @task }
-  expect @change((state, _) => { _ = state.submit("ann", order) })
+  var id: JobId = 1
+  expect @change((state, _) => { id = state.submit("ann", order) })
+  @limits[id] = need.time_limit
+}
+
+// Only a longer limit for a running job can be refused because of the other jobs.
+fn World.change_limit(edit self, id: JobId, seconds: Seconds) -> Bool {
+  expect not @change((state, now) => change_limit(edit state, "bo", id, seconds, now))
+  job = @state.jobs.get(id) else return false
+  is_running = job.phase is :running(_)
+    and @now < @started_at[(id, job.attempt)] + 1s * min(seconds, @limits[id])
+  holds_longer = is_running and seconds > @limits[id]
+  is_granted = @change((state, now) => change_limit(edit state, "ann", id, seconds, now))
+  if not holds_longer { expect is_granted == (is_running or job.phase is :waiting) }
+  if not is_granted { return false }
+
+  @limits[id] = seconds
+  if holds_longer { @promises.retain((other, _) => other < id) }
+  true
+}
+
+// The owner of some job changes its limit, by a little or a lot.
+fn World.change_any_limit(edit self, edit rng: random.Rng) {
+  open = @state.jobs.all_by(it => it.open).keys()
+  id: JobId = if rng.below(8) == 0 { 1 + rng.below(9) } else { rng.choice(open) else 1 }
+  nearby = max((@limits.get(id) else 1) + rng.below(41) - 20, 1)
+  _ = @change_limit(id, if rng.below(2) == 0 { nearby } else { 1 + rng.below(600) })
 }
 
 fn World.join(edit self, name: Name, memory: Mebibytes) {
@@ -239,7 +268,7 @@ fn World.take_random_step(edit self, edit rng: random.Rng) {
   guess = Assignment { job: any_job, attempt: rng.below(3) }
   own = @state.worker(name).assignment() else guess
   is_running = @state.worker(name).duty is :running(_, _, _)
-  match rng.below(40) {
+  match rng.below(44) {
     0..=2 => @submit(Need {
       machines: 1 + rng.below(1 + rng.below(6)),
       memory: 1 + rng.below(2 + rng.below(2)),
@@ -258,6 +287,7 @@ fn World.take_random_step(edit self, edit rng: random.Rng) {
     18..=20 => @obey(name)
     21 => @ping(name)
     22 => @resume(name, own)
+    23..=26 => @change_any_limit(edit rng)
     else => if not is_running { @obey(name) }
   }
 }
@@ -269,7 +299,7 @@ fn World.take_closing_step(edit self, assignment: Assignment, edit rng: random.R
   (name, memory) = draw_machine(edit rng)
   some(:connected(session)) =
     @state.workers.get(name)?.link else return @come_back(name, memory, edit rng)
-  match rng.below(40) {
+  match rng.below(46) {
     0 => _ = @change((state, now) => cancel(edit state, "ann", assignment.job, now))
     1..=3 => @departures.push(Departure { name, session })
     4..=5 => @join(name, memory)
@@ -278,6 +308,7 @@ fn World.take_closing_step(edit self, assignment: Assignment, edit rng: random.R
     15..=24 => @report_failure(name, assignment)
     25..=28 => @ping(name)
     29 => @resume(name, assignment)
+    30..=35 => @change_any_limit(edit rng)
     else => @now = @now + 1s * rng.below(15)
   }
 }
@@ -335,6 +366,11 @@ fn World.make_pass(edit self) {
 }
 
 fn World.check_job(self, id: JobId, job: Job) {
+  expect job.order.need.time_limit == @limits[id]
+  if job.phase is :running(running) {
+    expect running.deadline == @started_at[(id, job.attempt)] + 1s * @limits[id]
+  }
+
   gang = @gangs.get((id, job.attempt)) else return
   expect gang.size == job.order.need.machines
   if job.phase is :ended(:completed, _) {
@@ -502,6 +538,7 @@ test "the oldest job is offered by its reserved start, however long the fillers 
   world.step_count += 1
   for (name, _) in machines { world.join(name, 1 + rng.below(3)) }
   var promise: (JobId, Moment)? = none
+  are_greedy = each(false, true)
   for _ in 0..200 {
     if rng.below(5) == 0 {
       world.step_count += 1
@@ -510,6 +547,13 @@ test "the oldest job is offered by its reserved start, however long the fillers 
         memory: 1 + rng.below(1 + rng.below(3)),
         time_limit: 1 + rng.below(40),
       })
+    }
+
+    if are_greedy and promise is some((oldest, _)) {
+      for id in oldest + 1..=world.limits.size {
+        if world.state.job(id).phase is not :running(_) { continue }
+        _ = world.change_limit(id, world.limits[id] + 1 + rng.below(10))
+      }
     }
 
     for (name, _) in machines { world.drag_out(name) }
@@ -583,6 +627,68 @@ test "however an older job's run ends, no younger job pushes back a reserved sta
     attempt = Assignment { job: 1, attempt: 1 }
     world.run(20, edit rng, (current, draws) => current.take_closing_step(attempt, edit draws))
     world.finish()
+  }
+}
+
+// The planner is the judge here: the limit is forced on a copy, and a pass shows what it did.
+test "among sound machines, a longer limit is refused just if it would delay an older job" (
+  seed: u64,
+) {
+  var world = World {}, rng = random.new(seed)
+  for (name, _) in machines { world.join(name, 1 + rng.below(3)) }
+  for _ in 0..40 {
+    world.step_count += 1
+    world.submit(Need {
+      machines: 1 + rng.below(1 + rng.below(6)),
+      memory: 1 + rng.below(1 + rng.below(3)),
+      time_limit: 50 + rng.below(200),
+    })
+
+    world.make_pass()
+    for (name, _) in machines {
+      if world.state.worker(name).duty is :offered(_) or rng.below(6) == 0 { world.obey(name) }
+    }
+
+    world.now = world.now + 1s
+    world.make_pass()
+    worker = world.state.worker(draw_machine(edit rng).0)
+    :running(assignment, _, _) = worker.duty else continue
+    id = assignment.job
+    seconds: Seconds = world.limits[id] + 1 + rng.below(1 + rng.below(300))
+
+    var forced = copy world.state
+    _ = forced.edit_job(id, job => job.set_limit(seconds, world.now))
+    advance(edit forced, [], world.now)
+    is_delayed = world.state.reservations.all()
+      .to_list()
+      .any(((holder, reserved)) => { holder < id and forced.reservations.get(holder) != reserved })
+
+    expect world.change_limit(id, seconds) == not is_delayed
+  }
+}
+
+test "however an older job's run ends, no filler's new limit pushes back a reserved start" (
+  seed: u64,
+) {
+  var rng = random.new(seed)
+  has_graces = each(false, true)
+  for _ in 0..5 {
+    // Job 2 waits for job 1's machines, and job 3 fills the gap.
+    var world = world_with_graces(has_graces, edit rng)
+    for (name, memory) in machines { world.join(name, memory) }
+    for (count, time_limit) in [(2, 100), (4 + rng.below(2), 100), (1 + rng.below(2), 60)] {
+      world.step_count += 1
+      world.submit(Need { machines: count, memory: 1, time_limit })
+    }
+
+    world.make_pass()
+    for (name, _) in machines { world.obey(name) }
+    expect world.state.job(3).phase is :running(_)
+    attempt = Assignment { job: 1, attempt: 1 }
+    world.run(20, edit rng, (current, draws) => match draws.below(3) {
+      0 => _ = current.change_limit(3, 1 + draws.below(300))
+      else => current.take_closing_step(attempt, edit draws)
+    })
   }
 }
 
