@@ -1,8 +1,8 @@
 #!/usr/bin/env python3
 """Runs the built server at its limits: 2,048 workers, gangs of 1,024, and 10,000 open jobs with the
 longest names and tasks. The backlog is the planner's worst case, since each job in it has machines
-enough, and has to be turned down for delaying the reservation. Then a whole gang overruns, and two
-fail. Last, two gangs ride out a restart, and one of them is then lost."""
+enough, and has to be turned down for delaying the reservation. Limits are changed beside it. Then a
+whole gang overruns, and two fail. Last, two gangs ride out a restart, and one is then lost."""
 import asyncio
 import collections
 import os
@@ -16,7 +16,7 @@ SMALL, LARGE = 1024, 2048
 OWNERS = [f"researcher{i}" for i in range(11)]
 BLOCKER, BIG, SIDE, OVERRUN, BROKEN, CUT_OFF = 1, 2, 10_000, 10_001, 10_002, 10_003
 
-blocker_may_end = asyncio.Event()
+may_end = {BLOCKER: asyncio.Event(), SIDE: asyncio.Event()}
 starts = collections.defaultdict(list)  # The ranks that each job was started with, oldest job first.
 
 
@@ -59,8 +59,8 @@ async def work(agent):
                 agent.send(f"ACCEPT {job} {attempt}")
             case ["START", job, attempt, rank, _]:
                 starts[int(job)].append(int(rank))
-                if int(job) == BLOCKER:
-                    await blocker_may_end.wait()
+                if int(job) in may_end:
+                    await may_end[int(job)].wait()
                 if int(job) not in (OVERRUN, BROKEN, CUT_OFF):
                     agent.send(f"DONE {job} {attempt}")
                 elif rank == "0" and int(job) != OVERRUN:
@@ -97,6 +97,10 @@ async def wait_for_state(researcher, job, state):
         await asyncio.sleep(0.1)
 
 
+async def fields_of(researcher, job):
+    return dict(word.split("=") for word in (await researcher.ask(f"STATUS {job}")).split()[1:])
+
+
 def report(stage, since):
     print(f"{stage}: {time.monotonic() - since:.1f} s", flush=True)
     return time.monotonic()
@@ -120,11 +124,20 @@ async def run_jobs():
     assert len(await first.listing("QUEUE")) == 1000
     assert await last.ask(order("side", GANG, SMALL)) == f"OK {SIDE}"
     assert await last.ask(order("extra", 1, SMALL)) == "ERR full"
-    await wait_for_state(first, SIDE, "completed")
+    await wait_for_state(first, SIDE, "running")
     since = report("a gang of 1,024 beside that backlog", since)
 
+    reserved = (await fields_of(first, BIG))["reserved"]
+    assert await last.ask(f"LIMIT {SIDE} 31622400") == "OK"
+    assert (await fields_of(first, BIG))["reserved"] == reserved
+    assert await first.ask(f"LIMIT {BLOCKER} 1800") == "OK"
+    assert (await fields_of(first, BIG))["reserved"] < reserved
+    may_end[SIDE].set()
+    await wait_for_state(first, SIDE, "completed")
+    since = report("changing limits, and that gang completing", since)
+
     assert list(starts) == [BLOCKER, SIDE]
-    blocker_may_end.set()
+    may_end[BLOCKER].set()
     await wait_for_state(first, BIG, "completed")
     since = report("the reserved gang of 1,024", since)
 
@@ -189,7 +202,7 @@ async def in_batches(items, act):
 
 
 async def count_absent(researcher, job):
-    fields = dict(word.split("=") for word in (await researcher.ask(f"STATUS {job}")).split()[1:])
+    fields = await fields_of(researcher, job)
     return len(fields["absent"].split(",")) if "absent" in fields else 0
 
 
