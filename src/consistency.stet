@@ -99,7 +99,8 @@ pub spec fn State.is_fair_to_jobs(self, before: State, now: Moment) -> Bool {
 
 spec fn State.is_fair_to(self, id: JobId, earlier: Job, before: State, now: Moment) -> Bool {
   later = @jobs.row(id) else return earlier.phase is :ended(_, _)
-  if later.owner != earlier.owner or later.order != earlier.order { return false }
+  if later.owner != earlier.owner or later.as_submitted() != earlier.as_submitted() { return false }
+  if later.order != earlier.order and not later.follows_limit(earlier, now) { return false }
 
   // While a member is absent, its job goes on waiting for it, unless it's queued again or canceled.
   if before.has_absent_member(earlier) and later.phase is :ended(:canceled, _) { return true }

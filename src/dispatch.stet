@@ -173,15 +173,73 @@ pub fn make_offers(edit state: State, now: Moment) {
 // Whether holding this job's machines until that time would take one that an older job is counting
 // on. That's the job with the reservation, and while it's recovering, those behind it.
 pub fn sets_back_older_job(state: State, id: JobId, until: Moment, now: Moment) -> Bool {
+  proved require state.jobs.row(id)?.held_until() is some(booked) and booked <= until
+  claim if result {
+    any older: JobId { older < id and state.is_queued(older) }
+  }
+
+  claim every older: JobId {
+    every time: Moment {
+      if not result
+          and older < id
+          and state.is_owed_start(older, now)
+          and state.jobs.row(older) is some(job)
+          and state.can_start_by(job.order.need, time, now) {
+        state.can_start_despite(id, until, job.order.need, time, now)
+      }
+    }
+  }
+
   workers = in_order_of_use(state)
   var backlog = read_backlog(state, jobs_being_stopped(workers), now)
   machines = workers.map(((_, worker)) => as_machine(worker, backlog, now))
   backlog.held_until[id] = until
   held_longer = workers.map(((_, worker)) => as_machine(worker, backlog, now))
 
+  prove describes(machines, state, workers, now)
+  prove every need: Need {
+    every time: Moment {
+      if state.can_start_by(need, time, now) {
+        planner.free_by(machines, need, time) >= need.machines
+      }
+    }
+  } by {
+    planner_counts_enough(machines, state, workers, need, time, now)
+  }
+
+  prove every need: Need {
+    every time: Moment {
+      if planner.free_by(held_longer, need, time) >= need.machines {
+        state.can_start_despite(id, until, need, time, now)
+      }
+    }
+  } by {
+    counted_machines_are_free(held_longer, state, workers, id, until, need, time, now)
+  }
+
   // The stored reservation may be out of date, so the job that's first in line counts too.
   var is_first = true, is_strict = false
   for position, older in backlog.waiting {
+    invariant is_first or position > 0
+    invariant every earlier in 0..position {
+      spec holder = backlog.waiting[earlier]
+      if state.reservations.row(holder) is not none
+          and state.can_meet(holder, now)
+          and state.is_recovering(holder, now) {
+        is_strict
+      }
+    }
+
+    invariant every earlier in 0..position {
+      every time: Moment {
+        spec need = backlog.requests[earlier].need
+        if state.is_owed_start(backlog.waiting[earlier], now)
+            and state.can_start_by(need, time, now) {
+          planner.free_by(held_longer, need, time) >= need.machines
+        }
+      }
+    }
+
     if older > id { break }
     request = backlog.requests[position]
     has_claim = is_first or is_strict or state.reservations.has(older)

@@ -38,6 +38,48 @@ pub fn change_limit(
   time_limit: Seconds,
   now: Moment,
 ) {
+  claim if succeeds and (old state).is_consistent() {
+    state.is_consistent()
+      and state.is_fair_to_jobs(old state, now)
+      and state.keeps_reservation(old state, now)
+  }
+
+  claim if fails { identical(state, old state) }
+  claim state.jobs.differs_only_at(old state.jobs, id)
+  claim identical(state.workers, (old state).workers)
+
+  // **Only mine.** The owner's job gets that limit, and keeps its attempt and its start.
+  claim if succeeds {
+    (old state).jobs.row(id) is some(earlier)
+      and earlier.owner == researcher
+      and state.jobs.row(id) is some(later)
+      and later.order.need.time_limit == time_limit
+      and later.follows_limit(earlier, now)
+  }
+
+  // Only a longer limit for a running job can be refused for another's sake, and only an older
+  // one's.
+  claim if (old state).jobs.row(id) is some(earlier)
+      and earlier.owner == researcher
+      and earlier.allows_limit(time_limit, now) {
+    succeeds
+      or (earlier.phase is :running(_)
+        and time_limit > earlier.order.need.time_limit
+        and any older: JobId { older < id and (old state).is_queued(older) })
+  }
+
+  // **No delay.** An older job that's owed its start can have its machines as early as before.
+  claim every older: JobId {
+    every time: Moment {
+      if older < id
+          and (old state).is_owed_start(older, now)
+          and (old state).jobs.row(older) is some(waiting)
+          and (old state).can_start_by(waiting.order.need, time, now) {
+        state.can_start_by(waiting.order.need, time, now)
+      }
+    }
+  }
+
   var job = state.job(id)
   if job.owner != researcher { fail Refusal.not_yours }
   is_longer = time_limit > job.order.need.time_limit
@@ -828,12 +870,21 @@ fn recall_gang(edit state: State, id: JobId, recall: Recall, now: Moment) {
 
 // ## The terms of the claims
 
-// What `State.rules` needs to know about a request.
+// What `State.rules` needs to know about a request, and that it changes no time limit.
 spec fn keeps_the_rules(before: State, after: State, now: Moment) -> Bool {
   not before.is_consistent()
     or (after.is_consistent()
       and after.is_fair_to_jobs(before, now)
-      and after.keeps_bookings(before, now))
+      and after.keeps_bookings(before, now)
+      and keeps_limits(before, after))
+}
+
+spec fn keeps_limits(before: State, after: State) -> Bool {
+  every id: JobId {
+    if before.jobs.row(id) is some(earlier) and after.jobs.row(id) is some(later) {
+      later.order == earlier.order
+    }
+  }
 }
 
 // If this worker was on that job, it now has 30 seconds to stop, after its grace if it was absent.

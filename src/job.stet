@@ -48,9 +48,16 @@ pub type Job {
   claim every method {
     @owner == old @owner and @as_submitted() == (old self).as_submitted()
   }
-  claim every method except [set_limit] { @order == old @order }
   claim every method {
     if old @phase is :ended(_, _) { @phase == old @phase }
+  }
+
+  // Nothing else changes a job's time limit, or moves its deadline while it's running.
+  claim every method except [set_limit] { @order == old @order }
+  claim every method except [set_limit] {
+    if old @phase is :running(before) and @phase is :running(after) {
+      after.deadline == before.deadline
+    }
   }
 
   // Only an acceptance starts a job, and only a confirmation completes it.
@@ -170,6 +177,12 @@ pub fn Job.confirm(edit self, worker: Name, attempt: Int, now: Moment) {
 
 // A running job's limit still counts from its start.
 pub fn Job.set_limit(edit self, time_limit: Seconds, now: Moment) {
+  claim succeeds == (old self).allows_limit(time_limit, now)
+  claim if fails { self == old self }
+  claim if succeeds {
+    @order.need.time_limit == time_limit and @follows_limit(old self, now)
+  }
+
   match @phase {
     :waiting => {}
     :running(gang) => {
@@ -271,8 +284,37 @@ spec fn counts_only(worker: Name, before: Gang, after: Gang) -> Bool {
     and after.awaited == before.awaited.filter(name => name != worker)
 }
 
+spec fn Job.is_same_order(self, other: Job) -> Bool {
+  @owner == other.owner and @order == other.order and @first_limit == other.first_limit
+}
+
 pub spec fn Job.is_same_attempt(self, other: Job) -> Bool {
-  @owner == other.owner and @order == other.order and @attempt == other.attempt
+  @is_same_order(other) and @attempt == other.attempt
+}
+
+// It's waiting, or it has been running for less than both its old limit and this one.
+pub spec fn Job.allows_limit(self, time_limit: Seconds, now: Moment) -> Bool {
+  :running(gang) = @phase else return @phase is :waiting
+  difference = Duration.from_seconds(time_limit) - @order.need.duration()
+  now < gang.deadline and now < gang.deadline + difference
+}
+
+// What a new time limit makes of the job `before`. A deadline moves by the difference.
+pub spec fn Job.follows_limit(self, before: Job, now: Moment) -> Bool {
+  before.allows_limit(@order.need.time_limit, now)
+    and @owner == before.owner
+    and @as_submitted() == before.as_submitted()
+    and @attempt == before.attempt
+    and @last_recall == before.last_recall
+    and if before.phase is :running(earlier) {
+      @phase is :running(later)
+        and later.members == earlier.members
+        and later.awaited == earlier.awaited
+        and later.deadline
+          == earlier.deadline + (@order.need.duration() - before.order.need.duration())
+    } else {
+      @phase is :waiting
+    }
 }
 
 pub spec fn Job.is_same_but_for_task(self, other: Job) -> Bool {
@@ -332,16 +374,14 @@ pub spec fn Job.depends_on(self) -> [Name] {
 
 // It's waiting after the attempt that `before` was on, or has already been offered again.
 pub spec fn Job.is_queued_again(self, before: Job) -> Bool {
-  @owner == before.owner
-    and @order == before.order
+  @is_same_order(before)
     and ((@phase is :waiting and @attempt == before.attempt)
       or (@phase is :offered(_) and @attempt == before.attempt + 1))
 }
 
 // What an offer makes of the job `before`.
 pub spec fn Job.follows_offer(self, before: Job, members: [Name], now: Moment) -> Bool {
-  @owner == before.owner
-    and @order == before.order
+  @is_same_order(before)
     and @attempt == before.attempt + 1
     and @phase is :offered(gang)
     and gang.members == members

@@ -250,6 +250,14 @@ fn spare(machines: [Machine], reserved: Reservation) -> Int {
 // Whether a job that's waiting for these machines loses one that it can't spare, if they're booked
 // as in `after`.
 pub fn is_set_back(before: [Machine], after: [Machine], need: Need) -> Bool {
+  proved require every machine in before { machine.grant is none }
+  proved require every machine in after { machine.grant is none }
+  claim every time: Moment {
+    if not result and free_by(before, need, time) >= need.machines {
+      free_by(after, need, time) >= need.machines
+    }
+  }
+
   start = earliest_start(before, need) else return false
   left = after.filter(machine => machine.memory >= need.memory and machine.booked_until() <= start)
   had = before.count(machine => machine.memory >= need.memory and machine.booked_until() <= start)

@@ -240,6 +240,37 @@ proof fn ready_machines_are_free(
   prove state.are_free_by(names, reserved.need, max(reserved.start, now), now)
 }
 
+// If the planner can count enough machines with that job held for longer, the workers are free.
+proof fn counted_machines_are_free(
+  machines: [Machine],
+  state: State,
+  workers: [(Name, Worker)],
+  longer: JobId,
+  until: Moment,
+  need: Need,
+  time: Moment,
+  now: Moment,
+) {
+  require workers.size == machines.size, workers.all_distinct(row => row.0)
+  require every i, machine in machines {
+    state.workers.row(workers[i].0) is some(worker)
+      and worker.memory == machine.memory
+      and state.free_at(worker, now) <= machine.free_at
+      and (worker.assignment()?.job != longer or until <= machine.free_at)
+  }
+
+  claim if planner.free_by(machines, need, time) >= need.machines {
+    state.can_start_despite(longer, until, need, time, now)
+  }
+
+  names = names_where(
+    workers,
+    machines,
+    machine => machine.memory >= need.memory and machine.free_at <= time,
+  )
+  prove if names.size >= need.machines { state.are_free_by(names, need, time, now) }
+}
+
 // If the planner can count enough machines with the memory, the workers could run the job.
 proof fn large_machines_are_known(
   machines: [Machine],
