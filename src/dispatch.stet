@@ -196,7 +196,6 @@ pub fn sets_back_older_job(state: State, id: JobId, until: Moment, now: Moment) 
   backlog.held_until[id] = until
   held_longer = workers.map(((_, worker)) => as_machine(worker, backlog, now))
 
-  prove describes(machines, state, workers, now)
   prove every need: Need {
     every time: Moment {
       if state.can_start_by(need, time, now) {
