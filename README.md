@@ -58,6 +58,7 @@ UTF-8 with no tabs or other control characters.
 | `SUBMIT name machines memory seconds task…` | `OK job`. The task is the rest of the line, which workers get as it is. Sending the same line again returns the same job. |
 | `STATUS job` | `OK` and the job's fields, as `key=value` |
 | `CANCEL job` | `OK`, if it's yours and hasn't ended |
+| `LIMIT job seconds` | `OK`, if it's yours and that can be its whole time limit. See below. |
 | `QUEUE [after-job]` | `OK n`, and a line for each of the next 1,000 open jobs, oldest first |
 | `WORKERS` | `OK n`, and a line for each worker |
 
@@ -81,6 +82,26 @@ same way, except that it ends as `timed_out`.
 If a member is absent at a `FAILED` or at the time limit, the job is queued again at once, with
 `recalled=disappeared`, and `by` names the first absent member.
 
+### Changing a time limit
+
+`LIMIT` sets the whole time limit of a `waiting` or `running` job, longer or shorter. A running
+job's limit still counts from its start, so its `deadline` moves by the difference. The job keeps
+its place and its attempt, and keeps the new limit if it's queued again. The line that submitted it
+still returns it, and doesn't undo the change. The `OK` waits up to 3 seconds for the schedule to be
+worked out again, so `reserved` is up to date by then.
+
+It gets `ERR refused`, and changes nothing, in just these cases:
+- The job is `offered` or `failing`. Try again once it's running or waiting.
+- It's running, and its old deadline or its new one has been reached.
+- It's running, and a longer limit would push back an *older* job's reserved start. It may run until
+  30 seconds before that start, or for as long as it likes on machines that the reservation can
+  spare. A machine that's away or absent, or that missed its last offer, can't stand in for one.
+- The same goes for the earliest start of any older job that's queued, while the order is strict
+  during a recall (see below).
+
+A longer limit may move back the reserved start of a job that's *younger* than yours. A shorter one
+may move an older job's forward, and then you may not get that time back.
+
 ### Workers
 
 An agent signs in with `WORKER token name memory [grace]`, and stays connected. Between replies, the
@@ -92,6 +113,10 @@ server sends it these lines:
 | `START job attempt rank leader` | Runs the task, and then says `DONE job attempt` or `FAILED job attempt`. Ranks count from 0, and `leader` names the worker with rank 0. |
 | `RECALL job attempt cause` | Stops that attempt, and then says `STOPPED job attempt` within 30 seconds, even if it never heard of it. |
 | `DROPPED` | Took too long to stop, and has to stop now, whatever its grace. The connection is closed. |
+
+**Leave the time limit to the server.** The `seconds` in an `OFFER` is only the limit at that
+moment. The job's owner may change it while it runs, and the members aren't told. So don't stop a
+task when those seconds are up: the server sends a `RECALL` when its time has run out.
 
 An answer that crosses with a recall gets `ERR stale`. The agent should send `PING` every 10
 seconds. It has lost contact if its connection ends, or it gets no reply for 20 seconds. With no
@@ -163,12 +188,14 @@ src/state.stet):
 - A failing job is never queued again while its recalled members all stay connected. Unless it's
   canceled, it ends as failed or timed out, whichever it was recalled for. A job that has ended
   stays as it ended, and no job is replaced, or removed before it ends.
+- Of what was submitted, only the time limit can change. That's only while the job is waiting, or is
+  running within both its old limit and the new one, and then its deadline moves by the difference.
 - If enough machines were due to be free for a job's reserved start, they still are, and that start
   doesn't move back except to the present. The exceptions are that an older job gets an offer or the
-  reservation, or that a large enough machine is forgotten or comes back too small. If the older job
-  only has the reservation while it's *recovering*, the machines stay due in time. That's while it's
-  failing, its members are stopping, or the worker whose disappearance recalled it is away or
-  resting.
+  reservation, that an older job which is running gets a longer limit, or that a large enough
+  machine is forgotten or comes back too small. If the older job only has the reservation while it's
+  *recovering*, the machines stay due in time. That's while it's failing, its members are stopping,
+  or the worker whose disappearance recalled it is away or resting.
 
 About each request (src/gangs.stet):
 - `ACCEPT`, `DECLINE`, `DONE`, `FAILED` and `STOPPED` are taken exactly when the server is waiting
@@ -181,6 +208,13 @@ About each request (src/gangs.stet):
   failing, or it started with a grace and hasn't disappeared. That counts as its stop, and changes
   no other job.
 - `CANCEL` is taken exactly when the job is open and belongs to the researcher who asks.
+- `LIMIT` is only taken from the job's owner. It gives the job that limit, and changes no other job
+  and no worker. If it's refused, nothing changes. No other request or pass changes a limit.
+- The owner's `LIMIT` is always taken if the job is waiting, or is running within both limits,
+  unless it's a longer one for a running job while an older job is queued.
+- After a `LIMIT`, an older job still has its machines due to be free as early as before, if it has
+  the reservation, is first in the queue, or is behind a recovering job that has the reservation and
+  the machines for it.
 - `DECLINE`, `FAILED`, `CANCEL` and signing in again with `WORKER` recall the rest of the gang. An
   absent member's time to stop then lasts until 30 seconds after its grace. One that signs in has at
   most 30 seconds.
@@ -209,6 +243,7 @@ About one job (src/job.stet):
 - It starts exactly when the last member of its current attempt accepts, and it's complete exactly
   when the last one confirms. An answer that's late, repeated, from a stranger or for another
   attempt changes nothing.
+- Its deadline is set by the limit that it has when it starts, and only a new limit moves it.
 
 About one run of the planner (src/planner.stet), for the machines and the queue that it's given:
 - A job is placed exactly when it fits on what the older jobs have left, and isn't held up. That
@@ -256,11 +291,15 @@ These hold even for data from an earlier build:
   that no job is offered again while such a member is still within its time to stop.
 - That the oldest job is really offered by its reserved start when the fillers take all their time,
   and that every job that fits ends once the workers behave. Random histories check these and the
-  rules in NOTES.md, with workers that resume, or come back with other memory and graces.
+  rules in NOTES.md, with limits that change, and workers that resume, or come back with other
+  memory and graces.
+- That a longer limit is granted whenever it sets back no older job, that it's refused if only a
+  doubtful machine could stand in, and that the schedule has been worked out again by its `OK`.
 - That nothing else a researcher is told depends on another's task, such as a refusal, a schedule or
   which jobs are listed. How long a reply takes isn't compared, and nor is a server that's so short
   of memory or disk that a task's size matters.
-- That a valid job is taken while there's room, and that sending it again doesn't queue it twice.
+- That a valid job is taken while there's room, and that sending it again doesn't queue it twice,
+  even after its limit has changed.
 - Sign-in, that each request is made under the name that signed in, the protocol, and that
   acknowledged requests survive crashes, power failures and disk faults.
 - The limits on workers and open jobs, which test/full_cluster.py reaches over real sockets. It also
