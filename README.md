@@ -180,41 +180,42 @@ src/state.stet):
 - A job that had started isn't offered again, and doesn't end as failed or timed out, until each
   recalled member has stopped or been given up on.
 - If a member is recorded as cut off before it has confirmed, reported failure or stopped, its job
-  is queued again in its old place. That leaves out a member that's still running under its grace,
-  and one whose time to stop is already up, which the claims about a pass, a sign-in and a late line
-  cover.
+  is queued again in its old place. For a member that's still running under its grace, or whose time
+  to stop is already up, see the rules below.
 - While a member is recorded as absent, its job goes on waiting for its confirmation, or is queued
   again or canceled. It never completes, fails or times out.
 - A failing job is never queued again while its recalled members all stay connected. Unless it's
-  canceled, it ends as failed or timed out, whichever it was recalled for. A job that has ended
-  stays as it ended, and no job is replaced, or removed before it ends.
+  canceled, it can only end as failed or timed out, whichever it was recalled for.
+- A job that has ended stays as it ended, and no job is replaced, or removed before it ends.
 - Of what was submitted, only the time limit can change. That's only while the job is waiting, or is
   running within both its old limit and the new one, and then its deadline moves by the difference.
 - If enough machines were due to be free for a job's reserved start, they still are, and that start
-  doesn't move back except to the present. The exceptions are that an older job gets an offer or the
-  reservation, that an older job which is running gets a longer limit, or that a large enough
-  machine is forgotten or comes back too small. If the older job only has the reservation while it's
-  *recovering*, the machines stay due in time. That's while it's failing, its members are stopping,
-  or the worker whose disappearance recalled it is away or resting.
+  doesn't move back except to the present. There are three exceptions:
+  - An older job gets an offer or the reservation. But if it takes the reservation while it's
+    *recovering*, the machines are still due to be free in time. A job is recovering while it's
+    failing, its members are stopping, or the worker whose disappearance recalled it is away or
+    resting.
+  - An older job that's running gets a longer limit.
+  - A large enough machine is forgotten, or comes back too small.
 
 About each request (src/gangs.stet):
 - `ACCEPT`, `DECLINE`, `DONE`, `FAILED` and `STOPPED` are taken exactly when the server is waiting
   for that answer from that worker, and change no other job. The last `ACCEPT` starts the job, the
   last `DONE` completes it, and a failing job ends at its last `STOPPED`.
-- `RESUME` is taken exactly when that attempt is running and within its time limit, and is waiting
-  for that worker, which has a grace that hasn't run out. It changes nothing but the worker's
-  connection.
-- A late line drops its sender exactly when its time to stop is up, and either its attempt is
-  failing, or it started with a grace and hasn't disappeared. That counts as its stop, and changes
-  no other job.
+- Once the worker's old connection has ended, `RESUME` is taken exactly when that attempt is running,
+  within its time limit and waiting for that worker, and the worker has grace left. It changes
+  nothing but the worker's connection.
+- A member can be dropped for a late line exactly when its time to stop is up, and either its attempt
+  is failing, or it started with a grace and hasn't disappeared. That counts as its stop, and changes
+  no other job. Which lines get it dropped is only tested.
 - `CANCEL` is taken exactly when the job is open and belongs to the researcher who asks.
 - `LIMIT` is only taken from the job's owner. It gives the job that limit, and changes no other job
   and no worker. If it's refused, nothing changes. No other request or pass changes a limit.
 - The owner's `LIMIT` is always taken if the job is waiting, or is running within both limits,
   unless it's a longer one for a running job while an older job is queued.
-- After a `LIMIT`, an older job still has its machines due to be free as early as before, if it has
-  the reservation, is first in the queue, or is behind a recovering job that has the reservation and
-  the machines for it.
+- A `LIMIT` never delays when the machines are due to be free for an older job that has the
+  reservation or is first in the queue. While a recovering job has the reservation and the machines
+  for it, that also holds for the older jobs behind that one.
 - `DECLINE`, `FAILED`, `CANCEL` and signing in again with `WORKER` recall the rest of the gang. An
   absent member's time to stop then lasts until 30 seconds after its grace. One that signs in has at
   most 30 seconds.
@@ -236,8 +237,9 @@ About each scheduling pass, given which connections have ended:
 - While the job with the reservation is recovering, each younger job that's left waiting still has
   its machines due to be free as early as before. The exceptions are that a job older than itself
   was offered in that pass, or that a large enough machine was forgotten.
-- No job is left waiting that idle workers could take, unless it might keep them past an older job's
-  reserved start, its last attempt is still stopping, or an older job holds it up during a recall.
+- No job is left waiting that idle, rested workers could take, unless it might keep them past an
+  older job's reserved start, its last attempt is still stopping, or an older job holds it up during
+  a recall.
 
 About one job (src/job.stet):
 - It starts exactly when the last member of its current attempt accepts, and it's complete exactly
@@ -260,13 +262,17 @@ About privacy (src/reports.stet):
 - They start from an empty queue. Nothing checks that data from an earlier build meets them.
 - They're about changes that finish. One that panics saves nothing, and it's only tested that none
   does.
+- A request is judged when the server gets to it, and not when it arrives. So an `ACCEPT` or `DONE`
+  that's sent in time can be too late if it waits behind slow changes, as in REVIEWS.md.
+- They say that a job gets enough machines that fit, but not which ones.
 - A member is only lost once its connection ends, which takes 30 seconds if it dies silently.
 - They can't show that an agent stops its task when it should, or that a member which is dropped
   hears of it.
 - The times to accept and to stop begin just before the change is saved, so a disk that stalls uses
   them up before the workers have been told.
 - "Due to be free" goes by the declared time limits. A worker that's away, or late in stopping,
-  still counts, so a job can start after its reserved time.
+  still counts, so a job can start after its reserved time. It's only tested that a running job's
+  machines are booked until 30 seconds after its deadline.
 - They take the store's word for what its tables do.
 
 ## What's also checked before every save
