@@ -1506,12 +1506,56 @@ test "a filler needn't leave room for a job that has no reservation" {
   })
 }
 
-test "an older job's longer limit moves a younger job's reservation back, and widens the gap" {
-  with_filler(() => {
-    reserved = moment(field(2, "reserved"))
-    expect_error("LIMIT 3 100000")
-    expect send("ann", "LIMIT 1 172800") == "OK" and moment(field(2, "reserved")) == reserved + 24h
-    expect send("ann", "LIMIT 3 100000") == "OK"
+test "an older job's longer limit can't push back a younger job's reserved start" {
+  with_three_machines(() => {
+    sign_in("bo", "bo")
+    expect send("bo", "SUBMIT big 3 32768 3600 invert") == "OK 2"
+    expect send("bo", "SUBMIT week 1 32768 604800 stack") == "OK 3"
+    for seconds in [31_622_400, 700_000, 86_401] { expect_error("LIMIT 1 {seconds}") }
+    expect receive("c") == ""
+
+    expect send("ann", "LIMIT 1 3600") == "OK"
+    expect_error("LIMIT 1 86400")
+    for id in [3, 2] { expect send("bo", "CANCEL {id}") == "OK" }
+    expect send("ann", "LIMIT 1 86400") == "OK"
+  })
+}
+
+// Job 2 started on c a second after job 1, for twice as long, and job 3 waits.
+fn with_gulf(waiting: Str, scenario: fn()) {
+  with_three_machines(() => {
+    wait(1s)
+    expect send("ann", "SUBMIT gulf 1 32768 172800 migrate") == "OK 2"
+    accept_all(["c"], "2 1")
+    expect send("ann", "SUBMIT {waiting}") == "OK 3"
+    scenario()
+  })
+}
+
+test "an older job may run on until a younger job's reserved start" {
+  with_gulf("big 3 32768 3600 invert", () => {
+    reserved = field(3, "reserved")
+    expect send("ann", "LIMIT 1 172800") == "OK"
+    expect_error("LIMIT 1 180000")
+    expect field(3, "reserved") == reserved
+  })
+}
+
+test "an older job may run past a younger job's reserved start on a machine that it can spare" {
+  with_gulf("pair 2 32768 3600 invert", () => {
+    reserved = field(3, "reserved")
+    expect_error("LIMIT 1 172800")
+    expect send("ann", "LIMIT 2 31622400") == "OK" and field(3, "reserved") == reserved
+  })
+}
+
+test "while the order is strict, a longer limit can't push back a younger job's earliest start" {
+  with_gulf("big 3 32768 3600 invert", () => {
+    reserved = field(3, "reserved")
+    expect send("a", "FAILED 1 1") == "OK"
+    expect_error("LIMIT 2 604800")
+    expect send("b", "STOPPED 1 1") == "RECALL 1 1 failed\nOK"
+    expect field(3, "reserved") == reserved
   })
 }
 
