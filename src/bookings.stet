@@ -86,33 +86,20 @@ pub spec fn State.keeps_reservation(self, before: State, now: Moment) -> Bool {
         and before.can_meet(id, now)
         and @is_queued(id)
         and @jobs.row(id) is some(job)
-        and @keeps_machines(before, job.order.need)
-        and not @extends_older_job(id, before) {
+        and @keeps_machines(before, job.order.need) {
       @reserves_by(id, max(promised.start, now), before, now)
     }
   }
 }
 
-// A job that's older than this one was running, and has been given a longer time limit.
-pub spec fn State.extends_older_job(self, id: JobId, before: State) -> Bool {
-  any older: JobId {
-    older < id
-      and before.jobs.row(older) is some(earlier)
-      and earlier.phase is :running(_)
-      and @jobs.row(older) is some(later)
-      and later.order.need.time_limit > earlier.order.need.time_limit
-  }
-}
-
-// No younger job may push back this one's start. It has the reservation, or is first in the queue,
-// or the job with the reservation is older and is recovering.
+// No time limit may push back this job's start. It has the reservation, or is first in the queue,
+// or the job with the reservation is recovering.
 pub spec fn State.is_owed_start(self, id: JobId, now: Moment) -> Bool {
   @is_queued(id)
     and (@reservations.row(id) is not none
       or (every older: JobId { older >= id or not @is_queued(older) })
       or any holder: JobId {
-        holder < id
-          and @reservations.row(holder) is not none
+        @reservations.row(holder) is not none
           and @can_meet(holder, now)
           and @is_recovering(holder, now)
       })

@@ -57,23 +57,21 @@ pub fn change_limit(
       and later.follows_limit(earlier, now)
   }
 
-  // Only a longer limit for a running job can be refused for another's sake, and only an older
-  // one's.
+  // Only a longer limit for a running job can be refused for another's sake.
   claim if (old state).jobs.row(id) is some(earlier)
       and earlier.owner == researcher
       and earlier.allows_limit(time_limit, now) {
     succeeds
       or (earlier.phase is :running(_)
         and time_limit > earlier.order.need.time_limit
-        and any older: JobId { older < id and (old state).is_queued(older) })
+        and any other: JobId { (old state).is_queued(other) })
   }
 
-  // **No delay.** An older job that's owed its start can have its machines as early as before.
-  claim every older: JobId {
+  // **No delay.** A job that's owed its start can have its machines as early as before.
+  claim every other: JobId {
     every time: Moment {
-      if older < id
-          and (old state).is_owed_start(older, now)
-          and (old state).jobs.row(older) is some(waiting)
+      if (old state).is_owed_start(other, now)
+          and (old state).jobs.row(other) is some(waiting)
           and (old state).can_start_by(waiting.order.need, time, now) {
         state.can_start_by(waiting.order.need, time, now)
       }

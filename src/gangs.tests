@@ -102,11 +102,8 @@ fn World.change_limit(edit self, id: JobId, seconds: Seconds) -> Bool {
   holds_longer = is_running and seconds > @limits[id]
   is_granted = @change((state, now) => change_limit(edit state, "ann", id, seconds, now))
   if not holds_longer { expect is_granted == (is_running or job.phase is :waiting) }
-  if not is_granted { return false }
-
-  @limits[id] = seconds
-  if holds_longer { @promises.retain((other, _) => other < id) }
-  true
+  if is_granted { @limits[id] = seconds }
+  is_granted
 }
 
 // The owner of some job changes its limit, by a little or a lot.
@@ -549,8 +546,8 @@ test "the oldest job is offered by its reserved start, however long the fillers 
       })
     }
 
-    if are_greedy and promise is some((oldest, _)) {
-      for id in oldest + 1..=world.limits.size {
+    if are_greedy and promise is not none {
+      for id in 1..=world.limits.size {
         if world.state.job(id).phase is not :running(_) { continue }
         _ = world.change_limit(id, world.limits[id] + 1 + rng.below(10))
       }
@@ -631,7 +628,7 @@ test "however an older job's run ends, no younger job pushes back a reserved sta
 }
 
 // The planner is the judge here: the limit is forced on a copy, and a pass shows what it did.
-test "among sound machines, a longer limit is refused just if it would delay an older job" (
+test "among sound machines, a longer limit is refused just if it would delay the reservation" (
   seed: u64,
 ) {
   var world = World {}, rng = random.new(seed)
@@ -661,7 +658,7 @@ test "among sound machines, a longer limit is refused just if it would delay an 
     advance(edit forced, [], world.now)
     is_delayed = world.state.reservations.all()
       .to_list()
-      .any(((holder, reserved)) => { holder < id and forced.reservations.get(holder) != reserved })
+      .any(((holder, reserved)) => forced.reservations.get(holder) != reserved)
 
     expect world.change_limit(id, seconds) == not is_delayed
   }
