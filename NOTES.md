@@ -1,12 +1,9 @@
 # Notes
 
 ## Open questions about the spec
-- **May a running job's longer limit push back a younger job's reserved start?** It may today. The
-  server grants a change whenever it can, and rules 3 and 10 only protect a job from younger ones.
-  So an owner can keep a younger job waiting until 366 days after their own job's start. The other
-  choice would refuse most longer limits whenever a job is waiting for those machines.
-
-The owner has settled these:
+None is open. The owner has settled these:
+- **May a running job's longer limit push back a younger job's reserved start?** No. It makes no
+  difference which job is older (rule 19).
 - **What if the oldest job needs more machines than the server knows of?** No start can be worked
   out for it, so it waits without a reservation, and the next oldest job gets one. The other choice
   would let one mistyped job stop the whole queue. Once enough machines have called in, it has first
@@ -60,6 +57,7 @@ The owner has settled these:
 17. Once a change of its time limit gets `OK`, my job is timed out by that limit and no earlier one,
     even after a restart.
 18. A change of a time limit that's refused leaves everything as it was.
+19. While my job has the reservation, no change of any job's time limit pushes back its start.
 
 ## Other rules
 - Jobs are served in the order they were submitted. Any job can hold the reservation, whatever its
@@ -71,12 +69,10 @@ The owner has settled these:
 - A job's time limit counts from its start. The schedule books its machines for 40 seconds more,
   which is the time to accept and to stop.
 - A reservation moves back only if a machine is lost or comes back with less memory, or an older job
-  takes its turn or is given a longer limit while it's running. An older job that's failing takes
-  its turn too, until its members have stopped. A reservation moves forward when jobs end early or
-  are given shorter limits.
-- A running job is refused a longer limit that would push back an older job's reserved start,
-  because of rule 3. While the order is strict, the same goes for the earliest start of every older
-  job that's queued, because of rule 10.
+  takes its turn. An older job that's failing takes its turn too, until its members have stopped. A
+  reservation moves forward when jobs end early or are given shorter limits.
+- A longer limit is judged as if the job that's first in line already had the reservation, even if
+  no pass has given it that yet.
 - A member that has confirmed is free for other work at once, and may disappear without a recall. If
   the job is recalled later, its confirmation is void.
 - A member that has accepted may still decline, until the job starts. It then rests as if it had

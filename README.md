@@ -93,14 +93,14 @@ worked out again, so `reserved` is up to date by then.
 It gets `ERR refused`, and changes nothing, in just these cases:
 - The job is `offered` or `failing`. Try again once it's running or waiting.
 - It's running, and its old deadline or its new one has been reached.
-- It's running, and a longer limit would push back an *older* job's reserved start. It may run until
-  30 seconds before that start, or for as long as it likes on machines that the reservation can
-  spare. A machine that's away or absent, or that missed its last offer, can't stand in for one.
-- The same goes for the earliest start of any older job that's queued, while the order is strict
-  during a recall (see below).
+- It's running, and a longer limit would push back the reserved start, whichever job is older. It
+  may run until 30 seconds before that start, or for as long as it likes on machines that the
+  reservation can spare. A machine that's away or absent, or that missed its last offer, can't stand
+  in for one.
+- The same goes for the earliest start of every queued job, older or younger, while the order is
+  strict during a recall (see below).
 
-A longer limit may move back the reserved start of a job that's *younger* than yours. A shorter one
-may move an older job's forward, and then you may not get that time back.
+A shorter limit may move the reserved start forward, and then you may not get that time back.
 
 ### Workers
 
@@ -190,12 +190,11 @@ src/state.stet):
 - Of what was submitted, only the time limit can change. That's only while the job is waiting, or is
   running within both its old limit and the new one, and then its deadline moves by the difference.
 - If enough machines were due to be free for a job's reserved start, they still are, and that start
-  doesn't move back except to the present. There are three exceptions:
+  doesn't move back except to the present. There are two exceptions:
   - An older job gets an offer or the reservation. But if it takes the reservation while it's
     *recovering*, the machines are still due to be free in time. A job is recovering while it's
     failing, its members are stopping, or the worker whose disappearance recalled it is away or
     resting.
-  - An older job that's running gets a longer limit.
   - A large enough machine is forgotten, or comes back too small.
 
 About each request (src/gangs.stet):
@@ -212,10 +211,10 @@ About each request (src/gangs.stet):
 - `LIMIT` is only taken from the job's owner. It gives the job that limit, and changes no other job
   and no worker. If it's refused, nothing changes. No other request or pass changes a limit.
 - The owner's `LIMIT` is always taken if the job is waiting, or is running within both limits,
-  unless it's a longer one for a running job while an older job is queued.
-- A `LIMIT` never delays when the machines are due to be free for an older job that has the
-  reservation or is first in the queue. While a recovering job has the reservation and the machines
-  for it, that also holds for the older jobs behind that one.
+  unless it's a longer one for a running job while another is queued.
+- A `LIMIT` never delays when the machines are due to be free for the job that has the reservation
+  or is first in the queue. While a recovering job has the reservation and the machines for it, that
+  holds for every queued job.
 - `DECLINE`, `FAILED`, `CANCEL` and signing in again with `WORKER` recall the rest of the gang. An
   absent member's time to stop then lasts until 30 seconds after its grace. One that signs in has at
   most 30 seconds.
@@ -299,7 +298,7 @@ These hold even for data from an earlier build:
   and that every job that fits ends once the workers behave. Random histories check these and the
   rules in NOTES.md, with limits that change, and workers that resume, or come back with other
   memory and graces.
-- That a longer limit is granted whenever it sets back no older job, that it's refused if only a
+- That a longer limit is granted whenever it pushes back no start, that it's refused if only a
   doubtful machine could stand in, and that the schedule has been worked out again by its `OK`.
 - That nothing else a researcher is told depends on another's task, such as a refusal, a schedule or
   which jobs are listed. How long a reply takes isn't compared, and nor is a server that's so short

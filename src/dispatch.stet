@@ -170,20 +170,18 @@ pub fn make_offers(edit state: State, now: Moment) {
   }
 }
 
-// Whether holding this job's machines until that time would take one that an older job is counting
-// on. That's the job with the reservation, and while it's recovering, those behind it.
-pub fn sets_back_older_job(state: State, id: JobId, until: Moment, now: Moment) -> Bool {
+// Whether holding this job's machines until that time would push back a start that a job is owed.
+pub fn sets_back_a_start(state: State, id: JobId, until: Moment, now: Moment) -> Bool {
   proved require state.jobs.row(id)?.held_until() is some(booked) and booked <= until
   claim if result {
-    any older: JobId { older < id and state.is_queued(older) }
+    any other: JobId { state.is_queued(other) }
   }
 
-  claim every older: JobId {
+  claim every other: JobId {
     every time: Moment {
       if not result
-          and older < id
-          and state.is_owed_start(older, now)
-          and state.jobs.row(older) is some(job)
+          and state.is_owed_start(other, now)
+          and state.jobs.row(other) is some(job)
           and state.can_start_by(job.order.need, time, now) {
         state.can_start_despite(id, until, job.order.need, time, now)
       }
@@ -216,39 +214,57 @@ pub fn sets_back_older_job(state: State, id: JobId, until: Moment, now: Moment) 
     counted_machines_are_free(held_longer, state, workers, id, until, need, time, now)
   }
 
-  // The stored reservation may be out of date, so the job that's first in line counts too.
-  var is_first = true, is_strict = false
-  for position, older in backlog.waiting {
-    invariant is_first or position > 0
-    invariant every earlier in 0..position {
-      spec holder = backlog.waiting[earlier]
-      if state.reservations.row(holder) is not none
-          and state.can_meet(holder, now)
-          and state.is_recovering(holder, now) {
-        is_strict
-      }
+  needs = owed_needs(state, backlog, planner.first_that_could_run(machines, backlog.requests))
+  prove needs.size == 0 or state.is_queued(backlog.waiting[0])
+  prove every other: JobId {
+    if state.is_owed_start(other, now) and state.jobs.row(other) is some(job) {
+      spec need = job.order.need
+      needs.has(need) or planner.large_enough(machines, need) < need.machines
     }
-
-    invariant every earlier in 0..position {
-      every time: Moment {
-        spec need = backlog.requests[earlier].need
-        if state.is_owed_start(backlog.waiting[earlier], now)
-            and state.can_start_by(need, time, now) {
-          planner.free_by(held_longer, need, time) >= need.machines
-        }
-      }
-    }
-
-    if older > id { break }
-    request = backlog.requests[position]
-    has_claim = is_first or is_strict or state.reservations.has(older)
-    if not has_claim or not planner.could_ever_run(machines, request.need) { continue }
-    if planner.is_set_back(machines, held_longer, request.need) { return true }
-    is_first = false
-    is_strict = is_strict or request.is_strict
   }
 
-  false
+  prove every other: JobId {
+    every time: Moment {
+      if state.is_owed_start(other, now)
+          and state.jobs.row(other) is some(job)
+          and state.can_start_by(job.order.need, time, now) {
+        needs.has(job.order.need)
+      }
+    }
+  }
+
+  planner.sets_back_any(machines, held_longer, needs)
+}
+
+// What the job with the reservation needs, or what each queued job does if the order is strict. The
+// stored reservation may be out of date, so the job that's first in line counts as having it too.
+fn owed_needs(state: State, backlog: Backlog, first: Int?) -> List<Need> {
+  proved require backlog.requests.size == backlog.waiting.size
+  claim result.size <= backlog.waiting.size
+  claim every position, id in backlog.waiting {
+    if position == first or state.reservations.row(id) is not none {
+      result.has(backlog.requests[position].need)
+        and (not backlog.requests[position].is_strict
+          or every request in backlog.requests { result.has(request.need) })
+    }
+  }
+
+  var needs = List<Need>()
+  for position, id in backlog.waiting {
+    invariant needs.size <= position
+    invariant every earlier in 0..position {
+      if earlier == first or state.reservations.row(backlog.waiting[earlier]) is not none {
+        needs.has(backlog.requests[earlier].need) and not backlog.requests[earlier].is_strict
+      }
+    }
+
+    if position != first and not state.reservations.has(id) { continue }
+    holder = backlog.requests[position]
+    if holder.is_strict { return backlog.requests.map(request => request.need) }
+    needs.push(holder.need)
+  }
+
+  needs
 }
 
 // Doubtful machines are used last. Small ones go first, to leave the large for jobs that need them.

@@ -83,10 +83,23 @@ pub fn change_limit(
   is_longer = time_limit > job.order.need.time_limit
   job.set_limit(time_limit, now)
   if is_longer and job.held_until() is some(until) {
-    if dispatch.sets_back_older_job(state, id, until, now) { fail Refusal.refused }
+    if dispatch.sets_back_a_start(state, id, until, now) { fail Refusal.refused }
   }
 
   _ = state.edit_job(id, stored => { stored = copy job })
+
+  // Only this job's machines may be free any later than they were.
+  prove every need: Need {
+    every time: Moment {
+      spec had_room = if is_longer and job.held_until() is some(until) {
+        (old state).can_start_despite(id, until, need, time, now)
+      } else {
+        (old state).can_start_by(need, time, now)
+      }
+
+      if had_room { state.can_start_by(need, time, now) }
+    }
+  }
 }
 
 // ## What workers say

@@ -247,16 +247,23 @@ fn spare(machines: [Machine], reserved: Reservation) -> Int {
   max(reliable - reserved.need.machines, 0)
 }
 
-// Whether a job that's waiting for these machines loses one that it can't spare, if they're booked
-// as in `after`.
-pub fn is_set_back(before: [Machine], after: [Machine], need: Need) -> Bool {
+// Whether a job with one of these needs loses a machine that its earliest start can't spare, if the
+// machines are booked as in `after`.
+pub fn sets_back_any(before: [Machine], after: [Machine], needs: [Need]) -> Bool {
   proved require every machine in before { machine.grant is none }
   proved require every machine in after { machine.grant is none }
-  claim every time: Moment {
-    if not result and free_by(before, need, time) >= need.machines {
-      free_by(after, need, time) >= need.machines
-    }
+  claim if result { needs.size > 0 }
+  claim if not result {
+    every need in needs { starts_as_early(before, after, need) }
   }
+
+  needs.any(need => is_set_back(before, after, need))
+}
+
+fn is_set_back(before: [Machine], after: [Machine], need: Need) -> Bool {
+  proved require every machine in before { machine.grant is none }
+  proved require every machine in after { machine.grant is none }
+  claim result or starts_as_early(before, after, need)
 
   start = earliest_start(before, need) else return false
   left = after.filter(machine => machine.memory >= need.memory and machine.booked_until() <= start)
@@ -264,7 +271,12 @@ pub fn is_set_back(before: [Machine], after: [Machine], need: Need) -> Bool {
   left.size < had and left.count(machine => not machine.is_doubtful) < need.machines
 }
 
-pub fn could_ever_run(machines: [Machine], need: Need) -> Bool {
+// The position of the oldest job that these machines could ever run.
+pub fn first_that_could_run(machines: [Machine], queue: [Request]) -> Int? {
+  queue.find_where(request => could_ever_run(machines, request.need))
+}
+
+fn could_ever_run(machines: [Machine], need: Need) -> Bool {
   machines.count(machine => machine.memory >= need.memory) >= need.machines
 }
 
@@ -325,6 +337,12 @@ pub spec fn granted(machines: [Machine], position: Int) -> Int {
 // How many machines with enough memory would be free by that time, leaving out every grant.
 pub spec fn free_by(machines: [Machine], need: Need, time: Moment) -> Int {
   machines.count(machine => machine.memory >= need.memory and machine.free_at <= time)
+}
+
+pub spec fn starts_as_early(before: [Machine], after: [Machine], need: Need) -> Bool {
+  every time: Moment {
+    if free_by(before, need, time) >= need.machines { free_by(after, need, time) >= need.machines }
+  }
 }
 
 spec fn has_sound_grant(machine: Machine, queue: [Request], now: Moment) -> Bool {
