@@ -5,49 +5,19 @@ enough, and has to be turned down for delaying the reservation. Limits are chang
 whole gang overruns, and two fail. Last, two gangs ride out a restart, and one is then lost."""
 import asyncio
 import collections
-import os
-import resource
-import subprocess
 import time
 
-PORT = int(os.environ["PORT"])
+from helpers import (
+    OWNERS, Client, Server, allow_many_connections, fields_of, in_batches, keep_alive, order,
+    read_start, report, sign_in, token, wait_for_state,
+)
+
 GANG = 1024
 SMALL, LARGE = 1024, 2048
-OWNERS = [f"researcher{i}" for i in range(11)]
 BLOCKER, BIG, SIDE, OVERRUN, BROKEN, CUT_OFF = 1, 2, 10_000, 10_001, 10_002, 10_003
 
 may_end = {BLOCKER: asyncio.Event(), SIDE: asyncio.Event()}
 starts = collections.defaultdict(list)  # The ranks that each job was started with, oldest job first.
-
-
-def token(name):
-    return f"{name}-0123456789abcdef"
-
-
-class Client:
-    async def connect(self, greeting):
-        self.reader, self.writer = await asyncio.open_connection("127.0.0.1", PORT, limit=1 << 20)
-        return await self.ask(greeting)
-
-    def send(self, line):
-        self.writer.write(f"{line}\n".encode())
-
-    async def receive(self):
-        return (await self.reader.readline()).decode().rstrip("\n")
-
-    async def ask(self, line):
-        self.send(line)
-        return await self.receive()
-
-    async def listing(self, line):
-        count = int((await self.ask(line)).removeprefix("OK "))
-        return [await self.receive() for _ in range(count)]
-
-
-async def sign_in(greeting):
-    client = Client()
-    assert await client.connect(greeting) == "OK"
-    return client
 
 
 async def work(agent):
@@ -76,34 +46,9 @@ async def work(agent):
                 raise AssertionError(f"a worker was sent {words}")
 
 
-async def keep_alive(agents):
-    while True:
-        await asyncio.sleep(10)
-        for agent in agents:
-            agent.send("PING")
-
-
-def order(name, machines, memory, seconds=3600):
-    return f"SUBMIT {name:x>64} {machines} {memory} {seconds} {'t' * 1024}"
-
-
 async def submit_backlog(researcher, count):
     for i in range(count):
         assert (await researcher.ask(order(i, 1, LARGE))).startswith("OK ")
-
-
-async def wait_for_state(researcher, job, state):
-    while f"state={state}" not in await researcher.ask(f"STATUS {job}"):
-        await asyncio.sleep(0.1)
-
-
-async def fields_of(researcher, job):
-    return dict(word.split("=") for word in (await researcher.ask(f"STATUS {job}")).split()[1:])
-
-
-def report(stage, since):
-    print(f"{stage}: {time.monotonic() - since:.1f} s", flush=True)
-    return time.monotonic()
 
 
 async def run_jobs():
@@ -185,22 +130,6 @@ async def run_cluster():
     assert jobs in done, "it took too long"
 
 
-async def read_start(agent):
-    while not (line := await agent.receive()).startswith("START "):
-        if line.startswith("OFFER "):
-            agent.send(f"ACCEPT {' '.join(line.split(' ')[1:3])}")
-        else:
-            assert line == "OK", line
-    return line
-
-
-async def in_batches(items, act):
-    results = []
-    for batch in range(0, len(items), 128):
-        results += await asyncio.gather(*map(act, items[batch : batch + 128]))
-    return results
-
-
 async def count_absent(researcher, job):
     fields = await fields_of(researcher, job)
     return len(fields["absent"].split(",")) if "absent" in fields else 0
@@ -255,49 +184,8 @@ async def ride_out(restart):
     report("the other failing while 1,023 are absent", since)
 
 
-def limit_files():
-    """Many systems allow a process only this many open files."""
-    resource.setrlimit(resource.RLIMIT_NOFILE, (1024, 4096))
-
-
-class Server:
-    def __init__(self, data):
-        self.data = data
-
-    def __enter__(self):
-        self.start()
-        return self
-
-    def __exit__(self, *_):
-        self.kill()
-
-    def start(self):
-        settings = {
-            "RESEARCHER_TOKENS": ",".join(f"{owner}:{token(owner)}" for owner in OWNERS),
-            "WORKER_TOKENS": f"cluster:{token('cluster')}",
-        }
-        command = [os.environ["PROGRAM"], "--listen", f"127.0.0.1:{PORT}", "--data", self.data]
-        self.process = subprocess.Popen(
-            command, env=os.environ | settings, stdout=subprocess.PIPE, preexec_fn=limit_files
-        )
-        assert self.process.stdout.readline().startswith(b"listening on ")
-
-    def kill(self):
-        self.process.kill()
-        self.process.wait()
-
-    def restart(self):
-        self.kill()
-        self.start()
-
-    def stop(self):
-        self.process.terminate()
-        assert self.process.wait(30) == 0
-
-
 def main():
-    _, most_files = resource.getrlimit(resource.RLIMIT_NOFILE)
-    resource.setrlimit(resource.RLIMIT_NOFILE, (min(most_files, 16384), most_files))
+    allow_many_connections()
     with Server("backlog") as server:
         asyncio.run(run_cluster())
         server.stop()
