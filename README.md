@@ -262,7 +262,7 @@ About privacy (src/reports.stet):
 - They're about changes that finish. One that panics saves nothing, and it's only tested that none
   does.
 - A request is judged when the server gets to it, and not when it arrives. So an `ACCEPT` or `DONE`
-  that's sent in time can be too late if it waits behind slow changes, as in REVIEWS.md.
+  that's sent in time can be too late if it waits behind slow changes, or the server is paused.
 - They say that a job gets enough machines that fit, but not which ones.
 - A member is only lost once its connection ends, which takes 30 seconds if it dies silently.
 - They can't show that an agent stops its task when it should, or that a member which is dropped
@@ -309,6 +309,7 @@ These hold even for data from an earlier build:
   acknowledged requests survive crashes, power failures and disk faults.
 - The limits on workers and open jobs, which test/full_cluster.py reaches over real sockets. It also
   has 2,048 members ride out a restart.
+- That many `LIMIT`s at once are quick on a full cluster, which test/many_limits.py times.
 
 ## How it's built
 
@@ -317,6 +318,7 @@ These hold even for data from an earlier build:
 - **scheduler** is the background task, and **presence** tells it which workers are connected.
 - **gangs** carries out each request and each pass, and **dispatch** runs the planner. They never
   wait.
-- **job**, **worker** and **planner** have the rules, and **state** has the stored tables.
+- **job**, **worker**, **planner** and **setbacks** have the rules, and **state** has the stored
+  tables.
 - **consistency** and **bookings** say what every change has to keep true, and src/proofs/ has the
   terms that are only used along the way. None of them runs.

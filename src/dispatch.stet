@@ -4,6 +4,7 @@ part proofs/dispatch
 import ./job { Recall }
 import ./order { JobId, Name, Need }
 import ./planner { granted, Machine, Request }
+import ./setbacks
 import ./state { State }
 import ./timing
 import ./worker { Assignment, Worker }
@@ -214,8 +215,30 @@ pub fn sets_back_a_start(state: State, id: JobId, until: Moment, now: Moment) ->
     counted_machines_are_free(held_longer, state, workers, id, until, need, time, now)
   }
 
-  needs = owed_needs(state, backlog, planner.first_that_could_run(machines, backlog.requests))
+  first = planner.first_that_could_run(machines, backlog.requests)
+  needs = owed_needs(state, backlog, first)
   prove needs.size == 0 or state.is_queued(backlog.waiting[0])
+
+  // Those are the needs of all the jobs that are owed a start, and could have one.
+  prove every position, other in backlog.waiting {
+    position == 0 or (backlog.waiting[0] < other and state.is_queued(backlog.waiting[0]))
+  }
+
+  prove every holder: JobId {
+    if state.reservations.row(holder) is not none
+        and state.is_queued(holder)
+        and state.is_recovering(holder, now) {
+      every request in backlog.requests { needs.has(request.need) }
+    }
+  }
+
+  prove every position, other in backlog.waiting {
+    spec need = backlog.requests[position].need
+    if state.is_owed_start(other, now) and planner.large_enough(machines, need) >= need.machines {
+      needs.has(need)
+    }
+  }
+
   prove every other: JobId {
     if state.is_owed_start(other, now) and state.jobs.row(other) is some(job) {
       spec need = job.order.need
@@ -233,7 +256,7 @@ pub fn sets_back_a_start(state: State, id: JobId, until: Moment, now: Moment) ->
     }
   }
 
-  planner.sets_back_any(machines, held_longer, needs)
+  setbacks.sets_back_any(machines, held_longer, needs)
 }
 
 // What the job with the reservation needs, or what each queued job does if the order is strict. The

@@ -247,33 +247,29 @@ fn spare(machines: [Machine], reserved: Reservation) -> Int {
   max(reliable - reserved.need.machines, 0)
 }
 
-// Whether a job with one of these needs loses a machine that its earliest start can't spare, if the
-// machines are booked as in `after`.
-pub fn sets_back_any(before: [Machine], after: [Machine], needs: [Need]) -> Bool {
-  proved require every machine in before { machine.grant is none }
-  proved require every machine in after { machine.grant is none }
-  claim if result { needs.size > 0 }
-  claim if not result {
-    every need in needs { starts_as_early(before, after, need) }
+// The position of the oldest job that these machines could ever run. Thousands may come before it,
+// so the machines aren't counted for each.
+pub fn first_that_could_run(machines: [Machine], queue: [Request]) -> Int? {
+  claim every position, request in queue {
+    if large_enough(machines, request.need) >= request.need.machines {
+      result is some(first) and 0 <= first <= position
+    } else {
+      result != position
+    }
   }
 
-  needs.any(need => is_set_back(before, after, need))
+  largest_first = machines.sorted_by(machine => -machine.memory)
+  queue.find_where(request => count_large(largest_first, request.need) >= request.need.machines)
 }
 
-fn is_set_back(before: [Machine], after: [Machine], need: Need) -> Bool {
-  proved require every machine in before { machine.grant is none }
-  proved require every machine in after { machine.grant is none }
-  claim result or starts_as_early(before, after, need)
+fn count_large(largest_first: [Machine], need: Need) -> Int {
+  proved require every j in 0..largest_first.size {
+    every i in 0..j { largest_first[i].memory >= largest_first[j].memory }
+  }
 
-  start = earliest_start(before, need) else return false
-  left = after.filter(machine => machine.memory >= need.memory and machine.booked_until() <= start)
-  had = before.count(machine => machine.memory >= need.memory and machine.booked_until() <= start)
-  left.size < had and left.count(machine => not machine.is_doubtful) < need.machines
-}
+  claim result == large_enough(largest_first, need)
 
-// The position of the oldest job that these machines could ever run.
-pub fn first_that_could_run(machines: [Machine], queue: [Request]) -> Int? {
-  queue.find_where(request => could_ever_run(machines, request.need))
+  largest_first.partition_point(machine => machine.memory >= need.memory)
 }
 
 fn could_ever_run(machines: [Machine], need: Need) -> Bool {
@@ -337,12 +333,6 @@ pub spec fn granted(machines: [Machine], position: Int) -> Int {
 // How many machines with enough memory would be free by that time, leaving out every grant.
 pub spec fn free_by(machines: [Machine], need: Need, time: Moment) -> Int {
   machines.count(machine => machine.memory >= need.memory and machine.free_at <= time)
-}
-
-pub spec fn starts_as_early(before: [Machine], after: [Machine], need: Need) -> Bool {
-  every time: Moment {
-    if free_by(before, need, time) >= need.machines { free_by(after, need, time) >= need.machines }
-  }
 }
 
 spec fn has_sound_grant(machine: Machine, queue: [Request], now: Moment) -> Bool {
