@@ -446,10 +446,10 @@ fn standing(id: Int) -> Text {
   "{field(id, "state")} {field(id, "recalled")} {field(id, "by")}"
 }
 
-// Like keep_alive, but it lasts until that many seconds after `since`.
+// Like keep_alive, but it lasts until that many real seconds after `since`.
 fn keep_alive_until(workers: [Str], since: scenarios.Checkpoint, seconds: Int) {
   loop {
-    left = Duration.from_ms(since.at + 1_000 * seconds - checkpoint().at)
+    left = Duration.from_ms(since.since + 1_000 * seconds - checkpoint().since)
     if left <= 5s { return wait(max(left, 0s)) }
     wait(4s)
     for worker in workers { expect send(worker, "PING") == "OK" }
@@ -1287,6 +1287,38 @@ test "of a RESUME and a FAILED at the same time, either may come first, and the 
     } else {
       expect replies[1].ends_with("RECALL 1 1 failed") and standing(1) == "failing failed a"
     }
+  })
+}
+
+// ## Setting the clock
+
+test "setting the clock forward doesn't shorten an absent member's grace" {
+  with_graces(grace_of_a: 900, scenario: () => {
+    loss = checkpoint()
+    close("a")
+    wait(3s)
+    move_clock(20m)
+    keep_alive_until(["b", "c", "d"], loss, 63)
+    expect field(1, "state") == "running" and field(1, "attempt") == "1"
+    expect field(1, "absent") == "a" and receive("b") == ""
+    if each(true, false) {
+      expect send("a", resume_as("a")) == "OK\nSTART 1 1 0 a"
+      return
+    }
+
+    for seconds in [500, 898] { keep_alive_until(["b", "c", "d"], loss, seconds) }
+    expect receive("b") == ""
+    keep_alive_until([], loss, 902)
+    expect send("b", "STOPPED 1 1") == "RECALL 1 1 disappeared\nOK"
+    expect_second_attempt(["b", "c"], ["b", "c", "d"], loss, 930)
+  })
+}
+
+test "a time limit goes by the clock" {
+  with_graces(() => {
+    move_clock(24h)
+    wait(2s)
+    expect standing(1) == "failing timed_out a"
   })
 }
 
