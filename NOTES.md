@@ -58,6 +58,8 @@ None is open. The owner has settled these:
     even after a restart.
 18. A change of a time limit that's refused leaves everything as it was.
 19. While my job has the reservation, no change of any job's time limit pushes back its start.
+20. Setting a running server's clock forward never gets my job offered again while a lost member has
+    grace left.
 
 ## Other rules
 - Jobs are served in the order they were submitted. Any job can hold the reservation, whatever its
@@ -120,4 +122,6 @@ None is open. The owner has settled these:
 - Every researcher can see every job, apart from its task. Anyone with a worker token can be offered
   a job, and so see its task.
 - A researcher's connection is closed after 10 minutes of silence.
-- Deadlines go by the server's clock, so setting it forward can time jobs out.
+- Deadlines go by the server's clock, so setting it forward can time jobs out. So do offers, rests,
+  reserved starts and the 5 minutes for an idle worker that's away. But while the server is running,
+  a grace and any member's time to stop are in real seconds, whichever way the clock is set.

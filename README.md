@@ -155,6 +155,17 @@ that grace. Both also apply if it's lost between its recall and its `STOPPED`. S
 connected, a recalled member that started with a grace is only dropped at a late line, as in a
 failing job.
 
+### Setting the clock
+
+While the server is running, setting its clock doesn't change how long a grace or the 30 seconds to
+stop really last, to within a tenth of a second. Time limits go by the clock, so setting it forward
+can time jobs out.
+
+**Across a restart, everything goes by the clock**, since one that has been set forward looks like a
+long outage. That can cut short a grace that had begun, and the job may then be offered again while
+its lost member is still running it. So set the clock while the server is running, and give it a few
+seconds to save that before you stop it.
+
 ### The order during a recall
 
 While the job with the reservation is failing, or its members are stopping, or the worker whose
@@ -240,6 +251,10 @@ About each scheduling pass, given which connections have ended:
   older job's reserved start, its last attempt is still stopping, or an older job holds it up during
   a recall.
 
+About a change of the clock, given how far it has been set:
+- Each grace and each time to stop moves by just as much, except that no more than the whole of it
+  is ever left. No job changes, and no machine is due to be free any later.
+
 About one job (src/job.stet):
 - It starts exactly when the last member of its current attempt accepts, and it's complete exactly
   when the last one confirms. An answer that's late, repeated, from a stranger or for another
@@ -290,6 +305,7 @@ These hold even for data from an earlier build:
   from its `STOPPED`, and that nothing else does.
 - That a restart keeps each absence as it was, that a grace is no longer than it should be, when a
   lost member is forgotten, and which member `by` names.
+- Noticing how far the clock has been set, before any request or pass goes by the new time.
 - Which disappearances count as a missed offer, which workers are doubtful, and so can't stand in
   for another, and how long a worker rests.
 - That a member with no grace which disappears after its recall gets a fresh 30 seconds to stop, and
@@ -316,6 +332,7 @@ These hold even for data from an earlier build:
 - **talk**, **researcher_session** and **worker_session** handle connections. **protocol** parses
   lines, and **reports** writes them.
 - **scheduler** is the background task, and **presence** tells it which workers are connected.
+  **clock** tells it how far the clock has been set.
 - **gangs** carries out each request and each pass, and **dispatch** runs the planner. They never
   wait.
 - **job**, **worker**, **planner** and **setbacks** have the rules, and **state** has the stored

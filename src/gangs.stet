@@ -8,7 +8,7 @@ import ./order { JobId, Mebibytes, Name, Need, Seconds }
 import ./refusal { Refusal }
 import ./state { runs_with_grace, State }
 import ./timing { away_timeout, Grace, stop_timeout }
-import ./worker { Assignment, Stopping, Worker }
+import ./worker { Assignment, Link, Stopping, Worker }
 
 // A worker's connection that has ended.
 pub data Departure { name: Name, session: Text }
@@ -414,6 +414,36 @@ pub fn drop_member(edit state: State, name: Name, now: Moment) {
 }
 
 // ## What time does
+
+// The clock has been set, and is now `offset` ahead of where it would have been in this run.
+pub fn follow_clock(edit state: State, run: Str, offset: Duration, now: Moment) {
+  claim keeps_the_rules(old state, state, now)
+  claim identical(state.jobs, (old state).jobs) and state.clock_offset(run) == offset
+
+  // **Setting the clock costs a member no time,** and gives it none.
+  claim every name: Name {
+    has_the_same_time_left(name, old state, state, offset - (old state).clock_offset(run), now)
+  }
+
+  step = offset - state.clock_offset(run)
+  workers = state.workers.all().to_list()
+  for at, (name, worker) in workers {
+    invariant every i in at..workers.size { state.workers.row(workers[i].0) == workers[i].1 }
+    invariant every other: Name {
+      if any row in workers[..at] { row.0 == other } {
+        has_the_same_time_left(other, old state, state, step, now)
+      } else {
+        state.workers.row(other) == (old state).workers.row(other)
+      }
+    }
+
+    if worker.link is :absent(_) or worker.duty is :stopping(_) {
+      state.edit_worker(name, member => member.follow_clock(step, now))
+    }
+  }
+
+  state.set_clock_offset(run, offset)
+}
 
 // Makes one scheduling pass. Departures come before deadlines, so a job whose time limit passed
 // while the server was down is queued again, and isn't timed out.
@@ -981,6 +1011,34 @@ spec fn is_awaited_through_grace(
       }
     }
   }
+}
+
+// The end of its grace has moved by `step`, and if it's stopping, so have its time to stop and the
+// time that it's forgotten. None is further off than if it had just begun. Nothing else has
+// changed.
+spec fn has_the_same_time_left(
+  name: Name,
+  before: State,
+  after: State,
+  step: Duration,
+  now: Moment,
+) -> Bool {
+  earlier = before.workers.row(name) else return after.workers.row(name) is none
+  later = after.workers.row(name) else return false
+  grace = if earlier.duty is :stopping(was) and earlier.link is :away(_) { was.grace } else { 0 }
+  runs_until = now + Duration.from_seconds(grace)
+  link: Link = match earlier.link {
+    :absent(until) => :absent(min(until + step, now + Duration.from_seconds(earlier.grace)))
+    :away(until) if earlier.duty is :stopping(_) => :away(min(until + step, runs_until + 5m))
+    else => earlier.link
+  }
+
+  :stopping(stopping) = earlier.duty else return later == earlier.with_link(link)
+  later == earlier.with_link(link).with_duty(:stopping(Stopping {
+    ..stopping,
+    stop_by: min(stopping.stop_by + step, runs_until + 30s),
+    booked_until: stopping.booked_until else stopping.stop_by,
+  }))
 }
 
 // If the job was failing, it no longer waits for this worker. Any other job is as it was.

@@ -9,6 +9,7 @@ import tasks
 import server/config
 import server/listener
 import server/saved_state
+import ./clock { Run, ThisRun }
 import ./presence { Presence, Sessions }
 import ./scheduler { Alarm, Bell }
 import ./state { database }
@@ -43,7 +44,8 @@ fn main() {
   data: Path = options.data?.path() else "data"
   with saved_state.Store = database.open_in(data, saved_state.Options {}),
       Presence = Sessions(),
-      Alarm = Bell() {
+      Alarm = Bell(),
+      ThisRun = Run() {
     database.upkeep().run(() => run_listener(options.listen, tokens))
   }
 }

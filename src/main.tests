@@ -1341,7 +1341,7 @@ test "however a member is lost and the clock is set, its job waits its grace and
   with_graces(grace_of_a: grace, scenario: () => {
     if kind is :recalled_then_lost { expect send("b", "FAILED 1 1") == "OK" }
     if kind is :cut_off | :restart { expect send("b", "DONE 1 1") == "OK" }
-    if kind is :restart { restart_after(0s, ["ann", "a", "b", "c", "d"]) }
+    if kind is :restart { restart_after(0s, ["ann", "b", "c", "d"]) }
     loss = checkpoint()
     close("a")
     if kind is :restart {

@@ -2,6 +2,7 @@
 // and after each request that changes something. One pass serves all the requests before it.
 import tasks
 import server/listener
+import ./clock { ThisRun }
 import ./gangs { Departure }
 import ./presence { Presence }
 import ./refusal { Refusal }
@@ -9,6 +10,7 @@ import ./state { database, save, State }
 
 const pass_interval = 1s
 const longest_wait = 3s
+const smallest_step = 50ms  // Two clocks can't be read at once, so they always differ a little.
 const alarm_rang = tasks.Notify.new()
 const pass_ended = tasks.Notify.new()
 
@@ -38,14 +40,38 @@ pub fn Bell.end_pass(edit self) {
 pub fn Bell.next_pass(self) -> Int { @passes_begun + 1 }
 pub fn Bell.has_ended(self, pass: Int) -> Bool { @passes_ended >= pass }
 
-// Saves a change that has to work even when there's no room for new jobs, and asks for a pass.
-pub fn save_and_schedule(apply: pure fn(edit State, Moment) fails Refusal uses nothing) {
-  save((state, tx) => {
-    tx.allow_when_full()
-    apply(edit state, tx.now)
-  })
+pub type Change = pure fn(edit State, Moment) fails Refusal uses nothing
 
+pub fn save_and_schedule(apply: Change) {
+  save_by_the_clock(apply)
   Alarm.ring()
+}
+
+// Saves a change that depends on the time, and has to work even when there's no room for new jobs.
+// If the clock has been set, that's saved first, so no change sees a grace that it has cut short.
+fn save_by_the_clock(apply: Change) {
+  this_run = ThisRun.get()
+  var followed_at: Moment? = none
+  loop {
+    followed_at = save((state, tx) => {
+      tx.allow_when_full()
+      now: Moment = tx.now
+      offset = now - this_run.unset_time(Clock.monotonic())
+      was_set = (offset - state.clock_offset(this_run.id)).abs() >= smallest_step
+
+      // The store's time stands still through a short step back, so it would never be caught up
+      // with.
+      if was_set and now != followed_at {
+        gangs.follow_clock(edit state, this_run.id, offset, now)
+        return some(now)
+      }
+
+      apply(edit state, now)
+      none
+    })
+
+    if followed_at is none { return }
+  }
 }
 
 // Waits until the schedule goes by what has been saved so far, unless the server is too slow or is
@@ -74,10 +100,9 @@ pub fn run() {
 
 fn make_pass() {
   departures = find_departures()
-  save((state, tx) => {
-    tx.allow_when_full()
-    gangs.advance(edit state, departures, tx.now)
-  }) catch _ {}  // `save` has logged why, and the next pass will try again.
+
+  // If this fails, `save` has logged why, and the next pass will try again.
+  save_by_the_clock((state, now) => gangs.advance(edit state, departures, now)) catch _ {}
 }
 
 fn find_departures() -> List<Departure> {

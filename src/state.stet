@@ -39,12 +39,19 @@ pub JobIndexes is store.Indexes<JobId, Job> {
 
 pub data Reservation { start: Moment }
 
+// How far forward the clock has been set during one run of the server. The graces and the times to
+// stop have been moved to match.
+pub data ClockSetting { offset: Duration }
+
 pub type State {
   pub readonly jobs: store.Table<JobId, Job, store.InMemory, JobIndexes> = store.Table(),
   pub readonly workers: store.Table<Name, Worker> = store.Table(),
 
   // This has one row at most. A change to a plain field would wake every worker's connection.
   pub readonly reservations: store.Table<JobId, Reservation> = store.Table(),
+
+  // So has this. Its key is the run's id.
+  pub readonly clock_settings: store.Table<Text, ClockSetting> = store.Table(),
 }
 
 pub fn State.new() -> State { State {} }
@@ -227,3 +234,14 @@ pub fn State.edit_worker(edit self, name: Name, make_edit: fn(edit Worker)) {
 }
 
 pub fn State.forget_worker(edit self, name: Name) { @workers.remove(name) }
+
+// ## The clock
+
+pub fn State.clock_offset(self, run: Str) -> Duration { @clock_settings.get(run)?.offset else 0s }
+
+pub fn State.set_clock_offset(edit self, run: Str, offset: Duration) {
+  claim @clock_offset(run) == offset
+
+  for earlier in @clock_settings.all().keys() { @clock_settings.remove(earlier) }
+  @clock_settings.put(run, ClockSetting { offset })
+}

@@ -168,6 +168,28 @@ pub fn Worker.recall_again(edit self, now: Moment) {
   })
 }
 
+// The clock has been set forward by `step`, or back if that's negative. A grace and a time to stop
+// are in real seconds, so they move with it. But no more than the whole of one is ever left, since
+// the step may only put right a clock that was slow at a restart. The booking stays where it was.
+pub fn Worker.follow_clock(edit self, step: Duration, now: Moment) {
+  if @link is :absent(until) {
+    @link = :absent(min(until + step, end_of_grace(@grace, now)))
+  }
+
+  :stopping(stopping) = @duty else return
+  var runs_until = now
+  if @link is :away(until) {
+    runs_until = end_of_grace(stopping.grace, now)
+    @link = :away(min(until + step, runs_until + away_timeout))
+  }
+
+  @duty = :stopping(Stopping {
+    ..stopping,
+    stop_by: min(stopping.stop_by + step, runs_until + stop_timeout),
+    booked_until: stopping.booked_until else stopping.stop_by,
+  })
+}
+
 // The worker is running nothing.
 pub fn Worker.release(edit self) { @duty = :idle }
 

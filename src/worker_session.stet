@@ -66,7 +66,16 @@ fn duty_of(state: State, session: Session) -> Duty? {
 
 fn news_for(state: State, session: Session, told: Duty) -> (Duty, Text?)? {
   duty = try duty_of(state, session)
-  (duty, if duty == told { none } else { reports.notice(state, duty) })
+  (duty, if is_news(duty, told) { reports.notice(state, duty) } else { none })
+}
+
+// Setting the clock moves a time to stop, but it's still the same recall.
+fn is_news(duty: Duty, told: Duty) -> Bool {
+  if duty is :stopping(current) and told is :stopping(earlier) {
+    return current.assignment != earlier.assignment
+  }
+
+  duty != told
 }
 
 // A member that a pass won't drop is dropped at its first line after its time to stop, unless
