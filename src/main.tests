@@ -1291,6 +1291,74 @@ test "of a RESUME and a FAILED at the same time, either may come first, and the 
   })
 }
 
+// ## Pauses of the server
+
+// Stops the server as SIGSTOP would, and returns at once.
+fn pause_for(time: Duration) { scenarios.main_host().pause(time) }
+
+// Sends a line that many seconds after `since`, while the server is paused.
+fn send_unheard(connection: Str, line: Str, since: scenarios.Checkpoint, seconds: Int) {
+  keep_alive_until([], since, seconds)
+  expect write_bytes(connection, "{line}\n", 10ms).bytes().is_empty()
+}
+
+// Has job 1 given up for that cause, so that b is recalled and a has done its part. Returns when
+// that was, to within a second.
+fn recall_b(cause: Str) -> scenarios.Checkpoint {
+  if cause == "timed_out" { move_clock(24h) }
+  recall = checkpoint()
+  match cause {
+    "failed" => expect send("a", "FAILED 1 1") == "OK"
+    "timed_out" => expect send("ann", "SUBMIT asks-for-a-pass 9 1 1 x") == "OK 2"
+    "canceled" => expect send("ann", "CANCEL 1") == "OK"
+    else => _ = crash("a", "1 1")
+  }
+
+  if cause != "failed" { expect send("a", "STOPPED 1 1").ends_with("OK") }
+  expect receive("b") == "RECALL 1 1 {cause}"
+  recall
+}
+
+test "a job is queued again if a member disappears during a pause, though its line is read late" {
+  with_three_machines(() => {
+    recall = recall_b(each("failed", "timed_out"))
+    (from, last_line, to) = each((26, 27, 31), (1, 5, 32))
+    keep_alive_until(["a", "b", "c"], recall, from)
+    pause_for(1s * (to - from))
+    send_unheard("b", "PING", recall, last_line)
+    keep_alive_until([], recall, last_line + 1)
+    close("b")
+    keep_alive_until([], recall, to + 3)
+    expect standing(1) == "waiting disappeared b"
+  })
+}
+
+test "lines that may have arrived in time during a pause drop nobody, and the next one does" {
+  with_three_machines(() => {
+    recall = recall_b("failed")
+    keep_alive_until(["a", "b", "c"], recall, 26)
+    pause_for(5s)
+    for seconds in [27, 29] { send_unheard("b", "PING", recall, seconds) }
+    keep_alive_until([], recall, 35)
+    expect field(1, "state") == "failing" and receive("b") == "OK\nOK"
+    keep_alive_until([], recall, 37)
+    expect send("b", "PING") == "OK\nDROPPED" and field(1, "state") == "failed"
+  })
+}
+
+test "a member that stops and hangs up during a pause has stopped" {
+  with_three_machines(() => {
+    recall = recall_b("failed")
+    keep_alive_until(["a", "b", "c"], recall, 26)
+    pause_for(5s)
+    send_unheard("b", "PING", recall, 27)
+    send_unheard("b", "STOPPED 1 1", recall, 28)
+    close("b")
+    keep_alive_until([], recall, 34)
+    expect standing(1) == "failed failed a"
+  })
+}
+
 // ## Setting the clock
 
 test "setting the clock forward doesn't shorten an absent member's grace" {
