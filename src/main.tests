@@ -1359,6 +1359,67 @@ test "a member that stops and hangs up during a pause has stopped" {
   })
 }
 
+// What a recalled member does before its time to stop is up.
+type Parting = hangs_up | is_silent | stops
+
+test "whatever the recall and the pause, a member that's gone or has stopped in time isn't dropped" {
+  grace = each(0, 20)
+  with_three_machines(grace: grace, scenario: () => {
+    cause = each("failed", "timed_out", "canceled", "disappeared")
+    parting = each(Parting.all)
+    var rng = random.new(u64(each(0..4)))
+    from = 1 + rng.below(27)
+    to = 30 + rng.below(from)  // test/long_pause.py has a pause of over 30 seconds.
+
+    recall = recall_b(cause)
+    keep_alive_until(["a", "c"], recall, from)
+    if parting is not :is_silent { expect send("b", "PING") == "OK" }
+    for worker in ["a", "c"] { expect send(worker, "PING") == "OK" }
+    pause_for(1s * (to - from))
+    if parting is not :is_silent {
+      for _ in 0..rng.below(4) {
+        send_unheard("b", "PING", recall, from + rng.below(29 - from))
+      }
+
+      if parting is :stops { send_unheard("b", "STOPPED 1 1", recall, from) }
+      close("b")
+    }
+
+    keep_alive_until([], recall, to + 3)
+    is_lost = parting is not :stops
+    duty = if is_lost and (grace > 0 or cause != "canceled") { "stopping" } else { "idle" }
+    expect listing_of("b").contains("link=away state={duty}")
+    expect (rest_of("b", recall) is not none) == is_lost
+    is_queued = cause == "disappeared" or (is_lost and cause != "canceled")
+    outcome = if field(1, "attempt") == "2" { "offered again" } else { field(1, "state") }
+    expect outcome
+      == if not is_queued { cause } else if is_lost { "waiting" } else { "offered again" }
+  })
+}
+
+test "a line drops a member as soon as it's surely late, however it's split" {
+  with_three_machines(() => {
+    recall = recall_b("failed")
+    keep_alive_until(["a", "b", "c"], recall, 29)
+    (early, late) = each(("PING\n", "PING"), ("PING\nPI", "NG"))
+    expect write_bytes("b", early, 100ms).bytes() == "OK\n"
+    keep_alive_until([], recall, 30)
+    wait(200ms)
+    expect send("b", late) == "OK\nDROPPED"
+  })
+}
+
+test "a member with no grace is dropped after a pause, once it has had its replies" {
+  with_three_machines(grace: 0, scenario: () => {
+    recall = recall_b("canceled")
+    keep_alive_until(["a", "b", "c"], recall, 26)
+    pause_for(5s)
+    for seconds in [27, 29] { send_unheard("b", "PING", recall, seconds) }
+    keep_alive_until([], recall, 32)
+    expect receive("b") == "OK\nOK\nDROPPED"
+  })
+}
+
 // ## Setting the clock
 
 test "setting the clock forward doesn't shorten an absent member's grace" {
@@ -1484,11 +1545,11 @@ test "a time limit goes by the clock" {
 
 // ## Changing a time limit
 
-// a, b and c have a grace of 20 seconds. Job 1 has just started on a and b.
-fn with_three_machines(scenario: fn(), seconds: Int = 86_400) {
+// Job 1 has just started on a and b, and c is idle.
+fn with_three_machines(scenario: fn(), seconds: Int = 86_400, grace: Int = 20) {
   with_server(() => {
     sign_in("ann")
-    for worker in ["a", "b", "c"] { expect send(worker, greet_with_grace(worker)) == "OK" }
+    for worker in ["a", "b", "c"] { expect send(worker, greet_with_grace(worker, grace)) == "OK" }
     expect send("ann", "SUBMIT north-sea 2 32768 {seconds} migrate") == "OK 1"
     accept_all(["a", "b"], "1 1")
     scenario()
