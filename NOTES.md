@@ -60,6 +60,7 @@ None is open. The owner has settled these:
 19. While my job has the reservation, no change of any job's time limit pushes back its start.
 20. Setting a running server's clock forward never gets my job offered again while a lost member has
     grace left.
+21. A pause of the server never turns a member's disappearance into a drop.
 
 ## Other rules
 - Jobs are served in the order they were submitted. Any job can hold the reservation, whatever its
@@ -96,9 +97,11 @@ None is open. The owner has settled these:
   member has signed in again and an older job's reserved start is waiting for it, it's given up on
   at that start, because of rule 3.
 - A member of a failing job, or one that started with a grace and hasn't disappeared, is only
-  dropped when it sends a line after its 30 seconds to stop. If that line is its `STOPPED`, it has
-  stopped. Any other line gets its reply first. Until then its job waits for it, and no job can have
-  that machine, even at a reserved start.
+  dropped at a line that surely arrived after its 30 seconds to stop. A line has arrived once its
+  last byte has. If that line is its `STOPPED`, it has stopped. Any other line gets its reply first.
+  Until then its job waits for it, and no job can have that machine, even at a reserved start.
+- Any other member is dropped when its 30 seconds are up, but only once the server has read all that
+  it had sent by then, and found it still in contact.
 - A time limit takes up to a second to notice. A `FAILED` that comes first still counts.
 - A failing job's time limit no longer applies. If it's canceled, it ends at once, and still shows
   `recalled=failed` or `recalled=timed_out`.

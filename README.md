@@ -72,9 +72,12 @@ A worker's `link` is `connected`, `absent` or `away`, and its `grace` is shown i
 
 When a member says `FAILED`, the others that haven't confirmed are recalled, and the job is
 `failing`. It's still open, and keeps its place. It ends as `failed` once each of them has stopped
-or been dropped, and at once if there are none. A member is only dropped when it sends some other
-line than its `STOPPED` after its 30 seconds to stop. If one of them disappears first, the job is
-queued again.
+or been dropped, and at once if there are none. If one of them disappears first, the job is queued
+again.
+
+Such a member is only dropped at a line, other than its `STOPPED`, that surely arrived after its 30
+seconds to stop. One that may have arrived in time drops nobody, however late it's read. So if the
+server is paused as those seconds run out, no line that's sent during the pause counts as late.
 
 At its time limit, the members that haven't confirmed are recalled, and the job is `failing` in the
 same way, except that it ends as `timed_out`.
@@ -215,9 +218,9 @@ About each request (src/gangs.stet):
 - Once the worker's old connection has ended, `RESUME` is taken exactly when that attempt is running,
   within its time limit and waiting for that worker, and the worker has grace left. It changes
   nothing but the worker's connection.
-- A member can be dropped for a late line exactly when its time to stop is up, and either its attempt
-  is failing, or it started with a grace and hasn't disappeared. That counts as its stop, and changes
-  no other job. Which lines get it dropped is only tested.
+- Given a time that a line arrived after, it can drop a member exactly when its time to stop was up
+  by then, and either its attempt is failing, or it started with a grace and hasn't disappeared.
+  That counts as its stop, and changes no other job. Finding that time is only tested.
 - `CANCEL` is taken exactly when the job is open and belongs to the researcher who asks.
 - `LIMIT` is only taken from the job's owner. It gives the job that limit, and changes no other job
   and no worker. If it's refused, nothing changes. No other request or pass changes a limit.
@@ -241,6 +244,8 @@ About each scheduling pass, given which connections have ended:
 - A member that started with a grace and hasn't disappeared isn't given up on while it's connected.
   Once its connection ends, it isn't given up on until 30 seconds after its grace, unless it signs
   in with `WORKER`. So its job isn't offered again meanwhile.
+- However late the pass is, it doesn't drop a recalled member that hasn't disappeared, unless it's
+  told that the member was still in contact when its time to stop was up.
 - The oldest queued job that the machines could run is reserved the first time at which enough are
   due to be free, unless an older job was offered in that pass. With every gap filled, they still
   are.
@@ -301,8 +306,9 @@ These hold even for data from an earlier build:
 - Noticing that a connection has ended or gone quiet, running the passes, and sending each worker
   the line for its duty, with its rank and leader. The table of open connections is proved, but not
   its callers.
-- That every late line from a member of a failing job, or one with a grace, gets it dropped, apart
-  from its `STOPPED`, and that nothing else does.
+- Telling when a line surely arrived, and until when a member was in contact, even across a pause
+  of the server. That every line which is surely late drops a member of a failing job, or one with
+  a grace, apart from its `STOPPED`, and that nothing else does.
 - That a restart keeps each absence as it was, that a grace is no longer than it should be, when a
   lost member is forgotten, and which member `by` names.
 - Noticing how far the clock has been set, before any request or pass goes by the new time.
@@ -329,8 +335,8 @@ These hold even for data from an earlier build:
 
 ## How it's built
 
-- **talk**, **researcher_session** and **worker_session** handle connections. **protocol** parses
-  lines, and **reports** writes them.
+- **talk**, **researcher_session** and **worker_session** handle connections. **inbox** reads a
+  worker's lines and tells when they arrived. **protocol** parses lines, and **reports** writes them.
 - **scheduler** is the background task, and **presence** tells it which workers are connected.
   **clock** tells it how far the clock has been set.
 - **gangs** carries out each request and each pass, and **dispatch** runs the planner. They never

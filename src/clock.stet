@@ -1,6 +1,7 @@
 // Tells how far the server's clock has been set while it's running, by comparing it with the
 // monotonic clock, which nobody can set.
 import uuid
+import ./state { State }
 
 pub shared port ThisRun = Run { get }
 
@@ -13,5 +14,11 @@ pub fn Run.new() -> Run {
 
 pub fn Run.get(self) -> Run { self }
 
-// What the clock would have shown at that instant, if nobody had set it during this run.
-pub fn Run.unset_time(self, instant: MonotonicTime) -> Moment { @began_at + (instant - @began) }
+// What the clock shows at that instant, if it hasn't been set since the State last followed it.
+pub fn Run.time_at(self, instant: MonotonicTime, state: State) -> Moment {
+  @began_at + (instant - @began) + state.clock_offset(@id)
+}
+
+pub fn Run.instant_of(self, time: Moment, state: State) -> MonotonicTime {
+  @began + (time - @time_at(@began, state))
+}

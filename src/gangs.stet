@@ -13,6 +13,9 @@ import ./worker { Assignment, Link, Stopping, Worker }
 // A worker's connection that has ended.
 pub data Departure { name: Name, session: Text }
 
+// A time by which each of some workers surely hadn't disappeared, or said anything that's unread.
+pub type Contacts = Map<Text, Moment>
+
 pub fn cancel(edit state: State, researcher: Str, id: JobId, now: Moment) {
   claim if succeeds { keeps_the_rules(old state, state, now) }
   claim if succeeds { state.jobs.differs_only_at(old state.jobs, id) }
@@ -385,18 +388,19 @@ fn is_only_dropped_at_a_line(state: State, stopping: Stopping) -> Bool {
   stopping.has_grace_left() or state.is_failing(stopping.assignment)
 }
 
-// The attempt that such a member should have stopped by now, if there is one.
-pub fn overdue_stop(state: State, name: Name, now: Moment) -> Assignment? {
+// The attempt that such a member should have stopped by that time, if there is one.
+pub fn overdue_stop(state: State, name: Name, time: Moment) -> Assignment? {
   some(:stopping(stopping)) = state.workers.get(name)?.duty else return none
-  if now < stopping.stop_by or not is_only_dropped_at_a_line(state, stopping) { return none }
+  if time < stopping.stop_by or not is_only_dropped_at_a_line(state, stopping) { return none }
   stopping.assignment
 }
 
-// The member has sent a line too late, which shows that it's slow and hasn't died.
-pub fn drop_member(edit state: State, name: Name, now: Moment) {
+// A line that surely arrived too late shows that the member is slow, and hasn't died.
+pub fn drop_member(edit state: State, name: Name, arrived_after: Moment, now: Moment) {
   claim if succeeds { keeps_the_rules(old state, state, now) }
   claim succeeds
     == ((old state).workers.row(name)?.duty is some(:stopping(own))
+      and arrived_after >= own.stop_by
       and now >= own.stop_by
       and ((own.grace > 0 and not own.has_disappeared)
         or ((old state).jobs.row(own.assignment.job) is some(job)
@@ -408,24 +412,22 @@ pub fn drop_member(edit state: State, name: Name, now: Moment) {
 
   claim if succeeds { state.workers.row(name)?.link == :away(now + 5m) }
 
-  assignment = overdue_stop(state, name, now) else fail Refusal.stale
+  assignment = overdue_stop(state, name, min(arrived_after, now)) else fail Refusal.stale
   finish_stopping(edit state, name, assignment, now)
   state.edit_worker(name, worker => worker.disconnect(now))
 }
 
 // ## What time does
 
-// The clock has been set, and is now `offset` ahead of where it would have been in this run.
-pub fn follow_clock(edit state: State, run: Str, offset: Duration, now: Moment) {
+// During this run of the server, the clock has been set forward by `step`, which may be negative.
+pub fn follow_clock(edit state: State, run: Str, step: Duration, now: Moment) {
   claim keeps_the_rules(old state, state, now)
-  claim identical(state.jobs, (old state).jobs) and state.clock_offset(run) == offset
+  claim identical(state.jobs, (old state).jobs)
+  claim state.clock_offset(run) == (old state).clock_offset(run) + step
 
   // **Setting the clock costs a member no time,** and gives it none.
-  claim every name: Name {
-    has_the_same_time_left(name, old state, state, offset - (old state).clock_offset(run), now)
-  }
+  claim every name: Name { has_the_same_time_left(name, old state, state, step, now) }
 
-  step = offset - state.clock_offset(run)
   workers = state.workers.all().to_list()
   for at, (name, worker) in workers {
     invariant every i in at..workers.size { state.workers.row(workers[i].0) == workers[i].1 }
@@ -442,12 +444,12 @@ pub fn follow_clock(edit state: State, run: Str, offset: Duration, now: Moment) 
     }
   }
 
-  state.set_clock_offset(run, offset)
+  state.set_clock_offset(run, state.clock_offset(run) + step)
 }
 
 // Makes one scheduling pass. Departures come before deadlines, so a job whose time limit passed
 // while the server was down is queued again, and isn't timed out.
-pub fn advance(edit state: State, departures: [Departure], now: Moment) {
+pub fn advance(edit state: State, departures: [Departure], contacts: Contacts, now: Moment) {
   claim if (old state).is_consistent() { succeeds }
   claim if (old state).is_consistent() { state.is_consistent() }
   claim if (old state).is_consistent() { state.is_fair_to_jobs(old state, now) }
@@ -528,11 +530,23 @@ pub fn advance(edit state: State, departures: [Departure], now: Moment) {
     }
   }
 
+  // **No drop for the server's own lateness.** However late the pass is, a recalled member is left
+  // as it is while it may have stopped or disappeared in time.
+  claim if (old state).is_consistent() {
+    every name: Name {
+      if may_have_left_in_time(old state, name, contacts)
+          and not departs(old state, name, departures) {
+        state.workers.row(name)?.duty == (old state).workers.row(name)?.duty
+          and state.workers.row(name)?.link == (old state).workers.row(name)?.link
+      }
+    }
+  }
+
   note_absences(edit state, departures, now)
   note_departures(edit state, departures, now)
   end_graces(edit state, now)
   expire_all(edit state, now)
-  give_up_on_workers(edit state, now)
+  give_up_on_workers(edit state, contacts, now)
 
   // Nothing so far has made a machine free later, so whatever could start in time still can.
   prove if (old state).is_consistent() { state.keeps_bookings(old state, now) }
@@ -546,7 +560,28 @@ pub fn advance(edit state: State, departures: [Departure], now: Moment) {
     }
   }
 
+  prove every id: JobId {
+    if (old state).is_consistent() {
+      state.jobs.row(id)?.attempt == (old state).jobs.row(id)?.attempt
+        and state.jobs.row(id)?.order == (old state).jobs.row(id)?.order
+    }
+  }
+
   dispatch.make_offers(edit state, now)
+
+  // A failing job has only changed if one of its members has been cut off.
+  prove every name: Name {
+    if (old state).is_consistent() and departs(old state, name, departures) {
+      state.workers.row(name)?.link is not some(:connected(_))
+    }
+  }
+
+  prove every id: JobId {
+    if (old state).is_consistent() and (old state).jobs.row(id)?.phase is some(:failing(names)) {
+      state.jobs.row(id) == (old state).jobs.row(id)
+        or any name in names { departs(old state, name, departures) }
+    }
+  }
 }
 
 // This leaves `note_departures` just those that have disappeared.
@@ -664,23 +699,29 @@ fn expire_all(edit state: State, now: Moment) {
 }
 
 // Forgets the workers that have been away for too long, and drops those that are too slow to stop.
-fn give_up_on_workers(edit state: State, now: Moment) {
+fn give_up_on_workers(edit state: State, contacts: Contacts, now: Moment) {
   claim if (old state).is_consistent() { state.keeps_bookings(old state, now) }
   claim if (old state).is_consistent() { state.is_consistent() }
   claim every name: Name { is_kept_unless_late(name, old state, state, now) }
+  claim every name: Name {
+    if may_have_left_in_time(old state, name, contacts) {
+      state.workers.row(name) == (old state).workers.row(name)
+    }
+  }
 
   workers = state.workers.all().to_list()
   for at, (name, worker) in workers {
     invariant if (old state).is_consistent() { state.is_consistent() }
     invariant every i in at..workers.size { state.workers.row(workers[i].0) == workers[i].1 }
 
-    give_up_if_late(edit state, name, worker, now)
+    give_up_if_late(edit state, name, worker, contacts, now)
   }
 }
 
-fn give_up_if_late(edit state: State, name: Name, worker: Worker, now: Moment) {
+fn give_up_if_late(edit state: State, name: Name, worker: Worker, contacts: Contacts, now: Moment) {
   proved require state.workers.row(name) == worker
   claim is_kept_unless_late(name, old state, state, now)
+  claim if may_have_left_in_time(old state, name, contacts) { state.workers.row(name) == worker }
   claim every other: Name {
     other == name or state.workers.row(other) == (old state).workers.row(other)
   }
@@ -691,11 +732,20 @@ fn give_up_if_late(edit state: State, name: Name, worker: Worker, now: Moment) {
   if worker.is_forgotten(now) {
     state.forget_worker(name)
   } else if worker.duty is :stopping(stopping)
-      and (now >= stopping.stop_by or delays_older_job(state, worker, now)) {
+      and (is_surely_late(worker, contacts.get(name), now)
+        or delays_older_job(state, worker, now)) {
     if is_only_dropped_at_a_line(state, stopping) { return }
     state.edit_worker(name, overdue => overdue.release())
     if worker.link is :connected(_) { state.edit_worker(name, overdue => overdue.disconnect(now)) }
   }
+}
+
+// After a pause of the server, a member that seems to be connected may long have stopped or gone.
+fn is_surely_late(worker: Worker, in_contact_until: Moment?, now: Moment) -> Bool {
+  :stopping(stopping) = worker.duty else return false
+  now >= stopping.stop_by
+    and (worker.link is not :connected(_)
+      or (in_contact_until is some(until) and until >= stopping.stop_by))
 }
 
 // A member that disappears between its acceptance and its last word has missed the offer after all.
@@ -964,6 +1014,15 @@ spec fn grace_in_hand(worker: Worker) -> Grace {
     :stopping(stopping) if stopping.had_started and not stopping.has_disappeared => stopping.grace
     else => 0
   }
+}
+
+// It's stopping, and seems to be connected, but isn't known to have been so when its time was up.
+spec fn may_have_left_in_time(state: State, name: Name, contacts: Contacts) -> Bool {
+  state.workers.row(name) is some(worker)
+    and worker.link is :connected(_)
+    and worker.duty is :stopping(stopping)
+    and not stopping.has_disappeared
+    and not (contacts.get(name) is some(until) and until >= stopping.stop_by)
 }
 
 spec fn has_run_out_of_grace(state: State, name: Name, now: Moment) -> Bool {

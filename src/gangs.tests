@@ -198,7 +198,7 @@ fn World.ping(edit self, name: Name) {
     if is_awaited and grace > 0 and @now >= recalled_at + 30s { overdue = said }
   }
 
-  expect @change((state, now) => drop_member(edit state, name, now)) == (overdue is not none)
+  expect @change((state, now) => drop_member(edit state, name, now, now)) == (overdue is not none)
   dropped = overdue else return
   @left.add(dropped)
   @away_since[name] = @now
@@ -333,7 +333,9 @@ fn World.make_pass(edit self) {
   }
 
   before = @state.workers.all().to_list()
-  expect @change((state, now) => advance(edit state, departures, now))
+  var contacts = Contacts()
+  for (name, _) in before { contacts[name] = @now }
+  expect @change((state, now) => advance(edit state, departures, contacts, now))
   for (id, job) in unharmed { expect @state.job(id) == job }
   for (name, worker) in before {
     :stopping(stopping) = worker.duty else continue
@@ -655,7 +657,7 @@ test "among sound machines, a longer limit is refused just if it would delay the
 
     var forced = copy world.state
     _ = forced.edit_job(id, job => job.set_limit(seconds, world.now))
-    advance(edit forced, [], world.now)
+    advance(edit forced, [], Map(), world.now)
     is_delayed = world.state.reservations.all()
       .to_list()
       .any(((holder, reserved)) => forced.reservations.get(holder) != reserved)

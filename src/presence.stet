@@ -2,9 +2,12 @@
 // fails, and it's empty after a restart. The scheduler brings the stored workers into line with it.
 import ./order { Name }
 
-pub shared port Presence = Sessions { enter, leave, is_open }
+pub shared port Presence = Sessions { enter, leave, is_open, note_contact, contacts }
 
-pub type Sessions { by_name: Map<Text, Text> = Map() }
+pub type Sessions {
+  by_name: Map<Text, Text> = Map(),
+  in_contact_until: Map<Text, MonotonicTime> = Map(),
+}
 
 pub fn Sessions.new() -> Sessions { Sessions {} }
 
@@ -28,7 +31,9 @@ pub fn Sessions.leave(edit self, name: Name, session: Str) {
     @by_name.get(other) == if other == name and was == session { none } else { was }
   }
 
-  if @is_open(name, session) { @by_name.swap_remove(name) }
+  if not @is_open(name, session) { return }
+  @by_name.swap_remove(name)
+  @in_contact_until.swap_remove(name)
 }
 
 pub fn Sessions.is_open(self, name: Name, session: Str) -> Bool {
@@ -36,3 +41,10 @@ pub fn Sessions.is_open(self, name: Name, session: Str) -> Bool {
 
   @by_name.get(name) is some(current) and current == session
 }
+
+// The worker hadn't disappeared by that time, and all that it had said has been dealt with.
+pub fn Sessions.note_contact(edit self, name: Name, until: MonotonicTime) {
+  @in_contact_until[name] = until
+}
+
+pub fn Sessions.contacts(self) -> Map<Text, MonotonicTime> { @in_contact_until }

@@ -56,13 +56,11 @@ fn save_by_the_clock(apply: Change) {
     followed_at = save((state, tx) => {
       tx.allow_when_full()
       now: Moment = tx.now
-      offset = now - this_run.unset_time(Clock.monotonic())
-      was_set = (offset - state.clock_offset(this_run.id)).abs() >= smallest_step
+      step = now - this_run.time_at(Clock.monotonic(), state)
 
-      // The store's time stands still through a short step back, so it would never be caught up
-      // with.
-      if was_set and now != followed_at {
-        gangs.follow_clock(edit state, this_run.id, offset, now)
+      // `now` stands still through a short step back, so following that again might never end.
+      if step.abs() >= smallest_step and now != followed_at {
+        gangs.follow_clock(edit state, this_run.id, step, now)
         return some(now)
       }
 
@@ -100,9 +98,14 @@ pub fn run() {
 
 fn make_pass() {
   departures = find_departures()
+  contacts = Presence.contacts()
+  this_run = ThisRun.get()
 
   // If this fails, `save` has logged why, and the next pass will try again.
-  save_by_the_clock((state, now) => gangs.advance(edit state, departures, now)) catch _ {}
+  save_by_the_clock((state, now) => {
+    in_contact_until = Map.of_pairs(contacts.map((name, at) => (name, this_run.time_at(at, state))))
+    gangs.advance(edit state, departures, in_contact_until, now)
+  }) catch _ {}
 }
 
 fn find_departures() -> List<Departure> {

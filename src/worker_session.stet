@@ -1,7 +1,9 @@
 // Serves a worker that has signed in. Once its connection ends, it has disappeared or is absent.
 import uuid
 import server/listener
+import ./clock { ThisRun }
 import ./gangs
+import ./inbox { Inbox, Line }
 import ./order { Name }
 import ./presence { Presence }
 import ./protocol { Arrival, WorkerRequest }
@@ -25,6 +27,7 @@ fn end_session(name: Name, id: Str) {
 pub fn serve(edit connection: listener.Connection, name: Name, arrival: Arrival) {
   session = Session { name, id: "{uuid.v4(Random.bytes(16))}" }
   if not Presence.enter(name, session.id) { fail Refusal.name_taken }
+  var lines = Inbox()
 
   // allow(slow-guard): it only looks up one worker, once for each connection.
   scheduler.save_and_schedule((state, now) => match arrival {
@@ -36,20 +39,23 @@ pub fn serve(edit connection: listener.Connection, name: Name, arrival: Arrival)
   connection.send("OK\n")
   var told: Duty = :idle
   loop {
-    (duty, notice) =
-      news_for(database.state(), session, told) else return connection.send("DROPPED\n")
-    if notice is some(text) { connection.send("{text}\n") }
-    told = duty
+    news = news_for(database.state(), session, told) else return connection.send("DROPPED\n")
+    if news.notice is some(text) { connection.send("{text}\n") }
+    told = news.duty
+
+    if news.stop_by is some(due) and lines.in_contact_until() is some(until) and until >= due {
+      Presence.note_contact(name, until)
+      Alarm.ring()
+    }
 
     change = database.watch(state => duty_of(state, session) != told) catch _ {
       fail listener.EndReason.aborted
     }
 
     connection.mark_idle()
-    line = connection.read_line_or(protocol.max_line_size, change.key, () => change.is_due())
-      else continue
+    line = lines.next_line(edit connection, change, news.stop_by) else continue
     drop_if_late(name, line)
-    reply = respond(name, protocol.parse_worker_request(line)) catch refusal {
+    reply = respond(name, protocol.parse_worker_request(line.bytes)) catch refusal {
       if refusal is :unknown { fail refusal }
       "ERR {refusal.name}"
     }
@@ -64,9 +70,13 @@ fn duty_of(state: State, session: Session) -> Duty? {
   if worker.has_session(session.id) { worker.duty } else { none }
 }
 
-fn news_for(state: State, session: Session, told: Duty) -> (Duty, Text?)? {
+type News { duty: Duty, notice: Text?, stop_by: MonotonicTime? }
+
+fn news_for(state: State, session: Session, told: Duty) -> News? {
   duty = try duty_of(state, session)
-  (duty, if is_news(duty, told) { reports.notice(state, duty) } else { none })
+  notice = if is_news(duty, told) { reports.notice(state, duty) } else { none }
+  :stopping(stopping) = duty else return News { duty, notice, stop_by: none }
+  News { duty, notice, stop_by: ThisRun.get().instant_of(stopping.stop_by, state) }
 }
 
 // Setting the clock moves a time to stop, but it's still the same recall.
@@ -78,17 +88,23 @@ fn is_news(duty: Duty, told: Duty) -> Bool {
   duty != told
 }
 
-// A member that a pass won't drop is dropped at its first line after its time to stop, unless
-// that's its STOPPED. The line still gets its reply. If the drop can't be saved, the next line
-// tries again.
-fn drop_if_late(name: Name, line: [u8]) {
-  assignment = gangs.overdue_stop(database.state(), name, Clock.now()) else return
-  has_stopped = (protocol.parse_worker_request(line) == :answer(:stopped, assignment)) catch _ {
+// A member that a pass won't drop is dropped at the first line that surely arrived after its time
+// to stop, unless that's its STOPPED. The line still gets its reply. If the drop can't be saved,
+// the next line tries again.
+fn drop_if_late(name: Name, line: Line) {
+  instant = line.arrived_after else return
+  this_run = ThisRun.get()
+  arrived_after = this_run.time_at(instant, database.state())
+  assignment = gangs.overdue_stop(database.state(), name, arrived_after) else return
+  has_stopped = (protocol.parse_worker_request(line.bytes)
+      == :answer(:stopped, assignment)) catch _ {
     false
   }
 
   if has_stopped { return }
-  scheduler.save_and_schedule((state, now) => gangs.drop_member(edit state, name, now)) catch _ {}
+  scheduler.save_and_schedule(
+    (state, now) => gangs.drop_member(edit state, name, this_run.time_at(instant, state), now)
+  ) catch _ {}
 }
 
 fn respond(name: Name, request: WorkerRequest) -> Text {
