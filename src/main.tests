@@ -833,6 +833,28 @@ test "a member's rest doubles with each crash in a row, until it finishes a job"
   })
 }
 
+test "a job that runs past the reserved start takes a spare machine before one that missed" {
+  with_server(() => {
+    sign_in("ann")
+    join(["small"])
+    expect send("ann", "SUBMIT probe 1 1024 60 check") == "OK 1"
+    expect send("small", "DECLINE 1 1") == "OFFER 1 1 1 1024 60 check\nOK"
+    expect send("ann", "CANCEL 1") == "OK"
+    for worker in ["a", "b", "c", "d"] { expect send(worker, greet_with_grace(worker)) == "OK" }
+    expect send("ann", "SUBMIT north-sea 2 32768 86400 migrate") == "OK 2"
+    accept_all(["a", "b"], "2 1")
+    expect send("ann", "SUBMIT big 3 32768 3600 invert") == "OK 3"
+    reserved = field(3, "reserved")
+    keep_alive(["small", "a", "b", "c", "d"], 10)
+
+    expect send("ann", "SUBMIT week 1 1024 604800 stack") == "OK 4"
+    expect send("c", "ACCEPT 4 1") == "OFFER 4 1 1 1024 604800 stack\nOK\nSTART 4 1 0 c"
+    expect send("ann", "SUBMIT week-2 1 1024 604800 stack") == "OK 5"
+    expect receive("small") == "OFFER 5 1 1 1024 604800 stack" and receive("d") == ""
+    expect field(3, "reserved") == reserved
+  })
+}
+
 // ## Time limits
 
 // Job 1 has 20 seconds, and has just started on a and b. a has confirmed, and c and d are idle.
