@@ -774,6 +774,65 @@ test "a worker that keeps declining a filler doesn't rest past the reserved star
   }
 }
 
+// Whether the reservation has a sound machine to spare for each of these that it could have used.
+fn can_spare(state: State, names: [Name]) -> Bool {
+  (holder, reserved) = state.reservations.all().to_list().first() else return true
+  need = state.job(holder).order.need
+  sound = state.workers.all().values().count(worker => {
+    is_late = worker.assignment() is some(assignment)
+      and state.job(assignment.job).held_until() is some(until)
+      and until > reserved.start
+    worker.memory >= need.memory and worker.last_rest == 0s and not is_late
+  })
+
+  sound - names.count(name => state.worker(name).memory >= need.memory) >= need.machines
+}
+
+test "no job gets a machine when it may take one that's sounder, or as sound and smaller" (
+  seed: u64,
+) {
+  var rng = random.new(seed)
+  for _ in 0..20 {
+    // Some of the workers have missed an offer, and have rested.
+    var world = World {}
+    for name in ["a", "b", "c", "d", "e", "f", "g", "h"] {
+      world.join(name, 1 + rng.below(3))
+      if rng.below(3) > 0 { continue }
+      world.state.edit_worker(name, worker => worker.note_miss(world.now, world.now))
+    }
+
+    // Job 2 often waits for job 1's machines, and the rest could use smaller ones.
+    for id in 1..=5 {
+      world.step_count += 1
+      need = Need {
+        machines: if id <= 2 { 1 + id + rng.below(3) } else { 1 + rng.below(2) },
+        memory: if id <= 2 { 2 } else { 1 + rng.below(1 + rng.below(3)) },
+        time_limit: 1 + rng.below(100 * id),
+      }
+
+      world.submit(need)
+      before = copy world.state
+      world.make_pass()
+      members = world.gangs.get((id, 1)) else continue
+      reserved_memory: Int? = match before.reservations.all().to_list().first() {
+        some((holder, reserved)) if reserved.start < world.now + need.duration() + 40s =>
+          before.job(holder).order.need.memory
+        else => none
+      }
+
+      for (name, idle) in world.state.workers.all().to_list() {
+        if idle.duty is not :idle or idle.memory < need.memory { continue }
+        for member in members {
+          taken = before.worker(member)
+          is_better = (idle.last_rest > 0s, idle.memory) < (taken.last_rest > 0s, taken.memory)
+          is_extra = reserved_memory is some(least) and taken.memory < least <= idle.memory
+          expect not is_better or (is_extra and not can_spare(before, members + [name]))
+        }
+      }
+    }
+  }
+}
+
 // What an offer does to a's run of misses. After a recall, a is only booked for 30 seconds.
 type Verdict = missed | missed_after_recall | kept | never_asked
 
