@@ -117,8 +117,9 @@ None is open. The owner has settled these:
   lost before its `STOPPED`, the 5 minutes begin when its grace runs out.
 - A worker that's away or absent, or that missed its last offer, never makes another machine count
   as spare.
-- Among the idle machines that fit, those that missed their last offer are used last, and otherwise
-  the smallest are used first.
+- Among the machines that a job may take, those that missed their last offer are used last, and
+  otherwise the smallest are used first. For a job that runs past the reserved start, they include
+  as many as the reservation can spare.
 - While a worker is connected, no other connection can take its name. Any worker token can sign in
   under any name.
 - A job's name belongs to it until the job is forgotten, so running it again takes a new name.

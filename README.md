@@ -283,7 +283,7 @@ About privacy (src/reports.stet):
   does.
 - A request is judged when the server gets to it, and not when it arrives. So an `ACCEPT` or `DONE`
   that's sent in time can be too late if it waits behind slow changes, or the server is paused.
-- They say that a job gets enough machines that fit, but not which ones.
+- They say that a job gets enough machines that fit. Which ones it gets is only tested.
 - A member is only lost once its connection ends, which takes 30 seconds if it dies silently.
 - They can't show that an agent stops its task when it should, or that a member which is dropped
   hears of it.

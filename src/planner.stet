@@ -201,11 +201,12 @@ fn place(
 
   harmless =
     machines.count(machine => machine.can_take(need) and not machine.is_lost(grant, reservation))
-  var harmless_left = min(harmless, need.machines), spare_left = need.machines - harmless_left
-  if reservation is some(reserved) and spare_left > spare(machines, reserved) { return false }
+  var spare_left = if reservation is some(reserved) { spare(machines, reserved) } else { 0 }
+  if harmless + spare_left < need.machines { return false }
 
+  var wanted: Int = need.machines
   spec before = machines
-  spec spare_wanted = spare_left
+  spec all_spare = spare_left
   for i in 0..machines.size {
     invariant machines.size == before.size and machines[i..] == before[i..]
     invariant every j in 0..i {
@@ -213,29 +214,26 @@ fn place(
         or (before[j].can_take(need) and machines[j] == Machine { ..before[j], grant })
     }
 
-    invariant 0
-      <= harmless_left
-      <= before[i..].count(
-        machine => machine.can_take(need) and not machine.is_lost(grant, reservation)
-      )
-    invariant 0
-      <= spare_left
-      <= before[i..].count(
-        machine => machine.can_take(need) and machine.is_lost(grant, reservation)
-      )
-    invariant granted(machines, grant.position) + harmless_left + spare_left
+    invariant 0 <= wanted <= before[i..].count(machine => machine.can_take(need))
+    invariant spare_left >= 0
+    invariant wanted - spare_left <= before[i..].count(
+      machine => machine.can_take(need) and not machine.is_lost(grant, reservation)
+    )
+    invariant granted(machines, grant.position) + wanted
       == granted(before, grant.position) + need.machines
     invariant if reservation is some(reserved) {
       machines.count(machine => machine.serves(reserved)) - spare_left
-        >= before.count(machine => machine.serves(reserved)) - spare_wanted
+        >= before.count(machine => machine.serves(reserved)) - all_spare
     }
 
-    if not machines[i].can_take(need) { continue }
-    edit left = if machines[i].is_lost(grant, reservation) { spare_left } else { harmless_left }
-    if left > 0 {
-      machines[i].grant = grant
-      left -= 1
+    if wanted == 0 or not machines[i].can_take(need) { continue }
+    if machines[i].is_lost(grant, reservation) {
+      if spare_left == 0 { continue }
+      spare_left -= 1
     }
+
+    machines[i].grant = grant
+    wanted -= 1
   }
 
   true
