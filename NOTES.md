@@ -82,13 +82,13 @@ None is open. The owner has settled these:
   never accepted.
 - A job that had started isn't offered again until each recalled member has stopped or been given up
   on. It keeps its reservation meanwhile.
-- A grace counts from when the server notices the lost connection, and a later restart doesn't
+- A grace begins only once the server has been able to save the loss, and a later restart doesn't
   extend it. It changes nothing for a worker that's idle or only has an offer.
 - An absent member disappears when its grace runs out, when it signs in with `WORKER`, or when its
   attempt is given up for any reason. After a `FAILED` or the time limit, `by` names the absent
   member with the lowest rank. Otherwise it names the first member that was seen to disappear.
 - A `RESUME` is stale once the grace has run out or the time limit has passed, even if no pass has
-  noticed that yet. A grace doesn't pause while the server can't save.
+  noticed that yet. A grace that has begun doesn't pause while the server can't save.
 - A recalled member that's connected has 30 seconds to stop, however late the recall is. It can't
   resume, so losing its connection is a disappearance at once.
 - If a started member is lost before its `STOPPED`, its job waits until 30 seconds after its grace

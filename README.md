@@ -146,11 +146,12 @@ always has to before it signs in with `WORKER`. That counts as a disappearance, 
 most 30 seconds to answer the `RECALL`. A member that has been recalled can't resume, and one that's
 idle or only has an offer just signs in again.
 
-The server counts the grace from when it notices the loss, which after a restart is when it's back.
-A later restart doesn't extend it. Meanwhile the member is *absent*: its job keeps running, the time
-limit keeps counting, and the other members can confirm. It disappears if its grace runs out, or the
-attempt is given up for any reason. To ride out a restart, choose a grace that covers the outage and
-the time for everyone to resume, which is about 5 seconds for 2,048 members.
+The server counts the grace from when it has noticed the loss and been able to save it, which after
+a restart is when it's back. A later restart doesn't extend it. Meanwhile the member is *absent*:
+its job keeps running, the time limit keeps counting, and the other members can confirm. It
+disappears if its grace runs out, or the attempt is given up for any reason. To ride out a restart,
+choose a grace that covers the outage and the time for everyone to resume, which is about 5 seconds
+for 2,048 members.
 
 A long grace has a price when a machine really dies. Unless it signs in with `WORKER`, its job isn't
 offered again until 30 seconds after its grace runs out, and it's counted on for 5 minutes after

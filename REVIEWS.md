@@ -1,5 +1,8 @@
 # Reviews
 
+The bugs in the two reviews below have been fixed, except that a grace still begins only once the
+loss is saved, as NOTES.md now says. So has the first gap. The owner has left the others as they are.
+
 ## 2027-01-07, of 394d88d
 
 Tried on the built server, over real sockets: odd text, huge numbers, and lines that are too long or
