@@ -10,22 +10,22 @@ import ./timing { silence_timeout }
 pub data Line { bytes: List<u8>, arrived_after: MonotonicTime? }
 
 pub type Inbox {
-  last_read_at: MonotonicTime,
+  spoke_after: MonotonicTime,
   counted_at: MonotonicTime = MonotonicTime.distant_past(),
   unread: Int? = none,  // Of the lines that had arrived by then, unless the connection had ended.
 }
 
 // Call this as soon as the connection's first line has been read.
-pub fn Inbox.new() -> Inbox { Inbox { last_read_at: Clock.monotonic() } }
+pub fn Inbox.new() -> Inbox { Inbox { spoke_after: Clock.monotonic() } }
 
-// Returns none if `change` is due first, or the deadline has just been noticed.
+// Returns none if `change` is due first, or the lines have just been counted.
 pub fn Inbox.next_line(
   edit self,
   edit connection: listener.Connection,
   change: Watch,
   deadline: MonotonicTime?,
 ) -> Line? {
-  wake_at = if deadline is some(due) and @counted_at < due { deadline } else { none }
+  wake_at = @next_count(deadline)
   if has_passed(wake_at) {
     @counted_at = Clock.monotonic()
     @unread = count_arrived_lines(edit connection)
@@ -37,7 +37,7 @@ pub fn Inbox.next_line(
     arrived_after: @read_until(),
   }
 
-  @last_read_at = Clock.monotonic()
+  if line.arrived_after is some(time) { @spoke_after = time }
   if @unread is some(count) and count > 0 { @unread = count - 1 }
   line
 }
@@ -45,7 +45,13 @@ pub fn Inbox.next_line(
 // The worker had neither hung up nor fallen silent by this time, and all that it had sent has been
 // read.
 pub fn Inbox.in_contact_until(self) -> MonotonicTime? {
-  min(try @read_until(), @last_read_at + silence_timeout)
+  min(try @read_until(), @spoke_after + silence_timeout)
+}
+
+// The earlier count tells whether the worker had been silent for too long by the deadline.
+fn Inbox.next_count(self, deadline: MonotonicTime?) -> MonotonicTime? {
+  due = try deadline
+  [due - silence_timeout, due].first_where(time => @counted_at < time)
 }
 
 fn Inbox.read_until(self) -> MonotonicTime? {

@@ -1419,6 +1419,18 @@ test "whatever the recall and the pause, a member that's gone or has stopped in 
   })
 }
 
+test "a line that may have come before the recall doesn't show that a member is still in contact" {
+  with_three_machines(grace: 0, scenario: () => {
+    began = checkpoint()
+    pause_for(5s)
+    send_unheard("b", "DONE 9 9\nDONE 9 9\nPING", began, 1)  // The PING is read after the CANCEL.
+    send_unheard("ann", "CANCEL 1", began, 2)
+    keep_alive_until([], began, 40)
+    expect receive("ann") == "OK" and not receive("b").contains("DROPPED")
+    expect rest_of("b", began) is not none
+  })
+}
+
 test "a line drops a member as soon as it's surely late, however it's split" {
   with_three_machines(() => {
     recall = recall_b("failed")

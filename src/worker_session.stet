@@ -96,11 +96,8 @@ fn drop_if_late(name: Name, line: Line) {
   this_run = ThisRun.get()
   arrived_after = this_run.time_at(instant, database.state())
   assignment = gangs.overdue_stop(database.state(), name, arrived_after) else return
-  has_stopped = (protocol.parse_worker_request(line.bytes)
-      == :answer(:stopped, assignment)) catch _ {
-    false
-  }
-
+  stop: WorkerRequest = :answer(:stopped, assignment)
+  has_stopped = (protocol.parse_worker_request(line.bytes) == stop) catch _ { false }
   if has_stopped { return }
   scheduler.save_and_schedule(
     (state, now) => gangs.drop_member(edit state, name, this_run.time_at(instant, state), now)
