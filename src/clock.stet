@@ -3,6 +3,8 @@
 import uuid
 import ./state { State }
 
+const smallest_step = 50ms  // Two clocks can't be read at once, so they always differ a little.
+
 pub shared port ThisRun = Run { get }
 
 // One run of the server, from its start to its end.
@@ -21,4 +23,13 @@ pub fn Run.time_at(self, instant: MonotonicTime, state: State) -> Moment {
 
 pub fn Run.instant_of(self, time: Moment, state: State) -> MonotonicTime {
   @began + (time - @time_at(@began, state))
+}
+
+// How far the clock has been set since the State last followed it, judging by the time of a change.
+pub fn Run.new_step(self, now: Moment, state: State) -> Duration? {
+  expected = @time_at(Clock.monotonic(), state)
+
+  // That time is also behind if the change has waited for others in its batch.
+  was_set_back = max(now, Clock.now()) <= expected - smallest_step
+  if was_set_back or now >= expected + smallest_step { now - expected } else { none }
 }

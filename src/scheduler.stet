@@ -10,7 +10,6 @@ import ./state { database, save, State }
 
 const pass_interval = 1s
 const longest_wait = 3s
-const smallest_step = 50ms  // Two clocks can't be read at once, so they always differ a little.
 const alarm_rang = tasks.Notify.new()
 const pass_ended = tasks.Notify.new()
 
@@ -56,10 +55,9 @@ fn save_by_the_clock(apply: Change) {
     followed_at = save((state, tx) => {
       tx.allow_when_full()
       now: Moment = tx.now
-      step = now - this_run.time_at(Clock.monotonic(), state)
 
       // `now` stands still through a short step back, so following that again might never end.
-      if step.abs() >= smallest_step and now != followed_at {
+      if now != followed_at and this_run.new_step(now, state) is some(step) {
         gangs.follow_clock(edit state, this_run.id, step, now)
         return some(now)
       }
