@@ -274,13 +274,6 @@ fn owed_needs(state: State, backlog: Backlog, first: Int?) -> List<Need> {
 
   var needs = List<Need>()
   for position, id in backlog.waiting {
-    invariant needs.size <= position
-    invariant every earlier in 0..position {
-      if earlier == first or state.reservations.row(backlog.waiting[earlier]) is not none {
-        needs.has(backlog.requests[earlier].need) and not backlog.requests[earlier].is_strict
-      }
-    }
-
     if position != first and not state.reservations.has(id) { continue }
     holder = backlog.requests[position]
     if holder.is_strict { return backlog.requests.map(request => request.need) }

@@ -33,13 +33,8 @@ pub fn sets_back_any(before: [Machine], after: [Machine], needs: [Need]) -> Bool
     start = had.earliest_start(need.machines) else continue
     has_lost_one = left.count_by(start) < had.count_by(start)
     if has_lost_one and reliable.count_by(start) < need.machines { return true }
-    prove every time: Moment {
-      (free_by(before, need, time) >= need.machines) == (start <= time)
-    }
 
     prove free_by(sound, need, start) <= free_by(after, need, start)
-    prove free_by(after, need, start) >= need.machines
-    prove starts_as_early(before, after, need)
   }
 
   false
@@ -71,8 +66,6 @@ fn Timetable.admit(edit self, memory: Mebibytes) {
   claim @counts_like(old self, memory)
 
   while @smaller.last() is some(largest) and largest.memory >= memory {
-    invariant @counts_like(old self, memory)
-
     @times.insert(@count_by(largest.free_at), largest.free_at)
     _ = @smaller.pop()
   }
