@@ -337,7 +337,8 @@ These hold even for data from an earlier build:
 ## How it's built
 
 - **talk**, **researcher_session** and **worker_session** handle connections. **inbox** reads a
-  worker's lines and tells when they arrived. **protocol** parses lines, and **reports** writes them.
+  worker's lines and tells when they arrived. **protocol** parses lines, and **reports** writes
+  them.
 - **scheduler** is the background task, and **presence** tells it which workers are connected.
   **clock** tells it how far the clock has been set.
 - **gangs** carries out each request and each pass, and **dispatch** runs the planner. They never
