@@ -6,75 +6,14 @@ import server/scenarios {
   checkpoint, close, kill, move_clock, power_loss, send_sigterm, set_disk_fault, start, wait,
   write_bytes,
 }
+import ./scenes/helpers {
+  accept_all, crash, expect_second_attempt, field, greet_as, greet_with_grace, join, keep_alive,
+  keep_alive_until, listing_of, moment, receive, refusal_of, rest_of, restart, restart_after,
+  resume_as, send, sign_in, standing, Stop, submit_big_and_week, with_four_machines, with_graces,
+  with_north_sea, with_offer, with_quick_job, with_server, with_three_machines,
+}
 
 with scenarios
-
-fn with_server(scenario: fn()) {
-  scenarios.run(
-    main,
-    settings: [
-      "--listen",
-      "127.0.0.1:8090",
-      "RESEARCHER_TOKENS=ann:ann-0123456789abcdef,bo:bo-0123456789abcdef",
-      "WORKER_TOKENS=cluster:cluster-0123456789abcdef",
-    ],
-    scenario,
-  )
-}
-
-fn restart() { start(["--listen", "127.0.0.1:8090"]) }
-
-// Sends a line on the named connection, which stays open, and returns the lines that arrive.
-fn send(connection: Str, line: Str) -> Text {
-  write_bytes(connection, "{line}\n", 1s).bytes().utf8_lossy().trim_end()
-}
-
-// Returns the lines that the connection has been sent since it was last read.
-fn receive(connection: Str) -> Text {
-  write_bytes(connection, "", 100ms).bytes().utf8_lossy().trim_end()
-}
-
-// Returns one field of a job's status, as seen on the connection "ann", or "" if it's left out.
-fn field(id: Int, key: Str) -> Text {
-  for word in send("ann", "STATUS {id}").words() {
-    if word.strip_prefix("{key}=") is some(value) { return value }
-  }
-
-  ""
-}
-
-fn moment(text: Str) -> Moment { time.parse(text) else panic("it isn't a time") }
-
-fn sign_in(connection: Str, researcher: Str = "ann") {
-  expect send(connection, "RESEARCHER {researcher}-0123456789abcdef") == "OK"
-}
-
-fn greet_as(worker: Str, memory: Int = 1024) -> Text {
-  "WORKER cluster-0123456789abcdef {worker} {memory}"
-}
-
-// Each worker's connection has the worker's name.
-fn join(workers: [Str]) {
-  for worker in workers { expect send(worker, greet_as(worker)) == "OK" }
-}
-
-// Lets time pass, during which these workers stay in touch and are told nothing.
-fn keep_alive(workers: [Str], seconds: Int) {
-  for _ in 0..seconds by 10 {
-    wait(10s)
-    for worker in workers { expect send(worker, "PING") == "OK" }
-  }
-}
-
-// Has these workers accept the offer that each is holding. `attempt` is a job's id and its number.
-fn accept_all(workers: [Str], attempt: Str) {
-  for worker in workers { expect receive(worker).starts_with("OFFER {attempt} ") }
-  replies = workers.map(worker => send(worker, "ACCEPT {attempt}"))
-  for rank, worker in workers {
-    lines = "{replies[rank]}\n{receive(worker)}".words().list().join(" ")
-    expect lines == "OK START {attempt} {rank} {workers[0]}"
-  }
-}
 
 // ## Researchers
 
@@ -274,16 +213,6 @@ test "members that answer at the same time start once and complete once" {
 
 // ## Recalls
 
-// Job 1 has just been offered to a and b.
-fn with_offer(scenario: fn()) {
-  with_server(() => {
-    sign_in("ann")
-    join(["a", "b"])
-    expect send("ann", "SUBMIT north 2 1 60 x") == "OK 1"
-    scenario()
-  })
-}
-
 test "when a member declines, the job goes to another gang, which has to accept it afresh" {
   with_offer(() => {
     join(["c"])
@@ -430,32 +359,6 @@ test "a failure or a cancellation recalls the gang and ends the job" {
 }
 
 // ## Failures that a member reports
-
-// Attempt 1 of job 1 is running on a and b, and c is idle.
-fn with_north_sea(scenario: fn()) {
-  with_server(() => {
-    sign_in("ann")
-    for worker in ["a", "b", "c"] { expect send(worker, greet_as(worker, 65_536)) == "OK" }
-    expect send("ann", "SUBMIT north-sea 2 32768 86400 migrate") == "OK 1"
-    accept_all(["a", "b"], "1 1")
-    scenario()
-  })
-}
-
-// The job's state, why it was last recalled, and by whom.
-fn standing(id: Int) -> Text {
-  "{field(id, "state")} {field(id, "recalled")} {field(id, "by")}"
-}
-
-// Like keep_alive, but it lasts until that many real seconds after `since`.
-fn keep_alive_until(workers: [Str], since: scenarios.Checkpoint, seconds: Int) {
-  loop {
-    left = Duration.from_ms(since.since + 1_000 * seconds - checkpoint().since)
-    if left <= 5s { return wait(max(left, 0s)) }
-    wait(4s)
-    for worker in workers { expect send(worker, "PING") == "OK" }
-  }
-}
 
 test "a job is queued again if a member was already silent when another reported failure" {
   with_north_sea(() => {
@@ -669,19 +572,6 @@ test "of members that report failure at the same time, one is heard and the othe
 
 // ## Younger jobs during a recall
 
-// Like with_north_sea, but d is idle too.
-fn with_four_machines(scenario: fn()) {
-  with_north_sea(() => {
-    expect send("d", greet_as("d", 65_536)) == "OK"
-    scenario()
-  })
-}
-
-fn submit_big_and_week() {
-  expect send("ann", "SUBMIT big 4 32768 3600 invert") == "OK 2"
-  expect send("ann", "SUBMIT week 1 32768 604800 stack") == "OK 3"
-}
-
 test "a failure doesn't give away the machines that were reserved for the next job" {
   with_four_machines(() => {
     submit_big_and_week()
@@ -784,21 +674,6 @@ test "a younger job doesn't take a small machine while a lost member is away or 
 
 // ## Machines that crash
 
-// Closes a worker's connection and signs it in again. Returns when that was, to within a second.
-fn crash(worker: Str, attempt: Str) -> scenarios.Checkpoint {
-  loss = checkpoint()
-  close(worker)
-  expect send(worker, greet_as(worker, 65_536)) == "OK\nRECALL {attempt} disappeared"
-  loss
-}
-
-// How many whole seconds after `loss` the worker's rest ends, as WORKERS shows it.
-fn rest_of(worker: Str, loss: scenarios.Checkpoint) -> Int? {
-  line = listing_of(worker)
-  until = try line.cut_text("rests_until=").1
-  (moment(until).ms() - loss.at) / 1_000
-}
-
 test "a member that crashes after it has started rests, and a sound machine takes its place" {
   with_four_machines(() => {
     loss = crash("a", "1 1")
@@ -857,19 +732,6 @@ test "a job that runs past the reserved start takes a spare machine before one t
 
 // ## Time limits
 
-// Job 1 has 20 seconds, and has just started on a and b. a has confirmed, and c and d are idle.
-fn with_quick_job(scenario: fn(scenarios.Checkpoint)) {
-  with_server(() => {
-    sign_in("ann")
-    for worker in ["a", "b", "c", "d"] { expect send(worker, greet_as(worker, 65_536)) == "OK" }
-    expect send("ann", "SUBMIT quick 2 32768 20 stack") == "OK 1"
-    accept_all(["a", "b"], "1 1")
-    began = checkpoint()
-    expect send("a", "DONE 1 1") == "OK"
-    scenario(began)
-  })
-}
-
 test "a job is queued again if a member died just before its time limit" {
   with_quick_job(began => {
     keep_alive_until(["a", "c", "d"], began, 22)
@@ -914,14 +776,6 @@ test "a time limit doesn't give away the machines that were reserved for the nex
 
 // ## Graces
 
-fn greet_with_grace(worker: Str, grace: Int = 20) -> Text { "{greet_as(worker, 65_536)} {grace}" }
-
-// The worker's line in WORKERS, or "" if it has been forgotten.
-fn listing_of(worker: Str) -> Text {
-  listing = send("ann", "WORKERS")
-  listing.lines().first_where(line => line.starts_with("worker={worker} ")) else ""
-}
-
 test "a worker has the grace that it last signed in with" {
   with_server(() => {
     sign_in("ann")
@@ -933,27 +787,6 @@ test "a worker has the grace that it last signed in with" {
     expect send("e", each(greet_as("e", 65_536), greet_with_grace("e", 0))) == "OK"
     expect listing_of("e") == "worker=e memory=65536 link=connected state=idle"
   })
-}
-
-// a, b, c and d have a grace of 20 seconds, except that a has `grace_of_a`. Job 1 has just started
-// on a and b.
-fn with_graces(scenario: fn(), job: Str = "north-sea 2 32768 86400 migrate", grace_of_a: Int = 20) {
-  with_server(() => {
-    sign_in("ann")
-    expect send("a", greet_with_grace("a", grace_of_a)) == "OK"
-    for worker in ["b", "c", "d"] { expect send(worker, greet_with_grace(worker)) == "OK" }
-    expect send("ann", "SUBMIT {job}") == "OK 1"
-    accept_all(["a", "b"], "1 1")
-    scenario()
-  })
-}
-
-// These idle workers are offered job 1 again at about that many seconds after `since`.
-fn expect_second_attempt(workers: [Str], idle: [Str], since: scenarios.Checkpoint, seconds: Int) {
-  keep_alive_until(idle, since, seconds - 2)
-  for worker in idle { expect receive(worker) == "" }
-  keep_alive_until([], since, seconds + 3)
-  for worker in workers { expect receive(worker) == "OFFER 1 2 2 32768 86400 migrate" }
 }
 
 test "a job waits out the grace of a member that falls silent after its recall" {
@@ -1149,18 +982,6 @@ test "an absent worker makes no other machine count as spare" {
 
 // ## Resuming
 
-fn resume_as(worker: Str, attempt: Str = "1 1") -> Text {
-  "RESUME cluster-0123456789abcdef {worker} {attempt}"
-}
-
-// The reply to a greeting on a new connection, which the server has to close.
-fn refusal_of(greeting: Str) -> Text {
-  reply = write_bytes("refused", "{greeting}\n", 1s)
-  expect reply.is_closed()
-  close("refused")
-  reply.bytes().utf8_lossy().trim_end()
-}
-
 test "a member that resumes finishes its job as if nothing had happened" {
   with_graces(() => {
     loss = checkpoint()
@@ -1179,20 +1000,6 @@ test "a member that resumes finishes its job as if nothing had happened" {
     expect field(1, "recalled") == ""
     expect listing_of("b") == "worker=b memory=65536 link=connected state=idle grace=20"
   })
-}
-
-type Stop = kill | power_loss | sigterm
-
-fn restart_after(outage: Duration, connections: [Str], stop: Stop = :kill) {
-  match stop {
-    :kill => kill()
-    :power_loss => power_loss()
-    :sigterm => send_sigterm()
-  }
-
-  for connection in connections { close(connection) }
-  wait(outage)
-  restart()
 }
 
 test "running jobs ride out a restart of the server, however it stopped and for however long" {
@@ -1578,17 +1385,6 @@ test "a time limit goes by the clock" {
 }
 
 // ## Changing a time limit
-
-// Job 1 has just started on a and b, and c is idle.
-fn with_three_machines(scenario: fn(), seconds: Int = 86_400, grace: Int = 20) {
-  with_server(() => {
-    sign_in("ann")
-    for worker in ["a", "b", "c"] { expect send(worker, greet_with_grace(worker, grace)) == "OK" }
-    expect send("ann", "SUBMIT north-sea 2 32768 {seconds} migrate") == "OK 1"
-    accept_all(["a", "b"], "1 1")
-    scenario()
-  })
-}
 
 // The request gets that error, and changes nothing that a researcher can see.
 fn expect_error(line: Str, word: Str = "refused", connection: Str = "ann") {
