@@ -9,8 +9,8 @@ import server/scenarios {
 import ./scenes/helpers {
   accept_all, crash, expect_second_attempt, field, greet_as, greet_with_grace, join, keep_alive,
   keep_alive_until, listing_of, moment, receive, refusal_of, rest_of, restart, restart_after,
-  resume_as, send, sign_in, standing, Stop, submit_big_and_week, with_four_machines, with_graces,
-  with_north_sea, with_offer, with_quick_job, with_server, with_three_machines,
+  resume_as, send, sign_in, standing, Stop, submit_big_and_week, with_running_job, join_large,
+  with_offer, with_server,
 }
 
 with scenarios
@@ -361,7 +361,7 @@ test "a failure or a cancellation recalls the gang and ends the job" {
 // ## Failures that a member reports
 
 test "a job is queued again if a member was already silent when another reported failure" {
-  with_north_sea(() => {
+  with_running_job(idle: ["c"], grace: 0, () => {
     silence = checkpoint()
     expect send("b", "PING") == "OK"
     wait(5s)
@@ -379,7 +379,7 @@ test "a job is queued again if a member was already silent when another reported
 }
 
 test "a job is queued again if a member's connection closes just after another reported failure" {
-  with_north_sea(() => {
+  with_running_job(idle: ["c"], grace: 0, () => {
     expect send("a", "FAILED 1 1") == "OK"
     close("b")
     expect receive("a") == ""
@@ -392,14 +392,14 @@ test "a job is queued again if a member's connection closes just after another r
 }
 
 test "a job is queued again if the server restarts just after a member reported failure" {
-  with_north_sea(() => {
+  with_running_job(idle: ["c"], grace: 0, () => {
     expect send("a", "FAILED 1 1") == "OK"
     kill()
     for connection in ["ann", "a", "b", "c"] { close(connection) }
     restart()
 
     sign_in("ann")
-    for worker in ["a", "c"] { expect send(worker, greet_as(worker, 65_536)) == "OK" }
+    join_large(["a", "c"])
     expect send("b", greet_as("b", 65_536)).starts_with("OK\nRECALL 1 1 ")
     expect send("b", "STOPPED 1 1") == "OK"
     for worker in ["a", "c"] { expect receive(worker) == "OFFER 1 2 2 32768 86400 migrate" }
@@ -408,7 +408,7 @@ test "a job is queued again if the server restarts just after a member reported 
 }
 
 test "a failing job ends once its recalled member has stopped, whoever hangs up after their part" {
-  with_north_sea(() => {
+  with_running_job(idle: ["c"], grace: 0, () => {
     expect send("a", "FAILED 1 1") == "OK"
     close("a")
     expect receive("b") == "RECALL 1 1 failed"
@@ -424,7 +424,7 @@ test "a failing job ends once its recalled member has stopped, whoever hangs up 
 }
 
 test "a job fails at once if its other members have all confirmed" {
-  with_north_sea(() => {
+  with_running_job(idle: ["c"], grace: 0, () => {
     expect send("b", "DONE 1 1") == "OK"
     close("b")
     expect send("a", "FAILED 1 1") == "OK"
@@ -433,7 +433,7 @@ test "a job fails at once if its other members have all confirmed" {
 }
 
 test "a job is queued again if a member dies late in its recall" {
-  with_four_machines(() => {
+  with_running_job(idle: ["c", "d"], grace: 0, () => {
     report = checkpoint()
     expect send("a", "FAILED 1 1") == "OK"
     expect receive("b") == "RECALL 1 1 failed"
@@ -448,7 +448,7 @@ test "a job is queued again if a member dies late in its recall" {
 }
 
 test "a member of a failing job is dropped at its first late line, unless that's its STOPPED" {
-  with_four_machines(() => {
+  with_running_job(idle: ["c", "d"], grace: 0, () => {
     report = checkpoint()
     expect send("a", "FAILED 1 1") == "OK"
     expect receive("b") == "RECALL 1 1 failed"
@@ -473,7 +473,7 @@ test "a member of a failing job is dropped at its first late line, unless that's
 }
 
 test "a failing job that's canceled isn't brought back by a disappearance" {
-  with_north_sea(() => {
+  with_running_job(idle: ["c"], grace: 0, () => {
     expect send("a", "FAILED 1 1") == "OK"
     expect send("ann", "CANCEL 1") == "OK"
     close("b")
@@ -483,7 +483,7 @@ test "a failing job that's canceled isn't brought back by a disappearance" {
 }
 
 test "a failing job keeps its place and its reservation until it ends" {
-  with_north_sea(() => {
+  with_running_job(idle: ["c"], grace: 0, () => {
     expect send("a", "FAILED 1 1") == "OK"
     expect send("ann", "SUBMIT week 2 32768 604800 stack") == "OK 2"
     expect receive("a") == "" and receive("c") == ""
@@ -560,7 +560,7 @@ test "a failing job doesn't time out" {
 }
 
 test "of members that report failure at the same time, one is heard and the other is recalled" {
-  with_north_sea(() => {
+  with_running_job(idle: ["c"], grace: 0, () => {
     replies = simulate(only: [], () => tasks.map(["a", "b"], worker => send(worker, "FAILED 1 1")))
     (first, second) = if replies[0] == "OK" { ("a", "b") } else { ("b", "a") }
     expect replies.count(reply => reply.contains("ERR stale")) == 1
@@ -573,7 +573,7 @@ test "of members that report failure at the same time, one is heard and the othe
 // ## Younger jobs during a recall
 
 test "a failure doesn't give away the machines that were reserved for the next job" {
-  with_four_machines(() => {
+  with_running_job(idle: ["c", "d"], grace: 0, () => {
     submit_big_and_week()
     expect send("a", "FAILED 1 1") == "OK"
     expect receive("b") == "RECALL 1 1 failed"
@@ -587,7 +587,7 @@ test "a failure doesn't give away the machines that were reserved for the next j
 }
 
 test "a lost member doesn't give away the machines that were reserved for the next job" {
-  with_four_machines(() => {
+  with_running_job(idle: ["c", "d"], grace: 0, () => {
     submit_big_and_week()
     close("b")
     expect receive("a") == "RECALL 1 1 disappeared"
@@ -604,7 +604,7 @@ test "a lost member doesn't give away the machines that were reserved for the ne
 }
 
 test "a job that could never run doesn't hold up the rest during a failure" {
-  with_four_machines(() => {
+  with_running_job(idle: ["c", "d"], grace: 0, () => {
     expect send("a", "FAILED 1 1") == "OK"
     expect send("ann", "SUBMIT huge 9 32768 3600 invert") == "OK 2"
     expect send("ann", "SUBMIT week 1 32768 604800 stack") == "OK 3"
@@ -613,7 +613,7 @@ test "a job that could never run doesn't hold up the rest during a failure" {
 }
 
 test "after a restart, a younger job doesn't take a machine from the second recalled job" {
-  with_four_machines(() => {
+  with_running_job(idle: ["c", "d"], grace: 0, () => {
     expect send("ann", "SUBMIT gulf 2 32768 86400 migrate") == "OK 2"
     accept_all(["c", "d"], "2 1")
     expect send("ann", "SUBMIT week 1 32768 604800 stack") == "OK 3"
@@ -642,7 +642,7 @@ test "after a restart, a younger job doesn't take a machine from the second reca
 test "a younger job doesn't take a small machine while a lost member is away or resting" {
   with_server(() => {
     sign_in("ann")
-    for worker in ["a", "b"] { expect send(worker, greet_as(worker, 65_536)) == "OK" }
+    join_large(["a", "b"])
     expect send("c", greet_as("c", 16_384)) == "OK"
     expect send("ann", "SUBMIT north-sea 2 32768 86400 migrate") == "OK 1"
     accept_all(["a", "b"], "1 1")
@@ -675,7 +675,7 @@ test "a younger job doesn't take a small machine while a lost member is away or 
 // ## Machines that crash
 
 test "a member that crashes after it has started rests, and a sound machine takes its place" {
-  with_four_machines(() => {
+  with_running_job(idle: ["c", "d"], grace: 0, () => {
     loss = crash("a", "1 1")
     expect send("a", "STOPPED 1 1") == "OK"
     offer = "OFFER 1 2 2 32768 86400 migrate"
@@ -686,11 +686,7 @@ test "a member that crashes after it has started rests, and a sound machine take
 }
 
 test "a member's rest doubles with each crash in a row, until it finishes a job" {
-  with_server(() => {
-    sign_in("ann")
-    for worker in ["a", "b"] { expect send(worker, greet_as(worker, 65_536)) == "OK" }
-    expect send("ann", "SUBMIT north-sea 2 32768 86400 migrate") == "OK 1"
-    accept_all(["a", "b"], "1 1")
+  with_running_job(idle: [], grace: 0, () => {
     for (attempt, rest) in [(1, 10), (2, 20)] {
       loss = crash("a", "1 {attempt}")
       for worker in ["a", "b"] { expect send(worker, "STOPPED 1 {attempt}").ends_with("OK") }
@@ -715,7 +711,7 @@ test "a job that runs past the reserved start takes a spare machine before one t
     expect send("ann", "SUBMIT probe 1 1024 60 check") == "OK 1"
     expect send("small", "DECLINE 1 1") == "OFFER 1 1 1 1024 60 check\nOK"
     expect send("ann", "CANCEL 1") == "OK"
-    for worker in ["a", "b", "c", "d"] { expect send(worker, greet_with_grace(worker)) == "OK" }
+    join_large(["a", "b", "c", "d"], grace: 20)
     expect send("ann", "SUBMIT north-sea 2 32768 86400 migrate") == "OK 2"
     accept_all(["a", "b"], "2 1")
     expect send("ann", "SUBMIT big 3 32768 3600 invert") == "OK 3"
@@ -733,7 +729,9 @@ test "a job that runs past the reserved start takes a spare machine before one t
 // ## Time limits
 
 test "a job is queued again if a member died just before its time limit" {
-  with_quick_job(began => {
+  with_running_job(idle: ["c", "d"], grace: 0, job: "quick 2 32768 20 stack", () => {
+    began = checkpoint()
+    expect send("a", "DONE 1 1") == "OK"
     keep_alive_until(["a", "c", "d"], began, 22)
     expect standing(1) == "failing timed_out b"
     keep_alive_until(["a", "c", "d"], began, 32)
@@ -747,7 +745,9 @@ test "a job is queued again if a member died just before its time limit" {
 }
 
 test "a job that overruns ends once its members have stopped, or at once if it's canceled" {
-  with_quick_job(began => {
+  with_running_job(idle: ["c", "d"], grace: 0, job: "quick 2 32768 20 stack", () => {
+    began = checkpoint()
+    expect send("a", "DONE 1 1") == "OK"
     keep_alive_until(["a", "b", "c", "d"], began, 19)
     keep_alive_until([], began, 22)
     expect receive("b") == "RECALL 1 1 timed_out"
@@ -764,7 +764,9 @@ test "a job that overruns ends once its members have stopped, or at once if it's
 }
 
 test "a time limit doesn't give away the machines that were reserved for the next job" {
-  with_quick_job(began => {
+  with_running_job(idle: ["c", "d"], grace: 0, job: "quick 2 32768 20 stack", () => {
+    began = checkpoint()
+    expect send("a", "DONE 1 1") == "OK"
     submit_big_and_week()
     keep_alive_until(["a", "b", "c", "d"], began, 19)
     keep_alive_until([], began, 22)
@@ -790,7 +792,7 @@ test "a worker has the grace that it last signed in with" {
 }
 
 test "a job waits out the grace of a member that falls silent after its recall" {
-  with_graces(grace_of_a: 0, scenario: () => {
+  with_running_job(idle: ["c", "d"], grace: 20, grace_of_a: 0, () => {
     loss = checkpoint()
     close("a")
     expect receive("b") == "RECALL 1 1 disappeared"
@@ -806,7 +808,7 @@ test "a job waits out the grace of a member that falls silent after its recall" 
 }
 
 test "a recalled member with a grace is only dropped at a late line" {
-  with_graces(grace_of_a: 0, scenario: () => {
+  with_running_job(idle: ["c", "d"], grace: 20, grace_of_a: 0, () => {
     recall = checkpoint()
     is_open = each(true, false)
     if is_open { close("a") } else { expect send("ann", "CANCEL 1") == "OK" }
@@ -842,7 +844,7 @@ test "a lost member has at most 30 seconds to stop once it signs in, whatever it
 }
 
 test "a member that's lost while it's stopping is known until 5 minutes after its grace" {
-  with_graces(grace_of_a: 900, scenario: () => {
+  with_running_job(idle: ["c", "d"], grace: 20, grace_of_a: 900, () => {
     expect send("b", "FAILED 1 1") == "OK"
     loss = checkpoint()
     close("a")
@@ -863,7 +865,7 @@ test "a member that's lost while it's stopping is known until 5 minutes after it
 // ## Absent members
 
 test "a job goes on while a member is absent, and is queued again when its grace runs out" {
-  with_graces(() => {
+  with_running_job(idle: ["c", "d"], grace: 20, () => {
     loss = checkpoint()
     close("b")
     keep_alive_until(["a", "c", "d"], loss, 18)
@@ -880,7 +882,7 @@ test "a job goes on while a member is absent, and is queued again when its grace
 }
 
 test "a failure while a member is absent gets the job queued again, once that member has stopped" {
-  with_graces(() => {
+  with_running_job(idle: ["c", "d"], grace: 20, () => {
     loss = checkpoint()
     close("b")
     keep_alive_until([], loss, 3)
@@ -900,7 +902,7 @@ test "a failure while a member is absent gets the job queued again, once that me
 }
 
 test "the time limit while a member is absent gets the job queued again" {
-  with_graces(job: "quick 2 32768 5 stack", scenario: () => {
+  with_running_job(idle: ["c", "d"], grace: 20, job: "quick 2 32768 5 stack", () => {
     close("b")
     wait(7s)
     expect receive("a") == "RECALL 1 1 disappeared"
@@ -909,7 +911,7 @@ test "the time limit while a member is absent gets the job queued again" {
 }
 
 test "a cancellation while a member is absent ends the job at once" {
-  with_graces(job: "quick 2 32768 5 stack", scenario: () => {
+  with_running_job(idle: ["c", "d"], grace: 20, job: "quick 2 32768 5 stack", () => {
     close("b")
     wait(2s)
     expect send("ann", "CANCEL 1") == "OK"
@@ -919,7 +921,7 @@ test "a cancellation while a member is absent ends the job at once" {
 }
 
 test "an absent member that signs in afresh has disappeared, and so have the others" {
-  with_graces(() => {
+  with_running_job(idle: ["c", "d"], grace: 20, () => {
     loss = checkpoint()
     for worker in ["a", "b"] { close(worker) }
     keep_alive_until([], loss, 5)
@@ -955,7 +957,7 @@ test "absent members go by rank, and the one whose grace runs out first takes th
 }
 
 test "a grace changes nothing for a worker that's idle or only has an offer" {
-  with_graces(() => {
+  with_running_job(idle: ["c", "d"], grace: 20, () => {
     expect send("ann", "SUBMIT gulf 2 32768 86400 migrate") == "OK 2"
     if each(true, false) { expect send("c", "ACCEPT 2 1").ends_with("OK") }
     close("c")
@@ -971,7 +973,7 @@ test "a grace changes nothing for a worker that's idle or only has an offer" {
 }
 
 test "an absent worker makes no other machine count as spare" {
-  with_graces(() => {
+  with_running_job(idle: ["c", "d"], grace: 20, () => {
     is_absent = each(true, false)
     if is_absent { close("b") }
     expect send("ann", "SUBMIT big 3 32768 3600 invert") == "OK 2"
@@ -983,7 +985,7 @@ test "an absent worker makes no other machine count as spare" {
 // ## Resuming
 
 test "a member that resumes finishes its job as if nothing had happened" {
-  with_graces(() => {
+  with_running_job(idle: ["c", "d"], grace: 20, () => {
     loss = checkpoint()
     close("b")
     wait(2s)
@@ -1003,7 +1005,7 @@ test "a member that resumes finishes its job as if nothing had happened" {
 }
 
 test "running jobs ride out a restart of the server, however it stopped and for however long" {
-  with_graces(() => {
+  with_running_job(idle: ["c", "d"], grace: 20, () => {
     expect send("ann", "SUBMIT gulf 2 32768 86400 migrate") == "OK 2"
     accept_all(["c", "d"], "2 1")
     expect send("ann", "SUBMIT week 1 32768 604800 stack") == "OK 3"
@@ -1035,14 +1037,14 @@ test "running jobs ride out a restart of the server, however it stopped and for 
 }
 
 test "a restart doesn't extend a grace that has begun" {
-  with_graces(() => {
+  with_running_job(idle: ["c", "d"], grace: 20, () => {
     loss = checkpoint()
     expect send("a", "DONE 1 1") == "OK"
     close("b")
     wait(5s)
     restart_after(each(10s, 30s), ["ann", "a", "c", "d"])
     sign_in("ann")
-    for worker in ["c", "d"] { expect send(worker, greet_with_grace(worker)) == "OK" }
+    join_large(["c", "d"], grace: 20)
     keep_alive_until([], loss, 22)
     expect refusal_of(resume_as("b")) == "ERR stale" and standing(1) == "waiting disappeared b"
     expect_second_attempt(["c", "d"], ["c", "d"], loss, 50)
@@ -1050,7 +1052,7 @@ test "a restart doesn't extend a grace that has begun" {
 }
 
 test "a job whose time limit passes while the server is down is queued again" {
-  with_graces(job: "quick 2 32768 5 stack", scenario: () => {
+  with_running_job(idle: ["c", "d"], grace: 20, job: "quick 2 32768 5 stack", () => {
     restart_after(10s, ["ann", "a", "b", "c", "d"])
     for worker in ["b", "a"] { expect refusal_of(resume_as(worker)) == "ERR stale" }
     sign_in("ann")
@@ -1059,7 +1061,7 @@ test "a job whose time limit passes while the server is down is queued again" {
 }
 
 test "a member that fell silent can resume, and each absence has a full grace" {
-  with_graces(() => {
+  with_running_job(idle: ["c", "d"], grace: 20, () => {
     for _ in 0..2 {
       silence = checkpoint()
       expect send("b", "PING") == "OK"
@@ -1074,7 +1076,7 @@ test "a member that fell silent can resume, and each absence has a full grace" {
 }
 
 test "a RESUME that's refused changes nothing" {
-  with_graces(() => {
+  with_running_job(idle: ["c", "d"], grace: 20, () => {
     for attempt in ["1 1", "1 2"] {
       expect refusal_of(resume_as("b", attempt)) == "ERR name_taken"
     }
@@ -1099,7 +1101,7 @@ test "a RESUME that's refused changes nothing" {
 }
 
 test "a recalled member can't resume" {
-  with_graces(() => {
+  with_running_job(idle: ["c", "d"], grace: 20, () => {
     expect send("a", "FAILED 1 1") == "OK"
     close("b")
     expect refusal_of(resume_as("b")) == "ERR stale" and standing(1) == "waiting disappeared b"
@@ -1107,7 +1109,7 @@ test "a recalled member can't resume" {
 }
 
 test "of a RESUME and a FAILED at the same time, either may come first, and the job follows it" {
-  with_graces(() => {
+  with_running_job(idle: ["c", "d"], grace: 20, () => {
     close("b")
     lines: List<(Str, Text)> = [("a", "FAILED 1 1"), ("b", resume_as("b"))]
     replies = simulate(only: [], () => tasks.map(lines, ((worker, line)) => send(worker, line)))
@@ -1149,7 +1151,7 @@ fn recall_b(cause: Str) -> scenarios.Checkpoint {
 }
 
 test "a job is queued again if a member disappears during a pause, though its line is read late" {
-  with_three_machines(() => {
+  with_running_job(idle: ["c"], grace: 20, () => {
     recall = recall_b(each("failed", "timed_out"))
     (from, last_line, to) = each((26, 27, 31), (1, 5, 32))
     keep_alive_until(["a", "b", "c"], recall, from)
@@ -1163,7 +1165,7 @@ test "a job is queued again if a member disappears during a pause, though its li
 }
 
 test "lines that may have arrived in time during a pause drop nobody, and the next one does" {
-  with_three_machines(() => {
+  with_running_job(idle: ["c"], grace: 20, () => {
     recall = recall_b("failed")
     keep_alive_until(["a", "b", "c"], recall, 26)
     pause_for(5s)
@@ -1176,7 +1178,7 @@ test "lines that may have arrived in time during a pause drop nobody, and the ne
 }
 
 test "a member that stops and hangs up during a pause has stopped" {
-  with_three_machines(() => {
+  with_running_job(idle: ["c"], grace: 20, () => {
     recall = recall_b("failed")
     keep_alive_until(["a", "b", "c"], recall, 26)
     pause_for(5s)
@@ -1193,7 +1195,7 @@ type Parting = hangs_up | is_silent | stops
 
 test "whatever the recall and the pause, a member that's gone or has stopped in time isn't dropped" {
   grace = each(0, 20)
-  with_three_machines(grace: grace, scenario: () => {
+  with_running_job(idle: ["c"], grace: grace, () => {
     cause = each("failed", "timed_out", "canceled", "disappeared")
     parting = each(Parting.all)
     var rng = random.new(u64(each(0..4)))
@@ -1227,7 +1229,7 @@ test "whatever the recall and the pause, a member that's gone or has stopped in 
 }
 
 test "a line that may have come before the recall doesn't show that a member is still in contact" {
-  with_three_machines(grace: 0, scenario: () => {
+  with_running_job(idle: ["c"], grace: 0, () => {
     began = checkpoint()
     pause_for(5s)
     send_unheard("b", "DONE 9 9\nDONE 9 9\nPING", began, 1)  // The PING is read after the CANCEL.
@@ -1239,7 +1241,7 @@ test "a line that may have come before the recall doesn't show that a member is 
 }
 
 test "a line drops a member as soon as it's surely late, however it's split" {
-  with_three_machines(() => {
+  with_running_job(idle: ["c"], grace: 20, () => {
     recall = recall_b("failed")
     keep_alive_until(["a", "b", "c"], recall, 29)
     (early, late) = each(("PING\n", "PING"), ("PING\nPI", "NG"))
@@ -1251,7 +1253,7 @@ test "a line drops a member as soon as it's surely late, however it's split" {
 }
 
 test "a member with no grace is dropped after a pause, once it has had its replies" {
-  with_three_machines(grace: 0, scenario: () => {
+  with_running_job(idle: ["c"], grace: 0, () => {
     recall = recall_b("canceled")
     keep_alive_until(["a", "b", "c"], recall, 26)
     pause_for(5s)
@@ -1264,7 +1266,7 @@ test "a member with no grace is dropped after a pause, once it has had its repli
 // ## Setting the clock
 
 test "setting the clock forward doesn't shorten an absent member's grace" {
-  with_graces(grace_of_a: 900, scenario: () => {
+  with_running_job(idle: ["c", "d"], grace: 20, grace_of_a: 900, () => {
     loss = checkpoint()
     close("a")
     wait(3s)
@@ -1308,15 +1310,13 @@ test "however a member is lost and the clock is set, its job waits its grace and
     (20, Loss.lost_then_recalled),
     (20, Loss.recalled_then_lost),
   )
-  with_graces(grace_of_a: grace, scenario: () => {
+  with_running_job(idle: ["c", "d"], grace: 20, grace_of_a: grace, () => {
     if kind is :recalled_then_lost { expect send("b", "FAILED 1 1") == "OK" }
     if kind is :cut_off | :restart { expect send("b", "DONE 1 1") == "OK" }
     if kind is :restart { restart_after(0s, ["ann", "b", "c", "d"]) }
     loss = checkpoint()
     close("a")
-    if kind is :restart {
-      for worker in ["b", "c", "d"] { expect send(worker, greet_with_grace(worker)) == "OK" }
-    }
+    if kind is :restart { join_large(["b", "c", "d"], grace: 20) }
 
     keep_alive_until([], loss, 1)
     if kind is :lost_then_recalled { expect send("b", "FAILED 1 1") == "OK" }
@@ -1326,7 +1326,7 @@ test "however a member is lost and the clock is set, its job waits its grace and
 }
 
 test "however the clock is set, a member can resume for just its grace" {
-  with_graces(() => {
+  with_running_job(idle: ["c", "d"], grace: 20, () => {
     loss = checkpoint()
     close("a")
     (seconds, expected) = each((18, "OK\nSTART 1 1 0 a"), (22, "ERR stale"))
@@ -1338,7 +1338,7 @@ test "however the clock is set, a member can resume for just its grace" {
 }
 
 test "however the clock is set, a member is recalled once, and has 30 seconds to stop" {
-  with_graces(grace_of_a: each(0, 20), scenario: () => {
+  with_running_job(idle: ["c", "d"], grace: 20, grace_of_a: each(0, 20), () => {
     recall = checkpoint()
     expect send("ann", "CANCEL 1") == "OK" and receive("a") == "RECALL 1 1 canceled"
     meddle_with_clock(["a"], recall, 28, u64(each(0..5)))
@@ -1348,7 +1348,7 @@ test "however the clock is set, a member is recalled once, and has 30 seconds to
 }
 
 test "a grace goes by the clock across a restart, but not by a change from before that" {
-  with_graces(grace_of_a: 900, scenario: () => {
+  with_running_job(idle: ["c", "d"], grace: 20, grace_of_a: 900, () => {
     close("a")
     wait(2s)
     move_clock(each(20m, -20m))
@@ -1362,7 +1362,7 @@ test "a grace goes by the clock across a restart, but not by a change from befor
 }
 
 test "a clock that's put right after a restart leaves a member no more than its whole grace" {
-  with_graces(() => {
+  with_running_job(idle: ["c", "d"], grace: 20, () => {
     close("a")
     wait(1s)
     expect send("b", each("DONE 1 1", "FAILED 1 1")) == "OK"
@@ -1370,14 +1370,14 @@ test "a clock that's put right after a restart leaves a member no more than its 
     for connection in ["b", "c"] { close(connection) }
     move_clock(-1h)
     restart()
-    for worker in ["b", "c"] { expect send(worker, greet_with_grace(worker)) == "OK" }
+    join_large(["b", "c"], grace: 20)
     move_clock(1h)
     expect_second_attempt(["b", "c"], ["b", "c"], checkpoint(), 50)
   })
 }
 
 test "a time limit goes by the clock" {
-  with_graces(() => {
+  with_running_job(idle: ["c", "d"], grace: 20, () => {
     move_clock(24h)
     wait(2s)
     expect standing(1) == "failing timed_out a"
@@ -1394,7 +1394,7 @@ fn expect_error(line: Str, word: Str = "refused", connection: Str = "ann") {
 }
 
 test "a waiting job fills the gap once its limit is short enough, and can't change it on offer" {
-  with_three_machines(() => {
+  with_running_job(idle: ["c"], grace: 20, () => {
     expect send("ann", "SUBMIT big 3 32768 3600 invert") == "OK 2"
     expect send("ann", "SUBMIT week 1 32768 604800 stack") == "OK 3"
     expect receive("c") == ""
@@ -1417,7 +1417,7 @@ test "a job is known by the line that submitted it, however often its limit chan
 }
 
 test "a running job is timed out by a shorter limit, unless that has already passed" {
-  with_three_machines(() => {
+  with_running_job(idle: ["c"], grace: 20, () => {
     began = checkpoint()
     wait(2s)
     expect_error("LIMIT 1 1")
@@ -1433,7 +1433,7 @@ test "a running job is timed out by a shorter limit, unless that has already pas
 }
 
 test "a shorter limit has moved the reservation forward by the time that it's acknowledged" {
-  with_three_machines(() => {
+  with_running_job(idle: ["c"], grace: 20, () => {
     expect send("ann", "SUBMIT big 3 32768 3600 invert") == "OK 2"
     earlier = moment(field(2, "reserved")) - 82_800s
     big = "job=2 name=big owner=ann machines=3 memory=32768"
@@ -1445,7 +1445,7 @@ test "a shorter limit has moved the reservation forward by the time that it's ac
 }
 
 test "a running job with a longer limit outlasts its old one, and its members are told nothing" {
-  with_three_machines(seconds: 5, scenario: () => {
+  with_running_job(idle: ["c"], grace: 20, job: "north-sea 2 32768 5 migrate", () => {
     began = checkpoint()
     deadline = moment(field(1, "deadline"))
     wait(2s)
@@ -1461,7 +1461,7 @@ test "a running job with a longer limit outlasts its old one, and its members ar
 }
 
 test "only its owner can change a job's limit, and only within the range" {
-  with_three_machines(() => {
+  with_running_job(idle: ["c"], grace: 20, () => {
     sign_in("bo", "bo")
     expect_error("LIMIT 1 60", "not_yours", "bo")
     expect_error("LIMIT 9 60", "missing")
@@ -1473,7 +1473,7 @@ test "only its owner can change a job's limit, and only within the range" {
 }
 
 test "a new limit survives a restart, and the line that submitted the job doesn't undo it" {
-  with_three_machines(() => {
+  with_running_job(idle: ["c"], grace: 20, () => {
     expect send("ann", "LIMIT 1 172800") == "OK"
     deadline = field(1, "deadline")
     restart_after(0s, ["ann", "a", "b", "c"], each(Stop.all))
@@ -1491,7 +1491,7 @@ test "a new limit survives a restart, and the line that submitted the job doesn'
 }
 
 test "a job keeps its new limit when it's queued again" {
-  with_three_machines(() => {
+  with_running_job(idle: ["c"], grace: 20, () => {
     close("b")
     wait(1s)
     expect field(1, "absent") == "b"
@@ -1505,7 +1505,7 @@ test "a job keeps its new limit when it's queued again" {
 
 // Job 2 waits for all three machines, and job 3 has just started on c to fill its gap.
 fn with_filler(scenario: fn()) {
-  with_three_machines(() => {
+  with_running_job(idle: ["c"], grace: 20, () => {
     expect send("ann", "SUBMIT big 3 32768 3600 invert") == "OK 2"
     expect send("ann", "SUBMIT filler 1 32768 600 stack") == "OK 3"
     accept_all(["c"], "3 1")
@@ -1576,7 +1576,7 @@ test "a filler can't push back the next job's start while an older job is failin
 }
 
 test "a filler needn't leave room for a job that has no reservation" {
-  with_three_machines(() => {
+  with_running_job(idle: ["c"], grace: 20, () => {
     for line in [
       "huge 9 32768 3600", "pair 2 32768 3600", "big 3 32768 3600", "filler 1 32768 600",
     ] {
@@ -1590,7 +1590,7 @@ test "a filler needn't leave room for a job that has no reservation" {
 }
 
 test "an older job's longer limit can't push back a younger job's reserved start" {
-  with_three_machines(() => {
+  with_running_job(idle: ["c"], grace: 20, () => {
     sign_in("bo", "bo")
     expect send("bo", "SUBMIT big 3 32768 3600 invert") == "OK 2"
     expect send("bo", "SUBMIT week 1 32768 604800 stack") == "OK 3"
@@ -1606,7 +1606,7 @@ test "an older job's longer limit can't push back a younger job's reserved start
 
 // Job 2 started on c a second after job 1, for twice as long, and job 3 waits.
 fn with_gulf(waiting: Str, scenario: fn()) {
-  with_three_machines(() => {
+  with_running_job(idle: ["c"], grace: 20, () => {
     wait(1s)
     expect send("ann", "SUBMIT gulf 1 32768 172800 migrate") == "OK 2"
     accept_all(["c"], "2 1")
@@ -1643,7 +1643,7 @@ test "while the order is strict, a longer limit can't push back a younger job's 
 }
 
 test "whatever fails, an acknowledged limit is kept, and a retry doesn't move the deadline twice" {
-  with_graces(grace_of_a: 900, scenario: () => {
+  with_running_job(idle: ["c", "d"], grace: 20, grace_of_a: 900, () => {
     expect send("b", "DONE 1 1") == "OK"
     deadline = moment(field(1, "deadline"))
     reply = simulate(() => send("ann", "LIMIT 1 172800"))
@@ -1802,7 +1802,7 @@ test "whatever fails, a job is complete if its last confirmation was acknowledge
 }
 
 test "whatever fails as a member resumes, trying again saves its job" {
-  with_graces(grace_of_a: 900, scenario: () => {
+  with_running_job(idle: ["c", "d"], grace: 20, grace_of_a: 900, () => {
     expect send("b", "DONE 1 1") == "OK"
     close("a")
     _ = simulate(() => send("a", resume_as("a")))

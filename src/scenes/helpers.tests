@@ -82,6 +82,14 @@ pub fn join(workers: [Str]) {
   for worker in workers { expect send(worker, greet_as(worker)) == "OK" }
 }
 
+// Like `join`, but each has 65536 MiB. A grace of 0 is left out of the greeting.
+pub fn join_large(workers: [Str], grace: Int = 0) {
+  for worker in workers {
+    greeting = if grace == 0 { greet_as(worker, 65_536) } else { greet_with_grace(worker, grace) }
+    expect send(worker, greeting) == "OK"
+  }
+}
+
 // ## What Ann can see
 
 // Returns one field of a job's status, as seen on the connection "ann", or "" if it's left out.
@@ -173,7 +181,7 @@ pub fn expect_second_attempt(
 
 // ## Where scenes begin
 
-// Job 1 has just been offered to a and b.
+// Job 1, which has 60 seconds, has just been offered to a and b, which have no grace.
 pub fn with_offer(scenario: fn()) {
   with_server(() => {
     sign_in("ann")
@@ -183,62 +191,22 @@ pub fn with_offer(scenario: fn()) {
   })
 }
 
-// Attempt 1 of job 1 is running on a and b, and c is idle.
-pub fn with_north_sea(scenario: fn()) {
-  with_server(() => {
-    sign_in("ann")
-    for worker in ["a", "b", "c"] { expect send(worker, greet_as(worker, 65_536)) == "OK" }
-    expect send("ann", "SUBMIT north-sea 2 32768 86400 migrate") == "OK 1"
-    accept_all(["a", "b"], "1 1")
-    scenario()
-  })
-}
-
-// Like with_north_sea, but d is idle too.
-pub fn with_four_machines(scenario: fn()) {
-  with_north_sea(() => {
-    expect send("d", greet_as("d", 65_536)) == "OK"
-    scenario()
-  })
-}
-
-// Job 1 has just started on a and b, and c is idle.
-pub fn with_three_machines(scenario: fn(), seconds: Int = 86_400, grace: Int = 20) {
-  with_server(() => {
-    sign_in("ann")
-    for worker in ["a", "b", "c"] { expect send(worker, greet_with_grace(worker, grace)) == "OK" }
-    expect send("ann", "SUBMIT north-sea 2 32768 {seconds} migrate") == "OK 1"
-    accept_all(["a", "b"], "1 1")
-    scenario()
-  })
-}
-
-// a, b, c and d have a grace of 20 seconds, except that a has `grace_of_a`. Job 1 has just started
-// on a and b.
-pub fn with_graces(
+// Attempt 1 of job 1 has just started on a and b, and Ann has signed in. Every worker has 65536 MiB
+// and that grace, unless a is given its own.
+pub fn with_running_job(
+  idle: [Str],
+  grace: Int,
   scenario: fn(),
+  grace_of_a: Int? = none,
   job: Str = "north-sea 2 32768 86400 migrate",
-  grace_of_a: Int = 20,
 ) {
   with_server(() => {
     sign_in("ann")
-    expect send("a", greet_with_grace("a", grace_of_a)) == "OK"
-    for worker in ["b", "c", "d"] { expect send(worker, greet_with_grace(worker)) == "OK" }
+    join_large(["a"], grace_of_a else grace)
+    join_large(["b"], grace)
+    join_large(idle, grace)
     expect send("ann", "SUBMIT {job}") == "OK 1"
     accept_all(["a", "b"], "1 1")
     scenario()
-  })
-}
-
-// Job 1 has 20 seconds, and has just started on a and b. a has confirmed, and c and d are idle.
-pub fn with_quick_job(scenario: fn(scenarios.Checkpoint)) {
-  with_server(() => {
-    sign_in("ann")
-    for worker in ["a", "b", "c", "d"] { expect send(worker, greet_as(worker, 65_536)) == "OK" }
-    expect send("ann", "SUBMIT quick 2 32768 20 stack") == "OK 1"
-    accept_all(["a", "b"], "1 1")
-    began = checkpoint()
-    expect send("a", "DONE 1 1") == "OK"
-    scenario(began)
   })
 }
