@@ -3,14 +3,13 @@ import random
 import tasks
 import time
 import server/scenarios {
-  checkpoint, close, kill, move_clock, power_loss, send_sigterm, set_disk_fault, start, wait,
-  write_bytes,
+  checkpoint, close, move_clock, send_sigterm, set_disk_fault, wait, write_bytes,
 }
 import ./scenes/helpers {
-  accept_all, crash, expect_second_attempt, field, greet_as, greet_with_grace, join, keep_alive,
-  keep_alive_until, listing_of, moment, receive, refusal_of, rest_of, restart, restart_after,
-  resume_as, send, sign_in, standing, Stop, submit_big_and_week, with_running_job, join_large,
-  with_offer, with_server,
+  accept_all, crash, expect_second_attempt, field, greet_as, greet_with_grace, join, join_large,
+  keep_alive, keep_alive_until, listing_of, moment, receive, refusal_of, rest_of, restart_after,
+  resume_as, send, sign_in, standing, Stop, submit_big_and_week, wait_until, with_offer,
+  with_running_job, with_server,
 }
 
 with scenarios
@@ -52,8 +51,7 @@ test "a job survives a power failure, and sending it again doesn't queue it twic
     sign_in("before")
     expect send("before", "SUBMIT north 4 1024 60 migrate north") == "OK 1"
 
-    power_loss()
-    restart()
+    restart_after(0s, [], :power_loss)
     sign_in("ann")
     expect send("ann", "SUBMIT north 5 1024 60 migrate north") == "ERR name_taken"
     expect send("ann", "SUBMIT south 4 1024 60 migrate south") == "OK 2"
@@ -256,7 +254,7 @@ test "a member that keeps accepting and then declining doesn't keep the other ma
       expect send("b", "STOPPED {assignment}").ends_with("OK")
       keep_alive_until(["a", "b"], refusal, rest - 1)
       expect field(1, "state") == "waiting"
-      keep_alive_until([], refusal, rest + 2)
+      wait_until(refusal, rest + 2)
     }
 
     // The next rest is long enough to leave a gap.
@@ -293,7 +291,7 @@ test "a member that disappears keeps younger jobs waiting for no more than 5 min
     expect send("ann", "SUBMIT long 1 1 600 x") == "OK 2"
     keep_alive_until(["a"], loss, 298)
     expect receive("a") == ""
-    keep_alive_until([], loss, 302)
+    wait_until(loss, 302)
     expect receive("a") == "OFFER 2 1 1 1 600 x"
   })
 }
@@ -309,7 +307,7 @@ test "a job also waits for a second member that turns out to have been cut off" 
     // The recall never reaches a, which may take 30 seconds to find that it has to stop.
     keep_alive_until(["c", "d"], silence, 57)
     expect field(1, "state") == "waiting" and field(1, "attempt") == "1"
-    keep_alive_until([], silence, 62)
+    wait_until(silence, 62)
     accept_all(["c", "d"], "1 2")
   })
 }
@@ -373,7 +371,7 @@ test "a job is queued again if a member was already silent when another reported
 
     keep_alive_until(["a", "c"], silence, 57)
     expect receive("a") == "" and receive("c") == ""
-    keep_alive_until([], silence, 62)
+    wait_until(silence, 62)
     for worker in ["a", "c"] { expect receive(worker) == "OFFER 1 2 2 32768 86400 migrate" }
   })
 }
@@ -394,9 +392,7 @@ test "a job is queued again if a member's connection closes just after another r
 test "a job is queued again if the server restarts just after a member reported failure" {
   with_running_job(idle: ["c"], grace: 0, () => {
     expect send("a", "FAILED 1 1") == "OK"
-    kill()
-    for connection in ["ann", "a", "b", "c"] { close(connection) }
-    restart()
+    restart_after(0s, ["ann", "a", "b", "c"])
 
     sign_in("ann")
     join_large(["a", "c"])
@@ -442,7 +438,7 @@ test "a job is queued again if a member dies late in its recall" {
     expect send("b", "PING") == "OK"
     keep_alive_until(["a", "c", "d"], report, last_line + 28)
     expect standing(1) == "failing failed a"
-    keep_alive_until([], report, last_line + 32)
+    wait_until(report, last_line + 32)
     expect standing(1) == "waiting disappeared b"
   })
 }
@@ -617,9 +613,7 @@ test "after a restart, a younger job doesn't take a machine from the second reca
     expect send("ann", "SUBMIT gulf 2 32768 86400 migrate") == "OK 2"
     accept_all(["c", "d"], "2 1")
     expect send("ann", "SUBMIT week 1 32768 604800 stack") == "OK 3"
-    kill()
-    for connection in ["ann", "a", "b", "c", "d"] { close(connection) }
-    restart()
+    restart_after(0s, ["ann", "a", "b", "c", "d"])
 
     recall = checkpoint()
     sign_in("ann")
@@ -629,10 +623,10 @@ test "after a restart, a younger job doesn't take a machine from the second reca
     }
 
     for (worker, id) in members { expect send(worker, "STOPPED {id} 1") == "OK" }
-    keep_alive_until([], recall, 8)
+    wait_until(recall, 8)
     for (worker, _) in members { expect receive(worker) == "" }
 
-    keep_alive_until([], recall, 12)
+    wait_until(recall, 12)
     accept_all(["a", "b"], "1 2")
     accept_all(["c", "d"], "2 2")
     expect field(3, "attempt") == "0"
@@ -660,7 +654,7 @@ test "a younger job doesn't take a small machine while a lost member is away or 
       expect send("b", "STOPPED 1 1") == "OK"
       keep_alive_until(["a", "b", "c"], loss, 9)
       expect receive("a") == ""
-      keep_alive_until([], loss, 12)
+      wait_until(loss, 12)
       expect receive("b") == offer
     } else {
       keep_alive_until(["a", "c"], loss, 40)
@@ -692,7 +686,7 @@ test "a member's rest doubles with each crash in a row, until it finishes a job"
       for worker in ["a", "b"] { expect send(worker, "STOPPED 1 {attempt}").ends_with("OK") }
       keep_alive_until(["a", "b"], loss, rest - 1)
       expect field(1, "state") == "waiting"
-      keep_alive_until([], loss, rest + 2)
+      wait_until(loss, rest + 2)
       accept_all(["b", "a"], "1 {attempt + 1}")
     }
 
@@ -739,7 +733,7 @@ test "a job is queued again if a member died just before its time limit" {
 
     keep_alive_until(["a", "c", "d"], began, 57)
     expect receive("a") == "" and receive("c") == ""
-    keep_alive_until([], began, 63)
+    wait_until(began, 63)
     for worker in ["a", "c"] { expect receive(worker) == "OFFER 1 2 2 32768 20 stack" }
   })
 }
@@ -749,7 +743,7 @@ test "a job that overruns ends once its members have stopped, or at once if it's
     began = checkpoint()
     expect send("a", "DONE 1 1") == "OK"
     keep_alive_until(["a", "b", "c", "d"], began, 19)
-    keep_alive_until([], began, 22)
+    wait_until(began, 22)
     expect receive("b") == "RECALL 1 1 timed_out"
     expect send("b", "DONE 1 1") == "ERR stale"
     (connection, line, outcome) =
@@ -769,7 +763,7 @@ test "a time limit doesn't give away the machines that were reserved for the nex
     expect send("a", "DONE 1 1") == "OK"
     submit_big_and_week()
     keep_alive_until(["a", "b", "c", "d"], began, 19)
-    keep_alive_until([], began, 22)
+    wait_until(began, 22)
     expect standing(1) == "failing timed_out b" and field(1, "reserved") != ""
     for worker in ["a", "c", "d"] { expect receive(worker) == "" }
     expect send("b", "STOPPED 1 1") == "RECALL 1 1 timed_out\nOK\nOFFER 2 1 4 32768 3600 invert"
@@ -799,7 +793,7 @@ test "a job waits out the grace of a member that falls silent after its recall" 
     expect refusal_of(resume_as("a")) == "ERR stale"
     expect send("a", greet_as("a", 65_536)) == "OK\nRECALL 1 1 disappeared"
     expect send("a", "STOPPED 1 1") == "OK"
-    keep_alive_until([], loss, 5)
+    wait_until(loss, 5)
     expect send("b", "PING") == "OK"
 
     expect_second_attempt(["c", "d"], ["a", "c", "d"], loss, 85)
@@ -838,7 +832,7 @@ test "a lost member has at most 30 seconds to stop once it signs in, whatever it
     expect send("a", greet_with_grace("a", new_grace)) == "OK\nRECALL 1 1 canceled"
     keep_alive_until(["a"], loss, 28)
     expect receive("a") == ""
-    keep_alive_until([], loss, 32)
+    wait_until(loss, 32)
     expect receive("a") == "DROPPED"
   })
 }
@@ -854,7 +848,7 @@ test "a member that's lost while it's stopping is known until 5 minutes after it
     }
 
     expect_second_attempt(["b", "c"], ["b", "c", "d"], loss, 930)
-    keep_alive_until([], loss, 935)
+    wait_until(loss, 935)
     wait(260s)
     expect listing_of("a").contains("link=away state=idle")
     wait(7s)
@@ -872,7 +866,7 @@ test "a job goes on while a member is absent, and is queued again when its grace
     expect field(1, "state") == "running" and field(1, "absent") == "b" and receive("a") == ""
     expect listing_of("b") == "worker=b memory=65536 link=absent state=running job=1 grace=20"
 
-    keep_alive_until([], loss, 22)
+    wait_until(loss, 22)
     expect send("a", "STOPPED 1 1") == "RECALL 1 1 disappeared\nOK"
     expect standing(1) == "waiting disappeared b" and field(1, "absent") == ""
     expect listing_of("b").contains("link=away") and rest_of("b", loss) == 30
@@ -885,7 +879,7 @@ test "a failure while a member is absent gets the job queued again, once that me
   with_running_job(idle: ["c", "d"], grace: 20, () => {
     loss = checkpoint()
     close("b")
-    keep_alive_until([], loss, 3)
+    wait_until(loss, 3)
     expect send("a", "FAILED 1 1") == "OK"
     expect standing(1) == "waiting disappeared b"
     expect rest_of("b", loss) == 13 and rest_of("a", loss) is none
@@ -893,7 +887,7 @@ test "a failure while a member is absent gets the job queued again, once that me
       return expect_second_attempt(["a", "c"], ["a", "c", "d"], loss, 50)
     }
 
-    keep_alive_until([], loss, 5)
+    wait_until(loss, 5)
     expect send("b", greet_with_grace("b")) == "OK\nRECALL 1 1 disappeared"
     expect receive("a") == "" and rest_of("b", loss) == 13
     expect send("b", "STOPPED 1 1") == "OK"
@@ -924,7 +918,7 @@ test "an absent member that signs in afresh has disappeared, and so have the oth
   with_running_job(idle: ["c", "d"], grace: 20, () => {
     loss = checkpoint()
     for worker in ["a", "b"] { close(worker) }
-    keep_alive_until([], loss, 5)
+    wait_until(loss, 5)
     expect send("b", greet_with_grace("b")) == "OK\nRECALL 1 1 disappeared"
     expect send("b", "STOPPED 1 1") == "OK"
     expect standing(1) == "waiting disappeared b"
@@ -951,7 +945,7 @@ test "absent members go by rank, and the one whose grace runs out first takes th
 
     has_failed = each(true, false)
     if has_failed { expect send("c", "FAILED 1 1") == "OK" }
-    keep_alive_until([], loss, 22)
+    wait_until(loss, 22)
     expect field(1, "by") == if has_failed { "b" } else { "a" }
   })
 }
@@ -994,7 +988,7 @@ test "a member that resumes finishes its job as if nothing had happened" {
     expect send("a", "DONE 1 1") == "OK"
     expect field(1, "state") == "running"
 
-    keep_alive_until([], loss, 10)
+    wait_until(loss, 10)
     expect send("b", resume_as("b")) == "OK\nSTART 1 1 1 a"
     expect not send("ann", "STATUS 1").contains("absent")
     expect send("b", "DONE 1 1") == "OK"
@@ -1045,7 +1039,7 @@ test "a restart doesn't extend a grace that has begun" {
     restart_after(each(10s, 30s), ["ann", "a", "c", "d"])
     sign_in("ann")
     join_large(["c", "d"], grace: 20)
-    keep_alive_until([], loss, 22)
+    wait_until(loss, 22)
     expect refusal_of(resume_as("b")) == "ERR stale" and standing(1) == "waiting disappeared b"
     expect_second_attempt(["c", "d"], ["c", "d"], loss, 50)
   })
@@ -1129,7 +1123,7 @@ fn pause_for(time: Duration) { scenarios.main_host().pause(time) }
 
 // Sends a line that many seconds after `since`, while the server is paused.
 fn send_unheard(connection: Str, line: Str, since: scenarios.Checkpoint, seconds: Int) {
-  keep_alive_until([], since, seconds)
+  wait_until(since, seconds)
   expect write_bytes(connection, "{line}\n", 10ms).bytes().is_empty()
 }
 
@@ -1157,9 +1151,9 @@ test "a job is queued again if a member disappears during a pause, though its li
     keep_alive_until(["a", "b", "c"], recall, from)
     pause_for(1s * (to - from))
     send_unheard("b", "PING", recall, last_line)
-    keep_alive_until([], recall, last_line + 1)
+    wait_until(recall, last_line + 1)
     close("b")
-    keep_alive_until([], recall, to + 3)
+    wait_until(recall, to + 3)
     expect standing(1) == "waiting disappeared b"
   })
 }
@@ -1170,9 +1164,9 @@ test "lines that may have arrived in time during a pause drop nobody, and the ne
     keep_alive_until(["a", "b", "c"], recall, 26)
     pause_for(5s)
     for seconds in [27, 29] { send_unheard("b", "PING", recall, seconds) }
-    keep_alive_until([], recall, 35)
+    wait_until(recall, 35)
     expect field(1, "state") == "failing" and receive("b") == "OK\nOK"
-    keep_alive_until([], recall, 37)
+    wait_until(recall, 37)
     expect send("b", "PING") == "OK\nDROPPED" and field(1, "state") == "failed"
   })
 }
@@ -1185,7 +1179,7 @@ test "a member that stops and hangs up during a pause has stopped" {
     send_unheard("b", "PING", recall, 27)
     send_unheard("b", "STOPPED 1 1", recall, 28)
     close("b")
-    keep_alive_until([], recall, 34)
+    wait_until(recall, 34)
     expect standing(1) == "failed failed a"
   })
 }
@@ -1216,7 +1210,7 @@ test "whatever the recall and the pause, a member that's gone or has stopped in 
       close("b")
     }
 
-    keep_alive_until([], recall, to + 3)
+    wait_until(recall, to + 3)
     is_lost = parting is not :stops
     duty = if is_lost and (grace > 0 or cause != "canceled") { "stopping" } else { "idle" }
     expect listing_of("b").contains("link=away state={duty}")
@@ -1234,7 +1228,7 @@ test "a line that may have come before the recall doesn't show that a member is 
     pause_for(5s)
     send_unheard("b", "DONE 9 9\nDONE 9 9\nPING", began, 1)  // The PING is read after the CANCEL.
     send_unheard("ann", "CANCEL 1", began, 2)
-    keep_alive_until([], began, 40)
+    wait_until(began, 40)
     expect receive("ann") == "OK" and not receive("b").contains("DROPPED")
     expect rest_of("b", began) is not none
   })
@@ -1246,7 +1240,7 @@ test "a line drops a member as soon as it's surely late, however it's split" {
     keep_alive_until(["a", "b", "c"], recall, 29)
     (early, late) = each(("PING\n", "PING"), ("PING\nPI", "NG"))
     expect write_bytes("b", early, 100ms).bytes() == "OK\n"
-    keep_alive_until([], recall, 30)
+    wait_until(recall, 30)
     wait(200ms)
     expect send("b", late) == "OK\nDROPPED"
   })
@@ -1258,7 +1252,7 @@ test "a member with no grace is dropped after a pause, once it has had its repli
     keep_alive_until(["a", "b", "c"], recall, 26)
     pause_for(5s)
     for seconds in [27, 29] { send_unheard("b", "PING", recall, seconds) }
-    keep_alive_until([], recall, 32)
+    wait_until(recall, 32)
     expect receive("b") == "OK\nOK\nDROPPED"
   })
 }
@@ -1281,7 +1275,7 @@ test "setting the clock forward doesn't shorten an absent member's grace" {
 
     for seconds in [500, 898] { keep_alive_until(["b", "c", "d"], loss, seconds) }
     expect receive("b") == ""
-    keep_alive_until([], loss, 902)
+    wait_until(loss, 902)
     expect send("b", "STOPPED 1 1") == "RECALL 1 1 disappeared\nOK"
     expect_second_attempt(["b", "c"], ["b", "c", "d"], loss, 930)
   })
@@ -1292,7 +1286,7 @@ test "setting the clock forward doesn't shorten an absent member's grace" {
 fn meddle_with_clock(workers: [Str], since: scenarios.Checkpoint, seconds: Int, seed: u64) {
   var rng = random.new(seed)
   for at in 2..seconds by 4 {
-    keep_alive_until([], since, at)
+    wait_until(since, at)
     size = [700ms, 5s, 40s, 20m, 48h][rng.below(5)]
     move_clock(if rng.below(4) == 0 { -size } else { size })
     for worker in workers { expect send(worker, "PING") == "OK" }
@@ -1318,7 +1312,7 @@ test "however a member is lost and the clock is set, its job waits its grace and
     close("a")
     if kind is :restart { join_large(["b", "c", "d"], grace: 20) }
 
-    keep_alive_until([], loss, 1)
+    wait_until(loss, 1)
     if kind is :lost_then_recalled { expect send("b", "FAILED 1 1") == "OK" }
     meddle_with_clock(["b", "c", "d"], loss, grace + 26, u64(each(0..5)))
     expect_second_attempt(["b", "c"], ["b", "c", "d"], loss, grace + 30)
@@ -1330,9 +1324,9 @@ test "however the clock is set, a member can resume for just its grace" {
     loss = checkpoint()
     close("a")
     (seconds, expected) = each((18, "OK\nSTART 1 1 0 a"), (22, "ERR stale"))
-    keep_alive_until([], loss, 18)
+    wait_until(loss, 18)
     move_clock(each(5s, 20m, -40s, -20m))
-    keep_alive_until([], loss, seconds)
+    wait_until(loss, seconds)
     expect send("a", resume_as("a")) == expected
   })
 }
@@ -1342,7 +1336,7 @@ test "however the clock is set, a member is recalled once, and has 30 seconds to
     recall = checkpoint()
     expect send("ann", "CANCEL 1") == "OK" and receive("a") == "RECALL 1 1 canceled"
     meddle_with_clock(["a"], recall, 28, u64(each(0..5)))
-    keep_alive_until([], recall, 32)
+    wait_until(recall, 32)
     expect send("a", "PING").ends_with("DROPPED")
   })
 }
@@ -1353,10 +1347,8 @@ test "a grace goes by the clock across a restart, but not by a change from befor
     wait(2s)
     move_clock(each(20m, -20m))
     wait(2s)
-    kill()
     (step, expected) = each((0s, "OK\nSTART 1 1 0 a"), (15m, "ERR stale"))
-    move_clock(step)
-    restart()
+    restart_after(0s, [], clock_step: step)
     expect send("a", resume_as("a")) == expected
   })
 }
@@ -1366,10 +1358,7 @@ test "a clock that's put right after a restart leaves a member no more than its 
     close("a")
     wait(1s)
     expect send("b", each("DONE 1 1", "FAILED 1 1")) == "OK"
-    kill()
-    for connection in ["b", "c"] { close(connection) }
-    move_clock(-1h)
-    restart()
+    restart_after(0s, ["b", "c"], clock_step: -1h)
     join_large(["b", "c"], grace: 20)
     move_clock(1h)
     expect_second_attempt(["b", "c"], ["b", "c"], checkpoint(), 50)
@@ -1422,7 +1411,7 @@ test "a running job is timed out by a shorter limit, unless that has already pas
     wait(2s)
     expect_error("LIMIT 1 1")
     expect send("ann", "LIMIT 1 5") == "OK"
-    keep_alive_until([], began, 7)
+    wait_until(began, 7)
     for worker in ["a", "b"] { expect receive(worker) == "RECALL 1 1 timed_out" }
     expect_error("LIMIT 1 86400")
 
@@ -1454,7 +1443,7 @@ test "a running job with a longer limit outlasts its old one, and its members ar
       expect field(1, "seconds") == "20" and moment(field(1, "deadline")) == deadline + 15s
     }
 
-    keep_alive_until([], began, 10)
+    wait_until(began, 10)
     for worker in ["a", "b"] { expect send(worker, "DONE 1 1") == "OK" }
     expect send("ann", "STATUS 1").contains(" attempt=1 state=completed ")
   })
@@ -1723,10 +1712,9 @@ test "after a restart, a running job is queued again and keeps its machines from
   with_offer(() => {
     accept_all(["a", "b"], "1 1")
     expect send("ann", "SUBMIT long 1 1 600 x") == "OK 2"
-    if each(true, false) { power_loss() } else { send_sigterm() }
-    for connection in ["ann", "a", "b"] { close(connection) }
-    move_clock(1h)  // This is past the job's time limit.
-    restart()
+
+    // The server comes back after the job's time limit.
+    restart_after(0s, ["ann", "a", "b"], each(Stop.power_loss, Stop.sigterm), clock_step: 1h)
 
     sign_in("ann")
     expect field(1, "state") == "waiting" and field(1, "recalled") == "disappeared"
@@ -1770,7 +1758,7 @@ test "a gang that's recalled after a long disk outage still has 30 seconds to st
 
     keep_alive_until(["a", "c", "d"], repair, 28)
     expect field(1, "state") == "waiting" and field(1, "attempt") == "1"
-    keep_alive_until([], repair, 32)
+    wait_until(repair, 32)
     accept_all(["c", "d"], "1 2")
   })
 }

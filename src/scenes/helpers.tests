@@ -2,7 +2,7 @@
 // clock.
 import time
 import server/scenarios {
-  checkpoint, close, kill, power_loss, send_sigterm, start, wait, write_bytes,
+  checkpoint, close, kill, move_clock, power_loss, send_sigterm, start, wait, write_bytes,
 }
 import ../main as program
 
@@ -23,11 +23,16 @@ pub fn with_server(scenario: fn()) {
   )
 }
 
-pub fn restart() { start(["--listen", "127.0.0.1:8090"]) }
-
 pub type Stop = kill | power_loss | sigterm
 
-pub fn restart_after(outage: Duration, connections: [Str], stop: Stop = :kill) {
+// Stops the server, closes these connections, and starts it again after the outage. Meanwhile the
+// clock is set forward by `clock_step`.
+pub fn restart_after(
+  outage: Duration,
+  connections: [Str],
+  stop: Stop = :kill,
+  clock_step: Duration = 0s,
+) {
   match stop {
     :kill => kill()
     :power_loss => power_loss()
@@ -36,7 +41,8 @@ pub fn restart_after(outage: Duration, connections: [Str], stop: Stop = :kill) {
 
   for connection in connections { close(connection) }
   wait(outage)
-  restart()
+  move_clock(clock_step)
+  start(["--listen", "127.0.0.1:8090"])
 }
 
 // ## Connections
@@ -131,14 +137,24 @@ pub fn keep_alive(workers: [Str], seconds: Int) {
   }
 }
 
-// Like keep_alive, but it lasts until that many real seconds after `since`.
+// Waits until that many real seconds after `since`, however the clock has been set.
+pub fn wait_until(since: scenarios.Checkpoint, seconds: Int) {
+  wait(max(time_until(since, seconds), 0s))
+}
+
+// Like `wait_until`, but these workers stay in touch until the last 5 seconds, and are told
+// nothing.
 pub fn keep_alive_until(workers: [Str], since: scenarios.Checkpoint, seconds: Int) {
-  loop {
-    left = Duration.from_ms(since.since + 1_000 * seconds - checkpoint().since)
-    if left <= 5s { return wait(max(left, 0s)) }
+  while time_until(since, seconds) > 5s {
     wait(4s)
     for worker in workers { expect send(worker, "PING") == "OK" }
   }
+
+  wait_until(since, seconds)
+}
+
+fn time_until(since: scenarios.Checkpoint, seconds: Int) -> Duration {
+  Duration.from_ms(since.since + 1_000 * seconds - checkpoint().since)
 }
 
 // ## Steps that many scenes take
@@ -175,7 +191,7 @@ pub fn expect_second_attempt(
 ) {
   keep_alive_until(idle, since, seconds - 2)
   for worker in idle { expect receive(worker) == "" }
-  keep_alive_until([], since, seconds + 3)
+  wait_until(since, seconds + 3)
   for worker in workers { expect receive(worker) == "OFFER 1 2 2 32768 86400 migrate" }
 }
 
