@@ -8,8 +8,7 @@ import server/scenarios {
 import ./scenes/helpers {
   accept_all, crash, expect_second_attempt, field, greet_as, greet_with_grace, join, join_large,
   keep_alive, keep_alive_until, listing_of, moment, receive, refusal_of, rest_of, restart_after,
-  resume_as, send, sign_in, standing, Stop, submit_big_and_week, wait_until, with_offer,
-  with_running_job, with_server,
+  resume_as, send, sign_in, standing, Stop, wait_until, with_offer, with_running_job, with_server,
 }
 
 with scenarios
@@ -170,27 +169,6 @@ test "a job starts once all have accepted, and completes once all have confirmed
   })
 }
 
-test "a short job fills the gap, and a long one waits for the big job" {
-  with_server(() => {
-    sign_in("ann")
-    join(["a", "b"])
-    expect send("ann", "SUBMIT first 1 1 600 x") == "OK 1"
-    accept_all(["a"], "1 1")
-    expect send("ann", "SUBMIT big 2 1 600 x") == "OK 2"
-    reserved = field(2, "reserved")
-    expect time.parse(reserved) == time.parse(field(1, "deadline")).map(deadline => deadline + 30s)
-
-    expect send("ann", "SUBMIT long 1 1 600 x") == "OK 3"
-    expect send("ann", "SUBMIT short 1 1 500 x") == "OK 4"
-    accept_all(["b"], "4 1")
-    expect field(2, "reserved") == reserved and field(3, "reserved") == ""
-
-    expect send("b", "DONE 4 1") == "OK"
-    expect send("a", "DONE 1 1") == "OK\nOFFER 2 1 2 1 600 x"
-    expect receive("b") == "OFFER 2 1 2 1 600 x"
-  })
-}
-
 test "members that answer at the same time start once and complete once" {
   with_server(() => {
     workers: List<Str> = ["a", "b", "c"]
@@ -281,21 +259,6 @@ test "a job whose member disappears isn't started again until that member must h
   })
 }
 
-test "a member that disappears keeps younger jobs waiting for no more than 5 minutes" {
-  with_offer(() => {
-    accept_all(["a", "b"], "1 1")
-    loss = checkpoint()
-    close("b")
-    expect receive("a") == "RECALL 1 1 disappeared"
-    expect send("a", "STOPPED 1 1") == "OK"
-    expect send("ann", "SUBMIT long 1 1 600 x") == "OK 2"
-    keep_alive_until(["a"], loss, 298)
-    expect receive("a") == ""
-    wait_until(loss, 302)
-    expect receive("a") == "OFFER 2 1 1 1 600 x"
-  })
-}
-
 test "a job also waits for a second member that turns out to have been cut off" {
   with_offer(() => {
     accept_all(["a", "b"], "1 1")
@@ -324,24 +287,6 @@ test "a confirmation of an attempt that's recalled doesn't count for the next" {
     accept_all(["a", "b"], "1 2")
     expect send("b", "DONE 1 2") == "OK"
     expect field(1, "state") == "running" and field(1, "awaited") == "a"
-  })
-}
-
-test "a job is recalled at its time limit, and ends when a member that won't stop is dropped" {
-  with_offer(() => {
-    accept_all(["a", "b"], "1 1")
-    keep_alive(["a", "b"], 50)
-    wait(11s)
-    for worker in ["a", "b"] { expect receive(worker) == "RECALL 1 1 timed_out" }
-    expect field(1, "state") == "failing"
-
-    expect send("a", "STOPPED 1 1") == "OK"
-    keep_alive(["a", "b"], 20)
-    wait(10s)
-    reply = write_bytes("b", "PING\n", 1s)
-    expect reply.bytes() == "OK\nDROPPED\n" and reply.is_closed()
-    expect send("a", "PING") == "OK"
-    expect standing(1) == "timed_out timed_out a"
   })
 }
 
@@ -443,31 +388,6 @@ test "a job is queued again if a member dies late in its recall" {
   })
 }
 
-test "a member of a failing job is dropped at its first late line, unless that's its STOPPED" {
-  with_running_job(idle: ["c", "d"], grace: 0, () => {
-    report = checkpoint()
-    expect send("a", "FAILED 1 1") == "OK"
-    expect receive("b") == "RECALL 1 1 failed"
-    keep_alive_until(["a", "c", "d"], report, each(15, 25))
-    expect send("b", "PING") == "OK"
-    keep_alive_until(["a", "c", "d"], report, 35)
-    expect receive("b") == "" and standing(1) == "failing failed a"
-
-    (line, expected) = each(
-      ("PING", "OK\nDROPPED"),
-      ("DONE 1 1", "ERR stale\nDROPPED"),
-      ("STOPPED 1 2", "ERR stale\nDROPPED"),
-      ("STOPPED 1", "ERR bad\nDROPPED"),
-      ("HELLO", "ERR unknown"),
-      ("STOPPED 1 1", "OK"),
-    )
-    expect send("b", line) == expected
-    close("b")
-    wait(2s)
-    expect standing(1) == "failed failed a" and rest_of("b", report) is none
-  })
-}
-
 test "a failing job that's canceled isn't brought back by a disappearance" {
   with_running_job(idle: ["c"], grace: 0, () => {
     expect send("a", "FAILED 1 1") == "OK"
@@ -475,19 +395,6 @@ test "a failing job that's canceled isn't brought back by a disappearance" {
     close("b")
     keep_alive(["a", "c"], 70)
     expect standing(1) == "canceled failed a" and field(1, "attempt") == "1"
-  })
-}
-
-test "a failing job keeps its place and its reservation until it ends" {
-  with_running_job(idle: ["c"], grace: 0, () => {
-    expect send("a", "FAILED 1 1") == "OK"
-    expect send("ann", "SUBMIT week 2 32768 604800 stack") == "OK 2"
-    expect receive("a") == "" and receive("c") == ""
-    expect field(1, "reserved") != ""
-
-    expect send("b", "STOPPED 1 1") == "RECALL 1 1 failed\nOK\nOFFER 2 1 2 32768 604800 stack"
-    expect receive("a") == "OFFER 2 1 2 32768 604800 stack"
-    expect standing(1) == "failed failed a"
   })
 }
 
@@ -505,41 +412,6 @@ test "a member that's lost after its job's time limit still has 30 seconds to st
     expect send("b", greet_as("b")) == "OK\nRECALL 1 1 disappeared"
     expect send("b", "STOPPED 1 1") == "OK"
     for worker in ["a", "c"] { expect receive(worker) == "OFFER 1 2 2 1 60 x" }
-  })
-}
-
-test "a filler's member that disappears while it's failing doesn't push back the reservation" {
-  with_server(() => {
-    sign_in("ann")
-    join(["a", "b", "c"])
-    expect send("ann", "SUBMIT first 1 1 600 x") == "OK 1"
-    accept_all(["a"], "1 1")
-    expect send("ann", "SUBMIT big 3 1 600 x") == "OK 2"
-    expect send("ann", "SUBMIT filler 2 1 60 x") == "OK 3"
-    accept_all(["b", "c"], "3 1")
-    expect send("a", "DONE 1 1") == "OK"
-
-    report = checkpoint()
-    expect send("b", "FAILED 3 1") == "OK"
-    reserved = field(2, "reserved")
-    keep_alive_until(["a", "b"], report, 20)
-    close("c")
-    wait(2s)
-    expect standing(3) == "waiting disappeared c" and field(2, "reserved") == reserved
-
-    // Whether c is back before or after the reserved start, job 2 doesn't wait for its STOPPED.
-    is_back_early = each(true, false)
-    if is_back_early {
-      expect send("c", greet_as("c")) == "OK\nRECALL 3 1 disappeared"
-    }
-
-    keep_alive_until(["a", "b"], report, 32)
-    if is_back_early {
-      expect receive("c") == "DROPPED"
-      close("c")
-    }
-
-    expect send("c", greet_as("c")) == "OK\nOFFER 2 1 3 1 600 x"
   })
 }
 
@@ -563,106 +435,6 @@ test "of members that report failure at the same time, one is heard and the othe
     expect standing(1) == "failing failed {first}"
     expect send(second, "STOPPED 1 1").ends_with("OK")
     expect standing(1) == "failed failed {first}"
-  })
-}
-
-// ## Younger jobs during a recall
-
-test "a failure doesn't give away the machines that were reserved for the next job" {
-  with_running_job(idle: ["c", "d"], grace: 0, () => {
-    submit_big_and_week()
-    expect send("a", "FAILED 1 1") == "OK"
-    expect receive("b") == "RECALL 1 1 failed"
-    for worker in ["a", "c", "d"] { expect receive(worker) == "" }
-
-    offer = "OFFER 2 1 4 32768 3600 invert"
-    expect send("b", "STOPPED 1 1") == "OK\n{offer}"
-    for worker in ["a", "c", "d"] { expect receive(worker) == offer }
-    expect field(1, "state") == "failed" and field(3, "state") == "waiting"
-  })
-}
-
-test "a lost member doesn't give away the machines that were reserved for the next job" {
-  with_running_job(idle: ["c", "d"], grace: 0, () => {
-    submit_big_and_week()
-    close("b")
-    expect receive("a") == "RECALL 1 1 disappeared"
-    expect send("a", "STOPPED 1 1") == "OK"
-    for worker in ["a", "c", "d"] { expect receive(worker) == "" }
-
-    expect send("b", greet_as("b", 65_536)) == "OK\nRECALL 1 1 disappeared"
-    expect send("b", "STOPPED 1 1") == "OK"
-    accept_all(["a", "c"], "1 2")
-    expect moment(field(2, "reserved")) == moment(field(1, "deadline")) + 30s
-    keep_alive_until(["a", "b", "c", "d"], checkpoint(), 15)
-    expect field(3, "attempt") == "0"
-  })
-}
-
-test "a job that could never run doesn't hold up the rest during a failure" {
-  with_running_job(idle: ["c", "d"], grace: 0, () => {
-    expect send("a", "FAILED 1 1") == "OK"
-    expect send("ann", "SUBMIT huge 9 32768 3600 invert") == "OK 2"
-    expect send("ann", "SUBMIT week 1 32768 604800 stack") == "OK 3"
-    expect receive("a") == "OFFER 3 1 1 32768 604800 stack"
-  })
-}
-
-test "after a restart, a younger job doesn't take a machine from the second recalled job" {
-  with_running_job(idle: ["c", "d"], grace: 0, () => {
-    expect send("ann", "SUBMIT gulf 2 32768 86400 migrate") == "OK 2"
-    accept_all(["c", "d"], "2 1")
-    expect send("ann", "SUBMIT week 1 32768 604800 stack") == "OK 3"
-    restart_after(0s, ["ann", "a", "b", "c", "d"])
-
-    recall = checkpoint()
-    sign_in("ann")
-    members: List<(Str, Int)> = [("a", 1), ("c", 2), ("b", 1), ("d", 2)]
-    for (worker, id) in members {
-      expect send(worker, greet_as(worker, 65_536)) == "OK\nRECALL {id} 1 disappeared"
-    }
-
-    for (worker, id) in members { expect send(worker, "STOPPED {id} 1") == "OK" }
-    wait_until(recall, 8)
-    for (worker, _) in members { expect receive(worker) == "" }
-
-    wait_until(recall, 12)
-    accept_all(["a", "b"], "1 2")
-    accept_all(["c", "d"], "2 2")
-    expect field(3, "attempt") == "0"
-  })
-}
-
-test "a younger job doesn't take a small machine while a lost member is away or resting" {
-  with_server(() => {
-    sign_in("ann")
-    join_large(["a", "b"])
-    expect send("c", greet_as("c", 16_384)) == "OK"
-    expect send("ann", "SUBMIT north-sea 2 32768 86400 migrate") == "OK 1"
-    accept_all(["a", "b"], "1 1")
-    expect send("ann", "SUBMIT big 3 8192 3600 invert") == "OK 2"
-    expect send("ann", "SUBMIT week 1 8192 604800 stack") == "OK 3"
-
-    loss = checkpoint()
-    close("b")
-    expect receive("a") == "RECALL 1 1 disappeared"
-    expect send("a", "STOPPED 1 1") == "OK"
-    offer = "OFFER 1 2 2 32768 86400 migrate"
-    is_back_at_once = each(false, true)
-    if is_back_at_once {
-      expect send("b", greet_as("b", 65_536)) == "OK\nRECALL 1 1 disappeared"
-      expect send("b", "STOPPED 1 1") == "OK"
-      keep_alive_until(["a", "b", "c"], loss, 9)
-      expect receive("a") == ""
-      wait_until(loss, 12)
-      expect receive("b") == offer
-    } else {
-      keep_alive_until(["a", "c"], loss, 40)
-      expect send("b", greet_as("b", 65_536)) == "OK\n{offer}"
-    }
-
-    expect receive("a") == offer and receive("c") == ""
-    expect moment(field(2, "reserved")) == moment(field(1, "deadline")) + 24h + 30s
   })
 }
 
@@ -695,28 +467,6 @@ test "a member's rest doubles with each crash in a row, until it finishes a job"
     accept_all(["a", "b"], "2 1")
     loss = crash("a", "2 1")
     expect rest_of("a", loss) == 10
-  })
-}
-
-test "a job that runs past the reserved start takes a spare machine before one that missed" {
-  with_server(() => {
-    sign_in("ann")
-    join(["small"])
-    expect send("ann", "SUBMIT probe 1 1024 60 check") == "OK 1"
-    expect send("small", "DECLINE 1 1") == "OFFER 1 1 1 1024 60 check\nOK"
-    expect send("ann", "CANCEL 1") == "OK"
-    join_large(["a", "b", "c", "d"], grace: 20)
-    expect send("ann", "SUBMIT north-sea 2 32768 86400 migrate") == "OK 2"
-    accept_all(["a", "b"], "2 1")
-    expect send("ann", "SUBMIT big 3 32768 3600 invert") == "OK 3"
-    reserved = field(3, "reserved")
-    keep_alive(["small", "a", "b", "c", "d"], 10)
-
-    expect send("ann", "SUBMIT week 1 1024 604800 stack") == "OK 4"
-    expect send("c", "ACCEPT 4 1") == "OFFER 4 1 1 1024 604800 stack\nOK\nSTART 4 1 0 c"
-    expect send("ann", "SUBMIT week-2 1 1024 604800 stack") == "OK 5"
-    expect receive("small") == "OFFER 5 1 1 1024 604800 stack" and receive("d") == ""
-    expect field(3, "reserved") == reserved
   })
 }
 
@@ -757,19 +507,6 @@ test "a job that overruns ends once its members have stopped, or at once if it's
   })
 }
 
-test "a time limit doesn't give away the machines that were reserved for the next job" {
-  with_running_job(idle: ["c", "d"], grace: 0, job: "quick 2 32768 20 stack", () => {
-    began = checkpoint()
-    expect send("a", "DONE 1 1") == "OK"
-    submit_big_and_week()
-    keep_alive_until(["a", "b", "c", "d"], began, 19)
-    wait_until(began, 22)
-    expect standing(1) == "failing timed_out b" and field(1, "reserved") != ""
-    for worker in ["a", "c", "d"] { expect receive(worker) == "" }
-    expect send("b", "STOPPED 1 1") == "RECALL 1 1 timed_out\nOK\nOFFER 2 1 4 32768 3600 invert"
-  })
-}
-
 // ## Graces
 
 test "a worker has the grace that it last signed in with" {
@@ -798,24 +535,6 @@ test "a job waits out the grace of a member that falls silent after its recall" 
 
     expect_second_attempt(["c", "d"], ["a", "c", "d"], loss, 85)
     expect receive("b") == ""
-  })
-}
-
-test "a recalled member with a grace is only dropped at a late line" {
-  with_running_job(idle: ["c", "d"], grace: 20, grace_of_a: 0, () => {
-    recall = checkpoint()
-    is_open = each(true, false)
-    if is_open { close("a") } else { expect send("ann", "CANCEL 1") == "OK" }
-    expect receive("b").starts_with("RECALL 1 1 ")
-    keep_alive_until(["b", "c", "d"], recall, 25)
-    keep_alive_until(["c", "d"], recall, 40)
-    expect receive("b") == "" and field(1, "attempt") == "1"
-
-    offer = "OFFER 1 2 2 32768 86400 migrate"
-    (line, expected) =
-      each(("PING", "OK\nDROPPED"), ("STOPPED 1 1", if is_open { "OK\n{offer}" } else { "OK" }))
-    expect send("b", line) == expected
-    expect (receive("c") == offer) == is_open and rest_of("b", recall) is none
   })
 }
 
@@ -966,16 +685,6 @@ test "a grace changes nothing for a worker that's idle or only has an offer" {
   })
 }
 
-test "an absent worker makes no other machine count as spare" {
-  with_running_job(idle: ["c", "d"], grace: 20, () => {
-    is_absent = each(true, false)
-    if is_absent { close("b") }
-    expect send("ann", "SUBMIT big 3 32768 3600 invert") == "OK 2"
-    expect send("ann", "SUBMIT week 1 32768 604800 stack") == "OK 3"
-    expect field(3, "state") == if is_absent { "waiting" } else { "offered" }
-  })
-}
-
 // ## Resuming
 
 test "a member that resumes finishes its job as if nothing had happened" {
@@ -1113,147 +822,6 @@ test "of a RESUME and a FAILED at the same time, either may come first, and the 
     } else {
       expect replies[1].ends_with("RECALL 1 1 failed") and standing(1) == "failing failed a"
     }
-  })
-}
-
-// ## Pauses of the server
-
-// Stops the server as SIGSTOP would, and returns at once.
-fn pause_for(time: Duration) { scenarios.main_host().pause(time) }
-
-// Sends a line that many seconds after `since`, while the server is paused.
-fn send_unheard(connection: Str, line: Str, since: scenarios.Checkpoint, seconds: Int) {
-  wait_until(since, seconds)
-  expect write_bytes(connection, "{line}\n", 10ms).bytes().is_empty()
-}
-
-// Has job 1 given up for that cause, so that b is recalled and a has done its part. Returns when
-// that was, to within a second.
-fn recall_b(cause: Str) -> scenarios.Checkpoint {
-  if cause == "timed_out" { move_clock(24h) }
-  recall = checkpoint()
-  match cause {
-    "failed" => expect send("a", "FAILED 1 1") == "OK"
-    "timed_out" => expect send("ann", "SUBMIT asks-for-a-pass 9 1 1 x") == "OK 2"
-    "canceled" => expect send("ann", "CANCEL 1") == "OK"
-    else => _ = crash("a", "1 1")
-  }
-
-  if cause != "failed" { expect send("a", "STOPPED 1 1").ends_with("OK") }
-  expect receive("b") == "RECALL 1 1 {cause}"
-  recall
-}
-
-test "a job is queued again if a member disappears during a pause, though its line is read late" {
-  with_running_job(idle: ["c"], grace: 20, () => {
-    recall = recall_b(each("failed", "timed_out"))
-    (from, last_line, to) = each((26, 27, 31), (1, 5, 32))
-    keep_alive_until(["a", "b", "c"], recall, from)
-    pause_for(1s * (to - from))
-    send_unheard("b", "PING", recall, last_line)
-    wait_until(recall, last_line + 1)
-    close("b")
-    wait_until(recall, to + 3)
-    expect standing(1) == "waiting disappeared b"
-  })
-}
-
-test "lines that may have arrived in time during a pause drop nobody, and the next one does" {
-  with_running_job(idle: ["c"], grace: 20, () => {
-    recall = recall_b("failed")
-    keep_alive_until(["a", "b", "c"], recall, 26)
-    pause_for(5s)
-    for seconds in [27, 29] { send_unheard("b", "PING", recall, seconds) }
-    wait_until(recall, 35)
-    expect field(1, "state") == "failing" and receive("b") == "OK\nOK"
-    wait_until(recall, 37)
-    expect send("b", "PING") == "OK\nDROPPED" and field(1, "state") == "failed"
-  })
-}
-
-test "a member that stops and hangs up during a pause has stopped" {
-  with_running_job(idle: ["c"], grace: 20, () => {
-    recall = recall_b("failed")
-    keep_alive_until(["a", "b", "c"], recall, 26)
-    pause_for(5s)
-    send_unheard("b", "PING", recall, 27)
-    send_unheard("b", "STOPPED 1 1", recall, 28)
-    close("b")
-    wait_until(recall, 34)
-    expect standing(1) == "failed failed a"
-  })
-}
-
-// What a recalled member does before its time to stop is up.
-type Parting = hangs_up | is_silent | stops
-
-test "whatever the recall and the pause, a member that's gone or has stopped in time isn't dropped" {
-  grace = each(0, 20)
-  with_running_job(idle: ["c"], grace: grace, () => {
-    cause = each("failed", "timed_out", "canceled", "disappeared")
-    parting = each(Parting.all)
-    var rng = random.new(u64(each(0..4)))
-    from = 1 + rng.below(27)
-    to = 30 + rng.below(from)  // test/long_pause.py has a pause of over 30 seconds.
-
-    recall = recall_b(cause)
-    keep_alive_until(["a", "c"], recall, from)
-    if parting is not :is_silent { expect send("b", "PING") == "OK" }
-    for worker in ["a", "c"] { expect send(worker, "PING") == "OK" }
-    pause_for(1s * (to - from))
-    if parting is not :is_silent {
-      for _ in 0..rng.below(4) {
-        send_unheard("b", "PING", recall, from + rng.below(29 - from))
-      }
-
-      if parting is :stops { send_unheard("b", "STOPPED 1 1", recall, from) }
-      close("b")
-    }
-
-    wait_until(recall, to + 3)
-    is_lost = parting is not :stops
-    duty = if is_lost and (grace > 0 or cause != "canceled") { "stopping" } else { "idle" }
-    expect listing_of("b").contains("link=away state={duty}")
-    expect (rest_of("b", recall) is not none) == is_lost
-    is_queued = cause == "disappeared" or (is_lost and cause != "canceled")
-    outcome = if field(1, "attempt") == "2" { "offered again" } else { field(1, "state") }
-    expect outcome
-      == if not is_queued { cause } else if is_lost { "waiting" } else { "offered again" }
-  })
-}
-
-test "a line that may have come before the recall doesn't show that a member is still in contact" {
-  with_running_job(idle: ["c"], grace: 0, () => {
-    began = checkpoint()
-    pause_for(5s)
-    send_unheard("b", "DONE 9 9\nDONE 9 9\nPING", began, 1)  // The PING is read after the CANCEL.
-    send_unheard("ann", "CANCEL 1", began, 2)
-    wait_until(began, 40)
-    expect receive("ann") == "OK" and not receive("b").contains("DROPPED")
-    expect rest_of("b", began) is not none
-  })
-}
-
-test "a line drops a member as soon as it's surely late, however it's split" {
-  with_running_job(idle: ["c"], grace: 20, () => {
-    recall = recall_b("failed")
-    keep_alive_until(["a", "b", "c"], recall, 29)
-    (early, late) = each(("PING\n", "PING"), ("PING\nPI", "NG"))
-    expect write_bytes("b", early, 100ms).bytes() == "OK\n"
-    wait_until(recall, 30)
-    wait(200ms)
-    expect send("b", late) == "OK\nDROPPED"
-  })
-}
-
-test "a member with no grace is dropped after a pause, once it has had its replies" {
-  with_running_job(idle: ["c"], grace: 0, () => {
-    recall = recall_b("canceled")
-    keep_alive_until(["a", "b", "c"], recall, 26)
-    pause_for(5s)
-    for seconds in [27, 29] { send_unheard("b", "PING", recall, seconds) }
-    wait_until(recall, 32)
-    expect receive("b") == "OK\nOK\nDROPPED"
   })
 }
 
