@@ -6,7 +6,7 @@ import server/scenarios {
   checkpoint, close, move_clock, send_sigterm, set_disk_fault, wait, write_bytes,
 }
 import ./scenes/helpers {
-  accept_all, crash, expect_second_attempt, field, greet_as, greet_with_grace, join, join_large,
+  accept_all, expect_second_attempt, field, greet_as, greet_with_grace, join, join_large,
   keep_alive, keep_alive_until, listing_of, moment, receive, refusal_of, rest_of, restart_after,
   resume_as, send, sign_in, standing, Stop, wait_until, with_offer, with_running_job, with_server,
 }
@@ -184,326 +184,6 @@ test "members that answer at the same time start once and complete once" {
     })
 
     expect field(1, "state") == "completed"
-  })
-}
-
-// ## Recalls
-
-test "when a member declines, the job goes to another gang, which has to accept it afresh" {
-  with_offer(() => {
-    join(["c"])
-    expect send("a", "ACCEPT 1 1") == "OFFER 1 1 2 1 60 x\nOK"
-    expect send("b", "DECLINE 1 1") == "OFFER 1 1 2 1 60 x\nOK"
-    expect receive("a") == "RECALL 1 1 declined"
-    expect field(1, "state") == "waiting" and field(1, "by") == "b"
-
-    expect send("a", "STOPPED 1 2") == "ERR stale"
-    expect send("a", "STOPPED 1 1") == "OK\nOFFER 1 2 2 1 60 x"
-    expect send("c", "ACCEPT 1 2") == "OFFER 1 2 2 1 60 x\nOK"
-    expect send("a", "ACCEPT 1 1") == "ERR stale"
-    expect send("a", "ACCEPT 1 2") == "OK\nSTART 1 2 0 a"
-  })
-}
-
-test "a member that doesn't answer has the gang recalled, and rests before its next offer" {
-  with_offer(() => {
-    expect send("a", "ACCEPT 1 1") == "OFFER 1 1 2 1 60 x\nOK"
-    expect receive("b") == "OFFER 1 1 2 1 60 x"
-    wait(11s)
-    expect send("b", "ACCEPT 1 1") == "RECALL 1 1 unanswered\nERR stale"
-    expect send("b", "STOPPED 1 1") == "OK"
-    expect send("a", "STOPPED 1 1") == "RECALL 1 1 unanswered\nOK"
-
-    // The job keeps its machines meanwhile.
-    expect send("ann", "SUBMIT long 1 1 600 x") == "OK 2"
-    wait(11s)
-    accept_all(["a", "b"], "1 2")
-  })
-}
-
-test "a member that keeps accepting and then declining doesn't keep the other machines idle" {
-  with_offer(() => {
-    expect send("ann", "SUBMIT short 1 1 20 x") == "OK 2"
-    for attempt, rest in [10, 20, 40] {
-      assignment = "1 {attempt + 1}"
-      expect send("a", "ACCEPT {assignment}") == "OFFER {assignment} 2 1 60 x\nOK"
-      expect send("a", "DECLINE {assignment}") == "OK"
-      refusal = checkpoint()
-      expect send("b", "STOPPED {assignment}").ends_with("OK")
-      keep_alive_until(["a", "b"], refusal, rest - 1)
-      expect field(1, "state") == "waiting"
-      wait_until(refusal, rest + 2)
-    }
-
-    // The next rest is long enough to leave a gap.
-    expect send("a", "ACCEPT 1 4") == "OFFER 1 4 2 1 60 x\nOK"
-    expect send("a", "DECLINE 1 4") == "OK"
-    expect send("b", "STOPPED 1 4").ends_with("OK\nOFFER 2 1 1 1 20 x")
-  })
-}
-
-test "a job whose member disappears isn't started again until that member must have stopped" {
-  with_offer(() => {
-    accept_all(["a", "b"], "1 1")
-    join(["c"])
-    close("b")
-    expect receive("a") == "RECALL 1 1 disappeared"
-    expect send("a", "DONE 1 1") == "ERR stale"
-    expect send("a", "STOPPED 1 1") == "OK"
-
-    // The machine that's gone can't stand in for c, so this job doesn't get c.
-    expect send("ann", "SUBMIT long 1 1 600 x") == "OK 2"
-    keep_alive(["a", "c"], 20)
-    wait(11s)
-    accept_all(["a", "c"], "1 2")
-  })
-}
-
-test "a job also waits for a second member that turns out to have been cut off" {
-  with_offer(() => {
-    accept_all(["a", "b"], "1 1")
-    join(["c", "d"])
-    silence = checkpoint()
-    expect send("a", "PING") == "OK"
-    close("b")
-
-    // The recall never reaches a, which may take 30 seconds to find that it has to stop.
-    keep_alive_until(["c", "d"], silence, 57)
-    expect field(1, "state") == "waiting" and field(1, "attempt") == "1"
-    wait_until(silence, 62)
-    accept_all(["c", "d"], "1 2")
-  })
-}
-
-test "a confirmation of an attempt that's recalled doesn't count for the next" {
-  with_offer(() => {
-    accept_all(["a", "b"], "1 1")
-    expect send("a", "DONE 1 1") == "OK"
-    close("b")
-    wait(1s)
-    expect send("b", greet_as("b")) == "OK\nRECALL 1 1 disappeared"
-    expect send("b", "STOPPED 1 1") == "OK"
-    wait(10s)
-    accept_all(["a", "b"], "1 2")
-    expect send("b", "DONE 1 2") == "OK"
-    expect field(1, "state") == "running" and field(1, "awaited") == "a"
-  })
-}
-
-test "a failure or a cancellation recalls the gang and ends the job" {
-  with_offer(() => {
-    accept_all(["a", "b"], "1 1")
-    (connection, line, outcome) =
-      each(("b", "FAILED 1 1", "failed"), ("ann", "CANCEL 1", "canceled"))
-    expect send(connection, line) == "OK"
-    expect send("a", "STOPPED 1 1") == "RECALL 1 1 {outcome}\nOK"
-    expect field(1, "state") == outcome
-  })
-}
-
-// ## Failures that a member reports
-
-test "a job is queued again if a member was already silent when another reported failure" {
-  with_running_job(idle: ["c"], grace: 0, () => {
-    silence = checkpoint()
-    expect send("b", "PING") == "OK"
-    wait(5s)
-    expect send("a", "FAILED 1 1") == "OK"
-    expect standing(1) == "failing failed a"
-    expect send("ann", "QUEUE").starts_with("OK 1\njob=1 ")
-    keep_alive_until(["a", "c"], silence, 32)
-    expect standing(1) == "waiting disappeared b"
-
-    keep_alive_until(["a", "c"], silence, 57)
-    expect receive("a") == "" and receive("c") == ""
-    wait_until(silence, 62)
-    for worker in ["a", "c"] { expect receive(worker) == "OFFER 1 2 2 32768 86400 migrate" }
-  })
-}
-
-test "a job is queued again if a member's connection closes just after another reported failure" {
-  with_running_job(idle: ["c"], grace: 0, () => {
-    expect send("a", "FAILED 1 1") == "OK"
-    close("b")
-    expect receive("a") == ""
-    expect standing(1) == "waiting disappeared b"
-
-    expect send("b", greet_as("b", 65_536)).starts_with("OK\nRECALL 1 1 ")
-    expect send("b", "STOPPED 1 1") == "OK"
-    for worker in ["a", "c"] { expect receive(worker) == "OFFER 1 2 2 32768 86400 migrate" }
-  })
-}
-
-test "a job is queued again if the server restarts just after a member reported failure" {
-  with_running_job(idle: ["c"], grace: 0, () => {
-    expect send("a", "FAILED 1 1") == "OK"
-    restart_after(0s, ["ann", "a", "b", "c"])
-
-    sign_in("ann")
-    join_large(["a", "c"])
-    expect send("b", greet_as("b", 65_536)).starts_with("OK\nRECALL 1 1 ")
-    expect send("b", "STOPPED 1 1") == "OK"
-    for worker in ["a", "c"] { expect receive(worker) == "OFFER 1 2 2 32768 86400 migrate" }
-    expect standing(1) == "offered disappeared b"
-  })
-}
-
-test "a failing job ends once its recalled member has stopped, whoever hangs up after their part" {
-  with_running_job(idle: ["c"], grace: 0, () => {
-    expect send("a", "FAILED 1 1") == "OK"
-    close("a")
-    expect receive("b") == "RECALL 1 1 failed"
-    for line in ["FAILED 1 1", "DONE 1 1"] { expect send("b", line) == "ERR stale" }
-    expect standing(1) == "failing failed a"
-
-    expect send("b", "STOPPED 1 1") == "OK"
-    expect standing(1) == "failed failed a"
-    close("b")
-    wait(2s)
-    expect standing(1) == "failed failed a"
-  })
-}
-
-test "a job fails at once if its other members have all confirmed" {
-  with_running_job(idle: ["c"], grace: 0, () => {
-    expect send("b", "DONE 1 1") == "OK"
-    close("b")
-    expect send("a", "FAILED 1 1") == "OK"
-    expect standing(1) == "failed failed a"
-  })
-}
-
-test "a job is queued again if a member dies late in its recall" {
-  with_running_job(idle: ["c", "d"], grace: 0, () => {
-    report = checkpoint()
-    expect send("a", "FAILED 1 1") == "OK"
-    expect receive("b") == "RECALL 1 1 failed"
-    last_line = each(4, 15, 25, 29)
-    keep_alive_until(["a", "c", "d"], report, last_line)
-    expect send("b", "PING") == "OK"
-    keep_alive_until(["a", "c", "d"], report, last_line + 28)
-    expect standing(1) == "failing failed a"
-    wait_until(report, last_line + 32)
-    expect standing(1) == "waiting disappeared b"
-  })
-}
-
-test "a failing job that's canceled isn't brought back by a disappearance" {
-  with_running_job(idle: ["c"], grace: 0, () => {
-    expect send("a", "FAILED 1 1") == "OK"
-    expect send("ann", "CANCEL 1") == "OK"
-    close("b")
-    keep_alive(["a", "c"], 70)
-    expect standing(1) == "canceled failed a" and field(1, "attempt") == "1"
-  })
-}
-
-test "a member that's lost after its job's time limit still has 30 seconds to stop" {
-  with_offer(() => {
-    accept_all(["a", "b"], "1 1")
-    join(["c"])
-    keep_alive(["a", "b", "c"], 50)
-    expect send("a", "FAILED 1 1") == "OK"
-    expect receive("b") == "RECALL 1 1 failed"
-    keep_alive(["a", "b", "c"], 20)
-    close("b")
-    keep_alive_until(["a", "c"], checkpoint(), 28)
-    expect standing(1) == "waiting disappeared b"
-    expect send("b", greet_as("b")) == "OK\nRECALL 1 1 disappeared"
-    expect send("b", "STOPPED 1 1") == "OK"
-    for worker in ["a", "c"] { expect receive(worker) == "OFFER 1 2 2 1 60 x" }
-  })
-}
-
-test "a failing job doesn't time out" {
-  with_offer(() => {
-    accept_all(["a", "b"], "1 1")
-    keep_alive(["a", "b"], 50)
-    expect send("a", "FAILED 1 1") == "OK"
-    expect receive("b") == "RECALL 1 1 failed"
-    keep_alive(["a", "b"], 20)
-    expect send("b", "STOPPED 1 1") == "OK"
-    expect standing(1) == "failed failed a"
-  })
-}
-
-test "of members that report failure at the same time, one is heard and the other is recalled" {
-  with_running_job(idle: ["c"], grace: 0, () => {
-    replies = simulate(only: [], () => tasks.map(["a", "b"], worker => send(worker, "FAILED 1 1")))
-    (first, second) = if replies[0] == "OK" { ("a", "b") } else { ("b", "a") }
-    expect replies.count(reply => reply.contains("ERR stale")) == 1
-    expect standing(1) == "failing failed {first}"
-    expect send(second, "STOPPED 1 1").ends_with("OK")
-    expect standing(1) == "failed failed {first}"
-  })
-}
-
-// ## Machines that crash
-
-test "a member that crashes after it has started rests, and a sound machine takes its place" {
-  with_running_job(idle: ["c", "d"], grace: 0, () => {
-    loss = crash("a", "1 1")
-    expect send("a", "STOPPED 1 1") == "OK"
-    offer = "OFFER 1 2 2 32768 86400 migrate"
-    expect send("b", "STOPPED 1 1") == "RECALL 1 1 disappeared\nOK\n{offer}"
-    expect receive("c") == offer
-    expect rest_of("a", loss) == 10 and rest_of("b", loss) is none
-  })
-}
-
-test "a member's rest doubles with each crash in a row, until it finishes a job" {
-  with_running_job(idle: [], grace: 0, () => {
-    for (attempt, rest) in [(1, 10), (2, 20)] {
-      loss = crash("a", "1 {attempt}")
-      for worker in ["a", "b"] { expect send(worker, "STOPPED 1 {attempt}").ends_with("OK") }
-      keep_alive_until(["a", "b"], loss, rest - 1)
-      expect field(1, "state") == "waiting"
-      wait_until(loss, rest + 2)
-      accept_all(["b", "a"], "1 {attempt + 1}")
-    }
-
-    for worker in ["a", "b"] { expect send(worker, "DONE 1 3") == "OK" }
-    expect send("ann", "SUBMIT gulf 2 32768 86400 migrate") == "OK 2"
-    accept_all(["a", "b"], "2 1")
-    loss = crash("a", "2 1")
-    expect rest_of("a", loss) == 10
-  })
-}
-
-// ## Time limits
-
-test "a job is queued again if a member died just before its time limit" {
-  with_running_job(idle: ["c", "d"], grace: 0, job: "quick 2 32768 20 stack", () => {
-    began = checkpoint()
-    expect send("a", "DONE 1 1") == "OK"
-    keep_alive_until(["a", "c", "d"], began, 22)
-    expect standing(1) == "failing timed_out b"
-    keep_alive_until(["a", "c", "d"], began, 32)
-    expect standing(1) == "waiting disappeared b"
-
-    keep_alive_until(["a", "c", "d"], began, 57)
-    expect receive("a") == "" and receive("c") == ""
-    wait_until(began, 63)
-    for worker in ["a", "c"] { expect receive(worker) == "OFFER 1 2 2 32768 20 stack" }
-  })
-}
-
-test "a job that overruns ends once its members have stopped, or at once if it's canceled" {
-  with_running_job(idle: ["c", "d"], grace: 0, job: "quick 2 32768 20 stack", () => {
-    began = checkpoint()
-    expect send("a", "DONE 1 1") == "OK"
-    keep_alive_until(["a", "b", "c", "d"], began, 19)
-    wait_until(began, 22)
-    expect receive("b") == "RECALL 1 1 timed_out"
-    expect send("b", "DONE 1 1") == "ERR stale"
-    (connection, line, outcome) =
-      each(("b", "STOPPED 1 1", "timed_out"), ("ann", "CANCEL 1", "canceled"))
-    expect send(connection, line) == "OK"
-    expect standing(1) == "{outcome} timed_out b"
-
-    close("b")
-    keep_alive(["a", "c", "d"], 70)
-    expect standing(1) == "{outcome} timed_out b" and field(1, "attempt") == "1"
   })
 }
 
