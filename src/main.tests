@@ -3,10 +3,18 @@
 import tasks
 import server/scenarios { checkpoint, close, send_sigterm, write_bytes }
 import ./scenes/helpers {
-  field, greet_as, join, keep_alive, receive, restart_after, send, sign_in, with_server,
+  field, greet_as, join, keep_alive, moment, receive, restart_after, send, sign_in, wait_until,
+  with_server,
 }
 
 with scenarios
+
+// Whether the server has closed the connection, on which it mustn't have sent anything more.
+fn has_hung_up(connection: Str) -> Bool {
+  reply = write_bytes(connection, "", 100ms)
+  expect reply.bytes().is_empty()
+  reply.is_closed()
+}
 
 // ## Researchers
 
@@ -37,6 +45,29 @@ test "a task that isn't UTF-8 is refused, and the connection stays open" {
     reply = write_bytes("ann", concat(["SUBMIT a 1 1 1 migrate /data/", latin_1, "sgard\n"]), 1s)
     expect reply.bytes().utf8_lossy() == "ERR bad\n"
     expect send("ann", "SUBMIT a 1 1 1 migrate /data/åsgard") == "OK 1"
+  })
+}
+
+test "a name or a task that's too long is refused, and so is a task with a tab" {
+  with_server(() => {
+    sign_in("ann")
+    expect send("ann", "SUBMIT {"n".repeat(65)} 1 32768 3600 migrate") == "ERR bad"
+    expect send("ann", "SUBMIT {"n".repeat(64)} 1 32768 3600 migrate") == "OK 1"
+    longest = "é".repeat(512)
+    expect send("ann", "SUBMIT gulf 1 32768 3600 {longest}x") == "ERR bad"
+    expect send("ann", "SUBMIT gulf 1 32768 3600 {longest}") == "OK 2"
+    expect send("ann", "SUBMIT tab 1 32768 3600 migrate\tnorth") == "ERR bad"
+  })
+}
+
+test "a carriage return before a newline is no part of the line" {
+  with_server(() => {
+    expect send("ann", "RESEARCHER ann-0123456789abcdef\r") == "OK"
+    expect send("a", "{greet_as("a", 65_536)}\r") == "OK"
+    line = "SUBMIT north-sea 1 32768 3600 migrate"
+    expect send("ann", "{line}\r") == "OK 1"
+    expect write_bytes("a", "", 100ms).bytes() == "OFFER 1 1 1 32768 3600 migrate\n"
+    expect send("ann", line) == "OK 1"
   })
 }
 
@@ -81,6 +112,55 @@ test "only its owner can cancel a job, which then leaves the queue" {
     expect send("ann", "STATUS 1").starts_with("OK {north} state=canceled ended=")
     expect send("ann", "QUEUE") == "OK 1\n{south} state=waiting"
     expect send("ann", "QUEUE 2") == "OK 0"
+  })
+}
+
+test "QUEUE lists the open jobs after any id, even a canceled job's or one that isn't in use" {
+  with_server(() => {
+    sign_in("ann")
+    for id in 1..=4 {
+      expect send("ann", "SUBMIT line-{id} 1 32768 3600 migrate") == "OK {id}"
+    }
+
+    expect send("ann", "CANCEL 2") == "OK"
+
+    rest = "owner=ann machines=1 memory=32768 seconds=3600 attempt=0"
+    for after in [1, 2] {
+      expect send("ann", "QUEUE {after}").lines() == [
+        "OK 2",
+        "job=3 name=line-3 {rest} state=waiting",
+        "job=4 name=line-4 {rest} state=waiting",
+      ]
+    }
+
+    for after in [4, 99] { expect send("ann", "QUEUE {after}") == "OK 0" }
+    expect send("ann", "QUEUE 0") == "ERR bad"
+    ended = moment(field(2, "ended"))
+    expect send("ann", "STATUS 2") == "OK job=2 name=line-2 {rest} state=canceled ended={ended}"
+  })
+}
+
+test "a silent connection is closed after 30 seconds, or 10 minutes if it's a researcher's" {
+  with_server(() => {
+    opened = checkpoint()
+    expect not has_hung_up("stranger")
+    wait_until(opened, 29)
+    expect not has_hung_up("stranger")
+    wait_until(opened, 31)
+    expect has_hung_up("stranger")
+
+    sign_in("ann")
+    sign_in("bo", "bo")
+    silence = checkpoint()
+    expect send("ann", "SUBMIT north-sea 1 32768 3600 migrate") == "OK 1"
+    status = "OK job=1 name=north-sea owner=ann machines=1 memory=32768 seconds=3600 attempt=0"
+    wait_until(silence, 590)
+    expect send("bo", "STATUS 1") == "{status} state=waiting"
+    wait_until(silence, 599)
+    expect not has_hung_up("ann")
+    wait_until(silence, 601)
+    expect has_hung_up("ann")
+    expect send("bo", "STATUS 1") == "{status} state=waiting"
   })
 }
 

@@ -2,8 +2,9 @@
 import tasks
 import server/scenarios { checkpoint, close, set_disk_fault, wait }
 import ./helpers {
-  accept_all, field, greet_as, join, keep_alive, keep_alive_until, receive, restart_after,
-  resume_as, send, sign_in, Stop, wait_until, with_offer, with_running_job, with_server,
+  accept_all, field, greet_as, join, join_large, keep_alive, keep_alive_until, receive,
+  restart_after, resume_as, send, sign_in, Stop, wait_until, with_offer, with_running_job,
+  with_server,
 }
 
 with scenarios
@@ -60,6 +61,36 @@ test "a gang that's recalled after a long disk outage still has 30 seconds to st
     expect field(1, "state") == "waiting" and field(1, "attempt") == "1"
     wait_until(repair, 32)
     accept_all(["c", "d"], "1 2")
+  })
+}
+
+test "a grace only begins once the loss has been saved" {
+  with_running_job(idle: [], grace: 20, () => {
+    set_disk_fault(:full)
+    close("b")
+    keep_alive(["a"], 30)
+    set_disk_fault(:ok)
+    keep_alive(["a"], 10)
+    expect field(1, "state") == "running" and field(1, "attempt") == "1"
+    expect field(1, "absent") == "b"
+    expect send("b", resume_as("b")) == "OK\nSTART 1 1 1 a" and receive("a") == ""
+  })
+}
+
+test "a job times out if its confirmation can't be saved until its time limit has passed" {
+  with_server(() => {
+    sign_in("ann")
+    join_large(["a"])
+    expect send("ann", "SUBMIT quick 1 32768 10 stack") == "OK 1"
+    accept_all(["a"], "1 1")
+    set_disk_fault(:full)
+    expect send("a", "DONE 1 1") == "ERR down"
+    wait(15s)
+    set_disk_fault(:ok)
+    wait(2s)
+    expect receive("a") == "RECALL 1 1 timed_out"
+    expect send("a", "DONE 1 1") == "ERR stale"
+    expect send("a", "STOPPED 1 1") == "OK" and field(1, "state") == "timed_out"
   })
 }
 

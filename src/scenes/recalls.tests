@@ -1,8 +1,8 @@
 // Members that decline, ignore an offer or disappear, and the rests that follow.
 import server/scenarios { checkpoint, close, wait }
 import ./helpers {
-  accept_all, crash, field, greet_as, join, keep_alive, keep_alive_until, receive, rest_of, send,
-  wait_until, with_offer, with_running_job,
+  accept_all, crash, field, greet_as, join, join_large, keep_alive, keep_alive_until, listing_of,
+  receive, rest_of, send, sign_in, wait_until, with_offer, with_running_job, with_server,
 }
 
 with scenarios
@@ -107,6 +107,33 @@ test "a confirmation of an attempt that's recalled doesn't count for the next" {
     accept_all(["a", "b"], "1 2")
     expect send("b", "DONE 1 2") == "OK"
     expect field(1, "state") == "running" and field(1, "awaited") == "a"
+  })
+}
+
+test "canceling an offer recalls every member, and the next job waits until they've all stopped" {
+  with_server(() => {
+    sign_in("ann")
+    join_large(["a", "b"])
+    expect send("ann", "SUBMIT north-sea 2 32768 3600 migrate") == "OK 1"
+    for worker in ["a", "b"] { expect receive(worker) == "OFFER 1 1 2 32768 3600 migrate" }
+    expect send("a", "ACCEPT 1 1") == "OK"
+    for worker in ["a", "b"] { expect listing_of(worker).ends_with(" state=offered job=1") }
+
+    expect send("ann", "CANCEL 1") == "OK"
+    for worker in ["a", "b"] {
+      expect receive(worker) == "RECALL 1 1 canceled"
+      expect listing_of(worker).ends_with(" state=stopping job=1")
+    }
+
+    expect send("b", "ACCEPT 1 1") == "ERR stale"
+    expect field(1, "state") == "canceled"
+    expect send("ann", "STATUS 1").ends_with(" recalled=canceled")
+
+    expect send("ann", "SUBMIT gulf 2 32768 3600 migrate") == "OK 2"
+    expect send("a", "STOPPED 1 1") == "OK"
+    for worker in ["a", "b"] { expect receive(worker) == "" }
+    offer = "OFFER 2 1 2 32768 3600 migrate"
+    expect send("b", "STOPPED 1 1") == "OK\n{offer}" and receive("a") == offer
   })
 }
 

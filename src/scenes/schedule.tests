@@ -32,6 +32,26 @@ test "a short job fills the gap, and a long one waits for the big job" {
   })
 }
 
+test "a job that's too big for the cluster gets the reservation once enough machines have come" {
+  with_server(() => {
+    sign_in("ann")
+    join_large(["a", "b"])
+    expect send("ann", "SUBMIT big 3 32768 3600 invert") == "OK 1"
+    expect send("ann", "SUBMIT day 1 32768 86400 migrate") == "OK 2"
+    accept_all(["a"], "2 1")
+    expect field(1, "state") == "waiting" and field(1, "reserved") == ""
+
+    join_large(["c"])
+    expect moment(field(1, "reserved")) == moment(field(2, "deadline")) + 30s
+    expect send("ann", "SUBMIT week 1 32768 604800 stack") == "OK 3"
+    for worker in ["a", "b", "c"] { expect receive(worker) == "" }
+
+    offer = "OFFER 1 1 3 32768 3600 invert"
+    expect send("a", "DONE 2 1") == "OK\n{offer}"
+    for worker in ["b", "c"] { expect receive(worker) == offer }
+  })
+}
+
 test "a job that runs past the reserved start takes a spare machine before one that missed" {
   with_server(() => {
     sign_in("ann")
