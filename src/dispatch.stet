@@ -372,7 +372,7 @@ fn as_machine(worker: Worker, backlog: Backlog, now: Moment) -> Machine {
     :idle => now
     :offered(assignment) | :running(assignment, _, _) =>
       backlog.held_until.get(assignment.job) else panic("a worker's job has machines")
-    :stopping(stopping) => stopping.booked_until else stopping.stop_by
+    :stopping(stopping) => stopping.booking()
   }
 
   Machine {

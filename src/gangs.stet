@@ -764,7 +764,7 @@ fn void_acceptance(edit state: State, name: Name, now: Moment) {
     }
     :stopping(stopping) => {
       if not stopping.had_started and not stopping.was_ready { return }
-      stopping.booked_until else stopping.stop_by
+      stopping.booking()
     }
   }
 
@@ -834,11 +834,10 @@ fn disappear_while_stopping(edit state: State, name: Name, stopping: Stopping, n
 // A worker that has come back can do without it, since an agent stops its task before it signs in.
 fn delays_older_job(state: State, worker: Worker, now: Moment) -> Bool {
   :stopping(stopping) = worker.duty else return false
-  booked_until = stopping.booked_until else return false
   (id, reservation) = state.reservations.all().to_list().first() else return false
   stopping.has_disappeared
     and worker.link is :connected(_)
-    and now >= max(booked_until, reservation.start)
+    and now >= max(stopping.booking(), reservation.start)
     and id < stopping.assignment.job
     and state.jobs.read(id, job => worker.memory >= job.order.need.memory) == true
 }

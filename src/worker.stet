@@ -14,16 +14,29 @@ pub type Link =
 // One attempt at one job.
 pub data Assignment { job: JobId, attempt: Int }
 
-// A recall that the worker has yet to confirm. It's dropped if it hasn't by `stop_by`.
+// A recall that the worker has yet to confirm. It may be dropped if it hasn't by `stop_by`.
 pub data Stopping {
   assignment: Assignment,
   cause: Cause,
   had_started: Bool,
   stop_by: Moment,
-  booked_until: Moment? = none,   // The time that the schedule uses, if not `stop_by`.
-  has_disappeared: Bool = false,  // `stop_by` counts from the end of its grace, and isn't put off.
-  was_ready: Bool = false,        // It had accepted, but the attempt never started.
-  grace: Grace = 0,               // What it had when it started, if it did.
+
+  // Every recall sets this, so only data from an early build lacks it. Code reads it by `booking`.
+  booked_until: Moment? = none,
+
+  // Its disappearance has been allowed for in `stop_by`, which happens just once. This stays true
+  // when it signs in again.
+  has_disappeared: Bool = false,
+  was_ready: Bool = false,  // It had accepted, but the attempt never started.
+  grace: Grace = 0,         // What it had when it started, if it did.
+}
+
+// When the schedule counts on the worker to be free. The early builds went by `stop_by`.
+pub fn Stopping.booking(self) -> Moment { @booked_until else @stop_by }
+
+// The booking stays where it was, since a later one could push back a reserved start.
+fn Stopping.with_stop_by(self, stop_by: Moment) -> Stopping {
+  Stopping { ..self, stop_by, booked_until: @booking() }
 }
 
 // If it lost contact now, it could go on running for its grace.
@@ -160,17 +173,15 @@ pub fn Worker.recall_again(edit self, now: Moment) {
   grace_end = end_of_grace(stopping.grace, now)
   @disconnect(grace_end)
   @duty = :stopping(Stopping {
-    ..stopping,
+    ..stopping.with_stop_by(grace_end + stop_timeout),
     cause: if stopping.cause is :canceled { :canceled } else { :disappeared },
-    stop_by: grace_end + stop_timeout,
-    booked_until: stopping.booked_until else stopping.stop_by,
     has_disappeared: true,
   })
 }
 
 // The clock has been set forward by `step`, or back if that's negative. A grace and a time to stop
 // are in real seconds, so they move with it. But no more than the whole of one is ever left, since
-// the step may only put right a clock that was slow at a restart. The booking stays where it was.
+// the step may only put right a clock that was slow at a restart.
 pub fn Worker.follow_clock(edit self, step: Duration, now: Moment) {
   if @link is :absent(until) {
     @link = :absent(min(until + step, end_of_grace(@grace, now)))
@@ -183,11 +194,7 @@ pub fn Worker.follow_clock(edit self, step: Duration, now: Moment) {
     @link = :away(min(until + step, runs_until + away_timeout))
   }
 
-  @duty = :stopping(Stopping {
-    ..stopping,
-    stop_by: min(stopping.stop_by + step, runs_until + stop_timeout),
-    booked_until: stopping.booked_until else stopping.stop_by,
-  })
+  @duty = :stopping(stopping.with_stop_by(min(stopping.stop_by + step, runs_until + stop_timeout)))
 }
 
 // The worker is running nothing.
