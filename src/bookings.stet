@@ -177,7 +177,7 @@ pub spec fn State.is_being_stopped(self, id: JobId) -> Bool {
 }
 
 // It shows `recalled=disappeared`, and the worker in its `by` is away or resting.
-pub spec fn State.misses_member(self, id: JobId, now: Moment) -> Bool {
+pub spec fn State.is_recovering_from_loss(self, id: JobId, now: Moment) -> Bool {
   recall = @jobs.row(id)?.last_recall else return false
   recall.cause is :disappeared
     and recall.member is some(name)
@@ -185,6 +185,8 @@ pub spec fn State.misses_member(self, id: JobId, now: Moment) -> Bool {
     and (worker.link is :away(_) or worker.rests_until > now)
 }
 
+// Its last attempt has been recalled, and may not keep it waiting for long. A failing job counts,
+// since its members are stopping. While such a job has the reservation, the order is strict.
 pub spec fn State.is_recovering(self, id: JobId, now: Moment) -> Bool {
-  @is_being_stopped(id) or @misses_member(id, now)
+  @is_being_stopped(id) or @is_recovering_from_loss(id, now)
 }

@@ -88,7 +88,9 @@ pub fn make_offers(edit state: State, now: Moment) {
   prove if (old state).is_consistent() and reservation is some(reserved) {
     state.can_start_by(reserved.need, max(reserved.start, now), now)
   } by {
-    if reservation is some(kept) { ready_machines_are_free(machines, state, workers, kept, now) }
+    if reservation is some(kept) {
+      reserved_machines_are_free(machines, state, workers, kept, now)
+    }
   }
 
   // A worker that's still idle is one that the planner had left over.
@@ -111,7 +113,7 @@ pub fn make_offers(edit state: State, now: Moment) {
 
   prove every id: JobId {
     if (old state).is_consistent() and state.is_queued(id) {
-      state.misses_member(id, now) == (old state).misses_member(id, now)
+      state.is_recovering_from_loss(id, now) == (old state).is_recovering_from_loss(id, now)
     }
   }
 
@@ -150,7 +152,7 @@ pub fn make_offers(edit state: State, now: Moment) {
     spec holder = backlog.waiting[reserved.position]
     state.is_queued(holder)
       and state.reservations.row(holder)?.start == reserved.start
-      and state.is_recovering(holder, now) == backlog.requests[reserved.position].is_strict
+      and state.is_recovering(holder, now) == backlog.requests[reserved.position].is_recovering
   }
 
   prove every position, id in backlog.waiting {
@@ -267,7 +269,7 @@ fn owed_needs(state: State, backlog: Backlog, first: Int?) -> List<Need> {
   claim every position, id in backlog.waiting {
     if position == first or state.reservations.row(id) is not none {
       result.has(backlog.requests[position].need)
-        and (not backlog.requests[position].is_strict
+        and (not backlog.requests[position].is_recovering
           or every request in backlog.requests { result.has(request.need) })
     }
   }
@@ -276,7 +278,7 @@ fn owed_needs(state: State, backlog: Backlog, first: Int?) -> List<Need> {
   for position, id in backlog.waiting {
     if position != first and not state.reservations.has(id) { continue }
     holder = backlog.requests[position]
-    if holder.is_strict { return backlog.requests.map(request => request.need) }
+    if holder.is_recovering { return backlog.requests.map(request => request.need) }
     needs.push(holder.need)
   }
 
@@ -307,7 +309,7 @@ fn jobs_being_stopped(workers: [(Name, Worker)]) -> Set<JobId> {
 }
 
 // Whether this recall was for the disappearance of a worker that's still away or resting.
-fn awaits_lost_member(state: State, recall: Recall?, now: Moment) -> Bool {
+fn is_recovering_from_loss(state: State, recall: Recall?, now: Moment) -> Bool {
   some(Recall { cause: :disappeared, member: some(name) }) = recall else return false
   state.workers.read(name, worker => worker.link is :away(_) or now < worker.rests_until) == true
 }
@@ -357,9 +359,9 @@ fn read_backlog(state: State, being_stopped: Set<JobId>, now: Moment) -> Backlog
       backlog.held_until[id] = until
     } else {
       can_start = not being_stopped.has(id)
-      is_strict = not can_start or awaits_lost_member(state, recall, now)
+      is_recovering = not can_start or is_recovering_from_loss(state, recall, now)
       backlog.waiting.push(id)
-      backlog.requests.push(Request { need, can_start, is_strict })
+      backlog.requests.push(Request { need, can_start, is_recovering })
     }
   }
 

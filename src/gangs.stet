@@ -285,7 +285,7 @@ pub fn decline(edit state: State, name: Name, assignment: Assignment, now: Momen
   if state.workers.get(name)?.duty != :offered(assignment) { fail Refusal.stale }
   job = state.job(assignment.job)
   state.edit_worker(name, worker => {
-    if job.is_ready(name) { worker.withdraw_acceptance() }
+    if job.has_accepted(name) { worker.withdraw_acceptance() }
     worker.release()
   })
 
@@ -759,11 +759,11 @@ fn void_acceptance(edit state: State, name: Name, now: Moment) {
     :idle => return
     :offered(assignment) | :running(assignment, _, _) => {
       job = state.job(assignment.job)
-      if job.phase is :offered(_) and not job.is_ready(name) { return }
+      if not job.has_accepted(name) { return }
       job.held_until() else panic("a worker's job has machines")
     }
     :stopping(stopping) => {
-      if not stopping.had_started and not stopping.was_ready { return }
+      if not stopping.had_started and not stopping.had_only_accepted { return }
       stopping.booking()
     }
   }
@@ -950,10 +950,10 @@ fn recall_gang(edit state: State, id: JobId, recall: Recall, now: Moment) {
 
     // A member that confirmed long ago may have been forgotten since.
     if not state.workers.has(name) { continue }
-    is_ready = before.is_ready(name)
+    has_accepted = before.has_accepted(name)
     state.edit_worker(
       name,
-      worker => worker.recall(assignment, recall.cause, is_ready, now, held_until),
+      worker => worker.recall(assignment, recall.cause, has_accepted, now, held_until),
     )
   }
 }

@@ -477,12 +477,12 @@ fn World.check_promises(edit self) {
       and stopping.assignment.job == holder
   })
 
-  misses_member = @state.job(holder).last_recall is some(recall)
+  is_recovering_from_loss = @state.job(holder).last_recall is some(recall)
     and recall.cause is :disappeared
     and recall.member is some(name)
     and @state.workers.get(name) is some(lost)
     and (lost.link is :away(_) or @now < lost.rests_until)
-  if not is_being_stopped and not misses_member { @promises.clear() }
+  if not is_being_stopped and not is_recovering_from_loss { @promises.clear() }
   @promises[holder] = current.start
 }
 
@@ -842,7 +842,7 @@ table Response         | acceptances: Int | verdict: Verdict {
   withdrawn            | 1                | :missed
   ignored              | 0                | :missed
   crashed              | 0                | :missed
-  crashed_ready        | 1                | :missed
+  crashed_accepted     | 1                | :missed
   crashed_running      | 2                | :missed
   crashed_twice        | 2                | :missed
   restarted            | 2                | :missed
@@ -881,7 +881,7 @@ fn World.respond(edit self, response: Response, assignment: Assignment) {
       :connected(session) = @state.worker(name).link else panic("it's away")
       @departures.push(Departure { name, session })
     }
-    :ignored | :crashed | :crashed_ready | :crashed_running => {}
+    :ignored | :crashed | :crashed_accepted | :crashed_running => {}
   }
 
   if response is :crashed_stopped { @obey("a") }

@@ -94,9 +94,9 @@ pub fn Job.gang(self) -> read Gang? {
   }
 }
 
-// Whether this member has accepted, and is waiting for the start.
-pub fn Job.is_ready(self, member: Name) -> Bool {
-  @phase is :offered(gang) and not gang.awaited.has(member)
+// Whether this member has accepted the attempt that's on offer or running.
+pub fn Job.has_accepted(self, member: Name) -> Bool {
+  @phase is :running(_) or (@phase is :offered(gang) and not gang.awaited.has(member))
 }
 
 // The latest that this attempt can keep its machines.

@@ -2,9 +2,9 @@
 // first that can't start gets a reservation, and younger ones may then only fill the gap before it,
 // or use machines that it can spare. This is known as EASY backfilling.
 //
-// A job whose members are still stopping, or that's waiting for one that it lost, may only have the
-// reservation for a moment, and the next job would then want its machines back. So behind such a
-// job, none may pass another.
+// A job is *recovering* while its members are still stopping, or it's waiting for one that it lost.
+// It may only have the reservation for a moment, and the next job would then want its machines
+// back. So behind such a job the order is *strict*: none may pass another.
 must only panic explicitly
 
 import ./order { Mebibytes, Need }
@@ -22,9 +22,8 @@ pub data Machine {
 pub data Grant { position: Int, until: Moment }
 pub data Reservation { position: Int, need: Need, start: Moment }
 
-// A job that can't start yet may still have the reservation. While one that `is_strict` has it, the
-// younger jobs are taken strictly in order.
-pub data Request { need: Need, can_start: Bool, is_strict: Bool }
+// A job that can't start yet may still have the reservation.
+pub data Request { need: Need, can_start: Bool, is_recovering: Bool }
 
 // Gives grants to `machines`, preferring those that come first. `queue` has the oldest job first.
 pub fn plan(edit machines: List<Machine>, queue: [Request], now: Moment) -> Reservation? {
@@ -96,11 +95,11 @@ pub fn plan(edit machines: List<Machine>, queue: [Request], now: Moment) -> Rese
     }
   }
 
-  // If that older job is strict, nothing at all is placed.
+  // If that older job is recovering, nothing at all is placed.
   claim every position, request in queue {
     if result is some(reserved)
         and reserved.position < position
-        and queue[reserved.position].is_strict
+        and queue[reserved.position].is_recovering
         and large_enough(machines, request.need) >= request.need.machines
         and every earlier in 0..=position { granted(machines, earlier) == 0 } {
       every machine in machines { machine.grant is none }
@@ -147,7 +146,7 @@ pub fn plan(edit machines: List<Machine>, queue: [Request], now: Moment) -> Rese
     prove every turn in 0..=position { at_turn(machines, turn) == at_turn(before, turn) }
     if is_placed { continue }
     if reservation is some(reserved) {
-      if queue[reserved.position].is_strict and could_ever_run(machines, need) { break }
+      if queue[reserved.position].is_recovering and could_ever_run(machines, need) { break }
     } else if earliest_start(machines, need) is some(start) {
       reservation = Reservation { position, need, start }
     }
@@ -199,8 +198,9 @@ fn place(
   available = machines.count(machine => machine.can_take(need))
   if available < need.machines { return false }
 
-  harmless =
-    machines.count(machine => machine.can_take(need) and not machine.is_lost(grant, reservation))
+  harmless = machines.count(
+    machine => machine.can_take(need) and not machine.needs_stand_in(grant, reservation)
+  )
   var spare_left = if reservation is some(reserved) { spare(machines, reserved) } else { 0 }
   if harmless + spare_left < need.machines { return false }
 
@@ -217,7 +217,7 @@ fn place(
     invariant 0 <= wanted <= before[i..].count(machine => machine.can_take(need))
     invariant spare_left >= 0
     invariant wanted - spare_left <= before[i..].count(
-      machine => machine.can_take(need) and not machine.is_lost(grant, reservation)
+      machine => machine.can_take(need) and not machine.needs_stand_in(grant, reservation)
     )
     invariant granted(machines, grant.position) + wanted
       == granted(before, grant.position) + need.machines
@@ -227,7 +227,7 @@ fn place(
     }
 
     if wanted == 0 or not machines[i].can_take(need) { continue }
-    if machines[i].is_lost(grant, reservation) {
+    if machines[i].needs_stand_in(grant, reservation) {
       if spare_left == 0 { continue }
       spare_left -= 1
     }
@@ -317,8 +317,8 @@ fn Machine.serves(self, reserved: Reservation) -> Bool {
   @memory >= reserved.need.memory and @booked_until() <= reserved.start
 }
 
-// Whether the reservation would lose this machine to the grant.
-fn Machine.is_lost(self, grant: Grant, reservation: Reservation?) -> Bool {
+// Whether the grant would keep this machine from the reservation, so that another has to stand in.
+fn Machine.needs_stand_in(self, grant: Grant, reservation: Reservation?) -> Bool {
   reservation is some(reserved) and @serves(reserved) and grant.until > reserved.start
 }
 
@@ -374,8 +374,9 @@ spec fn fits(machines: [Machine], need: Need, until: Moment, reservation: Reserv
   if machines.count(machine => is_open_to(machine, need)) < need.machines { return false }
   reserved = reservation else return true
   unwanted =
-    machines.count(machine => is_open_to(machine, need) and not is_ready(machine, reserved))
-  reliable = machines.count(machine => is_ready(machine, reserved) and not machine.is_doubtful)
+    machines.count(machine => is_open_to(machine, need) and not is_free_in_time(machine, reserved))
+  reliable =
+    machines.count(machine => is_free_in_time(machine, reserved) and not machine.is_doubtful)
   until <= reserved.start or unwanted + max(reliable - reserved.need.machines, 0) >= need.machines
 }
 
@@ -387,7 +388,8 @@ pub spec fn is_open_to(machine: Machine, need: Need) -> Bool {
   machine.is_idle and machine.grant is none and machine.memory >= need.memory
 }
 
-pub spec fn is_ready(machine: Machine, reserved: Reservation) -> Bool {
+// With its grant, if it has one, the machine can still be used at the reserved start.
+pub spec fn is_free_in_time(machine: Machine, reserved: Reservation) -> Bool {
   free_at = if machine.grant is some(grant) { grant.until } else { machine.free_at }
   machine.memory >= reserved.need.memory and free_at <= reserved.start
 }
@@ -402,7 +404,7 @@ pub spec fn large_enough(machines: [Machine], need: Need) -> Int {
   machines.count(machine => machine.memory >= need.memory)
 }
 
-// The job with the reservation is strict, and one between that and this is left waiting.
+// The job with the reservation is recovering, and one between that and this is left waiting.
 pub spec fn is_held_up(
   machines: [Machine],
   queue: [Request],
@@ -410,17 +412,17 @@ pub spec fn is_held_up(
   reservation: Reservation?,
 ) -> Bool {
   reserved = reservation else return false
-  queue.get(reserved.position)?.is_strict == true and any earlier, request in queue {
+  queue.get(reserved.position)?.is_recovering == true and any earlier, request in queue {
     reserved.position < earlier < position and not is_settled(machines, earlier, request)
   }
 }
 
 spec fn is_kept(machines: [Machine], reserved: Reservation) -> Bool {
-  machines.count(machine => is_ready(machine, reserved)) >= reserved.need.machines
+  machines.count(machine => is_free_in_time(machine, reserved)) >= reserved.need.machines
 }
 
 spec fn is_earliest(machines: [Machine], reserved: Reservation) -> Bool {
-  ready_sooner = machines.count(machine => {
+  free_sooner = machines.count(machine => {
     free_at = if machine.grant is some(grant) and grant.position < reserved.position {
       grant.until
     } else {
@@ -430,5 +432,5 @@ spec fn is_earliest(machines: [Machine], reserved: Reservation) -> Bool {
     machine.memory >= reserved.need.memory and free_at < reserved.start
   })
 
-  ready_sooner < reserved.need.machines
+  free_sooner < reserved.need.machines
 }

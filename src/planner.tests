@@ -9,7 +9,7 @@ fn busy(time: Duration, memory: Mebibytes = 8) -> Machine {
 }
 
 fn job(machines: order.MachineCount, time_limit: order.Seconds, memory: Mebibytes = 8) -> Request {
-  Request { need: Need { machines, memory, time_limit }, can_start: true, is_strict: false }
+  Request { need: Need { machines, memory, time_limit }, can_start: true, is_recovering: false }
 }
 
 // Shows each machine's job, and then which job has the reservation and how far off it is.
@@ -46,13 +46,13 @@ test "a job that can never run doesn't hold up the rest" {
 }
 
 test "a job that can't start yet keeps its machines" {
-  held = Request { ..job(2, 9), can_start: false, is_strict: true }
+  held = Request { ..job(2, 9), can_start: false, is_recovering: true }
   expect planned([idle(), idle(), idle()], [held, job(1, 9), job(1, 9)]) == "1--, 0 in 0"
 }
 
 test "behind a job that can't start yet, the first that's left waiting holds up the rest" {
   machines: List<Machine> = [busy(30s), idle(), idle(), idle()]
-  held = Request { ..job(1, 9), can_start: false, is_strict: true }
+  held = Request { ..job(1, 9), can_start: false, is_recovering: true }
   expect planned(machines, [held, job(1, 9), job(4, 9), job(1, 9)]) == "-1--, 0 in 0"
   expect planned(machines, [held, held, job(1, 9)]) == "----, 0 in 0"
   expect planned(machines, [held, job(5, 9), job(1, 9, 64), job(1, 9)]) == "-3--, 0 in 0"
@@ -62,11 +62,14 @@ test "behind a job that can't start yet, the first that's left waiting holds up 
 test "a job that's waiting for a lost member keeps the order strict, until it can be placed" {
   machines: List<Machine> = [busy(10s, 64), idle(64), idle()]
   younger: List<Request> = [job(3, 9), job(1, 999)]
-  expect planned(machines, [Request { ..job(2, 9, 64), is_strict: true }] + younger)
+  expect planned(machines, [Request { ..job(2, 9, 64), is_recovering: true }] + younger)
     == "---, 0 in 10"
   expect planned(machines, [job(2, 9, 64)] + younger) == "--2, 0 in 10"
-  expect planned(machines, [Request { ..job(1, 99, 64), is_strict: true }, job(3, 9), job(1, 9)])
-    == "-02, 1 in 139"
+  expect planned(machines, [
+    Request { ..job(1, 99, 64), is_recovering: true },
+    job(3, 9),
+    job(1, 9),
+  ]) == "-02, 1 in 139"
 }
 
 test "a doubtful machine can't stand in for a sound one" {
@@ -85,7 +88,7 @@ data SmallJob {
   memory: Small,
   minutes: Small,
   is_stopping: Bool,
-  misses_member: Bool,
+  is_recovering_from_loss: Bool,
 }
 
 // The first second at which enough machines are free, or none if that never comes.
@@ -132,7 +135,7 @@ test "a job that isn't held up is placed exactly when some choice doesn't delay 
   queue = jobs.map(small => Request {
     ..job(small.machines, 60 * small.minutes, small.memory),
     can_start: not small.is_stopping,
-    is_strict: small.is_stopping or small.misses_member,
+    is_recovering: small.is_stopping or small.is_recovering_from_loss,
   })
 
   reservation = plan(edit machines, queue, now)
@@ -153,7 +156,7 @@ test "a job that isn't held up is placed exactly when some choice doesn't delay 
     if is_strict { is_blocked = true }
     if oldest is none {
       oldest = request.need
-      is_strict = request.is_strict
+      is_strict = request.is_recovering
       expect reservation == Reservation { position, need: request.need, start: now + 1s * second }
     }
   }

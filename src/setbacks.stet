@@ -19,9 +19,9 @@ pub fn sets_back_any(before: [Machine], after: [Machine], needs: [Need]) -> Bool
   largest_first = needs.sorted_by(need => -need.memory)
   for at, need in largest_first {
     invariant every later in largest_first[at..] {
-      had.stands_for(before, later)
-        and left.stands_for(after, later)
-        and reliable.stands_for(sound, later)
+      had.accounts_for(before, later)
+        and left.accounts_for(after, later)
+        and reliable.accounts_for(sound, later)
     }
 
     invariant every earlier in largest_first[..at] { starts_as_early(before, after, earlier) }
@@ -29,7 +29,9 @@ pub fn sets_back_any(before: [Machine], after: [Machine], needs: [Need]) -> Bool
     had.admit(need.memory)
     left.admit(need.memory)
     reliable.admit(need.memory)
-    prove had.lists(before, need) and left.lists(after, need) and reliable.lists(sound, need)
+    prove had.has_admitted_just(before, need)
+      and left.has_admitted_just(after, need)
+      and reliable.has_admitted_just(sound, need)
     start = had.earliest_start(need.machines) else continue
     has_lost_one = left.count_by(start) < had.count_by(start)
     if has_lost_one and reliable.count_by(start) < need.machines { return true }
@@ -40,6 +42,7 @@ pub fn sets_back_any(before: [Machine], after: [Machine], needs: [Need]) -> Bool
   false
 }
 
+// When some machines are due to be free. Each is admitted once the jobs are small enough for it.
 type Timetable {
   times: List<Moment>,     // When each machine that has been admitted is due to be free.
   smaller: List<Machine>,  // The others.
@@ -52,7 +55,7 @@ type Timetable {
   }
 
 fn Timetable.new(machines: [Machine]) -> Timetable {
-  claim every need: Need { result.stands_for(machines, need) }
+  claim every need: Need { result.accounts_for(machines, need) }
 
   Timetable { times: [], smaller: machines.sorted_by(machine => machine.memory) }
 }
@@ -63,7 +66,7 @@ fn Timetable.admit(edit self, memory: Mebibytes) {
     every time: Moment { need.memory < memory or free_by(@smaller, need, time) == 0 }
   }
 
-  claim @counts_like(old self, memory)
+  claim @has_same_totals(old self, memory)
 
   while @smaller.last() is some(largest) and largest.memory >= memory {
     @times.insert(@count_by(largest.free_at), largest.free_at)
@@ -100,17 +103,20 @@ spec fn Timetable.total_by(self, need: Need, time: Moment) -> Int {
   @times.count(free_at => free_at <= time) + free_by(@smaller, need, time)
 }
 
-spec fn Timetable.stands_for(self, machines: [Machine], need: Need) -> Bool {
+// For this need, no machine has been mislaid: each is either admitted or still to come.
+spec fn Timetable.accounts_for(self, machines: [Machine], need: Need) -> Bool {
   every time: Moment { @total_by(need, time) == free_by(machines, need, time) }
 }
 
-spec fn Timetable.lists(self, machines: [Machine], need: Need) -> Bool {
+// The machines that have been admitted are just those that are large enough for this need.
+spec fn Timetable.has_admitted_just(self, machines: [Machine], need: Need) -> Bool {
   every time: Moment {
     @times.count(free_at => free_at <= time) == free_by(machines, need, time)
   }
 }
 
-spec fn Timetable.counts_like(self, other: Timetable, memory: Mebibytes) -> Bool {
+// The two agree about every need that asks for no more than that much memory.
+spec fn Timetable.has_same_totals(self, other: Timetable, memory: Mebibytes) -> Bool {
   every need: Need {
     every time: Moment {
       need.memory > memory or @total_by(need, time) == other.total_by(need, time)

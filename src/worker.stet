@@ -27,9 +27,11 @@ pub data Stopping {
   // Its disappearance has been allowed for in `stop_by`, which happens just once. This stays true
   // when it signs in again.
   has_disappeared: Bool = false,
-  was_ready: Bool = false,  // It had accepted, but the attempt never started.
-  grace: Grace = 0,         // What it had when it started, if it did.
+  had_only_accepted: Bool = false,  // It had accepted, but the attempt never started.
+  grace: Grace = 0,                 // What it had when it started, if it did.
 }
+
+pub Stopping is store.Row { had_only_accepted as "was_ready" }
 
 // When the schedule counts on the worker to be free. The early builds went by `stop_by`.
 pub fn Stopping.booking(self) -> Moment { @booked_until else @stop_by }
@@ -142,7 +144,7 @@ pub fn Worker.recall(
   edit self,
   assignment: Assignment,
   cause: Cause,
-  is_ready: Bool,
+  has_accepted: Bool,
   now: Moment,
   held_until: Moment,
 ) {
@@ -162,7 +164,7 @@ pub fn Worker.recall(
     stop_by: runs_until + stop_timeout,
     booked_until: min(now + stop_timeout, held_until),
     has_disappeared: @link is :away(_),
-    was_ready: is_ready,
+    had_only_accepted: has_accepted and @duty is :offered(_),
     grace: if @duty is :running(_, _, _) { @grace } else { 0 },
   })
 }

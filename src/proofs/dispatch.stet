@@ -21,7 +21,8 @@ spec fn Backlog.asks_for(self, state: State, being_stopped: Set<JobId>, now: Mom
     state.jobs.row(id) is some(job)
       and @requests[position].need == job.order.need
       and @requests[position].can_start == not being_stopped.has(id)
-      and @requests[position].is_strict == (being_stopped.has(id) or state.misses_member(id, now))
+      and @requests[position].is_recovering
+        == (being_stopped.has(id) or state.is_recovering_from_loss(id, now))
   }
 }
 
@@ -219,7 +220,7 @@ proof fn planner_counts_idle(
 }
 
 // If the planner can count enough machines for the reserved start, the workers are free by then.
-proof fn ready_machines_are_free(
+proof fn reserved_machines_are_free(
   machines: [Machine],
   state: State,
   workers: [(Name, Worker)],
@@ -227,7 +228,8 @@ proof fn ready_machines_are_free(
   now: Moment,
 ) {
   require workers.size == machines.size, workers.all_distinct(row => row.0)
-  require machines.count(machine => planner.is_ready(machine, reserved)) >= reserved.need.machines
+  require machines.count(machine => planner.is_free_in_time(machine, reserved))
+    >= reserved.need.machines
   require every i, machine in machines {
     state.workers.row(workers[i].0) is some(worker)
       and worker.memory == machine.memory
@@ -236,7 +238,7 @@ proof fn ready_machines_are_free(
 
   claim state.can_start_by(reserved.need, max(reserved.start, now), now)
 
-  names = names_where(workers, machines, machine => planner.is_ready(machine, reserved))
+  names = names_where(workers, machines, machine => planner.is_free_in_time(machine, reserved))
   prove state.are_free_by(names, reserved.need, max(reserved.start, now), now)
 }
 

@@ -21,7 +21,7 @@ spec fn recalled(
     stop_by: may_run_until(before, name, false, now) + stop_timeout,
     booked_until: min(now + stop_timeout, held_until),
     has_disappeared: worker.link is not :connected(_),
-    was_ready: job.is_ready(name),
+    had_only_accepted: job.has_accepted(name) and worker.duty is :offered(_),
     grace: if worker.duty is :running(_, _, _) { worker.grace } else { 0 },
   }))
 }
