@@ -3,15 +3,17 @@
 part proofs/gangs
 
 import ./dispatch
-import ./job { Job, Recall }
+import ./job { Recall }
+import ./losses { departs, Departure, has_lost, is_booked_to_stop, loses_member, only_recalls }
 import ./order { JobId, Mebibytes, Name, Need, Seconds }
 import ./refusal { Refusal }
-import ./state { runs_with_grace, State }
-import ./timing { away_timeout, Grace, stop_timeout }
+import ./state { State }
+import ./terms {
+  has_run_out_of_grace, is_awaited_through_grace, is_queued_if_lost, is_recalled_from,
+  is_still_awaited, is_told_to_stop, keeps_the_rules, may_run_until,
+}
+import ./timing { Grace }
 import ./worker { Assignment, Link, Stopping, Worker }
-
-// A worker's connection that has ended.
-pub data Departure { name: Name, session: Text }
 
 // A time by which each of some workers surely hadn't disappeared, or said anything that's unread.
 pub type Contacts = Map<Text, Moment>
@@ -31,7 +33,7 @@ pub fn cancel(edit state: State, researcher: Str, id: JobId, now: Moment) {
   }
 
   if state.job(id).owner != researcher { fail Refusal.not_yours }
-  recall_gang(edit state, id, Recall { cause: :canceled }, now)
+  losses.recall_gang(edit state, id, Recall { cause: :canceled }, now)
 }
 
 pub fn change_limit(
@@ -164,8 +166,8 @@ pub fn join(
   }
 
   // No pass may have noticed yet that its last connection ended.
-  void_acceptance(edit state, name, now)
-  disappear(edit state, name, now)
+  losses.void_acceptance(edit state, name, now)
+  losses.disappear(edit state, name, now)
   prove if (old state).is_consistent() { has_lost(other => other == name, old state, state, now) }
   prove if (old state).is_consistent() { is_booked_to_stop(name, old state, state, now) }
   prove if (old state).is_consistent()
@@ -289,9 +291,9 @@ pub fn decline(edit state: State, name: Name, assignment: Assignment, now: Momen
     worker.release()
   })
 
-  note_misses(edit state, job, [name], now)
+  losses.note_misses(edit state, job, [name], now)
   prove if (old state).is_consistent() { state.keeps_bookings(old state, now) }
-  recall_gang(edit state, assignment.job, Recall { cause: :declined, member: name }, now)
+  losses.recall_gang(edit state, assignment.job, Recall { cause: :declined, member: name }, now)
 
   // Taking this by itself keeps the proof quick.
   prove if (old state).is_consistent() { state.is_consistent() }
@@ -361,9 +363,10 @@ pub fn report_failure(edit state: State, name: Name, assignment: Assignment, now
 
   some(:running(current, _, _)) = state.workers.get(name)?.duty else fail Refusal.stale
   if current != assignment or state.is_absent(name) { fail Refusal.stale }
-  recall = unless_absent(state, state.job(assignment.job), Recall { cause: :failed, member: name })
+  recall =
+    losses.unless_absent(state, state.job(assignment.job), Recall { cause: :failed, member: name })
   state.edit_worker(name, worker => worker.release())
-  recall_gang(edit state, assignment.job, recall, now)
+  losses.recall_gang(edit state, assignment.job, recall, now)
 }
 
 pub fn report_stopped(edit state: State, name: Name, assignment: Assignment, now: Moment) {
@@ -542,9 +545,9 @@ pub fn advance(edit state: State, departures: [Departure], contacts: Contacts, n
     }
   }
 
-  note_absences(edit state, departures, now)
-  note_departures(edit state, departures, now)
-  end_graces(edit state, now)
+  losses.note_absences(edit state, departures, now)
+  losses.note_departures(edit state, departures, now)
+  losses.end_graces(edit state, now)
   expire_all(edit state, now)
   give_up_on_workers(edit state, contacts, now)
 
@@ -581,91 +584,6 @@ pub fn advance(edit state: State, departures: [Departure], contacts: Contacts, n
       state.jobs.row(id) == (old state).jobs.row(id)
         or any name in names { departs(old state, name, departures) }
     }
-  }
-}
-
-// This leaves `note_departures` just those that have disappeared.
-fn note_absences(edit state: State, departures: [Departure], now: Moment) {
-  claim only_absences(departures, old state, state, now)
-
-  for at, departure in departures {
-    invariant only_absences(departures[..at], old state, state, now)
-
-    if is_current(state, departure) and state.worker(departure.name).can_be_absent() {
-      state.edit_worker(departure.name, worker => worker.note_absence(now))
-    }
-  }
-}
-
-fn note_departures(edit state: State, departures: [Departure], now: Moment) {
-  proved require every name: Name {
-    if state.workers.row(name) is some(worker) and runs_with_grace(worker) {
-      not departs(state, name, departures)
-    }
-  }
-
-  claim if (old state).is_consistent() { succeeds }
-  claim if (old state).is_consistent() { state.keeps_bookings(old state, now) }
-  claim if (old state).is_consistent() {
-    state.is_consistent() and has_noted(departures, old state, state, now)
-  }
-
-  // This comes first, since one member's recall would shorten the booking, and so the rest, of
-  // another that was lost with it.
-  for departure in departures {
-    invariant if (old state).is_consistent() { state.keeps_bookings(old state, now) }
-    invariant only_rests_change(old state, state)
-
-    if is_current(state, departure) { void_acceptance(edit state, departure.name, now) }
-  }
-
-  for at, departure in departures {
-    invariant if (old state).is_consistent() { state.is_consistent() }
-    invariant if (old state).is_consistent() { state.keeps_bookings(old state, now) }
-    invariant if (old state).is_consistent() { has_noted(departures[..at], old state, state, now) }
-
-    if is_current(state, departure) { disappear(edit state, departure.name, now) }
-  }
-}
-
-// The worker may have come back on a new connection since.
-fn is_current(state: State, departure: Departure) -> Bool {
-  state.workers.get(departure.name) is some(worker) and worker.has_session(departure.session)
-}
-
-fn end_graces(edit state: State, now: Moment) {
-  claim if (old state).is_consistent() { succeeds }
-  claim if (old state).is_consistent() { state.keeps_bookings(old state, now) }
-  claim if (old state).is_consistent() { state.is_consistent() }
-  claim if (old state).is_consistent() { only_recalls(old state, state, now) }
-  claim if (old state).is_consistent() {
-    every id: JobId {
-      is_queued_if_lost(id, name => has_run_out_of_grace(old state, name, now), old state, state)
-    }
-  }
-
-  workers = state.workers.all().to_list()
-  for at, (name, worker) in workers {
-    invariant if (old state).is_consistent() { state.is_consistent() }
-    invariant if (old state).is_consistent() { state.keeps_bookings(old state, now) }
-    invariant if (old state).is_consistent() { only_recalls(old state, state, now) }
-    invariant if (old state).is_consistent() {
-      every id: JobId {
-        is_queued_if_lost(
-          id,
-          other => has_run_out_of_grace(old state, other, now)
-            and any row in workers[..at] { row.0 == other },
-          old state,
-          state,
-        )
-      }
-    }
-
-    if not (worker.link is :absent(until) and now >= until) { continue }
-
-    // It may just have been recalled along with another member.
-    assignment = state.worker(name).assignment() else continue
-    recall_gang(edit state, assignment.job, Recall { cause: :disappeared, member: name }, now)
   }
 }
 
@@ -748,88 +666,6 @@ fn is_surely_late(worker: Worker, in_contact_until: Moment?, now: Moment) -> Boo
       or (in_contact_until is some(until) and until >= stopping.stop_by))
 }
 
-// A member that disappears between its acceptance and its last word has missed the offer after all.
-fn void_acceptance(edit state: State, name: Name, now: Moment) {
-  claim if (old state).is_consistent() { succeeds and state.keeps_bookings(old state, now) }
-  claim only_rests_change(old state, state)
-
-  worker = state.worker(name)
-  if worker.last_rest > 0s { return }  // It hasn't accepted since its last miss.
-  booked_until = match worker.duty {
-    :idle => return
-    :offered(assignment) | :running(assignment, _, _) => {
-      job = state.job(assignment.job)
-      if not job.has_accepted(name) { return }
-      job.held_until() else panic("a worker's job has machines")
-    }
-    :stopping(stopping) => {
-      if not stopping.had_started and not stopping.had_only_accepted { return }
-      stopping.booking()
-    }
-  }
-
-  state.edit_worker(name, member => {
-    member.withdraw_acceptance()
-    member.note_miss(now, booked_until)
-  })
-}
-
-fn disappear(edit state: State, name: Name, now: Moment) {
-  claim if (old state).is_consistent() { succeeds }
-  claim if (old state).is_consistent() { state.keeps_bookings(old state, now) }
-  claim if (old state).is_consistent() { has_lost(other => other == name, old state, state, now) }
-  claim if (old state).is_consistent() { is_booked_to_stop(name, old state, state, now) }
-  claim if (old state).is_consistent() { state.is_consistent() }
-
-  if state.worker(name).duty is :stopping(stopping) {
-    return disappear_while_stopping(edit state, name, stopping, now)
-  }
-
-  assignment = state.worker(name).assignment()
-    else return state.edit_worker(name, worker => worker.disconnect(now))
-
-  // An agent that crashes at each offer and comes straight back mustn't get the next one at once.
-  job = state.job(assignment.job)
-  if job.phase is :offered(gang) and gang.awaited.has(name) {
-    note_misses(edit state, job, [name], now)
-  }
-
-  prove if (old state).is_consistent() { state.keeps_bookings(old state, now) }
-  disappear_from_attempt(edit state, name, assignment, now)
-}
-
-// A member that had started is recalled with the rest, since it may still be running.
-fn disappear_from_attempt(edit state: State, name: Name, assignment: Assignment, now: Moment) {
-  proved require state.workers.row(name)?.assignment() == assignment
-  claim if (old state).is_consistent() { succeeds }
-  claim if (old state).is_consistent() { state.keeps_bookings(old state, now) }
-  claim if (old state).is_consistent() { has_lost(other => other == name, old state, state, now) }
-  claim if (old state).is_consistent() { is_booked_to_stop(name, old state, state, now) }
-  claim if (old state).is_consistent() { state.is_consistent() }
-
-  state.edit_worker(name, worker => worker.disconnect(now))
-  recall_gang(edit state, assignment.job, Recall { cause: :disappeared, member: name }, now)
-}
-
-// It may never have heard its recall, so a job that will run again has to wait for it afresh. Its
-// death may also be why the job failed or ran out of time.
-fn disappear_while_stopping(edit state: State, name: Name, stopping: Stopping, now: Moment) {
-  proved require state.workers.row(name)?.duty == :stopping(stopping)
-  claim succeeds
-  claim if (old state).is_consistent() { state.keeps_bookings(old state, now) }
-  claim if (old state).is_consistent() { has_lost(other => other == name, old state, state, now) }
-  claim if (old state).is_consistent() { state.is_consistent() }
-
-  state.edit_worker(name, worker => worker.disconnect(now))
-  if not stopping.had_started or stopping.has_disappeared { return }
-  id = stopping.assignment.job
-  is_open = state.jobs.get(id)?.phase is some(:failing(_) | :waiting)
-  if is_open or stopping.grace > 0 { state.edit_worker(name, worker => worker.recall_again(now)) }
-  if is_open {
-    recall_gang(edit state, id, Recall { cause: :disappeared, member: name }, now)
-  }
-}
-
 // Whether the extra time that a worker has to stop is keeping an older job from its reserved start.
 // A worker that has come back can do without it, since an agent stops its task before it signs in.
 fn delays_older_job(state: State, worker: Worker, now: Moment) -> Bool {
@@ -878,142 +714,19 @@ fn expire(edit state: State, id: JobId, now: Moment) {
   job = state.job(id)
   recall = match job.phase {
     :offered(gang) => {
-      note_misses(edit state, job, gang.awaited, now)
+      losses.note_misses(edit state, job, gang.awaited, now)
       Recall { cause: :unanswered, member: gang.awaited[0] }
     }
     :running(gang) =>
-      unless_absent(state, job, Recall { cause: :timed_out, member: gang.awaited[0] })
+      losses.unless_absent(state, job, Recall { cause: :timed_out, member: gang.awaited[0] })
     :waiting | :failing(_) | :ended(_, _) => panic("only a job with a gang has a deadline")
   }
 
   prove if (old state).is_consistent() { state.keeps_bookings(old state, now) }
-  recall_gang(edit state, id, recall, now)
-}
-
-// A member's absence may be why the job failed or ran out of time, so it takes the blame.
-fn unless_absent(state: State, job: Job, recall: Recall) -> Recall {
-  claim if job.phase is :running(_) and state.has_absent_member(job) {
-    result.cause is :disappeared
-  } else {
-    result == recall
-  }
-
-  :running(gang) = job.phase else return recall
-  first = state.absent_members(gang).first() else return recall
-  Recall { cause: :disappeared, member: first }
-}
-
-fn note_misses(edit state: State, job: Job, names: [Name], now: Moment) {
-  claim job.held_until() is some(until) and only_rests(old state, state, until)
-
-  held_until = job.held_until() else panic("a job that's on offer holds its machines")
-  for name in names {
-    invariant only_rests(old state, state, held_until)
-
-    state.edit_worker(name, worker => worker.note_miss(now, held_until))
-  }
-}
-
-// Every attempt that doesn't complete ends here, and its absent members disappear.
-fn recall_gang(edit state: State, id: JobId, recall: Recall, now: Moment) {
-  claim fails == ((old state).jobs.row(id)?.phase is none | some(:ended(_, _)))
-  claim if succeeds { state.jobs.differs_only_at(old state.jobs, id) }
-  claim if succeeds { state.keeps_bookings(old state, now) }
-  claim if succeeds {
-    (old state).jobs.row(id) is some(earlier)
-      and state.jobs.row(id) is some(later)
-      and later.follows_recall(earlier, recall)
-      and every name: Name {
-        state.workers.row(name)
-          == if earlier.gang() is some(gang) and gang.members.has(name) {
-            recalled(old state, name, id, earlier, recall, now)
-          } else {
-            (old state).workers.row(name)
-          }
-      }
-  }
-
-  before = state.job(id)
-  _ = state.edit_job(id, job => job.recall(recall, now))
-  gang = before.gang() else return
-  held_until = before.held_until() else panic("a job with a gang holds its machines")
-  assignment = Assignment { job: id, attempt: before.attempt }
-  for at, name in gang.members {
-    invariant every other: Name {
-      state.workers.row(other)
-        == if gang.members[..at].has(other) {
-          recalled(old state, other, id, before, recall, now)
-        } else {
-          (old state).workers.row(other)
-        }
-    }
-
-    // A member that confirmed long ago may have been forgotten since.
-    if not state.workers.has(name) { continue }
-    has_accepted = before.has_accepted(name)
-    state.edit_worker(
-      name,
-      worker => worker.recall(assignment, recall.cause, has_accepted, now, held_until),
-    )
-  }
+  losses.recall_gang(edit state, id, recall, now)
 }
 
 // ## The terms of the claims
-
-// What `State.rules` needs to know about a request, and that it changes no time limit.
-spec fn keeps_the_rules(before: State, after: State, now: Moment) -> Bool {
-  not before.is_consistent()
-    or (after.is_consistent()
-      and after.is_fair_to_jobs(before, now)
-      and after.keeps_bookings(before, now)
-      and keeps_limits(before, after))
-}
-
-spec fn keeps_limits(before: State, after: State) -> Bool {
-  every id: JobId {
-    if before.jobs.row(id) is some(earlier) and after.jobs.row(id) is some(later) {
-      later.order == earlier.order
-    }
-  }
-}
-
-// If this worker was on that job, it now has 30 seconds to stop, after its grace if it was absent.
-// Otherwise its duty is as it was.
-spec fn is_recalled_from(id: JobId, before: State, after: State, name: Name, now: Moment) -> Bool {
-  is_told_to_stop(id, before, after, name, may_run_until(before, name, false, now) + 30s)
-}
-
-spec fn is_told_to_stop(
-  id: JobId,
-  before: State,
-  after: State,
-  name: Name,
-  stop_by: Moment,
-) -> Bool {
-  worker = before.workers.row(name) else return true
-  duty = after.workers.row(name)?.duty else return false
-  assignment = worker.assignment() else return duty == worker.duty
-  if assignment.job != id { return duty == worker.duty }
-  duty is :stopping(stopping)
-    and stopping.assignment == assignment
-    and stopping.had_started == (worker.duty is :running(_, _, _))
-    and stopping.stop_by == stop_by
-}
-
-// When the grace of a member that's out of contact runs out. Any other has to begin stopping now.
-spec fn may_run_until(state: State, name: Name, has_departed: Bool, now: Moment) -> Moment {
-  worker = state.workers.row(name) else return now
-  if worker.link is :absent(until) { return until }
-  if has_departed { now + Duration.from_seconds(grace_in_hand(worker)) } else { now }
-}
-
-spec fn grace_in_hand(worker: Worker) -> Grace {
-  match worker.duty {
-    :running(_, _, _) => worker.grace
-    :stopping(stopping) if stopping.had_started and not stopping.has_disappeared => stopping.grace
-    else => 0
-  }
-}
 
 // It's stopping, and seems to be connected, but isn't known to have been so when its time was up.
 spec fn may_have_left_in_time(state: State, name: Name, contacts: Contacts) -> Bool {
@@ -1022,53 +735,6 @@ spec fn may_have_left_in_time(state: State, name: Name, contacts: Contacts) -> B
     and worker.duty is :stopping(stopping)
     and not stopping.has_disappeared
     and not (contacts.get(name) is some(until) and until >= stopping.stop_by)
-}
-
-spec fn has_run_out_of_grace(state: State, name: Name, now: Moment) -> Bool {
-  state.workers.row(name)?.link is some(:absent(until)) and now >= until
-}
-
-// It started this job with a grace, and for all that the server knows, it's running it at that
-// time. While that's so, `is_consistent` rules out another attempt.
-spec fn may_run_at(state: State, name: Name, id: JobId, time: Moment) -> Bool {
-  worker = state.workers.row(name) else return false
-  match worker.duty {
-    :idle | :offered(_) => false
-    :running(assignment, _, _) => assignment.job == id
-      and worker.grace > 0
-      and not (worker.link is :absent(until) and time >= until + 30s)
-    :stopping(stopping) => worker.may_be_running(id)
-      and stopping.grace > 0
-      and if worker.link is :away(forgotten_at) {
-        time < stopping.stop_by and time < forgotten_at
-      } else {
-        not stopping.has_disappeared
-      }
-  }
-}
-
-// Its job waits for it for as long as it did before.
-spec fn is_still_awaited(name: Name, before: State, after: State, now: Moment) -> Bool {
-  is_awaited_through_grace(name, false, before, after, now)
-}
-
-// The same, except that if its connection has just ended, that's until 30 seconds after its grace.
-spec fn is_awaited_through_grace(
-  name: Name,
-  has_departed: Bool,
-  before: State,
-  after: State,
-  now: Moment,
-) -> Bool {
-  every id: JobId {
-    every time: Moment {
-      if now <= time
-          and may_run_at(before, name, id, time)
-          and (not has_departed or time < may_run_until(before, name, true, now) + 30s) {
-        may_run_at(after, name, id, time)
-      }
-    }
-  }
 }
 
 // The end of its grace has moved by `step`, and if it's stopping, so have its time to stop and the
@@ -1107,35 +773,4 @@ spec fn has_counted_stop(id: JobId, before: State, after: State, name: Name) -> 
   later.is_same_attempt(earlier)
     and later.last_recall == earlier.last_recall
     and later.awaits_just(names, other => other != name)
-}
-
-// If the job depended on one of these workers, it's waiting again. Otherwise it's as it was.
-spec fn is_queued_if_lost(
-  id: JobId,
-  is_lost: fn(Name) -> Bool,
-  before: State,
-  after: State,
-) -> Bool {
-  earlier = before.jobs.row(id) else return after.jobs.row(id) is none
-  later = after.jobs.row(id) else return false
-  if any name in earlier.depends_on() { is_lost(name) } {
-    later.is_same_attempt(earlier) and later.phase is :waiting
-  } else {
-    later == earlier
-  }
-}
-
-spec fn loses_member(state: State, job: Job, departures: [Departure], now: Moment) -> Bool {
-  any name in job.depends_on() {
-    has_run_out_of_grace(state, name, now)
-      or (departs(state, name, departures)
-        and state.workers.row(name) is some(worker)
-        and not runs_with_grace(worker))
-  }
-}
-
-// The connection that it's known by has ended.
-spec fn departs(state: State, name: Name, departures: [Departure]) -> Bool {
-  some(:connected(session)) = state.workers.row(name)?.link else return false
-  any departure in departures { departure.name == name and departure.session == session }
 }

@@ -2,7 +2,7 @@
 // the rules in NOTES.md are checked against that record after every step.
 import random
 import server/saved_state
-import ./job { Outcome }
+import ./job { Job, Outcome }
 import ./order { Need, Order, Task }
 import ./reports
 

@@ -3,7 +3,8 @@
 import tasks
 import server/listener
 import ./clock { ThisRun }
-import ./gangs { Departure }
+import ./gangs
+import ./losses { Departure }
 import ./presence { Presence }
 import ./refusal { Refusal }
 import ./state { database, save, State }
