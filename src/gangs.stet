@@ -3,6 +3,7 @@
 part proofs/gangs
 
 import ./dispatch
+import ./drops { Contacts, has_counted_stop, may_have_left_in_time }
 import ./job { Recall }
 import ./losses { departs, Departure, has_lost, is_booked_to_stop, loses_member, only_recalls }
 import ./order { JobId, Mebibytes, Name, Need, Seconds }
@@ -14,9 +15,6 @@ import ./terms {
 }
 import ./timing { Grace }
 import ./worker { Assignment, Link, Stopping, Worker }
-
-// A time by which each of some workers surely hadn't disappeared, or said anything that's unread.
-pub type Contacts = Map<Text, Moment>
 
 pub fn cancel(edit state: State, researcher: Str, id: JobId, now: Moment) {
   claim if succeeds { keeps_the_rules(old state, state, now) }
@@ -184,7 +182,7 @@ pub fn join(
   }
 
   state.edit_worker(name, worker => worker.reconnect(memory, grace, session, now))
-  if delays_older_job(state, state.worker(name), now) {
+  if drops.delays_older_job(state, state.worker(name), now) {
     state.edit_worker(name, worker => worker.release())
   }
 }
@@ -381,43 +379,7 @@ pub fn report_stopped(edit state: State, name: Name, assignment: Assignment, now
 
   some(:stopping(stopping)) = state.workers.get(name)?.duty else fail Refusal.stale
   if stopping.assignment != assignment { fail Refusal.stale }
-  finish_stopping(edit state, name, assignment, now)
-}
-
-// Time alone can't tell a slow member from one that has lost contact. Dropping that one would end a
-// failing job, or let another attempt start during its grace. Its next line or its silence will
-// tell.
-fn is_only_dropped_at_a_line(state: State, stopping: Stopping) -> Bool {
-  stopping.has_grace_left() or state.is_failing(stopping.assignment)
-}
-
-// The attempt that such a member should have stopped by that time, if there is one.
-pub fn overdue_stop(state: State, name: Name, time: Moment) -> Assignment? {
-  some(:stopping(stopping)) = state.workers.get(name)?.duty else return none
-  if time < stopping.stop_by or not is_only_dropped_at_a_line(state, stopping) { return none }
-  stopping.assignment
-}
-
-// A line that surely arrived too late shows that the member is slow, and hasn't died.
-pub fn drop_member(edit state: State, name: Name, arrived_after: Moment, now: Moment) {
-  claim if succeeds { keeps_the_rules(old state, state, now) }
-  claim succeeds
-    == ((old state).workers.row(name)?.duty is some(:stopping(own))
-      and arrived_after >= own.stop_by
-      and now >= own.stop_by
-      and ((own.grace > 0 and not own.has_disappeared)
-        or ((old state).jobs.row(own.assignment.job) is some(job)
-          and job.phase is :failing(_)
-          and job.attempt == own.assignment.attempt)))
-  claim if succeeds and (old state).is_consistent() {
-    every id: JobId { has_counted_stop(id, old state, state, name) }
-  }
-
-  claim if succeeds { state.workers.row(name)?.link == :away(now + 5m) }
-
-  assignment = overdue_stop(state, name, min(arrived_after, now)) else fail Refusal.stale
-  finish_stopping(edit state, name, assignment, now)
-  state.edit_worker(name, worker => worker.disconnect(now))
+  drops.finish_stopping(edit state, name, assignment, now)
 }
 
 // ## What time does
@@ -549,7 +511,7 @@ pub fn advance(edit state: State, departures: [Departure], contacts: Contacts, n
   losses.note_departures(edit state, departures, now)
   losses.end_graces(edit state, now)
   expire_all(edit state, now)
-  give_up_on_workers(edit state, contacts, now)
+  drops.give_up_on_workers(edit state, contacts, now)
 
   // Nothing so far has made a machine free later, so whatever could start in time still can.
   prove if (old state).is_consistent() { state.keeps_bookings(old state, now) }
@@ -616,90 +578,6 @@ fn expire_all(edit state: State, now: Moment) {
   }
 }
 
-// Forgets the workers that have been away for too long, and drops those that are too slow to stop.
-fn give_up_on_workers(edit state: State, contacts: Contacts, now: Moment) {
-  claim if (old state).is_consistent() { state.keeps_bookings(old state, now) }
-  claim if (old state).is_consistent() { state.is_consistent() }
-  claim every name: Name { is_kept_unless_late(name, old state, state, now) }
-  claim every name: Name {
-    if may_have_left_in_time(old state, name, contacts) {
-      state.workers.row(name) == (old state).workers.row(name)
-    }
-  }
-
-  workers = state.workers.all().to_list()
-  for at, (name, worker) in workers {
-    invariant if (old state).is_consistent() { state.is_consistent() }
-    invariant every i in at..workers.size { state.workers.row(workers[i].0) == workers[i].1 }
-
-    give_up_if_late(edit state, name, worker, contacts, now)
-  }
-}
-
-fn give_up_if_late(edit state: State, name: Name, worker: Worker, contacts: Contacts, now: Moment) {
-  proved require state.workers.row(name) == worker
-  claim is_kept_unless_late(name, old state, state, now)
-  claim if may_have_left_in_time(old state, name, contacts) { state.workers.row(name) == worker }
-  claim every other: Name {
-    other == name or state.workers.row(other) == (old state).workers.row(other)
-  }
-
-  claim if (old state).is_consistent() { state.is_consistent() }
-  claim if (old state).is_consistent() { state.keeps_bookings(old state, now) }
-
-  if worker.is_forgotten(now) {
-    state.forget_worker(name)
-  } else if worker.duty is :stopping(stopping)
-      and (is_surely_late(worker, contacts.get(name), now)
-        or delays_older_job(state, worker, now)) {
-    if is_only_dropped_at_a_line(state, stopping) { return }
-    state.edit_worker(name, overdue => overdue.release())
-    if worker.link is :connected(_) { state.edit_worker(name, overdue => overdue.disconnect(now)) }
-  }
-}
-
-// After a pause of the server, a member that seems to be connected may long have stopped or gone.
-fn is_surely_late(worker: Worker, in_contact_until: Moment?, now: Moment) -> Bool {
-  :stopping(stopping) = worker.duty else return false
-  now >= stopping.stop_by
-    and (worker.link is not :connected(_)
-      or (in_contact_until is some(until) and until >= stopping.stop_by))
-}
-
-// Whether the extra time that a worker has to stop is keeping an older job from its reserved start.
-// A worker that has come back can do without it, since an agent stops its task before it signs in.
-fn delays_older_job(state: State, worker: Worker, now: Moment) -> Bool {
-  :stopping(stopping) = worker.duty else return false
-  (id, reservation) = state.reservations.all().to_list().first() else return false
-  stopping.has_disappeared
-    and worker.link is :connected(_)
-    and now >= max(stopping.booking(), reservation.start)
-    and id < stopping.assignment.job
-    and state.jobs.read(id, job => worker.memory >= job.order.need.memory) == true
-}
-
-// The member has stopped, or is being dropped for a late line.
-fn finish_stopping(edit state: State, name: Name, assignment: Assignment, now: Moment) {
-  proved require state.workers.row(name)?.duty is some(:stopping(stopping))
-    and stopping.assignment == assignment
-  claim if (old state).is_consistent() { state.keeps_bookings(old state, now) }
-  claim if (old state).is_consistent() { state.is_consistent() }
-  claim succeeds
-  claim if (old state).is_consistent() {
-    every id: JobId { has_counted_stop(id, old state, state, name) }
-  }
-
-  claim state.jobs.differs_only_at(old state.jobs, assignment.job)
-  claim state.workers.differs_only_at(old state.workers, name)
-  claim (old state).workers.row(name) is some(before)
-    and state.workers.row(name) == before.with_duty(:idle)
-
-  state.edit_worker(name, worker => worker.release())
-  if state.is_failing(assignment) {
-    _ = state.edit_job(assignment.job, job => job.note_stopped(name, now))
-  }
-}
-
 fn expire(edit state: State, id: JobId, now: Moment) {
   claim if (old state).jobs.has(id) { succeeds }
   claim if succeeds and (old state).is_consistent() { state.keeps_bookings(old state, now) }
@@ -728,15 +606,6 @@ fn expire(edit state: State, id: JobId, now: Moment) {
 
 // ## The terms of the claims
 
-// It's stopping, and seems to be connected, but isn't known to have been so when its time was up.
-spec fn may_have_left_in_time(state: State, name: Name, contacts: Contacts) -> Bool {
-  state.workers.row(name) is some(worker)
-    and worker.link is :connected(_)
-    and worker.duty is :stopping(stopping)
-    and not stopping.has_disappeared
-    and not (contacts.get(name) is some(until) and until >= stopping.stop_by)
-}
-
 // The end of its grace has moved by `step`, and if it's stopping, so have its time to stop and the
 // time that it's forgotten. None is further off than if it had just begun. Nothing else has
 // changed.
@@ -763,14 +632,4 @@ spec fn has_the_same_time_left(
     stop_by: min(stopping.stop_by + step, runs_until + 30s),
     booked_until: stopping.booked_until else stopping.stop_by,
   }))
-}
-
-// If the job was failing, it no longer waits for this worker. Any other job is as it was.
-spec fn has_counted_stop(id: JobId, before: State, after: State, name: Name) -> Bool {
-  earlier = before.jobs.row(id) else return after.jobs.row(id) is none
-  later = after.jobs.row(id) else return false
-  :failing(names) = earlier.phase else return later == earlier
-  later.is_same_attempt(earlier)
-    and later.last_recall == earlier.last_recall
-    and later.awaits_just(names, other => other != name)
 }

@@ -198,7 +198,8 @@ fn World.ping(edit self, name: Name) {
     if is_awaited and grace > 0 and @now >= recalled_at + 30s { overdue = said }
   }
 
-  expect @change((state, now) => drop_member(edit state, name, now, now)) == (overdue is not none)
+  expect @change((state, now) => drops.drop_member(edit state, name, now, now))
+    == (overdue is not none)
   dropped = overdue else return
   @left.add(dropped)
   @away_since[name] = @now

@@ -2,6 +2,7 @@
 import uuid
 import server/listener
 import ./clock { ThisRun }
+import ./drops
 import ./gangs
 import ./inbox { Inbox, Line }
 import ./order { Name }
@@ -95,12 +96,12 @@ fn drop_if_late(name: Name, line: Line) {
   instant = line.arrived_after else return
   this_run = ThisRun.get()
   arrived_after = this_run.time_at(instant, database.state())
-  assignment = gangs.overdue_stop(database.state(), name, arrived_after) else return
+  assignment = drops.overdue_stop(database.state(), name, arrived_after) else return
   stop: WorkerRequest = :answer(:stopped, assignment)
   has_stopped = (protocol.parse_worker_request(line.bytes) == stop) catch _ { false }
   if has_stopped { return }
   scheduler.save_and_schedule(
-    (state, now) => gangs.drop_member(edit state, name, this_run.time_at(instant, state), now)
+    (state, now) => drops.drop_member(edit state, name, this_run.time_at(instant, state), now)
   ) catch _ {}
 }
 

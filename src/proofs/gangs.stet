@@ -17,16 +17,3 @@ spec fn has_expired(id: JobId, is_due: Bool, before: State, after: State) -> Boo
       later.is_timing_out(earlier)
     }
 }
-
-// The worker is as it was, unless it had been away for too long, its time to stop had run out, or
-// it has signed in again and so has stopped.
-spec fn is_kept_unless_late(name: Name, before: State, after: State, now: Moment) -> Bool {
-  earlier = before.workers.row(name) else return after.workers.row(name) is none
-  later = after.workers.row(name) else return earlier.is_forgotten(now)
-  later == earlier
-    or (earlier.duty is :stopping(stopping)
-      and not stopping.has_grace_left()
-      and (now >= stopping.stop_by or (stopping.has_disappeared and earlier.link is :connected(_)))
-      and later.duty is :idle
-      and later.link == if earlier.link is :connected(_) { :away(now + 5m) } else { earlier.link })
-}
