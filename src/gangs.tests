@@ -2,9 +2,17 @@
 // the rules in NOTES.md are checked against that record after every step.
 import random
 import server/saved_state
+import ./drops { Contacts }
 import ./job { Job, Outcome }
-import ./order { Need, Order, Task }
+import ./losses { Departure }
+import ./order { JobId, Mebibytes, Name, Need, Order, Seconds, Task }
+import ./passes
+import ./refusal { Refusal }
 import ./reports
+import ./requests
+import ./state { State }
+import ./timing { Grace }
+import ./worker { Assignment, Worker }
 
 const machines: List<(Name, Mebibytes)> = [("a", 1), ("b", 1), ("c", 2), ("d", 2), ("e", 2)]
 const time_limits: List<order.Seconds> = [1, 20, 100, 500]
@@ -95,12 +103,12 @@ fn World.submit(edit self, need: Need) {
 
 // Only a longer limit for a running job can be refused because of the other jobs.
 fn World.change_limit(edit self, id: JobId, seconds: Seconds) -> Bool {
-  expect not @change((state, now) => change_limit(edit state, "bo", id, seconds, now))
+  expect not @change((state, now) => requests.change_limit(edit state, "bo", id, seconds, now))
   job = @state.jobs.get(id) else return false
   is_running = job.phase is :running(_)
     and @now < @started_at[(id, job.attempt)] + 1s * min(seconds, @limits[id])
   holds_longer = is_running and seconds > @limits[id]
-  is_granted = @change((state, now) => change_limit(edit state, "ann", id, seconds, now))
+  is_granted = @change((state, now) => requests.change_limit(edit state, "ann", id, seconds, now))
   if not holds_longer { expect is_granted == (is_running or job.phase is :waiting) }
   if is_granted { @limits[id] = seconds }
   is_granted
@@ -121,7 +129,7 @@ fn World.join(edit self, name: Name, memory: Mebibytes) {
   @graces[name] = grace
   @note_disappearance(name, @now)
   @away_since.swap_remove(name)
-  expect @change((state, now) => join(edit state, name, memory, grace, session, now))
+  expect @change((state, now) => requests.join(edit state, name, memory, grace, session, now))
   @may_run_until.retain((said, _) => said.0 != name)
 }
 
@@ -141,7 +149,8 @@ fn World.resume(edit self, name: Name, assignment: Assignment) {
     and not (@absences.get(said) is some(grace_end) and @now >= grace_end)
     and @state.job(assignment.job).gang() is some(gang)
     and @now < gang.deadline
-  expect @change((state, now) => resume(edit state, name, assignment, session, now)) == is_welcome
+  expect @change((state, now) => requests.resume(edit state, name, assignment, session, now))
+    == is_welcome
   if is_welcome { @absences.swap_remove(said) }
 }
 
@@ -157,27 +166,27 @@ fn World.come_back(edit self, name: Name, memory: Mebibytes, edit rng: random.Rn
 }
 
 fn World.accept(edit self, name: Name, assignment: Assignment) {
-  if @change((state, now) => accept(edit state, name, assignment, now)) {
+  if @change((state, now) => requests.accept(edit state, name, assignment, now)) {
     @accepted.add((name, assignment.job, assignment.attempt))
   }
 }
 
 fn World.confirm(edit self, name: Name, assignment: Assignment) {
-  if @change((state, now) => confirm(edit state, name, assignment, now)) {
+  if @change((state, now) => requests.confirm(edit state, name, assignment, now)) {
     @confirmed.add((name, assignment.job, assignment.attempt))
     @note_stop(name, assignment)
   }
 }
 
 fn World.report_failure(edit self, name: Name, assignment: Assignment) {
-  if @change((state, now) => report_failure(edit state, name, assignment, now)) {
+  if @change((state, now) => requests.report_failure(edit state, name, assignment, now)) {
     @failures[(assignment.job, assignment.attempt)] = Failure { outcome: :failed, at: @now }
     @note_stop(name, assignment)
   }
 }
 
 fn World.report_stopped(edit self, name: Name, assignment: Assignment) -> Bool {
-  is_taken = @change((state, now) => report_stopped(edit state, name, assignment, now))
+  is_taken = @change((state, now) => requests.report_stopped(edit state, name, assignment, now))
   if is_taken { @note_stop(name, assignment) }
   is_taken
 }
@@ -272,14 +281,14 @@ fn World.take_random_step(edit self, edit rng: random.Rng) {
       memory: 1 + rng.below(2 + rng.below(2)),
       time_limit: time_limits[rng.below(time_limits.size)],
     })
-    3 => _ = @change((state, now) => cancel(edit state, "ann", any_job, now))
+    3 => _ = @change((state, now) => requests.cancel(edit state, "ann", any_job, now))
     4 => @departures.push(Departure { name, session })
     5 => @join(name, memory)
     6 => @accept(name, guess)
     7 => @confirm(name, guess)
     8 => _ = @report_stopped(name, guess)
     9 => @report_failure(name, own)
-    10..=13 => _ = @change((state, now) => decline(edit state, name, own, now))
+    10..=13 => _ = @change((state, now) => requests.decline(edit state, name, own, now))
     14..=16 => @now = @now + 1s * rng.below(12)
     17 => @now = @now + 1s * rng.below(100)
     18..=20 => @obey(name)
@@ -298,7 +307,7 @@ fn World.take_closing_step(edit self, assignment: Assignment, edit rng: random.R
   some(:connected(session)) =
     @state.workers.get(name)?.link else return @come_back(name, memory, edit rng)
   match rng.below(46) {
-    0 => _ = @change((state, now) => cancel(edit state, "ann", assignment.job, now))
+    0 => _ = @change((state, now) => requests.cancel(edit state, "ann", assignment.job, now))
     1..=3 => @departures.push(Departure { name, session })
     4..=5 => @join(name, memory)
     6..=8 => @confirm(name, assignment)
@@ -336,7 +345,7 @@ fn World.make_pass(edit self) {
   before = @state.workers.all().to_list()
   var contacts = Contacts()
   for (name, _) in before { contacts[name] = @now }
-  expect @change((state, now) => advance(edit state, departures, contacts, now))
+  expect @change((state, now) => passes.advance(edit state, departures, contacts, now))
   for (id, job) in unharmed { expect @state.job(id) == job }
   for (name, worker) in before {
     :stopping(stopping) = worker.duty else continue
@@ -658,7 +667,7 @@ test "among sound machines, a longer limit is refused just if it would delay the
 
     var forced = copy world.state
     _ = forced.edit_job(id, job => job.set_limit(seconds, world.now))
-    advance(edit forced, [], Map(), world.now)
+    passes.advance(edit forced, [], Map(), world.now)
     is_delayed = world.state.reservations.all()
       .to_list()
       .any(((holder, reserved)) => forced.reservations.get(holder) != reserved)
@@ -727,7 +736,7 @@ test "a member that's listed twice as departed is still known until 5 minutes af
   world.submit(Need { machines: 1, memory: 1, time_limit: 100 })
   world.make_pass()
   world.obey("a")
-  expect world.change((state, now) => cancel(edit state, "ann", 1, now))
+  expect world.change((state, now) => requests.cancel(edit state, "ann", 1, now))
   world.departures = List.filled(2, Departure { name: "a", session: "0" })
   for (wait, is_known) in [(0s, true), (5m, true), (20s, false)] {
     world.now = world.now + wait
@@ -766,7 +775,7 @@ test "a worker that keeps declining a filler doesn't rest past the reserved star
   promised = world.now + 530s
   for _ in 0..490 {
     if world.state.worker("b").duty is :offered(assignment) {
-      expect world.change((state, now) => decline(edit state, "b", assignment, now))
+      expect world.change((state, now) => requests.decline(edit state, "b", assignment, now))
     }
 
     world.now = world.now + 1s
@@ -869,11 +878,11 @@ fn World.respond(edit self, response: Response, assignment: Assignment) {
   for name in members[..response.acceptances] { @accept(name, assignment) }
   match response {
     :declined | :withdrawn =>
-      expect @change((state, now) => decline(edit state, "a", assignment, now))
+      expect @change((state, now) => requests.decline(edit state, "a", assignment, now))
     :undermined | :crashed_undermined | :crashed_before_asked =>
-      expect @change((state, now) => decline(edit state, "b", assignment, now))
+      expect @change((state, now) => requests.decline(edit state, "b", assignment, now))
     :crashed_canceled | :crashed_stopped | :dropped =>
-      expect @change((state, now) => cancel(edit state, "ann", assignment.job, now))
+      expect @change((state, now) => requests.cancel(edit state, "ann", assignment.job, now))
     :crashed_failing => @report_failure("b", assignment)
     :crashed_failed => @report_failure("a", assignment)
     :completed | :crashed_done => @confirm("a", assignment)

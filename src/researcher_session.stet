@@ -1,8 +1,8 @@
 // Serves a researcher who has signed in. A write gets its reply only once it's on disk.
 import server/listener
-import ./gangs
 import ./protocol { ResearcherRequest }
 import ./reports
+import ./requests
 import ./scheduler { Alarm }
 import ./state { database, save }
 
@@ -31,12 +31,12 @@ fn respond(researcher: Str, request: ResearcherRequest) -> Text {
       "OK {id}"
     }
     :cancel(id) => {
-      scheduler.save_and_schedule((state, now) => gangs.cancel(edit state, researcher, id, now))
+      scheduler.save_and_schedule((state, now) => requests.cancel(edit state, researcher, id, now))
       "OK"
     }
     :limit(id, time_limit) => {
       scheduler.save_and_schedule(
-        (state, now) => gangs.change_limit(edit state, researcher, id, time_limit, now)
+        (state, now) => requests.change_limit(edit state, researcher, id, time_limit, now)
       )
       scheduler.wait_for_pass()
       "OK"

@@ -3,8 +3,8 @@
 import tasks
 import server/listener
 import ./clock { ThisRun }
-import ./gangs
 import ./losses { Departure }
+import ./passes
 import ./presence { Presence }
 import ./refusal { Refusal }
 import ./state { database, save, State }
@@ -59,7 +59,7 @@ fn save_by_the_clock(apply: Change) {
 
       // `now` stands still through a short step back, so following that again might never end.
       if now != followed_at and this_run.new_step(now, state) is some(step) {
-        gangs.follow_clock(edit state, this_run.id, step, now)
+        clock.follow_clock(edit state, this_run.id, step, now)
         return some(now)
       }
 
@@ -103,7 +103,7 @@ fn make_pass() {
   // If this fails, `save` has logged why, and the next pass will try again.
   save_by_the_clock((state, now) => {
     in_contact_until = Map.of_pairs(contacts.map((name, at) => (name, this_run.time_at(at, state))))
-    gangs.advance(edit state, departures, in_contact_until, now)
+    passes.advance(edit state, departures, in_contact_until, now)
   }) catch _ {}
 }
 

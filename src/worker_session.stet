@@ -3,13 +3,13 @@ import uuid
 import server/listener
 import ./clock { ThisRun }
 import ./drops
-import ./gangs
 import ./inbox { Inbox, Line }
 import ./order { Name }
 import ./presence { Presence }
 import ./protocol { Arrival, WorkerRequest }
 import ./refusal { Refusal }
 import ./reports
+import ./requests
 import ./scheduler { Alarm }
 import ./state { database, State }
 import ./timing { silence_timeout }
@@ -32,8 +32,8 @@ pub fn serve(edit connection: listener.Connection, name: Name, arrival: Arrival)
 
   // allow(slow-guard): it only looks up one worker, once for each connection.
   scheduler.save_and_schedule((state, now) => match arrival {
-    :fresh(memory, grace) => gangs.join(edit state, name, memory, grace, session.id, now)
-    :resuming(assignment) => gangs.resume(edit state, name, assignment, session.id, now)
+    :fresh(memory, grace) => requests.join(edit state, name, memory, grace, session.id, now)
+    :resuming(assignment) => requests.resume(edit state, name, assignment, session.id, now)
   })
 
   connection.idle_timeout = silence_timeout
@@ -108,11 +108,11 @@ fn drop_if_late(name: Name, line: Line) {
 fn respond(name: Name, request: WorkerRequest) -> Text {
   :answer(answer, assignment) = request else return "OK"
   scheduler.save_and_schedule((state, now) => match answer {
-    :accept => gangs.accept(edit state, name, assignment, now)
-    :decline => gangs.decline(edit state, name, assignment, now)
-    :done => gangs.confirm(edit state, name, assignment, now)
-    :failed => gangs.report_failure(edit state, name, assignment, now)
-    :stopped => gangs.report_stopped(edit state, name, assignment, now)
+    :accept => requests.accept(edit state, name, assignment, now)
+    :decline => requests.decline(edit state, name, assignment, now)
+    :done => requests.confirm(edit state, name, assignment, now)
+    :failed => requests.report_failure(edit state, name, assignment, now)
+    :stopped => requests.report_stopped(edit state, name, assignment, now)
   })
 
   "OK"

@@ -1,20 +1,20 @@
-// What each request, and the passing of time, does to a job and its workers. Each function edits a
-// draft of the State, which is discarded if the request is refused. Nothing here waits.
-part proofs/gangs
-
+// What each request does to a job and its workers. Each function edits a draft of the State, which
+// is discarded if the request is refused. Nothing here waits.
 import ./dispatch
-import ./drops { Contacts, has_counted_stop, may_have_left_in_time }
+import ./drops { has_counted_stop }
 import ./job { Recall }
-import ./losses { departs, Departure, has_lost, is_booked_to_stop, loses_member, only_recalls }
+import ./losses { has_lost, is_booked_to_stop }
 import ./order { JobId, Mebibytes, Name, Need, Seconds }
 import ./refusal { Refusal }
 import ./state { State }
 import ./terms {
-  has_run_out_of_grace, is_awaited_through_grace, is_queued_if_lost, is_recalled_from,
-  is_still_awaited, is_told_to_stop, keeps_the_rules, may_run_until,
+  has_run_out_of_grace, is_queued_if_lost, is_recalled_from, is_still_awaited, is_told_to_stop,
+  keeps_the_rules,
 }
 import ./timing { Grace }
-import ./worker { Assignment, Link, Stopping, Worker }
+import ./worker { Assignment, Worker }
+
+// ## What researchers ask
 
 pub fn cancel(edit state: State, researcher: Str, id: JobId, now: Moment) {
   claim if succeeds { keeps_the_rules(old state, state, now) }
@@ -380,256 +380,4 @@ pub fn report_stopped(edit state: State, name: Name, assignment: Assignment, now
   some(:stopping(stopping)) = state.workers.get(name)?.duty else fail Refusal.stale
   if stopping.assignment != assignment { fail Refusal.stale }
   drops.finish_stopping(edit state, name, assignment, now)
-}
-
-// ## What time does
-
-// During this run of the server, the clock has been set forward by `step`, which may be negative.
-pub fn follow_clock(edit state: State, run: Str, step: Duration, now: Moment) {
-  claim keeps_the_rules(old state, state, now)
-  claim identical(state.jobs, (old state).jobs)
-  claim state.clock_offset(run) == (old state).clock_offset(run) + step
-
-  // **Setting the clock costs a member no time,** and gives it none.
-  claim every name: Name { has_the_same_time_left(name, old state, state, step, now) }
-
-  workers = state.workers.all().to_list()
-  for at, (name, worker) in workers {
-    invariant every i in at..workers.size { state.workers.row(workers[i].0) == workers[i].1 }
-    invariant every other: Name {
-      if any row in workers[..at] { row.0 == other } {
-        has_the_same_time_left(other, old state, state, step, now)
-      } else {
-        state.workers.row(other) == (old state).workers.row(other)
-      }
-    }
-
-    if worker.link is :absent(_) or worker.duty is :stopping(_) {
-      state.edit_worker(name, member => member.follow_clock(step, now))
-    }
-  }
-
-  state.set_clock_offset(run, state.clock_offset(run) + step)
-}
-
-// Makes one scheduling pass. Departures come before deadlines, so a job whose time limit passed
-// while the server was down is queued again, and isn't timed out.
-pub fn advance(edit state: State, departures: [Departure], contacts: Contacts, now: Moment) {
-  claim if (old state).is_consistent() { succeeds }
-  claim if (old state).is_consistent() { state.is_consistent() }
-  claim if (old state).is_consistent() { state.is_fair_to_jobs(old state, now) }
-  claim if (old state).is_consistent() { state.keeps_reservation(old state, now) }
-  claim if (old state).is_consistent() { state.leaves_no_gap(now) }
-  claim if (old state).is_consistent() {
-    every id: JobId { state.can_meet(id, now) }
-  }
-
-  // A job keeps its start through any number of passes in which an older one is recovering from a
-  // recall, though it has no reservation meanwhile.
-  claim if (old state).is_consistent() {
-    every id: JobId {
-      every time: Moment {
-        if state.is_queued(id)
-            and state.jobs.row(id) is some(job)
-            and state.keeps_machines(old state, job.order.need)
-            and (old state).can_start_by(job.order.need, time, now) {
-          state.reserves_by(id, time, old state, now)
-        }
-      }
-    }
-  }
-
-  // **What becomes of each job.** A departure comes first, so it's never taken for a failure.
-  claim if (old state).is_consistent() {
-    every id: JobId {
-      if (old state).jobs.row(id) is some(earlier) {
-        state.jobs.row(id) is some(later)
-          and if loses_member(old state, earlier, departures, now) {
-            later.is_queued_again(earlier)
-          } else {
-            match earlier.phase {
-              :waiting => later.is_queued_again(earlier)
-              :offered(gang) => if now < gang.deadline {
-                later == earlier
-              } else {
-                later.is_queued_again(earlier)
-              }
-              :running(gang) => if now < gang.deadline {
-                later == earlier
-              } else if any name in gang.awaited {
-                (old state).shows_absent(name) or departs(old state, name, departures)
-              } {
-                later.is_queued_again(earlier)
-              } else {
-                later.is_same_attempt(earlier) and later.is_timing_out(earlier)
-              }
-              // Time alone can't tell a slow member from one that has died.
-              :failing(_) | :ended(_, _) => later == earlier
-            }
-          }
-      } else {
-        state.jobs.row(id) is none
-      }
-    }
-  }
-
-  // The whole gang of an attempt that's over is recalled, however late the pass is. A member that's
-  // out of contact has until 30 seconds after its grace, and is let go if that has already passed.
-  claim if (old state).is_consistent() {
-    every name: Name {
-      spec stop_by = may_run_until(old state, name, departs(old state, name, departures), now) + 30s
-      if (old state).workers.row(name)?.assignment() is some(assignment)
-          and (old state).jobs.row(assignment.job) is some(earlier)
-          and state.jobs.row(assignment.job) != earlier
-          and now < stop_by {
-        is_told_to_stop(assignment.job, old state, state, name, stop_by)
-      }
-    }
-  }
-
-  // **No second run.** A member that started with a grace keeps its job from being offered again,
-  // for as long as it seems to be connected, and then until 30 seconds after its grace.
-  claim if (old state).is_consistent() {
-    every name: Name {
-      is_awaited_through_grace(name, departs(old state, name, departures), old state, state, now)
-    }
-  }
-
-  // **No drop for the server's own lateness.** However late the pass is, a recalled member is left
-  // as it is while it may have stopped or disappeared in time.
-  claim if (old state).is_consistent() {
-    every name: Name {
-      if may_have_left_in_time(old state, name, contacts)
-          and not departs(old state, name, departures) {
-        state.workers.row(name)?.duty == (old state).workers.row(name)?.duty
-          and state.workers.row(name)?.link == (old state).workers.row(name)?.link
-      }
-    }
-  }
-
-  losses.note_absences(edit state, departures, now)
-  losses.note_departures(edit state, departures, now)
-  losses.end_graces(edit state, now)
-  expire_all(edit state, now)
-  drops.give_up_on_workers(edit state, contacts, now)
-
-  // Nothing so far has made a machine free later, so whatever could start in time still can.
-  prove if (old state).is_consistent() { state.keeps_bookings(old state, now) }
-  prove every need: Need {
-    every time: Moment {
-      if (old state).is_consistent()
-          and state.keeps_machines(old state, need)
-          and (old state).can_start_by(need, time, now) {
-        state.can_start_by(need, time, now)
-      }
-    }
-  }
-
-  prove every id: JobId {
-    if (old state).is_consistent() {
-      state.jobs.row(id)?.attempt == (old state).jobs.row(id)?.attempt
-        and state.jobs.row(id)?.order == (old state).jobs.row(id)?.order
-    }
-  }
-
-  dispatch.make_offers(edit state, now)
-
-  // A failing job has only changed if one of its members has been cut off.
-  prove every name: Name {
-    if (old state).is_consistent() and departs(old state, name, departures) {
-      state.workers.row(name)?.link is not some(:connected(_))
-    }
-  }
-
-  prove every id: JobId {
-    if (old state).is_consistent() and (old state).jobs.row(id)?.phase is some(:failing(names)) {
-      state.jobs.row(id) == (old state).jobs.row(id)
-        or any name in names { departs(old state, name, departures) }
-    }
-  }
-}
-
-fn expire_all(edit state: State, now: Moment) {
-  claim if (old state).is_consistent() { succeeds }
-  claim if (old state).is_consistent() { state.keeps_bookings(old state, now) }
-  claim if (old state).is_consistent() { state.is_consistent() }
-  claim if (old state).is_consistent() {
-    every id: JobId {
-      has_expired(id, is_overdue(old state, id, now), old state, state)
-    }
-  }
-
-  claim if (old state).is_consistent() { only_recalls(old state, state, now) }
-
-  overdue = state.jobs.all_by(it => it.deadline).through(now).keys()
-  prove every id: JobId { overdue.has(id) == is_overdue(state, id, now) }
-  for at, id in overdue {
-    invariant if (old state).is_consistent() { state.is_consistent() }
-    invariant if (old state).is_consistent() { state.keeps_bookings(old state, now) }
-    invariant if (old state).is_consistent() {
-      every other: JobId {
-        has_expired(other, overdue[..at].has(other), old state, state)
-      }
-    }
-
-    invariant if (old state).is_consistent() { only_recalls(old state, state, now) }
-
-    expire(edit state, id, now)
-  }
-}
-
-fn expire(edit state: State, id: JobId, now: Moment) {
-  claim if (old state).jobs.has(id) { succeeds }
-  claim if succeeds and (old state).is_consistent() { state.keeps_bookings(old state, now) }
-  claim if succeeds { (old state).jobs.row(id)?.gang() is not none }
-  claim if succeeds {
-    every other: JobId { has_expired(other, other == id, old state, state) }
-  }
-
-  claim if succeeds and (old state).is_consistent() { only_recalls(old state, state, now) }
-  claim if succeeds and (old state).is_consistent() { state.is_consistent() }
-
-  job = state.job(id)
-  recall = match job.phase {
-    :offered(gang) => {
-      losses.note_misses(edit state, job, gang.awaited, now)
-      Recall { cause: :unanswered, member: gang.awaited[0] }
-    }
-    :running(gang) =>
-      losses.unless_absent(state, job, Recall { cause: :timed_out, member: gang.awaited[0] })
-    :waiting | :failing(_) | :ended(_, _) => panic("only a job with a gang has a deadline")
-  }
-
-  prove if (old state).is_consistent() { state.keeps_bookings(old state, now) }
-  losses.recall_gang(edit state, id, recall, now)
-}
-
-// ## The terms of the claims
-
-// The end of its grace has moved by `step`, and if it's stopping, so have its time to stop and the
-// time that it's forgotten. None is further off than if it had just begun. Nothing else has
-// changed.
-spec fn has_the_same_time_left(
-  name: Name,
-  before: State,
-  after: State,
-  step: Duration,
-  now: Moment,
-) -> Bool {
-  earlier = before.workers.row(name) else return after.workers.row(name) is none
-  later = after.workers.row(name) else return false
-  grace = if earlier.duty is :stopping(was) and earlier.link is :away(_) { was.grace } else { 0 }
-  runs_until = now + Duration.from_seconds(grace)
-  link: Link = match earlier.link {
-    :absent(until) => :absent(min(until + step, now + Duration.from_seconds(earlier.grace)))
-    :away(until) if earlier.duty is :stopping(_) => :away(min(until + step, runs_until + 5m))
-    else => earlier.link
-  }
-
-  :stopping(stopping) = earlier.duty else return later == earlier.with_link(link)
-  later == earlier.with_link(link).with_duty(:stopping(Stopping {
-    ..stopping,
-    stop_by: min(stopping.stop_by + step, runs_until + 30s),
-    booked_until: stopping.booked_until else stopping.stop_by,
-  }))
 }
