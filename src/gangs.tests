@@ -808,7 +808,7 @@ test "no job gets a machine when it may take one that's sounder, or as sound and
     for name in ["a", "b", "c", "d", "e", "f", "g", "h"] {
       world.join(name, 1 + rng.below(3))
       if rng.below(3) > 0 { continue }
-      world.state.edit_worker(name, worker => worker.note_miss(world.now, world.now))
+      world.state.edit_worker(name, worker => worker.note_miss(false, world.now, world.now))
     }
 
     // Job 2 often waits for job 1's machines, and the rest could use smaller ones.

@@ -126,29 +126,9 @@ pub fn disappear(edit state: State, name: Name, now: Moment) {
     return disappear_while_stopping(edit state, name, stopping, now)
   }
 
-  assignment = state.worker(name).assignment()
-    else return state.edit_worker(name, worker => worker.disconnect(now))
-
-  // An agent that crashes at each offer and comes straight back mustn't get the next one at once.
-  job = state.job(assignment.job)
-  if job.phase is :offered(gang) and gang.awaited.has(name) {
-    note_misses(edit state, job, [name], now)
-  }
-
-  prove if (old state).is_consistent() { state.keeps_bookings(old state, now) }
-  disappear_from_attempt(edit state, name, assignment, now)
-}
-
-// A member that had started is recalled with the rest, since it may still be running.
-fn disappear_from_attempt(edit state: State, name: Name, assignment: Assignment, now: Moment) {
-  proved require state.workers.row(name)?.assignment() == assignment
-  claim if (old state).is_consistent() { succeeds }
-  claim if (old state).is_consistent() { state.keeps_bookings(old state, now) }
-  claim if (old state).is_consistent() { has_lost(other => other == name, old state, state, now) }
-  claim if (old state).is_consistent() { is_booked_to_stop(name, old state, state, now) }
-  claim if (old state).is_consistent() { state.is_consistent() }
-
+  // It's recalled with the rest of its gang, since it may still be running.
   state.edit_worker(name, worker => worker.disconnect(now))
+  assignment = state.worker(name).assignment() else return
   recall_gang(edit state, assignment.job, Recall { cause: :disappeared, member: name }, now)
 }
 
@@ -207,26 +187,33 @@ pub fn recall_gang(edit state: State, id: JobId, recall: Recall, now: Moment) {
         }
     }
 
-    // A member that confirmed long ago may have been forgotten since.
+    // A member that has confirmed isn't recalled, and may have been forgotten since.
     if not state.workers.has(name) { continue }
     has_accepted = before.has_accepted(name)
-    state.edit_worker(
-      name,
-      worker => worker.recall(assignment, recall.cause, has_accepted, now, held_until),
-    )
+    state.edit_worker(name, worker => {
+      if worker.assignment() != assignment { return }
+      if misses_offer(name, worker, has_accepted, recall) {
+        worker.note_miss(has_accepted, now, held_until)
+      }
+
+      worker.recall(assignment, recall.cause, has_accepted, now, held_until)
+    })
   }
 }
 
 // ## Missed offers
 
-pub fn note_misses(edit state: State, job: Job, names: [Name], now: Moment) {
-  claim job.held_until() is some(until) and only_rests(old state, state, until)
+// Whether the recall is a missed offer for a member that's still on the attempt.
+fn misses_offer(name: Name, worker: Worker, has_accepted: Bool, recall: Recall) -> Bool {
+  if worker.link is :absent(_) { return true }
+  match recall.cause {
+    :declined => recall.member == name
+    :unanswered => not has_accepted
 
-  held_until = job.held_until() else panic("a job that's on offer holds its machines")
-  for name in names {
-    invariant only_rests(old state, state, held_until)
-
-    state.edit_worker(name, worker => worker.note_miss(now, held_until))
+    // An agent that crashes at each offer and comes straight back mustn't get the next one at once.
+    // If it had accepted, `void_acceptance` has seen to that.
+    :disappeared => recall.member == name and not has_accepted
+    :failed | :timed_out | :canceled => false
   }
 }
 
@@ -250,10 +237,7 @@ pub fn void_acceptance(edit state: State, name: Name, now: Moment) {
     }
   }
 
-  state.edit_worker(name, member => {
-    member.withdraw_acceptance()
-    member.note_miss(now, booked_until)
-  })
+  state.edit_worker(name, member => member.note_miss(had_accepted: true, now, booked_until))
 }
 
 // ## The terms of the claims

@@ -187,16 +187,12 @@ fn expire(edit state: State, id: JobId, now: Moment) {
 
   job = state.job(id)
   recall = match job.phase {
-    :offered(gang) => {
-      losses.note_misses(edit state, job, gang.awaited, now)
-      Recall { cause: :unanswered, member: gang.awaited[0] }
-    }
+    :offered(gang) => Recall { cause: :unanswered, member: gang.awaited[0] }
     :running(gang) =>
       losses.unless_absent(state, job, Recall { cause: :timed_out, member: gang.awaited[0] })
     :waiting | :failing(_) | :ended(_, _) => panic("only a job with a gang has a deadline")
   }
 
-  prove if (old state).is_consistent() { state.keeps_bookings(old state, now) }
   losses.recall_gang(edit state, id, recall, now)
 }
 

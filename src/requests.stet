@@ -283,18 +283,8 @@ pub fn decline(edit state: State, name: Name, assignment: Assignment, now: Momen
   }
 
   if state.workers.get(name)?.duty != :offered(assignment) { fail Refusal.stale }
-  job = state.job(assignment.job)
-  state.edit_worker(name, worker => {
-    if job.has_accepted(name) { worker.withdraw_acceptance() }
-    worker.release()
-  })
-
-  losses.note_misses(edit state, job, [name], now)
-  prove if (old state).is_consistent() { state.keeps_bookings(old state, now) }
   losses.recall_gang(edit state, assignment.job, Recall { cause: :declined, member: name }, now)
-
-  // Taking this by itself keeps the proof quick.
-  prove if (old state).is_consistent() { state.is_consistent() }
+  state.edit_worker(name, worker => worker.release())  // It has nothing to stop.
 }
 
 // A member that has confirmed is free for other work, and the job no longer depends on it.

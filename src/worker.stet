@@ -119,14 +119,13 @@ pub fn Worker.offer(edit self, assignment: Assignment, now: Moment) {
 
 pub fn Worker.note_acceptance(edit self) { @forgiven_rest = replace(edit @last_rest, 0s) }
 
-// An acceptance that's taken back or broken doesn't end a run of misses.
-pub fn Worker.withdraw_acceptance(edit self) { @last_rest = @forgiven_rest }
-
 // `held_until` is how long the missed job had booked it for. A longer rest could let a job that was
 // only filling a gap push back the reservation.
-pub fn Worker.note_miss(edit self, now: Moment, held_until: Moment) {
+pub fn Worker.note_miss(edit self, had_accepted: Bool, now: Moment, held_until: Moment) {
   claim @rests_until <= held_until
 
+  // An acceptance that's taken back or broken doesn't end a run of misses.
+  if had_accepted { @last_rest = @forgiven_rest }
   @last_rest = min(max(@last_rest * 2, first_rest), longest_rest)
   @rests_until = min(now + @last_rest, held_until)
 }
@@ -137,9 +136,9 @@ pub fn Worker.start(edit self, assignment: Assignment, rank: Int, leader: Name) 
   @duty = :running(assignment, rank, leader)
 }
 
-// Does nothing if the worker has already left that attempt. However late the recall is, the worker
-// gets its whole time to stop. But it isn't booked past `held_until`, as that could push back a
-// reservation. One that's absent disappears, and its time to stop counts from the end of its grace.
+// However late the recall is, the worker gets its whole time to stop. But it isn't booked past
+// `held_until`, as that could push back a reservation. One that's absent disappears, and its time
+// to stop counts from the end of its grace.
 pub fn Worker.recall(
   edit self,
   assignment: Assignment,
@@ -148,12 +147,11 @@ pub fn Worker.recall(
   now: Moment,
   held_until: Moment,
 ) {
-  if @assignment() != assignment { return }
+  require @assignment() == assignment
+
   var runs_until = now
   if @link is :absent(grace_end) {
     runs_until = grace_end
-    @withdraw_acceptance()
-    @note_miss(now, held_until)
     @disconnect(runs_until)
   }
 
@@ -213,14 +211,15 @@ pub spec fn Worker.may_be_running(self, id: JobId) -> Bool {
 
 pub spec fn Worker.with_link(self, link: Link) -> Worker { Worker { ..self, link } }
 
-// If it's absent, it has now disappeared, and missed its offer.
-pub spec fn Worker.without_absence(self, now: Moment, held_until: Moment) -> Worker {
+// If it's absent, it has now disappeared.
+pub spec fn Worker.without_absence(self) -> Worker {
   :absent(grace_end) = @link else return self
-  rest = min(max(@forgiven_rest * 2, first_rest), longest_rest)
-  Worker {
-    ..self,
-    link: :away(grace_end + away_timeout),
-    last_rest: rest,
-    rests_until: min(now + rest, held_until),
-  }
+  @with_link(:away(grace_end + away_timeout))
+}
+
+// It has missed its offer, as if it had never accepted.
+pub spec fn Worker.with_miss(self, had_accepted: Bool, now: Moment, held_until: Moment) -> Worker {
+  earlier = if had_accepted { @forgiven_rest } else { @last_rest }
+  rest = min(max(earlier * 2, first_rest), longest_rest)
+  Worker { ..self, last_rest: rest, rests_until: min(now + rest, held_until) }
 }

@@ -1,7 +1,7 @@
 // The terms that the proofs in losses.stet use along the way.
 part of losses
 
-// A member that's on the job's current attempt is told to stop it.
+// A member that's on the job's current attempt is told to stop it, and may have missed its offer.
 spec fn recalled(
   before: State,
   name: Name,
@@ -14,32 +14,22 @@ spec fn recalled(
   assignment = Assignment { job: id, attempt: job.attempt }
   held_until = job.held_until() else return worker
   if worker.assignment() != assignment { return worker }
-  worker.without_absence(now, held_until).with_duty(:stopping(Stopping {
+  has_accepted = job.has_accepted(name)
+  has_missed = worker.link is :absent(_)
+    or (recall.cause is :declined and recall.member == name)
+    or (recall.cause is :unanswered and not has_accepted)
+    or (recall.cause is :disappeared and recall.member == name and not has_accepted)
+  rested = if has_missed { worker.with_miss(has_accepted, now, held_until) } else { worker }
+  rested.without_absence().with_duty(:stopping(Stopping {
     assignment,
     cause: recall.cause,
     had_started: worker.duty is :running(_, _, _),
     stop_by: may_run_until(before, name, false, now) + stop_timeout,
     booked_until: min(now + stop_timeout, held_until),
     has_disappeared: worker.link is not :connected(_),
-    had_only_accepted: job.has_accepted(name) and worker.duty is :offered(_),
+    had_only_accepted: has_accepted and worker.duty is :offered(_),
     grace: if worker.duty is :running(_, _, _) { worker.grace } else { 0 },
   }))
-}
-
-// Nothing about the workers has changed, except that some may rest, until that time at the latest.
-spec fn only_rests(before: State, after: State, until: Moment) -> Bool {
-  every name: Name {
-    if before.workers.row(name) is some(earlier) {
-      after.workers.row(name) is some(later)
-        and later.memory == earlier.memory
-        and later.grace == earlier.grace
-        and later.link == earlier.link
-        and later.duty == earlier.duty
-        and later.rests_until <= max(earlier.rests_until, until)
-    } else {
-      after.workers.row(name) is none
-    }
-  }
 }
 
 // The jobs are as they were, and so is each worker, apart from its rest.
