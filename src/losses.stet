@@ -1,4 +1,15 @@
 // How a member is lost, how its gang is then recalled, and what that costs it.
+//
+// When a worker's connection ends, the next pass is given its Departure.
+// - If it's running with a grace, it's only *absent*. Its job goes on, and it may resume. It
+//   disappears if its grace runs out, or if its gang is recalled for any reason.
+// - Any other worker *disappears* at once, and so does one that signs in again with WORKER.
+//
+// A job that was waiting for a member which disappears is queued again, and its whole gang is
+// recalled. That includes the lost member, which may still be running it.
+//
+// A member that declines, doesn't answer or disappears has *missed* its offer, and has to rest
+// before its next one. The section "Missed offers" has both of the rules that decide that.
 part proofs/losses
 
 import ./job { Job, Recall }
@@ -92,22 +103,14 @@ pub fn note_departures(edit state: State, departures: [Departure], now: Moment) 
     state.is_consistent() and has_noted(departures, old state, state, now)
   }
 
-  // This comes first, since one member's recall would shorten the booking, and so the rest, of
-  // another that was lost with it.
-  for departure in departures {
-    invariant if (old state).is_consistent() { state.keeps_bookings(old state, now) }
-    invariant only_rests_change(old state, state)
-
-    if is_current(state, departure) { void_acceptance(edit state, departure.name, now) }
-  }
-
+  var gone = Set<Name>()  // A connection only ends once, however often it's listed.
   for at, departure in departures {
-    invariant if (old state).is_consistent() { state.is_consistent() }
-    invariant if (old state).is_consistent() { state.keeps_bookings(old state, now) }
-    invariant if (old state).is_consistent() { has_noted(departures[..at], old state, state, now) }
+    invariant every name: Name { gone.has(name) == departs(state, name, departures[..at]) }
 
-    if is_current(state, departure) { disappear(edit state, departure.name, now) }
+    if is_current(state, departure) { gone.add(departure.name) }
   }
+
+  lose_workers(edit state, gone.keys(), now)
 }
 
 // The worker may have come back on a new connection since.
@@ -115,7 +118,42 @@ fn is_current(state: State, departure: Departure) -> Bool {
   state.workers.get(departure.name) is some(worker) and worker.has_session(departure.session)
 }
 
-pub fn disappear(edit state: State, name: Name, now: Moment) {
+// These workers have disappeared, all at once.
+pub fn lose_workers(edit state: State, names: [Name], now: Moment) {
+  proved require names.all_distinct(name => name)
+  claim if (old state).is_consistent() { succeeds }
+  claim if (old state).is_consistent() { state.keeps_bookings(old state, now) }
+  claim if (old state).is_consistent() { state.is_consistent() }
+  claim if (old state).is_consistent() { has_lost(name => names.has(name), old state, state, now) }
+  claim if (old state).is_consistent() and names.size == 1 {
+    is_booked_to_stop(names[0], old state, state, now)
+  }
+
+  // This comes first, since one member's recall would shorten the booking, and so the rest, of
+  // another that was lost with it.
+  for name in names {
+    invariant if (old state).is_consistent() { state.keeps_bookings(old state, now) }
+    invariant only_rests_change(old state, state)
+
+    void_acceptance(edit state, name, now)
+  }
+
+  for at, name in names {
+    invariant if (old state).is_consistent() { state.is_consistent() }
+    invariant if (old state).is_consistent() { state.keeps_bookings(old state, now) }
+    invariant if (old state).is_consistent() {
+      has_lost(other => names[..at].has(other), old state, state, now)
+    }
+
+    invariant if (old state).is_consistent() and at == 1 {
+      is_booked_to_stop(names[0], old state, state, now)
+    }
+
+    disappear(edit state, name, now)
+  }
+}
+
+fn disappear(edit state: State, name: Name, now: Moment) {
   claim if (old state).is_consistent() { succeeds }
   claim if (old state).is_consistent() { state.keeps_bookings(old state, now) }
   claim if (old state).is_consistent() { has_lost(other => other == name, old state, state, now) }
@@ -126,7 +164,6 @@ pub fn disappear(edit state: State, name: Name, now: Moment) {
     return disappear_while_stopping(edit state, name, stopping, now)
   }
 
-  // It's recalled with the rest of its gang, since it may still be running.
   state.edit_worker(name, worker => worker.disconnect(now))
   assignment = state.worker(name).assignment() else return
   recall_gang(edit state, assignment.job, Recall { cause: :disappeared, member: name }, now)
@@ -218,7 +255,7 @@ fn misses_offer(name: Name, worker: Worker, has_accepted: Bool, recall: Recall) 
 }
 
 // A member that disappears between its acceptance and its last word has missed the offer after all.
-pub fn void_acceptance(edit state: State, name: Name, now: Moment) {
+fn void_acceptance(edit state: State, name: Name, now: Moment) {
   claim if (old state).is_consistent() { succeeds and state.keeps_bookings(old state, now) }
   claim only_rests_change(old state, state)
 

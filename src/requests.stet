@@ -164,8 +164,7 @@ pub fn join(
   }
 
   // No pass may have noticed yet that its last connection ended.
-  losses.void_acceptance(edit state, name, now)
-  losses.disappear(edit state, name, now)
+  losses.lose_workers(edit state, [name], now)
   prove if (old state).is_consistent() { has_lost(other => other == name, old state, state, now) }
   prove if (old state).is_consistent() { is_booked_to_stop(name, old state, state, now) }
   prove if (old state).is_consistent()
