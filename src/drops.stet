@@ -1,4 +1,18 @@
-// When a member that's too slow to stop is dropped.
+// How a recalled member stops, or is dropped for being too slow. It has 30 seconds to say STOPPED.
+// A drop counts as its stop, and ends its connection.
+//
+// The time alone doesn't show that it's slow. It may have died, and then its job is queued again
+// (losses.stet). Or the server may have been paused, with the STOPPED still unread. So a drop needs
+// evidence, which is gathered like this:
+// 1. When its time is up, inbox.stet counts the lines that have arrived. Those may have come in
+//    time, and any that follows them is *surely late*.
+// 2. Once worker_session.stet has answered the counted lines, it notes in presence.stet that the
+//    member was still in contact, unless it had hung up or fallen silent.
+// 3. For most members that's enough, and the next pass drops them by `drop_in_pass`.
+// 4. But a member may have died only just before, and for some that matters too much. One of those
+//    is dropped by `drop_at_line`, at a surely late line other than its STOPPED. If none comes, its
+//    silence ends its connection, and it has disappeared.
+// 5. Either way, its session finds that it's no longer stored as connected, and says DROPPED.
 import ./order { JobId, Name }
 import ./refusal { Refusal }
 import ./state { State }
@@ -8,9 +22,8 @@ import ./worker { Assignment, Stopping, Worker }
 // A time by which each of some workers surely hadn't disappeared, or said anything that's unread.
 pub type Contacts = Map<Text, Moment>
 
-// Time alone can't tell a slow member from one that has lost contact. Dropping that one would end a
-// failing job, or let another attempt start during its grace. Its next line or its silence will
-// tell.
+// If it has really died, dropping it would end a failing job that should be queued again, or let
+// another attempt start during its grace.
 fn is_only_dropped_at_a_line(state: State, stopping: Stopping) -> Bool {
   stopping.has_grace_left() or state.is_failing(stopping.assignment)
 }
@@ -39,7 +52,8 @@ pub fn finish_stopping(edit state: State, name: Name, assignment: Assignment, no
 
 // ## At a late line
 
-// The attempt that such a member should have stopped by that time, if there is one.
+// If a line that arrived after that time gets this member dropped, the attempt that it should have
+// stopped.
 pub fn overdue_stop(state: State, name: Name, time: Moment) -> Assignment? {
   some(:stopping(stopping)) = state.workers.get(name)?.duty else return none
   if time < stopping.stop_by or not is_only_dropped_at_a_line(state, stopping) { return none }
@@ -47,7 +61,7 @@ pub fn overdue_stop(state: State, name: Name, time: Moment) -> Assignment? {
 }
 
 // A line that surely arrived too late shows that the member is slow, and hasn't died.
-pub fn drop_member(edit state: State, name: Name, arrived_after: Moment, now: Moment) {
+pub fn drop_at_line(edit state: State, name: Name, arrived_after: Moment, now: Moment) {
   claim if succeeds { keeps_the_rules(old state, state, now) }
   claim succeeds
     == ((old state).workers.row(name)?.duty is some(:stopping(own))
@@ -70,27 +84,14 @@ pub fn drop_member(edit state: State, name: Name, arrived_after: Moment, now: Mo
 
 // ## In a pass
 
-// Forgets the workers that have been away for too long, and drops those that are too slow to stop.
-pub fn give_up_on_workers(edit state: State, contacts: Contacts, now: Moment) {
-  claim if (old state).is_consistent() { state.keeps_bookings(old state, now) }
-  claim if (old state).is_consistent() { state.is_consistent() }
-  claim every name: Name { is_kept_unless_late(name, old state, state, now) }
-  claim every name: Name {
-    if may_have_left_in_time(old state, name, contacts) {
-      state.workers.row(name) == (old state).workers.row(name)
-    }
-  }
-
-  workers = state.workers.all().to_list()
-  for at, (name, worker) in workers {
-    invariant if (old state).is_consistent() { state.is_consistent() }
-    invariant every i in at..workers.size { state.workers.row(workers[i].0) == workers[i].1 }
-
-    give_up_if_late(edit state, name, worker, contacts, now)
-  }
-}
-
-fn give_up_if_late(edit state: State, name: Name, worker: Worker, contacts: Contacts, now: Moment) {
+// Does nothing unless the worker is stopping, and this pass has reason to give up on it.
+pub fn drop_in_pass(
+  edit state: State,
+  name: Name,
+  worker: Worker,
+  contacts: Contacts,
+  now: Moment,
+) {
   proved require state.workers.row(name) == worker
   claim is_kept_unless_late(name, old state, state, now)
   claim if may_have_left_in_time(old state, name, contacts) { state.workers.row(name) == worker }
@@ -101,20 +102,22 @@ fn give_up_if_late(edit state: State, name: Name, worker: Worker, contacts: Cont
   claim if (old state).is_consistent() { state.is_consistent() }
   claim if (old state).is_consistent() { state.keeps_bookings(old state, now) }
 
-  if worker.is_forgotten(now) {
-    state.forget_worker(name)
-  } else if worker.duty is :stopping(stopping)
-      and (is_surely_late(worker, contacts.get(name), now)
-        or delays_older_job(state, worker, now)) {
-    if is_only_dropped_at_a_line(state, stopping) { return }
-    state.edit_worker(name, overdue => overdue.release())
-    if worker.link is :connected(_) { state.edit_worker(name, overdue => overdue.disconnect(now)) }
-  }
+  :stopping(stopping) = worker.duty else return
+  is_due = is_out_of_time(worker, stopping, contacts.get(name), now)
+    or delays_older_job(state, worker, now)
+  if not is_due or is_only_dropped_at_a_line(state, stopping) { return }
+  state.edit_worker(name, overdue => overdue.release())
+  if worker.link is :connected(_) { state.edit_worker(name, overdue => overdue.disconnect(now)) }
 }
 
-// After a pause of the server, a member that seems to be connected may long have stopped or gone.
-fn is_surely_late(worker: Worker, in_contact_until: Moment?, now: Moment) -> Bool {
-  :stopping(stopping) = worker.duty else return false
+// For a member that's away, the time is all that there is to go by. But after a pause of the
+// server, one that seems to be connected may long have stopped or gone.
+fn is_out_of_time(
+  worker: Worker,
+  stopping: Stopping,
+  in_contact_until: Moment?,
+  now: Moment,
+) -> Bool {
   now >= stopping.stop_by
     and (worker.link is not :connected(_)
       or (in_contact_until is some(until) and until >= stopping.stop_by))
@@ -155,7 +158,7 @@ pub spec fn may_have_left_in_time(state: State, name: Name, contacts: Contacts) 
 
 // The worker is as it was, unless it had been away for too long, its time to stop had run out, or
 // it has signed in again and so has stopped.
-spec fn is_kept_unless_late(name: Name, before: State, after: State, now: Moment) -> Bool {
+pub spec fn is_kept_unless_late(name: Name, before: State, after: State, now: Moment) -> Bool {
   earlier = before.workers.row(name) else return after.workers.row(name) is none
   later = after.workers.row(name) else return earlier.is_forgotten(now)
   later == earlier

@@ -207,7 +207,7 @@ fn World.ping(edit self, name: Name) {
     if is_awaited and grace > 0 and @now >= recalled_at + 30s { overdue = said }
   }
 
-  expect @change((state, now) => drops.drop_member(edit state, name, now, now))
+  expect @change((state, now) => drops.drop_at_line(edit state, name, now, now))
     == (overdue is not none)
   dropped = overdue else return
   @left.add(dropped)

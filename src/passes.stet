@@ -1,7 +1,7 @@
 // One scheduling pass, which is all that happens because time has passed or a connection has ended.
 // It edits a draft of the State, and never waits.
 import ./dispatch
-import ./drops { Contacts, may_have_left_in_time }
+import ./drops { Contacts, is_kept_unless_late, may_have_left_in_time }
 import ./job { Recall }
 import ./losses { departs, Departure, loses_member, only_recalls }
 import ./order { JobId, Name, Need }
@@ -107,7 +107,7 @@ pub fn advance(edit state: State, departures: [Departure], contacts: Contacts, n
   losses.note_departures(edit state, departures, now)
   losses.end_graces(edit state, now)
   expire_all(edit state, now)
-  drops.give_up_on_workers(edit state, contacts, now)
+  give_up_on_workers(edit state, contacts, now)
 
   // Nothing so far has made a machine free later, so whatever could start in time still can.
   prove if (old state).is_consistent() { state.keeps_bookings(old state, now) }
@@ -194,6 +194,30 @@ fn expire(edit state: State, id: JobId, now: Moment) {
   }
 
   losses.recall_gang(edit state, id, recall, now)
+}
+
+// Forgets the workers that have been away for too long, and drops those that are too slow to stop.
+fn give_up_on_workers(edit state: State, contacts: Contacts, now: Moment) {
+  claim if (old state).is_consistent() { state.keeps_bookings(old state, now) }
+  claim if (old state).is_consistent() { state.is_consistent() }
+  claim every name: Name { is_kept_unless_late(name, old state, state, now) }
+  claim every name: Name {
+    if may_have_left_in_time(old state, name, contacts) {
+      state.workers.row(name) == (old state).workers.row(name)
+    }
+  }
+
+  workers = state.workers.all().to_list()
+  for at, (name, worker) in workers {
+    invariant if (old state).is_consistent() { state.is_consistent() }
+    invariant every i in at..workers.size { state.workers.row(workers[i].0) == workers[i].1 }
+
+    if worker.is_forgotten(now) {
+      state.forget_worker(name)
+    } else {
+      drops.drop_in_pass(edit state, name, worker, contacts, now)
+    }
+  }
 }
 
 // ## The terms of the claims

@@ -14,7 +14,7 @@ pub type Link =
 // One attempt at one job.
 pub data Assignment { job: JobId, attempt: Int }
 
-// A recall that the worker has yet to confirm. It may be dropped if it hasn't by `stop_by`.
+// A recall that the worker has yet to confirm. See drops.stet for what follows `stop_by`.
 pub data Stopping {
   assignment: Assignment,
   cause: Cause,

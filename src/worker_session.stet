@@ -101,7 +101,7 @@ fn drop_if_late(name: Name, line: Line) {
   has_stopped = (protocol.parse_worker_request(line.bytes) == stop) catch _ { false }
   if has_stopped { return }
   scheduler.save_and_schedule(
-    (state, now) => drops.drop_member(edit state, name, this_run.time_at(instant, state), now)
+    (state, now) => drops.drop_at_line(edit state, name, this_run.time_at(instant, state), now)
   ) catch _ {}
 }
 
