@@ -1,5 +1,6 @@
-// Which workers have a connection open. This is kept in memory, so it's right even when the disk
-// fails, and it's empty after a restart. The scheduler brings the stored workers into line with it.
+// Which workers have a connection open, and which were still in contact when their time to stop was
+// up (see drops.stet). This is kept in memory, so it's right even when the disk fails, and it's
+// empty after a restart. The scheduler brings the stored workers into line with it.
 import ./order { Name }
 
 pub shared port Presence = Sessions { enter, leave, is_open, note_contact, contacts }

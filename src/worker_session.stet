@@ -1,6 +1,7 @@
 // Serves a worker that has signed in. Once its connection ends, it has disappeared or is absent.
 import uuid
 import server/listener
+import server/saved_state { Watch }
 import ./clock { ThisRun }
 import ./drops
 import ./inbox { Inbox, Line }
@@ -23,8 +24,6 @@ fn end_session(name: Name, id: Str) {
   Alarm.ring()
 }
 
-// There's no outbox. The worker is told its stored duty whenever that changes, so it only hears of
-// what's on disk, and one that falls behind skips to the latest.
 pub fn serve(edit connection: listener.Connection, name: Name, arrival: Arrival) {
   session = Session { name, id: "{uuid.v4(Random.bytes(16))}" }
   if not Presence.enter(name, session.id) { fail Refusal.name_taken }
@@ -40,28 +39,32 @@ pub fn serve(edit connection: listener.Connection, name: Name, arrival: Arrival)
   connection.send("OK\n")
   var told: Duty = :idle
   loop {
-    news = news_for(database.state(), session, told) else return connection.send("DROPPED\n")
-    if news.notice is some(text) { connection.send("{text}\n") }
+    news = send_news(edit connection, session, told) else return connection.send("DROPPED\n")
     told = news.duty
+    report_contact(name, lines, news.stop_by)
 
-    if news.stop_by is some(due) and lines.in_contact_until() is some(until) and until >= due {
-      Presence.note_contact(name, until)
-      Alarm.ring()
-    }
-
-    change = database.watch(state => duty_of(state, session) != told) catch _ {
-      fail listener.EndReason.aborted
-    }
-
+    change = watch_duty(session, told)
     connection.mark_idle()
-    line = lines.next_line(edit connection, change, news.stop_by) else continue
-    drop_if_late(name, line)
-    reply = respond(name, protocol.parse_worker_request(line.bytes)) catch refusal {
-      if refusal is :unknown { fail refusal }
-      "ERR {refusal.name}"
+    match lines.next_event(edit connection, change, news.stop_by) {
+      :line(line) => connection.send("{reply_to(name, line)}\n")
+      :woken | :counted => {}
     }
+  }
+}
 
-    connection.send("{reply}\n")
+// ## Telling the worker its duty
+
+// There's no outbox. The worker is told its stored duty whenever that changes, so it only hears of
+// what's on disk, and one that falls behind skips to the latest. Returns none if it's been dropped.
+fn send_news(edit connection: listener.Connection, session: Session, told: Duty) -> News? {
+  news = try news_for(database.state(), session, told)
+  if news.notice is some(text) { connection.send("{text}\n") }
+  news
+}
+
+fn watch_duty(session: Session, told: Duty) -> Watch {
+  database.watch(state => duty_of(state, session) != told) catch _ {
+    fail listener.EndReason.aborted
   }
 }
 
@@ -89,20 +92,18 @@ fn is_news(duty: Duty, told: Duty) -> Bool {
   duty != told
 }
 
-// A member that a pass won't drop is dropped at the first line that surely arrived after its time
-// to stop, unless that's its STOPPED. The line still gets its reply. If the drop can't be saved,
-// the next line tries again.
-fn drop_if_late(name: Name, line: Line) {
-  instant = line.arrived_after else return
-  this_run = ThisRun.get()
-  arrived_after = this_run.time_at(instant, database.state())
-  assignment = drops.overdue_stop(database.state(), name, arrived_after) else return
-  stop: WorkerRequest = :answer(:stopped, assignment)
-  has_stopped = (protocol.parse_worker_request(line.bytes) == stop) catch _ { false }
-  if has_stopped { return }
-  scheduler.save_and_schedule(
-    (state, now) => drops.drop_at_line(edit state, name, this_run.time_at(instant, state), now)
-  ) catch _ {}
+// ## Answering its lines
+
+// Fails, and so ends the connection, if the line isn't a command.
+fn reply_to(name: Name, line: Line) -> Text {
+  request = protocol.parse_worker_request(line.bytes) catch refusal {
+    drop_if_late(name, line, request: none)
+    if refusal is :unknown { fail refusal }
+    return "ERR {refusal.name}"
+  }
+
+  drop_if_late(name, line, request)
+  respond(name, request) catch refusal { "ERR {refusal.name}" }
 }
 
 fn respond(name: Name, request: WorkerRequest) -> Text {
@@ -116,4 +117,27 @@ fn respond(name: Name, request: WorkerRequest) -> Text {
   })
 
   "OK"
+}
+
+// ## Dropping it, as drops.stet describes
+
+// A pass only drops a connected member once it knows that it was in contact when its time was up.
+fn report_contact(name: Name, lines: Inbox, stop_by: MonotonicTime?) {
+  if stop_by is some(due) and lines.in_contact_until() is some(until) and until >= due {
+    Presence.note_contact(name, until)
+    Alarm.ring()
+  }
+}
+
+// `request` is none if the line is malformed. It still gets its reply. If the drop can't be saved,
+// the next line tries again.
+fn drop_if_late(name: Name, line: Line, request: WorkerRequest?) {
+  instant = line.arrived_after else return
+  this_run = ThisRun.get()
+  arrived_after = this_run.time_at(instant, database.state())
+  assignment = drops.overdue_stop(database.state(), name, arrived_after) else return
+  if request == :answer(:stopped, assignment) { return }
+  scheduler.save_and_schedule(
+    (state, now) => drops.drop_at_line(edit state, name, this_run.time_at(instant, state), now)
+  ) catch _ {}
 }
