@@ -121,6 +121,12 @@ fn is_current(state: State, departure: Departure) -> Bool {
 // These workers have disappeared, all at once.
 pub fn lose_workers(edit state: State, names: [Name], now: Moment) {
   proved require names.all_distinct(name => name)
+
+  // One that's running with a grace only gives that up by signing in again, which it does alone.
+  proved require names.size == 1 or every name in names {
+    state.workers.row(name) is some(worker) and not runs_with_grace(worker)
+  }
+
   claim if (old state).is_consistent() { succeeds }
   claim if (old state).is_consistent() { state.keeps_bookings(old state, now) }
   claim if (old state).is_consistent() { state.is_consistent() }
@@ -147,6 +153,11 @@ pub fn lose_workers(edit state: State, names: [Name], now: Moment) {
 
     invariant if (old state).is_consistent() and at == 1 {
       is_booked_to_stop(names[0], old state, state, now)
+    }
+
+    prove not names[..at].has(name)
+    prove every other: Name {
+      names[..at + 1].has(other) == (names[..at].has(other) or other == name)
     }
 
     disappear(edit state, name, now)
