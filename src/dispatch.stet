@@ -16,6 +16,9 @@ type Backlog {
   held_until: Map<JobId, Moment> = Map(),  // For each job that has machines.
 }
 
+// What the planner is told. `workers` and `machines` are in the same order, which is that of use.
+type Cluster { workers: List<(Name, Worker)>, machines: List<Machine>, backlog: Backlog }
+
 pub fn make_offers(edit state: State, now: Moment) {
   claim succeeds
   claim if (old state).is_consistent() { state.is_consistent() }
@@ -40,137 +43,17 @@ pub fn make_offers(edit state: State, now: Moment) {
     }
   }
 
-  workers = in_order_of_use(state)
-  backlog = read_backlog(state, jobs_being_stopped(workers), now)
-  var machines = workers.map(((_, worker)) => as_machine(worker, backlog, now))
-  reservation = planner.plan(edit machines, backlog.requests, now)
+  var cluster = survey(state, now)
+  reservation = planner.plan(edit cluster.machines, cluster.backlog.requests, now)
+  proof planner_misses_no_start(cluster, state, now)
+  proof grants_can_be_offered(cluster, state, now)
 
-  // The planner saw the workers as they are, so it missed no earlier start.
-  prove describes(machines, state, workers, now)
-  prove every need: Need {
-    every time: Moment {
-      if state.can_start_by(need, time, now) {
-        planner.free_by(machines, need, time) >= need.machines
-      }
-    }
-  } by {
-    planner_counts_enough(machines, state, workers, need, time, now)
-  }
-
-  // A failing job always has a member that's stopping, so only waiting jobs can have grants.
-  prove every id: JobId {
-    if state.is_consistent() and state.jobs.row(id)?.phase is some(:failing(names)) {
-      state.workers.row(names[0]) is some(worker) and worker.may_be_running(id)
-    }
-  }
-
-  prove every position, id in backlog.waiting {
-    if state.is_consistent() and backlog.requests[position].can_start {
-      not state.is_being_stopped(id) and state.jobs.row(id)?.phase == :waiting
-    }
-  }
-
-  prove if state.is_consistent() {
-    is_sound_plan(state, workers, machines, backlog.waiting, now)
-  }
-
-  offer_all(edit state, workers, machines, backlog.waiting, now)
-
-  // The offers match the grants, so the machines that the planner counted on are really there.
-  prove every i, machine in machines {
-    if (old state).is_consistent() {
-      state.workers.row(workers[i].0) is some(worker)
-        and worker.memory == machine.memory
-        and state.free_at(worker, now) <= max(machine.grant?.until else machine.free_at, now)
-    }
-  }
-
-  prove if (old state).is_consistent() and reservation is some(reserved) {
-    state.can_start_by(reserved.need, max(reserved.start, now), now)
-  } by {
-    if reservation is some(kept) {
-      reserved_machines_are_free(machines, state, workers, kept, now)
-    }
-  }
-
-  // A worker that's still idle is one that the planner had left over.
-  prove every need: Need {
-    if (old state).is_consistent() {
-      every names: List<Name> {
-        if state.are_idle_for(names, need, now) {
-          planner.left_for(machines, need) >= need.machines
-        }
-      }
-    }
-  } by {
-    planner_counts_idle(machines, state, workers, need, now)
-  }
-
-  // The offers don't change which jobs are recovering, or which the machines could run.
-  prove every id: JobId {
-    state.is_being_stopped(id) == (old state).is_being_stopped(id)
-  }
-
-  prove every id: JobId {
-    if (old state).is_consistent() and state.is_queued(id) {
-      state.is_recovering_from_loss(id, now) == (old state).is_recovering_from_loss(id, now)
-    }
-  }
-
-  prove every need: Need {
-    if (old state).is_consistent() and planner.large_enough(machines, need) >= need.machines {
-      state.could_ever_run(need)
-    }
-  } by {
-    large_machines_are_known(machines, state, workers, need)
-  }
-
-  state.set_reservation(
-    reservation.map(reserved => (backlog.waiting[reserved.position], reserved.start))
-  )
-
-  prove every position, id in backlog.waiting {
-    spec need = backlog.requests[position].need
-    if reservation is some(reserved)
-        and reserved.position < position
-        and reserved.start < timing.held_until(need, now) {
-      state.might_delay(id, need, now)
-    }
-  } by {
-    if reservation is some(kept) { earlier_is_older(state, backlog, kept, now) }
-  }
-
-  prove every position, id in backlog.waiting {
-    if (old state).is_consistent()
-        and planner.is_held_up(machines, backlog.requests, position, reservation) {
-      state.is_held_up(id, now)
-    }
-  }
-
-  // The planner's strict order is for just the jobs that are recovering.
-  prove if (old state).is_consistent() and reservation is some(reserved) {
-    spec holder = backlog.waiting[reserved.position]
-    state.is_queued(holder)
-      and state.reservations.row(holder)?.start == reserved.start
-      and state.is_recovering(holder, now) == backlog.requests[reserved.position].is_recovering
-  }
-
-  prove every position, id in backlog.waiting {
-    if (old state).is_consistent() and granted(machines, position) > 0 {
-      not state.is_queued(id) and state.jobs.row(id)?.attempt != (old state).jobs.row(id)?.attempt
-    }
-  }
-
-  // If no offer was made, every job that could start by some time still can.
-  prove every need: Need {
-    every time: Moment {
-      if (old state).is_consistent()
-          and (every machine in machines { machine.grant is none })
-          and (old state).can_start_by(need, time, now) {
-        state.can_start_by(need, time, now)
-      }
-    }
-  }
+  waiting = cluster.backlog.waiting
+  offer_all(edit state, cluster.workers, cluster.machines, waiting, now)
+  state.set_reservation(reservation.map(reserved => (waiting[reserved.position], reserved.start)))
+  proof workers_follow_plan(cluster, reservation, old state, state, now)
+  proof queue_follows_plan(cluster, reservation, old state, state, now)
+  proof first_start_is_reserved(cluster, reservation, old state, state, now)
 }
 
 // Whether holding this job's machines until that time would push back a start that a job is owed.
@@ -191,74 +74,17 @@ pub fn sets_back_a_start(state: State, id: JobId, until: Moment, now: Moment) ->
     }
   }
 
-  workers = in_order_of_use(state)
-  var backlog = read_backlog(state, jobs_being_stopped(workers), now)
-  machines = workers.map(((_, worker)) => as_machine(worker, backlog, now))
-  backlog.held_until[id] = until
-  held_longer = workers.map(((_, worker)) => as_machine(worker, backlog, now))
+  var cluster = survey(state, now)
+  first = planner.first_that_could_run(cluster.machines, cluster.backlog.requests)
+  needs = owed_needs(state, cluster.backlog, first)
+  proof planner_misses_no_start(cluster, state, now)
+  proof no_owed_start_is_left_out(cluster, first, needs, state, now)
 
-  prove every need: Need {
-    every time: Moment {
-      if state.can_start_by(need, time, now) {
-        planner.free_by(machines, need, time) >= need.machines
-      }
-    }
-  } by {
-    planner_counts_enough(machines, state, workers, need, time, now)
-  }
+  cluster.backlog.held_until[id] = until
+  held_longer = as_machines(cluster.workers, cluster.backlog, now)
+  proof counted_machines_are_free(held_longer, state, cluster.workers, id, until, now)
 
-  prove every need: Need {
-    every time: Moment {
-      if planner.free_by(held_longer, need, time) >= need.machines {
-        state.can_start_despite(id, until, need, time, now)
-      }
-    }
-  } by {
-    counted_machines_are_free(held_longer, state, workers, id, until, need, time, now)
-  }
-
-  first = planner.first_that_could_run(machines, backlog.requests)
-  needs = owed_needs(state, backlog, first)
-  prove needs.size == 0 or state.is_queued(backlog.waiting[0])
-
-  // Those are the needs of all the jobs that are owed a start, and could have one.
-  prove every position, other in backlog.waiting {
-    position == 0 or (backlog.waiting[0] < other and state.is_queued(backlog.waiting[0]))
-  }
-
-  prove every holder: JobId {
-    if state.reservations.row(holder) is not none
-        and state.is_queued(holder)
-        and state.is_recovering(holder, now) {
-      every request in backlog.requests { needs.has(request.need) }
-    }
-  }
-
-  prove every position, other in backlog.waiting {
-    spec need = backlog.requests[position].need
-    if state.is_owed_start(other, now) and planner.large_enough(machines, need) >= need.machines {
-      needs.has(need)
-    }
-  }
-
-  prove every other: JobId {
-    if state.is_owed_start(other, now) and state.jobs.row(other) is some(job) {
-      spec need = job.order.need
-      needs.has(need) or planner.large_enough(machines, need) < need.machines
-    }
-  }
-
-  prove every other: JobId {
-    every time: Moment {
-      if state.is_owed_start(other, now)
-          and state.jobs.row(other) is some(job)
-          and state.can_start_by(job.order.need, time, now) {
-        needs.has(job.order.need)
-      }
-    }
-  }
-
-  setbacks.sets_back_any(machines, held_longer, needs)
+  setbacks.sets_back_any(cluster.machines, held_longer, needs)
 }
 
 // What the job with the reservation needs, or what each queued job does if the order is strict. The
@@ -266,13 +92,7 @@ pub fn sets_back_a_start(state: State, id: JobId, until: Moment, now: Moment) ->
 fn owed_needs(state: State, backlog: Backlog, first: Int?) -> List<Need> {
   proved require backlog.requests.size == backlog.waiting.size
   claim result.size <= backlog.waiting.size
-  claim every position, id in backlog.waiting {
-    if position == first or state.reservations.row(id) is not none {
-      result.has(backlog.requests[position].need)
-        and (not backlog.requests[position].is_recovering
-          or every request in backlog.requests { result.has(request.need) })
-    }
-  }
+  claim backlog.owes(result, first, state)
 
   var needs = List<Need>()
   for position, id in backlog.waiting {
@@ -283,6 +103,21 @@ fn owed_needs(state: State, backlog: Backlog, first: Int?) -> List<Need> {
   }
 
   needs
+}
+
+// ## Describing the cluster
+
+fn survey(state: State, now: Moment) -> Cluster {
+  claim result.shows(state, now)
+  claim every machine in result.machines { machine.grant is none }
+  claim every id: JobId {
+    result.backlog.held_until.get(id) == state.jobs.row(id)?.held_until()
+  }
+
+  workers = in_order_of_use(state)
+  backlog = read_backlog(state, jobs_being_stopped(workers), now)
+  machines = as_machines(workers, backlog, now)
+  Cluster { workers, machines, backlog }
 }
 
 // Doubtful machines are used last. Small ones go first, to leave the large for jobs that need them.
@@ -368,6 +203,10 @@ fn read_backlog(state: State, being_stopped: Set<JobId>, now: Moment) -> Backlog
   backlog
 }
 
+fn as_machines(workers: [(Name, Worker)], backlog: Backlog, now: Moment) -> List<Machine> {
+  workers.map(((_, worker)) => as_machine(worker, backlog, now))
+}
+
 // A worker that's away may be back at any moment, so it's expected as soon as it would be free.
 fn as_machine(worker: Worker, backlog: Backlog, now: Moment) -> Machine {
   busy_until = match worker.duty {
@@ -384,6 +223,8 @@ fn as_machine(worker: Worker, backlog: Backlog, now: Moment) -> Machine {
     is_doubtful: worker.is_doubtful(),
   }
 }
+
+// ## Making the offers
 
 fn offer_all(
   edit state: State,
@@ -478,6 +319,8 @@ fn offer(edit state: State, id: JobId, members: List<Name>, now: Moment) {
     state.edit_worker(name, worker => worker.offer(assignment, now))
   }
 }
+
+// ## The terms of the claims
 
 // Nothing has changed, except that waiting jobs have been offered to idle workers.
 pub spec fn only_offers(before: State, after: State, now: Moment) -> Bool {

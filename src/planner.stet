@@ -84,27 +84,10 @@ pub fn plan(edit machines: List<Machine>, queue: [Request], now: Moment) -> Rese
 
   // So a job that's left waiting is reserved the first time at which it has its machines, unless an
   // older job comes first.
-  claim every position, request in queue {
-    every time: Moment {
-      if free_by(machines, request.need, time) >= request.need.machines
-          and every earlier in 0..=position { granted(machines, earlier) == 0 } {
-        result is some(reserved)
-          and (reserved.position < position
-            or (reserved.position == position and reserved.start <= time))
-      }
-    }
-  }
+  claim reserves_first_start(machines, queue, result)
 
   // If that older job is recovering, nothing at all is placed.
-  claim every position, request in queue {
-    if result is some(reserved)
-        and reserved.position < position
-        and queue[reserved.position].is_recovering
-        and large_enough(machines, request.need) >= request.need.machines
-        and every earlier in 0..=position { granted(machines, earlier) == 0 } {
-      every machine in machines { machine.grant is none }
-    }
-  }
+  claim is_strict_if_recovering(machines, queue, result)
 
   var reservation: Reservation? = none
   for position, request in queue {
@@ -333,7 +316,7 @@ pub spec fn free_by(machines: [Machine], need: Need, time: Moment) -> Int {
   machines.count(machine => machine.memory >= need.memory and machine.free_at <= time)
 }
 
-spec fn has_sound_grant(machine: Machine, queue: [Request], now: Moment) -> Bool {
+pub spec fn has_sound_grant(machine: Machine, queue: [Request], now: Moment) -> Bool {
   grant = machine.grant else return true
   request = queue.get(grant.position) else return false
   machine.is_idle
@@ -433,4 +416,37 @@ spec fn is_earliest(machines: [Machine], reserved: Reservation) -> Bool {
   })
 
   free_sooner < reserved.need.machines
+}
+
+pub spec fn reserves_first_start(
+  machines: [Machine],
+  queue: [Request],
+  reservation: Reservation?,
+) -> Bool {
+  every position, request in queue {
+    every time: Moment {
+      if free_by(machines, request.need, time) >= request.need.machines
+          and every earlier in 0..=position { granted(machines, earlier) == 0 } {
+        reservation is some(reserved)
+          and (reserved.position < position
+            or (reserved.position == position and reserved.start <= time))
+      }
+    }
+  }
+}
+
+pub spec fn is_strict_if_recovering(
+  machines: [Machine],
+  queue: [Request],
+  reservation: Reservation?,
+) -> Bool {
+  every position, request in queue {
+    if reservation is some(reserved)
+        and reserved.position < position
+        and queue[reserved.position].is_recovering
+        and large_enough(machines, request.need) >= request.need.machines
+        and every earlier in 0..=position { granted(machines, earlier) == 0 } {
+      every machine in machines { machine.grant is none }
+    }
+  }
 }

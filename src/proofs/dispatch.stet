@@ -1,4 +1,4 @@
-// The terms that the proofs in dispatch.stet use along the way.
+// The terms and the lemmas that the proofs in dispatch.stet use along the way. Nothing here runs.
 part of dispatch
 
 // The list has each worker once.
@@ -23,6 +23,18 @@ spec fn Backlog.asks_for(self, state: State, being_stopped: Set<JobId>, now: Mom
       and @requests[position].can_start == not being_stopped.has(id)
       and @requests[position].is_recovering
         == (being_stopped.has(id) or state.is_recovering_from_loss(id, now))
+  }
+}
+
+// `needs` has that of the job at `first` and of the one with the reservation. If either is
+// recovering, it has every queued job's.
+spec fn Backlog.owes(self, needs: [Need], first: Int?, state: State) -> Bool {
+  @requests.size == @waiting.size and every position, id in @waiting {
+    if position == first or state.reservations.row(id) is not none {
+      needs.has(@requests[position].need)
+        and (not @requests[position].is_recovering
+          or every request in @requests { needs.has(request.need) })
+    }
   }
 }
 
@@ -162,6 +174,329 @@ spec fn describes(
   }
 }
 
+// Apart from any grants, the planner has been told the truth about every worker and queued job.
+spec fn Cluster.shows(self, state: State, now: Moment) -> Bool {
+  describes(@machines, state, @workers, now)
+    and (every i, machine in @machines { machine.is_idle == @workers[i].1.can_be_offered(now) })
+    and (every id: JobId { @backlog.waiting.has(id) == state.is_queued(id) })
+    and is_oldest_first(@backlog.waiting)
+    and @backlog.requests.size == @backlog.waiting.size
+    and every position, id in @backlog.waiting {
+      spec request = @backlog.requests[position]
+      state.jobs.row(id) is some(job)
+        and request.need == job.order.need
+        and request.can_start == not state.is_being_stopped(id)
+        and request.is_recovering == state.is_recovering(id, now)
+    }
+}
+
+// The State has gone from `before` to `after` by making just the offers that the planner granted.
+spec fn Cluster.was_offered(self, before: State, after: State, now: Moment) -> Bool {
+  @shows(before, now)
+    and (every machine in @machines { planner.has_sound_grant(machine, @backlog.requests, now) })
+    and is_sound_plan(before, @workers, @machines, @backlog.waiting, now)
+    and only_offers(before, after, now)
+    and follows_grants(before, after, @workers, @machines, @backlog.waiting, _ => true, now)
+}
+
+// ## The lemmas of `make_offers` and `sets_back_a_start`
+
+// The planner saw the workers as they are, so it missed no earlier start.
+proof fn planner_misses_no_start(cluster: Cluster, state: State, now: Moment) {
+  require cluster.shows(state, now)
+  claim every need: Need {
+    every time: Moment {
+      if state.can_start_by(need, time, now) {
+        planner.free_by(cluster.machines, need, time) >= need.machines
+      }
+    }
+  } by {
+    planner_counts_enough(cluster.machines, state, cluster.workers, need, time, now)
+  }
+}
+
+proof fn grants_can_be_offered(cluster: Cluster, state: State, now: Moment) {
+  require cluster.shows(state, now)
+  require every machine in cluster.machines {
+    planner.has_sound_grant(machine, cluster.backlog.requests, now)
+  }
+
+  require every position, request in cluster.backlog.requests {
+    granted(cluster.machines, position) == 0
+      or granted(cluster.machines, position) == request.need.machines
+  }
+
+  claim if state.is_consistent() {
+    is_sound_plan(state, cluster.workers, cluster.machines, cluster.backlog.waiting, now)
+  }
+
+  // A failing job always has a member that's stopping, so only waiting jobs can have grants.
+  prove every id: JobId {
+    if state.is_consistent() and state.jobs.row(id)?.phase is some(:failing(names)) {
+      state.workers.row(names[0]) is some(worker) and worker.may_be_running(id)
+    }
+  }
+
+  prove every position, id in cluster.backlog.waiting {
+    if state.is_consistent() and cluster.backlog.requests[position].can_start {
+      not state.is_being_stopped(id) and state.jobs.row(id)?.phase == :waiting
+    }
+  }
+}
+
+// Once the offers are made, what the planner says of its machines is true of the workers.
+proof fn workers_follow_plan(
+  cluster: Cluster,
+  reservation: planner.Reservation?,
+  before: State,
+  after: State,
+  now: Moment,
+) {
+  require if before.is_consistent() { cluster.was_offered(before, after, now) }
+  require if reservation is some(reserved) {
+    cluster.machines.count(machine => planner.is_free_in_time(machine, reserved))
+      >= reserved.need.machines
+  }
+
+  claim if before.is_consistent() and reservation is some(reserved) {
+    after.can_start_by(reserved.need, max(reserved.start, now), now)
+  }
+
+  // A worker that's still idle is one that the planner had left over.
+  claim every need: Need {
+    if before.is_consistent() {
+      every names: List<Name> {
+        if after.are_idle_for(names, need, now) {
+          planner.left_for(cluster.machines, need) >= need.machines
+        }
+      }
+    }
+  } by {
+    planner_counts_idle(cluster.machines, after, cluster.workers, need, now)
+  }
+
+  // If no offer was made, every job that could start by some time still can.
+  claim every need: Need {
+    every time: Moment {
+      if before.is_consistent()
+          and (every machine in cluster.machines { machine.grant is none })
+          and before.can_start_by(need, time, now) {
+        after.can_start_by(need, time, now)
+      }
+    }
+  }
+
+  if not before.is_consistent() { return }
+
+  // The offers match the grants, so the machines that the planner counted on are really there.
+  prove every i, machine in cluster.machines {
+    after.workers.row(cluster.workers[i].0) is some(worker)
+      and worker.memory == machine.memory
+      and after.free_at(worker, now) <= max(machine.grant?.until else machine.free_at, now)
+  }
+
+  if reservation is some(reserved) {
+    reserved_machines_are_free(cluster.machines, after, cluster.workers, reserved, now)
+  }
+}
+
+// Once the reservation is stored too, what the planner says of its queue is true of the jobs.
+proof fn queue_follows_plan(
+  cluster: Cluster,
+  reservation: planner.Reservation?,
+  before: State,
+  after: State,
+  now: Moment,
+) {
+  require if before.is_consistent() { cluster.was_offered(before, after, now) }
+  require if reservation is some(reserved) {
+    0 <= reserved.position < cluster.backlog.waiting.size
+      and granted(cluster.machines, reserved.position) == 0
+      and after.reservations.row(cluster.backlog.waiting[reserved.position])?.start
+        == reserved.start
+  }
+
+  // The planner's strict order is for just the jobs that are recovering.
+  claim if before.is_consistent() and reservation is some(reserved) {
+    spec holder = cluster.backlog.waiting[reserved.position]
+    after.is_queued(holder)
+      and after.is_recovering(holder, now)
+        == cluster.backlog.requests[reserved.position].is_recovering
+  }
+
+  claim every id: JobId {
+    if before.is_consistent() { after.is_being_stopped(id) == before.is_being_stopped(id) }
+  }
+
+  claim every position, id in cluster.backlog.waiting {
+    if before.is_consistent()
+        and reservation is some(reserved)
+        and reserved.position < position
+        and reserved.start < timing.held_until(cluster.backlog.requests[position].need, now) {
+      after.might_delay(id, cluster.backlog.requests[position].need, now)
+    }
+  }
+
+  claim every position, id in cluster.backlog.waiting {
+    if before.is_consistent()
+        and planner.is_held_up(cluster.machines, cluster.backlog.requests, position, reservation) {
+      after.is_held_up(id, now)
+    }
+  }
+
+  claim every position, id in cluster.backlog.waiting {
+    if before.is_consistent() and granted(cluster.machines, position) > 0 {
+      not after.is_queued(id) and after.jobs.row(id)?.attempt != before.jobs.row(id)?.attempt
+    }
+  }
+
+  if not before.is_consistent() { return }
+
+  // The offers don't change which jobs are recovering, or which the machines could run.
+  prove every id: JobId { after.is_being_stopped(id) == before.is_being_stopped(id) }
+  prove every id: JobId {
+    if after.is_queued(id) {
+      after.is_recovering_from_loss(id, now) == before.is_recovering_from_loss(id, now)
+    }
+  }
+
+  prove every need: Need {
+    if planner.large_enough(cluster.machines, need) >= need.machines { after.could_ever_run(need) }
+  } by {
+    large_machines_are_known(cluster.machines, after, cluster.workers, need)
+  }
+
+  if reservation is some(reserved) { earlier_is_older(after, cluster.backlog, reserved, now) }
+}
+
+// A job that's left queued is reserved its first start, unless an older job comes first.
+proof fn first_start_is_reserved(
+  cluster: Cluster,
+  reservation: planner.Reservation?,
+  before: State,
+  after: State,
+  now: Moment,
+) {
+  require if before.is_consistent() { cluster.was_offered(before, after, now) }
+  require if before.is_consistent() {
+    every id: JobId { after.can_meet(id, now) }
+  }
+
+  require if reservation is some(reserved) {
+    0 <= reserved.position < cluster.backlog.waiting.size
+      and granted(cluster.machines, reserved.position) == 0
+      and after.reservations.row(cluster.backlog.waiting[reserved.position])?.start
+        == reserved.start
+  }
+
+  require planner.reserves_first_start(cluster.machines, cluster.backlog.requests, reservation)
+  require planner.is_strict_if_recovering(cluster.machines, cluster.backlog.requests, reservation)
+  claim if before.is_consistent() {
+    every id: JobId {
+      every time: Moment {
+        if after.is_queued(id)
+            and after.jobs.row(id) is some(job)
+            and before.can_start_by(job.order.need, time, now) {
+          after.reserves_by(id, time, before, now)
+        }
+      }
+    }
+  }
+
+  if not before.is_consistent() { return }
+  planner_misses_no_start(cluster, before, now)
+  queue_follows_plan(cluster, reservation, before, after, now)
+  waiting = cluster.backlog.waiting
+  prove every need: Need {
+    every time: Moment {
+      if (every machine in cluster.machines { machine.grant is none })
+          and before.can_start_by(need, time, now) {
+        after.can_start_by(need, time, now)
+      }
+    }
+  }
+
+  prove every position, id in waiting {
+    every earlier in 0..position {
+      waiting[earlier] < id
+        and if granted(cluster.machines, earlier) > 0 {
+          after.jobs.row(waiting[earlier])?.attempt != before.jobs.row(waiting[earlier])?.attempt
+        }
+    }
+  }
+
+  prove every position, id in waiting {
+    every time: Moment {
+      if after.is_queued(id)
+          and before.can_start_by(cluster.backlog.requests[position].need, time, now) {
+        after.reserves_by(id, time, before, now)
+      }
+    }
+  } by {
+    cases every earlier in 0..=position { granted(cluster.machines, earlier) == 0 }
+  }
+}
+
+// `needs` has those of all the jobs that are owed a start, and could have one.
+proof fn no_owed_start_is_left_out(
+  cluster: Cluster,
+  first: Int?,
+  needs: [Need],
+  state: State,
+  now: Moment,
+) {
+  require cluster.shows(state, now), needs.size <= cluster.backlog.waiting.size
+  require every position, request in cluster.backlog.requests {
+    if planner.large_enough(cluster.machines, request.need) >= request.need.machines {
+      first is some(oldest) and 0 <= oldest <= position
+    }
+  }
+
+  require cluster.backlog.owes(needs, first, state)
+  claim needs.size == 0 or any id: JobId { state.is_queued(id) }
+  claim every id: JobId {
+    every time: Moment {
+      if state.is_owed_start(id, now)
+          and state.jobs.row(id) is some(job)
+          and state.can_start_by(job.order.need, time, now) {
+        needs.has(job.order.need)
+      }
+    }
+  }
+
+  backlog = cluster.backlog
+  planner_misses_no_start(cluster, state, now)
+  prove needs.size == 0 or state.is_queued(backlog.waiting[0])
+  prove every position, id in backlog.waiting {
+    position == 0 or (backlog.waiting[0] < id and state.is_queued(backlog.waiting[0]))
+  }
+
+  prove every holder: JobId {
+    if state.reservations.row(holder) is not none
+        and state.is_queued(holder)
+        and state.is_recovering(holder, now) {
+      every request in backlog.requests { needs.has(request.need) }
+    }
+  }
+
+  prove every position, id in backlog.waiting {
+    spec need = backlog.requests[position].need
+    if state.is_owed_start(id, now)
+        and planner.large_enough(cluster.machines, need) >= need.machines {
+      needs.has(need)
+    }
+  }
+
+  prove every id: JobId {
+    if state.is_owed_start(id, now) and state.jobs.row(id) is some(job) {
+      spec need = job.order.need
+      needs.has(need) or planner.large_enough(cluster.machines, need) < need.machines
+    }
+  }
+}
+
+// ## Counting machines
+
 // If a job could start by that time, the planner can count enough machines for it.
 proof fn planner_counts_enough(
   machines: [Machine],
@@ -249,8 +584,6 @@ proof fn counted_machines_are_free(
   workers: [(Name, Worker)],
   longer: JobId,
   until: Moment,
-  need: Need,
-  time: Moment,
   now: Moment,
 ) {
   require workers.size == machines.size, workers.all_distinct(row => row.0)
@@ -261,16 +594,20 @@ proof fn counted_machines_are_free(
       and (worker.assignment()?.job != longer or until <= machine.free_at)
   }
 
-  claim if planner.free_by(machines, need, time) >= need.machines {
-    state.can_start_despite(longer, until, need, time, now)
+  claim every need: Need {
+    every time: Moment {
+      if planner.free_by(machines, need, time) >= need.machines {
+        state.can_start_despite(longer, until, need, time, now)
+      }
+    }
+  } by {
+    spec names = names_where(
+      workers,
+      machines,
+      machine => machine.memory >= need.memory and machine.free_at <= time,
+    )
+    prove state.are_free_by(names, need, time, now)
   }
-
-  names = names_where(
-    workers,
-    machines,
-    machine => machine.memory >= need.memory and machine.free_at <= time,
-  )
-  prove if names.size >= need.machines { state.are_free_by(names, need, time, now) }
 }
 
 // If the planner can count enough machines with the memory, the workers could run the job.
