@@ -15,7 +15,7 @@ import ./timing { Grace }
 import ./worker { Assignment, Worker }
 
 const machines: List<(Name, Mebibytes)> = [("a", 1), ("b", 1), ("c", 2), ("d", 2), ("e", 2)]
-const time_limits: List<order.Seconds> = [1, 20, 100, 500]
+const time_limits: List<Seconds> = [1, 20, 100, 500]
 
 const usual_graces: List<Grace> = [0, 5, 20, 20, 400]
 
@@ -39,7 +39,7 @@ type World {
   losses: Set<(JobId, Int)> = Set(),  // Those with a member that disappeared before it had left.
   may_run_until: Map<Said, Moment> = Map(),  // It started, and isn't known to have stopped.
   away_since: Map<Name, Moment> = Map(),  // When it was dropped, or found gone and out of grace.
-  grace_choices: List<Grace> = [0],  // What the agents may sign in with.
+  next_graces: List<Grace> = [0],  // Those who sign in take these in turn, over and over.
   graces: Map<Name, Grace> = Map(),
   started_with: Map<Said, Grace> = Map(),
   absences: Map<Said, Moment> = Map(),  // When each absent member's grace runs out.
@@ -47,13 +47,44 @@ type World {
   promises: Map<JobId, Moment> = Map(),  // The reserved starts that jobs are still owed.
   limits: Map<JobId, Seconds> = Map(),   // The last that each job's owner was granted.
   started_at: Map<(JobId, Int), Moment> = Map(),
-  step_count: Int = 0,
+  sessions_opened: Int = 0,
   task: Task = "x",  // What each job is to run.
 }
 
-fn world_with_graces(has_graces: Bool, edit rng: random.Rng) -> World {
-  if not has_graces { return World {} }
-  World { grace_choices: List.filled_by(7, _ => usual_graces[rng.below(usual_graces.size)]) }
+fn draw_graces(has_graces: Bool, edit rng: random.Rng) -> List<Grace> {
+  if not has_graces { return [0] }
+  List.filled_by(7, _ => usual_graces[rng.below(usual_graces.size)])
+}
+
+// A job that any machine has the memory for.
+fn small(count: Int, time_limit: Seconds) -> Need {
+  Need { machines: count, memory: 1, time_limit }
+}
+
+// A job for up to that many machines, though usually for few.
+fn draw_need(most: Int, time_limit: Seconds, edit rng: random.Rng) -> Need {
+  Need {
+    machines: 1 + rng.below(1 + rng.below(most)),
+    memory: 1 + rng.below(1 + rng.below(3)),
+    time_limit,
+  }
+}
+
+// Every machine has signed in, these jobs have been submitted, and those that fit have started.
+fn world_running(needs: [Need], graces: List<Grace>) -> World {
+  var world = World { next_graces: graces }
+  world.join_all(machines)
+  world.submit_all(needs)
+  world.make_pass()
+  world.obey_all()
+  world
+}
+
+// Every machine has signed in, with any amount of memory.
+fn world_of_mixed_sizes(edit rng: random.Rng) -> World {
+  var world = World {}
+  for (name, _) in machines { world.join(name, 1 + rng.below(3)) }
+  world
 }
 
 // Makes a change as the store would, and returns false if it was refused.
@@ -95,10 +126,14 @@ fn World.note_starts_and_ends(edit self) {
 }
 
 fn World.submit(edit self, need: Need) {
-  order = Order { name: "{@step_count}", need, task: @task }
+  order = Order { name: "job-{@limits.size + 1}", need, task: @task }
   var id: JobId = 1
   expect @change((state, _) => { id = state.submit("ann", order) })
   @limits[id] = need.time_limit
+}
+
+fn World.submit_all(edit self, needs: [Need]) {
+  for need in needs { @submit(need) }
 }
 
 // Only a longer limit for a running job can be refused because of the other jobs.
@@ -122,15 +157,35 @@ fn World.change_any_limit(edit self, edit rng: random.Rng) {
   _ = @change_limit(id, if rng.below(2) == 0 { nearby } else { 1 + rng.below(600) })
 }
 
+fn World.open_session(edit self) -> Text {
+  @sessions_opened += 1
+  "{@sessions_opened}"
+}
+
 fn World.join(edit self, name: Name, memory: Mebibytes) {
-  session = "{@step_count}"
-  grace = @grace_choices[(@step_count + @graces.size) % @grace_choices.size]
+  session = @open_session()
+  grace = @next_graces[0]
+  @next_graces = @next_graces[1..] + [grace]
   @memory[name] = memory
   @graces[name] = grace
   @note_disappearance(name, @now)
   @away_since.swap_remove(name)
   expect @change((state, now) => requests.join(edit state, name, memory, grace, session, now))
   @may_run_until.retain((said, _) => said.0 != name)
+}
+
+fn World.join_all(edit self, some_machines: [(Name, Mebibytes)]) {
+  for (name, memory) in some_machines { @join(name, memory) }
+}
+
+// The next pass hears that the worker's connection has ended, if it had one.
+fn World.hang_up(edit self, name: Name) {
+  some(:connected(session)) = @state.workers.get(name)?.link else return
+  @departures.push(Departure { name, session })
+}
+
+fn World.is_connected(self, name: Name) -> Bool {
+  @state.workers.get(name)?.link is some(:connected(_))
 }
 
 // The attempt that this worker has started, and has neither left nor been recalled from.
@@ -142,7 +197,7 @@ fn World.running(self, name: Name) -> Said? {
 
 // The worker's last connection has ended, whether or not a pass has noticed.
 fn World.resume(edit self, name: Name, assignment: Assignment) {
-  session = "{@step_count}"
+  session = @open_session()
   said = (name, assignment.job, assignment.attempt)
   is_welcome = @running(name) == said
     and @started_with[said] > 0
@@ -259,6 +314,10 @@ fn World.obey(edit self, name: Name) {
   }
 }
 
+fn World.obey_all(edit self) {
+  for (name, _) in machines { @obey(name) }
+}
+
 // A worker, and the memory that it would sign in with, which isn't always what it had before.
 fn draw_machine(edit rng: random.Rng) -> (Name, Mebibytes) {
   (name, usual) = machines[rng.below(machines.size)]
@@ -266,10 +325,8 @@ fn draw_machine(edit rng: random.Rng) -> (Name, Mebibytes) {
 }
 
 fn World.take_random_step(edit self, edit rng: random.Rng) {
-  @step_count += 1
   (name, memory) = draw_machine(edit rng)
-  worker = @state.workers.get(name)
-  some(:connected(session)) = worker?.link else return @come_back(name, memory, edit rng)
+  if not @is_connected(name) { return @come_back(name, memory, edit rng) }
 
   any_job: JobId = 1 + rng.below(@state.jobs.size() + 1)
   guess = Assignment { job: any_job, attempt: rng.below(3) }
@@ -282,7 +339,7 @@ fn World.take_random_step(edit self, edit rng: random.Rng) {
       time_limit: time_limits[rng.below(time_limits.size)],
     })
     3 => _ = @change((state, now) => requests.cancel(edit state, "ann", any_job, now))
-    4 => @departures.push(Departure { name, session })
+    4 => @hang_up(name)
     5 => @join(name, memory)
     6 => @accept(name, guess)
     7 => @confirm(name, guess)
@@ -302,13 +359,11 @@ fn World.take_random_step(edit self, edit rng: random.Rng) {
 // The steps that decide how a running gang's attempt ends. `take_random_step` seldom has several of
 // them meet.
 fn World.take_closing_step(edit self, assignment: Assignment, edit rng: random.Rng) {
-  @step_count += 1
   (name, memory) = draw_machine(edit rng)
-  some(:connected(session)) =
-    @state.workers.get(name)?.link else return @come_back(name, memory, edit rng)
+  if not @is_connected(name) { return @come_back(name, memory, edit rng) }
   match rng.below(46) {
     0 => _ = @change((state, now) => requests.cancel(edit state, "ann", assignment.job, now))
-    1..=3 => @departures.push(Departure { name, session })
+    1..=3 => @hang_up(name)
     4..=5 => @join(name, memory)
     6..=8 => @confirm(name, assignment)
     9..=14 => _ = @report_stopped(name, assignment)
@@ -515,11 +570,10 @@ fn World.run(
 
 // Has every worker behave from now on, and checks that each job that fits ends.
 fn World.finish(edit self) {
-  @step_count += 1
-  for (name, memory) in machines { @join(name, memory) }
+  @join_all(machines)
   @now = @now + 1h
   for _ in 0..3 * @state.jobs.size() + 3 {
-    for (name, _) in machines { @obey(name) }
+    @obey_all()
     @make_pass()
   }
 
@@ -543,21 +597,11 @@ fn World.drag_out(edit self, name: Name) {
 }
 
 test "the oldest job is offered by its reserved start, however long the fillers take" (seed: u64) {
-  var world = World {}, rng = random.new(seed)
-  world.step_count += 1
-  for (name, _) in machines { world.join(name, 1 + rng.below(3)) }
+  var rng = random.new(seed), world = world_of_mixed_sizes(edit rng)
   var promise: (JobId, Moment)? = none
   are_greedy = each(false, true)
   for _ in 0..200 {
-    if rng.below(5) == 0 {
-      world.step_count += 1
-      world.submit(Need {
-        machines: 1 + rng.below(1 + rng.below(5)),
-        memory: 1 + rng.below(1 + rng.below(3)),
-        time_limit: 1 + rng.below(40),
-      })
-    }
-
+    if rng.below(5) == 0 { world.submit(draw_need(5, 1 + rng.below(40), edit rng)) }
     if are_greedy and promise is not none {
       for id in 1..=world.limits.size {
         if world.state.job(id).phase is not :running(_) { continue }
@@ -585,7 +629,8 @@ test "the oldest job is offered by its reserved start, however long the fillers 
 test "whatever workers do, the rules hold, and once they behave every job that fits ends" (
   seed: u64,
 ) {
-  var rng = random.new(seed), world = world_with_graces(each(false, true), edit rng)
+  var rng = random.new(seed)
+  var world = World { next_graces: draw_graces(each(false, true), edit rng) }
   world.run(300, edit rng, (current, draws) => current.take_random_step(edit draws))
   world.finish()
 }
@@ -597,16 +642,9 @@ test "in whatever order members fail, stop and disappear, a job gets the outcome
   has_graces = each(false, true)
   for _ in 0..5 {
     // Job 3 fills the gap before job 2, which waits for job 1's machine.
-    var world = world_with_graces(has_graces, edit rng)
-    for (name, memory) in machines { world.join(name, memory) }
-    filler = Need { machines: 1 + rng.below(4), memory: 1, time_limit: 1 + rng.below(100) }
-    for need in [Need { ..filler, machines: 1 }, Need { ..filler, machines: 5 }, filler] {
-      world.step_count += 1
-      world.submit(need)
-    }
-
-    world.make_pass()
-    for (name, _) in machines { world.obey(name) }
+    limit: Seconds = 1 + rng.below(100)
+    needs = [small(1, limit), small(5, limit), small(1 + rng.below(4), limit)]
+    var world = world_running(needs, draw_graces(has_graces, edit rng))
     expect world.state.job(3).phase is :running(_)
     if rng.below(2) == 0 { world.obey("a") }
 
@@ -621,15 +659,10 @@ test "however an older job's run ends, no younger job pushes back a reserved sta
   has_graces = each(false, true)
   for _ in 0..5 {
     // Job 2 waits for job 1's machines, and the rest may be too long for the gap.
-    var world = world_with_graces(has_graces, edit rng)
-    for (name, memory) in machines { world.join(name, memory) }
-    first = Need { machines: 2 + rng.below(2), memory: 1, time_limit: 1 + rng.below(100) }
-    world.submit(first)
-    world.make_pass()
-    for (name, _) in machines { world.obey(name) }
+    needs = [small(2 + rng.below(2), 1 + rng.below(100))]
+    var world = world_running(needs, draw_graces(has_graces, edit rng))
     for count in [4 + rng.below(2), 1 + rng.below(6), 1 + rng.below(2)] {
-      world.step_count += 1
-      world.submit(Need { machines: count, memory: 1, time_limit: 1 + rng.below(500) })
+      world.submit(small(count, 1 + rng.below(500)))
     }
 
     world.make_pass()
@@ -643,16 +676,9 @@ test "however an older job's run ends, no younger job pushes back a reserved sta
 test "among sound machines, a longer limit is refused just if it would delay the reservation" (
   seed: u64,
 ) {
-  var world = World {}, rng = random.new(seed)
-  for (name, _) in machines { world.join(name, 1 + rng.below(3)) }
+  var rng = random.new(seed), world = world_of_mixed_sizes(edit rng)
   for _ in 0..40 {
-    world.step_count += 1
-    world.submit(Need {
-      machines: 1 + rng.below(1 + rng.below(6)),
-      memory: 1 + rng.below(1 + rng.below(3)),
-      time_limit: 50 + rng.below(200),
-    })
-
+    world.submit(draw_need(6, 50 + rng.below(200), edit rng))
     world.make_pass()
     for (name, _) in machines {
       if world.state.worker(name).duty is :offered(_) or rng.below(6) == 0 { world.obey(name) }
@@ -683,15 +709,8 @@ test "however an older job's run ends, no filler's new limit pushes back a reser
   has_graces = each(false, true)
   for _ in 0..5 {
     // Job 2 waits for job 1's machines, and job 3 fills the gap.
-    var world = world_with_graces(has_graces, edit rng)
-    for (name, memory) in machines { world.join(name, memory) }
-    for (count, time_limit) in [(2, 100), (4 + rng.below(2), 100), (1 + rng.below(2), 60)] {
-      world.step_count += 1
-      world.submit(Need { machines: count, memory: 1, time_limit })
-    }
-
-    world.make_pass()
-    for (name, _) in machines { world.obey(name) }
+    needs = [small(2, 100), small(4 + rng.below(2), 100), small(1 + rng.below(2), 60)]
+    var world = world_running(needs, draw_graces(has_graces, edit rng))
     expect world.state.job(3).phase is :running(_)
     attempt = Assignment { job: 1, attempt: 1 }
     world.run(20, edit rng, (current, draws) => match draws.below(3) {
@@ -703,11 +722,7 @@ test "however an older job's run ends, no filler's new limit pushes back a reser
 
 // A member's connection ends, and it may be a long time before a pass can save that.
 fn World.lose_member(edit self, edit rng: random.Rng) {
-  name = machines[rng.below(2)].0
-  if @state.workers.get(name)?.link is some(:connected(session)) {
-    @departures.push(Departure { name, session })
-  }
-
+  @hang_up(machines[rng.below(2)].0)
   @now = @now + 1s * rng.below(if rng.below(4) == 0 { 150 } else { 10 })
 }
 
@@ -716,12 +731,8 @@ test "however late its members are lost, a job never has two attempts running" (
   has_graces = each(false, true)
   for _ in 0..10 {
     // The job runs on a and b, and the others could take it over at once.
-    var world = world_with_graces(has_graces, edit rng)
-    for (name, memory) in machines { world.join(name, memory) }
-    world.submit(Need { machines: 2, memory: 1, time_limit: 1 + rng.below(100) })
-    world.make_pass()
-    for name in ["a", "b"] { world.obey(name) }
-
+    needs = [small(2, 1 + rng.below(100))]
+    var world = world_running(needs, draw_graces(has_graces, edit rng))
     attempt = Assignment { job: 1, attempt: 1 }
     world.run(20, edit rng, (current, draws) => match draws.below(3) {
       0 => current.lose_member(edit draws)
@@ -731,13 +742,14 @@ test "however late its members are lost, a job never has two attempts running" (
 }
 
 test "a member that's listed twice as departed is still known until 5 minutes after its grace" {
-  var world = World { grace_choices: [20] }
+  var world = World { next_graces: [20] }
   world.join("a", 1)
-  world.submit(Need { machines: 1, memory: 1, time_limit: 100 })
+  world.submit(small(1, 100))
   world.make_pass()
   world.obey("a")
   expect world.change((state, now) => requests.cancel(edit state, "ann", 1, now))
-  world.departures = List.filled(2, Departure { name: "a", session: "0" })
+  for _ in 0..2 { world.hang_up("a") }
+  expect world.departures.size == 2
   for (wait, is_known) in [(0s, true), (5m, true), (20s, false)] {
     world.now = world.now + wait
     world.make_pass()
@@ -752,8 +764,8 @@ fn World.visible(self) -> List<Text> {
 }
 
 test "nothing that a researcher can see depends on a task" (seed: u64) {
-  var one = World { task: "x", grace_choices: usual_graces }
-  var other = World { task: "é".repeat(512), grace_choices: usual_graces }
+  var one = World { task: "x", next_graces: usual_graces }
+  var other = World { task: "é".repeat(512), next_graces: usual_graces }
   var draws = random.new(seed), same_draws = random.new(seed)
   for _ in 0..20 {
     one.run(5, edit draws, (world, rng) => world.take_random_step(edit rng))
@@ -764,12 +776,8 @@ test "nothing that a researcher can see depends on a task" (seed: u64) {
 
 test "a worker that keeps declining a filler doesn't rest past the reserved start" {
   var world = World {}
-  for (name, memory) in machines[..2] { world.join(name, memory) }
-  for (count, time_limit) in [(1, 500), (2, 500), (1, 1)] {
-    world.step_count += 1
-    world.submit(Need { machines: count, memory: 1, time_limit })
-  }
-
+  world.join_all(machines[..2])
+  world.submit_all([small(1, 500), small(2, 500), small(1, 1)])
   world.make_pass()
   world.obey("a")
   promised = world.now + 530s
@@ -813,7 +821,6 @@ test "no job gets a machine when it may take one that's sounder, or as sound and
 
     // Job 2 often waits for job 1's machines, and the rest could use smaller ones.
     for id in 1..=5 {
-      world.step_count += 1
       need = Need {
         machines: if id <= 2 { 1 + id + rng.below(3) } else { 1 + rng.below(2) },
         memory: if id <= 2 { 2 } else { 1 + rng.below(1 + rng.below(3)) },
@@ -868,11 +875,6 @@ table Response         | acceptances: Int | verdict: Verdict {
   dropped              | 2                | :kept
 }
 
-fn World.sign_in_again(edit self, name: Name) {
-  @step_count += 1
-  @join(name, 1)
-}
-
 fn World.respond(edit self, response: Response, assignment: Assignment) {
   members: List<Name> = ["a", "b"]
   for name in members[..response.acceptances] { @accept(name, assignment) }
@@ -886,10 +888,10 @@ fn World.respond(edit self, response: Response, assignment: Assignment) {
     :crashed_failing => @report_failure("b", assignment)
     :crashed_failed => @report_failure("a", assignment)
     :completed | :crashed_done => @confirm("a", assignment)
-    :crashed_twice => @sign_in_again("a")
+    :crashed_twice => @join("a", 1)
     :restarted => for name in reverse members {
-      :connected(session) = @state.worker(name).link else panic("it's away")
-      @departures.push(Departure { name, session })
+      expect @is_connected(name)
+      @hang_up(name)
     }
     :ignored | :crashed | :crashed_accepted | :crashed_running => {}
   }
@@ -899,20 +901,19 @@ fn World.respond(edit self, response: Response, assignment: Assignment) {
   if response is :dropped { @now = @now + 30s }
   if response is :ignored | :dropped | :restarted { @make_pass() }
   if response is :dropped | :restarted {
-    for name in members { @sign_in_again(name) }
+    for name in members { @join(name, 1) }
   }
 
-  if response.name.starts_with("crashed") { @sign_in_again("a") }
+  if response.name.starts_with("crashed") { @join("a", 1) }
 }
 
 test "a worker's rest doubles with each offer in a row that it lets down" (
   responses: [Response; 12],
 ) {
   var world = World {}, rest = 0s
-  for (name, memory) in machines[..2] { world.join(name, memory) }
+  world.join_all(machines[..2])
   for response in responses {
-    world.step_count += 1
-    world.submit(Need { machines: 2, memory: 1, time_limit: 7_200 })
+    world.submit(small(2, 7_200))
     world.make_pass()
     :offered(assignment) = world.state.worker("a").duty else panic("there was no offer")
     world.respond(response, assignment)
@@ -929,7 +930,7 @@ test "a worker's rest doubles with each offer in a row that it lets down" (
     expect max(world.state.worker("a").rests_until, world.now) == world.now + wait
     expect world.state.worker("a").is_doubtful() == (rest > 0s)
 
-    for name in ["a", "b"] { world.obey(name) }
+    world.obey_all()
     world.now = world.now + 1h
   }
 }
