@@ -3,8 +3,9 @@
 import random
 import server/saved_state
 import ./drops { Contacts }
-import ./job { Job, Outcome }
+import ./job { Job }
 import ./losses { Departure }
+import ./model/record { Agent, Record }
 import ./order { JobId, Mebibytes, Name, Need, Order, Seconds, Task }
 import ./passes
 import ./refusal { Refusal }
@@ -19,36 +20,16 @@ const time_limits: List<Seconds> = [1, 20, 100, 500]
 
 const usual_graces: List<Grace> = [0, 5, 20, 20, 400]
 
-// A worker's name, a job and an attempt.
-type Said = (Name, JobId, Int)
-
-// A member said that an attempt had failed, or a pass found it past its time limit.
-type Failure { outcome: Outcome, at: Moment }
-
 type World {
   state: State = State.new(),
-  after_last_pass: State = State.new(),
+  record: Record = Record {},
   now: Moment = Moment.from_seconds(1_800_000_000),
-  departures: List<Departure> = [],
-  memory: Map<Name, Mebibytes> = Map(),  // What each worker last signed in with.
-  accepted: Set<Said> = Set(),
-  confirmed: Set<Said> = Set(),
-  left: Set<Said> = Set(),  // It confirmed, reported failure, stopped, was dropped or disappeared.
-  gangs: Map<(JobId, Int), List<Name>> = Map(),  // Who was offered each attempt.
-  failures: Map<(JobId, Int), Failure> = Map(),
-  losses: Set<(JobId, Int)> = Set(),  // Those with a member that disappeared before it had left.
-  may_run_until: Map<Said, Moment> = Map(),  // It started, and isn't known to have stopped.
-  away_since: Map<Name, Moment> = Map(),  // When it was dropped, or found gone and out of grace.
-  next_graces: List<Grace> = [0],  // Those who sign in take these in turn, over and over.
-  graces: Map<Name, Grace> = Map(),
-  started_with: Map<Said, Grace> = Map(),
-  absences: Map<Said, Moment> = Map(),  // When each absent member's grace runs out.
-  given_up_at: Map<(JobId, Int), Moment> = Map(),
+  departures: List<Departure> = [],  // For the next pass.
+  after_last_pass: State = State.new(),
   promises: Map<JobId, Moment> = Map(),  // The reserved starts that jobs are still owed.
-  limits: Map<JobId, Seconds> = Map(),   // The last that each job's owner was granted.
-  started_at: Map<(JobId, Int), Moment> = Map(),
   sessions_opened: Int = 0,
-  task: Task = "x",  // What each job is to run.
+  next_graces: List<Grace> = [0],  // Those who sign in take these in turn, over and over.
+  task: Task = "x",                // What each job is to run.
 }
 
 fn draw_graces(has_graces: Bool, edit rng: random.Rng) -> List<Grace> {
@@ -94,46 +75,38 @@ fn World.change(edit self, apply: fn(edit State, Moment) fails Refusal) -> Bool 
   saved_state.run_rules(@state, draft, edit tx)
   expect tx.broken_rule is none
 
-  // A member that's running now, and hasn't been lost, would need 30 seconds to stop.
-  for (name, worker) in @state.workers.all().to_list() {
-    :running(assignment, _, _) = worker.duty else continue
-    said = (name, assignment.job, assignment.attempt)
-    if not @absences.has(said) and not @left.has(said) { @may_run_until[said] = @now + 30s }
-  }
-
+  @record.note_still_running(@now)
   @state = draft
   @note_starts_and_ends()
   true
 }
 
 fn World.note_starts_and_ends(edit self) {
-  for (id, attempt), gang in @gangs {
-    job = @state.job(id)
-    if job.attempt == attempt and job.phase is :running(_) {
-      _ = @started_at.get_or_insert((id, attempt), @now)
-      for name in gang {
-        _ = @started_with.get_or_insert((name, id, attempt), @graces[name])
-      }
-    } else if job.attempt != attempt or job.phase is not :offered(_) {
-      _ = @given_up_at.get_or_insert((id, attempt), @now)
+  for assignment in @record.attempts.keys() {
+    job = @state.job(assignment.job)
+    if job.attempt == assignment.attempt and job.phase is :running(_) {
+      @record.note_start(assignment, @now)
+    } else if job.attempt != assignment.attempt or job.phase is not :offered(_) {
+      @record.note_end(assignment, @now)
     }
-  }
-
-  // An absent member disappears when its attempt is given up.
-  for (name, id, attempt), grace_end in copy @absences {
-    if @given_up_at.has((id, attempt)) { @note_disappearance(name, grace_end) }
   }
 }
 
 fn World.submit(edit self, need: Need) {
-  order = Order { name: "job-{@limits.size + 1}", need, task: @task }
+  order = Order { name: "job-{@record.limits.size + 1}", need, task: @task }
   var id: JobId = 1
   expect @change((state, _) => { id = state.submit("ann", order) })
-  @limits[id] = need.time_limit
+  @record.limits[id] = need.time_limit
 }
 
 fn World.submit_all(edit self, needs: [Need]) {
   for need in needs { @submit(need) }
+}
+
+fn World.cancel(edit self, id: JobId) -> ignorable Bool {
+  is_canceled = @change((state, now) => requests.cancel(edit state, "ann", id, now))
+  if is_canceled { @record.canceled.add(id) }
+  is_canceled
 }
 
 // Only a longer limit for a running job can be refused because of the other jobs.
@@ -141,11 +114,13 @@ fn World.change_limit(edit self, id: JobId, seconds: Seconds) -> Bool {
   expect not @change((state, now) => requests.change_limit(edit state, "bo", id, seconds, now))
   job = @state.jobs.get(id) else return false
   is_running = job.phase is :running(_)
-    and @now < @started_at[(id, job.attempt)] + 1s * min(seconds, @limits[id])
-  holds_longer = is_running and seconds > @limits[id]
+    and @now
+      < @record.started_at(Assignment { job: id, attempt: job.attempt })
+        + 1s * min(seconds, @record.limits[id])
+  holds_longer = is_running and seconds > @record.limits[id]
   is_granted = @change((state, now) => requests.change_limit(edit state, "ann", id, seconds, now))
   if not holds_longer { expect is_granted == (is_running or job.phase is :waiting) }
-  if is_granted { @limits[id] = seconds }
+  if is_granted { @record.limits[id] = seconds }
   is_granted
 }
 
@@ -153,7 +128,7 @@ fn World.change_limit(edit self, id: JobId, seconds: Seconds) -> Bool {
 fn World.change_any_limit(edit self, edit rng: random.Rng) {
   open = @state.jobs.all_by(it => it.open).keys()
   id: JobId = if rng.below(8) == 0 { 1 + rng.below(9) } else { rng.choice(open) else 1 }
-  nearby = max((@limits.get(id) else 1) + rng.below(41) - 20, 1)
+  nearby = max((@record.limits.get(id) else 1) + rng.below(41) - 20, 1)
   _ = @change_limit(id, if rng.below(2) == 0 { nearby } else { 1 + rng.below(600) })
 }
 
@@ -166,12 +141,8 @@ fn World.join(edit self, name: Name, memory: Mebibytes) {
   session = @open_session()
   grace = @next_graces[0]
   @next_graces = @next_graces[1..] + [grace]
-  @memory[name] = memory
-  @graces[name] = grace
-  @note_disappearance(name, @now)
-  @away_since.swap_remove(name)
+  @record.note_sign_in(name, Agent { memory, grace }, @now)
   expect @change((state, now) => requests.join(edit state, name, memory, grace, session, now))
-  @may_run_until.retain((said, _) => said.0 != name)
 }
 
 fn World.join_all(edit self, some_machines: [(Name, Mebibytes)]) {
@@ -188,119 +159,55 @@ fn World.is_connected(self, name: Name) -> Bool {
   @state.workers.get(name)?.link is some(:connected(_))
 }
 
-// The attempt that this worker has started, and has neither left nor been recalled from.
-fn World.running(self, name: Name) -> Said? {
-  @started_with.keys().first_where(said => {
-    said.0 == name and not @left.has(said) and not @given_up_at.has((said.1, said.2))
-  })
-}
-
 // The worker's last connection has ended, whether or not a pass has noticed.
 fn World.resume(edit self, name: Name, assignment: Assignment) {
   session = @open_session()
-  said = (name, assignment.job, assignment.attempt)
-  is_welcome = @running(name) == said
-    and @started_with[said] > 0
-    and not (@absences.get(said) is some(grace_end) and @now >= grace_end)
-    and @state.job(assignment.job).gang() is some(gang)
-    and @now < gang.deadline
+  is_welcome = @record.may_resume(name, assignment, @now)
   expect @change((state, now) => requests.resume(edit state, name, assignment, session, now))
     == is_welcome
-  if is_welcome { @absences.swap_remove(said) }
+  if is_welcome { @record.note_resume(name, assignment) }
 }
 
 // A worker that's away signs in at once. One that's absent may take its time.
 fn World.come_back(edit self, name: Name, memory: Mebibytes, edit rng: random.Rng) {
-  (_, job, attempt) = @running(name) else return @join(name, memory)
+  own = @record.running(name) else return @join(name, memory)
   match rng.below(8) {
     0 => @join(name, memory)
-    1..=3 => @resume(name, Assignment { job, attempt })
-    4 => @resume(name, Assignment { job: 1 + rng.below(job), attempt: rng.below(3) })
+    1..=3 => @resume(name, own)
+    4 => @resume(name, Assignment { job: 1 + rng.below(own.job), attempt: rng.below(3) })
     else => @now = @now + 1s * rng.below(12)
   }
 }
 
 fn World.accept(edit self, name: Name, assignment: Assignment) {
   if @change((state, now) => requests.accept(edit state, name, assignment, now)) {
-    @accepted.add((name, assignment.job, assignment.attempt))
+    @record.note_acceptance(name, assignment)
   }
 }
 
 fn World.confirm(edit self, name: Name, assignment: Assignment) {
   if @change((state, now) => requests.confirm(edit state, name, assignment, now)) {
-    @confirmed.add((name, assignment.job, assignment.attempt))
-    @note_stop(name, assignment)
+    @record.note_confirmation(name, assignment)
   }
 }
 
 fn World.report_failure(edit self, name: Name, assignment: Assignment) {
   if @change((state, now) => requests.report_failure(edit state, name, assignment, now)) {
-    @failures[(assignment.job, assignment.attempt)] = Failure { outcome: :failed, at: @now }
-    @note_stop(name, assignment)
+    @record.note_failure(name, assignment, @now)
   }
 }
 
 fn World.report_stopped(edit self, name: Name, assignment: Assignment) -> Bool {
   is_taken = @change((state, now) => requests.report_stopped(edit state, name, assignment, now))
-  if is_taken { @note_stop(name, assignment) }
+  if is_taken { @record.note_stop(name, assignment) }
   is_taken
 }
 
-// A line gets a worker dropped just if it was recalled 30 seconds ago and hasn't left, and either
-// its job is failing or it started with a grace.
 fn World.ping(edit self, name: Name) {
-  var overdue: Said? = none
-  for (id, attempt), failure in @failures {
-    is_awaited = @gangs[(id, attempt)].has(name) and not @left.has((name, id, attempt))
-    is_failing = not @losses.has((id, attempt)) and @state.job(id).phase is not :ended(_, _)
-    if is_awaited and is_failing and @now >= failure.at + 30s { overdue = (name, id, attempt) }
-  }
-
-  for said, grace in @started_with {
-    recalled_at = @given_up_at.get((said.1, said.2)) else continue
-    is_awaited = said.0 == name and not @left.has(said)
-    if is_awaited and grace > 0 and @now >= recalled_at + 30s { overdue = said }
-  }
-
+  overdue = @record.overdue_stop(name, @now)
   expect @change((state, now) => drops.drop_at_line(edit state, name, now, now))
     == (overdue is not none)
-  dropped = overdue else return
-  @left.add(dropped)
-  @away_since[name] = @now
-}
-
-fn World.note_stop(edit self, name: Name, assignment: Assignment) {
-  @left.add((name, assignment.job, assignment.attempt))
-  @may_run_until.swap_remove((name, assignment.job, assignment.attempt))
-}
-
-// A pass has found that the worker's connection has ended.
-fn World.note_departure(edit self, name: Name) {
-  var grace_end = @now
-  for said, grace in @started_with {
-    if said.0 == name and not @left.has(said) { grace_end = @now + 1s * grace }
-  }
-
-  if @running(name) is some(said) and grace_end > @now {
-    @absences[said] = grace_end
-    @may_run_until[said] = grace_end + 30s
-  } else {
-    @note_disappearance(name, grace_end)
-  }
-}
-
-fn World.note_disappearance(edit self, name: Name, grace_end: Moment) {
-  @absences.retain((said, _) => said.0 != name)
-  @away_since[name] = grace_end
-  for (id, attempt), gang in @gangs {
-    if not gang.has(name) or not @left.add((name, id, attempt)) { continue }
-    @losses.add((id, attempt))
-
-    // It may never have heard a recall, so its time to stop only begins when its grace runs out.
-    if @started_with.has((name, id, attempt)) {
-      @may_run_until[(name, id, attempt)] = grace_end + 30s
-    }
-  }
+  if overdue is some(assignment) { @record.note_drop_at_line(name, assignment, @now) }
 }
 
 // Has a worker give the answer that a sound agent would.
@@ -338,7 +245,7 @@ fn World.take_random_step(edit self, edit rng: random.Rng) {
       memory: 1 + rng.below(2 + rng.below(2)),
       time_limit: time_limits[rng.below(time_limits.size)],
     })
-    3 => _ = @change((state, now) => requests.cancel(edit state, "ann", any_job, now))
+    3 => @cancel(any_job)
     4 => @hang_up(name)
     5 => @join(name, memory)
     6 => @accept(name, guess)
@@ -362,7 +269,7 @@ fn World.take_closing_step(edit self, assignment: Assignment, edit rng: random.R
   (name, memory) = draw_machine(edit rng)
   if not @is_connected(name) { return @come_back(name, memory, edit rng) }
   match rng.below(46) {
-    0 => _ = @change((state, now) => requests.cancel(edit state, "ann", assignment.job, now))
+    0 => @cancel(assignment.job)
     1..=3 => @hang_up(name)
     4..=5 => @join(name, memory)
     6..=8 => @confirm(name, assignment)
@@ -377,75 +284,65 @@ fn World.take_closing_step(edit self, assignment: Assignment, edit rng: random.R
 
 fn World.make_pass(edit self) {
   departures = replace(edit @departures, [])
-  var noted = Set<Name>()  // A connection only ends once, however often it's listed.
-  for departure in departures {
-    is_current = @state.workers.get(departure.name)?.link == :connected(departure.session)
-    if is_current and noted.add(departure.name) { @note_departure(departure.name) }
-  }
+  @note_departures(departures)
+  @record.note_deadlines(@now)
+  unharmed = @record.unharmed_jobs()
 
-  for (name, _, _), grace_end in copy @absences {
-    if @now >= grace_end { @note_disappearance(name, grace_end) }
-  }
-
-  var unharmed = List<(JobId, Job)>()
-  for (id, job) in @state.jobs.all().to_list() {
-    :running(gang) = job.phase else continue
-    if @now >= gang.deadline {
-      @failures[(id, job.attempt)] = Failure { outcome: :timed_out, at: @now }
-    } else if not @losses.has((id, job.attempt)) {
-      unharmed.push((id, job))
-    }
-  }
-
-  before = @state.workers.all().to_list()
+  before = copy @state
   var contacts = Contacts()
-  for (name, _) in before { contacts[name] = @now }
+  for name in before.workers.all().keys() { contacts[name] = @now }
   expect @change((state, now) => passes.advance(edit state, departures, contacts, now))
-  for (id, job) in unharmed { expect @state.job(id) == job }
-  for (name, worker) in before {
-    :stopping(stopping) = worker.duty else continue
-    if worker.link is :connected(_) and @state.worker(name).link is :away(_) {
-      // For all that a pass knows, a member that it drops has just died.
-      attempt = (stopping.assignment.job, stopping.assignment.attempt)
-      if @left.add((name, attempt.0, attempt.1)) { @losses.add(attempt) }
-    }
-  }
+  @note_drops_and_offers(before)
 
-  // A worker that's away is known for just 5 minutes, whatever it was doing.
-  for (name, worker) in before {
-    if worker.link is :connected(_) and @state.worker(name).link is :away(_) {
-      _ = @away_since.get_or_insert(name, @now)
-    }
-  }
-
-  for name, since in @away_since { expect @state.workers.has(name) == (@now < since + 5m) }
-
-  for (name, worker) in @state.workers.all().to_list() {
-    :offered(assignment) = worker.duty else continue
-    @gangs.get_or_insert((assignment.job, assignment.attempt), []).push_unique(name)
-  }
-
+  for id in unharmed { expect @state.job(id) == before.job(id) }
+  @check_forgetting()
   @check_promises()
   @after_last_pass = copy @state
 }
 
-fn World.check_job(self, id: JobId, job: Job) {
-  expect job.order.need.time_limit == @limits[id]
-  if job.phase is :running(running) {
-    expect running.deadline == @started_at[(id, job.attempt)] + 1s * @limits[id]
+fn World.note_departures(edit self, departures: [Departure]) {
+  var noted = Set<Name>()  // A connection only ends once, however often it's listed.
+  for departure in departures {
+    is_current = @state.workers.get(departure.name)?.link == :connected(departure.session)
+    if is_current and noted.add(departure.name) { @record.note_departure(departure.name, @now) }
+  }
+}
+
+fn World.note_drops_and_offers(edit self, before: State) {
+  for (name, worker) in before.workers.all().to_list() {
+    has_gone = worker.link is :connected(_) and @state.worker(name).link is :away(_)
+    if not has_gone or @record.agents[name].away_since is not none { continue }
+    :stopping(stopping) = worker.duty else panic("only a recalled member may be dropped")
+    @record.note_drop_in_pass(name, stopping.assignment, @now)
   }
 
-  gang = @gangs.get((id, job.attempt)) else return
-  expect gang.size == job.order.need.machines
+  for (name, worker) in @state.workers.all().to_list() {
+    if worker.duty is :offered(assignment) { @record.note_offer(name, assignment) }
+  }
+}
+
+// A worker that's away is known for just 5 minutes, whatever it was doing.
+fn World.check_forgetting(self) {
+  for name, agent in @record.agents {
+    if agent.away_since is some(since) { expect @state.workers.has(name) == (@now < since + 5m) }
+  }
+}
+
+fn World.check_job(self, id: JobId, job: Job) {
+  assignment = Assignment { job: id, attempt: job.attempt }
+  expect job.order.need.time_limit == @record.limits[id]
+  if job.phase is :running(gang) { expect gang.deadline == @record.deadline(assignment) }
+
+  attempt = @record.attempts.get(assignment) else return
+  expect attempt.members.size == job.order.need.machines
   if job.phase is :ended(:completed, _) {
-    expect gang.all(name => @confirmed.has((name, id, job.attempt)))
+    expect attempt.members.all((_, member) => member.has_confirmed)
   }
 
   // While an attempt lasts, every member that hasn't confirmed is still on it. Afterward none is.
-  for name in gang {
-    is_on_it = @state.workers.get(name) is some(worker)
-      and worker.assignment() == Assignment { job: id, attempt: job.attempt }
-    expect is_on_it == (job.gang() is not none and not @confirmed.has((name, id, job.attempt)))
+  for name, member in attempt.members {
+    is_on_it = @state.workers.get(name)?.assignment() == assignment
+    expect is_on_it == (job.gang() is not none and not member.has_confirmed)
   }
 }
 
@@ -454,19 +351,18 @@ fn World.check_job(self, id: JobId, job: Job) {
 fn World.check_failures(self) {
   for (id, job) in @state.jobs.all().to_list() {
     if job.phase is :ended(outcome, _) and outcome is :failed | :timed_out {
-      expect @failures.get((id, job.attempt))?.outcome == outcome
-      expect not @losses.has((id, job.attempt))
+      attempt = @record.attempts[Assignment { job: id, attempt: job.attempt }]
+      expect attempt.failure?.outcome == outcome and not attempt.has_lost_member
     }
   }
 
-  for (id, attempt), failure in @failures {
-    job = @state.job(id)
-    if job.phase is :ended(:canceled, _) and job.attempt == attempt { continue }
-    is_queued_again = job.phase is :waiting or job.attempt > attempt
-    expect is_queued_again == @losses.has((id, attempt))
-
-    gang = @gangs.get((id, attempt)) else panic("it was never offered")
-    if not is_queued_again and gang.all(name => @left.has((name, id, attempt))) {
+  for assignment, attempt in @record.attempts {
+    failure = attempt.failure else continue
+    job = @state.job(assignment.job)
+    if job.phase is :ended(:canceled, _) and job.attempt == assignment.attempt { continue }
+    is_queued_again = job.phase is :waiting or job.attempt > assignment.attempt
+    expect is_queued_again == attempt.has_lost_member
+    if not is_queued_again and attempt.members.all((_, member) => member.has_left) {
       expect job.phase is :ended(outcome, _) and outcome == failure.outcome
     }
   }
@@ -474,19 +370,21 @@ fn World.check_failures(self) {
 
 // No job is offered again while a member of an earlier attempt may still be running it.
 fn World.check_overlaps(self) {
-  for (_, id, attempt), until in @may_run_until {
-    expect @state.job(id).attempt == attempt or @now >= until
-  }
+  for assignment, attempt in @record.attempts {
+    if @state.job(assignment.job).attempt == assignment.attempt { continue }
+    for _, member in attempt.members {
+      if member.may_run_until is some(until) { expect @now >= until }
 
-  // One with a grace may have lost contact without the server's knowing.
-  for (name, id, attempt), grace in @started_with {
-    expect @state.job(id).attempt == attempt or grace == 0 or @left.has((name, id, attempt))
+      // One with a grace may have lost contact without the server's knowing.
+      expect member.grace == 0 or member.has_left
+    }
   }
 }
 
 fn World.check_worker(self, name: Name, worker: Worker) {
-  expect worker.memory == @memory[name] and worker.grace == @graces[name]
-  grace_end = if @running(name) is some(said) { @absences.get(said) } else { none }
+  agent = @record.agents[name]
+  expect worker.memory == agent.memory and worker.grace == agent.grace
+  grace_end = @record.absent_until(name)
   expect grace_end == if worker.link is :absent(until) { some(until) } else { none }
   assignment = worker.assignment() else return
   job = @state.job(assignment.job)
@@ -495,14 +393,14 @@ fn World.check_worker(self, name: Name, worker: Worker) {
   expect worker.memory >= job.order.need.memory
   if worker.duty is not :running(_, _, _) { return }
 
-  gang = @gangs.get((assignment.job, assignment.attempt)) else panic("it was never offered")
-  expect gang.all(member => @accepted.has((member, assignment.job, assignment.attempt)))
+  // All have accepted, and nobody is still running an earlier attempt.
+  expect @record.attempts[assignment].members.all((_, member) => member.has_accepted)
+  expect not is_being_stopped(@state, assignment.job)
+}
 
-  // Nobody is still running an earlier attempt.
-  expect not @state.workers.all().values().any(other => {
-    other.duty is :stopping(stopping)
-      and stopping.had_started
-      and stopping.assignment.job == assignment.job
+fn is_being_stopped(state: State, id: JobId) -> Bool {
+  state.workers.all().values().any(worker => {
+    worker.duty is :stopping(stopping) and stopping.had_started and stopping.assignment.job == id
   })
 }
 
@@ -536,18 +434,12 @@ fn World.check_promises(edit self) {
   }
 
   (holder, current) = reservation else return
-  is_being_stopped = @state.workers.all().values().any(worker => {
-    worker.duty is :stopping(stopping)
-      and stopping.had_started
-      and stopping.assignment.job == holder
-  })
-
   is_recovering_from_loss = @state.job(holder).last_recall is some(recall)
     and recall.cause is :disappeared
     and recall.member is some(name)
     and @state.workers.get(name) is some(lost)
     and (lost.link is :away(_) or @now < lost.rests_until)
-  if not is_being_stopped and not is_recovering_from_loss { @promises.clear() }
+  if not is_being_stopped(@state, holder) and not is_recovering_from_loss { @promises.clear() }
   @promises[holder] = current.start
 }
 
@@ -603,9 +495,9 @@ test "the oldest job is offered by its reserved start, however long the fillers 
   for _ in 0..200 {
     if rng.below(5) == 0 { world.submit(draw_need(5, 1 + rng.below(40), edit rng)) }
     if are_greedy and promise is not none {
-      for id in 1..=world.limits.size {
+      for id in 1..=world.record.limits.size {
         if world.state.job(id).phase is not :running(_) { continue }
-        _ = world.change_limit(id, world.limits[id] + 1 + rng.below(10))
+        _ = world.change_limit(id, world.record.limits[id] + 1 + rng.below(10))
       }
     }
 
@@ -689,7 +581,7 @@ test "among sound machines, a longer limit is refused just if it would delay the
     worker = world.state.worker(draw_machine(edit rng).0)
     :running(assignment, _, _) = worker.duty else continue
     id = assignment.job
-    seconds: Seconds = world.limits[id] + 1 + rng.below(1 + rng.below(300))
+    seconds: Seconds = world.record.limits[id] + 1 + rng.below(1 + rng.below(300))
 
     var forced = copy world.state
     _ = forced.edit_job(id, job => job.set_limit(seconds, world.now))
@@ -747,7 +639,7 @@ test "a member that's listed twice as departed is still known until 5 minutes af
   world.submit(small(1, 100))
   world.make_pass()
   world.obey("a")
-  expect world.change((state, now) => requests.cancel(edit state, "ann", 1, now))
+  expect world.cancel(1)
   for _ in 0..2 { world.hang_up("a") }
   expect world.departures.size == 2
   for (wait, is_known) in [(0s, true), (5m, true), (20s, false)] {
@@ -830,7 +722,8 @@ test "no job gets a machine when it may take one that's sounder, or as sound and
       world.submit(need)
       before = copy world.state
       world.make_pass()
-      members = world.gangs.get((id, 1)) else continue
+      members =
+        world.record.attempts.get(Assignment { job: id, attempt: 1 })?.members.keys() else continue
       reserved_memory: Int? = match before.reservations.all().to_list().first() {
         some((holder, reserved)) if reserved.start < world.now + need.duration() + 40s =>
           before.job(holder).order.need.memory
@@ -883,8 +776,7 @@ fn World.respond(edit self, response: Response, assignment: Assignment) {
       expect @change((state, now) => requests.decline(edit state, "a", assignment, now))
     :undermined | :crashed_undermined | :crashed_before_asked =>
       expect @change((state, now) => requests.decline(edit state, "b", assignment, now))
-    :crashed_canceled | :crashed_stopped | :dropped =>
-      expect @change((state, now) => requests.cancel(edit state, "ann", assignment.job, now))
+    :crashed_canceled | :crashed_stopped | :dropped => expect @cancel(assignment.job)
     :crashed_failing => @report_failure("b", assignment)
     :crashed_failed => @report_failure("a", assignment)
     :completed | :crashed_done => @confirm("a", assignment)
