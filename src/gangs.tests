@@ -1,10 +1,10 @@
-// Random days in a small cluster. What the workers have said is recorded apart from the State, and
-// the rules in NOTES.md are checked against that record after every step.
+// Random days in a small cluster. The World makes each request of the State, and notes it in a
+// record of its own (model/record.tests). After every step, model/checks.tests compares the two.
 import random
 import server/saved_state
 import ./drops { Contacts }
-import ./job { Job }
 import ./losses { Departure }
+import ./model/checks { Promises }
 import ./model/record { Agent, Record }
 import ./order { JobId, Mebibytes, Name, Need, Order, Seconds, Task }
 import ./passes
@@ -13,7 +13,7 @@ import ./reports
 import ./requests
 import ./state { State }
 import ./timing { Grace }
-import ./worker { Assignment, Worker }
+import ./worker { Assignment }
 
 const machines: List<(Name, Mebibytes)> = [("a", 1), ("b", 1), ("c", 2), ("d", 2), ("e", 2)]
 const time_limits: List<Seconds> = [1, 20, 100, 500]
@@ -23,14 +23,15 @@ const usual_graces: List<Grace> = [0, 5, 20, 20, 400]
 type World {
   state: State = State.new(),
   record: Record = Record {},
+  promises: Promises = Promises(),
   now: Moment = Moment.from_seconds(1_800_000_000),
   departures: List<Departure> = [],  // For the next pass.
-  after_last_pass: State = State.new(),
-  promises: Map<JobId, Moment> = Map(),  // The reserved starts that jobs are still owed.
   sessions_opened: Int = 0,
   next_graces: List<Grace> = [0],  // Those who sign in take these in turn, over and over.
   task: Task = "x",                // What each job is to run.
 }
+
+// ## Setting up
 
 fn draw_graces(has_graces: Bool, edit rng: random.Rng) -> List<Grace> {
   if not has_graces { return [0] }
@@ -67,6 +68,8 @@ fn world_of_mixed_sizes(edit rng: random.Rng) -> World {
   for (name, _) in machines { world.join(name, 1 + rng.below(3)) }
   world
 }
+
+// ## Requests
 
 // Makes a change as the store would, and returns false if it was refused.
 fn World.change(edit self, apply: fn(edit State, Moment) fails Refusal) -> Bool {
@@ -225,6 +228,8 @@ fn World.obey_all(edit self) {
   for (name, _) in machines { @obey(name) }
 }
 
+// ## Random steps
+
 // A worker, and the memory that it would sign in with, which isn't always what it had before.
 fn draw_machine(edit rng: random.Rng) -> (Name, Mebibytes) {
   (name, usual) = machines[rng.below(machines.size)]
@@ -282,6 +287,8 @@ fn World.take_closing_step(edit self, assignment: Assignment, edit rng: random.R
   }
 }
 
+// ## Passes
+
 fn World.make_pass(edit self) {
   departures = replace(edit @departures, [])
   @note_departures(departures)
@@ -295,9 +302,8 @@ fn World.make_pass(edit self) {
   @note_drops_and_offers(before)
 
   for id in unharmed { expect @state.job(id) == before.job(id) }
-  @check_forgetting()
-  @check_promises()
-  @after_last_pass = copy @state
+  checks.check_forgetting(@state, @record, @now)
+  @promises.check_pass(@state, @now)
 }
 
 fn World.note_departures(edit self, departures: [Departure]) {
@@ -321,127 +327,7 @@ fn World.note_drops_and_offers(edit self, before: State) {
   }
 }
 
-// A worker that's away is known for just 5 minutes, whatever it was doing.
-fn World.check_forgetting(self) {
-  for name, agent in @record.agents {
-    if agent.away_since is some(since) { expect @state.workers.has(name) == (@now < since + 5m) }
-  }
-}
-
-fn World.check_job(self, id: JobId, job: Job) {
-  assignment = Assignment { job: id, attempt: job.attempt }
-  expect job.order.need.time_limit == @record.limits[id]
-  if job.phase is :running(gang) { expect gang.deadline == @record.deadline(assignment) }
-
-  attempt = @record.attempts.get(assignment) else return
-  expect attempt.members.size == job.order.need.machines
-  if job.phase is :ended(:completed, _) {
-    expect attempt.members.all((_, member) => member.has_confirmed)
-  }
-
-  // While an attempt lasts, every member that hasn't confirmed is still on it. Afterward none is.
-  for name, member in attempt.members {
-    is_on_it = @state.workers.get(name)?.assignment() == assignment
-    expect is_on_it == (job.gang() is not none and not member.has_confirmed)
-  }
-}
-
-// A job ends as failed or timed out just when that's what its calculation did, and none of its
-// machines was lost.
-fn World.check_failures(self) {
-  for (id, job) in @state.jobs.all().to_list() {
-    if job.phase is :ended(outcome, _) and outcome is :failed | :timed_out {
-      attempt = @record.attempts[Assignment { job: id, attempt: job.attempt }]
-      expect attempt.failure?.outcome == outcome and not attempt.has_lost_member
-    }
-  }
-
-  for assignment, attempt in @record.attempts {
-    failure = attempt.failure else continue
-    job = @state.job(assignment.job)
-    if job.phase is :ended(:canceled, _) and job.attempt == assignment.attempt { continue }
-    is_queued_again = job.phase is :waiting or job.attempt > assignment.attempt
-    expect is_queued_again == attempt.has_lost_member
-    if not is_queued_again and attempt.members.all((_, member) => member.has_left) {
-      expect job.phase is :ended(outcome, _) and outcome == failure.outcome
-    }
-  }
-}
-
-// No job is offered again while a member of an earlier attempt may still be running it.
-fn World.check_overlaps(self) {
-  for assignment, attempt in @record.attempts {
-    if @state.job(assignment.job).attempt == assignment.attempt { continue }
-    for _, member in attempt.members {
-      if member.may_run_until is some(until) { expect @now >= until }
-
-      // One with a grace may have lost contact without the server's knowing.
-      expect member.grace == 0 or member.has_left
-    }
-  }
-}
-
-fn World.check_worker(self, name: Name, worker: Worker) {
-  agent = @record.agents[name]
-  expect worker.memory == agent.memory and worker.grace == agent.grace
-  grace_end = @record.absent_until(name)
-  expect grace_end == if worker.link is :absent(until) { some(until) } else { none }
-  assignment = worker.assignment() else return
-  job = @state.job(assignment.job)
-  expect assignment.attempt == job.attempt
-  expect worker.link is :connected(_) or grace_end is not none
-  expect worker.memory >= job.order.need.memory
-  if worker.duty is not :running(_, _, _) { return }
-
-  // All have accepted, and nobody is still running an earlier attempt.
-  expect @record.attempts[assignment].members.all((_, member) => member.has_accepted)
-  expect not is_being_stopped(@state, assignment.job)
-}
-
-fn is_being_stopped(state: State, id: JobId) -> Bool {
-  state.workers.all().values().any(worker => {
-    worker.duty is :stopping(stopping) and stopping.had_started and stopping.assignment.job == id
-  })
-}
-
-// A reservation may only move back if a machine that was large enough has gone for good or become
-// too small, or an older job has a new offer.
-fn is_still_owed(id: JobId, earlier: State, later: State) -> Bool {
-  job = later.jobs.get(id) else panic("it was lost")
-  if job.phase is not :waiting | :failing(_) { return false }
-  needed = job.order.need.memory
-  for (name, worker) in earlier.workers.all().to_list() {
-    if worker.memory >= needed and (later.workers.get(name)?.memory else 0) < needed {
-      return false
-    }
-  }
-
-  for older in 1..id {
-    if later.jobs.get(older)?.attempt != earlier.jobs.get(older)?.attempt { return false }
-  }
-
-  true
-}
-
-// A job is still owed its start while an older one has the reservation and is being stopped, or
-// is waiting for the member that it lost.
-fn World.check_promises(edit self) {
-  @promises.retain((id, _) => is_still_owed(id, @after_last_pass, @state))
-  reservation = @state.reservations.all().to_list().first()
-  for id, promised in @promises {
-    (holder, current) = reservation else panic("it was dropped")
-    expect holder < id or (holder == id and current.start <= max(promised, @now))
-  }
-
-  (holder, current) = reservation else return
-  is_recovering_from_loss = @state.job(holder).last_recall is some(recall)
-    and recall.cause is :disappeared
-    and recall.member is some(name)
-    and @state.workers.get(name) is some(lost)
-    and (lost.link is :away(_) or @now < lost.rests_until)
-  if not is_being_stopped(@state, holder) and not is_recovering_from_loss { @promises.clear() }
-  @promises[holder] = current.start
-}
+// ## Whole days
 
 // Takes that many steps, with a pass after most, and checks the rules after each.
 fn World.run(
@@ -453,10 +339,7 @@ fn World.run(
   for _ in 0..steps {
     take_step(edit self, edit rng)
     if rng.below(3) > 0 { @make_pass() }
-    for (id, job) in @state.jobs.all().to_list() { @check_job(id, job) }
-    for (name, worker) in @state.workers.all().to_list() { @check_worker(name, worker) }
-    @check_failures()
-    @check_overlaps()
+    checks.check_rules(@state, @record, @now)
   }
 }
 
@@ -469,7 +352,7 @@ fn World.finish(edit self) {
     @make_pass()
   }
 
-  @check_failures()
+  checks.check_failures(@state, @record)
   for job in @state.jobs.all().values() {
     need = job.order.need
     fits = machines.count(((_, memory)) => memory >= need.memory) >= need.machines
@@ -722,8 +605,8 @@ test "no job gets a machine when it may take one that's sounder, or as sound and
       world.submit(need)
       before = copy world.state
       world.make_pass()
-      members =
-        world.record.attempts.get(Assignment { job: id, attempt: 1 })?.members.keys() else continue
+      attempt = world.record.attempts.get(Assignment { job: id, attempt: 1 }) else continue
+      members = attempt.members.keys()
       reserved_memory: Int? = match before.reservations.all().to_list().first() {
         some((holder, reserved)) if reserved.start < world.now + need.duration() + 40s =>
           before.job(holder).order.need.memory
@@ -742,6 +625,8 @@ test "no job gets a machine when it may take one that's sounder, or as sound and
     }
   }
 }
+
+// ## Rests
 
 // What an offer does to a's run of misses. After a recall, a is only booked for 30 seconds.
 type Verdict = missed | missed_after_recall | kept | never_asked

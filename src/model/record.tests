@@ -34,9 +34,8 @@ pub data Failure { outcome: Outcome, at: Moment }
 pub type Member {
   pub has_accepted: Bool = false,
   pub has_confirmed: Bool = false,
-  // It confirmed, reported failure, stopped, was dropped or disappeared.
-  pub has_left: Bool = false,
-  pub grace: Grace = 0,  // What it had when it started, if it did.
+  pub has_left: Bool = false,  // It has said its last word, been dropped or disappeared.
+  pub grace: Grace = 0,        // What it had when it started, if it did.
   pub absent_until: Moment? = none,
   pub may_run_until: Moment? = none,  // It started, and isn't known to have stopped.
 }
