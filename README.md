@@ -1,21 +1,30 @@
 # Seismic gang job queue
 
-A TCP queue that starts a job on many workers at once, or on none. It reserves a start for the
-oldest job that has to wait, and fills the gap with jobs that won't delay it. If a member fails to
-accept or disappears, the whole gang is recalled and the job is queued again. Jobs are kept on disk,
-and a running one can ride out a lost connection or a restart of the server.
+This server shares a cluster among researchers whose calculations need many machines at once. A
+researcher submits a job, with how many machines it needs, how much memory, and a time limit. An
+agent on each machine, called a *worker*, stays connected over TCP and is told what to run.
 
-## Running it
+The workers that are chosen for a job are its *gang*, and each is a *member*. They all start
+together, or none of them does. The server reserves a start for the oldest job that has to wait, and
+fills the gap with jobs that won't delay it. If a member fails to accept or disappears, the whole
+gang is recalled, and the job is queued again for another *attempt*. Jobs are kept on disk, and a
+running one can ride out a lost connection or a restart of the server.
+
+## A first job
+
+Run these commands from the top of the project. They build the server, start it with an empty queue,
+run one job on two pretend workers, and stop it again. The example needs Python 3.
 
     stet build
     export RESEARCHER_TOKENS=ann:ann-0123456789abcdef WORKER_TOKENS=cluster:cluster-0123456789abcdef
-    tmp/main --listen 127.0.0.1:7000 --data data
+    tmp/main --listen 127.0.0.1:7000 --data "$(mktemp -d)" &
+    python3 examples/first_job.py 7000
+    kill $!
 
-Each setting is a list of `name:token` pairs, separated by commas. Make real tokens from 16 random
-bytes. Connections aren't encrypted, so keep the server on a private network.
-
-To try it, open three connections, as with `nc 127.0.0.1 7000`, and send the lines marked `>`. Paste
-them, since a worker has 10 seconds to accept and mustn't be silent for 30.
+The script plays the researcher Ann and the workers a and b. After the server's own notices, it
+prints each line that they send (`>`) and receive (`<`). Ann asks for 2 machines with 32768 MiB
+each, for up to 3600 seconds. Neither is told to start until both have accepted, and the job leaves
+the queue once both are done.
 
     ann > RESEARCHER ann-0123456789abcdef
     ann < OK
@@ -40,12 +49,39 @@ them, since a worker has 10 seconds to accept and mustn't be silent for 30.
     ann > QUEUE
     ann < OK 0
 
+## Running it for real
+
+Give `--data` a folder that lasts, which is `data` by default. `RESEARCHER_TOKENS` and
+`WORKER_TOKENS` are each a list of `name:token` pairs, separated by commas. Make real tokens from 16
+random bytes. Connections aren't encrypted, so keep the server on a private network.
+
+The server may print two notices as it starts, and neither stops it:
+- **`BACKUP_SENT`.** It knows of no backup outside this machine. `stet deploy backup` writes a tool,
+  out/backup, that copies a running server's data. Set `BACKUP_SENT` to the folder where
+  `out/backup send` writes its receipt, or to `none` if you don't need a backup.
+- **`DATA_THERE`.** The data folder was empty, so it has begun a new queue. Set `DATA_THERE=1` from
+  then on, and it will refuse to start if its data is missing.
+
 ## The protocol
 
-A request is one line of words with single spaces between them. Its reply is `OK …` or `ERR word`,
-and src/refusal.stet explains each word. After `ERR down`, the request may or may not have been
-saved, and it's safe to send again. The connection is closed after a failed sign-in, an unknown
-command or a line of over 2,048 bytes.
+A request is one line of words with single spaces between them. Its reply is `OK …`, or else `ERR`
+and one of these words:
+
+| The word | What it means |
+|-|-|
+| `unknown` | There's no such command for this kind of client, or it hasn't signed in yet. |
+| `bad` | An argument is missing, extra, malformed or out of range, or the line has over 2,048 bytes. |
+| `denied` | The token is wrong. After many wrong tries from a public address, any token under 16 bytes gets this for a while. |
+| `name_taken` | A connected worker has that name, or a different job of yours does. |
+| `missing` | There's no such job, or it ended long ago and has been forgotten. |
+| `not_yours` | The job is another researcher's. |
+| `stale` | The server isn't waiting for that answer from this worker, or for it to resume. |
+| `ended` | The job has already ended. |
+| `refused` | The job's time limit can't be changed to that now. |
+| `full` | There's no room for another job, worker or connection. See "Limits". |
+| `down` | The server couldn't be sure of saving the change, so it may or may not have been made. It's safe to send again. |
+
+The connection is closed after a failed sign-in, an unknown command or a line that's too long.
 
 A name is 1 to 64 letters, digits, `-`, `_` or `.`. Memory is in MiB for each machine. A task is
 UTF-8 with no tabs or other control characters.
