@@ -220,6 +220,31 @@ There can be 2,048 workers and 10,000 open jobs, or 1,000 for one researcher. A 
 1,024 machines and 366 days, and its task can have 1,024 bytes. Once there are 100,000 jobs in all,
 those that ended first are forgotten. To reach those limits, allow the server 4,096 open files.
 
+## Known limitations
+
+The schedule can leave machines idle, or a job waiting, in these ways:
+- One dead machine with a long grace can idle the rest, since its recalled job keeps the
+  reservation, and shows the present as `reserved`, until it may be offered again.
+- If the oldest job needs a worker that always declines, it keeps the reservation without end, and
+  no job that's longer than that worker's rest can use its other machines.
+- A job that every agent declines puts the whole cluster to rest, for up to an hour at a time, and
+  those rests go on after its owner has canceled it.
+- As a gang's members confirm one by one, each machine may count as spare and go to a long, younger
+  job, where together they would have let the oldest job start early.
+- Setting the clock back can leave a worker that once missed an offer resting again, and `WORKERS`
+  may show no `rests_until` for it.
+
+The server trusts those who have a token:
+- Any worker token can sign in under any name, and so can resume and confirm as an absent member.
+- One researcher can make it forget everyone's ended jobs by submitting and canceling 100,000, after
+  which sending a forgotten job's `SUBMIT` again queues it anew.
+- No room is kept for workers, so one researcher's idle connections can get a member `ERR full` at
+  each `RESUME` until its grace has run out.
+
+A disk that stalls for 30 seconds while a recall is saved can let the next attempt start before a
+member with no grace has had time to stop. And a name in `RESEARCHER_TOKENS` may have a space, but
+then a client can't split `STATUS` into `key=value` words.
+
 ## What's proved
 
 About every change to the saved data, including any that's added later (`State.rules` in
