@@ -104,7 +104,8 @@ A job's `state` is `waiting`, `offered`, `running`, `failing`, `completed`, `fai
 their connection and may still resume, in order of rank. `recalled` and `by` say why the last
 attempt was given up, and which member caused that.
 
-A worker's `link` is `connected`, `absent` or `away`, and its `grace` is shown if it has one.
+A worker's `link` is `connected`, `absent`, or `away` if it has disappeared, and its `grace` is
+shown if it has one. One that has missed an offer *rests*, and gets no other until `rests_until`.
 
 When a member says `FAILED`, the others that haven't confirmed are recalled, and the job is
 `failing`. It's still open, and keeps its place. It ends as `failed` once each of them has stopped
@@ -208,11 +209,12 @@ seconds to save that before you stop it.
 
 ### The order during a recall
 
-While the job with the reservation is failing, or its members are stopping, or the worker whose
-disappearance recalled it is away or resting, younger jobs are offered strictly in order. That goes
-by just the one worker in `by`. If the job lost two members, and that one is back and rested while
-the other is still away, gaps are filled again. A younger job can then take a machine that's too
-small for the recalled job, and push back the start that the next job had been reserved.
+A job is *recovering* while it's failing, or members that had started it are stopping, or the worker
+whose disappearance recalled it is away or resting. While the job with the reservation is
+recovering, younger jobs are offered strictly in order. That goes by just the one worker in `by`. If
+the job lost two members, and that one is back and rested while the other is still away, gaps are
+filled again. A younger job can then take a machine that's too small for the recalled job, and push
+back the start that the next job had been reserved.
 
 ### Limits
 
@@ -247,164 +249,118 @@ then a client can't split `STATUS` into `key=value` words.
 
 ## What's proved
 
-About every change to the saved data, including any that's added later (`State.rules` in
-src/state.stet):
-- A job is offered to exactly as many different workers as it asked for. Until it confirms or the
-  attempt ends, each of them has enough memory and no other job, and is connected, or else is
-  absent while it's running with a grace.
-- A worker only runs an attempt that has started, and none is left on an attempt that's over.
-- A job that had started isn't offered again, and doesn't end as failed or timed out, until each
-  recalled member has stopped or been given up on.
-- If a member is recorded as cut off before it has confirmed, reported failure or stopped, its job
-  is queued again in its old place. For a member that's still running under its grace, or whose time
-  to stop is already up, see the rules below.
-- While a member is recorded as absent, its job goes on waiting for its confirmation, or is queued
-  again or canceled. It never completes, fails or times out.
-- A failing job is never queued again while its recalled members all stay connected. Unless it's
-  canceled, it can only end as failed or timed out, whichever it was recalled for.
-- A job that has ended stays as it ended, and no job is replaced, or removed before it ends.
-- Of what was submitted, only the time limit can change. That's only while the job is waiting, or is
-  running within both its old limit and the new one, and then its deadline moves by the difference.
-- If enough machines were due to be free for a job's reserved start, they still are, and that start
-  doesn't move back except to the present. There are two exceptions:
-  - An older job gets an offer or the reservation. But if it takes the reservation while it's
-    *recovering*, the machines are still due to be free in time. A job is recovering while it's
-    failing, its members are stopping, or the worker whose disappearance recalled it is away or
-    resting.
-  - A large enough machine is forgotten, or comes back too small.
+`stet prove` shows that these hold for every queue and every order of events, as the server has
+recorded them. They don't reach the network, so read also where the proofs stop, below.
 
-About each request (src/gangs.stet):
-- `ACCEPT`, `DECLINE`, `DONE`, `FAILED` and `STOPPED` are taken exactly when the server is waiting
-  for that answer from that worker, and change no other job. The last `ACCEPT` starts the job, the
-  last `DONE` completes it, and a failing job ends at its last `STOPPED`.
-- Once the worker's old connection has ended, `RESUME` is taken exactly when that attempt is running,
-  within its time limit and waiting for that worker, and the worker has grace left. It changes
-  nothing but the worker's connection.
-- Given a time that a line arrived after, it can drop a member exactly when its time to stop was up
-  by then, and either its attempt is failing, or it started with a grace and hasn't disappeared.
-  That counts as its stop, and changes no other job. Finding that time is only tested.
-- `CANCEL` is taken exactly when the job is open and belongs to the researcher who asks.
-- `LIMIT` is only taken from the job's owner. It gives the job that limit, and changes no other job
-  and no worker. If it's refused, nothing changes. No other request or pass changes a limit.
-- The owner's `LIMIT` is always taken if the job is waiting, or is running within both limits,
-  unless it's a longer one for a running job while another is queued.
-- A `LIMIT` never delays when the machines are due to be free for the job that has the reservation
-  or is first in the queue. While a recovering job has the reservation and the machines for it, that
-  holds for every queued job.
-- `DECLINE`, `FAILED`, `CANCEL` and signing in again with `WORKER` recall the rest of the gang. An
-  absent member's time to stop then lasts until 30 seconds after its grace. One that signs in has at
-  most 30 seconds.
+### The brief's promises
 
-About each scheduling pass, given which connections have ended:
-- A job is queued again if it lost a member that it was waiting for, whatever the time, or if its
-  offer ran out. A running member with a grace is only lost once that has run out. Otherwise a
-  running job is left as it is until its limit has passed. It's then queued again if a member is
-  absent, and otherwise is recalled for `timed_out`, and is failing. A job that was already failing
-  is left as it is.
-- When the pass ends an attempt, each member still on it is recalled with 30 seconds to stop. For
-  one that's out of contact they follow its grace, and may already be over.
-- A member that started with a grace and hasn't disappeared isn't given up on while it's connected.
-  Once its connection ends, it isn't given up on until 30 seconds after its grace, unless it signs
-  in with `WORKER`. So its job isn't offered again meanwhile.
-- However late the pass is, it doesn't drop a recalled member that hasn't disappeared, unless it's
-  told that the member was still in contact when its time to stop was up.
-- The oldest queued job that the machines could run is reserved the first time at which enough are
-  due to be free, unless an older job was offered in that pass. With every gap filled, they still
-  are.
-- While the job with the reservation is recovering, each younger job that's left waiting still has
-  its machines due to be free as early as before. The exceptions are that a job older than itself
-  was offered in that pass, or that a large enough machine was forgotten.
-- No job is left waiting that idle, rested workers could take, unless it might keep them past an
-  older job's reserved start, its last attempt is still stopping, or an older job holds it up during
-  a recall.
+- **Your job gets all of its machines, or none.** It's offered to exactly as many different workers
+  as you asked for. Each has enough memory, and no other job until it confirms or the attempt ends.
+- **It starts only when they've all accepted the same attempt, and is complete only when they've all
+  confirmed it.** That happens at the last `ACCEPT` and the last `DONE`. An answer that's late,
+  repeated, from a stranger or for another attempt changes nothing.
+- **If a member fails to accept or disappears, the whole gang is recalled, and your job is queued
+  again in its old place.** That holds until the member has confirmed, reported failure, stopped or
+  been dropped. One that's running with a grace gets that long to resume.
+- **The oldest waiting job is reserved the first time at which enough machines are due to be free,**
+  if the known machines could ever run it. That leaves out a run of the scheduler which has just
+  offered an older job.
+- **Filling a gap never pushes that start back.** The machines stay due to be free for it, and it
+  moves back only to the present, unless an older job gets an offer or the reservation, or a large
+  enough machine is forgotten or comes back too small. If the older job only has the reservation
+  while it recovers from a recall, the machines are still due to be free in time.
+- **Gaps do get filled.** No job is left waiting that idle, rested workers could take, unless it
+  might keep them past an older job's reserved start, its last attempt is still stopping, or an
+  older job holds it up during a recall.
 
-About a change of the clock, given how far it has been set:
-- Each grace and each time to stop moves by just as much, except that no more than the whole of it
-  is ever left. No job changes, and no machine is due to be free any later.
+### The other promises
 
-About one job (src/job.stet):
-- It starts exactly when the last member of its current attempt accepts, and it's complete exactly
-  when the last one confirms. An answer that's late, repeated, from a stranger or for another
-  attempt changes nothing.
-- Its deadline is set by the limit that it has when it starts, and only a new limit moves it.
+- **Your job is yours.** It's never replaced, or removed before it ends, and it stays as it ended.
+  Only you can cancel it, which you can whenever it's open. Only you can change its time limit, and
+  nothing else that you submitted can change. `STATUS` and each line of `QUEUE` never depend on a
+  task.
+- **A lost machine isn't taken for a failed calculation.** While a member is absent, your job never
+  completes, fails or times out. While its recalled members all stay connected, a failing job is
+  never queued again.
+- **A running job is left alone** by the scheduler until its limit has passed or it loses a member.
+  A member that has lost its connection can resume just while that attempt is running, within its
+  limit and waiting for it, and it has grace left.
+- **Your job isn't offered again until each recalled member that had started has stopped or been
+  given up on.** One that started with a grace isn't given up on until 30 seconds after that has run
+  out, unless it signs in with `WORKER` or is dropped at a late line. Setting the clock moves those
+  times by just as much, except that no more than the whole of one is ever left.
+- **A member is only dropped on evidence** that it was still in contact when its time to stop was
+  up, unless it had already disappeared. So the server's own lateness isn't enough.
+- **A new time limit moves a running job's deadline by the difference,** and changes no other job.
+  A refused one changes nothing. Yours is always taken if the job is waiting, or is running within
+  both limits, unless it's a longer one for a running job while another is queued.
+- **A new time limit never delays the machines** for the job that has the reservation or is first in
+  the queue. While a recovering job has the reservation and the machines for it, that goes for every
+  queued job.
 
-About one run of the planner (src/planner.stet), for the machines and the queue that it's given:
-- A job is placed exactly when it fits on what the older jobs have left, and isn't held up. That
-  includes a long job on machines that the reservation can spare. It's held up if the job with the
-  reservation is recovering, and one between the two is left waiting that the machines could run.
-- The reservation goes to the oldest job that's left waiting, among those that the machines could
-  ever run. Its start couldn't have been earlier if no gap had been filled.
-
-About privacy (src/reports.stet):
-- The reply to `STATUS`, and each line of `QUEUE`, is the same whatever the stored tasks are.
+The exact claims are at the top of each function, and `State.rules` in src/state.stet has those that
+any new kind of change has to keep too.
 
 ### Where the proofs stop
 
-- They start from an empty queue. Nothing checks that data from an earlier build meets them.
+- They start from an empty queue. Nothing checks that data from an earlier build meets them. But
+  every save does check that no open job is replaced or removed, that a worker is only told to start
+  an attempt that has started, and that none is left on an attempt that's over.
 - They're about changes that finish. One that panics saves nothing, and it's only tested that none
   does.
 - A request is judged when the server gets to it, and not when it arrives. So an `ACCEPT` or `DONE`
   that's sent in time can be too late if it waits behind slow changes, or the server is paused.
-- They say that a job gets enough machines that fit. Which ones it gets is only tested.
 - A member is only lost once its connection ends, which takes 30 seconds if it dies silently.
 - They can't show that an agent stops its task when it should, or that a member which is dropped
   hears of it.
 - The times to accept and to stop begin just before the change is saved, so a disk that stalls uses
   them up before the workers have been told.
 - "Due to be free" goes by the declared time limits. A worker that's away, or late in stopping,
-  still counts, so a job can start after its reserved time. It's only tested that a running job's
-  machines are booked until 30 seconds after its deadline.
+  still counts, so a job can start after its reserved time.
 - They take the store's word for what its tables do.
-
-## What's also checked before every save
-
-These hold even for data from an earlier build:
-- A job is never replaced, or removed before it ends.
-- A worker is only told to start when its job has started, on that same attempt.
-- When an attempt is over, none of its members is left on it.
 
 ## What's only tested
 
-- Noticing that a connection has ended or gone quiet, running the passes, and sending each worker
-  the line for its duty, with its rank and leader. The table of open connections is proved, but not
-  its callers.
-- Telling when a line surely arrived, and until when a member was in contact, even across a pause
-  of the server. That every line which is surely late drops a member of a failing job, or one with
-  a grace, apart from its `STOPPED`, and that nothing else does.
-- That a restart keeps each absence as it was, that a grace is no longer than it should be, when a
-  lost member is forgotten, and which member `by` names.
-- Noticing how far the clock has been set, before any request or pass goes by the new time.
-- Which disappearances count as a missed offer, which workers are doubtful, and so can't stand in
-  for another, and how long a worker rests.
-- That a member with no grace which disappears after its recall gets a fresh 30 seconds to stop, and
-  that no job is offered again while such a member is still within its time to stop.
-- That the oldest job is really offered by its reserved start when the fillers take all their time,
-  and that every job that fits ends once the workers behave. Random histories check these and the
-  rules in NOTES.md, with limits that change, and workers that resume, or come back with other
-  memory and graces.
-- That a longer limit is granted whenever it pushes back no start, that it's refused if only a
-  doubtful machine could stand in, and that the schedule has been worked out again by its `OK`.
-- That nothing else a researcher is told depends on another's task, such as a refusal, a schedule or
-  which jobs are listed. How long a reply takes isn't compared, and nor is a server that's so short
-  of memory or disk that a task's size matters.
-- That a valid job is taken while there's room, and that sending it again doesn't queue it twice,
-  even after its limit has changed.
-- Sign-in, that each request is made under the name that signed in, the protocol, and that
-  acknowledged requests survive crashes, power failures and disk faults.
-- The limits on workers and open jobs, which test/full_cluster.py reaches over real sockets. It also
-  has 2,048 members ride out a restart.
-- That many `LIMIT`s at once are quick on a full cluster, which test/many_limits.py times.
+- **Talking to clients.** That covers sign-in, making each request under the name that signed in,
+  the protocol, and sending each worker the line for its duty, with its rank and leader.
+- **Noticing things.** The proofs are given which connections have ended, when a line surely
+  arrived, until when a member was in contact, and how far the clock has been set. Finding those,
+  acting on them, and running the scheduler in time are tested.
+- **Keeping your job.** A valid job is taken while there's room, and sending it again doesn't queue
+  it twice. What was acknowledged survives crashes, power failures and disk faults, and a restart
+  keeps each absence as it was.
+- **Getting somewhere.** The oldest job is really offered by its reserved start when the fillers
+  take all their time, and every job that fits ends once the workers behave. Random histories check
+  these and the rules in NOTES.md.
+- **Choosing machines.** That covers which ones a job gets, that a running job's are booked until 30
+  seconds after its deadline, which disappearances count as a missed offer, how long a worker rests,
+  and which workers can't stand in for another.
+- **The details of a loss.** A grace is no longer than it should be, `by` names the right member,
+  and a lost one is forgotten on time. One with no grace that disappears after its recall gets a
+  fresh 30 seconds to stop, and its job isn't offered again meanwhile.
+- **Longer limits.** One is granted whenever it pushes back no start, it's refused if only a
+  machine that's out of contact or missed its last offer could stand in, and the schedule has been
+  worked out again by its `OK`.
+- **The rest of privacy.** Nothing else that a researcher is told depends on another's task. How
+  long a reply takes isn't compared, and nor is a server that's so short of memory or disk that a
+  task's size matters.
+- **Size and speed.** The scripts in test/ reach the limits on workers and open jobs over real
+  sockets, have 2,048 members ride out a restart, and time many `LIMIT`s on a full cluster.
+
+`stet test --scripts` runs all of the tests.
 
 ## How it's built
 
 - **talk**, **researcher_session** and **worker_session** handle connections. **inbox** reads a
   worker's lines and tells when they arrived. **protocol** parses lines, and **reports** writes
   them.
-- **scheduler** is the background task, and **presence** tells it which workers are connected.
-  **clock** tells it how far the clock has been set.
-- **gangs** carries out each request and each pass, and **dispatch** runs the planner. They never
-  wait.
+- **scheduler** is the background task. **presence** tells it which workers are connected, and when
+  they were last in contact. **clock** tells it how far the clock has been set.
+- **requests** carries out each request, and **passes** each run of the scheduler. Both use
+  **losses**, for how a member is lost and what that costs it, and **drops**, for one that's too
+  slow to stop. **dispatch** runs the planner. None of them waits.
 - **job**, **worker**, **planner** and **setbacks** have the rules, and **state** has the stored
   tables.
-- **consistency** and **bookings** say what every change has to keep true, and src/proofs/ has the
-  terms that are only used along the way. None of them runs.
+- **consistency** and **bookings** say what every change has to keep true, **terms** has the words
+  that several modules' claims share, and src/proofs/ has what's only used along the way. None of
+  them runs.
