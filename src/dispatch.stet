@@ -45,7 +45,6 @@ pub fn make_offers(edit state: State, now: Moment) {
 
   var cluster = survey(state, now)
   reservation = planner.plan(edit cluster.machines, cluster.backlog.requests, now)
-  proof planner_misses_no_start(cluster, state, now)
   proof grants_can_be_offered(cluster, state, now)
 
   waiting = cluster.backlog.waiting

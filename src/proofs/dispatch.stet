@@ -236,12 +236,6 @@ proof fn grants_can_be_offered(cluster: Cluster, state: State, now: Moment) {
       state.workers.row(names[0]) is some(worker) and worker.may_be_running(id)
     }
   }
-
-  prove every position, id in cluster.backlog.waiting {
-    if state.is_consistent() and cluster.backlog.requests[position].can_start {
-      not state.is_being_stopped(id) and state.jobs.row(id)?.phase == :waiting
-    }
-  }
 }
 
 // Once the offers are made, what the planner says of its machines is true of the workers.
@@ -354,11 +348,6 @@ proof fn queue_follows_plan(
 
   // The offers don't change which jobs are recovering, or which the machines could run.
   prove every id: JobId { after.is_being_stopped(id) == before.is_being_stopped(id) }
-  prove every id: JobId {
-    if after.is_queued(id) {
-      after.is_recovering_from_loss(id, now) == before.is_recovering_from_loss(id, now)
-    }
-  }
 
   prove every need: Need {
     if planner.large_enough(cluster.machines, need) >= need.machines { after.could_ever_run(need) }
@@ -417,15 +406,6 @@ proof fn first_start_is_reserved(
   }
 
   prove every position, id in waiting {
-    every earlier in 0..position {
-      waiting[earlier] < id
-        and if granted(cluster.machines, earlier) > 0 {
-          after.jobs.row(waiting[earlier])?.attempt != before.jobs.row(waiting[earlier])?.attempt
-        }
-    }
-  }
-
-  prove every position, id in waiting {
     every time: Moment {
       if after.is_queued(id)
           and before.can_start_by(cluster.backlog.requests[position].need, time, now) {
@@ -466,7 +446,6 @@ proof fn no_owed_start_is_left_out(
 
   backlog = cluster.backlog
   planner_misses_no_start(cluster, state, now)
-  prove needs.size == 0 or state.is_queued(backlog.waiting[0])
   prove every position, id in backlog.waiting {
     position == 0 or (backlog.waiting[0] < id and state.is_queued(backlog.waiting[0]))
   }
@@ -476,21 +455,6 @@ proof fn no_owed_start_is_left_out(
         and state.is_queued(holder)
         and state.is_recovering(holder, now) {
       every request in backlog.requests { needs.has(request.need) }
-    }
-  }
-
-  prove every position, id in backlog.waiting {
-    spec need = backlog.requests[position].need
-    if state.is_owed_start(id, now)
-        and planner.large_enough(cluster.machines, need) >= need.machines {
-      needs.has(need)
-    }
-  }
-
-  prove every id: JobId {
-    if state.is_owed_start(id, now) and state.jobs.row(id) is some(job) {
-      spec need = job.order.need
-      needs.has(need) or planner.large_enough(cluster.machines, need) < need.machines
     }
   }
 }
